@@ -1,0 +1,57 @@
+// Who is calling, and which rows they may reach. A statement can only get a table from one of these
+// functions, so a handler can't forget a check.
+
+import json { Json }
+import keys
+import sql { Everyone, Row, Rows, Writable }
+import server/auth
+import server/http { SignedIn, Staff }
+import server/row_ids { Id }
+import server/tables
+
+// ## Callers
+
+// In order of rank, since the library knows a role by its number.
+pub type Role = consultant | partner
+pub Role is Json
+pub Role is Row
+
+// Anyone who works at the firm.
+pub type Colleague = SignedIn<Text>
+pub type Partner = Staff<Text>
+
+// The first migration adds this partner, who is there to add the real ones.
+const admin_id = 1
+
+data TokenOwner is Row { id: Int, role: Role }
+
+// The admin's token is a setting. Every other is stored, as its hash.
+pub fn sign_in(request: http.SignInRequest, admin_token: keys.Key) -> auth.SignIn<Text> {
+  proof = auth.verify_key("ADMIN_TOKEN", request.bearer(), admin_token) catch e {
+    return auth.key_unavailable(e)
+  }
+
+  if proof is not none {
+    return auth.by_proof_lookup(proof, _ => :found("{admin_id}", Int(Role.partner)))
+  }
+
+  auth.by_hash(request.bearer(), hash => {
+    owner = People.whole().find_by_token<TokenOwner>("token_hash", hash) else return :unknown
+    :found("{owner.id}", Int(owner.role))
+  })
+}
+
+// ## Staff
+
+pub type People {}
+People is tables.Shared { name = "person" }
+
+pub People is row_ids.Table {
+  Key = Int
+  fn column() -> row_ids.Column { People.whole().ids_in("id") }
+}
+
+// The admin isn't one of the staff, so it has no biography and can't be changed.
+pub fn people_to_manage(_: Partner) -> Writable<People, Everyone> {
+  People.rows().where("id <> {admin_id}")
+}

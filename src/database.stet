@@ -1,0 +1,28 @@
+// The tables, and the rules that the database keeps whichever route or program writes to it.
+import server/db
+import server/idempotency_sql
+
+pub type Migrations {}
+
+// At startup the server runs any of these that it hasn't run before. To change a table, add a step
+// at the end, and never edit one that has run.
+pub Migrations is db.Schema {
+  steps = [
+    db.app_id("186fa32094c6e3b4"),
+    idempotency_sql.create_table,
+    db.step(
+      "create_person",
+      """
+        create table person (
+          id bigserial primary key,
+          name text not null,
+          role text not null check (role in ('consultant', 'partner')),
+          biography text not null,
+          has_left boolean not null default false,
+          token_hash bytea unique,
+          constraint leavers_have_no_token check (not has_left or token_hash is null));
+        insert into person (name, role, biography) values ('Administrator', 'partner', '')
+        """,
+    ),
+  ]
+}
