@@ -52,6 +52,7 @@ pub People is row_ids.Table {
 }
 
 // The admin isn't one of the staff, so it has no biography and can't be changed.
-pub fn people_to_manage(_: Partner) -> Writable<People, Everyone> {
-  People.rows().where("id <> {admin_id}")
-}
+fn staff() -> Writable<People, Everyone> { People.rows().where("id <> {admin_id}") }
+
+pub fn people(_: Colleague) -> Rows<People> { staff().read_only() }
+pub fn people_to_manage(_: Partner) -> Writable<People, Everyone> { staff() }

@@ -1,4 +1,5 @@
 // Steps that the scenes share.
+import json
 import keys { FakeKeys }
 import server/scenarios { Reply, TestClient, as_user }
 
@@ -14,3 +15,15 @@ pub fn with_token(name: Str, token: Str) -> TestClient {
 }
 
 pub fn admin() -> TestClient { with_token("admin", admin_token) }
+
+pub data Employee { id: Int, calls: TestClient }
+
+pub fn hire(name: Str, role: Str = "consultant", biography: Str = "") -> Employee {
+  body = json.object().put("name", name).put("role", role).put("biography", biography).finish()
+  id = admin().post("/staff", body).int_at("id")
+  Employee { id, calls: with_token(name, admin().post("/staff/{id}/token", "").text_at("token")) }
+}
+
+pub fn dismiss(person: Employee) {
+  expect admin().patch("/staff/{person.id}", `{"has_left": true}`).status() == 200
+}

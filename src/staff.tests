@@ -1,0 +1,42 @@
+import keys
+import server/scenarios { anonymous }
+import ./firm { admin, dismiss, hire }
+import ./main { with_server }
+
+with scenarios
+with Keys, keys.KeyChecks = firm.test_keys()
+
+test "the admin adds staff, and a stranger can't" {
+  with_server(() => {
+    ann = `{"name": "Ann Lee", "role": "consultant"}`
+    expect anonymous().post("/staff", ann).status() == 401
+    expect admin().post("/staff", ann).text_at("name") == "Ann Lee"
+    expect admin().post("/staff", `{"name": "", "role": "consultant"}`).status() == 400
+  })
+}
+
+test "only partners manage staff, and a new token ends the last one" {
+  with_server(() => {
+    (ann, pat) = (hire("Ann Lee"), hire("Pat Roy", "partner"))
+    expect ann.calls.get("/staff").int_at("items.size") == 2
+    expect ann.calls.patch("/staff/{ann.id}", `{"role": "partner"}`).status() == 403
+    expect ann.calls.post("/staff/{pat.id}/token", "").status() == 403
+    expect pat.calls.post("/staff/{ann.id}/token", "").status() == 201
+    expect ann.calls.get("/staff").status() == 401
+
+    expect pat.calls.patch("/staff/1", `{"has_left": true}`).status() == 404
+    expect pat.calls.post("/staff/1/token", "").status() == 404
+  })
+}
+
+test "someone who has left can't sign in" {
+  with_server(() => {
+    ann = hire("Ann Lee")
+    expect admin().patch("/staff/{ann.id}", `{"biography": "Audits."}`).status() == 200
+    expect ann.calls.get("/staff").text_at("items.0.biography") == "Audits."
+
+    dismiss(ann)
+    expect ann.calls.get("/staff").status() == 401
+    expect admin().post("/staff/{ann.id}/token", "").status() == 409
+  })
+}
