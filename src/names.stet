@@ -1,0 +1,116 @@
+// Finds names in a text's words.
+import ./words
+
+// One way to write a name, as the keys of its words.
+pub type Phrase = List<Text> where it.size > 0
+
+// A name is also recognized with its words run together, as in acmecorp.com. Initials aren't, or
+// "I.T." would be found in every "it".
+pub fn phrases(name: Str) -> List<Phrase> {
+  spaced = Phrase.of(words.keys(name)) else return []
+  if spaced.size == 1 or spaced.all(word => word.char_count() == 1) { return [spaced] }
+  [spaced, [spaced.join("")]]
+}
+
+pub type Finder {
+  pub readonly phrases: List<Phrase> = [],
+  by_first_word: Map<Text, List<Size>> = Map(),
+}
+  claim every index, phrase in @phrases {
+    @by_first_word.get(phrase[0]) is some(listed) and listed.has(index)
+  }
+  claim every _, listed in @by_first_word {
+    every index in listed { index < @phrases.size }
+  }
+
+pub fn Finder.new() -> Finder { Finder {} }
+
+pub fn Finder.add(edit self, take phrase: Phrase) {
+  claim @phrases == old @phrases + [phrase]
+
+  @by_first_word.get_or_insert(phrase[0], []).push(@phrases.size)
+  @phrases.push(phrase)
+}
+
+// The finder's phrase number `index` is the words from `start` up to `end`.
+pub data Mention { index: Size, start: Size, end: Size }
+
+pub spec fn is_at(text: [Text], phrase: [Text], start: Int) -> Bool {
+  0 <= start and start + phrase.size <= text.size and text[start..start + phrase.size] == phrase
+}
+
+// Returns the longest of the phrases that begin at `start`. There are several only if they're
+// equal.
+fn Finder.longest_at(self, text: [Text], start: Size) -> (List<Size>, Size) {
+  require start < text.size
+  claim every index in result.0 {
+    index < @phrases.size
+      and is_at(text, @phrases[index], start)
+      and @phrases[index].size == result.1
+  }
+
+  claim result.0.is_empty() == (result.1 == 0)
+  claim every index, phrase in @phrases {
+    if is_at(text, phrase, start) { phrase.size < result.1 or result.0.has(index) }
+  }
+
+  var longest = List<Size>(), size: Size = 0
+  listed = @by_first_word.get(text[start]) else return ([], 0)
+  for at, index in listed {
+    invariant every seen in listed[..at] {
+      if is_at(text, @phrases[seen], start) { @phrases[seen].size < size or longest.has(seen) }
+    }
+
+    phrase = @phrases[index]
+    if phrase.size < size or text[start..].first_items(phrase.size) != phrase { continue }
+    if phrase.size > size { longest.clear() }
+    size = phrase.size
+    longest.push(index)
+  }
+
+  (longest, size)
+}
+
+// Returns each phrase that's in the text, in order, unless it's inside a longer one there.
+pub fn Finder.mentions(self, text: [Text]) -> List<Mention> {
+  // What's found is really there.
+  claim every found in result {
+    found.index < @phrases.size
+      and is_at(text, @phrases[found.index], found.start)
+      and found.end == found.start + @phrases[found.index].size
+  }
+
+  // Nothing is missed.
+  claim every index, phrase in @phrases {
+    every start in 0..text.size {
+      if is_at(text, phrase, start) {
+        any found in result { accounts_for(found, index, start, phrase.size) }
+      }
+    }
+  }
+
+  var found = List<Mention>(), reached = 0
+  for start in 0..text.size {
+    invariant reached == 0 or any last in found { last.start < start and last.end == reached }
+    invariant every index, phrase in @phrases {
+      every earlier in 0..start {
+        if is_at(text, phrase, earlier) {
+          any each in found { accounts_for(each, index, earlier, phrase.size) }
+        }
+      }
+    }
+
+    (longest, size) = @longest_at(text, start)
+    if size == 0 or start + size <= reached { continue }
+    reached = start + size
+    found.append(longest.map(index => Mention { index, start, end: reached }))
+  }
+
+  found
+}
+
+pub spec fn accounts_for(found: Mention, index: Int, start: Int, size: Int) -> Bool {
+  found.start <= start
+    and start + size <= found.end
+    and (found.index == index or found.end - found.start > size)
+}
