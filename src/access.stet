@@ -56,3 +56,26 @@ fn staff() -> Writable<People, Everyone> { People.rows().where("id <> {admin_id}
 
 pub fn people(_: Colleague) -> Rows<People> { staff().read_only() }
 pub fn people_to_manage(_: Partner) -> Writable<People, Everyone> { staff() }
+
+// ## Clients
+
+pub type Clients {}
+Clients is tables.Shared { name = "client" }
+
+pub Clients is row_ids.Table {
+  Key = Int
+  fn column() -> row_ids.Column { Clients.whole().ids_in("id") }
+}
+
+pub type TakenNames {}
+TakenNames is tables.Shared { name = "taken_name" }
+
+pub fn clients(_: Colleague) -> Rows<Clients> { Clients.rows().read_only() }
+pub fn clients_to_manage(_: Partner) -> Writable<Clients, Everyone> { Clients.rows() }
+
+// Anyone may register a client, but only a partner can record its permission.
+pub fn new_clients(_: Colleague) -> Writable<Clients, Everyone> {
+  Clients.rows().restrict_to("reuse = 'none'")
+}
+
+pub fn taken_names(_: Colleague) -> Writable<TakenNames, Everyone> { TakenNames.rows() }

@@ -24,5 +24,19 @@ pub Migrations is db.Schema {
         insert into person (name, role, biography) values ('Administrator', 'partner', '')
         """,
     ),
+    db.step(
+      "create_client",
+      """
+        create table client (
+          id bigserial primary key,
+          name text not null,
+          aliases text[] not null,
+          contact text,
+          address text,
+          reuse text not null default 'none' check (reuse in ('named', 'anonymous', 'none')));
+        create table taken_name (key text primary key, client_id bigint not null references client);
+        create index on taken_name (client_id)
+        """,
+    ),
   ]
 }

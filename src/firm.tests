@@ -27,3 +27,15 @@ pub fn hire(name: Str, role: Str = "consultant", biography: Str = "") -> Employe
 pub fn dismiss(person: Employee) {
   expect admin().patch("/staff/{person.id}", `{"has_left": true}`).status() == 200
 }
+
+pub fn new_client(name: Str, reuse: Str = "none", aliases: [Str] = []) -> Int {
+  body = json.object().put("name", name).put("aliases", aliases).finish()
+  id = admin().post("/clients", body).int_at("id")
+  set_reuse(id, reuse)
+  id
+}
+
+pub fn set_reuse(client: Int, reuse: Str) {
+  expect admin().patch("/clients/{client}", json.object().put("reuse", reuse).finish()).status()
+    == 200
+}

@@ -9,11 +9,13 @@ import server/config
 import server/db { Db, Tx }
 import server/http
 import ./access { Role }
+import ./clients
 import ./database
 import ./staff
 
 fn add_routes(edit router: http.Router<Text>) {
   staff.add_routes(edit router)
+  clients.add_routes(edit router)
   router.health("/healthz", () => true)
 }
 
