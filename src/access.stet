@@ -79,3 +79,22 @@ pub fn new_clients(_: Colleague) -> Writable<Clients, Everyone> {
 }
 
 pub fn taken_names(_: Colleague) -> Writable<TakenNames, Everyone> { TakenNames.rows() }
+
+// ## Case studies
+
+pub type CaseStudies {}
+
+CaseStudies is tables.Shared {
+  name = "case_study"
+  fixed = ["client_id"]
+}
+
+pub CaseStudies is row_ids.Table {
+  Key = Int
+  fn column() -> row_ids.Column { CaseStudies.whole().ids_in("id") }
+}
+
+pub fn case_studies(_: Colleague) -> Rows<CaseStudies> { CaseStudies.rows().read_only() }
+
+// Partners keep the library, since what counts as anonymous is part of a client's permission.
+pub fn case_studies_to_manage(_: Partner) -> Writable<CaseStudies, Everyone> { CaseStudies.rows() }

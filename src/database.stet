@@ -38,5 +38,19 @@ pub Migrations is db.Schema {
         create index on taken_name (client_id)
         """,
     ),
+    db.step(
+      "create_case_study",
+      """
+        create table case_study (
+          id bigserial primary key,
+          client_id bigint not null references client,
+          heading text not null,
+          text text not null,
+          anonymous_heading text,
+          anonymous_text text,
+          check ((anonymous_heading is null) = (anonymous_text is null)));
+        create index on case_study (client_id)
+        """,
+    ),
   ]
 }

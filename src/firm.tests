@@ -39,3 +39,12 @@ pub fn set_reuse(client: Int, reuse: Str) {
   expect admin().patch("/clients/{client}", json.object().put("reuse", reuse).finish()).status()
     == 200
 }
+
+pub fn new_study(client: Int, named: Str, anonymous: Str? = none) -> Int {
+  var body = json.object().put("client_id", client).put("heading", "Our work").put("text", named)
+  if anonymous is some(text) {
+    body = body.put("anonymous_heading", "Past work").put("anonymous_text", text)
+  }
+
+  admin().post("/case-studies", body.finish()).int_at("id")
+}

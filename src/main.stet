@@ -9,6 +9,7 @@ import server/config
 import server/db { Db, Tx }
 import server/http
 import ./access { Role }
+import ./case_studies
 import ./clients
 import ./database
 import ./staff
@@ -16,6 +17,7 @@ import ./staff
 fn add_routes(edit router: http.Router<Text>) {
   staff.add_routes(edit router)
   clients.add_routes(edit router)
+  case_studies.add_routes(edit router)
   router.health("/healthz", () => true)
 }
 
