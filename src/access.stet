@@ -1,11 +1,14 @@
 // Who is calling, and which rows they may reach. A statement can only get a table from one of these
 // functions, so a handler can't forget a check.
 
+import error
 import json { Json }
 import keys
 import sql { Everyone, Row, Rows, Writable }
 import server/auth
-import server/http { SignedIn, Staff }
+import server/db { Tx }
+import server/http { MaybeStaff, SignedIn, Staff }
+import server/row
 import server/row_ids { Id }
 import server/tables
 
@@ -19,6 +22,13 @@ pub Role is Row
 // Anyone who works at the firm.
 pub type Colleague = SignedIn<Text>
 pub type Partner = Staff<Text>
+
+// A colleague who asks to work on a proposal. They have to be its author or a partner.
+pub type Editor = MaybeStaff<Text>
+
+pub fn person_id(colleague: Colleague) -> Int {
+  colleague.id.to_int() else panic("sign_in gives a number")
+}
 
 // The first migration adds this partner, who is there to add the real ones.
 const admin_id = 1
@@ -98,3 +108,57 @@ pub fn case_studies(_: Colleague) -> Rows<CaseStudies> { CaseStudies.rows().read
 
 // Partners keep the library, since what counts as anonymous is part of a client's permission.
 pub fn case_studies_to_manage(_: Partner) -> Writable<CaseStudies, Everyone> { CaseStudies.rows() }
+
+// ## Proposals
+
+pub type Proposals {}
+
+Proposals is tables.Shared {
+  name = "proposal"
+  fixed = ["client_id", "author_id"]
+}
+
+pub Proposals is row_ids.Table {
+  Key = Int
+  fn column() -> row_ids.Column { Proposals.whole().ids_in("id") }
+}
+
+pub type Status = draft | released
+pub Status is Json
+pub Status is Row
+
+pub fn proposals(_: Colleague) -> Rows<Proposals> { Proposals.rows().read_only() }
+
+// The right to change one draft. It reaches no other proposal's rows.
+pub check Draft { pub readonly id: Id<Proposals> }
+
+pub fn Draft.row(self) -> Writable<Proposals, Everyone> { Proposals.rows().where("id = {@id}") }
+
+pub fn start_draft(author: Colleague, edit tx: Tx, client_id: Id<Clients>, title: Str) -> Draft {
+  id = row.required(tx.execute_one<Id<Proposals>>("""
+    insert into {Proposals.rows()} (client_id, author_id, title)
+    values ({client_id}, {person_id(author)}, {title}) returning id
+    """))
+  Draft { id }
+}
+
+data Standing is Row { id: Int, author_id: Int, status: Status }
+
+fn admit_editor(editor: Editor, edit tx: Tx, id: Id<Proposals>) -> Standing {
+  found = error.found(tx.find<Standing>(Proposals.rows(), id))
+  if editor.staff is none and found.author_id != person_id(editor.caller) {
+    fail error.forbidden("That's for the proposal's author and the partners.")
+  }
+
+  found
+}
+
+// Every edit begins here, so each one raises the revision.
+pub fn edit_draft(editor: Editor, edit tx: Tx, id: Id<Proposals>) -> Draft {
+  if admit_editor(editor, edit tx, id).status == :released {
+    fail error.conflict("A released proposal can't be changed. Clone it.", code: "released")
+  }
+
+  tx.must_change("update {Proposals.rows()} set revision = revision + 1 where id = {id}")
+  Draft { id }
+}

@@ -52,5 +52,19 @@ pub Migrations is db.Schema {
         create index on case_study (client_id)
         """,
     ),
+    db.step(
+      "create_proposal",
+      """
+        create table proposal (
+          id bigserial primary key,
+          client_id bigint not null references client,
+          author_id bigint not null references person,
+          title text not null,
+          status text not null default 'draft' check (status in ('draft', 'released')),
+          revision bigint not null default 1);
+        create index on proposal (client_id, id);
+        create index on proposal (status, id)
+        """,
+    ),
   ]
 }

@@ -48,3 +48,9 @@ pub fn new_study(client: Int, named: Str, anonymous: Str? = none) -> Int {
 
   admin().post("/case-studies", body.finish()).int_at("id")
 }
+
+// Returns the new proposal's path.
+pub fn new_proposal(author: TestClient, client: Int, title: Str = "A proposal") -> Text {
+  body = json.object().put("client_id", client).put("title", title).finish()
+  "/proposals/{author.post("/proposals", body).int_at("id")}"
+}

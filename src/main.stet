@@ -12,12 +12,14 @@ import ./access { Role }
 import ./case_studies
 import ./clients
 import ./database
+import ./proposals
 import ./staff
 
 fn add_routes(edit router: http.Router<Text>) {
   staff.add_routes(edit router)
   clients.add_routes(edit router)
   case_studies.add_routes(edit router)
+  proposals.add_routes(edit router)
   router.health("/healthz", () => true)
 }
 
