@@ -162,3 +162,25 @@ pub fn edit_draft(editor: Editor, edit tx: Tx, id: Id<Proposals>) -> Draft {
   tx.must_change("update {Proposals.rows()} set revision = revision + 1 where id = {id}")
   Draft { id }
 }
+
+// ## Parts
+
+pub type Parts {}
+
+Parts is tables.Shared {
+  name = "part"
+  fixed = ["proposal_id"]
+}
+
+pub Parts is row_ids.Table {
+  Key = Int
+  fn column() -> row_ids.Column { Parts.whole().ids_in("id") }
+}
+
+pub fn parts_of(_: Colleague, id: Id<Proposals>) -> Rows<Parts> {
+  Parts.rows().where("proposal_id = {id}").read_only()
+}
+
+pub fn Draft.parts(self) -> Writable<Parts, Everyone> {
+  Parts.rows().restrict_to("proposal_id = {@id}")
+}

@@ -66,5 +66,27 @@ pub Migrations is db.Schema {
         create index on proposal (status, id)
         """,
     ),
+    db.step(
+      "create_part",
+      """
+        create table part (
+          id bigserial primary key,
+          proposal_id bigint not null references proposal on delete cascade,
+          position bigint not null,
+          kind text not null check (kind in ('section', 'biography', 'case_study')),
+          heading text not null,
+          text text not null,
+          is_confidential boolean not null,
+          price numeric(15, 2),
+          person_id bigint references person,
+          case_study_id bigint references case_study,
+          version text check (version in ('named', 'anonymous')),
+          check (kind = 'section' or (price is null and not is_confidential)),
+          check ((kind = 'biography') = (person_id is not null)),
+          check ((kind = 'case_study') = (case_study_id is not null)),
+          check ((kind = 'case_study') = (version is not null)));
+        create index on part (proposal_id, position)
+        """,
+    ),
   ]
 }

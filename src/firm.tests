@@ -54,3 +54,17 @@ pub fn new_proposal(author: TestClient, client: Int, title: Str = "A proposal") 
   body = json.object().put("client_id", client).put("title", title).finish()
   "/proposals/{author.post("/proposals", body).int_at("id")}"
 }
+
+// Returns the new part's id.
+pub fn write_section(author: TestClient, proposal: Str, text: Str) -> Int {
+  body = json.object().put("heading", "Approach").put("text", text).finish()
+  author.post("{proposal}/sections", body).int_at("id")
+}
+
+pub fn include_biography(author: TestClient, proposal: Str, person: Employee) -> Reply {
+  author.post("{proposal}/biographies", json.object().put("person_id", person.id).finish())
+}
+
+pub fn include_study(author: TestClient, proposal: Str, study: Int) -> Reply {
+  author.post("{proposal}/case-studies", json.object().put("case_study_id", study).finish())
+}

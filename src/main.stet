@@ -12,6 +12,7 @@ import ./access { Role }
 import ./case_studies
 import ./clients
 import ./database
+import ./parts
 import ./proposals
 import ./staff
 
@@ -20,6 +21,7 @@ fn add_routes(edit router: http.Router<Text>) {
   clients.add_routes(edit router)
   case_studies.add_routes(edit router)
   proposals.add_routes(edit router)
+  parts.add_routes(edit router)
   router.health("/healthz", () => true)
 }
 

@@ -1,5 +1,6 @@
 // Proposals. Each is for one client, and is a draft until a partner releases it.
 import error
+import format
 import json { Json }
 import sql { Row }
 import server/db { Page, Tx }
@@ -9,7 +10,9 @@ import server/row_ids { Id }
 import server/verbs { Verbs }
 import ./access { Clients, Colleague, Editor, People, Proposals, Status }
 import ./clients { Client }
+import ./content { PartView }
 import ./fields { Name, Paging }
+import ./parts
 
 pub fn add_routes(edit router: http.Router<Text>) {
   router.read("GET /proposals", list_proposals)
@@ -41,8 +44,11 @@ fn list_proposals(colleague: Colleague, filter: Filter, paging: Paging) -> Page<
   db.page<Proposal>(rows, "id", paging.page())
 }
 
-fn show_proposal(colleague: Colleague, edit tx: Tx, id: Id<Proposals>) -> Proposal {
-  find(colleague, edit tx, id)
+pub data Document is Json { proposal: format.Flat<Proposal>, parts: List<PartView> }
+
+pub fn show_proposal(colleague: Colleague, edit tx: Tx, id: Id<Proposals>) -> Document {
+  proposal = format.Flat(find(colleague, edit tx, id))
+  Document { proposal, parts: parts.load(colleague, edit tx, id).map(part => part.view()) }
 }
 
 data NewProposal is Json { client_id: Id<Clients>, title: Name }
