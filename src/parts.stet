@@ -21,6 +21,8 @@ pub fn add_routes(edit router: http.Router<Text>) {
   router.change("POST /proposals/:id/case-studies", add_case_study)
   router.change("PATCH /proposals/:id/parts/:part_id", edit_part)
   router.change("DELETE /proposals/:id/parts/:part_id", remove_part)
+  router.change("POST /proposals/:id/parts/:part_id/refresh", refresh_part)
+  router.change("PUT /proposals/:id/order", reorder)
 }
 
 // ## Rows
@@ -152,4 +154,31 @@ fn edit_part(
 fn remove_part(editor: Editor, edit tx: Tx, id: Id<Proposals>, part_id: Id<Parts>) {
   draft = access.edit_draft(editor, edit tx, id)
   tx.must_change("delete from {draft.parts()} where id = {part_id}")
+}
+
+// Replaces a biography or a case study with what the library has, and its client allows, today.
+fn refresh_part(editor: Editor, edit tx: Tx, id: Id<Proposals>, part_id: Id<Parts>) -> PartView {
+  draft = access.edit_draft(editor, edit tx, id)
+  before = error.found(tx.find<PartRow>(draft.parts(), part_id))
+  part = match before.columns.part().kind {
+    :section(_, _) => fail error.bad_request("A section isn't from the library.")
+    :biography(person) => current_biography(editor.caller, edit tx, person)
+    :case_study(study, _) => permitted_study(editor.caller, edit tx, draft, study)
+  }
+
+  tx.save(draft.parts(), before, PartRow { id: part_id, columns: part.columns() })
+  SavedPart { id: part_id, part }.view()
+}
+
+data Order is Json { part_ids: List<Int> }
+
+fn reorder(editor: Editor, edit tx: Tx, id: Id<Proposals>, order: Order) {
+  rows = access.edit_draft(editor, edit tx, id).parts()
+  error.check(
+    order.part_ids.sorted() == tx.all<Int>("select id from {rows} order by id"),
+    "List each of the proposal's parts once.",
+  )
+  tx.execute(
+    "update {rows} set position = array_position({order.part_ids}::bigint[], id) where proposal_id = {id}"
+  )
 }

@@ -66,3 +66,37 @@ test "a case study is added in the version that its client allows" {
     expect include_study(ann, path, study).text_at("text") == "Acme grew."
   })
 }
+
+test "refreshing a part fetches what's allowed today" {
+  with_server(() => {
+    (ann, acme) = (hire("Ann Lee"), new_client("Acme", "named"))
+    path = new_proposal(ann.calls, new_client("Globex"))
+    study =
+      include_study(ann.calls, path, new_study(acme, "Acme grew.", "A bank grew.")).int_at("id")
+    biography = include_biography(ann.calls, path, ann).int_at("id")
+
+    firm.set_reuse(acme, "anonymous")
+    expect admin().patch("/staff/{ann.id}", `{"biography": "Audits."}`).status() == 200
+    for id in [study, biography] {
+      expect ann.calls.post("{path}/parts/{id}/refresh", "").status() == 200
+    }
+
+    shown = ann.calls.get(path)
+    expect shown.text_at("parts.0.version") == "anonymous" and not shown.contains("Acme")
+    expect shown.text_at("parts.1.text") == "Audits."
+  })
+}
+
+test "parts can be put in any order" {
+  with_server(() => {
+    ann = hire("Ann Lee").calls
+    path = new_proposal(ann, new_client("Acme"))
+    (first, second) = (write_section(ann, path, "One"), write_section(ann, path, "Two"))
+    expect ann.put("{path}/order", "\{\"part_ids\": [{first}, {first}]}").status() == 400
+    expect ann.put("{path}/order", "\{\"part_ids\": [{second}, {first}]}").status() == 204
+    _ = write_section(ann, path, "Three")
+
+    shown = ann.get(path)
+    expect [0, 1, 2].map(at => shown.text_at("parts.{at}.text")) == ["Two", "One", "Three"]
+  })
+}
