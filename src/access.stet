@@ -184,3 +184,23 @@ pub fn parts_of(_: Colleague, id: Id<Proposals>) -> Rows<Parts> {
 pub fn Draft.parts(self) -> Writable<Parts, Everyone> {
   Parts.rows().restrict_to("proposal_id = {@id}")
 }
+
+// ## Comments
+
+pub type Comments {}
+
+Comments is tables.Shared {
+  name = "comment"
+  fixed = ["proposal_id", "author_id"]
+}
+
+pub Comments is row_ids.Table {
+  Key = Int
+  fn column() -> row_ids.Column { Comments.whole().ids_in("id") }
+}
+
+// package.stet lets only comments.stet call this, so no clone can copy a comment.
+pub fn comments_on(editor: Editor, edit tx: Tx, id: Id<Proposals>) -> Writable<Comments, Everyone> {
+  _ = admit_editor(editor, edit tx, id)
+  Comments.rows().restrict_to("proposal_id = {id}")
+}

@@ -88,5 +88,17 @@ pub Migrations is db.Schema {
         create index on part (proposal_id, position)
         """,
     ),
+    db.step(
+      "create_comment",
+      """
+        create table comment (
+          id bigserial primary key,
+          proposal_id bigint not null references proposal on delete cascade,
+          author_id bigint not null references person,
+          text text not null,
+          written_at timestamptz not null default now());
+        create index on comment (proposal_id, id)
+        """,
+    ),
   ]
 }

@@ -11,6 +11,7 @@ import server/http
 import ./access { Role }
 import ./case_studies
 import ./clients
+import ./comments
 import ./database
 import ./parts
 import ./proposals
@@ -22,6 +23,7 @@ fn add_routes(edit router: http.Router<Text>) {
   case_studies.add_routes(edit router)
   proposals.add_routes(edit router)
   parts.add_routes(edit router)
+  comments.add_routes(edit router)
   router.health("/healthz", () => true)
 }
 
