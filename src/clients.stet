@@ -33,6 +33,10 @@ pub data Client is Json, Row {
 
 pub fn Client.names(self) -> List<Name> { [@name] + @aliases }
 
+pub fn load_all(colleague: Colleague, edit tx: Tx) -> List<Client> {
+  tx.all<Client>("select * from {access.clients(colleague)} order by id")
+}
+
 fn list_clients(colleague: Colleague, paging: Paging) -> Page<Client> {
   db.page<Client>(access.clients(colleague), "id", paging.page())
 }

@@ -68,3 +68,11 @@ pub fn include_biography(author: TestClient, proposal: Str, person: Employee) ->
 pub fn include_study(author: TestClient, proposal: Str, study: Int) -> Reply {
   author.post("{proposal}/case-studies", json.object().put("case_study_id", study).finish())
 }
+
+// Returns each flag's problem and what it found.
+pub fn flags(reader: TestClient, proposal: Str) -> List<Text> {
+  report = reader.get("{proposal}/flags")
+  List.filled_by(report.int_at("flags.size"), at => {
+    "{report.text_at("flags.{at}.problem")} {report.text_at("flags.{at}.found")}"
+  })
+}

@@ -15,6 +15,7 @@ import ./comments
 import ./database
 import ./parts
 import ./proposals
+import ./release
 import ./staff
 
 fn add_routes(edit router: http.Router<Text>) {
@@ -24,6 +25,7 @@ fn add_routes(edit router: http.Router<Text>) {
   proposals.add_routes(edit router)
   parts.add_routes(edit router)
   comments.add_routes(edit router)
+  release.add_routes(edit router)
   router.health("/healthz", () => true)
 }
 

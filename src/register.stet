@@ -86,3 +86,13 @@ fn breaks_in(text: Str, split: [Word], mention: Mention, spelling: Str) -> List<
 
   breaks
 }
+
+// Returns just the first sighting of each entry.
+pub fn Register.first_sightings<T>(self, text: Str) -> List<Sighting> {
+  var firsts = List<Sighting>(), indexes = Set<Size>()
+  for seen in @sightings(text) {
+    if indexes.add(seen.mention.index) { firsts.push(seen) }
+  }
+
+  firsts
+}

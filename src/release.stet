@@ -1,0 +1,62 @@
+// A proposal's flags, as they are today.
+import json { Json }
+import sql { Row }
+import server/db { Tx }
+import server/http
+import server/row_ids { Id }
+import server/verbs { Verbs }
+import ./access { CaseStudies, Clients, Colleague, Parts, People, Proposals }
+import ./clients { Client, Reuse }
+import ./parts
+import ./proposals { Proposal }
+import ./register
+import ./review { Directory, Flag, Permission }
+
+pub fn add_routes(edit router: http.Router<Text>) {
+  router.query("GET /proposals/:id/flags", show_flags)
+}
+
+data StudyOwner is Row { id: Id<CaseStudies>, client_id: Id<Clients>, reuse: Reuse }
+data Leaver is Row { id: Id<People>, name: Text }
+
+pub fn load_directory(colleague: Colleague, edit tx: Tx) -> Directory {
+  var client_names = register.empty<Permission>()
+  for client in clients.load_all(colleague, edit tx) {
+    for name in client.names() {
+      client_names.add(name, Permission { client_id: client.id, reuse: client.reuse })
+    }
+  }
+
+  studies = tx.all<StudyOwner>("""
+    select case_study.id, client_id, reuse
+    from {access.case_studies(colleague)} join {access.clients(colleague)} on client.id = client_id
+    """)
+
+  leavers =
+    tx.all<Leaver>("select id, name from {access.people(colleague)} where has_left order by id")
+  var leaver_names = register.empty<Id<People>>()
+  for leaver in leavers { leaver_names.add(leaver.name, leaver.id) }
+
+  Directory {
+    client_names,
+    studies: Map.of(
+      studies,
+      study => (study.id, Permission { client_id: study.client_id, reuse: study.reuse }),
+    ),
+    leaver_names,
+    leavers: Set.of(leavers.map(leaver => leaver.id)),
+  }
+}
+
+pub fn flags_of(colleague: Colleague, edit tx: Tx, proposal: Proposal) -> List<Flag> {
+  saved = parts.load(colleague, edit tx, proposal.id)
+  load_directory(colleague, edit tx).flags(proposal.client_id, proposal.title, saved)
+}
+
+pub data Report is Json { id: Id<Proposals>, revision: Int, is_blocked: Bool, flags: List<Flag> }
+
+fn show_flags(colleague: Colleague, edit tx: Tx, id: Id<Proposals>) -> Report {
+  proposal = proposals.find(colleague, edit tx, id)
+  flags = flags_of(colleague, edit tx, proposal)
+  Report { id, revision: proposal.revision, is_blocked: review.is_blocked(flags), flags }
+}
