@@ -163,6 +163,15 @@ pub fn edit_draft(editor: Editor, edit tx: Tx, id: Id<Proposals>) -> Draft {
   Draft { id }
 }
 
+// Only the revision that the partner read is released.
+pub fn mark_released(partner: Partner, edit tx: Tx, id: Id<Proposals>, revision: Int) {
+  tx.must_change("""
+    update {Proposals.rows()}
+    set status = 'released', approved_by = {person_id(http.caller_of_staff(partner))}, released_at = now()
+    where id = {id} and revision = {revision}
+    """)
+}
+
 // ## Parts
 
 pub type Parts {}

@@ -1,5 +1,6 @@
 // The tables, and the rules that the database keeps whichever route or program writes to it.
 import server/db
+import server/db_rules
 import server/idempotency_sql
 
 pub type Migrations {}
@@ -99,6 +100,36 @@ pub Migrations is db.Schema {
           written_at timestamptz not null default now());
         create index on comment (proposal_id, id)
         """,
+    ),
+    db.step(
+      "record_releases",
+      """
+        alter table proposal
+          add approved_by bigint references person,
+          add released_at timestamptz,
+          add check ((status = 'released') = (approved_by is not null)),
+          add check ((status = 'released') = (released_at is not null))
+        """,
+    ),
+    db_rules.on_update("released_is_final", "proposal", "old.status = 'draft'"),
+    db_rules.on_delete("released_is_kept", "proposal", "old.status = 'draft'"),
+    db_rules.on_insert(
+      "released_gains_no_part",
+      "part",
+      "not exists (select 1 from proposal where id = new.proposal_id and status = 'released')",
+    ),
+    db_rules.on_update(
+      "released_parts_are_final",
+      "part",
+      """
+        new.proposal_id = old.proposal_id
+          and not exists (select 1 from proposal where id = old.proposal_id and status = 'released')
+        """,
+    ),
+    db_rules.on_delete(
+      "released_loses_no_part",
+      "part",
+      "not exists (select 1 from proposal where id = old.proposal_id and status = 'released')",
     ),
   ]
 }

@@ -76,3 +76,12 @@ pub fn flags(reader: TestClient, proposal: Str) -> List<Text> {
     "{report.text_at("flags.{at}.problem")} {report.text_at("flags.{at}.found")}"
   })
 }
+
+// Releases the proposal as it is now.
+pub fn approve(partner: TestClient, proposal: Str) -> Reply {
+  approve_revision(partner, proposal, partner.get(proposal).int_at("revision"))
+}
+
+pub fn approve_revision(partner: TestClient, proposal: Str, revision: Int) -> Reply {
+  partner.post("{proposal}/release", json.object().put("revision", revision).finish())
+}

@@ -29,6 +29,8 @@ pub data Proposal is Json, Row {
   title: Name,
   status: Status,
   revision: Int,  // Every edit raises this.
+  approved_by: Id<People>?,
+  released_at: Moment?,
 }
 
 pub fn find(colleague: Colleague, edit tx: Tx, id: Id<Proposals>) -> Proposal {

@@ -1,11 +1,12 @@
-// A proposal's flags, as they are today.
+// A proposal's flags as they are today, and its release by a partner.
+import error
 import json { Json }
 import sql { Row }
 import server/db { Tx }
 import server/http
 import server/row_ids { Id }
 import server/verbs { Verbs }
-import ./access { CaseStudies, Clients, Colleague, Parts, People, Proposals }
+import ./access { CaseStudies, Clients, Colleague, Partner, People, Proposals }
 import ./clients { Client, Reuse }
 import ./parts
 import ./proposals { Proposal }
@@ -14,6 +15,7 @@ import ./review { Directory, Flag, Permission }
 
 pub fn add_routes(edit router: http.Router<Text>) {
   router.query("GET /proposals/:id/flags", show_flags)
+  router.change("POST /proposals/:id/release", release)
 }
 
 data StudyOwner is Row { id: Id<CaseStudies>, client_id: Id<Clients>, reuse: Reuse }
@@ -59,4 +61,25 @@ fn show_flags(colleague: Colleague, edit tx: Tx, id: Id<Proposals>) -> Report {
   proposal = proposals.find(colleague, edit tx, id)
   flags = flags_of(colleague, edit tx, proposal)
   Report { id, revision: proposal.revision, is_blocked: review.is_blocked(flags), flags }
+}
+
+data Approval is Json { revision: Int }
+
+fn release(partner: Partner, edit tx: Tx, id: Id<Proposals>, approval: Approval) -> Proposal {
+  colleague = http.caller_of_staff(partner)
+  proposal = proposals.find(colleague, edit tx, id)
+  if proposal.status == :released {
+    fail error.conflict("It's already released.", code: "released")
+  }
+
+  if proposal.revision != approval.revision {
+    fail error.conflict("It has been edited since that revision. Read it again.", code: "edited")
+  }
+
+  if review.is_blocked(flags_of(colleague, edit tx, proposal)) {
+    fail error.conflict("It has flags that block its release.", code: "flagged")
+  }
+
+  access.mark_released(partner, edit tx, id, approval.revision)
+  proposals.find(colleague, edit tx, id)
 }
