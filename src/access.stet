@@ -90,6 +90,11 @@ pub fn new_clients(_: Colleague) -> Writable<Clients, Everyone> {
 
 pub fn taken_names(_: Colleague) -> Writable<TakenNames, Everyone> { TakenNames.rows() }
 
+pub type RegisterLock {}
+RegisterLock is tables.Shared { name = "register_lock" }
+
+pub fn register_lock(_: Colleague) -> Writable<RegisterLock, Everyone> { RegisterLock.rows() }
+
 // ## Case studies
 
 pub type CaseStudies {}

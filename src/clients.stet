@@ -45,12 +45,25 @@ fn show_client(colleague: Colleague, id: Id<Clients>) -> Client {
   error.found(db.find<Client>(access.clients(colleague), id))
 }
 
+// A serializable release could still commit after a withdrawal had been answered, on what it read
+// before. So a release holds one row that every change to a client has to write.
+pub fn hold_register(colleague: Colleague, edit tx: Tx) {
+  _ = row.required(
+    tx.execute_one<Int>("select changes from {access.register_lock(colleague)} for share")
+  )
+}
+
+fn begin_change(colleague: Colleague, edit tx: Tx) {
+  tx.must_change("update {access.register_lock(colleague)} set changes = changes + 1 where true")
+}
+
 const max_aliases = 50
 
 data NewClient is Json { name: Name, aliases: List<Name> = [], contact: Name?, address: Name? }
 
 // A new client allows no reuse until a partner says otherwise.
 fn add_client(colleague: Colleague, edit tx: Tx, new: NewClient) -> Created<Client> {
+  begin_change(colleague, edit tx)
   client = row.required(tx.execute_one<Client>("""
     insert into {access.new_clients(colleague)} (name, aliases, contact, address)
     values ({new.name}, {new.aliases}::text[], {new.contact}, {new.address}) returning *
@@ -73,6 +86,8 @@ fn change_client(
   id: Id<Clients>,
   patch: http.Patch<ClientDetails>,
 ) -> Client {
+  colleague = http.caller_of_staff(partner)
+  begin_change(colleague, edit tx)
   clients = access.clients_to_manage(partner)
   before = error.found(tx.find<Client>(clients, id))
   ClientDetails { name, aliases, contact, address, reuse } = patch.applied_to(ClientDetails {
@@ -88,7 +103,7 @@ fn change_client(
   if name != before.name { after.aliases.push_unique(before.name) }
 
   tx.save(clients, before, after)
-  register_names(http.caller_of_staff(partner), edit tx, after)
+  register_names(colleague, edit tx, after)
   after
 }
 

@@ -131,5 +131,9 @@ pub Migrations is db.Schema {
       "part",
       "not exists (select 1 from proposal where id = old.proposal_id and status = 'released')",
     ),
+    db.step(
+      "create_register_lock",
+      "create table register_lock (changes bigint not null); insert into register_lock values (0)",
+    ),
   ]
 }

@@ -17,6 +17,7 @@ import ./parts
 import ./proposals
 import ./release
 import ./staff
+import ./withdrawals
 
 fn add_routes(edit router: http.Router<Text>) {
   staff.add_routes(edit router)
@@ -26,6 +27,7 @@ fn add_routes(edit router: http.Router<Text>) {
   parts.add_routes(edit router)
   comments.add_routes(edit router)
   release.add_routes(edit router)
+  withdrawals.add_routes(edit router)
   router.health("/healthz", () => true)
 }
 

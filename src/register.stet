@@ -10,9 +10,7 @@ pub type Register<T> { pub readonly finder: Finder, pub readonly entries: List<E
 
 pub fn empty<T>() -> Register<T> { Register { finder: Finder(), entries: [] } }
 
-pub fn Register.add<T: Copy>(edit self, name: Str, owner: T) {
-  from owner
-
+pub fn Register.add<T: Copy + Owned>(edit self, name: Str, owner: T) {
   for phrase in names.phrases(name) { @add_phrase(phrase, Entry { owner, spelling: name }) }
 }
 

@@ -67,6 +67,8 @@ data Approval is Json { revision: Int }
 
 fn release(partner: Partner, edit tx: Tx, id: Id<Proposals>, approval: Approval) -> Proposal {
   colleague = http.caller_of_staff(partner)
+  clients.hold_register(colleague, edit tx)
+
   proposal = proposals.find(colleague, edit tx, id)
   if proposal.status == :released {
     fail error.conflict("It's already released.", code: "released")

@@ -1,0 +1,58 @@
+// The drafts that a client's permission, as it is today, keeps from being released.
+import error
+import format
+import json { Json }
+import server/db { Tx }
+import server/http
+import server/row_ids { Id }
+import server/verbs { Verbs }
+import ./access { Clients, Partner }
+import ./clients { Client }
+import ./parts
+import ./proposals { Proposal }
+import ./release
+import ./review { Flag }
+
+pub fn add_routes(edit router: http.Router<Text>) {
+  router.query("GET /clients/:id/affected-drafts", list_affected)
+}
+
+// Every draft is read afresh, since an index of names would miss an alias that's added later. These
+// limit how much one request reads.
+const max_drafts = 5_000
+const max_bytes = 20_000_000
+
+type DraftCount = Int where 1 <= it <= max_drafts
+data Range is http.Query { after: Int = 0, limit: DraftCount = max_drafts }
+
+data AffectedDraft is Json { proposal: format.Flat<Proposal>, flags: List<Flag> }
+
+// `next` is there if some drafts haven't been read yet, even when `items` is empty.
+data Affected is Json { items: List<AffectedDraft>, next: Int? }
+
+fn list_affected(partner: Partner, edit tx: Tx, id: Id<Clients>, range: Range) -> Affected {
+  colleague = http.caller_of_staff(partner)
+  _ = error.found(tx.find<Client>(access.clients(colleague), id))
+  directory = release.load_directory(colleague, edit tx)
+  drafts = tx.all<Proposal>("""
+    select * from {access.proposals(colleague)}
+    where status = 'draft' and id > {range.after} order by id limit {range.limit + 1}
+    """)
+
+  var items = List<AffectedDraft>(), bytes_read = 0
+  for at, draft in drafts {
+    if at == range.limit or bytes_read >= max_bytes {
+      return Affected { items, next: drafts[at - 1].id.value }
+    }
+
+    saved = parts.load(colleague, edit tx, draft.id)
+    bytes_read += saved.sum(each => each.part.heading.size + each.part.text.size)
+    flags =
+      directory.flags(draft.client_id, draft.title, saved).filter(flag => flag.client_id == id)
+    if not flags.is_empty() {
+      items.push(AffectedDraft { proposal: format.Flat(draft), flags })
+    }
+  }
+
+  Affected { items, next: none }
+}

@@ -1,0 +1,100 @@
+import keys
+import tasks
+import server/scenarios { Reply }
+import server/test_db
+import ./firm {
+  admin, approve, approve_revision, hire, include_study, new_client, new_proposal, new_study,
+  set_reuse, write_section,
+}
+import ./main { with_server }
+
+with scenarios
+with Keys, KeyChecks = firm.test_keys()
+
+fn titles(page: Reply) -> List<Text> {
+  List.filled_by(page.int_at("items.size"), at => page.text_at("items.{at}.title"))
+}
+
+fn affected(client: Int) -> List<Text> { titles(admin().get("/clients/{client}/affected-drafts")) }
+
+test "each withdrawal lists just the drafts that it affects" {
+  with_server(() => {
+    (ann, globex) = (hire("Ann Lee").calls, new_client("Globex"))
+    acme = new_client("Acme", "anonymous", aliases: ["Roadrunner"])
+    study = new_study(acme, "The anvil maker grew.", "A firm grew.")
+    _ = include_study(ann, new_proposal(ann, globex, "anonymous study"), study)
+
+    set_reuse(acme, "named")
+    _ = include_study(ann, new_proposal(ann, globex, "named study"), study)
+    _ = write_section(ann, new_proposal(ann, globex, "alias"), "As roadrunner found.")
+    _ = new_proposal(ann, globex, "Acme in the title")
+    _ = include_study(ann, new_proposal(ann, acme, "Acme's own"), study)
+    _ = (new_client("Initech"), new_proposal(ann, globex, "Initech is someone else"))
+    expect approve(admin(), new_proposal(ann, globex, "Acme, released")).status() == 200
+    expect affected(acme).is_empty()
+
+    set_reuse(acme, "anonymous")
+    expect affected(acme) == ["named study", "alias", "Acme in the title"]
+
+    set_reuse(acme, "none")
+    expect affected(acme) == ["anonymous study", "named study", "alias", "Acme in the title"]
+    expect ann.get("/clients/{acme}/affected-drafts").status() == 403
+    expect admin().get("/clients/99/affected-drafts").status() == 404
+  })
+}
+
+test "following `next` skips no draft" {
+  with_server(() => {
+    (acme, globex) = (new_client("Acme"), new_client("Globex"))
+    for title in ["Acme 1", "Acme 2", "Clean", "Clean", "Acme 3", "Acme 4"] {
+      _ = new_proposal(admin(), globex, title)
+    }
+
+    var found = List<Text>(), after = 0
+    limit = each(1, 2, 4, 6)
+    loop {
+      page = admin().get("/clients/{acme}/affected-drafts?limit={limit}&after={after}")
+      found.append(titles(page))
+      if not page.body.contains(`"next"`) { break }
+      after = page.int_at("next")
+    }
+
+    expect found == ["Acme 1", "Acme 2", "Acme 3", "Acme 4"]
+  })
+}
+
+// The release has made its checks and is waiting to write when the client withdraws.
+test "a draft that was listed as affected isn't released by a request that was under way" {
+  with_server(() => {
+    acme = new_client("Acme", "named")
+    path = new_proposal(admin(), new_client("Globex"), "Like Acme")
+
+    outcomes = tasks.map_index(3, i => match i {
+      0 => {
+        hold_proposals(2s)
+        false
+      }
+      1 => {
+        scenarios.wait(100ms)
+        approve_revision(admin(), path, 1).status() == 200
+      }
+      else => {
+        scenarios.wait(500ms)
+        set_reuse(acme, "none")
+        not affected(acme).is_empty()
+      }
+    })
+
+    (was_released, was_listed) = (outcomes[1], outcomes[2])
+    expect was_released != was_listed
+  })
+}
+
+fn hold_proposals(time: Duration) {
+  with db.Pool = db.new_pool(), db.Db = test_db.of_scene() {
+    db.transaction_no_retry(tx => {
+      _ = tx.execute_all<Int>("select id from proposal for update")
+      scenarios.wait(time)
+    })
+  }
+}
