@@ -99,6 +99,15 @@ test "a release waits until another client's name is permitted or gone" {
   })
 }
 
+test "a blank that's left in blocks a release" {
+  with_server(() => {
+    path = new_proposal(admin(), new_client("Globex"))
+    _ = write_section(admin(), path, "Dear [client contact], it costs $[price].")
+    expect firm.flags(admin(), path) == ["blank [price]", "blank [client contact]"]
+    expect approve(admin(), path).text_at("code") == "flagged"
+  })
+}
+
 test "nothing changes a released proposal" {
   with_server(() => {
     (ann, acme, globex) = (hire("Ann Lee"), new_client("Acme", "named"), new_client("Globex"))

@@ -5,7 +5,7 @@ import server/row_ids { Id }
 import ./access { CaseStudies, Clients, Parts, People }
 import ./case_studies { allowance, allows }
 import ./clients { Reuse }
-import ./content { SavedPart }
+import ./content { Blank, SavedPart }
 import ./register { Register }
 
 pub data Permission { client_id: Id<Clients>, reuse: Reuse }
@@ -21,6 +21,7 @@ pub data Directory {
 pub table Problem          | blocks_release: Bool {
   client_name              | true
   case_study_not_permitted | true
+  blank                    | true
   departed_staff           | false
 }
 
@@ -68,7 +69,7 @@ fn Directory.source_flag(self, reader: Id<Clients>, saved: SavedPart) -> Flag? {
 }
 
 fn Directory.text_flags(self, reader: Id<Clients>, text: Str, part_id: Id<Parts>?) -> List<Flag> {
-  @client_flags(reader, text, part_id) + @leaver_flags(text, part_id)
+  @client_flags(reader, text, part_id) + @leaver_flags(text, part_id) + blank_flags(text, part_id)
 }
 
 // Each name is flagged where it first appears in the text.
@@ -95,4 +96,9 @@ fn Directory.leaver_flags(self, text: Str, part_id: Id<Parts>?) -> List<Flag> {
     found: text[seen.start..seen.end],
     person_id: @leaver_names.entries[seen.mention.index].owner,
   })
+}
+
+fn blank_flags(text: Str, part_id: Id<Parts>?) -> List<Flag> {
+  left = Blank.all.filter(blank => text.contains(blank.marker))
+  left.map(blank => Flag { problem: :blank, part_id, found: blank.marker })
 }
