@@ -1,0 +1,56 @@
+import server/row_ids { Id }
+import ./access { Clients }
+import ./fields { Name }
+
+fn client(
+  id: Int,
+  name: Name,
+  aliases: List<Name> = [],
+  contact: Name? = none,
+  address: Name? = none,
+) -> Client {
+  Client { id: Id<Clients>(id), name, aliases, contact, address, reuse: :no_reuse }
+}
+
+fn acme() -> Client {
+  client(1, "Acme Inc.", ["Acme", "Acme (UK)", "Target"], "Jo Bloggs", "1 Acme Way, Leeds")
+}
+
+fn swapped_to(new: Client, text: Str) -> Text {
+  between(acme(), new, [acme(), new, client(3, "Acme Bank")]).apply(text)
+}
+
+fn swapped(text: Str) -> Text {
+  swapped_to(client(2, "Globex", [], "Sam Roe", "9 Elm St"), text)
+}
+
+expect swapped("Dear Jo Bloggs, ACME's plan suits Acme (UK).")
+  == "Dear Sam Roe, Globex's plan suits Globex."
+
+expect swapped("To 1 Acme Way\nLeeds") == "To 9 Elm St"
+
+expect swapped("Acme Inc. is big. We like Acme Inc. So do you.")
+  == "Globex is big. We like Globex. So do you."
+
+expect swapped_to(client(2, "Globex Ltd."), "We like Acme.") == "We like Globex Ltd."
+
+test "what may not be the old client's name is left alone" {
+  text = each("our target is jo@acme.com", "Acme Bank", "Acmeology", "Acme; Inc")
+  expect swapped(text) == text
+}
+
+test "a new name that has the old one in it is swapped once" {
+  expect swapped_to(client(2, "Acme Foods"), "Acme and Acme Foods") == "Acme Foods and Acme Foods"
+}
+
+test "a detail that the new client lacks becomes a blank, which a later clone fills" {
+  expect swapped_to(client(2, "Globex"), "Dear Jo Bloggs") == "Dear [client contact]"
+  expect swapped("[client contact], [client address]") == "Sam Roe, 9 Elm St"
+}
+
+expect swapped_to(acme(), "Acme (UK) and Target") == "Acme (UK) and Target"
+
+test "the text around a name is kept exactly" (before: Text, after: Text) {
+  expect swapped("{before} for Acme to {after}")
+    == "{swapped(before + " for")} Globex {swapped("to " + after)}"
+}
