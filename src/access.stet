@@ -139,10 +139,16 @@ pub check Draft { pub readonly id: Id<Proposals> }
 
 pub fn Draft.row(self) -> Writable<Proposals, Everyone> { Proposals.rows().where("id = {@id}") }
 
-pub fn start_draft(author: Colleague, edit tx: Tx, client_id: Id<Clients>, title: Str) -> Draft {
+pub fn start_draft(
+  author: Colleague,
+  edit tx: Tx,
+  client_id: Id<Clients>,
+  title: Str,
+  source_id: Id<Proposals>? = none,
+) -> Draft {
   id = row.required(tx.execute_one<Id<Proposals>>("""
-    insert into {Proposals.rows()} (client_id, author_id, title)
-    values ({client_id}, {person_id(author)}, {title}) returning id
+    insert into {Proposals.rows()} (client_id, author_id, title, source_id)
+    values ({client_id}, {person_id(author)}, {title}, {source_id}) returning id
     """))
   Draft { id }
 }

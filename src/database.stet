@@ -135,5 +135,7 @@ pub Migrations is db.Schema {
       "create_register_lock",
       "create table register_lock (changes bigint not null); insert into register_lock values (0)",
     ),
+    // This has no foreign key, since deleting a source mustn't change a released clone.
+    db.step("record_sources", "alter table proposal add source_id bigint"),
   ]
 }

@@ -11,6 +11,7 @@ import server/http
 import ./access { Role }
 import ./case_studies
 import ./clients
+import ./clones
 import ./comments
 import ./database
 import ./parts
@@ -28,6 +29,7 @@ fn add_routes(edit router: http.Router<Text>) {
   comments.add_routes(edit router)
   release.add_routes(edit router)
   withdrawals.add_routes(edit router)
+  clones.add_routes(edit router)
   router.health("/healthz", () => true)
 }
 

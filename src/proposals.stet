@@ -26,6 +26,7 @@ pub data Proposal is Json, Row {
   id: Id<Proposals>,
   client_id: Id<Clients>,
   author_id: Id<People>,
+  source_id: Int?,  // What it was cloned from, which may have been deleted since.
   title: Name,
   status: Status,
   revision: Int,  // Every edit raises this.
