@@ -145,10 +145,12 @@ pub fn start_draft(
   client_id: Id<Clients>,
   title: Str,
   source_id: Id<Proposals>? = none,
+  source_client_id: Id<Clients>? = none,
 ) -> Draft {
   id = row.required(tx.execute_one<Id<Proposals>>("""
-    insert into {Proposals.rows()} (client_id, author_id, title, source_id)
-    values ({client_id}, {person_id(author)}, {title}, {source_id}) returning id
+    insert into {Proposals.rows()} (client_id, author_id, title, source_id, source_client_id)
+    values ({client_id}, {person_id(author)}, {title}, {source_id}, {source_client_id})
+    returning id
     """))
   Draft { id }
 }

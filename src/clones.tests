@@ -94,6 +94,20 @@ test "a clone flags the names that are left, and the staff who have gone" {
   })
 }
 
+test "the previous client's name is flagged in a section even if it's permitted, but doesn't block" {
+  with_server(() => {
+    acme = new_client("Acme", "named")
+    source = new_proposal(admin(), acme)
+    _ = write_section(admin(), source, "See acme.com.")
+    _ = include_study(admin(), source, new_study(acme, "Acme grew."))
+    expect firm.flags(admin(), path_of(clone_for(admin(), source, acme))).is_empty()
+
+    path = path_of(clone_for(admin(), source, new_client("Globex")))
+    expect firm.flags(admin(), path) == ["leftover_name acme"]
+    expect approve(admin(), path).status() == 200
+  })
+}
+
 test "editing a clone leaves its source alone" {
   with_server(() => {
     (ann, acme) = (hire("Ann Lee"), new_client("Acme", "named"))

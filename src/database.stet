@@ -137,5 +137,9 @@ pub Migrations is db.Schema {
     ),
     // This has no foreign key, since deleting a source mustn't change a released clone.
     db.step("record_sources", "alter table proposal add source_id bigint"),
+    db.step(
+      "record_source_clients",
+      "alter table proposal add source_client_id bigint references client",
+    ),
   ]
 }

@@ -27,6 +27,7 @@ pub data Proposal is Json, Row {
   client_id: Id<Clients>,
   author_id: Id<People>,
   source_id: Int?,  // What it was cloned from, which may have been deleted since.
+  source_client_id: Id<Clients>?,
   title: Name,
   status: Status,
   revision: Int,  // Every edit raises this.

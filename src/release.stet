@@ -52,7 +52,13 @@ pub fn load_directory(colleague: Colleague, edit tx: Tx) -> Directory {
 
 pub fn flags_of(colleague: Colleague, edit tx: Tx, proposal: Proposal) -> List<Flag> {
   saved = parts.load(colleague, edit tx, proposal.id)
-  load_directory(colleague, edit tx).flags(proposal.client_id, proposal.title, saved)
+  directory = load_directory(colleague, edit tx)
+  var flags = directory.flags(proposal.client_id, proposal.title, saved)
+  if proposal.source_client_id is some(previous) and previous != proposal.client_id {
+    flags.append(directory.leftovers(previous, proposal.title, saved))
+  }
+
+  flags
 }
 
 pub data Report is Json { id: Id<Proposals>, revision: Int, is_blocked: Bool, flags: List<Flag> }

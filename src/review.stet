@@ -22,6 +22,7 @@ pub table Problem          | blocks_release: Bool {
   client_name              | true
   case_study_not_permitted | true
   blank                    | true
+  leftover_name            | false
   departed_staff           | false
 }
 
@@ -101,4 +102,39 @@ fn Directory.leaver_flags(self, text: Str, part_id: Id<Parts>?) -> List<Flag> {
 fn blank_flags(text: Str, part_id: Id<Parts>?) -> List<Flag> {
   left = Blank.all.filter(blank => text.contains(blank.marker))
   left.map(blank => Flag { problem: :blank, part_id, found: blank.marker })
+}
+
+// A clone's previous client may allow its name, which is still likely to be a slip in the title or
+// a section. If it doesn't allow it, `flags` has that.
+pub fn Directory.leftovers(
+  self,
+  previous: Id<Clients>,
+  title: Str,
+  parts: [SavedPart],
+) -> List<Flag> {
+  var flags = @leftovers_in(previous, title, none)
+  for saved in parts {
+    if saved.part.kind is not :section(_, _) { continue }
+    flags.append(@leftovers_in(previous, saved.part.heading, saved.id))
+    flags.append(@leftovers_in(previous, saved.part.text, saved.id))
+  }
+
+  flags
+}
+
+fn Directory.leftovers_in(
+  self,
+  previous: Id<Clients>,
+  text: Str,
+  part_id: Id<Parts>?,
+) -> List<Flag> {
+  wanted = Permission { client_id: previous, reuse: :named }
+  @client_names.first_sightings(text)
+    .filter(seen => @client_names.entries[seen.mention.index].owner == wanted)
+    .map(seen => Flag {
+      problem: :leftover_name,
+      part_id,
+      found: text[seen.start..seen.end],
+      client_id: previous,
+    })
 }
