@@ -20,6 +20,8 @@ import ./release
 import ./staff
 import ./withdrawals
 
+const review_limit = 60s
+
 fn add_routes(edit router: http.Router<Text>) {
   staff.add_routes(edit router)
   clients.add_routes(edit router)
@@ -27,9 +29,14 @@ fn add_routes(edit router: http.Router<Text>) {
   proposals.add_routes(edit router)
   parts.add_routes(edit router)
   comments.add_routes(edit router)
-  release.add_routes(edit router)
-  withdrawals.add_routes(edit router)
-  clones.add_routes(edit router)
+
+  // These read every word of a proposal, which can have 5 MB of them.
+  router.with(http.Options { cpu: review_limit, time_limit: review_limit }, group => {
+    clones.add_routes(edit group)
+    release.add_routes(edit group)
+    withdrawals.add_routes(edit group)
+  })
+
   router.health("/healthz", () => true)
 }
 
@@ -51,6 +58,7 @@ fn main() {
   // Transactions behave as if they ran one at a time, across all copies of the server. So what a
   // handler has checked is still true when it commits.
   var opened = db.open_from_settings(db.all_serializable())
+  opened.idle_transaction_timeout = review_limit  // A review runs between two statements.
   opened.migrate<database.Migrations>()
 
   // Up to four cores serve requests. They share what's created above, and the database's

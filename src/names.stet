@@ -12,15 +12,22 @@ pub fn phrases(name: Str) -> List<Phrase> {
   [spaced, [spaced.join("")]]
 }
 
+// Many names begin with the same word, such as "The" or "Bank". So a search tries each size that a
+// phrase with that first word has, and not each phrase.
 pub type Finder {
   pub readonly phrases: List<Phrase> = [],
-  by_first_word: Map<Text, List<Size>> = Map(),
+  sizes: Map<Text, List<Size>> = Map(),
+  indexes: Map<List<Text>, List<Size>> = Map(),
 }
   claim every index, phrase in @phrases {
-    @by_first_word.get(phrase[0]) is some(listed) and listed.has(index)
+    @sizes.get(phrase[0]) is some(sizes)
+      and sizes.has(phrase.size)
+      and @indexes.get(phrase) is some(listed)
+      and listed.has(index)
   }
-  claim every _, listed in @by_first_word {
-    every index in listed { index < @phrases.size }
+  claim every phrase, listed in @indexes {
+    listed.size > 0
+      and every index in listed { index < @phrases.size and @phrases[index] == phrase }
   }
 
 pub fn Finder.new() -> Finder { Finder {} }
@@ -28,7 +35,8 @@ pub fn Finder.new() -> Finder { Finder {} }
 pub fn Finder.add(edit self, take phrase: Phrase) {
   claim @phrases == old @phrases + [phrase]
 
-  @by_first_word.get_or_insert(phrase[0], []).push(@phrases.size)
+  @sizes.get_or_insert(phrase[0], []).push_unique(phrase.size)
+  @indexes.get_or_insert(phrase, []).push(@phrases.size)
   @phrases.push(phrase)
 }
 
@@ -55,17 +63,11 @@ fn Finder.longest_at(self, text: [Text], start: Size) -> (List<Size>, Size) {
   }
 
   var longest = List<Size>(), size: Size = 0
-  listed = @by_first_word.get(text[start]) else return ([], 0)
-  for at, index in listed {
-    invariant every seen in listed[..at] {
-      if is_at(text, @phrases[seen], start) { @phrases[seen].size < size or longest.has(seen) }
-    }
-
-    phrase = @phrases[index]
-    if phrase.size < size or text[start..].first_items(phrase.size) != phrase { continue }
-    if phrase.size > size { longest.clear() }
-    size = phrase.size
-    longest.push(index)
+  sizes = @sizes.get(text[start]) else return ([], 0)
+  for tried in sizes {
+    if tried <= size or tried > text.size - start { continue }
+    longest = @indexes.get(text[start..start + tried]) else continue
+    size = tried
   }
 
   (longest, size)

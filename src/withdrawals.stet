@@ -20,7 +20,7 @@ pub fn add_routes(edit router: http.Router<Text>) {
 // Every draft is read afresh, since an index of names would miss an alias that's added later. These
 // limit how much one request reads.
 const max_drafts = 5_000
-const max_bytes = 20_000_000
+const reading_time = 5s
 
 type DraftCount = Int where 1 <= it <= max_drafts
 data Range is http.Query { after: Int = 0, limit: DraftCount = max_drafts }
@@ -39,14 +39,14 @@ fn list_affected(partner: Partner, edit tx: Tx, id: Id<Clients>, range: Range) -
     where status = 'draft' and id > {range.after} order by id limit {range.limit + 1}
     """)
 
-  var items = List<AffectedDraft>(), bytes_read = 0
+  deadline = Clock.monotonic() + reading_time
+  var items = List<AffectedDraft>()
   for at, draft in drafts {
-    if at == range.limit or bytes_read >= max_bytes {
+    if at == range.limit or (at > 0 and Clock.monotonic() > deadline) {
       return Affected { items, next: drafts[at - 1].id.value }
     }
 
     saved = parts.load(colleague, edit tx, draft.id)
-    bytes_read += saved.sum(each => each.part.heading.size + each.part.text.size)
     flags =
       directory.flags(draft.client_id, draft.title, saved).filter(flag => flag.client_id == id)
     if not flags.is_empty() {

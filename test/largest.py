@@ -1,0 +1,133 @@
+#!/usr/bin/env python3
+"""Runs the built server on a real database, with the largest proposals and with callers at once."""
+import json
+import os
+import subprocess
+import time
+import urllib.error
+import urllib.request
+from concurrent.futures import ThreadPoolExecutor
+
+TOKEN = "a token for the script alone"
+MAX_PARTS, MAX_TEXT = 100, 50_000
+
+
+def call(method, path, body=None, status=200):
+    request = urllib.request.Request(
+        os.environ["URL"] + path,
+        data=None if body is None else json.dumps(body).encode(),
+        headers={"authorization": f"Bearer {TOKEN}", "content-type": "application/json"},
+        method=method,
+    )
+    began = time.monotonic()
+    try:
+        reply = urllib.request.urlopen(request, timeout=120)
+    except urllib.error.HTTPError as refusal:
+        reply = refusal
+    text = reply.read()
+    assert reply.status == status, (method, path, reply.status, text[:300])
+    if time.monotonic() - began > 0.2:
+        print(f"{method} {path}: {time.monotonic() - began:.1f} s", flush=True)
+    return json.loads(text) if text else None
+
+
+def start():
+    server = subprocess.Popen(
+        [os.environ["PROGRAM"]], env={**os.environ, "ADMIN_TOKEN": TOKEN}, stderr=open("log", "a")
+    )
+    for _ in range(600):
+        try:
+            urllib.request.urlopen(os.environ["URL"] + "/healthz", timeout=5)
+            return server
+        except OSError:
+            time.sleep(0.1)
+    server.kill()
+    raise AssertionError("the server didn't start")
+
+
+def new_client(name, aliases=()):
+    return call("POST", "/clients", {"name": name, "aliases": list(aliases)}, 201)["id"]
+
+
+def new_proposal(client):
+    return "/proposals/%d" % call("POST", "/proposals", {"client_id": client, "title": "A bid"}, 201)["id"]
+
+
+def full_proposal(client, filler, ending):
+    """Every section is as long as it can be, and only the last one has `ending`."""
+    path = new_proposal(client)
+    for at in range(MAX_PARTS):
+        last = ending if at == MAX_PARTS - 1 else ""
+        text = filler * ((MAX_TEXT - len(last)) // len(filler.encode()))
+        text += " " * (MAX_TEXT - len(text.encode()) - len(last)) + last
+        call("POST", path + "/sections", {"heading": "Part", "text": text}, 201)
+    return path
+
+
+def affected(client):
+    found, after = [], 0
+    while after is not None:
+        page = call("GET", f"/clients/{client}/affected-drafts?after={after}")
+        found += ["/proposals/%d" % draft["id"] for draft in page["items"]]
+        after = page.get("next")
+    return found
+
+
+def largest_proposals(acme, apex):
+    initech = new_client("Initech")
+    new_client("a " * 99 + "b")  # This almost matches at every word of one of the texts below.
+    drafts = []
+    for filler in ["Acme will gain from the plan. ", "a ", "Économie à Zürich 株式会社 "]:
+        source = full_proposal(acme, filler, " Initech")
+        clone = call("POST", source + "/clone", {"client_id": apex}, 201)
+        assert [flag["found"] for flag in clone["flags"]] == ["Initech"]
+        assert clone["parts"][0]["text"].startswith(filler.replace("Acme", "Apex"))
+        drafts += [source, "/proposals/%d" % clone["id"]]
+        assert call("GET", drafts[-1] + "/flags")["is_blocked"]
+        call("POST", drafts[-1] + "/release", {"revision": 1}, 409)
+
+    call("POST", source + "/sections", {"heading": "One more", "text": ""}, 409)
+    call("POST", new_proposal(acme) + "/sections", {"heading": "Long", "text": "a" * (MAX_TEXT + 1)}, 400)
+    assert affected(initech) == drafts
+
+    call("PATCH", f"/clients/{initech}", {"reuse": "named"})
+    call("POST", drafts[-1] + "/release", {"revision": 1})
+    return drafts[-1]
+
+
+def callers_at_once(acme, apex):
+    path = new_proposal(acme)
+
+    def work(at):
+        call("POST", path + "/sections", {"heading": f"Part {at}", "text": "For Acme"}, 201)
+        clone = call("POST", path + "/clone", {"client_id": apex}, 201)
+        assert {part["text"] for part in clone["parts"]} == {"For Apex"}
+        call("POST", "/proposals/%d/release" % clone["id"], {"revision": 1})
+        new_client(f"Newcomer {at}")
+
+    with ThreadPoolExecutor(8) as pool:
+        list(pool.map(work, range(24)))
+    shown = call("GET", path)
+    assert len(shown["parts"]) == 24 and shown["revision"] == 25
+
+
+server = start()
+try:
+    acme, apex = new_client("Acme"), new_client("Apex")
+    callers_at_once(acme, apex)
+
+    for number in range(200):
+        new_client(f"Bank of Town {number}", [f"The Town {number} Fund {at}" for at in range(50)])
+    released = largest_proposals(acme, apex)
+
+    before = call("GET", released)
+    server.kill()
+    server.wait()
+    server = start()
+    assert call("GET", released) == before
+except BaseException:
+    print(open("log").read()[-2000:])
+    raise
+finally:
+    server.kill()
+    server.wait()
