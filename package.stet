@@ -8,4 +8,5 @@ limits src/main.stet
   // One file says which rows a statement can reach. Plain SQL can reach any (stet doc POSTGRES).
   only src/access may use server/tables
   only src/comments may use src/access.comments_on
+  only src/release may use src/access.mark_released
   nobody may use db.unchecked

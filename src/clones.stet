@@ -38,6 +38,12 @@ data Clone is Json {
 Clone is row_ids.Searchable { skip flags }
 
 fn clone(colleague: Colleague, edit tx: Tx, id: Id<Proposals>, new: NewClone) -> Created<Clone> {
+  // Nothing that's saved in a clone has a price or is confidential.
+  claim before parts.append(_, _, added_part) {
+    (any Carrier.carry(_, _) returned outcome { outcome == added_part })
+      and added_part.kind is not :section(true, _) | :section(_, some(_))
+  }
+
   source = proposals.find(colleague, edit tx, id)
   carrier = load_carrier(colleague, edit tx, source, new.client_id)
   title = new.title else Name.of(carrier.rewrite(source.title)) else fail too_long()

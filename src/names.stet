@@ -64,7 +64,17 @@ fn Finder.longest_at(self, text: [Text], start: Size) -> (List<Size>, Size) {
 
   var longest = List<Size>(), size: Size = 0
   sizes = @sizes.get(text[start]) else return ([], 0)
-  for tried in sizes {
+  for at, tried in sizes {
+    invariant if size == 0 {
+      longest.is_empty()
+    } else {
+      start + size <= text.size and @indexes.get(text[start..start + size]) == longest
+    }
+
+    invariant every seen in sizes[..at] {
+      if start + seen <= text.size and @indexes.has(text[start..start + seen]) { seen <= size }
+    }
+
     if tried <= size or tried > text.size - start { continue }
     longest = @indexes.get(text[start..start + tried]) else continue
     size = tried
@@ -115,4 +125,21 @@ pub spec fn accounts_for(found: Mention, index: Int, start: Int, size: Int) -> B
   found.start <= start
     and start + size <= found.end
     and (found.index == index or found.end - found.start > size)
+}
+
+// Phrase `outer` is the phrase `inner` that's at `start`, or a longer one that's around it there.
+pub spec fn is_or_holds(
+  text: [Text],
+  phrases: [Phrase],
+  outer: Int,
+  inner: Int,
+  start: Int,
+) -> Bool {
+  outer == inner
+    or phrases.get(outer) is some(long)
+      and phrases.get(inner) is some(short)
+      and long.size > short.size
+      and any from in 0..=start {
+        is_at(text, long, from) and start + short.size <= from + long.size
+      }
 }

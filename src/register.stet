@@ -87,8 +87,19 @@ fn breaks_in(text: Str, split: [Word], mention: Mention, spelling: Str) -> List<
 
 // Returns just the first sighting of each entry.
 pub fn Register.first_sightings<T>(self, text: Str) -> List<Sighting> {
+  claim every mention in @finder.mentions(words.keys(text)) {
+    any seen in result { seen.mention.index == mention.index }
+  }
+
   var firsts = List<Sighting>(), indexes = Set<Size>()
-  for seen in @sightings(text) {
+  all = @sightings(text)
+  for at, seen in all {
+    invariant every index in indexes {
+      any first in firsts { first.mention.index == index }
+    }
+
+    invariant every earlier in all[..at] { indexes.has(earlier.mention.index) }
+
     if indexes.add(seen.mention.index) { firsts.push(seen) }
   }
 

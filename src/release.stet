@@ -51,6 +51,15 @@ pub fn load_directory(colleague: Colleague, edit tx: Tx) -> Directory {
 }
 
 pub fn flags_of(colleague: Colleague, edit tx: Tx, proposal: Proposal) -> List<Flag> {
+  claim if succeeds {
+    any Directory.flags(_, reader, title, checked) returned found {
+      reader == proposal.client_id
+        and title == proposal.title
+        and (any parts.load(_, _, id) returned loaded { id == proposal.id and loaded == checked })
+        and every flag in found { result.has(flag) }
+    }
+  }
+
   saved = parts.load(colleague, edit tx, proposal.id)
   directory = load_directory(colleague, edit tx)
   var flags = directory.flags(proposal.client_id, proposal.title, saved)
@@ -72,6 +81,21 @@ fn show_flags(colleague: Colleague, edit tx: Tx, id: Id<Proposals>) -> Report {
 data Approval is Json { revision: Int }
 
 fn release(partner: Partner, edit tx: Tx, id: Id<Proposals>, approval: Approval) -> Proposal {
+  // What's released is the revision that the partner approved, and it has just passed its review.
+  claim before access.mark_released(_, _, released, revision) {
+    released == id
+      and revision == approval.revision
+      and any proposals.find(_, _, asked) returned current {
+        asked == id
+          and current.revision == revision
+          and any flags_of(_, _, checked) returned flags {
+            checked == current and not review.is_blocked(flags)
+          }
+      }
+  }
+
+  claim before flags_of(_, _, _) { clients.hold_register returned _ }
+
   colleague = http.caller_of_staff(partner)
   clients.hold_register(colleague, edit tx)
 
