@@ -71,7 +71,11 @@ fn Directory.part_flags(self, reader: Id<Clients>, saved: SavedPart) -> List<Fla
   spec heading_flags = in_heading
   spec body_flags = in_text
   flags = with_source(@source_flag(reader, saved), in_heading + in_text)
+
+  // What was flagged in the heading is still flagged.
   proof more_flags(self, heading_flags, flags, reader, words.keys(saved.part.heading))
+
+  // So is what was flagged in the text.
   proof more_flags(self, body_flags, flags, reader, words.keys(saved.part.text))
   flags
 }
