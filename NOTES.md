@@ -18,3 +18,41 @@
 4. Editing a clone never changes a character of its source, and nothing changes a released proposal.
 5. Only a partner releases a proposal, and only the text that they read.
 6. When a client withdraws permission, every draft that it affects is on the partners' list.
+
+## Other rules
+**Names**
+- A name is matched as whole words, whatever their case, accents, punctuation or invisible characters.
+  "&" is "and", and a name also counts with its words run together, as in acmecorp.com.
+- Plurals, short forms, misspellings, a word split in two ("Wal-Mart" for Walmart) and look-alike
+  letters of another alphabet aren't matched, unless they're registered as aliases. Nor is a name
+  that's split between a heading and its text.
+- A longer name doesn't hide a shorter one if the text has added punctuation to it, as in "Acme.
+  Logistics".
+- A name or an alias belongs to one client. A renamed client keeps its former name as an alias.
+- A new client allows no reuse. A client needs no permission to be told about itself.
+
+**Clones**
+- Names and details are swapped in the title and the sections only. Biographies and case studies are
+  taken afresh from the library, so any tailoring of them stays behind.
+- A name isn't swapped if it's in lower case (unless it's registered that way) or has added
+  punctuation. It's flagged instead. An ordinary word with a capital can't be told from the name, and
+  is swapped.
+- Only the previous client's current contact and address are swapped, when written in full. Other
+  forms of them aren't flagged. If the new client lacks one, a blank takes its place.
+- A number beside a currency's sign, or a common currency's code or name, becomes `[price]` in the
+  title and the sections. A bare number, or an amount in words, isn't recognized.
+- A clone for the same client swaps no names, and still drops prices and confidential sections.
+- A departed person's biography is kept, and flagged.
+
+**Proposals**
+- Everyone at the firm can read and clone every proposal, and see its prices and confidential
+  sections. "Confidential" only means that a section isn't cloned.
+- A withdrawal doesn't change or list proposals that were already released.
+- Comments can be added after a release. They aren't part of the text, so they aren't searched for
+  names.
+- A price is in the firm's one currency, with two decimal places.
+- Someone who leaves loses their token. Staff, clients and case studies are never deleted.
+
+**Sizes**
+- A proposal has up to 100 parts, and a client up to 50 aliases. A text has up to 50,000 bytes, and a
+  name, title, heading or address up to 200 characters. A clone that would outgrow these is refused.
