@@ -50,7 +50,8 @@ fn main() {
     fail config.invalid("ADMIN_TOKEN", "it's under 16 bytes, so it could be guessed")
   }
 
-  http_config = http.Config { max_body: 1 << 20, staff_role: Int(Role.partner) }
+  // A page of the longest case studies takes about as long to write as the default CPU limit.
+  http_config = http.Config { max_body: 1 << 20, cpu: 5s, staff_role: Int(Role.partner) }
 
   // Check the settings first, since a migration can't be undone.
   http_config.validate(host)

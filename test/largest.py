@@ -95,6 +95,22 @@ def largest_proposals(acme, apex):
     return drafts[-1]
 
 
+def largest_library(acme):
+    text = "\x01" * MAX_TEXT  # Each of these takes six bytes in JSON.
+    study = {"heading": "é" * 200, "text": text, "anonymous_heading": "é" * 200, "anonymous_text": text}
+    source = new_proposal(acme)
+    for _ in range(MAX_PARTS):
+        added = call("POST", "/case-studies", {"client_id": acme, **study}, 201)
+        call("POST", source + "/case-studies", {"case_study_id": added["id"]}, 201)
+        call("POST", source + "/comments", {"text": text}, 201)
+        call("POST", "/staff", {"name": "Ann", "role": "consultant", "biography": text}, 201)
+
+    for path in ["/case-studies", "/staff", "/clients", source + "/comments"]:
+        assert len(call("GET", path)["items"]) == 100
+    assert len(call("GET", source)["parts"]) == MAX_PARTS
+    assert len(call("POST", source + "/clone", {"client_id": acme}, 201)["parts"]) == MAX_PARTS
+
+
 def callers_at_once(acme, apex):
     path = new_proposal(acme)
 
@@ -119,6 +135,7 @@ try:
     for number in range(200):
         new_client(f"Bank of Town {number}", [f"The Town {number} Fund {at}" for at in range(50)])
     released = largest_proposals(acme, apex)
+    largest_library(acme)
 
     before = call("GET", released)
     server.kill()
