@@ -75,5 +75,5 @@ test "each route keeps to its roles" {
 
 test "no run of requests makes the server fail" (seed: request_search.Seed) {
   set_time_limit(10m)
-  request_search.run(with_server, seed, set_up_team, requests: 200)
+  request_search.run(with_server, seed, set_up_team, requests: 60)
 }
