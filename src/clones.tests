@@ -164,3 +164,134 @@ test "a retry doesn't clone twice, even if a reply is lost" {
     expect admin().get("/proposals").int_at("items.size") == 2
   })
 }
+
+// ## Sections about fees
+
+const rate_card: Str = "Grade | Days | Day rate (£)\nPartner | 5 | 1,800\nManager | 20 | 950"
+
+// Registers the clients that these scenes mention, and returns Acme and Globex.
+fn fee_clients() -> (Int, Int) {
+  _ = (new_client("Studio 360", "named"), new_client("Dollar Depot", "named"))
+  acme = `{"name": "Acme", "contact": "Jo Bloggs", "address": "140 Mill Road, Leeds"}`
+  globex = `{"name": "Globex", "contact": "Sam Roe", "address": "900 Elm Street"}`
+  (admin().post("/clients", acme).int_at("id"), admin().post("/clients", globex).int_at("id"))
+}
+
+fn add_section(proposal: Str, text: Str, heading: Str = "Offer", price: Int? = none) {
+  var body = json.object().put("heading", heading).put("text", text)
+  if price is some(amount) { body = body.put("price", amount) }
+  expect admin().post("{proposal}/sections", body.finish()).status() == 201
+}
+
+test "a rate card stays behind, even for the same client, and its blanks block the release" {
+  with_server(() => {
+    (acme, globex) = fee_clients()
+    source = new_proposal(admin(), acme)
+    add_section(source, rate_card, "Fees", 28000)
+    before = admin().get(source).body
+
+    path = path_of(clone_for(admin(), source, each(globex, acme)))
+    expect column(admin().get(path), "parts", "text")
+      == ["Grade | Days | Day rate (£)\nPartner | 5 | [price]\nManager | 20 | [price]"]
+    expect firm.flags(admin(), path) == ["blank [price]"]
+    expect approve(admin(), path).status() == 409
+    expect admin().get(source).body == before
+  })
+}
+
+test "a currency with no number beside it makes just its own section one about fees" {
+  with_server(() => {
+    (acme, globex) = fee_clients()
+    source = new_proposal(admin(), acme)
+    add_section(source, "Our fee is 48,000 US dollars.")
+    add_section(source, "Total (GBP): 48,000")
+    add_section(source, "Partner\t£\t1,800")
+    add_section(
+      source,
+      "Phase 1 is 48k and phase 2 is 95.50, due in 30 days from March 2027.",
+      "Fees (£)",
+    )
+    add_section(source, "Our day rate is 1,200.")
+
+    expect column(clone_for(admin(), source, globex), "parts", "text") == [
+      "Our fee is [price] US dollars.",
+      "Total (GBP): [price]",
+      "Partner\t£\t[price]",
+      "Phase 1 is [price] and phase 2 is [price], due in 30 days from March [price].",
+      "Our day rate is 1,200.",
+    ]
+  })
+}
+
+test "a section with a price is about fees, and the names and addresses in it aren't numbers" {
+  with_server(() => {
+    (acme, globex) = fee_clients()
+    source = new_proposal(admin(), acme)
+    add_section(source, "Our day rate is 1,200.", price: 24000)
+    add_section(
+      source,
+      "Invoice Acme at 140 Mill Road, Leeds. Studio 360 will bill 2,500.",
+      price: 2500,
+    )
+
+    expect column(clone_for(admin(), source, globex), "parts", "text") == [
+      "Our day rate is [price].",
+      "Invoice Globex at 900 Elm Street. Studio 360 will bill [price].",
+    ]
+  })
+}
+
+test "a currency beside a number, or beside its blank, doesn't make a section one about fees" {
+  with_server(() => {
+    (acme, globex) = fee_clients()
+    source = new_proposal(admin(), acme)
+    add_section(source, "In 2026 we saved £5m across 1,200 branches.")
+
+    made = clone_for(admin(), source, globex)
+    for reply in [made, clone_for(admin(), path_of(made), acme)] {
+      expect column(reply, "parts", "text") == ["In 2026 we saved £[price] across 1,200 branches."]
+    }
+  })
+}
+
+test "a client's name isn't a currency" {
+  with_server(() => {
+    (acme, globex) = fee_clients()
+    source = new_proposal(admin(), acme)
+    add_section(source, "Dollar Depot has 1,200 shops.")
+
+    made = clone_for(admin(), source, each(globex, acme))
+    expect column(made, "parts", "text") == ["Dollar Depot has 1,200 shops."]
+    expect made.int_at("flags.size") == 0
+  })
+}
+
+test "a title that's carried over is judged by itself, and a new one is kept" {
+  with_server(() => {
+    (acme, globex) = fee_clients()
+    source = new_proposal(admin(), acme, "Audit for Acme at 48,000 US dollars")
+    add_section(source, "We have 1,200 staff.")
+
+    made = clone_for(admin(), source, globex)
+    expect made.text_at("title") == "Audit for Globex at [price] US dollars"
+    expect column(made, "parts", "text") == ["We have 1,200 staff."]
+
+    titled = json.object().put("client_id", globex).put("title", "At 52,000 US dollars").finish()
+    expect admin().post("{source}/clone", titled).text_at("title") == "At 52,000 US dollars"
+
+    plan = new_proposal(admin(), acme, "The 2027 plan")
+    add_section(plan, rate_card, "Fees", 28000)
+    expect clone_for(admin(), plan, globex).text_at("title") == "The 2027 plan"
+  })
+}
+
+test "a biography and a case study keep their numbers, whatever currency they mention" {
+  with_server(() => {
+    (acme, globex) = fee_clients()
+    text = "Saved 48,000 US dollars in 2026."
+    source = new_proposal(admin(), acme)
+    _ = include_biography(admin(), source, hire("Bo Chan", biography: text))
+    _ = include_study(admin(), source, new_study(new_client("Initech", "named"), text))
+    expect column(clone_for(admin(), source, globex), "parts", "text") == [text, text]
+  })
+}
