@@ -9,12 +9,18 @@
 - **What if one client's name is inside another's?** "Acme Logistics" is read as that client, and not
   also as "Acme". Otherwise no bid to Acme Logistics could ever be released.
 - **Do departed staff block a release?** The spec only says to flag them, so the partner decides.
+- **Does the previous client's contact hold a currency?** The rule for fees exempts its address and not
+  its contact, so "Jo Pound" makes a section one about fees. The contact is still swapped.
+- **Is "Studio | 360" a price, or the client Studio 360?** And is "1.3M" the client 3M? Where that
+  would be swapped or flagged, it still is. Where the name is permitted, so that nobody would be told,
+  it's taken for a price.
 
 ## Rules that must always hold
 1. A proposal is never released while its text has another client's name or alias, unless that
    client allows named reuse.
 2. A case study is only cloned or released in a version that its client allows.
-3. Prices, private comments and confidential sections never travel with a clone.
+3. Prices, private comments and confidential sections never travel with a clone, even one for the
+   same client. That includes every number that README.md's rule for fees counts as a price.
 4. Editing a clone never changes a character of its source, and nothing changes a released proposal.
 5. Only a partner releases a proposal, and only the text that they read.
 6. When a client withdraws permission, every draft that it affects is on the partners' list.
@@ -40,7 +46,11 @@
 - Only the previous client's current contact and address are swapped, when written in full. Other
   forms of them aren't flagged. If the new client lacks one, a blank takes its place.
 - A number beside a currency's sign, or a common currency's code or name, becomes `[price]` in the
-  title and the sections. A bare number, or an amount in words, isn't recognized.
+  title and the sections. Only spaces, asterisks or a hyphen may be between them, or a colon after the
+  currency. A tab, a line break or a bracket parts them.
+- Under the rule for fees, the ends of a range are separate numbers, so "10-20 days" stays. They share
+  a scale at the end, so "40-50k" has two blanks. One space before three digits groups thousands, so
+  "20 950" is one number. A price of 0 is a price.
 - A clone for the same client swaps no names, and still drops prices and confidential sections.
 - A departed person's biography is kept, and flagged.
 

@@ -18,10 +18,28 @@ pub data Carrier {
   studies: Map<Id<CaseStudies>, (CaseStudy, Reuse)>,
 }
 
-// Swapping has made a text longer than can be stored.
+// Swaps and blanks have made a text longer than can be stored.
 pub data TooLong {}
 
-pub fn Carrier.rewrite(self, text: Str) -> Text { @swap.apply(prices.blank_out(text)) }
+pub fn Carrier.carry_title(self, title: Str) -> Text { @rewrite(title, @has_lone_currency(title)) }
+
+// Prices go first, so the new client's details are never taken for one.
+fn Carrier.rewrite(self, text: Str, is_about_fees: Bool) -> Text {
+  if not is_about_fees { return @swap.apply(prices.blank_out(text)) }
+  details = @swap.details(text)
+  @swap.apply(prices.blank_out_fees(text, details.exempt + details.others))
+}
+
+fn Carrier.is_about_fees(self, section: Part) -> Bool {
+  section.kind is :section(_, some(_))
+    or @has_lone_currency(section.heading)
+    or @has_lone_currency(section.text)
+}
+
+// Most texts have no currency at all, and needn't be searched for names.
+fn Carrier.has_lone_currency(self, text: Str) -> Bool {
+  prices.has_currency(text) and prices.has_lone_currency(text, @swap.details(text).exempt)
+}
 
 // Returns the part as it goes in the clone, or none if it's dropped. Only a section has its names
 // swapped, since "she advised Acme" would be untrue of anyone else.
@@ -32,8 +50,8 @@ pub fn Carrier.carry(self, part: Part) -> Part? {
     } else {
       result is some(new)
         and new.kind == :section(false, none)
-        and new.heading == @rewrite(part.heading)
-        and new.text == @rewrite(part.text)
+        and new.heading == @rewrite(part.heading, @is_about_fees(part))
+        and new.text == @rewrite(part.text, @is_about_fees(part))
     }
   }
 
@@ -59,14 +77,18 @@ pub fn Carrier.carry(self, part: Part) -> Part? {
 
   claim fails
     == (part.kind is :section(false, _)
-      and (Name.of(@rewrite(part.heading)) is none or Body.of(@rewrite(part.text)) is none))
+      and (Name.of(@rewrite(part.heading, @is_about_fees(part))) is none
+        or Body.of(@rewrite(part.text, @is_about_fees(part))) is none))
 
   match part.kind {
     :section(true, _) => none
-    :section(false, _) => Part {
-      kind: :section(false, none),
-      heading: Name.of(@rewrite(part.heading)) else fail TooLong {},
-      text: Body.of(@rewrite(part.text)) else fail TooLong {},
+    :section(false, _) => {
+      is_about_fees = @is_about_fees(part)
+      Part {
+        kind: :section(false, none),
+        heading: Name.of(@rewrite(part.heading, is_about_fees)) else fail TooLong {},
+        text: Body.of(@rewrite(part.text, is_about_fees)) else fail TooLong {},
+      }
     }
     :biography(id) =>
       content.biography_of(@people.get(id) else panic("a foreign key keeps its person"))

@@ -13,6 +13,11 @@ fn client(
   Client { id: Id<Clients>(id), name, aliases: [], contact, address, reuse }
 }
 
+fn carrier(previous: Client, new: Client, others: [Client]) -> Carrier {
+  swap = swap.between(previous, new, [previous, new] + others)
+  Carrier { reader: new.id, swap, people: Map(), studies: Map() }
+}
+
 fn acme_to(is_same_client: Bool) -> Carrier {
   acme = Client {
     ..client(1, "Acme", :no_reuse, "Jo at Desk 101", "140 Mill Road, Leeds"),
@@ -27,9 +32,11 @@ fn acme_to(is_same_client: Bool) -> Carrier {
     client(6, "£ Stretcher", :named),
   ]
 
-  new = if is_same_client { acme } else { globex }
-  swap = swap.between(acme, new, [acme, globex] + others)
-  Carrier { reader: new.id, swap, people: Map(), studies: Map() }
+  if is_same_client {
+    carrier(acme, acme, [globex] + others)
+  } else {
+    carrier(acme, globex, others)
+  }
 }
 
 table Grouping | mark: Str {
@@ -152,6 +159,42 @@ test "a cloned section loses every price, and nothing else but the old client's 
 }
 
 test "so does a title" (title: Line, is_same_client: Bool) {
-  expect acme_to(is_same_client).rewrite(laid_out(title, cell => cell.written()))
+  expect acme_to(is_same_client).carry_title(laid_out(title, cell => cell.written()))
     == laid_out(title, cell => cell.cloned(has_lone_currency(title), is_same_client))
+}
+
+// Returns what the text of a section with a price becomes for Globex.
+fn priced(text: Body) -> Text {
+  section = Part { kind: :section(false, 1000), heading: "Fees", text }
+  acme_to(is_same_client: false).carry(section)?.text else panic("a section is carried")
+}
+
+test "a number next to a name is judged without it" {
+  expect priced("Studio 360 950, Studio 360-20, 5 140 Mill Road, Leeds")
+    == "Studio 360 [price], Studio 360-20, 5 900 Elm Street"
+}
+
+test "the new client's details are kept where the source already has them" {
+  expect priced("900 Elm Street, for 900") == "900 Elm Street, for [price]"
+  expect acme_to(is_same_client: false).carry_title("Sam Pound in 2027") == "Sam Pound in 2027"
+}
+
+test "the previous client's contact is swapped, but a currency in it counts" {
+  (acme, globex) = (client(1, "Acme", :named, "Jo Pound"), client(2, "Globex", :named, "Sam Roe"))
+  expect carrier(acme, globex, []).carry_title("Jo Pound in 2027") == "Sam Roe in [price]"
+}
+
+test "a name that may be there by chance only keeps its digits if it will be flagged" {
+  (acme, globex) = (client(1, "Acme", :named), client(2, "Globex", :named))
+  (reuse, expected) = each(
+    (Reuse.named, "In GBP. Studio | [price], [price], 3M"),
+    (Reuse.anonymous, "In GBP. Studio | 360, 1.3M, 3M"),
+  )
+  others = [client(3, "Studio 360", reuse), client(4, "3M", reuse)]
+  expect carrier(acme, globex, others).carry_title("In GBP. Studio | 360, 1.3M, 3M") == expected
+}
+
+test "a number beside a currency is blanked even in a name, which doesn't count as its amount" {
+  expect acme_to(is_same_client: false).carry_title("Studio 360 USD, in 2027")
+    == "Studio [price] USD, in [price]"
 }

@@ -46,7 +46,7 @@ fn clone(colleague: Colleague, edit tx: Tx, id: Id<Proposals>, new: NewClone) ->
 
   source = proposals.find(colleague, edit tx, id)
   carrier = load_carrier(colleague, edit tx, source, new.client_id)
-  title = new.title else Name.of(carrier.rewrite(source.title)) else fail too_long()
+  title = new.title else Name.of(carrier.carry_title(source.title)) else fail too_long()
   draft = access.start_draft(colleague, edit tx, new.client_id, title, source.id, source.client_id)
 
   var added = List<PartView>(), changes = List<ChangedPart>()

@@ -25,3 +25,32 @@ test "no digit of a price is left, whatever is around it" (before: Text, after: 
   price = each("$7,777.77", "77 777 EUR", "GBP 7.7m")
   expect not blank_out("{before} {price} {after}").contains("7")
 }
+
+test "in a text about fees, each number is judged by its own digits and scale" {
+  (written, blanked) = each(
+    ("99, 100, 9.9, 9.99, 100%", "99, [price], 9.9, [price], [price]%"),
+    ("1 800, 80'000, 1.250,50 and 1,20,000", "[price], [price], [price] and [price]"),
+    ("2 thousand million, 5万, a 2-million budget", "[price], [price], a [price] budget"),
+    ("10-20 days, 5 to 10 weeks, 5 km", "10-20 days, 5 to 10 weeks, 5 km"),
+    ("Phase 1 - 4,800, or 800–950", "Phase 1 - [price], or [price]–[price]"),
+    ("40-50k, or 40 to 50 thousand", "[price]-[price], or [price] to [price]"),
+    ("Manager   20   950", "Manager   20   [price]"),
+    ("٩٥ and ٩٥٠, ９５ and ９５０", "٩٥ and [price], ９５ and [price]"),
+    ("£5, £400-500, £2-million", "£[price], £[price], £[price]"),
+  )
+  expect blank_out_fees(written, []) == blanked
+}
+
+test "each currency needs a number or a blank beside it" {
+  expect has_lone_currency(each("$", "£5 or (£)", "USD $500", "Paid in euros. 12 weeks."), [])
+  expect not has_lone_currency(
+    each("", "$500 USD", "5 € 6", "Phase 2 $500", "EUR: **[price]**", "$.[price]", "[price]円"),
+    [],
+  )
+}
+
+test "in a text about fees, no digit of a large number is left" (before: Text, after: Text) {
+  if (before + after).contains("7") { return }
+  price = each("777", "7,777.77", "77 777", "7.7m")
+  expect not blank_out_fees("{before} {price} {after}", []).contains("7")
+}

@@ -3,27 +3,39 @@
 import unicode
 import ./clients { Client }
 import ./content { Blank }
+import ./prices { Span }
 import ./register { Register, Sighting }
 import ./words
 
-type Meaning = name | contact | address | someone_else
+// The first three are swapped. A review flags a barred name, and not an allowed one.
+type Meaning = name | contact | address | barred_name | allowed_name
 
-pub type Swap { known: Register<Meaning>, new: Client }
+// `new_details` is kept apart so that it can't hide a name that has to be swapped.
+pub type Swap { known: Register<Meaning>, new: Client, new_details: Register<Meaning> }
 
 // The other clients' names are looked for too, so that "Acme Bank" isn't taken for Acme.
 pub fn between(previous: Client, new: Client, all_clients: [Client]) -> Swap {
   var known = register.empty<Meaning>()
-  if previous.id == new.id { return Swap { known, new } }
-
   for client in all_clients {
-    for name in client.names() {
-      known.add(name, if client.id == previous.id { :name } else { :someone_else })
-    }
+    meaning = meaning_of(client, previous, new)
+    for name in client.names() { known.add(name, meaning) }
   }
 
-  if previous.contact is some(contact) { known.add(contact, :contact) }
-  if previous.address is some(address) { known.add(address, :address) }
-  Swap { known, new }
+  if previous.id != new.id {
+    if previous.contact is some(contact) { known.add(contact, :contact) }
+    if previous.address is some(address) { known.add(address, :address) }
+  }
+
+  var new_details = register.empty<Meaning>()
+  if new.contact is some(contact) { new_details.add(contact, :allowed_name) }
+  if new.address is some(address) { new_details.add(address, :address) }
+  Swap { known, new, new_details }
+}
+
+fn meaning_of(client: Client, previous: Client, new: Client) -> Meaning {
+  if client.id == new.id { return :allowed_name }
+  if client.id == previous.id { return :name }
+  if client.reuse == :named { :allowed_name } else { :barred_name }
 }
 
 pub fn Swap.apply(self, text: Str) -> Text {
@@ -61,7 +73,45 @@ fn Swap.replacement(self, text: Str, seen: Sighting) -> Text? {
     :name if not seen.is_broken => @new.name
     :contact if not seen.is_broken => @contact()
     :address => @address()  // It's often written over several lines.
-    :name | :contact | :someone_else => none
+    :name | :contact | :barred_name | :allowed_name => none
+  }
+}
+
+// Where a text has clients' names and details. Those that are `exempt` hold neither a number nor a
+// currency. The `others` only keep their digits, so that they're still swapped or flagged.
+pub data Details { exempt: List<Span> = [], others: List<Span> = [] }
+
+pub fn Swap.details(self, text: Str) -> Details {
+  var found = Details {}
+  found.look_for(@known, text)
+  found.look_for(@new_details, text)
+  found
+}
+
+fn Details.look_for(edit self, known: Register<Meaning>, text: Str) {
+  for seen in known.sightings(text) {
+    entry = known.entries[seen.mention.index]
+    span = whole_span(text, seen, entry.spelling)
+
+    // A name that's there by chance mustn't shelter a price, as Studio 360 would in "Studio | 360".
+    is_sure = not seen.is_broken and not prices.is_inside_number(text, seen.start)
+    match entry.owner {
+      :address => @exempt.push(span)
+      :name | :barred_name => if is_sure { @exempt.push(span) } else { @others.push(span) }
+      :allowed_name => if is_sure { @exempt.push(span) }
+      :contact => if not seen.is_broken { @others.push(span) }
+    }
+  }
+}
+
+// Takes in the signs that a name begins or ends with, as in "£ Stretcher".
+fn whole_span(text: Str, seen: Sighting, spelling: Str) -> Span {
+  first = words.split(spelling).first() else panic("a registered name has a word")
+  opening = spelling[..first.start].trim_start()
+  before = text[..seen.start]
+  Span {
+    start: before.trim_suffix(opening).size,
+    end: seen.end + closing_size(spelling, text[seen.end..]),
   }
 }
 
