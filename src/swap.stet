@@ -10,8 +10,12 @@ import ./words
 // The first three are swapped. A review flags a barred name, and not an allowed one.
 type Meaning = name | contact | address | barred_name | allowed_name
 
-// `new_details` is kept apart so that it can't hide a name that has to be swapped.
-pub type Swap { known: Register<Meaning>, new: Client, new_details: Register<Meaning> }
+pub type Swap {
+  known: Register<Meaning>,
+  new: Client,
+  new_details: Register<Meaning>,  // In `known`, these could hide a name that has to be swapped.
+  is_same_client: Bool,
+}
 
 // The other clients' names are looked for too, so that "Acme Bank" isn't taken for Acme.
 pub fn between(previous: Client, new: Client, all_clients: [Client]) -> Swap {
@@ -21,7 +25,8 @@ pub fn between(previous: Client, new: Client, all_clients: [Client]) -> Swap {
     for name in client.names() { known.add(name, meaning) }
   }
 
-  if previous.id != new.id {
+  is_same_client = previous.id == new.id
+  if not is_same_client {
     if previous.contact is some(contact) { known.add(contact, :contact) }
     if previous.address is some(address) { known.add(address, :address) }
   }
@@ -29,7 +34,7 @@ pub fn between(previous: Client, new: Client, all_clients: [Client]) -> Swap {
   var new_details = register.empty<Meaning>()
   if new.contact is some(contact) { new_details.add(contact, :allowed_name) }
   if new.address is some(address) { new_details.add(address, :address) }
-  Swap { known, new, new_details }
+  Swap { known, new, new_details, is_same_client }
 }
 
 fn meaning_of(client: Client, previous: Client, new: Client) -> Meaning {
@@ -40,7 +45,8 @@ fn meaning_of(client: Client, previous: Client, new: Client) -> Meaning {
 
 pub fn Swap.apply(self, text: Str) -> Text {
   var swapped = "", copied = 0, settled = 0
-  for seen in @known.sightings(text) {
+  sightings = if @is_same_client { List<Sighting>() } else { @known.sightings(text) }
+  for seen in sightings {
     if seen.start >= settled and @replacement(text, seen) is some(new) {
       spelling = @known.entries[seen.mention.index].spelling
       swapped.add(text[copied..seen.start])
