@@ -53,14 +53,14 @@ def new_proposal(client):
     return "/proposals/%d" % call("POST", "/proposals", {"client_id": client, "title": "A bid"}, 201)["id"]
 
 
-def full_proposal(client, filler, ending):
+def full_proposal(client, filler, ending, heading="Part"):
     """Every section is as long as it can be, and only the last one has `ending`."""
     path = new_proposal(client)
     for at in range(MAX_PARTS):
         last = ending if at == MAX_PARTS - 1 else ""
         text = filler * ((MAX_TEXT - len(last)) // len(filler.encode()))
         text += " " * (MAX_TEXT - len(text.encode()) - len(last)) + last
-        call("POST", path + "/sections", {"heading": "Part", "text": text}, 201)
+        call("POST", path + "/sections", {"heading": heading, "text": text}, 201)
     return path
 
 
@@ -93,6 +93,22 @@ def largest_proposals(acme, apex):
     call("PATCH", f"/clients/{initech}", {"reuse": "named"})
     call("POST", drafts[-1] + "/release", {"revision": 1})
     return drafts[-1]
+
+
+def largest_fee_sections(acme, apex):
+    rate = "Acme (£) | Bank of Town 101 | 120,000\n"
+    for filler, cloned in [
+        (rate, "Apex (£) | Bank of Town 101 | [price]\n"),
+        ("1-", "1-"),  # This makes one range, with as many numbers as a text can hold.
+        ("£ a ", "£ a "),
+    ]:
+        source = full_proposal(acme, filler, "", heading="Fees (£)")
+        clone = call("POST", source + "/clone", {"client_id": apex}, 201)
+        count = MAX_TEXT // len(filler.encode())
+        assert [part["text"].rstrip(" ") for part in clone["parts"]] == [(cloned * count).rstrip(" ")] * MAX_PARTS
+
+    outgrown = call("POST", full_proposal(acme, "950|", "", heading="Fees (£)") + "/clone", {"client_id": apex}, 409)
+    assert outgrown["code"] == "too_long"
 
 
 def largest_library(acme):
@@ -135,6 +151,7 @@ try:
     for number in range(200):
         new_client(f"Bank of Town {number}", [f"The Town {number} Fund {at}" for at in range(50)])
     released = largest_proposals(acme, apex)
+    largest_fee_sections(acme, apex)
     largest_library(acme)
 
     before = call("GET", released)
