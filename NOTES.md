@@ -33,7 +33,8 @@
   letters of another alphabet aren't matched, unless they're registered as aliases. Nor is a name
   that's split between a heading and its text.
 - A longer name doesn't hide a shorter one if the text has added punctuation to it, as in "Acme.
-  Logistics".
+  Logistics" or "Acme - Logistics". A bare hyphen isn't counted. The name's own punctuation is, if it's
+  in another place, so "Acme. Co-founders" isn't just Acme Co.
 - A name or an alias belongs to one client. A renamed client keeps its former name as an alias.
 - A new client allows no reuse. A client needs no permission to be told about itself.
 

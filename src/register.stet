@@ -1,8 +1,9 @@
 // A list of names and whose they are, which can be looked for in a text.
 import ./names { Finder, Mention }
-import ./words { Word }
+import ./words { Passage, Word }
 
-pub data Entry<T> { owner: T, spelling: Text }
+// `marks` is the name's own punctuation, each with the position of the word after it.
+pub data Entry<T> { owner: T, spelling: Text, marks: List<(Char, Int)> }
 
 // An entry has the same index as its phrase.
 pub type Register<T> { pub readonly finder: Finder, pub readonly entries: List<Entry<T>> }
@@ -11,15 +12,29 @@ pub type Register<T> { pub readonly finder: Finder, pub readonly entries: List<E
 pub fn empty<T>() -> Register<T> { Register { finder: Finder(), entries: [] } }
 
 pub fn Register.add<T: Copy + Owned>(edit self, name: Str, owner: T) {
-  for phrase in names.phrases(name) { @add_phrase(phrase, Entry { owner, spelling: name }) }
+  marks = marks_in(name)
+  for phrase in names.phrases(name) { @add_phrase(phrase, Entry { owner, spelling: name, marks }) }
 }
+
+fn marks_in(name: Str) -> List<(Char, Int)> {
+  var marks = List<(Char, Int)>()
+  for at, gap in Passage(name).gaps {
+    for c in gap.chars {
+      if not is_space(c) { marks.push((c, at)) }
+    }
+  }
+
+  marks
+}
+
+fn is_space(c: Char) -> Bool { c is ' ' | '\u{a0}' }
 
 fn Register.add_phrase<T>(edit self, take phrase: names.Phrase, take entry: Entry<T>) {
   @finder.add(phrase)
   @entries.push(entry)
 }
 
-// `start` and `end` are byte offsets. A name is broken if the text has punctuation in it that the
+// `start` and `end` are byte offsets. A name is broken if the text has punctuation in it where the
 // registered name doesn't, so that it may only be there by chance.
 pub data Sighting { mention: Mention, start: Size, end: Size, is_broken: Bool }
 
@@ -30,8 +45,8 @@ pub fn Register.sightings<T>(self, text: Str) -> List<Sighting> {
     any seen in result { seen.mention == mention }
   }
 
-  split = words.split(text)
-  keys = split.map(word => word.key)
+  passage = Passage(text)
+  (split, keys) = (passage.words[..], passage.keys[..])
   var found = List<Sighting>()
   mentions = @finder.mentions(keys)
   for at, mention in mentions {
@@ -39,7 +54,7 @@ pub fn Register.sightings<T>(self, text: Str) -> List<Sighting> {
       any seen in found { seen.mention == earlier }
     }
 
-    breaks = breaks_in(text, split, mention, @entries[mention.index].spelling)
+    breaks = breaks_in(passage, mention, @entries[mention.index].marks)
     found.push(sighting(split, mention, is_broken: not breaks.is_empty()))
     if not breaks.is_empty() {
       found.append(@between([mention.start] + breaks + [mention.end], split, keys))
@@ -73,11 +88,12 @@ fn sighting(split: [Word], mention: Mention, is_broken: Bool) -> Sighting {
 }
 
 // Returns the positions of the mention's words that come after a break.
-fn breaks_in(text: Str, split: [Word], mention: Mention, spelling: Str) -> List<Size> {
+fn breaks_in(text: Passage, mention: Mention, marks: [(Char, Int)]) -> List<Size> {
   var breaks = List<Size>()
   for at in mention.start + 1..mention.end {
-    gap = text[split[at - 1].end..split[at].start]
-    if gap.chars.any(c => c is not ' ' | '\u{a0}' | '-' and not spelling.chars.has(c)) {
+    gap = text.gaps[at]
+    if gap != "-"
+        and gap.chars.any(c => not is_space(c) and not marks.has((c, at - mention.start))) {
       breaks.push(at)
     }
   }

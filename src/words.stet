@@ -71,3 +71,18 @@ pub fn split(text: Str) -> List<Word> {
 }
 
 pub fn keys(text: Str) -> List<Text> { split(text).map(word => word.key) }
+
+// A text's words, with the key of each and what's between it and the word before.
+pub type Passage {
+  pub readonly words: List<Word>,
+  pub readonly keys: List<Text>,
+  pub readonly gaps: List<Str>,
+}
+  claim @keys.size == @words.size and @gaps.size == @words.size
+
+pub fn Passage.new(text: Str) -> Passage {
+  found = split(text)
+  gaps =
+    List.filled_by(found.size, at => { text[(found.get(at - 1)?.end else 0)..found[at].start] })
+  Passage { keys: found.map(word => word.key), gaps, words: found }
+}
