@@ -43,103 +43,37 @@ pub fn Finder.add(edit self, take phrase: Phrase) {
 // The finder's phrase number `index` is the words from `start` up to `end`.
 pub data Mention { index: Size, start: Size, end: Size }
 
-pub spec fn is_at(text: [Text], phrase: [Text], start: Int) -> Bool {
-  0 <= start and start + phrase.size <= text.size and text[start..start + phrase.size] == phrase
+pub spec fn Finder.occurs(self, text: [Text], mention: Mention) -> Bool {
+  mention.start < mention.end <= text.size
+    and mention.index < @phrases.size
+    and text[mention.start..mention.end] == @phrases[mention.index]
 }
 
-// Returns the longest of the phrases that begin at `start`. There are several only if they're
-// equal.
-fn Finder.longest_at(self, text: [Text], start: Size) -> (List<Size>, Size) {
+// Returns every phrase that begins at `start`, with the longest first.
+pub fn Finder.mentions_at(self, text: [Text], start: Size) -> List<Mention> {
   require start < text.size
-  claim every index in result.0 {
-    index < @phrases.size
-      and is_at(text, @phrases[index], start)
-      and @phrases[index].size == result.1
+  claim every found in result { found.start == start and @occurs(text, found) }
+  claim every mention: Mention {
+    if mention.start == start and @occurs(text, mention) { result.has(mention) }
   }
 
-  claim result.0.is_empty() == (result.1 == 0)
-  claim every index, phrase in @phrases {
-    if is_at(text, phrase, start) { phrase.size < result.1 or result.0.has(index) }
-  }
-
-  var longest = List<Size>(), size: Size = 0
-  sizes = @sizes.get(text[start]) else return ([], 0)
-  for at, tried in sizes {
-    invariant if size == 0 {
-      longest.is_empty()
-    } else {
-      start + size <= text.size and @indexes.get(text[start..start + size]) == longest
-    }
-
-    invariant every seen in sizes[..at] {
-      if start + seen <= text.size and @indexes.has(text[start..start + seen]) { seen <= size }
-    }
-
-    if tried <= size or tried > text.size - start { continue }
-    longest = @indexes.get(text[start..start + tried]) else continue
-    size = tried
-  }
-
-  (longest, size)
-}
-
-// Returns each phrase that's in the text, in order, unless it's inside a longer one there.
-pub fn Finder.mentions(self, text: [Text]) -> List<Mention> {
-  // What's found is really there.
-  claim every found in result {
-    found.index < @phrases.size
-      and is_at(text, @phrases[found.index], found.start)
-      and found.end == found.start + @phrases[found.index].size
-  }
-
-  // Nothing is missed.
-  claim every index, phrase in @phrases {
-    every start in 0..text.size {
-      if is_at(text, phrase, start) {
-        any found in result { accounts_for(found, index, start, phrase.size) }
-      }
-    }
-  }
-
-  var found = List<Mention>(), reached = 0
-  for start in 0..text.size {
-    invariant reached == 0 or any last in found { last.start < start and last.end == reached }
-    invariant every index, phrase in @phrases {
-      every earlier in 0..start {
-        if is_at(text, phrase, earlier) {
-          any each in found { accounts_for(each, index, earlier, phrase.size) }
-        }
+  var found = List<Mention>()
+  sizes = @sizes.get(text[start]) else return []
+  for at, size in sizes {
+    invariant every mention in found { mention.start == start and @occurs(text, mention) }
+    invariant every mention: Mention {
+      if mention.start == start
+          and @occurs(text, mention)
+          and sizes[..at].has(mention.end - start) {
+        found.has(mention)
       }
     }
 
-    (longest, size) = @longest_at(text, start)
-    if size == 0 or start + size <= reached { continue }
-    reached = start + size
-    found.append(longest.map(index => Mention { index, start, end: reached }))
+    if size > text.size - start { continue }
+    listed = @indexes.get(text[start..start + size]) else continue
+    found.append(listed.map(index => Mention { index, start, end: start + size }))
   }
 
+  found.sort_by(mention => -mention.end)
   found
-}
-
-pub spec fn accounts_for(found: Mention, index: Int, start: Int, size: Int) -> Bool {
-  found.start <= start
-    and start + size <= found.end
-    and (found.index == index or found.end - found.start > size)
-}
-
-// Phrase `outer` is the phrase `inner` that's at `start`, or a longer one that's around it there.
-pub spec fn is_or_holds(
-  text: [Text],
-  phrases: [Phrase],
-  outer: Int,
-  inner: Int,
-  start: Int,
-) -> Bool {
-  outer == inner
-    or phrases.get(outer) is some(long)
-      and phrases.get(inner) is some(short)
-      and long.size > short.size
-      and any from in 0..=start {
-        is_at(text, long, from) and start + short.size <= from + long.size
-      }
 }

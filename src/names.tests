@@ -1,14 +1,10 @@
+import ./register
+
 // Returns which of `names` are in `text`, in the text's order.
 fn found_in(text: Str, names: [Str]) -> List<Text> {
-  var finder = Finder(), owners = List<Text>()
-  for name in names {
-    for phrase in phrases(name) {
-      finder.add(phrase)
-      owners.push(name)
-    }
-  }
-
-  finder.mentions(words.keys(text)).map(found => owners[found.index])
+  var known = register.empty<()>()
+  for name in names { known.add(name, ()) }
+  known.sightings(text).map(seen => known.entries[seen.mention.index].spelling)
 }
 
 test "a name is found however it's spaced" {
@@ -48,11 +44,6 @@ test "the finder agrees with a search of every position" (
     }
   }
 
-  outermost = all.filter(inner => not all.any(outer => {
-    outer.start <= inner.start
-      and inner.end <= outer.end
-      and outer.end - outer.start > inner.end - inner.start
-  }))
-
-  expect finder.mentions(keys) == outermost.sorted_by(found => (found.start, found.index))
+  found = List.filled_by(keys.size, start => finder.mentions_at(keys, start)).join([])
+  expect found == all.sorted_by(each => (each.start, -each.end, each.index))
 }

@@ -1,6 +1,6 @@
 // A list of names and whose they are, which can be looked for in a text.
 import ./names { Finder, Mention }
-import ./words { Passage, Word }
+import ./words { Passage }
 
 // `marks` is the name's own punctuation, each with the position of the word after it.
 pub data Entry<T> { owner: T, spelling: Text, marks: List<(Char, Int)> }
@@ -41,70 +41,99 @@ pub data Sighting { mention: Mention, start: Size, end: Size, is_broken: Bool }
 // Returns the names in `text`, in order. A broken one doesn't hide those inside it, so "We advised
 // Acme. Logistics was hard." has both Acme Logistics and Acme.
 pub fn Register.sightings<T>(self, text: Str) -> List<Sighting> {
-  claim every mention in @finder.mentions(words.keys(text)) {
-    any seen in result { seen.mention == mention }
+  claim every seen in result { @counts(Passage(text), seen.mention) }
+  claim every mention: Mention {
+    if @counts(Passage(text), mention) {
+      any seen in result { seen.mention == mention }
+    }
   }
 
   passage = Passage(text)
-  (split, keys) = (passage.words[..], passage.keys[..])
-  var found = List<Sighting>()
-  mentions = @finder.mentions(keys)
-  for at, mention in mentions {
-    invariant every earlier in mentions[..at] {
-      any seen in found { seen.mention == earlier }
+  var found = List<Sighting>(), reached = 0  // where the unbroken names so far end
+  for start in 0..passage.keys.size {
+    invariant reached == 0 or any last: Mention {
+      @is_whole(passage, last) and last.start < start and last.end == reached
     }
 
-    breaks = breaks_in(passage, mention, @entries[mention.index].marks)
-    found.push(sighting(split, mention, is_broken: not breaks.is_empty()))
-    if not breaks.is_empty() {
-      found.append(@between([mention.start] + breaks + [mention.end], split, keys))
+    invariant every earlier: Mention {
+      if @is_whole(passage, earlier) and earlier.start < start { earlier.end <= reached }
     }
+
+    invariant every seen in found { @counts(passage, seen.mention) }
+    invariant every earlier: Mention {
+      if @counts(passage, earlier) and earlier.start < start {
+        any seen in found { seen.mention == earlier }
+      }
+    }
+
+    (here, whole_end) = @sightings_at(passage, start)
+    found.append(here.filter(seen => seen.mention.end >= whole_end and seen.mention.end > reached))
+    reached = max(reached, whole_end)
   }
 
   found
 }
 
-// Looks for names between each edge and the next.
-fn Register.between<T>(self, edges: [Size], split: [Word], keys: [Text]) -> List<Sighting> {
-  var found = List<Sighting>()
-  for at in 1..edges.size {
-    from = edges[at - 1]
-    for inner in @finder.mentions(keys[from..edges[at]]) {
-      mention = Mention { index: inner.index, start: from + inner.start, end: from + inner.end }
-      found.push(sighting(split, mention, is_broken: false))
+// Returns the names that begin at a word, and the end of the longest unbroken one, or else 0.
+fn Register.sightings_at<T>(self, text: Passage, start: Size) -> (List<Sighting>, Size) {
+  require start < text.keys.size
+  claim every seen in result.0 {
+    seen.mention.start == start and @finder.occurs(text.keys, seen.mention)
+  }
+
+  claim every mention: Mention {
+    if mention.start == start and @finder.occurs(text.keys, mention) {
+      any seen in result.0 { seen.mention == mention }
     }
   }
 
-  found
-}
+  claim every mention: Mention {
+    if mention.start == start and @is_whole(text, mention) { mention.end <= result.1 }
+  }
 
-fn sighting(split: [Word], mention: Mention, is_broken: Bool) -> Sighting {
-  Sighting {
+  claim result.1 == 0 or any seen in result.0 {
+    @is_whole(text, seen.mention) and seen.mention.end == result.1
+  }
+
+  here = @finder.mentions_at(text.keys, start).map(mention => Sighting {
     mention,
-    start: split[mention.start].start,
-    end: split[mention.end - 1].end,
-    is_broken,
+    start: text.words[mention.start].start,
+    end: text.words[mention.end - 1].end,
+    is_broken: @is_broken(text, mention),
+  })
+
+  var whole_end: Size = 0
+  for at, seen in here {
+    invariant every earlier in here[..at] { earlier.is_broken or earlier.mention.end <= whole_end }
+
+    if not seen.is_broken { whole_end = max(whole_end, seen.mention.end) }
   }
+
+  (here, whole_end)
 }
 
-// Returns the positions of the mention's words that come after a break.
-fn breaks_in(text: Passage, mention: Mention, marks: [(Char, Int)]) -> List<Size> {
-  var breaks = List<Size>()
+fn Register.is_broken<T>(self, text: Passage, mention: Mention) -> Bool {
+  claim if @finder.occurs(text.keys, mention) { result == not @is_whole(text, mention) }
+
+  marks = @entries[mention.index].marks
   for at in mention.start + 1..mention.end {
     gap = text.gaps[at]
     if gap != "-"
         and gap.chars.any(c => not is_space(c) and not marks.has((c, at - mention.start))) {
-      breaks.push(at)
+      return true
     }
   }
 
-  breaks
+  false
 }
 
 // Returns just the first sighting of each entry.
 pub fn Register.first_sightings<T>(self, text: Str) -> List<Sighting> {
-  claim every mention in @finder.mentions(words.keys(text)) {
-    any seen in result { seen.mention.index == mention.index }
+  claim every seen in result { @is_named(text, seen.mention.index) }
+  claim every index in 0..@entries.size {
+    if @is_named(text, index) {
+      any seen in result { seen.mention.index == index }
+    }
   }
 
   var firsts = List<Sighting>(), indexes = Set<Size>()
@@ -120,4 +149,30 @@ pub fn Register.first_sightings<T>(self, text: Str) -> List<Sighting> {
   }
 
   firsts
+}
+
+// ## The rules, for the claims
+
+// The name is there, with only spaces, a bare hyphen or its own punctuation between its words.
+spec fn Register.is_whole<T>(self, text: Passage, mention: Mention) -> Bool {
+  @finder.occurs(text.keys, mention) and every at in mention.start + 1..mention.end {
+    text.gaps[at] == "-" or every c in text.gaps[at].chars {
+      c is ' ' | '\u{a0}' or @entries[mention.index].marks.has((c, at - mention.start))
+    }
+  }
+}
+
+// The name is there, and isn't inside a longer one that's whole.
+pub spec fn Register.counts<T>(self, text: Passage, mention: Mention) -> Bool {
+  @finder.occurs(text.keys, mention) and not any outer: Mention {
+    @is_whole(text, outer)
+      and outer.start <= mention.start
+      and mention.end <= outer.end
+      and outer.end - outer.start > mention.end - mention.start
+  }
+}
+
+pub spec fn Register.is_named<T>(self, text: Str, index: Int) -> Bool {
+  Passage(text) returns _
+    and any mention: Mention { mention.index == index and @counts(Passage(text), mention) }
 }

@@ -5,10 +5,8 @@ import server/row_ids { Id }
 import ./access { CaseStudies, Clients, Parts, People }
 import ./case_studies { allowance, allows }
 import ./clients { Reuse }
-import ./content { Blank, Kind, SavedPart }
-import ./names { is_at }
+import ./content { Blank, Kind, Part, SavedPart }
 import ./register { Register }
-import ./words
 
 pub data Permission { client_id: Id<Clients>, reuse: Reuse }
 
@@ -39,9 +37,8 @@ pub data Flag is Json {
 }
 
 pub fn is_blocked(flags: [Flag]) -> Bool {
-  // So in a proposal that isn't blocked, every name and every case study is permitted.
-  claim every client: Id<Clients> {
-    if blocks_for(flags, client) { result }
+  claim result == any flag in flags {
+    flag.problem is :client_name | :case_study_not_permitted | :blank
   }
 
   flags.any(flag => flag.problem.blocks_release)
@@ -49,41 +46,35 @@ pub fn is_blocked(flags: [Flag]) -> Bool {
 
 // Returns the flags of a proposal for the client `reader`.
 pub fn Directory.flags(self, reader: Id<Clients>, title: Str, parts: [SavedPart]) -> List<Flag> {
-  // Every client that's named without permission is flagged, and so is every case study that's in a
-  // version which its client doesn't allow.
-  claim @has_flagged(result, reader, words.keys(title))
-  claim every saved in parts {
-    @has_flagged(result, reader, words.keys(saved.part.heading))
-      and @has_flagged(result, reader, words.keys(saved.part.text))
-      and @has_flagged_study(result, reader, saved.part.kind)
+  // The clients that are flagged are just those that are used without their permission.
+  claim every client: Id<Clients> {
+    flags_client(result, client) == @misuses(reader, title, parts, client)
   }
+
+  claim flags_blank(result) == is_unfinished(title, parts)
+  claim are_well_formed(result)
 
   @text_flags(reader, title, none) + parts.flat_map(saved => @part_flags(reader, saved))
 }
 
 fn Directory.part_flags(self, reader: Id<Clients>, saved: SavedPart) -> List<Flag> {
-  claim @has_flagged(result, reader, words.keys(saved.part.heading))
-  claim @has_flagged(result, reader, words.keys(saved.part.text))
-  claim @has_flagged_study(result, reader, saved.part.kind)
+  claim every client: Id<Clients> {
+    flags_client(result, client) == @part_misuses(reader, saved.part, client)
+  }
+
+  claim flags_blank(result) == (has_blank(saved.part.heading) or has_blank(saved.part.text))
+  claim are_well_formed(result)
 
   in_heading = @text_flags(reader, saved.part.heading, saved.id)
   in_text = @text_flags(reader, saved.part.text, saved.id)
-  spec heading_flags = in_heading
-  spec body_flags = in_text
-  flags = with_source(@source_flag(reader, saved), in_heading + in_text)
-
-  // What was flagged in the heading is still flagged.
-  proof more_flags(self, heading_flags, flags, reader, words.keys(saved.part.heading))
-
-  // So is what was flagged in the text.
-  proof more_flags(self, body_flags, flags, reader, words.keys(saved.part.text))
-  flags
+  with_source(@source_flag(reader, saved), in_heading + in_text)
 }
 
 // A leaver's biography has their name in it, which needn't be flagged as well.
 fn with_source(source: Flag?, in_words: [Flag]) -> List<Flag> {
   claim every flag in in_words { flag.problem == :departed_staff or result.has(flag) }
   claim if source is some(flag) { result.has(flag) }
+  claim every flag in result { source == flag or in_words.has(flag) }
 
   first = source else return copy in_words
   [first]
@@ -108,20 +99,36 @@ fn Directory.source_flag(self, reader: Id<Clients>, saved: SavedPart) -> Flag? {
 }
 
 fn Directory.text_flags(self, reader: Id<Clients>, text: Str, part_id: Id<Parts>?) -> List<Flag> {
-  claim @has_flagged(result, reader, words.keys(text))
+  claim every client: Id<Clients> {
+    flags_client(result, client) == @misnames(reader, text, client)
+  }
+
+  claim flags_blank(result) == has_blank(text)
+  claim are_well_formed(result)
 
   @client_flags(reader, text, part_id) + @leaver_flags(text, part_id) + blank_flags(text, part_id)
 }
 
 // Each name is flagged where it first appears in the text.
 fn Directory.client_flags(self, reader: Id<Clients>, text: Str, part_id: Id<Parts>?) -> List<Flag> {
-  claim @has_flagged(result, reader, words.keys(text))
+  claim every client: Id<Clients> {
+    flags_client(result, client) == @misnames(reader, text, client)
+  }
+
+  claim every flag in result { flag.problem == :client_name and flag.client_id is not none }
 
   var flags = List<Flag>()
   sightings = @client_names.first_sightings(text)
   for at, seen in sightings {
     invariant every earlier in sightings[..at] {
-      @is_answered(flags, reader, earlier.mention.index)
+      owner = @client_names.entries[earlier.mention.index].owner
+      owner.client_id == reader or owner.reuse == :named or flags_client(flags, owner.client_id)
+    }
+
+    invariant every flag in flags {
+      flag.problem == :client_name
+        and flag.client_id is some(client)
+        and @misnames(reader, text, client)
     }
 
     Permission { client_id, reuse } = @client_names.entries[seen.mention.index].owner
@@ -138,6 +145,8 @@ fn Directory.client_flags(self, reader: Id<Clients>, text: Str, part_id: Id<Part
 }
 
 fn Directory.leaver_flags(self, text: Str, part_id: Id<Parts>?) -> List<Flag> {
+  claim every flag in result { flag.problem == :departed_staff and flag.client_id is none }
+
   @leaver_names.first_sightings(text).map(seen => Flag {
     problem: :departed_staff,
     part_id,
@@ -147,6 +156,9 @@ fn Directory.leaver_flags(self, text: Str, part_id: Id<Parts>?) -> List<Flag> {
 }
 
 fn blank_flags(text: Str, part_id: Id<Parts>?) -> List<Flag> {
+  claim flags_blank(result) == has_blank(text)
+  claim every flag in result { flag.problem == :blank and flag.client_id is none }
+
   left = Blank.all.filter(blank => text.contains(blank.marker))
   left.map(blank => Flag { problem: :blank, part_id, found: blank.marker })
 }
@@ -188,57 +200,65 @@ fn Directory.leftovers_in(
 
 // ## The rules, for the claims
 
-spec fn Directory.may_name(self, reader: Id<Clients>, index: Int) -> Bool {
-  @client_names.entries.get(index) is some(entry)
-    and (entry.owner.client_id == reader or entry.owner.reuse == :named)
-}
-
-spec fn blocks_for(flags: [Flag], client: Id<Clients>) -> Bool {
-  any flag in flags {
-    flag.client_id == client and flag.problem is :client_name | :case_study_not_permitted
-  }
-}
-
-spec fn Directory.is_answered(self, flags: [Flag], reader: Id<Clients>, index: Int) -> Bool {
-  @may_name(reader, index)
-    or @client_names.entries.get(index) is some(entry) and blocks_for(flags, entry.owner.client_id)
-}
-
-// Each name in the text is permitted or flagged, or is inside a longer one that is.
-spec fn Directory.has_flagged(self, flags: [Flag], reader: Id<Clients>, text: [Text]) -> Bool {
-  phrases = @client_names.finder.phrases
-  every index, phrase in phrases {
-    every start in 0..text.size {
-      if is_at(text, phrase, start) {
-        any outer in 0..phrases.size {
-          @is_answered(flags, reader, outer)
-            and names.is_or_holds(text, phrases, outer, index, start)
-        }
-      }
-    }
-  }
-}
-
-spec fn Directory.has_flagged_study(self, flags: [Flag], reader: Id<Clients>, kind: Kind) -> Bool {
-  if kind is :case_study(id, version) {
-    @studies.get(id) is some(subject)
-      and (subject.client_id == reader
-        or subject.reuse == :named
-        or (subject.reuse == :anonymous and version == :anonymous)
-        or blocks_for(flags, subject.client_id))
-  } else {
-    true
-  }
-}
-
-proof fn more_flags(
-  directory: Directory,
-  few: [Flag],
-  many: [Flag],
+// A proposal for `reader` has the client's name or case study, without its permission.
+pub spec fn Directory.misuses(
+  self,
   reader: Id<Clients>,
-  text: [Text],
-) {
-  require directory.has_flagged(few, reader, text)
-  require every flag in few { flag.problem == :departed_staff or many.has(flag) }
-  claim directory.has_flagged(many, reader, text)
+  title: Str,
+  parts: [SavedPart],
+  client: Id<Clients>,
+) -> Bool {
+  @misnames(reader, title, client)
+    or any saved in parts { @part_misuses(reader, saved.part, client) }
+}
+
+spec fn Directory.part_misuses(self, reader: Id<Clients>, part: Part, client: Id<Clients>) -> Bool {
+  @misnames(reader, part.heading, client)
+    or @misnames(reader, part.text, client)
+    or @is_barred_study(reader, part.kind, client)
+}
+
+spec fn Directory.misnames(self, reader: Id<Clients>, text: Str, client: Id<Clients>) -> Bool {
+  client != reader and any index, entry in @client_names.entries {
+    entry.owner.client_id == client
+      and entry.owner.reuse != :named
+      and @client_names.is_named(text, index)
+  }
+}
+
+spec fn Directory.is_barred_study(
+  self,
+  reader: Id<Clients>,
+  kind: Kind,
+  client: Id<Clients>,
+) -> Bool {
+  client != reader
+    and kind is :case_study(id, version)
+    and @studies.get(id) is some(subject)
+    and subject.client_id == client
+    and (subject.reuse == :no_reuse or (subject.reuse == :anonymous and version == :named))
+}
+
+pub spec fn is_unfinished(title: Str, parts: [SavedPart]) -> Bool {
+  has_blank(title)
+    or any saved in parts { has_blank(saved.part.heading) or has_blank(saved.part.text) }
+}
+
+spec fn has_blank(text: Str) -> Bool {
+  any blank in Blank.all { text.contains(blank.marker) }
+}
+
+pub spec fn flags_client(flags: [Flag], client: Id<Clients>) -> Bool {
+  any flag in flags { flag.client_id == client }
+}
+
+spec fn flags_blank(flags: [Flag]) -> Bool {
+  any flag in flags { flag.problem == :blank }
+}
+
+// A flag has a client just when it's about that client's permission.
+spec fn are_well_formed(flags: [Flag]) -> Bool {
+  every flag in flags {
+    (flag.client_id is not none) == (flag.problem is :client_name | :case_study_not_permitted)
+  }
 }
