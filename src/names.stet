@@ -1,4 +1,5 @@
 // Finds names in a text's words.
+import unicode
 import ./words
 
 // One way to write a name, as the keys of its words.
@@ -9,7 +10,10 @@ pub type Phrase = List<Text> where it.size > 0
 pub fn phrases(name: Str) -> List<Phrase> {
   spaced = Phrase.of(words.keys(name)) else return []
   if spaced.size == 1 or spaced.all(word => word.char_count() == 1) { return [spaced] }
-  [spaced, [spaced.join("")]]
+
+  // Digits are a word of their own even then, as in acmebank24.com.
+  runs = spaced.chunks_by(word => word.chars.all(c => unicode.is_digit(c)))
+  if runs.size == spaced.size { [spaced] } else { [spaced, runs.map(run => run.join(""))] }
 }
 
 // Many names begin with the same word, such as "The" or "Bank". So a search tries each size that a

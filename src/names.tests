@@ -12,6 +12,12 @@ test "a name is found however it's spaced" {
   expect found_in(text, ["Acme Corp"]) == ["Acme Corp"]
 }
 
+test "a name with a number in it is found with its words run together" {
+  expect found_in("acmebank24.com", ["Acme Bank 24"]) == ["Acme Bank 24"]
+  expect found_in("jo@21stcenturyfoods.com", ["21st Century Foods"]) == ["21st Century Foods"]
+  expect found_in("studio360.com", ["Studio 360"]) == ["Studio 360"]
+}
+
 test "only whole words count" {
   expect found_in("Shellfish in a nutshell", ["Shell"]).is_empty()
   expect found_in("It is a plan", ["I.T.", "ISA"]).is_empty()

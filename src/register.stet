@@ -12,13 +12,20 @@ pub type Register<T> { pub readonly finder: Finder, pub readonly entries: List<E
 pub fn empty<T>() -> Register<T> { Register { finder: Finder(), entries: [] } }
 
 pub fn Register.add<T: Copy + Owned>(edit self, name: Str, owner: T) {
-  marks = marks_in(name)
-  for phrase in names.phrases(name) { @add_phrase(phrase, Entry { owner, spelling: name, marks }) }
+  for phrase in names.phrases(name) {
+    marks = marks_in(name, phrase)
+    @add_phrase(phrase, Entry { owner, spelling: name, marks })
+  }
 }
 
-fn marks_in(name: Str) -> List<(Char, Int)> {
+// A name has no punctuation when its words are run together.
+fn marks_in(name: Str, phrase: [Text]) -> List<(Char, Int)> {
+  if name.bytes.all(byte => byte.is_letter() or byte.is_digit() or byte == ' ') { return [] }
+  written = Passage(name)
+  if written.keys != phrase { return [] }
+
   var marks = List<(Char, Int)>()
-  for at, gap in Passage(name).gaps {
+  for at, gap in written.gaps {
     for c in gap.chars {
       if not is_space(c) { marks.push((c, at)) }
     }
