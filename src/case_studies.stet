@@ -100,7 +100,8 @@ data NewStudy is Json { client_id: Id<Clients>, texts: format.Flat<Texts> }
 fn add_study(partner: Partner, edit tx: Tx, new: NewStudy) -> Created<CaseStudy> {
   texts = new.texts.value
   texts.validate()
-  client = error.found(tx.find<Client>(access.clients_to_manage(partner), new.client_id))
+  colleague = http.caller_of_staff(partner)
+  client = error.found(tx.find<Client>(access.clients(colleague), new.client_id))
 
   Created(row.required(tx.execute_one<CaseStudy>("""
     insert into {access.case_studies_to_manage(partner)}

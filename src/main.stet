@@ -20,6 +20,13 @@ import ./release
 import ./staff
 import ./withdrawals
 
+// No route, even one that's added later, releases a proposal without the checks in `release`.
+claim never uses access.mark_released except [release.release]
+
+// Each change to a client waits for the releases that are under way.
+claim before access.clients_to_manage(_) inside db.change { clients.begin_change returned _ }
+claim before access.new_clients(_) inside db.change { clients.begin_change returned _ }
+
 const review_limit = 60s
 
 fn add_routes(edit router: http.Router<Text>) {

@@ -8,6 +8,8 @@ pub type Phrase = List<Text> where it.size > 0
 // A name is also recognized with its words run together, as in acmecorp.com. Initials aren't, or
 // "I.T." would be found in every "it".
 pub fn phrases(name: Str) -> List<Phrase> {
+  claim words.keys(name).is_empty() or (result.size > 0 and result[0] == words.keys(name))
+
   spaced = Phrase.of(words.keys(name)) else return []
   if spaced.size == 1 or spaced.all(word => word.char_count() == 1) { return [spaced] }
 

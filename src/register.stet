@@ -12,6 +12,15 @@ pub type Register<T> { pub readonly finder: Finder, pub readonly entries: List<E
 pub fn empty<T>() -> Register<T> { Register { finder: Finder(), entries: [] } }
 
 pub fn Register.add<T: Copy + Owned>(edit self, name: Str, owner: T) {
+  claim @finder.phrases == old @finder.phrases + names.phrases(name)
+  claim every index, entry in @entries {
+    if index < old @entries.size {
+      identical(entry, (old @entries)[index])
+    } else {
+      identical(entry.owner, owner) and entry.spelling == name
+    }
+  }
+
   for phrase in names.phrases(name) {
     marks = marks_in(name, phrase)
     @add_phrase(phrase, Entry { owner, spelling: name, marks })
@@ -182,4 +191,27 @@ pub spec fn Register.counts<T>(self, text: Passage, mention: Mention) -> Bool {
 pub spec fn Register.is_named<T>(self, text: Str, index: Int) -> Bool {
   Passage(text) returns _
     and any mention: Mention { mention.index == index and @counts(Passage(text), mention) }
+}
+
+// Each way to write the name is looked for, as `owner`'s.
+pub spec fn Register.lists<T>(self, name: Str, owner: T) -> Bool {
+  names.phrases(name) returns _ and every phrase in names.phrases(name) {
+    any index, entry in @entries {
+      @finder.phrases[index] == phrase and identical(entry.owner, owner)
+    }
+  }
+}
+
+// Nothing is looked for but ways to write the entries' names.
+pub spec fn Register.is_as_spelled<T>(self) -> Bool {
+  every index, entry in @entries {
+    names.phrases(entry.spelling) returns _
+      and names.phrases(entry.spelling).has(@finder.phrases[index])
+  }
+}
+
+pub spec fn Register.extends<T>(self, earlier: Register<T>) -> Bool {
+  earlier.entries.size <= @entries.size and every index, entry in earlier.entries {
+    identical(@entries[index], entry) and @finder.phrases[index] == earlier.finder.phrases[index]
+  }
 }

@@ -7,7 +7,7 @@ import server/http
 import server/row_ids { Id }
 import server/verbs { Verbs }
 import ./access { CaseStudies, Clients, Colleague, Partner, People, Proposals }
-import ./clients { Client, Reuse }
+import ./clients { Reuse }
 import ./parts
 import ./proposals { Proposal }
 import ./register
@@ -21,19 +21,29 @@ pub fn add_routes(edit router: http.Router<Text>) {
 data StudyOwner is Row { id: Id<CaseStudies>, client_id: Id<Clients>, reuse: Reuse }
 data Leaver is Row { id: Id<People>, name: Text }
 
-pub fn load_directory(colleague: Colleague, edit tx: Tx) -> Directory {
-  var client_names = register.empty<Permission>()
-  for client in clients.load_all(colleague, edit tx) {
-    for name in client.names() {
-      client_names.add(name, Permission { client_id: client.id, reuse: client.reuse })
-    }
-  }
-
-  studies = tx.all<StudyOwner>("""
+fn load_study_owners(colleague: Colleague, edit tx: Tx) -> List<StudyOwner> {
+  tx.all<StudyOwner>("""
     select case_study.id, client_id, reuse
     from {access.case_studies(colleague)} join {access.clients(colleague)} on client.id = client_id
     """)
+}
 
+pub fn load_directory(colleague: Colleague, edit tx: Tx) -> Directory {
+  // It has every name and alias, and each permission is the one that has just been read.
+  claim if succeeds {
+    any clients.load_all(_, _) returned all { review.is_register_of(result.client_names, all) }
+  }
+
+  claim if succeeds {
+    any load_study_owners(_, _) returned owners {
+      every id, permission in result.studies {
+        owners.has(StudyOwner { id, client_id: permission.client_id, reuse: permission.reuse })
+      }
+    }
+  }
+
+  client_names = review.register_of(clients.load_all(colleague, edit tx))
+  studies = load_study_owners(colleague, edit tx)
   leavers =
     tx.all<Leaver>("select id, name from {access.people(colleague)} where has_left order by id")
   var leaver_names = register.empty<Id<People>>()
@@ -50,6 +60,16 @@ pub fn load_directory(colleague: Colleague, edit tx: Tx) -> Directory {
   }
 }
 
+// The proposal's parts and the directory have been read, and this is the verdict on them.
+spec fn was_found(proposal: Proposal, is_clean: Bool) -> Bool {
+  any load_directory(_, _) returned directory {
+    any parts.load(_, _, id) returned saved {
+      id == proposal.id
+        and directory.is_clean(proposal.client_id, proposal.title, saved) == is_clean
+    }
+  }
+}
+
 pub fn flags_of(colleague: Colleague, edit tx: Tx, proposal: Proposal) -> List<Flag> {
   claim if succeeds {
     any Directory.flags(_, reader, title, checked) returned found {
@@ -59,6 +79,12 @@ pub fn flags_of(colleague: Colleague, edit tx: Tx, proposal: Proposal) -> List<F
         and every flag in found { result.has(flag) }
     }
   }
+
+  claim if succeeds {
+    was_found(proposal, is_clean: not review.has_blocker(result))
+  }
+
+  claim succeeds or parts.load failed _ or load_directory failed _
 
   saved = parts.load(colleague, edit tx, proposal.id)
   directory = load_directory(colleague, edit tx)
@@ -86,15 +112,24 @@ fn release(partner: Partner, edit tx: Tx, id: Id<Proposals>, approval: Approval)
     released == id
       and revision == approval.revision
       and any proposals.find(_, _, asked) returned current {
-        asked == id
-          and current.revision == revision
-          and any flags_of(_, _, checked) returned flags {
-            checked == current and not review.is_blocked(flags)
-          }
+        asked == id and current.revision == revision and was_found(current, is_clean: true)
       }
   }
 
-  claim before flags_of(_, _, _) { clients.hold_register returned _ }
+  claim before load_directory(_, _) { clients.hold_register returned _ }
+
+  // A clean draft is released at its current revision, unless a read fails.
+  claim access.mark_released called
+    or clients.hold_register failed _
+    or proposals.find failed _
+    or parts.load failed _
+    or load_directory failed _
+    or any proposals.find(_, _, asked) returned current {
+      asked == id
+        and (current.status == :released
+          or current.revision != approval.revision
+          or was_found(current, is_clean: false))
+    }
 
   colleague = http.caller_of_staff(partner)
   clients.hold_register(colleague, edit tx)

@@ -99,6 +99,25 @@ test "a release waits until another client's name is permitted or gone" {
   })
 }
 
+test "a release is judged by the names and permissions of that moment" {
+  with_server(() => {
+    acme = new_client("Acme", "named")
+    path = new_proposal(admin(), new_client("Globex"), "Like Roadrunner")
+
+    for change in [
+      `{"reuse": "none", "aliases": ["Anvil", "Roadrunner"]}`,
+      `{"name": "Roadrunner", "aliases": []}`,
+      `{"name": "Apex"}`,
+    ] {
+      expect admin().patch("/clients/{acme}", change).status() == 200
+      expect approve(admin(), path).text_at("code") == "flagged"
+    }
+
+    expect admin().patch("/clients/{acme}", `{"aliases": []}`).status() == 200
+    expect approve(admin(), path).text_at("status") == "released"
+  })
+}
+
 test "a blank that's left in blocks a release" {
   with_server(() => {
     path = new_proposal(admin(), new_client("Globex"))

@@ -4,7 +4,7 @@ import json { Json }
 import server/row_ids { Id }
 import ./access { CaseStudies, Clients, Parts, People }
 import ./case_studies { allowance, allows }
-import ./clients { Reuse }
+import ./clients { Client, Reuse }
 import ./content { Blank, Kind, Part, SavedPart }
 import ./register { Register }
 
@@ -16,6 +16,36 @@ pub data Directory {
   studies: Map<Id<CaseStudies>, Permission>,
   leaver_names: Register<Id<People>>,
   leavers: Set<Id<People>>,
+}
+
+pub fn register_of(clients: [Client]) -> Register<Permission> {
+  claim is_register_of(result, clients)
+
+  var known = register.empty<Permission>()
+  for at, client in clients {
+    invariant is_register_of(known, clients[..at])
+
+    add_client(edit known, client)
+  }
+
+  known
+}
+
+fn add_client(edit known: Register<Permission>, client: Client) {
+  claim has_names_of(known, client)
+  claim if (old known).is_as_spelled() { known.is_as_spelled() }
+  claim known.extends(old known)
+  claim every entry in known.entries[(old known).entries.size..] { is_name_of(entry, client) }
+
+  all = client.names()
+  for at, name in all {
+    invariant every earlier in all[..at] { known.lists(earlier, permission_of(client)) }
+    invariant if (old known).is_as_spelled() { known.is_as_spelled() }
+    invariant known.extends(old known)
+    invariant every entry in known.entries[(old known).entries.size..] { is_name_of(entry, client) }
+
+    known.add(name, Permission { client_id: client.id, reuse: client.reuse })
+  }
 }
 
 pub table Problem          | blocks_release: Bool {
@@ -37,9 +67,7 @@ pub data Flag is Json {
 }
 
 pub fn is_blocked(flags: [Flag]) -> Bool {
-  claim result == any flag in flags {
-    flag.problem is :client_name | :case_study_not_permitted | :blank
-  }
+  claim result == has_blocker(flags)
 
   flags.any(flag => flag.problem.blocks_release)
 }
@@ -53,6 +81,9 @@ pub fn Directory.flags(self, reader: Id<Clients>, title: Str, parts: [SavedPart]
 
   claim flags_blank(result) == is_unfinished(title, parts)
   claim are_well_formed(result)
+
+  // Nothing else blocks a release.
+  claim has_blocker(result) == not @is_clean(reader, title, parts)
 
   @text_flags(reader, title, none) + parts.flat_map(saved => @part_flags(reader, saved))
 }
@@ -171,6 +202,8 @@ pub fn Directory.leftovers(
   title: Str,
   parts: [SavedPart],
 ) -> List<Flag> {
+  claim every flag in result { flag.problem == :leftover_name }
+
   var flags = @leftovers_in(previous, title, none)
   for saved in parts {
     if saved.part.kind is not :section(_, _) { continue }
@@ -187,6 +220,8 @@ fn Directory.leftovers_in(
   text: Str,
   part_id: Id<Parts>?,
 ) -> List<Flag> {
+  claim every flag in result { flag.problem == :leftover_name }
+
   wanted = Permission { client_id: previous, reuse: :named }
   @client_names.first_sightings(text)
     .filter(seen => @client_names.entries[seen.mention.index].owner == wanted)
@@ -199,6 +234,34 @@ fn Directory.leftovers_in(
 }
 
 // ## The rules, for the claims
+
+// It has each client's name and aliases, with that client's permission, and nothing else.
+pub spec fn is_register_of(known: Register<Permission>, clients: [Client]) -> Bool {
+  known.is_as_spelled()
+    and (every client in clients { has_names_of(known, client) })
+    and every entry in known.entries {
+      any client in clients { is_name_of(entry, client) }
+    }
+}
+
+spec fn has_names_of(known: Register<Permission>, client: Client) -> Bool {
+  known.lists(client.name, permission_of(client))
+    and every alias in client.aliases { known.lists(alias, permission_of(client)) }
+}
+
+spec fn is_name_of(entry: register.Entry<Permission>, client: Client) -> Bool {
+  entry.owner == permission_of(client)
+    and (entry.spelling == client.name or any alias in client.aliases { entry.spelling == alias })
+}
+
+spec fn permission_of(client: Client) -> Permission {
+  Permission { client_id: client.id, reuse: client.reuse }
+}
+
+pub spec fn Directory.is_clean(self, reader: Id<Clients>, title: Str, parts: [SavedPart]) -> Bool {
+  not is_unfinished(title, parts)
+    and every client: Id<Clients> { not @misuses(reader, title, parts, client) }
+}
 
 // A proposal for `reader` has the client's name or case study, without its permission.
 pub spec fn Directory.misuses(
@@ -239,7 +302,7 @@ spec fn Directory.is_barred_study(
     and (subject.reuse == :no_reuse or (subject.reuse == :anonymous and version == :named))
 }
 
-pub spec fn is_unfinished(title: Str, parts: [SavedPart]) -> Bool {
+spec fn is_unfinished(title: Str, parts: [SavedPart]) -> Bool {
   has_blank(title)
     or any saved in parts { has_blank(saved.part.heading) or has_blank(saved.part.text) }
 }
@@ -250,6 +313,12 @@ spec fn has_blank(text: Str) -> Bool {
 
 pub spec fn flags_client(flags: [Flag], client: Id<Clients>) -> Bool {
   any flag in flags { flag.client_id == client }
+}
+
+pub spec fn has_blocker(flags: [Flag]) -> Bool {
+  any flag in flags {
+    flag.problem is :client_name | :case_study_not_permitted | :blank
+  }
 }
 
 spec fn flags_blank(flags: [Flag]) -> Bool {
