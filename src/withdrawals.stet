@@ -6,12 +6,12 @@ import server/db { Tx }
 import server/http
 import server/row_ids { Id }
 import server/verbs { Verbs }
-import ./access { Clients, Partner }
+import ./access { Clients, Colleague, Partner }
 import ./clients { Client }
 import ./parts
 import ./proposals { Proposal }
 import ./release
-import ./review { Flag }
+import ./review { Directory, Flag }
 
 pub fn add_routes(edit router: http.Router<Text>) {
   router.query("GET /clients/:id/affected-drafts", list_affected)
@@ -31,17 +31,30 @@ data AffectedDraft is Json { proposal: format.Flat<Proposal>, flags: List<Flag> 
 data Affected is Json { items: List<AffectedDraft>, next: Int? }
 
 fn list_affected(partner: Partner, edit tx: Tx, id: Id<Clients>, range: Range) -> Affected {
+  // A page lists just the affected drafts among those that it reads, and `next` skips none.
+  claim if succeeds {
+    any load_drafts(_, _, after, count) returned loaded {
+      after == range.after and any read in 0..=loaded.size {
+        lists_affected(result.items, loaded[..read], id)
+          and if result.next is some(next) {
+            read > 0 and next == loaded[read - 1].id.value
+          } else {
+            read == loaded.size < count
+          }
+      }
+    }
+  }
+
   colleague = http.caller_of_staff(partner)
   _ = error.found(tx.find<Client>(access.clients(colleague), id))
   directory = release.load_directory(colleague, edit tx)
-  drafts = tx.all<Proposal>("""
-    select * from {access.proposals(colleague)}
-    where status = 'draft' and id > {range.after} order by id limit {range.limit + 1}
-    """)
+  drafts = load_drafts(colleague, edit tx, range.after, range.limit + 1)
 
   deadline = Clock.monotonic() + reading_time
   var items = List<AffectedDraft>()
   for at, draft in drafts {
+    invariant at <= range.limit and lists_affected(items, drafts[..at], id)
+
     if at == range.limit or (at > 0 and Clock.monotonic() > deadline) {
       return Affected { items, next: drafts[at - 1].id.value }
     }
@@ -55,4 +68,31 @@ fn list_affected(partner: Partner, edit tx: Tx, id: Id<Clients>, range: Range) -
   }
 
   Affected { items, next: none }
+}
+
+fn load_drafts(colleague: Colleague, edit tx: Tx, after: Int, count: Int) -> List<Proposal> {
+  tx.all<Proposal>("""
+    select * from {access.proposals(colleague)}
+    where status = 'draft' and id > {after} order by id limit {count}
+    """)
+}
+
+// ## The rules, for the claims
+
+spec fn lists_affected(items: [AffectedDraft], drafts: [Proposal], client: Id<Clients>) -> Bool {
+  (every item in items { was_found(item.proposal.value, client, is_affected: true) })
+    and every draft in drafts {
+      was_found(draft, client, is_affected: false)
+        or any item in items { item.proposal.value == draft }
+    }
+}
+
+// The draft's parts and the directory have been read, and this is the verdict on them.
+spec fn was_found(draft: Proposal, client: Id<Clients>, is_affected: Bool) -> Bool {
+  any release.load_directory(_, _) returned directory {
+    any parts.load(_, _, id) returned saved {
+      id == draft.id
+        and directory.misuses(draft.client_id, draft.title, saved, client) == is_affected
+    }
+  }
 }

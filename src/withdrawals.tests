@@ -63,6 +63,25 @@ test "following `next` skips no draft" {
   })
 }
 
+test "a page that runs out of time still reads a draft, and says where to go on" {
+  with_server(() => {
+    (acme, globex) = (new_client("Acme"), new_client("Globex"))
+    for title in ["Clean", "Acme 1", "Acme 2"] { _ = new_proposal(admin(), globex, title) }
+
+    path = "/clients/{acme}/affected-drafts"
+    (_, slow) = tasks.all(
+      () => hold_parts(6s),
+      () => {
+        scenarios.wait(100ms)
+        admin().get(path)
+      },
+    )
+
+    expect titles(slow).is_empty()
+    expect titles(admin().get("{path}?after={slow.int_at("next")}")) == ["Acme 1", "Acme 2"]
+  })
+}
+
 // The release has made its checks and is waiting to write when the client withdraws.
 test "a draft that was listed as affected isn't released by a request that was under way" {
   with_server(() => {
@@ -94,6 +113,18 @@ fn hold_proposals(time: Duration) {
   with db.Pool = db.new_pool(), db.Db = test_db.of_scene() {
     db.transaction_no_retry(tx => {
       _ = tx.execute_all<Int>("select id from proposal for update")
+      scenarios.wait(time)
+    })
+  }
+}
+
+fn hold_parts(time: Duration) {
+  var patient = test_db.of_scene()
+  patient.idle_transaction_timeout = time * 2
+  with db.Pool = db.new_pool(), db.Db = patient {
+    db.transaction_no_retry(tx => {
+      tx.execute("lock table part")
+      _ = tx.execute_all<Int>("select id from part")  // This waits until the lock is held.
       scenarios.wait(time)
     })
   }
