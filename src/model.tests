@@ -1,0 +1,290 @@
+// Runs generated work on the server and on a plain model of the spec, and compares the two. A text
+// here is one word, so the model needn't search or swap prose.
+import json { Json }
+import keys
+import server/scenarios { Reply }
+import ./fields { Money }
+import ./firm { admin, new_client, new_study }
+import ./main { with_server }
+
+with scenarios
+with Keys, KeyChecks = firm.test_keys()
+
+// Each has one case study, whose id is the same as its own.
+table Company | id: Int | title: Str | alias: Str {
+  acme        | 1       | "Acme"     | "Roadrunner"
+  globex      | 2       | "Globex"   | "Hammock"
+  initech     | 3       | "Initech"  | "Stapler"
+}
+
+table Consent | text: Str {
+  named       | "named"
+  anonymous   | "anonymous"
+  refused     | "none"
+}
+
+type Word = plain | name(Company) | alias(Company)
+
+fn Word.written(self) -> Str {
+  match self {
+    :plain => "Growth"
+    :name(company) => company.title
+    :alias(company) => company.alias
+  }
+}
+
+data Piece {
+  id: Int = 0,
+  word: Word = :plain,
+  study: (Company, Consent)? = none,
+  is_priced: Bool = false,
+  is_confidential: Bool = false,
+}
+
+data Bid {
+  id: Int,
+  reader: Company,
+  title: Word,
+  pieces: List<Piece> = [],
+  revision: Int = 1,
+  is_released: Bool = false,
+}
+
+// A u8 picks a bid or a part. It's any bid's part, so an edit may be aimed at its source's.
+type Edit =
+  | retitle(Word)
+  | write(Word, is_priced: Bool, is_confidential: Bool)
+  | include(Company)
+  | rewrite(u8, Word)
+  | refresh(u8)
+  | remove(u8)
+  | turn_around
+
+type Action =
+  | permit(Company, Consent)
+  | set_alias(Company, Bool)
+  | clone(u8, Company)
+  | change(u8, Edit)
+  | release(u8)
+  | delete(u8)
+
+type Model {
+  consents: [Consent; 3] = [:named; 3],
+  has_alias: [Bool; 3] = [false; 3],
+  bids: List<Bid> = [],
+}
+
+// ## The rules
+
+fn Model.allowed(self, subject: Company, reader: Company) -> Consent {
+  if subject == reader { :named } else { @consents[Int(subject)] }
+}
+
+fn Model.names(self, word: Word, company: Company) -> Bool {
+  word == :name(company) or (word == :alias(company) and @has_alias[Int(company)])
+}
+
+fn Model.affects(self, company: Company, bid: Bid) -> Bool {
+  allowed = @allowed(company, bid.reader)
+  allowed != :named
+    and (@names(bid.title, company) or bid.pieces.any(piece => {
+      @names(piece.word, company)
+        or piece.study is some((subject, version)) and subject == company and version != allowed
+    }))
+}
+
+fn Model.study(self, subject: Company, reader: Company) -> Piece? {
+  version = @allowed(subject, reader)
+  if version == :refused { return none }
+  Piece {
+    study: (subject, version),
+    word: if version == :named { :alias(subject) } else { :plain },
+  }
+}
+
+fn Model.swapped(self, word: Word, previous: Company, reader: Company) -> Word {
+  if previous != reader and @names(word, previous) { :name(reader) } else { word }
+}
+
+fn Model.carried(self, piece: Piece, previous: Company, reader: Company) -> Piece? {
+  if piece.study is some((subject, _)) { return @study(subject, reader) }
+  if piece.is_confidential { none } else { Piece { word: @swapped(piece.word, previous, reader) } }
+}
+
+// ## Taking a step on both
+
+fn Bid.path(self) -> Text { "/proposals/{@id}" }
+
+fn Model.act(edit self, action: Action) {
+  match action {
+    :permit(company, consent) => {
+      firm.set_reuse(company.id, consent.text)
+      @consents[Int(company)] = consent
+    }
+    :set_alias(company, is_set) => {
+      aliases: List<Str> = if is_set { [company.alias] } else { [] }
+      body = json.object().put("aliases", aliases).finish()
+      expect admin().patch("/clients/{company.id}", body).status() == 200
+      @has_alias[Int(company)] = is_set
+    }
+    :clone(pick, reader) => @bids.push(@cloned(@bids[pick % @bids.size], reader))
+    :change(pick, change) => {
+      at = pick % @bids.size
+      var bid = Bid { ..@bids[at], revision: @bids[at].revision + 1 }
+      (reply, expected) = @send(edit bid, change)
+      expect reply.status() == if bid.is_released { 409 } else { expected }
+      if reply.status() < 300 { @bids[at] = bid }
+    }
+    :release(pick) => {
+      at = pick % @bids.size
+      bid = @bids[at]
+      is_due = not bid.is_released and not Company.all.any(company => @affects(company, bid))
+      expect firm.approve_revision(admin(), bid.path(), bid.revision).status()
+        == if is_due { 200 } else { 409 }
+      if is_due { @bids[at].is_released = true }
+    }
+    :delete(pick) => if @bids.size > 1 {
+      at = pick % @bids.size
+      expect admin().delete(@bids[at].path()).status()
+        == if @bids[at].is_released { 409 } else { 204 }
+      if not @bids[at].is_released { @bids.remove(at) }
+    }
+  }
+}
+
+fn Model.cloned(self, source: Bid, reader: Company) -> Bid {
+  made = admin().post("{source.path()}/clone", json.object().put("client_id", reader.id).finish())
+  var pieces = source.pieces.filter_map(piece => @carried(piece, source.reader, reader))
+  for at, edit piece in pieces { piece.id = made.int_at("parts.{at}.id") }
+  Bid {
+    id: made.int_at("id"),
+    reader,
+    title: @swapped(source.title, source.reader, reader),
+    pieces,
+  }
+}
+
+// Sends an edit, and makes it in `bid`. Returns the reply, and the status that a draft should give.
+fn Model.send(self, edit bid: Bid, change: Edit) -> (Reply, Int) {
+  path = bid.path()
+  match change {
+    :retitle(word) => {
+      bid.title = word
+      (admin().patch(path, json.object().put("title", word.written()).finish()), 200)
+    }
+    :write(word, is_priced, is_confidential) => {
+      var body = json.object().put("heading", "Offer").put("text", word.written())
+      if is_priced { body = body.put("price", 500) }
+      reply = admin().post("{path}/sections", body.put("is_confidential", is_confidential).finish())
+      bid.add(Piece { word, is_priced, is_confidential }, reply)
+      (reply, 201)
+    }
+    :include(subject) => {
+      reply = firm.include_study(admin(), path, subject.id)
+      bid.add(@study(subject, bid.reader) else return (reply, 409), reply)
+      (reply, 201)
+    }
+    :rewrite(pick, word) => {
+      (id, at) = @part(bid, pick)
+      reply = admin().patch("{path}/parts/{id}", json.object().put("text", word.written()).finish())
+      bid.pieces[at else return (reply, 404)].word = word
+      (reply, 200)
+    }
+    :refresh(pick) => {
+      (id, found) = @part(bid, pick)
+      reply = admin().post("{path}/parts/{id}/refresh", "")
+      at = found else return (reply, 404)
+      (subject, _) = bid.pieces[at].study else return (reply, 400)
+      fresh = @study(subject, bid.reader) else return (reply, 409)
+      bid.pieces[at] = Piece { ..fresh, id }
+      (reply, 200)
+    }
+    :remove(pick) => {
+      (id, at) = @part(bid, pick)
+      reply = admin().delete("{path}/parts/{id}")
+      bid.pieces.remove(at else return (reply, 404))
+      (reply, 204)
+    }
+    :turn_around => {
+      bid.pieces.reverse()
+      body = json.object().put("part_ids", bid.pieces.map(piece => piece.id)).finish()
+      (admin().put("{path}/order", body), 204)
+    }
+  }
+}
+
+fn Bid.add(edit self, piece: Piece, reply: Reply) {
+  if reply.status() == 201 { @pieces.push(Piece { ..piece, id: reply.int_at("id") }) }
+}
+
+// Returns a part's id, and its position if it's one of `bid`'s.
+fn Model.part(self, bid: Bid, pick: u8) -> (Int, Size?) {
+  all = bid.pieces + @bids.flat_map(other => other.pieces)
+  id = if all.is_empty() { 1 } else { all[pick % all.size].id }
+  (id, bid.pieces.find_where(piece => piece.id == id))
+}
+
+// ## Comparing
+
+data ShownPart is Json { id: Int, text: Text, version: Text?, price: Money?, is_confidential: Bool }
+data ShownBid is Json { title: Text, status: Text, revision: Int, parts: List<ShownPart> }
+
+fn Bid.shown(self) -> ShownBid {
+  ShownBid {
+    title: @title.written(),
+    status: if @is_released { "released" } else { "draft" },
+    revision: @revision,
+    parts: @pieces.map(piece => ShownPart {
+      id: piece.id,
+      text: piece.word.written(),
+      version: piece.study.map(((_, version)) => "{version.text}"),
+      price: if piece.is_priced { 500 } else { none },
+      is_confidential: piece.is_confidential,
+    }),
+  }
+}
+
+fn Model.compare(self) {
+  for bid in @bids {
+    expect json.decode<ShownBid>(admin().get(bid.path()).body) == bid.shown()
+  }
+
+  for company in Company.all {
+    due = @bids.filter(bid => not bid.is_released and @affects(company, bid))
+    expect affected(company) == due.map(bid => bid.id)
+  }
+}
+
+fn affected(company: Company) -> List<Int> {
+  var ids = List<Int>(), after = 0
+  loop {
+    page = admin().get("/clients/{company.id}/affected-drafts?limit=2&after={after}")
+    for at in 0..page.int_at("items.size") { ids.push(page.int_at("items.{at}.id")) }
+    if not page.body.contains(`"next"`) { return ids }
+    after = page.int_at("next")
+  }
+}
+
+// Each round also makes an edit, since there are as many kinds of those as of everything else.
+type Rounds = List<(Action, u8, Edit)> where 4 <= it.size <= 10
+
+test "the server agrees with a plain model of the spec" (rounds: Rounds) {
+  set_time_limit(120s)
+  with_server(() => {
+    for company in Company.all {
+      expect new_study(new_client(company.title, "named"), company.alias, "Growth") == company.id
+    }
+
+    _ = firm.new_proposal(admin(), Company.acme.id, "Acme")
+    var model = Model { bids: [Bid { id: 1, reader: :acme, title: :name(:acme) }] }
+    model.act(:change(0, :write(:alias(:acme), true, false)))
+    model.act(:change(0, :include(:initech)))
+    model.act(:clone(0, :globex))
+
+    for (action, pick, change) in rounds {
+      model.act(action)
+      model.act(:change(pick, change))
+      model.compare()
+    }
+  })
+}
