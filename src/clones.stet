@@ -44,6 +44,9 @@ fn clone(colleague: Colleague, edit tx: Tx, id: Id<Proposals>, new: NewClone) ->
       and added_part.kind is not :section(true, _) | :section(_, some(_))
   }
 
+  // It only writes to the draft that it starts, and never to the source.
+  claim never uses access.edit_draft
+
   source = proposals.find(colleague, edit tx, id)
   carrier = load_carrier(colleague, edit tx, source, new.client_id)
   title = new.title else Name.of(carrier.carry_title(source.title)) else fail too_long()

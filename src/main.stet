@@ -8,7 +8,8 @@ import system
 import server/config
 import server/db { Db, Tx }
 import server/http
-import ./access { Role }
+import server/row_ids { Id }
+import ./access { Draft, Proposals, Role }
 import ./case_studies
 import ./clients
 import ./clones
@@ -26,6 +27,16 @@ claim never uses access.mark_released except [release.release]
 // Each change to a client waits for the releases that are under way.
 claim before access.clients_to_manage(_) inside db.change { clients.begin_change returned _ }
 claim before access.new_clients(_) inside db.change { clients.begin_change returned _ }
+
+// A request only gets the rows of the draft that it names, or of one that it has just started.
+claim before access.Draft.row(draft) inside db.change { is_the_requests_own(draft) }
+claim before access.Draft.parts(draft) inside db.change { is_the_requests_own(draft) }
+
+spec fn is_the_requests_own(draft: Draft) -> Bool {
+  (any access.start_draft(_, _, _, _, _, _) returned started { started.id == draft.id })
+    or (any http.has_read<Id<Proposals>>(_, _, named) returned _ { named == draft.id })
+      and any access.edit_draft(_, _, edited) returned _ { edited == draft.id }
+}
 
 const review_limit = 60s
 
