@@ -1,6 +1,7 @@
 // Takes the amounts of money out of prose, since prices aren't only kept in their own field.
 import unicode
 import ./content { Blank }
+import ./edits { Edit, Span, covers }
 import ./words { Word }
 
 const currencies: Set<Text> = Set.of(words.keys("""
@@ -10,14 +11,17 @@ const currencies: Set<Text> = Set.of(words.keys("""
 
 const scales: Set<Text> = Set.of(words.keys("k m mn mm bn thousand million billion lakh crore 万"))
 
-// A stretch of a text, by byte offsets.
-pub data Span { start: Size, end: Size }
-
 // Replaces each number that's next to a currency with a blank, so "£40-50k" becomes "£[price]".
-pub fn blank_out(text: Str) -> Text { with_blanks(text, Prose(text).amounts_of_money()) }
+pub fn blank_out(text: Str) -> Text {
+  claim is_blanked(text, result, none)
+
+  with_blanks(text, Prose(text).amounts_of_money())
+}
 
 // Does the same in a text about fees, and also blanks each large number that isn't in `details`.
 pub fn blank_out_fees(text: Str, details: [Span]) -> Text {
+  claim is_blanked(text, result, some(details))
+
   rest = without(text, details)
   with_blanks(text, Prose(text).amounts_of_money() + Prose(rest).large_numbers())
 }
@@ -46,29 +50,19 @@ pub fn is_inside_number(text: Str, offset: Size) -> Bool {
 }
 
 fn with_blanks(text: Str, prices: [Span]) -> Text {
-  overwritten(text, prices, _ => Blank.price.marker)
+  claim has_blanks_for(text, result, prices)
+
+  edits.apply(text, edits.untangled(prices).map(span => Edit { span, text: Blank.price.marker }))
 }
 
 // What's left keeps its offsets, and nothing is beside anything on the far side of a detail.
 fn without(text: Str, details: [Span]) -> Text {
-  overwritten(text, details, size => "_".repeat(size))
-}
-
-// Replaces each span with a filler for its size. Spans may overlap, and be in any order.
-fn overwritten(text: Str, spans: [Span], filler: fn(Size) -> Text) -> Text {
-  var written = "", copied = 0
-  for span in spans.sorted_by(span => (span.start, -span.end)) {
-    if span.end <= copied { continue }
-    start = max(span.start, copied)
-    written.add(text[copied..start])
-    written.add(filler(span.end - start))
-    copied = span.end
-  }
-
-  written + text[copied..]
+  spans = edits.untangled(details)
+  edits.apply(text, spans.map(span => Edit { span, text: "_".repeat(span.end - span.start) }))
 }
 
 type Prose { text: Str, words: List<Word> }
+  claim words.are_in_order(@words)
 
 fn Prose.new(text: Str) -> Prose { Prose { text, words: words.split(text) } }
 
@@ -78,8 +72,21 @@ fn Prose.span(self, start: Int, end: Int) -> Span {
 
 // Returns the position of each amount's first word, and the position after its last.
 fn Prose.amounts(self) -> List<(Int, Int)> {
+  claim every (start, end) in result { 0 <= start < end <= @words.size }
+  claim every at in 0..@words.size {
+    if @is_number(at) {
+      any (start, end) in result { start <= at < end }
+    }
+  }
+
   var found = List<(Int, Int)>(), at = 0
   while at < @words.size {
+    invariant every earlier in 0..at {
+      if @is_number(earlier) {
+        any (start, end) in found { start <= earlier < end }
+      }
+    }
+
     if not @is_digits(at) {
       at += 1
       continue
@@ -94,6 +101,8 @@ fn Prose.amounts(self) -> List<(Int, Int)> {
 }
 
 fn Prose.amounts_of_money(self) -> List<Span> {
+  claim @has_money_in(result)
+
   @amounts()
     .filter(
       ((start, end)) => @currency_before(start) is not none or @currency_after(end) is not none
@@ -104,21 +113,35 @@ fn Prose.amounts_of_money(self) -> List<Span> {
 // Returns each number that has three or more digits, or a scale. Those in a range are judged one by
 // one, so "10-20 days" has none, but they share a scale at its end, as in "40-50k".
 fn Prose.large_numbers(self) -> List<Span> {
-  var found = List<Span>()
-  for (start, end) in @amounts() {
-    for at in start..end {
-      if not @is_digits(at) or (at > start and @continues_number(at)) { continue }
+  claim @has_all_long_numbers_in(result)
 
-      var after_digits = at + 1
-      while @continues_number(after_digits) { after_digits += 1 }
-      var after_scale = after_digits
-      while @is_scale(after_scale) or @is_hyphened_scale(after_scale) { after_scale += 1 }
+  @amounts().flat_map(((start, end)) => @large_numbers_in(start, end))
+}
 
-      digits = @words[at..after_digits].sum(word => word.key.char_count())
-      if digits >= 3 or after_scale > after_digits or @is_scale(end - 1) {
-        found.push(@span(at, after_scale))
-      }
+fn Prose.large_numbers_in(self, start: Int, end: Int) -> List<Span> {
+  require 0 <= start < end <= @words.size
+  claim @has_long_numbers_in(result, start, end)
+
+  var found = List<Span>(), at = start
+  while at < end {
+    invariant start <= at and @has_long_numbers_in(found, start, at)
+
+    if not @is_digits(at) {
+      at += 1
+      continue
     }
+
+    var after_digits = at + 1
+    while @continues_number(after_digits) { after_digits += 1 }
+    var after_scale = after_digits
+    while @is_scale(after_scale) or @is_hyphened_scale(after_scale) { after_scale += 1 }
+
+    digits = @words[at..after_digits].sum(word => word.key.char_count())
+    if digits >= 3 or after_scale > after_digits or @is_scale(end - 1) {
+      found.push(@span(at, after_scale))
+    }
+
+    at = after_digits
   }
 
   found
@@ -134,6 +157,8 @@ fn Prose.gap_before(self, at: Int) -> Str {
 }
 
 fn Prose.is_digits(self, at: Int) -> Bool {
+  claim result == @is_number(at)
+
   @words.get(at) is some(word) and word.key.chars.all(c => unicode.is_digit(c))
 }
 
@@ -210,4 +235,58 @@ fn Prose.currency_after(self, end: Int) -> Int? {
   // In "Phase 2 $500", the sign is the next number's.
   if gap.size > 1 and gap[gap.size - 1].1 == sign and @is_digits(end) { return none }
   if is_sign(sign) { @gap_start(end) + offset } else { none }
+}
+
+// ## The rules, for the claims
+
+// Each amount that's beside a currency is gone. A text about fees comes with its details, and also
+// loses each run of three digits that's outside them.
+pub spec fn is_blanked(text: Str, blanked: Str, fee_details: [Span]?) -> Bool {
+  any prices: List<Span> {
+    has_blanks_for(text, blanked, prices)
+      and Prose(text) returns _
+      and Prose(text).has_money_in(prices)
+      and if fee_details is some(details) {
+        without(text, details) returns _
+          and Prose(without(text, details)) returns _
+          and Prose(without(text, details)).has_all_long_numbers_in(prices)
+      }
+  }
+}
+
+spec fn has_blanks_for(text: Str, blanked: Str, prices: [Span]) -> Bool {
+  any blanks: List<Edit> {
+    spans = edits.spans_of(blanks)
+    blanked.bytes == edits.edited(text.bytes, blanks)
+      and edits.are_in_order(spans)
+      and (every blank in blanks { blank.text == "[price]" })
+      and every offset: Size { covers(spans, offset) == covers(prices, offset) }
+  }
+}
+
+spec fn Prose.is_number(self, at: Int) -> Bool {
+  @words.get(at) is some(word) and every c in word.key.chars { unicode.is_digit(c) }
+}
+
+spec fn Prose.is_inside(self, at: Int, spans: [Span]) -> Bool {
+  @words.get(at) is some(word)
+    and any span in spans { span.start <= word.start and word.end <= span.end }
+}
+
+spec fn Prose.has_money_in(self, prices: [Span]) -> Bool {
+  @amounts() returns _ and every (start, end) in @amounts() {
+    is_taken = every at in start..end { @is_inside(at, prices) }
+    (if @currency_before(start) returns some(_) { is_taken })
+      and (if @currency_after(end) returns some(_) { is_taken })
+  }
+}
+
+spec fn Prose.has_all_long_numbers_in(self, prices: [Span]) -> Bool {
+  @has_long_numbers_in(prices, 0, @words.size)
+}
+
+spec fn Prose.has_long_numbers_in(self, prices: [Span], start: Int, end: Int) -> Bool {
+  every at in start..end {
+    if @is_number(at) and @words[at].key.char_count() >= 3 { @is_inside(at, prices) }
+  }
 }

@@ -3,7 +3,8 @@
 import unicode
 import ./clients { Client }
 import ./content { Blank }
-import ./prices { Span }
+import ./edits { Span }
+import ./prices
 import ./register { Register, Sighting }
 import ./words
 

@@ -44,8 +44,14 @@ fn key_of(typed: Str) -> Text {
 
 // A word is a run of letters or a run of digits, so "Acme2024" has two.
 pub fn split(text: Str) -> List<Word> {
+  claim are_in_order(result)
+
   var found = List<Word>(), open = Class.gap, start = 0, end = 0, at = 0
   for grapheme in unicode.graphemes(text) {
+    invariant start <= end <= at
+      and are_in_order(found)
+      and every word in found { word.end <= start }
+
     class = class_of(grapheme.chars.first() else panic("a grapheme isn't empty"))
     if class != :invisible {
       if class != open or class == :alone {
@@ -68,6 +74,12 @@ pub fn split(text: Str) -> List<Word> {
   }
 
   found
+}
+
+pub spec fn are_in_order(found: [Word]) -> Bool {
+  every at, word in found {
+    word.start <= word.end and every earlier in 0..at { found[earlier].end <= word.start }
+  }
 }
 
 pub fn keys(text: Str) -> List<Text> { split(text).map(word => word.key) }
