@@ -5,6 +5,7 @@ import ./access { CaseStudies, Clients, People }
 import ./case_studies { CaseStudy }
 import ./clients { Reuse }
 import ./content { Part }
+import ./edits { Span }
 import ./fields { Body, Name }
 import ./prices
 import ./staff { Person }
@@ -21,13 +22,24 @@ pub data Carrier {
 // Swaps and blanks have made a text longer than can be stored.
 pub data TooLong {}
 
-pub fn Carrier.carry_title(self, title: Str) -> Text { @rewrite(title, @has_lone_currency(title)) }
+pub fn Carrier.carry_title(self, title: Str) -> Text {
+  claim @is_title_from(title, result)
+
+  @rewrite(title, @has_lone_currency(title))
+}
 
 // Prices go first, so the new client's details are never taken for one.
 fn Carrier.rewrite(self, text: Str, is_about_fees: Bool) -> Text {
+  claim @is_rewritten(text, result, is_about_fees)
+
   if not is_about_fees { return @swap.apply(prices.blank_out(text)) }
+  @swap.apply(prices.blank_out_fees(text, @spared(text)))
+}
+
+// Returns where a text about fees keeps its digits.
+fn Carrier.spared(self, text: Str) -> List<Span> {
   details = @swap.details(text)
-  @swap.apply(prices.blank_out_fees(text, details.exempt + details.others))
+  details.exempt + details.others
 }
 
 fn Carrier.is_about_fees(self, section: Part) -> Bool {
@@ -44,12 +56,16 @@ fn Carrier.has_lone_currency(self, text: Str) -> Bool {
 // Returns the part as it goes in the clone, or none if it's dropped. Only a section has its names
 // swapped, since "she advised Acme" would be untrue of anyone else.
 pub fn Carrier.carry(self, part: Part) -> Part? {
-  claim if succeeds and part.kind is :section(is_confidential, _) {
+  claim if succeeds and part.kind is :section(is_confidential, price) {
     if is_confidential {
       result is none
     } else {
+      has_fees =
+        price is not none or @has_lone_currency(part.heading) or @has_lone_currency(part.text)
       result is some(new)
         and new.kind == :section(false, none)
+        and @is_rewritten(part.heading, new.heading, has_fees)
+        and @is_rewritten(part.text, new.text, has_fees)
         and new.heading == @rewrite(part.heading, @is_about_fees(part))
         and new.text == @rewrite(part.text, @is_about_fees(part))
     }
@@ -116,4 +132,22 @@ pub fn change_to(part: Part, carried: Part?) -> Change? {
     (:case_study(_, _), some(new)) if new.kind != part.kind => :version_changed
     else => none
   }
+}
+
+// ## The rules, for the claims
+
+// The text has lost its prices, and then had its names and details swapped.
+spec fn Carrier.is_rewritten(self, text: Str, cloned: Str, is_about_fees: Bool) -> Bool {
+  any blanked: Text {
+    @swap.is_swapped(blanked, cloned)
+      and if is_about_fees {
+        @spared(text) returns _ and prices.is_blanked(text, blanked, some(@spared(text)))
+      } else {
+        prices.is_blanked(text, blanked, none)
+      }
+  }
+}
+
+pub spec fn Carrier.is_title_from(self, title: Str, cloned: Str) -> Bool {
+  @has_lone_currency(title) returns _ and @is_rewritten(title, cloned, @has_lone_currency(title))
 }

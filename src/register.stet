@@ -1,4 +1,5 @@
 // A list of names and whose they are, which can be looked for in a text.
+import ./fields { Name }
 import ./names { Finder, Mention }
 import ./words { Passage }
 
@@ -24,6 +25,16 @@ pub fn Register.add<T: Copy + Owned>(edit self, name: Str, owner: T) {
   for phrase in names.phrases(name) {
     marks = marks_in(name, phrase)
     @add_phrase(phrase, Entry { owner, spelling: name, marks })
+  }
+}
+
+pub fn Register.add_all<T: Copy + Owned>(edit self, spellings: [Name], owner: T) {
+  claim @has_gained(old self, spellings, owner)
+
+  for at, name in spellings {
+    invariant @has_gained(old self, spellings[..at], owner)
+
+    @add(name, owner)
   }
 }
 
@@ -57,7 +68,11 @@ pub data Sighting { mention: Mention, start: Size, end: Size, is_broken: Bool }
 // Returns the names in `text`, in order. A broken one doesn't hide those inside it, so "We advised
 // Acme. Logistics was hard." has both Acme Logistics and Acme.
 pub fn Register.sightings<T>(self, text: Str) -> List<Sighting> {
-  claim every seen in result { @counts(Passage(text), seen.mention) }
+  claim every seen in result {
+    @counts(Passage(text), seen.mention) and @describes(Passage(text), seen)
+  }
+
+  claim every at in 1..result.size { result[at - 1].mention.start <= result[at].mention.start }
   claim every mention: Mention {
     if @counts(Passage(text), mention) {
       any seen in result { seen.mention == mention }
@@ -75,7 +90,10 @@ pub fn Register.sightings<T>(self, text: Str) -> List<Sighting> {
       if @is_whole(passage, earlier) and earlier.start < start { earlier.end <= reached }
     }
 
-    invariant every seen in found { @counts(passage, seen.mention) }
+    invariant every seen in found {
+      @counts(passage, seen.mention) and @describes(passage, seen) and seen.mention.start < start
+    }
+
     invariant every earlier: Mention {
       if @counts(passage, earlier) and earlier.start < start {
         any seen in found { seen.mention == earlier }
@@ -93,9 +111,7 @@ pub fn Register.sightings<T>(self, text: Str) -> List<Sighting> {
 // Returns the names that begin at a word, and the end of the longest unbroken one, or else 0.
 fn Register.sightings_at<T>(self, text: Passage, start: Size) -> (List<Sighting>, Size) {
   require start < text.keys.size
-  claim every seen in result.0 {
-    seen.mention.start == start and @finder.occurs(text.keys, seen.mention)
-  }
+  claim every seen in result.0 { seen.mention.start == start and @describes(text, seen) }
 
   claim every mention: Mention {
     if mention.start == start and @finder.occurs(text.keys, mention) {
@@ -179,13 +195,20 @@ spec fn Register.is_whole<T>(self, text: Passage, mention: Mention) -> Bool {
 }
 
 // The name is there, and isn't inside a longer one that's whole.
-pub spec fn Register.counts<T>(self, text: Passage, mention: Mention) -> Bool {
+spec fn Register.counts<T>(self, text: Passage, mention: Mention) -> Bool {
   @finder.occurs(text.keys, mention) and not any outer: Mention {
     @is_whole(text, outer)
       and outer.start <= mention.start
       and mention.end <= outer.end
       and outer.end - outer.start > mention.end - mention.start
   }
+}
+
+spec fn Register.describes<T>(self, text: Passage, seen: Sighting) -> Bool {
+  @finder.occurs(text.keys, seen.mention)
+    and seen.start == text.words[seen.mention.start].start
+    and seen.end == text.words[seen.mention.end - 1].end
+    and seen.is_broken == not @is_whole(text, seen.mention)
 }
 
 pub spec fn Register.is_named<T>(self, text: Str, index: Int) -> Bool {
@@ -210,7 +233,17 @@ pub spec fn Register.is_as_spelled<T>(self) -> Bool {
   }
 }
 
-pub spec fn Register.extends<T>(self, earlier: Register<T>) -> Bool {
+// It has all that `earlier` had, and these names, and no others.
+spec fn Register.has_gained<T>(self, earlier: Register<T>, spellings: [Name], owner: T) -> Bool {
+  @extends(earlier)
+    and (every name in spellings { @lists(name, owner) })
+    and (if earlier.is_as_spelled() { @is_as_spelled() })
+    and every entry in @entries[earlier.entries.size..] {
+      identical(entry.owner, owner) and any name in spellings { entry.spelling == name }
+    }
+}
+
+spec fn Register.extends<T>(self, earlier: Register<T>) -> Bool {
   earlier.entries.size <= @entries.size and every index, entry in earlier.entries {
     identical(@entries[index], entry) and @finder.phrases[index] == earlier.finder.phrases[index]
   }

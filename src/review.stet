@@ -25,27 +25,10 @@ pub fn register_of(clients: [Client]) -> Register<Permission> {
   for at, client in clients {
     invariant is_register_of(known, clients[..at])
 
-    add_client(edit known, client)
+    known.add_all(client.names(), Permission { client_id: client.id, reuse: client.reuse })
   }
 
   known
-}
-
-fn add_client(edit known: Register<Permission>, client: Client) {
-  claim has_names_of(known, client)
-  claim if (old known).is_as_spelled() { known.is_as_spelled() }
-  claim known.extends(old known)
-  claim every entry in known.entries[(old known).entries.size..] { is_name_of(entry, client) }
-
-  all = client.names()
-  for at, name in all {
-    invariant every earlier in all[..at] { known.lists(earlier, permission_of(client)) }
-    invariant if (old known).is_as_spelled() { known.is_as_spelled() }
-    invariant known.extends(old known)
-    invariant every entry in known.entries[(old known).entries.size..] { is_name_of(entry, client) }
-
-    known.add(name, Permission { client_id: client.id, reuse: client.reuse })
-  }
 }
 
 pub table Problem          | blocks_release: Bool {

@@ -3,7 +3,7 @@
 import unicode
 import ./clients { Client }
 import ./content { Blank }
-import ./edits { Span }
+import ./edits { Edit, Span }
 import ./prices
 import ./register { Register, Sighting }
 import ./words
@@ -20,16 +20,21 @@ pub type Swap {
 
 // The other clients' names are looked for too, so that "Acme Bank" isn't taken for Acme.
 pub fn between(previous: Client, new: Client, all_clients: [Client]) -> Swap {
+  claim result.is_between(previous, new, all_clients)
+
   var known = register.empty<Meaning>()
-  for client in all_clients {
-    meaning = meaning_of(client, previous, new)
-    for name in client.names() { known.add(name, meaning) }
+  for at, client in all_clients {
+    invariant if previous.id != new.id and all_clients[..at].has(previous) {
+      has_names(known, previous)
+    }
+
+    known.add_all(client.names(), meaning_of(client, previous, new))
   }
 
   is_same_client = previous.id == new.id
   if not is_same_client {
-    if previous.contact is some(contact) { known.add(contact, :contact) }
-    if previous.address is some(address) { known.add(address, :address) }
+    if previous.contact is some(contact) { known.add_all([contact], :contact) }
+    if previous.address is some(address) { known.add_all([address], :address) }
   }
 
   var new_details = register.empty<Meaning>()
@@ -45,21 +50,38 @@ fn meaning_of(client: Client, previous: Client, new: Client) -> Meaning {
 }
 
 pub fn Swap.apply(self, text: Str) -> Text {
-  var swapped = "", copied = 0, settled = 0
-  sightings = if @is_same_client { List<Sighting>() } else { @known.sightings(text) }
-  for seen in sightings {
+  claim @is_swapped(text, result)
+
+  @with_details(edits.apply(text, @edits_for(text)))
+}
+
+fn Swap.edits_for(self, text: Str) -> List<Edit> {
+  claim @are_the_edits(text, result)
+
+  if @is_same_client { return [] }
+  var swaps = List<Edit>(), settled = 0
+  sightings = @known.sightings(text)
+  for at, seen in sightings {
+    invariant @are_edits_for(text, sightings[..at], swaps)
+    invariant every earlier in sightings[..at] { earlier.end <= settled }
+    invariant settled == 0 or any earlier in sightings[..at] { earlier.end == settled }
+
     if seen.start >= settled and @replacement(text, seen) is some(new) {
       spelling = @known.entries[seen.mention.index].spelling
-      swapped.add(text[copied..seen.start])
-      swapped.add(new)
-      copied = seen.end + closing_size(spelling, text[seen.end..])
-      if new.ends_with(".") and text[copied..].starts_with(".") { copied += 1 }
+      var end = seen.end + closing_size(spelling, text[seen.end..])
+      if new.ends_with(".") and text[end..].starts_with(".") { end += 1 }
+      swaps.push(Edit { span: Span { start: seen.start, end }, text: new })
     }
 
-    settled = max(settled, max(seen.end, copied))
+    settled = max(settled, seen.end)
   }
 
-  (swapped + text[copied..])
+  swaps
+}
+
+// Fills in the blanks that an earlier clone left.
+fn Swap.with_details(self, text: Str) -> Text {
+  text
     .replace(Blank.client_contact.marker, @contact())
     .replace(Blank.client_address.marker, @address())
 }
@@ -68,6 +90,9 @@ fn Swap.contact(self) -> Text { @new.contact else Blank.client_contact.marker }
 fn Swap.address(self) -> Text { @new.address else Blank.client_address.marker }
 
 fn Swap.replacement(self, text: Str, seen: Sighting) -> Text? {
+  claim if result is some(new) { @is_counterpart(seen, new) }
+  claim if @is_sure(text, seen) { result is not none }
+
   entry = @known.entries[seen.mention.index]
   written = text[seen.start..seen.end]
 
@@ -134,4 +159,70 @@ fn closing_size(spelling: Str, rest: Str) -> Size {
 fn starts_sentence(text: Str) -> Bool {
   next = text.trim_prefix(" ").chars.first() else return true
   next is '\n' | '\r' | ' ' or unicode.is_upper(next)
+}
+
+// ## The rules, for the claims
+
+// It looks for each of the previous client's names and details, and puts in the new one's.
+pub spec fn Swap.is_between(self, previous: Client, new: Client, all_clients: [Client]) -> Bool {
+  @new == new
+    and @is_same_client == (previous.id == new.id)
+    and if previous.id != new.id and all_clients.has(previous) {
+      has_names(@known, previous)
+        and (if previous.contact is some(contact) { @known.lists(contact, :contact) })
+        and (if previous.address is some(address) { @known.lists(address, :address) })
+    }
+}
+
+spec fn has_names(known: Register<Meaning>, previous: Client) -> Bool {
+  known.lists(previous.name, :name)
+    and every alias in previous.aliases { known.lists(alias, :name) }
+}
+
+pub spec fn Swap.is_swapped(self, text: Str, cloned: Str) -> Bool {
+  any swaps: List<Edit> {
+    @are_the_edits(text, swaps) and any swapped: Text {
+      swapped.bytes == edits.edited(text.bytes, swaps)
+        and @with_details(swapped) returns _
+        and @with_details(swapped) == cloned
+    }
+  }
+}
+
+spec fn Swap.are_the_edits(self, text: Str, swaps: [Edit]) -> Bool {
+  if @is_same_client { return swaps.is_empty() }
+  @known.sightings(text) returns _ and @are_edits_for(text, @known.sightings(text), swaps)
+}
+
+// Each edit swaps a name or a detail, and each that's sure is swapped unless another runs into it.
+spec fn Swap.are_edits_for(self, text: Str, sightings: [Sighting], swaps: [Edit]) -> Bool {
+  (every made in swaps {
+    any seen in sightings { @replaces(made, seen) }
+  })
+    and every at, seen in sightings {
+      if @is_sure(text, seen) and every earlier in 0..at { sightings[earlier].end <= seen.start } {
+        any made in swaps { @replaces(made, seen) }
+      }
+    }
+}
+
+spec fn Swap.replaces(self, made: Edit, seen: Sighting) -> Bool {
+  made.span.start == seen.start and made.span.end >= seen.end and @is_counterpart(seen, made.text)
+}
+
+spec fn Swap.is_sure(self, text: Str, seen: Sighting) -> Bool {
+  @known.entries.get(seen.mention.index) is some(entry)
+    and (entry.owner == :address or (entry.owner is :name | :contact and not seen.is_broken))
+    and text.slice(seen.start, seen.end) is some(written)
+    and (entry.spelling.contains(written) or any c in written.chars { unicode.is_upper(c) })
+}
+
+spec fn Swap.is_counterpart(self, seen: Sighting, new: Str) -> Bool {
+  entry = @known.entries.get(seen.mention.index) else return false
+  match entry.owner {
+    :name => new == @new.name
+    :contact => new == (@new.contact else "[client contact]")
+    :address => new == (@new.address else "[client address]")
+    :barred_name | :allowed_name => false
+  }
 }
