@@ -11,7 +11,7 @@ import ./access { Clients, Colleague, Parts, Proposals }
 import ./carry { Carrier, Change, TooLong }
 import ./case_studies { CaseStudy }
 import ./clients { Reuse }
-import ./content { PartView }
+import ./content { PartView, SavedPart }
 import ./fields { Name }
 import ./parts
 import ./proposals { Proposal }
@@ -44,6 +44,34 @@ fn clone(colleague: Colleague, edit tx: Tx, id: Id<Proposals>, new: NewClone) ->
       and added_part.kind is not :section(true, _) | :section(_, some(_))
   }
 
+  // Its title is the one that was asked for, or else the source's, blanked and swapped.
+  claim before access.start_draft(_, _, reader, saved_title, _, _) {
+    reader == new.client_id and any load_carrier(_, _, from, to) returned loaded {
+      is_source(from, id)
+        and to == reader
+        and if new.title is some(given) {
+          saved_title == given
+        } else {
+          loaded.is_title_from(from.title, saved_title)
+        }
+    }
+  }
+
+  // Each part is carried from that source to that client.
+  claim before Carrier.carry(used, _) {
+    any load_carrier(_, _, from, to) returned loaded {
+      is_source(from, id) and to == new.client_id and identical(loaded, used)
+    }
+  }
+
+  // Each of the source's parts is saved, unless it's one that a clone drops.
+  claim if succeeds {
+    any parts.load(_, _, from) returned loaded {
+      were_carried(loaded)
+        and any proposals.find(_, _, asked) returned found { asked == id and found.id == from }
+    }
+  }
+
   // It only writes to the draft that it starts, and never to the source.
   claim never uses access.edit_draft
 
@@ -53,7 +81,10 @@ fn clone(colleague: Colleague, edit tx: Tx, id: Id<Proposals>, new: NewClone) ->
   draft = access.start_draft(colleague, edit tx, new.client_id, title, source.id, source.client_id)
 
   var added = List<PartView>(), changes = List<ChangedPart>()
-  for saved in parts.load(colleague, edit tx, source.id) {
+  originals = parts.load(colleague, edit tx, source.id)
+  for at, saved in originals {
+    invariant were_carried(originals[..at])
+
     carried = carrier.carry(saved.part) catch TooLong(_) { fail too_long() }
     if carry.change_to(saved.part, carried) is some(change) {
       changes.push(ChangedPart { source_part_id: saved.id.value, change })
@@ -82,6 +113,15 @@ fn load_carrier(
   source: Proposal,
   reader: Id<Clients>,
 ) -> Carrier {
+  claim if succeeds {
+    result.reader == reader and any clients.load_all(_, _) returned all {
+      any from in all {
+        from.id == source.client_id
+          and any to in all { to.id == reader and result.swap.is_between(from, to, all) }
+      }
+    }
+  }
+
   all_clients = clients.load_all(colleague, edit tx)
   new = error.found(all_clients.first_where(client => client.id == reader))
   previous = all_clients.first_where(client => client.id == source.client_id)
@@ -102,5 +142,20 @@ fn load_carrier(
     swap: swap.between(previous, new, all_clients),
     people: Map.of(people, person => (person.id, person)),
     studies: Map.of(studies, found => (found.study.id, (found.study, found.reuse))),
+  }
+}
+
+// ## The rules, for the claims
+
+spec fn is_source(source: Proposal, id: Id<Proposals>) -> Bool {
+  any proposals.find(_, _, asked) returned found { asked == id and found == source }
+}
+
+spec fn were_carried(originals: [SavedPart]) -> Bool {
+  every saved in originals {
+    any Carrier.carry(_, original) returned carried {
+      original == saved.part
+        and (carried is none or any parts.append(_, _, added) returned _ { carried == added })
+    }
   }
 }
