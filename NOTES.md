@@ -61,6 +61,7 @@
 - A withdrawal doesn't change or list proposals that were already released.
 - Comments can be added after a release. They aren't part of the text, so they aren't searched for
   names.
+- What a comment says is private, but not that there are comments: they're numbered across the firm.
 - A price is in the firm's one currency, with two decimal places.
 - Someone who leaves loses their token. Staff, clients and case studies are never deleted.
 

@@ -61,6 +61,20 @@ test "prices, comments and confidential sections stay behind, even for the same 
   })
 }
 
+test "a section that's priced or made confidential by a PATCH is cloned as one" {
+  with_server(() => {
+    source = new_proposal(admin(), new_client("Acme"))
+    for patch in [`{"price": 9500}`, `{"is_confidential": true}`] {
+      part = "{source}/parts/{write_section(admin(), source, "To come.")}"
+      expect admin().patch(part, patch).status() == 200
+      expect admin().patch(part, `{"text": "A day is 950."}`).status() == 200
+    }
+
+    made = clone_for(admin(), source, new_client("Globex"))
+    expect column(made, "parts", "text") == ["A day is [price]."]
+  })
+}
+
 test "each case study is cloned in the version that its client allows today" {
   with_server(() => {
     (acme, globex) = (new_client("Acme"), new_client("Globex"))

@@ -29,6 +29,20 @@ test "only partners manage staff, and a new token ends the last one" {
   })
 }
 
+test "a leaver can't have a reply repeated, and their token stays dead if they come back" {
+  with_server(() => {
+    ann = hire("Ann Lee")
+    comments = "{firm.new_proposal(ann.calls, firm.new_client("Acme"))}/comments"
+    keyed = ann.calls.with_header("idempotency-key", "k")
+    expect keyed.post(comments, `{"text": "Bid low."}`).status() == 201
+
+    dismiss(ann)
+    expect keyed.post(comments, `{"text": "Bid low."}`).status() == 401
+    expect admin().patch("/staff/{ann.id}", `{"has_left": false}`).status() == 200
+    expect ann.calls.get(comments).status() == 401
+  })
+}
+
 test "someone who has left can't sign in" {
   with_server(() => {
     ann = hire("Ann Lee")
