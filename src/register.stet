@@ -170,6 +170,14 @@ pub fn Register.first_sightings<T>(self, text: Str) -> List<Sighting> {
 
   var firsts = List<Sighting>(), indexes = Set<Size>()
   all = @sightings(text)
+
+  // Each name that counts has a sighting, so the loop only has to keep one of each.
+  prove every index in 0..@entries.size {
+    if @is_named(text, index) {
+      any seen in all { seen.mention.index == index }
+    }
+  }
+
   for at, seen in all {
     invariant every index in indexes {
       any first in firsts { first.mention.index == index }
