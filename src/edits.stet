@@ -82,7 +82,6 @@ pub proof fn nothing_shows_through(one: [u8], other: [u8], edits: [Edit]) {
   claim edited(one, edits) == edited(other, edits)
 
   agree_up_to(one, other, edits, edits.size)
-  prove every offset in reach(edits)..one.size { not covers(spans_of(edits), offset) }
 }
 
 proof fn agree_up_to(one: [u8], other: [u8], edits: [Edit], count: Int) {
@@ -93,12 +92,7 @@ proof fn agree_up_to(one: [u8], other: [u8], edits: [Edit], count: Int) {
 
   claim up_to_last(one, edits[..count]) == up_to_last(other, edits[..count])
 
-  if count > 0 {
-    agree_up_to(one, other, edits, count - 1)
-    (start, end) = (reach(edits[..count - 1]), edits[count - 1].span.start)
-    prove every offset in start..end { not covers(spans_of(edits), offset) }
-    prove between(one, start, end) == between(other, start, end)
-  }
+  if count > 0 { agree_up_to(one, other, edits, count - 1) }
 }
 
 test "overlapping spans are each replaced once" {

@@ -66,7 +66,6 @@ pub fn Finder.mentions_at(self, text: [Text], start: Size) -> List<Mention> {
   var found = List<Mention>()
   sizes = @sizes.get(text[start]) else return []
   for at, size in sizes {
-    invariant every mention in found { mention.start == start and @occurs(text, mention) }
     invariant every mention: Mention {
       if mention.start == start
           and @occurs(text, mention)

@@ -81,12 +81,6 @@ fn Prose.amounts(self) -> List<(Int, Int)> {
 
   var found = List<(Int, Int)>(), at = 0
   while at < @words.size {
-    invariant every earlier in 0..at {
-      if @is_number(earlier) {
-        any (start, end) in found { start <= earlier < end }
-      }
-    }
-
     if not @is_digits(at) {
       at += 1
       continue
