@@ -62,6 +62,7 @@ pub fn Directory.flags(self, reader: Id<Clients>, title: Str, parts: [SavedPart]
     flags_client(result, client) == @misuses(reader, title, parts, client)
   }
 
+  claim every saved in parts { @knows_study(saved.part.kind) }
   claim flags_blank(result) == is_unfinished(title, parts)
   claim are_well_formed(result)
 
@@ -76,6 +77,7 @@ fn Directory.part_flags(self, reader: Id<Clients>, saved: SavedPart) -> List<Fla
     flags_client(result, client) == @part_misuses(reader, saved.part, client)
   }
 
+  claim @knows_study(saved.part.kind)
   claim flags_blank(result) == (has_blank(saved.part.heading) or has_blank(saved.part.text))
   claim are_well_formed(result)
 
@@ -283,6 +285,11 @@ spec fn Directory.is_barred_study(
     and @studies.get(id) is some(subject)
     and subject.client_id == client
     and (subject.reuse == :no_reuse or (subject.reuse == :anonymous and version == :named))
+}
+
+// A case study doesn't pass for want of a permission to judge it by.
+spec fn Directory.knows_study(self, kind: Kind) -> Bool {
+  if kind is :case_study(id, _) { @studies.has(id) } else { true }
 }
 
 spec fn is_unfinished(title: Str, parts: [SavedPart]) -> Bool {
