@@ -1,19 +1,7 @@
 # Notes
 
 ## Open questions
-- **Does "no reuse" forbid cloning that client's own proposal?** Taken as no. A client's permission
-  covers its name and its case studies. Sections are the firm's writing, and one that must stay with
-  its client is marked confidential.
-- **What if a client's name is an ordinary word, such as Target?** The spec gives no override, so the
-  word blocks every other client's release. A partner can register a longer name in its place.
-- **What if one client's name is inside another's?** "Acme Logistics" is read as that client, and not
-  also as "Acme". Otherwise no bid to Acme Logistics could ever be released.
-- **Do departed staff block a release?** The spec only says to flag them, so the partner decides.
-- **Does the previous client's contact hold a currency?** The rule for fees exempts its address and not
-  its contact, so "Jo Pound" makes a section one about fees. The contact is still swapped.
-- **Is "Studio | 360" a price, or the client Studio 360?** And is "1.3M" the client 3M? Where that
-  would be swapped or flagged, it still is. Where the name is permitted, so that nobody would be told,
-  it's taken for a price.
+None.
 
 ## Rules that must always hold
 1. A proposal is never released while its text has another client's name or alias, unless that
@@ -32,6 +20,9 @@
 - Plurals, short forms, misspellings, a word split in two ("Wal-Mart" for Walmart) and look-alike
   letters of another alphabet aren't matched, unless they're registered as aliases. Nor is a name
   that's split between a heading and its text.
+- A name that's an ordinary word, such as Target, blocks every other client's release. There's no
+  override, but a partner can register a longer name in its place.
+- A name inside a longer one is hidden, so "Acme Logistics" isn't also read as Acme.
 - A longer name doesn't hide a shorter one if the text has added punctuation to it, as in "Acme.
   Logistics" or "Acme - Logistics". A bare hyphen isn't counted. The name's own punctuation is, if it's
   in another place, so "Acme. Co-founders" isn't just Acme Co.
@@ -39,6 +30,7 @@
 - A new client allows no reuse. A client needs no permission to be told about itself.
 
 **Clones**
+- "No reuse" covers a client's name and case studies, and doesn't forbid cloning its proposals.
 - Names and details are swapped in the title and the sections only. Biographies and case studies are
   taken afresh from the library, so any tailoring of them stays behind.
 - A name isn't swapped if it's in lower case (unless it's registered that way) or has added
@@ -52,8 +44,12 @@
 - Under the rule for fees, the ends of a range are separate numbers, so "10-20 days" stays. They share
   a scale at the end, so "40-50k" has two blanks. One space before three digits groups thousands, so
   "20 950" is one number. A price of 0 is a price.
+- A currency in the previous client's contact counts, so "Jo Pound" makes a section one about fees.
+  The contact is still swapped.
+- "Studio | 360" is read as the client Studio 360, and "1.3M" as 3M, where that would be swapped or
+  flagged. Where the name is permitted, it's taken for a price.
 - A clone for the same client swaps no names, and still drops prices and confidential sections.
-- A departed person's biography is kept, and flagged.
+- A departed person's biography is kept, and flagged. Departed staff don't block a release.
 
 **Proposals**
 - Everyone at the firm can read and clone every proposal, and see its prices and confidential
