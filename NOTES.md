@@ -12,6 +12,8 @@ None.
 4. Editing a clone never changes a character of its source, and nothing changes a released proposal.
 5. Only a partner releases a proposal, and only the text that they read.
 6. When a client withdraws permission, every draft that it affects is on the partners' list.
+7. Changing straight apostrophes to curly ones, in a text or in a registered name, never changes which
+   names and details are flagged or swapped.
 
 ## Other rules
 **Names**
@@ -43,7 +45,7 @@ None.
   currency. A tab, a line break or a bracket parts them.
 - Under the rule for fees, the ends of a range are separate numbers, so "10-20 days" stays. They share
   a scale at the end, so "40-50k" has two blanks. One space before three digits groups thousands, so
-  "20 950" is one number. A price of 0 is a price.
+  "20 950" is one number. So does an apostrophe of any form. A price of 0 is a price.
 - A currency in the previous client's contact counts, so "Jo Pound" makes a section one about fees.
   The contact is still swapped.
 - "Studio | 360" is read as the client Studio 360, and "1.3M" as 3M, where that would be swapped or

@@ -191,7 +191,7 @@ fn Prose.end_of_amount(self, start: Int) -> Int {
 fn Prose.joins_digits(self, at: Int) -> Bool {
   gap = @gap_before(at)
   if @is_spaced(at) { return @words[at].key.size == 3 }
-  gap is "," | "." | "'" | "’" or unicode.trim(gap) is "-" | "–"
+  gap is "," | "." | "'" | "’" | "‘" or unicode.trim(gap) is "-" | "–"
 }
 
 // Returns whether a word is more digits of the number before it, and not a range's end or a column

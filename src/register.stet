@@ -1,9 +1,10 @@
 // A list of names and whose they are, which can be looked for in a text.
 import ./fields { Name }
 import ./names { Finder, Mention }
+import ./punctuation
 import ./words { Passage }
 
-// `marks` is the name's own punctuation, each with the position of the word after it.
+// `marks` is the name's own punctuation, made plain, each with the position of the word after it.
 pub data Entry<T> { owner: T, spelling: Text, marks: List<(Char, Int)> }
 
 // An entry has the same index as its phrase.
@@ -47,7 +48,7 @@ fn marks_in(name: Str, phrase: [Text]) -> List<(Char, Int)> {
   var marks = List<(Char, Int)>()
   for at, gap in written.gaps {
     for c in gap.chars {
-      if not is_space(c) { marks.push((c, at)) }
+      if not is_space(c) { marks.push((punctuation.plain(c), at)) }
     }
   }
 
@@ -150,8 +151,10 @@ fn Register.is_broken<T>(self, text: Passage, mention: Mention) -> Bool {
   marks = @entries[mention.index].marks
   for at in mention.start + 1..mention.end {
     gap = text.gaps[at]
-    if gap != "-"
-        and gap.chars.any(c => not is_space(c) and not marks.has((c, at - mention.start))) {
+    if not punctuation.is_hyphen(gap)
+        and gap.chars.any(
+          c => not is_space(c) and not marks.has((punctuation.plain(c), at - mention.start))
+        ) {
       return true
     }
   }
@@ -196,8 +199,9 @@ pub fn Register.first_sightings<T>(self, text: Str) -> List<Sighting> {
 // The name is there, with only spaces, a bare hyphen or its own punctuation between its words.
 spec fn Register.is_whole<T>(self, text: Passage, mention: Mention) -> Bool {
   @finder.occurs(text.keys, mention) and every at in mention.start + 1..mention.end {
-    text.gaps[at] == "-" or every c in text.gaps[at].chars {
-      c is ' ' | '\u{a0}' or @entries[mention.index].marks.has((c, at - mention.start))
+    text.gaps[at] is "-" | "\u{2010}" | "\u{2011}" or every c in text.gaps[at].chars {
+      c is ' ' | '\u{a0}'
+        or @entries[mention.index].marks.has((punctuation.plain(c), at - mention.start))
     }
   }
 }

@@ -5,6 +5,7 @@ import ./clients { Client }
 import ./content { Blank }
 import ./edits { Edit, Span }
 import ./prices
+import ./punctuation
 import ./register { Register, Sighting }
 import ./words
 
@@ -97,7 +98,8 @@ fn Swap.replacement(self, text: Str, seen: Sighting) -> Text? {
   written = text[seen.start..seen.end]
 
   // In lower case, it may be an ordinary word or part of a web address.
-  if not entry.spelling.contains(written) and not written.chars.any(c => unicode.is_upper(c)) {
+  if not is_as_registered(written, entry.spelling)
+      and not written.chars.any(c => unicode.is_upper(c)) {
     return none
   }
 
@@ -107,6 +109,19 @@ fn Swap.replacement(self, text: Str, seen: Sighting) -> Text? {
     :address => @address()  // It's often written over several lines.
     :name | :contact | :barred_name | :allowed_name => none
   }
+}
+
+fn is_as_registered(written: Str, spelling: Str) -> Bool {
+  if spelling.contains(written) { return true }
+  inner = words_of(spelling)
+  punctuation.prefix_size(spelling[inner.start..inner.end], written) == written.size
+}
+
+// Returns where a name's first word begins and its last one ends.
+fn words_of(spelling: Str) -> Span {
+  found = words.split(spelling)
+  first = found.first() else panic("a registered name has a word")
+  Span { start: first.start, end: found[found.size - 1].end }
 }
 
 // Where a text has clients' names and details. Those that are `exempt` hold neither a number nor a
@@ -138,11 +153,9 @@ fn Details.look_for(edit self, known: Register<Meaning>, text: Str) {
 
 // Takes in the signs that a name begins or ends with, as in "£ Stretcher".
 fn whole_span(text: Str, seen: Sighting, spelling: Str) -> Span {
-  first = words.split(spelling).first() else panic("a registered name has a word")
-  opening = spelling[..first.start].trim_start()
-  before = text[..seen.start]
+  opening = spelling[..words_of(spelling).start].trim_start()
   Span {
-    start: before.trim_suffix(opening).size,
+    start: seen.start - (punctuation.suffix_size(opening, text[..seen.start]) else 0),
     end: seen.end + closing_size(spelling, text[seen.end..]),
   }
 }
@@ -150,10 +163,9 @@ fn whole_span(text: Str, seen: Sighting, spelling: Str) -> Span {
 // Returns how much of `rest` is the punctuation that ends a name, as in "Acme Inc." or "Acme (UK)".
 // A full stop that also ends the sentence stays.
 fn closing_size(spelling: Str, rest: Str) -> Size {
-  last = words.split(spelling).last() else panic("a registered name has a word")
-  closing = unicode.trim(spelling[last.end..])
-  after = rest.strip_prefix(closing) else return 0
-  if closing == "." and starts_sentence(after) { 0 } else { closing.size }
+  closing = unicode.trim(spelling[words_of(spelling).end..])
+  size = punctuation.prefix_size(closing, rest) else return 0
+  if rest[..size] == "." and starts_sentence(rest[size..]) { 0 } else { size }
 }
 
 fn starts_sentence(text: Str) -> Bool {
