@@ -2,7 +2,7 @@
 import json
 import keys
 import server/scenarios { Reply }
-import ./firm { admin, new_client, new_proposal, write_section }
+import ./firm { admin, approve, new_client, new_proposal, write_section }
 import ./main { with_server }
 
 with scenarios
@@ -62,5 +62,81 @@ test "a clone swaps names and details that a word processor has restyled" {
     expect clone_for_globex(hyphened).text_at("parts.0.text") == "Sam Roe of Globex"
     expect clone_for_globex(draft(:shell, "Shell’s plan")).text_at("parts.0.text")
       == "Globex’s plan"
+  })
+}
+
+// Returns the client of each flag, and what it found.
+fn barred_in(path: Str) -> List<(Company, Text)> {
+  report = admin().get("{path}/flags")
+  List.filled_by(report.int_at("flags.size"), at => {
+    expect report.text_at("flags.{at}.problem") == "client_name"
+    (Company.all[report.int_at("flags.{at}.client_id") - 1], report.text_at("flags.{at}.found"))
+  })
+}
+
+fn affected(company: Company) -> List<Text> {
+  page = admin().get("/clients/{company.id()}/affected-drafts")
+  List.filled_by(page.int_at("items.size"), at => "/proposals/{page.int_at("items.{at}.id")}")
+}
+
+test "a name without its own marks blocks a release, until its client allows it" {
+  with_server(() => {
+    register_companies()
+    path = draft(:globex, "We advised JP Morgan and Kings College London.")
+    expect barred_in(path) == [(:morgan, "JP Morgan"), (:kings, "Kings College London")]
+    expect affected(:morgan) == [path] and affected(:kings) == [path]
+    for company in [Company.morgan, Company.kings] {
+      expect approve(admin(), path).status() == 409
+      firm.set_reuse(company.id(), "named")
+    }
+
+    expect approve(admin(), path).status() == 200
+  })
+}
+
+test "so does one with an apostrophe before its last s, or full stops between its capitals" {
+  with_server(() => {
+    register_companies()
+    path = draft(:globex, "We advised W.H. Smith, St Mary’s Hospital and Philips N.V. last year.")
+    expect barred_in(path)
+      == [(:smith, "W.H. Smith"), (:hospital, "St Mary’s Hospital"), (:philips, "Philips N.V")]
+    expect approve(admin(), path).status() == 409
+    for (company, _) in barred_in(path) { expect affected(company) == [path] }
+  })
+}
+
+test "a clone swaps a name that has lost marks, and flags one that has gained them" {
+  with_server(() => {
+    register_companies()
+    letter = "Dear Siobhan O’Brien, King’s College London is at 1 St Johns Road, Leeds."
+    made = clone_for_globex(draft(:kings, letter, title: "A plan for Kings College London"))
+    expect made.text_at("title") == "A plan for Globex" and made.int_at("flags.size") == 0
+    expect made.text_at("parts.0.text") == "Dear Sam Roe, Globex is at 9 Elm Street."
+    expect clone_for_globex(draft(:morgan, "JP Morgan's plan")).text_at("parts.0.text")
+      == "Globex's plan"
+
+    kept = clone_for_globex(draft(:smith, "W.H. Smith asked."))
+    expect kept.text_at("parts.0.text") == "W.H. Smith asked."
+    expect barred_in("/proposals/{kept.int_at("id")}") == [(:smith, "W.H. Smith")]
+  })
+}
+
+test "ordinary words aren't taken for names, and a longer name still hides a shorter one" {
+  with_server(() => {
+    register_companies()
+    expect barred_in(draft(:globex, "She'll lead it. It is ready.")).is_empty()
+    expect barred_in(draft(:globex, "We advised HSBC last year.")) == [(:hsbc, "HSBC")]
+    expect barred_in(draft(:globex, "Lloyd's Register, or Lloyds Register")).is_empty()
+    expect barred_in(draft(:globex, "We advised Lloyd’s. Register now.")) == [(:lloyds, "Lloyd’s")]
+  })
+}
+
+test "a leaver's name is flagged without its apostrophe" {
+  with_server(() => {
+    register_companies()
+    firm.dismiss(firm.hire("Niall O'Connor"))
+    path = draft(:globex, "Ask Niall OConnor.")
+    expect firm.flags(admin(), path) == ["departed_staff Niall OConnor"]
+    expect approve(admin(), path).status() == 200
   })
 }
