@@ -96,3 +96,115 @@ test "the form of an apostrophe or a hyphen never changes what's flagged or swap
 test "nor does it where a name could be the end of a price" {
   expect cloned(each(Style.all).applied_to("£5'3M"), client(2, "3M")) == "£[price]"
 }
+
+// ## Marks that are left out or added
+// A name is drawn as letters, each with what's before it in the register and in the text. So the
+// rules are applied to those pairs, and nothing here reads prose.
+
+table Gap    | text: Str {
+  nothing    | ""
+  space      | " "
+  apostrophe | "'"
+  stop       | "."
+  hyphen     | "-"
+  stop_space | ". "
+  comma      | ","
+}
+
+// With no `changed`, the text has the name's own gap. `is_run` then takes that out too.
+data Letter { is_s: Bool, is_capital: Bool, own: Gap?, changed: Gap? }
+data Writing { letters: List<Letter>, is_run: Bool } where 2 <= letters.size <= 4
+
+fn Writing.own(self, at: Int) -> Gap { @letters[at].own else :nothing }
+
+fn Writing.typed(self, at: Int) -> Gap {
+  @letters[at].changed else if @is_run { :nothing } else { @own(at) }
+}
+
+fn Writing.spelled(self, gap: fn(Int) -> Gap) -> Text {
+  var text = ""
+  for at, letter in @letters {
+    if at > 0 { text.add(gap(at).text) }
+    small = if letter.is_s { "s" } else { "k" }
+    text.add(if letter.is_capital { small.upper_ascii() } else { small })
+  }
+
+  text
+}
+
+type Verdict = missed | broken | whole
+
+fn Writing.verdict(self) -> Verdict {
+  size = @letters.size
+  is_initials = every at in 1..size { @own(at) != :nothing }
+  is_joined = any at in 1..size { @typed(at) == :nothing }
+  if is_initials and is_joined and not @letters.all(letter => letter.is_capital) { return :missed }
+
+  // If anything but a mark is left out, the name has to be all one word.
+  is_one_word = any at in 1..size {
+    @typed(at) == :nothing and @own(at) is :space | :stop_space | :comma
+  }
+
+  var verdict = Verdict.whole
+  for at in 1..size {
+    (own, typed) = (@own(at), @typed(at))
+    if typed == :nothing { continue }
+    if is_one_word or own == :nothing {
+      is_last = at == size - 1 or (not is_one_word and @own(at + 1) != :nothing)
+      is_possessive = typed == :apostrophe and @letters[at].is_s and is_last
+      is_dotted = typed == :stop and @letters[at - 1].is_capital and @letters[at].is_capital
+      if not is_possessive and not is_dotted { return :missed }
+      verdict = :broken
+    } else if typed is not :space | :hyphen and typed.text.trim() != own.text.trim() {
+      verdict = :broken
+    }
+  }
+
+  verdict
+}
+
+fn Writing.compare(self, style: Style) {
+  name = @spelled(at => @own(at))
+  written = style.applied_to(@spelled(at => @typed(at)))
+  (text, verdict) = ("For {written} now", @verdict())
+
+  found = flags_in(text, [client(2, name)], leaver: name).map(flag => (flag.problem, flag.found))
+  expect found
+    == if verdict == :missed { [] } else { [(:client_name, written), (:departed_staff, written)] }
+
+  // The rule for lower case has its own tests, in swap.tests.
+  if not @letters.any(letter => letter.is_capital) { return }
+  acme = client(2, "Acme")
+  expect cloned(text, client(2, name)) == if verdict == :whole { "For Globex now" } else { text }
+  expect cloned(text, Client { ..acme, contact: name })
+    == if verdict == :whole { "For Jo Roe now" } else { text }
+  expect cloned(text, Client { ..acme, address: name })
+    == if verdict == :missed { text } else { "For 9 Oak Way now" }
+
+  // An alias that's just as it's written is swapped, whatever the name makes of it.
+  expect cloned(text, Client { ..client(2, name), aliases: [written] }) == "For Globex now"
+}
+
+test "a name is found with marks left out or added as the rules allow, and in no other way" (
+  writings: [Writing; 10],
+  style: Style,
+) {
+  for writing in writings { writing.compare(style) }
+}
+
+test "so is each name of three letters that begins with a capital" {
+  set_time_limit(120s)
+  first = Letter { is_s: false, is_capital: true, own: none, changed: none }
+  var letters = List<Letter>()
+  for (is_s, is_capital) in [(false, true), (true, true), (true, false)] {
+    for own in Gap.all {
+      for changed in Gap.all { letters.push(Letter { is_s, is_capital, own, changed }) }
+    }
+  }
+
+  for second in letters {
+    for third in letters {
+      Writing { letters: [first, second, third], is_run: false }.compare(:typed)
+    }
+  }
+}
