@@ -1,7 +1,11 @@
 # Notes
 
 ## Open questions
-None.
+- **Is a contact or an address swapped if it has gained an apostrophe or full stops?** The owner calls
+  that "added punctuation under today's rules", so it's taken as any other. An address is swapped. A
+  contact is neither swapped nor flagged, so "J.P. Lee" stays in a clone if the contact is JP Lee.
+- **Is "Mark's" the previous client Mark, or the registered name Marks?** It's found as both, so it
+  isn't swapped, and is flagged.
 
 ## Rules that must always hold
 1. A proposal is never released while its text has another client's name or alias, unless that
@@ -19,9 +23,11 @@ None.
 **Names**
 - A name is matched as whole words, whatever their case, accents, punctuation or invisible characters.
   "&" is "and", and a name also counts with its words run together, as in acmecorp.com.
-- Plurals, short forms, misspellings, a word split in two ("Wal-Mart" for Walmart) and look-alike
-  letters of another alphabet aren't matched, unless they're registered as aliases. Nor is a name
-  that's split between a heading and its text.
+- A name that's split between a heading and its text isn't matched.
+- Initials are found run together in capitals even if they're registered with spaces, as H S B C.
+- A full stop still ends a word, so the client SA is found in "U.S.A.".
+- Words that fit both a client's name and its alias have one flag. They're swapped if either has no
+  added punctuation there.
 - A name that's an ordinary word, such as Target, blocks every other client's release. There's no
   override, but a partner can register a longer name in its place.
 - A name inside a longer one is hidden, so "Acme Logistics" isn't also read as Acme.

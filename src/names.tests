@@ -23,6 +23,32 @@ test "only whole words count" {
   expect found_in("It is a plan", ["I.T.", "ISA"]).is_empty()
 }
 
+test "other spellings and spacings need an alias" {
+  (text, name) = each(
+    ("W H Smith", "WH Smith"),
+    ("W. H. Smith", "WH Smith"),
+    ("w.h. smith", "WH Smith"),
+    ("Wal-Mart", "Walmart"),
+    ("O'Shea", "OShea"),
+    ("JP Morgan", "J. P. Morgan"),
+    ("JPMorgan Chase", "J.P. Morgan Chase"),
+    ("in the US a firm", "U.S.A."),
+  )
+  expect found_in(text, [name]).is_empty()
+}
+
+test "marks are left out and added among digits, accents and invisible characters" {
+  (text, name) = each(
+    ("ab3", "A.B.3"),
+    ("J.P. Morgan's Bank", "J.-P. Morgans Bank"),
+    ("E\u{301}.D.F.", "EDF"),
+    ("N.\u{200b}V. Mary\u{2060}’s", "NV Marys"),
+    ("JP Morgan", "J.\u{200b}P. Morgan"),
+    ("Acme \u{fe71} Bank", "Acme \u{fe71} Bank"),
+  )
+  expect found_in(text, [name]) == [name]
+}
+
 test "a name inside a longer one is read as the longer one" {
   names: List<Str> = ["Acme", "Acme Bank", "Bank of Elm"]
   expect found_in("Acme Bank, and Acme", names) == ["Acme Bank", "Acme"]
@@ -42,7 +68,7 @@ test "the finder agrees with a search of every position" (
   for index, (first, second, third) in wanted {
     phrase: List<Text> =
       [some(first), second, third].filter_map(letter => letter?.name).map(name => "{name}")
-    finder.add(phrase)
+    finder.add(phrases(phrase.join(" "))[0])
     for start in 0..keys.size {
       if keys[start..].first_items(phrase.size) == phrase {
         all.push(Mention { index, start, end: start + phrase.size })
@@ -50,6 +76,8 @@ test "the finder agrees with a search of every position" (
     }
   }
 
-  found = List.filled_by(keys.size, start => finder.mentions_at(keys, start)).join([])
+  written = keys.join(" ")
+  passage = Passage(written)
+  found = List.filled_by(keys.size, start => finder.mentions_at(passage, start)).join([])
   expect found == all.sorted_by(each => (each.start, -each.end, each.index))
 }

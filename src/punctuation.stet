@@ -1,4 +1,5 @@
 // Says which ways of punctuating a name are the same.
+import unicode
 
 // A word processor puts the other forms in place of the ones that were typed.
 pub fn plain(c: Char) -> Char {
@@ -11,13 +12,38 @@ pub fn plain(c: Char) -> Char {
 
 pub fn is_hyphen(gap: Str) -> Bool { gap is "-" | "\u{2010}" | "\u{2011}" }
 
-// If `text` begins with `own`, which is a piece of a name, returns how many bytes that takes.
+// A text may leave these out of a name.
+fn is_optional(c: Char) -> Bool { plain(c) is '\'' | '.' | '-' }
+
+// Returns whether leaving out marks can join the words on each side of a name's gap.
+pub fn can_close(gap: Str) -> Bool {
+  gap.chars.any(c => is_optional(c)) and gap.chars.all(c => is_optional(c) or is_invisible(c))
+}
+
+// If just one character of a gap can be seen, returns its plain form.
+pub fn only_mark(gap: Str) -> Char? {
+  var only: Char? = none
+  for c in gap.chars {
+    if is_invisible(c) { continue }
+    if only is not none { return none }
+    only = plain(c)
+  }
+
+  only
+}
+
+fn is_invisible(c: Char) -> Bool { Int(c) >= 128 and unicode.is_default_ignorable(c) }
+
+// If `text` begins with `own`, which is a piece of a name, returns how many bytes that takes. The
+// text may have left out marks.
 pub fn prefix_size(own: Str, text: Str) -> Size? {
   var size: Size = 0
   for c in own.chars {
-    next = try text[size..].chars.first()
-    if plain(next) != plain(c) { return none }
-    size += next.utf8_size()
+    if text[size..].chars.first() is some(next) and plain(next) == plain(c) {
+      size += next.utf8_size()
+    } else if not is_optional(c) {
+      return none
+    }
   }
 
   size

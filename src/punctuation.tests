@@ -150,7 +150,8 @@ fn Writing.verdict(self) -> Verdict {
     (own, typed) = (@own(at), @typed(at))
     if typed == :nothing { continue }
     if is_one_word or own == :nothing {
-      is_last = at == size - 1 or (not is_one_word and @own(at + 1) != :nothing)
+      is_last = at == size - 1
+        or (not is_one_word and @own(at + 1) != :nothing and @typed(at + 1) != :nothing)
       is_possessive = typed == :apostrophe and @letters[at].is_s and is_last
       is_dotted = typed == :stop and @letters[at - 1].is_capital and @letters[at].is_capital
       if not is_possessive and not is_dotted { return :missed }
@@ -192,7 +193,12 @@ test "a name is found with marks left out or added as the rules allow, and in no
   for writing in writings { writing.compare(style) }
 }
 
-test "so is each name of three letters that begins with a capital" {
+test "words that fit a name and its alias have one flag" {
+  morgan = Client { ..client(2, "J.P. Morgan"), aliases: ["JP Morgan"] }
+  expect flags_in(each("JP Morgan", "J.P. Morgan"), [morgan]).size == 1
+}
+
+test "the rules hold for each name of three letters that begins with a capital" {
   set_time_limit(120s)
   first = Letter { is_s: false, is_capital: true, own: none, changed: none }
   var letters = List<Letter>()

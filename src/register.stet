@@ -4,7 +4,7 @@ import ./names { Finder, Mention }
 import ./punctuation
 import ./words { Passage }
 
-// `marks` is the name's own punctuation, made plain, each with the position of the word after it.
+// `marks` is the name's own punctuation, made plain, each with its offset in the name's letters.
 pub data Entry<T> { owner: T, spelling: Text, marks: List<(Char, Int)> }
 
 // An entry has the same index as its phrase.
@@ -40,15 +40,15 @@ pub fn Register.add_all<T: Copy + Owned>(edit self, spellings: [Name], owner: T)
 }
 
 // A name has no punctuation when its words are run together.
-fn marks_in(name: Str, phrase: [Text]) -> List<(Char, Int)> {
+fn marks_in(name: Str, phrase: names.Phrase) -> List<(Char, Int)> {
   if name.bytes.all(byte => byte.is_letter() or byte.is_digit() or byte == ' ') { return [] }
-  written = Passage(name)
-  if written.keys != phrase { return [] }
+  if phrase.is_run_together { return [] }
 
+  written = Passage(name)
   var marks = List<(Char, Int)>()
   for at, gap in written.gaps {
     for c in gap.chars {
-      if not is_space(c) { marks.push((punctuation.plain(c), at)) }
+      if not is_space(c) { marks.push((punctuation.plain(c), written.edges[at])) }
     }
   }
 
@@ -82,7 +82,7 @@ pub fn Register.sightings<T>(self, text: Str) -> List<Sighting> {
 
   passage = Passage(text)
   var found = List<Sighting>(), reached = 0  // where the unbroken names so far end
-  for start in 0..passage.keys.size {
+  for start in 0..passage.words.size {
     invariant reached == 0 or any last: Mention {
       @is_whole(passage, last) and last.start < start and last.end == reached
     }
@@ -111,11 +111,11 @@ pub fn Register.sightings<T>(self, text: Str) -> List<Sighting> {
 
 // Returns the names that begin at a word, and the end of the longest unbroken one, or else 0.
 fn Register.sightings_at<T>(self, text: Passage, start: Size) -> (List<Sighting>, Size) {
-  require start < text.keys.size
+  require start < text.words.size
   claim every seen in result.0 { seen.mention.start == start and @describes(text, seen) }
 
   claim every mention: Mention {
-    if mention.start == start and @finder.occurs(text.keys, mention) {
+    if mention.start == start and @finder.occurs(text, mention) {
       any seen in result.0 { seen.mention == mention }
     }
   }
@@ -128,12 +128,18 @@ fn Register.sightings_at<T>(self, text: Passage, start: Size) -> (List<Sighting>
     @is_whole(text, seen.mention) and seen.mention.end == result.1
   }
 
-  here = @finder.mentions_at(text.keys, start).map(mention => Sighting {
+  var here = @finder.mentions_at(text, start).map(mention => Sighting {
     mention,
     start: text.words[mention.start].start,
     end: text.words[mention.end - 1].end,
     is_broken: @is_broken(text, mention),
   })
+
+  // A swap goes by the first name on some words. Where several fit, as a name and its alias may,
+  // that has to be the one that's nearest to what's written.
+  here.sort_by(
+    seen => (-seen.mention.end, seen.is_broken, @finder.is_regrouped(text, seen.mention))
+  )
 
   var whole_end: Size = 0
   for at, seen in here {
@@ -146,14 +152,15 @@ fn Register.sightings_at<T>(self, text: Passage, start: Size) -> (List<Sighting>
 }
 
 fn Register.is_broken<T>(self, text: Passage, mention: Mention) -> Bool {
-  claim if @finder.occurs(text.keys, mention) { result == not @is_whole(text, mention) }
+  claim if @finder.occurs(text, mention) { result == not @is_whole(text, mention) }
 
   marks = @entries[mention.index].marks
   for at in mention.start + 1..mention.end {
     gap = text.gaps[at]
     if not punctuation.is_hyphen(gap)
         and gap.chars.any(
-          c => not is_space(c) and not marks.has((punctuation.plain(c), at - mention.start))
+          c => not is_space(c)
+            and not marks.has((punctuation.plain(c), text.edges[at] - text.edges[mention.start]))
         ) {
       return true
     }
@@ -198,17 +205,19 @@ pub fn Register.first_sightings<T>(self, text: Str) -> List<Sighting> {
 
 // The name is there, with only spaces, a bare hyphen or its own punctuation between its words.
 spec fn Register.is_whole<T>(self, text: Passage, mention: Mention) -> Bool {
-  @finder.occurs(text.keys, mention) and every at in mention.start + 1..mention.end {
+  @finder.occurs(text, mention) and every at in mention.start + 1..mention.end {
     text.gaps[at] is "-" | "\u{2010}" | "\u{2011}" or every c in text.gaps[at].chars {
       c is ' ' | '\u{a0}'
-        or @entries[mention.index].marks.has((punctuation.plain(c), at - mention.start))
+        or @entries[mention.index].marks.has(
+          (punctuation.plain(c), text.edges[at] - text.edges[mention.start])
+        )
     }
   }
 }
 
 // The name is there, and isn't inside a longer one that's whole.
 spec fn Register.counts<T>(self, text: Passage, mention: Mention) -> Bool {
-  @finder.occurs(text.keys, mention) and not any outer: Mention {
+  @finder.occurs(text, mention) and not any outer: Mention {
     @is_whole(text, outer)
       and outer.start <= mention.start
       and mention.end <= outer.end
@@ -217,7 +226,7 @@ spec fn Register.counts<T>(self, text: Passage, mention: Mention) -> Bool {
 }
 
 spec fn Register.describes<T>(self, text: Passage, seen: Sighting) -> Bool {
-  @finder.occurs(text.keys, seen.mention)
+  @finder.occurs(text, seen.mention)
     and seen.start == text.words[seen.mention.start].start
     and seen.end == text.words[seen.mention.end - 1].end
     and seen.is_broken == not @is_whole(text, seen.mention)

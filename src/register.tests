@@ -27,6 +27,11 @@ test "a broken name doesn't hide one that reaches across a break" {
   expect seen_in("Acme\nInc. Holdings") == ["5 Acme\nInc. Holdings", "3 Acme\nInc", "1 Acme"]
 }
 
+test "an added apostrophe or full stop hides nothing" {
+  longer = each("Acme Logistic's", "Acme L.Ogistics")
+  expect seen_in(longer) == ["2 {longer}", "1 Acme"]
+}
+
 // ## Against a plain search
 // Names and texts are drawn as words and gaps, so the search needn't read any prose.
 
@@ -64,7 +69,7 @@ fn search(text: Line, wanted: [Line]) -> List<(Mention, Bool)> {
     }
   }
 
-  all.sorted_by(((found, _)) => (found.start, -found.end, found.index))
+  all.sorted_by(((found, is_broken)) => (found.start, -found.end, is_broken, found.index))
 }
 
 test "a name is hidden by a longer one that's unbroken, and by nothing else" (

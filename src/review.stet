@@ -157,6 +157,7 @@ fn Directory.client_flags(self, reader: Id<Clients>, text: Str, part_id: Id<Part
     })
   }
 
+  flags.dedup()  // A name and its alias can both be found on the same words.
   flags
 }
 
@@ -208,7 +209,7 @@ fn Directory.leftovers_in(
   claim every flag in result { flag.problem == :leftover_name }
 
   wanted = Permission { client_id: previous, reuse: :named }
-  @client_names.first_sightings(text)
+  var flags = @client_names.first_sightings(text)
     .filter(seen => @client_names.entries[seen.mention.index].owner == wanted)
     .map(seen => Flag {
       problem: :leftover_name,
@@ -216,6 +217,9 @@ fn Directory.leftovers_in(
       found: text[seen.start..seen.end],
       client_id: previous,
     })
+
+  flags.dedup()
+  flags
 }
 
 // ## The rules, for the claims

@@ -39,6 +39,30 @@ test "what may not be the old client's name is left alone" {
   expect swapped(text) == text
 }
 
+test "a name is swapped whole, whichever of its marks are left out" {
+  (name, text) = each(
+    ("Acme (U.K.)", "Acme (UK)"),
+    ("Acme (U.K.)", "Acme (UK.)"),
+    ("H.S.B.C.", "HSBC"),
+    ("Grocers'", "Grocers’"),
+    ("o'neill-lee", "o’neilllee"),
+  )
+  (previous, globex) = (client(1, name), client(2, "Globex"))
+  expect between(previous, globex, [previous, globex]).apply("{text} is {text}.")
+    == "Globex is Globex."
+}
+
+test "an alias in lower case is swapped, though the name is found there too" {
+  (previous, globex) = (client(1, "E.ON Next", ["eon next"]), client(2, "Globex"))
+  expect between(previous, globex, [previous, globex]).apply("For eon next") == "For Globex"
+}
+
+test "a possessive that could be another client's name is left to be flagged" {
+  (mark, globex) = (client(1, "Mark"), client(2, "Globex"))
+  expect between(mark, globex, [mark, globex, client(3, "Marks")]).apply("Mark's, Mark")
+    == "Mark's, Globex"
+}
+
 test "a new name that has the old one in it is swapped once" {
   expect swapped_to(client(2, "Acme Foods"), "Acme and Acme Foods") == "Acme Foods and Acme Foods"
 }

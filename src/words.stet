@@ -1,6 +1,7 @@
 // Splits text into words, in a form that's the same however a name happens to be typed.
 import text_search
 import unicode
+import ./punctuation
 
 // `key` is the word without its case, accents or invisible characters. `start` and `end` are its
 // byte offsets in the text.
@@ -84,17 +85,91 @@ pub spec fn are_in_order(found: [Word]) -> Bool {
 
 pub fn keys(text: Str) -> List<Text> { split(text).map(word => word.key) }
 
-// A text's words, with the key of each and what's between it and the word before.
+// A text's words, with what's between each and the word before. `letters` is all their keys run
+// together, and `edges` has the offset in that of each word, and then of the end.
 pub type Passage {
   pub readonly words: List<Word>,
-  pub readonly keys: List<Text>,
   pub readonly gaps: List<Str>,
+  pub readonly looks: List<Look>,
+  pub readonly letters: List<u8>,
+  pub readonly edges: List<Size>,
 }
-  claim @keys.size == @words.size and @gaps.size == @words.size
+  claim @gaps.size == @words.size and @looks.size == @words.size and @edges.size == @words.size + 1
+  claim are_edges_of(@edges, @letters)
 
 pub fn Passage.new(text: Str) -> Passage {
+  claim result.words == split(text)
+  claim every at, word in result.words {
+    result.letters[result.edges[at]..result.edges[at + 1]] == word.letters()
+  }
+
   found = split(text)
   gaps =
     List.filled_by(found.size, at => { text[(found.get(at - 1)?.end else 0)..found[at].start] })
-  Passage { keys: found.map(word => word.key), gaps, words: found }
+
+  var letters = List<u8>(), edges: List<Size> = [0]
+  for at, word in found {
+    invariant edges.size == at + 1 and are_edges_of(edges, letters)
+    invariant every done in 0..at {
+      letters[edges[done]..edges[done + 1]] == found[done].letters()
+    }
+
+    letters.extend(word.letters())
+    edges.push(letters.size)
+  }
+
+  Passage { looks: looks_of(text, found, gaps), words: found, gaps, letters, edges }
+}
+
+// A few Arabic letters are only accents, and have an empty key. Each word needs its own offset.
+pub fn Word.letters(self) -> [u8] {
+  if @key.is_empty() { "_".bytes } else { @key.bytes }
+}
+
+// What a word's key doesn't show.
+pub data Look {
+  is_in_capitals: Bool,
+  is_s_after_apostrophe: Bool,  // as the s of "Mary's" is
+  is_dotted_capital: Bool,      // as the V of "N.V." is
+}
+
+fn looks_of(text: Str, found: [Word], gaps: [Str]) -> List<Look> {
+  claim result.size == found.size
+
+  var looks = List<Look>(), before: Str = ""
+  for at, word in found {
+    typed = text[word.start..word.end]
+    mark = punctuation.only_mark(gaps[at])
+    looks.push(Look {
+      is_in_capitals: is_in_capitals(typed),
+      is_s_after_apostrophe: mark == '\'' and word.key == "s",
+      is_dotted_capital: mark == '.' and ends_with_capital(before) and starts_with_capital(typed),
+    })
+
+    before = typed
+  }
+
+  looks
+}
+
+fn is_in_capitals(text: Str) -> Bool {
+  starts_with_capital(text) and not text.chars.any(c => unicode.is_lower(c))
+}
+
+fn starts_with_capital(text: Str) -> Bool { text.chars.first() is some(c) and unicode.is_upper(c) }
+
+fn ends_with_capital(text: Str) -> Bool {
+  not text.is_empty() and starts_with_capital(text[unicode.grapheme_start(text, text.size - 1)..])
+}
+
+// ## The rules, for the claims
+
+pub spec fn are_edges_of(edges: [Size], letters: [u8]) -> Bool {
+  edges.size > 0 and edges[0] == 0 and edges[edges.size - 1] == letters.size and are_rising(edges)
+}
+
+pub spec fn are_rising(edges: [Size]) -> Bool {
+  every at, edge in edges {
+    every earlier in 0..at { edge - edges[earlier] >= at - earlier }
+  }
 }

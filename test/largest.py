@@ -95,6 +95,17 @@ def largest_proposals(acme, apex):
     return drafts[-1]
 
 
+def largest_respelled_names(apex):
+    morgan = new_client("J.P. Morgan")
+    new_client("WH Smith")
+    filler = "JP Morgan’s plan for W.H. Smith. "
+    clone = call("POST", full_proposal(morgan, filler, "") + "/clone", {"client_id": apex}, 201)
+    expected = filler.replace("JP Morgan", "Apex") * (MAX_TEXT // len(filler.encode()))
+    assert [part["text"].rstrip() for part in clone["parts"]] == [expected.rstrip()] * MAX_PARTS
+    assert [flag["found"] for flag in clone["flags"]] == ["W.H. Smith"] * MAX_PARTS
+    call("POST", "/proposals/%d/release" % clone["id"], {"revision": 1}, 409)
+
+
 def largest_fee_sections(acme, apex):
     rate = "Acme (£) | Bank of Town 101 | 120,000\n"
     for filler, cloned in [
@@ -151,6 +162,7 @@ try:
     for number in range(200):
         new_client(f"Bank of Town {number}", [f"The Town {number} Fund {at}" for at in range(50)])
     released = largest_proposals(acme, apex)
+    largest_respelled_names(apex)
     largest_fee_sections(acme, apex)
     largest_library(acme)
 
