@@ -239,3 +239,31 @@ spec fn Finder.are_mentions(
       }
     }
 }
+
+// Whatever the rules for marks say, a text that has a name's own words has the name.
+pub proof fn own_words_are_found(phrase: Phrase, name: Passage, text: Passage, start: Size) {
+  require phrase.is_of(name) and has_words_at(name, text, start)
+  claim phrase.is_at(text, start, start + name.words.size)
+
+  line_up(name, text, start, name.words.size)
+}
+
+proof fn line_up(name: Passage, text: Passage, start: Size, count: Int) {
+  require has_words_at(name, text, start) and 0 <= count <= name.words.size
+  claim every at in 0..=count { text.edges[start + at] == text.edges[start] + name.edges[at] }
+  claim text.letters[text.edges[start]..text.edges[start + count]]
+    == name.letters[..name.edges[count]]
+
+  if count > 0 {
+    line_up(name, text, start, count - 1)
+    prove text.letters[text.edges[start + count - 1]..text.edges[start + count]]
+      == name.letters[name.edges[count - 1]..name.edges[count]]
+  }
+}
+
+spec fn has_words_at(name: Passage, text: Passage, start: Size) -> Bool {
+  name.has_letters_of_words()
+    and text.has_letters_of_words()
+    and start + name.words.size <= text.words.size
+    and every at, word in name.words { text.words[start + at].key == word.key }
+}

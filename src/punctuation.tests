@@ -111,7 +111,8 @@ table Gap    | text: Str {
   comma      | ","
 }
 
-// With no `changed`, the text has the name's own gap. `is_run` then takes that out too.
+// Optional gaps make it likely that letters are joined, and that the text is like the name. With no
+// `changed`, the text has the name's own gap, or none if `is_run`.
 data Letter { is_s: Bool, is_capital: Bool, own: Gap?, changed: Gap? }
 data Writing { letters: List<Letter>, is_run: Bool } where 2 <= letters.size <= 4
 

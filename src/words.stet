@@ -98,10 +98,7 @@ pub type Passage {
   claim are_edges_of(@edges, @letters)
 
 pub fn Passage.new(text: Str) -> Passage {
-  claim result.words == split(text)
-  claim every at, word in result.words {
-    result.letters[result.edges[at]..result.edges[at + 1]] == word.letters()
-  }
+  claim result.words == split(text) and result.has_letters_of_words()
 
   found = split(text)
   gaps =
@@ -163,6 +160,10 @@ fn ends_with_capital(text: Str) -> Bool {
 }
 
 // ## The rules, for the claims
+
+pub spec fn Passage.has_letters_of_words(self) -> Bool {
+  every at, word in @words { @letters[@edges[at]..@edges[at + 1]] == word.letters() }
+}
 
 pub spec fn are_edges_of(edges: [Size], letters: [u8]) -> Bool {
   edges.size > 0 and edges[0] == 0 and edges[edges.size - 1] == letters.size and are_rising(edges)
