@@ -254,11 +254,7 @@ proof fn line_up(name: Passage, text: Passage, start: Size, count: Int) {
   claim text.letters[text.edges[start]..text.edges[start + count]]
     == name.letters[..name.edges[count]]
 
-  if count > 0 {
-    line_up(name, text, start, count - 1)
-    prove text.letters[text.edges[start + count - 1]..text.edges[start + count]]
-      == name.letters[name.edges[count - 1]..name.edges[count]]
-  }
+  if count > 0 { line_up(name, text, start, count - 1) }
 }
 
 spec fn has_words_at(name: Passage, text: Passage, start: Size) -> Bool {

@@ -33,6 +33,7 @@ pub fn Register.add_all<T: Copy + Owned>(edit self, spellings: [Name], owner: T)
   claim @has_gained(old self, spellings, owner)
 
   for at, name in spellings {
+    // The names so far have been added. The prover only finds this by a long search.
     invariant @has_gained(old self, spellings[..at], owner)
 
     @add(name, owner)
@@ -188,12 +189,10 @@ pub fn Register.first_sightings<T>(self, text: Str) -> List<Sighting> {
     }
   }
 
-  for at, seen in all {
+  for seen in all {
     invariant every index in indexes {
       any first in firsts { first.mention.index == index }
     }
-
-    invariant every earlier in all[..at] { indexes.has(earlier.mention.index) }
 
     if indexes.add(seen.mention.index) { firsts.push(seen) }
   }

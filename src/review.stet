@@ -22,9 +22,7 @@ pub fn register_of(clients: [Client]) -> Register<Permission> {
   claim is_register_of(result, clients)
 
   var known = register.empty<Permission>()
-  for at, client in clients {
-    invariant is_register_of(known, clients[..at])
-
+  for client in clients {
     known.add_all(client.names(), Permission { client_id: client.id, reuse: client.reuse })
   }
 

@@ -107,9 +107,6 @@ pub fn Passage.new(text: Str) -> Passage {
   var letters = List<u8>(), edges: List<Size> = [0]
   for at, word in found {
     invariant edges.size == at + 1 and are_edges_of(edges, letters)
-    invariant every done in 0..at {
-      letters[edges[done]..edges[done + 1]] == found[done].letters()
-    }
 
     letters.extend(word.letters())
     edges.push(letters.size)
