@@ -1,4 +1,5 @@
 import keys
+import tasks
 import server/scenarios { anonymous }
 import ./firm { admin, dismiss, hire }
 import ./main { with_server }
@@ -52,5 +53,21 @@ test "someone who has left can't sign in" {
     dismiss(ann)
     expect ann.calls.get("/staff").status() == 401
     expect admin().post("/staff/{ann.id}/token", "").status() == 409
+  })
+}
+
+test "a partner can't undo their dismissal with a request that was already on its way" {
+  with_server(() => {
+    pat = hire("Pat Roy", "partner")
+    (late, _) = tasks.all(
+      () => pat.calls.with_slow_body(500ms).patch("/staff/{pat.id}", `{"has_left": false}`),
+      () => {
+        scenarios.wait(200ms)
+        dismiss(pat)
+      },
+    )
+
+    expect late.status() == 401
+    expect admin().get("/staff").json_at("items.0.has_left") == "true"
   })
 }
