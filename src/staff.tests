@@ -71,3 +71,60 @@ test "a partner can't undo their dismissal with a request that was already on it
     expect admin().get("/staff").json_at("items.0.has_left") == "true"
   })
 }
+
+table Loss  | method: Str | ending: Str | body: Str                | refusal: Int {
+  dismissed | "PATCH"     | ""          | `{"has_left": true}`     | 401
+  new_token | "POST"      | "/token"    | ""                       | 401
+  demoted   | "PATCH"     | ""          | `{"role": "consultant"}` | 403
+}
+
+// Each write, on what `set_up_rows` adds. The third value says whether a consultant may make it.
+const writes: List<(Str, Str, Bool)> = [
+  ("POST /staff", `{"name": "Bo", "role": "partner"}`, false),
+  ("PATCH /staff/2", `{"role": "partner"}`, false),
+  ("POST /staff/2/token", `{ }`, false),
+  ("POST /clients", `{"name": "Globex"}`, true),
+  ("PATCH /clients/1", `{"reuse": "named"}`, false),
+  ("POST /case-studies", `{"client_id": 1, "heading": "New", "text": ""}`, false),
+  ("PATCH /case-studies/1", `{"text": "New"}`, false),
+  ("POST /proposals", `{"client_id": 1, "title": "New"}`, true),
+  ("POST /proposals/1/clone", `{"client_id": 1}`, true),
+  ("PATCH /proposals/1", `{"title": "New"}`, false),
+  ("DELETE /proposals/1", `{ }`, false),
+  ("POST /proposals/1/sections", `{"heading": "New", "text": ""}`, false),
+  ("POST /proposals/1/biographies", `{"person_id": 2}`, false),
+  ("POST /proposals/1/case-studies", `{"case_study_id": 1}`, false),
+  ("PATCH /proposals/1/parts/1", `{"text": "New"}`, false),
+  ("DELETE /proposals/1/parts/1", `{ }`, false),
+  ("POST /proposals/1/parts/1/refresh", `{ }`, false),
+  ("PUT /proposals/1/order", `{"part_ids": [1]}`, false),
+  ("POST /proposals/1/comments", `{"text": "New"}`, false),
+  ("POST /proposals/1/release", `{"revision": 2}`, false),
+]
+
+fn set_up_rows() {
+  (ann, acme) = (hire("Ann Lee").calls, firm.new_client("Acme"))
+  _ = firm.include_study(ann, firm.new_proposal(ann, acme), firm.new_study(acme, "It grew."))
+}
+
+test "a write is judged by the access that its caller has once it has all arrived" {
+  with_server(() => {
+    set_up_rows()
+    loss = each(Loss.all)
+    for (route, body, is_open_to_all) in writes {
+      pat = hire("Pat Roy", "partner")
+      (method, path) = route.cut(' ')
+      (late, lost) = tasks.all(
+        () => pat.calls.with_slow_body(500ms).call(method, path else "", body),
+        () => {
+          scenarios.wait(200ms)
+          admin().call(loss.method, "/staff/{pat.id}{loss.ending}", loss.body)
+        },
+      )
+
+      expect lost.status() < 300
+      expect (route, late.status())
+        == (route, if loss == :demoted and is_open_to_all { 201 } else { loss.refusal })
+    }
+  })
+}
