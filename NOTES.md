@@ -18,6 +18,8 @@
 6. When a client withdraws permission, every draft that it affects is on the partners' list.
 7. Changing straight apostrophes to curly ones, in a text or in a registered name, never changes which
    names and details are flagged or swapped.
+8. Someone who has left, been demoted or had their token replaced can't use the access that they lost,
+   even in a request whose body was still arriving.
 
 ## Other rules
 **Names**

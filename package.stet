@@ -10,3 +10,6 @@ limits src/main.stet
   only src/comments may use src/access.comments_on
   only src/release may use src/access.mark_released
   nobody may use db.unchecked
+
+  // Every handler takes one of src/access's callers, which are checked again in its transaction.
+  nobody may use http.SignedIn.admit, http.Staff.admit, http.MaybeStaff.admit

@@ -7,10 +7,11 @@ import keys
 import sql { Everyone, Row, Rows, Writable }
 import server/auth
 import server/db { Tx }
-import server/http { MaybeStaff, SignedIn, Staff }
+import server/http { SignedIn, Staff }
 import server/row
 import server/row_ids { Id }
 import server/tables
+import server/verbs
 
 // ## Callers
 
@@ -19,15 +20,43 @@ pub type Role = consultant | partner
 pub Role is Json
 pub Role is Row
 
+// Who signed in, and with which token. Only the admin has no stored one.
+pub type Login { id: Int, token_hash: [u8; 32]? }
+
 // Anyone who works at the firm.
-pub type Colleague = SignedIn<Text>
-pub type Partner = Staff<Text>
+pub check Colleague { pub readonly id: Int, role: Role }
+pub check Partner { pub readonly colleague: Colleague }
 
 // A colleague who asks to work on a proposal. They have to be its author or a partner.
-pub type Editor = MaybeStaff<Text>
+pub type Editor = Colleague
 
-pub fn person_id(colleague: Colleague) -> Int {
-  colleague.id.to_int() else panic("sign_in gives a number")
+pub Colleague is verbs.Caller<Login> {
+  checks = ["current token"]
+
+  fn admit(take by: SignedIn<Login>, _given: (), edit tx: Tx) -> Colleague {
+    by.id.colleague(edit tx)
+  }
+
+  fn rank(self) -> Int { Int(@role) }
+}
+
+pub Partner is verbs.Caller<Login> {
+  checks = ["current token", "partner"]
+
+  fn admit(take by: Staff<Login>, _given: (), edit tx: Tx) -> Partner {
+    colleague = by.id.colleague(edit tx)
+    if colleague.role != :partner { fail error.forbidden() }
+    Partner { colleague }
+  }
+}
+
+// A caller signs in before their request's body has arrived, and may have left or been demoted
+// since. So they're looked up again in its transaction.
+fn Login.colleague(self, edit tx: Tx) -> Colleague {
+  hash = @token_hash else return Colleague { id: admin_id, role: :partner }
+  role = tx.one<Role>("select role from {People.rows()} where id = {@id} and token_hash = {hash}")
+    else fail error.new(401, "sign in to do this")
+  Colleague { id: @id, role }
 }
 
 // The first migration adds this partner, who is there to add the real ones.
@@ -36,20 +65,25 @@ const admin_id = 1
 data TokenOwner is Row { id: Int, role: Role }
 
 // The admin's token is a setting. Every other is stored, as its hash.
-pub fn sign_in(request: http.SignInRequest, admin_token: keys.Key) -> auth.SignIn<Text> {
+pub fn sign_in(request: http.SignInRequest, admin_token: keys.Key) -> auth.SignIn<Login> {
   proof = auth.verify_key("ADMIN_TOKEN", request.bearer(), admin_token) catch e {
     return auth.key_unavailable(e)
   }
 
   if proof is not none {
-    return auth.by_proof_lookup(proof, _ => :found("{admin_id}", Int(Role.partner)))
+    admin = Login { id: admin_id, token_hash: none }
+    return auth.by_proof_lookup_with_id(proof, _ => :found(admin, Int(Role.partner)), account_of)
   }
 
-  auth.by_hash(request.bearer(), hash => {
-    owner = People.whole().find_by_token<TokenOwner>("token_hash", hash) else return :unknown
-    :found("{owner.id}", Int(owner.role))
-  })
+  auth.by_hash_with_id(request.bearer(), find_login, account_of)
 }
+
+fn find_login(take hash: [u8; 32]) -> auth.LookupResult<Login> {
+  owner = People.whole().find_by_token<TokenOwner>("token_hash", hash) else return :unknown
+  :found(Login { id: owner.id, token_hash: hash }, Int(owner.role))
+}
+
+fn account_of(login: Login) -> Text { "{login.id}" }
 
 // ## Staff
 
@@ -149,7 +183,7 @@ pub fn start_draft(
 ) -> Draft {
   id = row.required(tx.execute_one<Id<Proposals>>("""
     insert into {Proposals.rows()} (client_id, author_id, title, source_id, source_client_id)
-    values ({client_id}, {person_id(author)}, {title}, {source_id}, {source_client_id})
+    values ({client_id}, {author.id}, {title}, {source_id}, {source_client_id})
     returning id
     """))
   Draft { id }
@@ -159,7 +193,7 @@ data Standing is Row { id: Int, author_id: Int, status: Status }
 
 fn admit_editor(editor: Editor, edit tx: Tx, id: Id<Proposals>) -> Standing {
   found = error.found(tx.find<Standing>(Proposals.rows(), id))
-  if editor.staff is none and found.author_id != person_id(editor.caller) {
+  if editor.role != :partner and found.author_id != editor.id {
     fail error.forbidden("That's for the proposal's author and the partners.")
   }
 
@@ -180,7 +214,7 @@ pub fn edit_draft(editor: Editor, edit tx: Tx, id: Id<Proposals>) -> Draft {
 pub fn mark_released(partner: Partner, edit tx: Tx, id: Id<Proposals>, revision: Int) {
   tx.must_change("""
     update {Proposals.rows()}
-    set status = 'released', approved_by = {person_id(http.caller_of_staff(partner))}, released_at = now()
+    set status = 'released', approved_by = {partner.colleague.id}, released_at = now()
     where id = {id} and revision = {revision}
     """)
 }

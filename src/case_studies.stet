@@ -8,11 +8,11 @@ import server/http { Created }
 import server/row
 import server/row_ids { Id }
 import server/verbs { Verbs }
-import ./access { CaseStudies, Clients, Colleague, Partner }
+import ./access { CaseStudies, Clients, Colleague, Login, Partner }
 import ./clients { Client, Reuse }
 import ./fields { Body, Name, Paging }
 
-pub fn add_routes(edit router: http.Router<Text>) {
+pub fn add_routes(edit router: http.Router<Login>) {
   router.read("GET /case-studies", list_studies)
   router.read("GET /case-studies/:id", show_study)
   router.change("POST /case-studies", add_study)
@@ -100,7 +100,7 @@ data NewStudy is Json { client_id: Id<Clients>, texts: format.Flat<Texts> }
 fn add_study(partner: Partner, edit tx: Tx, new: NewStudy) -> Created<CaseStudy> {
   texts = new.texts.value
   texts.validate()
-  colleague = http.caller_of_staff(partner)
+  colleague = partner.colleague
   client = error.found(tx.find<Client>(access.clients(colleague), new.client_id))
 
   Created(row.required(tx.execute_one<CaseStudy>("""

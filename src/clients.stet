@@ -7,11 +7,11 @@ import server/http { Created }
 import server/row
 import server/row_ids { Id }
 import server/verbs { Verbs }
-import ./access { Clients, Colleague, Partner }
+import ./access { Clients, Colleague, Login, Partner }
 import ./fields { Name, Paging }
 import ./words
 
-pub fn add_routes(edit router: http.Router<Text>) {
+pub fn add_routes(edit router: http.Router<Login>) {
   router.read("GET /clients", list_clients)
   router.read("GET /clients/:id", show_client)
   router.change("POST /clients", add_client)
@@ -86,7 +86,7 @@ fn change_client(
   id: Id<Clients>,
   patch: http.Patch<ClientDetails>,
 ) -> Client {
-  colleague = http.caller_of_staff(partner)
+  colleague = partner.colleague
   begin_change(colleague, edit tx)
   clients = access.clients_to_manage(partner)
   before = error.found(tx.find<Client>(clients, id))

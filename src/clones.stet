@@ -7,7 +7,7 @@ import server/db { Tx }
 import server/http { Created }
 import server/row_ids { Id }
 import server/verbs { Verbs }
-import ./access { Clients, Colleague, Parts, Proposals }
+import ./access { Clients, Colleague, Login, Parts, Proposals }
 import ./carry { Carrier, Change, TooLong }
 import ./case_studies { CaseStudy }
 import ./clients { Reuse }
@@ -20,7 +20,7 @@ import ./review { Flag }
 import ./staff { Person }
 import ./swap
 
-pub fn add_routes(edit router: http.Router<Text>) {
+pub fn add_routes(edit router: http.Router<Login>) {
   router.change("POST /proposals/:id/clone", clone)
 }
 

@@ -6,10 +6,10 @@ import server/http { Created }
 import server/row
 import server/row_ids { Id }
 import server/verbs { Verbs }
-import ./access { Comments, Editor, People, Proposals }
+import ./access { Comments, Editor, Login, People, Proposals }
 import ./fields { Body, Paging }
 
-pub fn add_routes(edit router: http.Router<Text>) {
+pub fn add_routes(edit router: http.Router<Login>) {
   router.query("GET /proposals/:id/comments", list_comments)
   router.change("POST /proposals/:id/comments", add_comment)
 }
@@ -37,6 +37,6 @@ fn add_comment(
   rows = access.comments_on(editor, edit tx, id)
   Created(row.required(tx.execute_one<Comment>("""
     insert into {rows} (proposal_id, author_id, text)
-    values ({id}, {access.person_id(editor.caller)}, {new.text}) returning *
+    values ({id}, {editor.id}, {new.text}) returning *
     """)))
 }

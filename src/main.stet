@@ -9,7 +9,7 @@ import server/config
 import server/db { Db, Tx }
 import server/http
 import server/row_ids { Id }
-import ./access { Draft, Proposals, Role }
+import ./access { Draft, Login, Proposals, Role }
 import ./case_studies
 import ./clients
 import ./clones
@@ -40,7 +40,7 @@ spec fn is_the_requests_own(draft: Draft) -> Bool {
 
 const review_limit = 60s
 
-fn add_routes(edit router: http.Router<Text>) {
+fn add_routes(edit router: http.Router<Login>) {
   staff.add_routes(edit router)
   clients.add_routes(edit router)
   case_studies.add_routes(edit router)

@@ -7,7 +7,7 @@ import server/http { Created }
 import server/row
 import server/row_ids { Id }
 import server/verbs { Verbs }
-import ./access { CaseStudies, Colleague, Draft, Editor, Parts, People, Proposals }
+import ./access { CaseStudies, Colleague, Draft, Editor, Login, Parts, People, Proposals }
 import ./case_studies { CaseStudy }
 import ./clients { Client }
 import ./content { Columns, Part, PartView, SavedPart }
@@ -15,7 +15,7 @@ import ./fields { Body, Name, Price }
 import ./proposals
 import ./staff { Person }
 
-pub fn add_routes(edit router: http.Router<Text>) {
+pub fn add_routes(edit router: http.Router<Login>) {
   router.change("POST /proposals/:id/sections", add_section)
   router.change("POST /proposals/:id/biographies", add_biography)
   router.change("POST /proposals/:id/case-studies", add_case_study)
@@ -90,7 +90,7 @@ fn add_biography(
   new: NewBiography,
 ) -> Created<PartView> {
   draft = access.edit_draft(editor, edit tx, id)
-  Created(append(edit tx, draft, current_biography(editor.caller, edit tx, new.person_id)).view())
+  Created(append(edit tx, draft, current_biography(editor, edit tx, new.person_id)).view())
 }
 
 fn current_biography(colleague: Colleague, edit tx: Tx, id: Id<People>) -> Part {
@@ -106,7 +106,7 @@ fn add_case_study(
   new: NewCaseStudy,
 ) -> Created<PartView> {
   draft = access.edit_draft(editor, edit tx, id)
-  part = permitted_study(editor.caller, edit tx, draft, new.case_study_id)
+  part = permitted_study(editor, edit tx, draft, new.case_study_id)
   Created(append(edit tx, draft, part).view())
 }
 
@@ -162,8 +162,8 @@ fn refresh_part(editor: Editor, edit tx: Tx, id: Id<Proposals>, part_id: Id<Part
   before = error.found(tx.find<PartRow>(draft.parts(), part_id))
   part = match before.columns.part().kind {
     :section(_, _) => fail error.bad_request("A section isn't from the library.")
-    :biography(person) => current_biography(editor.caller, edit tx, person)
-    :case_study(study, _) => permitted_study(editor.caller, edit tx, draft, study)
+    :biography(person) => current_biography(editor, edit tx, person)
+    :case_study(study, _) => permitted_study(editor, edit tx, draft, study)
   }
 
   tx.save(draft.parts(), before, PartRow { id: part_id, columns: part.columns() })

@@ -8,13 +8,13 @@ import server/http { Created }
 import server/row
 import server/row_ids { Id }
 import server/verbs { Verbs }
-import ./access { Clients, Colleague, Editor, People, Proposals, Status }
+import ./access { Clients, Colleague, Editor, Login, People, Proposals, Status }
 import ./clients { Client }
 import ./content { PartView }
 import ./fields { Name, Paging }
 import ./parts
 
-pub fn add_routes(edit router: http.Router<Text>) {
+pub fn add_routes(edit router: http.Router<Login>) {
   router.read("GET /proposals", list_proposals)
   router.query("GET /proposals/:id", show_proposal)
   router.change("POST /proposals", add_proposal)

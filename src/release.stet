@@ -6,14 +6,14 @@ import server/db { Tx }
 import server/http
 import server/row_ids { Id }
 import server/verbs { Verbs }
-import ./access { CaseStudies, Clients, Colleague, Partner, People, Proposals }
+import ./access { CaseStudies, Clients, Colleague, Login, Partner, People, Proposals }
 import ./clients { Reuse }
 import ./parts
 import ./proposals { Proposal }
 import ./register
 import ./review { Directory, Flag, Permission }
 
-pub fn add_routes(edit router: http.Router<Text>) {
+pub fn add_routes(edit router: http.Router<Login>) {
   router.query("GET /proposals/:id/flags", show_flags)
   router.change("POST /proposals/:id/release", release)
 }
@@ -131,7 +131,7 @@ fn release(partner: Partner, edit tx: Tx, id: Id<Proposals>, approval: Approval)
           or was_found(current, is_clean: false))
     }
 
-  colleague = http.caller_of_staff(partner)
+  colleague = partner.colleague
   clients.hold_register(colleague, edit tx)
 
   proposal = proposals.find(colleague, edit tx, id)

@@ -8,10 +8,10 @@ import server/http { Created }
 import server/row
 import server/row_ids { Id }
 import server/verbs { Verbs }
-import ./access { Colleague, Partner, People, Role }
+import ./access { Colleague, Login, Partner, People, Role }
 import ./fields { Body, Name, Paging }
 
-pub fn add_routes(edit router: http.Router<Text>) {
+pub fn add_routes(edit router: http.Router<Login>) {
   router.read("GET /staff", list_people)
   router.change("POST /staff", add_person)
   router.change("PATCH /staff/:id", change_person)

@@ -6,14 +6,14 @@ import server/db { Tx }
 import server/http
 import server/row_ids { Id }
 import server/verbs { Verbs }
-import ./access { Clients, Colleague, Partner }
+import ./access { Clients, Colleague, Login, Partner }
 import ./clients { Client }
 import ./parts
 import ./proposals { Proposal }
 import ./release
 import ./review { Directory, Flag }
 
-pub fn add_routes(edit router: http.Router<Text>) {
+pub fn add_routes(edit router: http.Router<Login>) {
   router.query("GET /clients/:id/affected-drafts", list_affected)
 }
 
@@ -45,7 +45,7 @@ fn list_affected(partner: Partner, edit tx: Tx, id: Id<Clients>, range: Range) -
     }
   }
 
-  colleague = http.caller_of_staff(partner)
+  colleague = partner.colleague
   _ = error.found(tx.find<Client>(access.clients(colleague), id))
   directory = release.load_directory(colleague, edit tx)
   drafts = load_drafts(colleague, edit tx, range.after, range.limit + 1)
