@@ -140,3 +140,13 @@ test "a leaver's name is flagged without its apostrophe" {
     expect approve(admin(), path).status() == 200
   })
 }
+
+test "a full-width ampersand doesn't let a name through" {
+  with_server(() => {
+    register_companies()
+    _ = new_client("P&G")
+    path = draft(:globex, "We advised Ｐ＆Ｇ.")
+    expect firm.flags(admin(), path) == ["client_name Ｐ＆Ｇ"]
+    expect approve(admin(), path).status() == 409
+  })
+}
