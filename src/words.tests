@@ -29,3 +29,16 @@ test "words are in order, and each is where it says" (text: Text) {
 test "a word between spaces is found, whatever is around it" (before: Text, after: Text) {
   expect keys("{before} Acme {after}").has("acme")
 }
+
+test "no character's width, and no invisible one after it, changes a text's words" {
+  hidden = each("", "\u{200b}", "\u{ad}", "\u{200c}", "\u{200d}", "\u{200e}", "\u{fe0f}")
+  for code in u32(0x21)..0x7f {
+    narrow = Char(u8(code))
+    wide = Char.of(code + 0xfee0) else panic("each has a full-width form")
+    for c in [narrow, wide] {
+      expect keys("P{c}{hidden}G {c}{hidden}") == keys("P{narrow}G {narrow}")
+    }
+  }
+}
+
+expect keys("P﹠G") == keys("P&G")
