@@ -24,7 +24,7 @@
 ## Other rules
 **Names**
 - A name is matched as whole words, whatever their case, accents, punctuation or invisible characters.
-  "&" is "and", and a name also counts with its words run together, as in acmecorp.com.
+  "&" of any width is "and", and a name also counts with its words run together, as in acmecorp.com.
 - A name that's split between a heading and its text isn't matched.
 - Initials are found run together in capitals even if they're registered with spaces, as H S B C.
 - A full stop still ends a word, so the client SA is found in "U.S.A.".

@@ -103,7 +103,9 @@ fn change_client(
   if name != before.name { after.aliases.push_unique(before.name) }
 
   tx.save(clients, before, after)
-  register_names(colleague, edit tx, after)
+
+  // Two names that were registered apart may be read as one today, which mustn't stop a withdrawal.
+  if after.names() != before.names() { register_names(colleague, edit tx, after) }
   after
 }
 

@@ -1,6 +1,8 @@
 import keys
 import tasks
+import server/db
 import server/scenarios
+import server/test_db
 import ./firm { new_client, admin, hire }
 import ./main { with_server }
 
@@ -46,5 +48,16 @@ test "a renamed client keeps its former name as an alias" {
   with_server(() => {
     renamed = admin().patch("/clients/{new_client("Acme")}", `{"name": "Apex"}`)
     expect renamed.json_at("aliases") == `["Acme"]`
+  })
+}
+
+test "a client can withdraw its permission even if its stored name is read as another's" {
+  with_server(() => {
+    (id, _) = (new_client("PG", "named"), new_client("P&G"))
+    with db.Pool = db.new_pool(), db.Db = test_db.of_scene() {
+      expect db.execute("update client set name = 'P＆G' where id = {id}") == 1
+    }
+
+    expect admin().patch("/clients/{id}", `{"reuse": "none"}`).text_at("reuse") == "none"
   })
 }

@@ -14,7 +14,7 @@ type Class = letter | digit | alone | invisible | gap
 fn class_of(c: Char) -> Class {
   if c is 'a'..='z' | 'A'..='Z' { return :letter }
   if c is '0'..='9' { return :digit }
-  if c == '&' { return :alone }
+  if is_ampersand(c) { return :alone }
   if Int(c) < 128 { return :gap }
   if unicode.is_default_ignorable(c) { return :invisible }
 
@@ -26,13 +26,15 @@ fn class_of(c: Char) -> Class {
   }
 }
 
+fn is_ampersand(c: Char) -> Bool { c is '&' | '＆' | '﹠' }
+
 // In these scripts no space shows where a name ends, so each character counts as a word.
 fn runs_words_together(script: unicode.Script) -> Bool {
   script is :han | :hiragana | :katakana | :hangul | :thai | :lao | :khmer | :myanmar
 }
 
 fn key_of(typed: Str) -> Text {
-  if typed == "&" { return "and" }
+  if typed.chars.first() is some(c) and is_ampersand(c) { return "and" }
   if typed.is_ascii() { return typed.lower_ascii() }
 
   var visible = ""
