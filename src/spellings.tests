@@ -150,3 +150,13 @@ test "a full-width ampersand doesn't let a name through" {
     expect approve(admin(), path).status() == 409
   })
 }
+
+test "initials that lose their full stops are found in a name that goes on in Japanese" {
+  with_server(() => {
+    register_companies()
+    _ = new_client("J.P.モルガン")
+    path = draft(:globex, "当社はJPモルガンに助言した。")
+    expect firm.flags(admin(), path) == ["client_name JPモルガン"]
+    expect approve(admin(), path).status() == 409
+  })
+}
