@@ -194,6 +194,18 @@ test "a name is found with marks left out or added as the rules allow, and in no
   for writing in writings { writing.compare(style) }
 }
 
+test "a name that's found is still found if it goes on in a script that has no spaces" (
+  writings: [Writing; 10],
+) {
+  (before, after) = each(("", "証券"), ("日本", ""), ("", " モルガン"), ("", "증권"), ("บริษัท", ""))
+  for writing in writings {
+    if writing.verdict() == :missed { continue }
+    name = before + writing.spelled(at => writing.own(at)) + after
+    written = before + writing.spelled(at => writing.typed(at)) + after
+    expect flags_in("For {written} now", [client(2, name)]).map(flag => flag.found) == [written]
+  }
+}
+
 test "words that fit a name and its alias have one flag" {
   morgan = Client { ..client(2, "J.P. Morgan"), aliases: ["JP Morgan"] }
   expect flags_in(each("JP Morgan", "J.P. Morgan"), [morgan]).size == 1
