@@ -27,6 +27,7 @@
   "&" of any width is "and", and a name also counts with its words run together, as in acmecorp.com.
 - A name that's split between a heading and its text isn't matched.
 - Initials are found run together in capitals even if they're registered with spaces, as H S B C.
+- In a script without spaces, such as Japanese or Thai, each character is a word, but isn't an initial.
 - A full stop still ends a word, so the client SA is found in "U.S.A.".
 - Words that fit both a client's name and its alias have one flag. They're swapped if either has no
   added punctuation there.

@@ -22,21 +22,18 @@ pub fn phrases(name: Str) -> List<Phrase> {
   written = Passage(name)
   if written.words.is_empty() { return [] }
 
-  // Digits are a word of their own even then, as in acmebank24.com.
   var spaces = List<Size>(), run_edges: List<Size> = [0]
   for at in 1..written.words.size {
     invariant every space in spaces { written.edges.has(space) }
     invariant words.are_rising(run_edges) and every edge in run_edges { edge < written.edges[at] }
 
     if not punctuation.can_close(written.gaps[at]) { spaces.push(written.edges[at]) }
-    if is_number(written.words[at - 1]) != is_number(written.words[at]) {
-      run_edges.push(written.edges[at])
-    }
+    if stay_apart(written.words[at - 1], written.words[at]) { run_edges.push(written.edges[at]) }
   }
 
   run_edges.push(written.letters.size)
 
-  are_single = written.words.all(word => word.key.char_count() == 1)
+  are_single = written.words.all(word => word.key.char_count() == 1 and not word.stands_alone())
   spaced = Phrase {
     letters: written.letters,
     edges: written.edges,
@@ -50,6 +47,11 @@ pub fn phrases(name: Str) -> List<Phrase> {
   if spaced.spaces.all(space => run_edges.has(space)) { return [spaced] }
   run_together = Phrase { ..spaced, edges: run_edges, is_run_together: true }
   [spaced, run_together]
+}
+
+// Some words are still two with nothing between them, as in acmebank24.com or "Acme証券".
+fn stay_apart(first: words.Word, second: words.Word) -> Bool {
+  is_number(first) != is_number(second) or first.stands_alone() or second.stands_alone()
 }
 
 fn is_number(word: words.Word) -> Bool { word.key.chars.all(c => unicode.is_digit(c)) }

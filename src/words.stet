@@ -33,6 +33,8 @@ fn runs_words_together(script: unicode.Script) -> Bool {
   script is :han | :hiragana | :katakana | :hangul | :thai | :lao | :khmer | :myanmar
 }
 
+pub fn Word.stands_alone(self) -> Bool { @key.chars.first() is some(c) and class_of(c) == :alone }
+
 fn key_of(typed: Str) -> Text {
   if typed.chars.first() is some(c) and is_ampersand(c) { return "and" }
   if typed.is_ascii() { return typed.lower_ascii() }
