@@ -160,3 +160,11 @@ test "initials that lose their full stops are found in a name that goes on in Ja
     expect approve(admin(), path).status() == 409
   })
 }
+
+test "a clone swaps a contact whose space is narrow, or has an invisible character beside it" {
+  with_server(() => {
+    register_companies()
+    source = draft(:kings, "Dear Siobhan{each("\u{202f}", "\u{3000}", " \u{200b}")}O'Brien")
+    expect clone_for_globex(source).text_at("parts.0.text") == "Dear Sam Roe"
+  })
+}
