@@ -165,9 +165,30 @@ fn Writing.verdict(self) -> Verdict {
   verdict
 }
 
-fn Writing.compare(self, style: Style) {
-  name = @spelled(at => @own(at))
-  written = style.applied_to(@spelled(at => @typed(at)))
+// A kind of space, and an invisible character to put on each side of every space and mark.
+table Spacing | space: Str | hidden: Str {
+  ordinary    | " "        | ""
+  no_break    | "\u{a0}"   | "\u{2060}"
+  thin        | "\u{2009}" | "\u{ad}"
+  narrow      | "\u{202f}" | ""
+  ideographic | "\u{3000}" | ""
+  pasted      | " "        | "\u{200b}"
+  directed    | " "        | "\u{200e}"
+}
+
+fn Spacing.applied_to(self, text: Str) -> Text {
+  var spaced = ""
+  for c in text.chars {
+    mark = if c == ' ' { "{@space}" } else { "{c}" }
+    spaced.add(if c.lower_ascii() is 'a'..='z' { mark } else { "{@hidden}{mark}{@hidden}" })
+  }
+
+  spaced
+}
+
+fn Writing.compare(self, style: Style, in_name: Spacing = :ordinary, in_text: Spacing = :ordinary) {
+  name = in_name.applied_to(@spelled(at => @own(at)))
+  written = in_text.applied_to(style.applied_to(@spelled(at => @typed(at))))
   (text, verdict) = ("For {written} now", @verdict())
 
   found = flags_in(text, [client(2, name)], leaver: name).map(flag => (flag.problem, flag.found))
@@ -192,6 +213,15 @@ test "a name is found with marks left out or added as the rules allow, and in no
   style: Style,
 ) {
   for writing in writings { writing.compare(style) }
+}
+
+test "those rules hold with any kind of space, and with invisible characters between words" (
+  writings: [Writing; 10],
+  style: Style,
+  in_name: Spacing,
+  in_text: Spacing,
+) {
+  for writing in writings { writing.compare(style, in_name, in_text) }
 }
 
 test "a name that's found is still found if it goes on in a script that has no spaces" (
