@@ -36,7 +36,7 @@
 - A name inside a longer one is hidden, so "Acme Logistics" isn't also read as Acme.
 - A longer name doesn't hide a shorter one if the text has added punctuation to it, as in "Acme.
   Logistics" or "Acme - Logistics". A bare hyphen isn't counted. The name's own punctuation is, if it's
-  in another place, so "Acme. Co-founders" isn't just Acme Co.
+  in another place, so "Acme. Co-founders" isn't just Acme Co. So is a tab or a line break.
 - A name or an alias belongs to one client. A renamed client keeps its former name as an alias.
 - A new client allows no reuse. A client needs no permission to be told about itself.
 

@@ -6,11 +6,14 @@ pub fn plain(c: Char) -> Char {
   match c {
     '’' | '‘' => '\''
     '\u{2010}' | '\u{2011}' => '-'
-    else => c
+    else => if Int(c) >= 128 and unicode.category(c) == :space_separator { ' ' } else { c }
   }
 }
 
-pub fn is_hyphen(gap: Str) -> Bool { gap is "-" | "\u{2010}" | "\u{2011}" }
+// Returns whether a character between two words is punctuation. A tab or a line break is.
+pub fn is_mark(c: Char) -> Bool { plain(c) != ' ' and not is_invisible(c) }
+
+pub fn is_hyphen(gap: Str) -> Bool { only_mark(gap) == '-' }
 
 // A text may leave these out of a name.
 fn is_optional(c: Char) -> Bool { plain(c) is '\'' | '.' | '-' }

@@ -1,4 +1,5 @@
 // A list of names and whose they are, which can be looked for in a text.
+import unicode
 import ./fields { Name }
 import ./names { Finder, Mention }
 import ./punctuation
@@ -49,14 +50,12 @@ fn marks_in(name: Str, phrase: names.Phrase) -> List<(Char, Int)> {
   var marks = List<(Char, Int)>()
   for at, gap in written.gaps {
     for c in gap.chars {
-      if not is_space(c) { marks.push((punctuation.plain(c), written.edges[at])) }
+      if punctuation.is_mark(c) { marks.push((punctuation.plain(c), written.edges[at])) }
     }
   }
 
   marks
 }
-
-fn is_space(c: Char) -> Bool { c is ' ' | '\u{a0}' }
 
 fn Register.add_phrase<T>(edit self, take phrase: names.Phrase, take entry: Entry<T>) {
   @finder.add(phrase)
@@ -160,7 +159,7 @@ fn Register.is_broken<T>(self, text: Passage, mention: Mention) -> Bool {
     gap = text.gaps[at]
     if not punctuation.is_hyphen(gap)
         and gap.chars.any(
-          c => not is_space(c)
+          c => punctuation.is_mark(c)
             and not marks.has((punctuation.plain(c), text.edges[at] - text.edges[mention.start]))
         ) {
       return true
@@ -202,11 +201,12 @@ pub fn Register.first_sightings<T>(self, text: Str) -> List<Sighting> {
 
 // ## The rules, for the claims
 
-// The name is there, with only spaces, a bare hyphen or its own punctuation between its words.
+// The name is there, and only spaces, a bare hyphen or its own punctuation show between its words.
 spec fn Register.is_whole<T>(self, text: Passage, mention: Mention) -> Bool {
   @finder.occurs(text, mention) and every at in mention.start + 1..mention.end {
-    text.gaps[at] is "-" | "\u{2010}" | "\u{2011}" or every c in text.gaps[at].chars {
-      c is ' ' | '\u{a0}'
+    punctuation.only_mark(text.gaps[at]) == '-' or every c in text.gaps[at].chars {
+      punctuation.plain(c) == ' '
+        or (Int(c) >= 128 and unicode.is_default_ignorable(c))
         or @entries[mention.index].marks.has(
           (punctuation.plain(c), text.edges[at] - text.edges[mention.start])
         )
