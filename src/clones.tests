@@ -309,3 +309,17 @@ test "a biography and a case study keep their numbers, whatever currency they me
     expect column(clone_for(admin(), source, globex), "parts", "text") == [text, text]
   })
 }
+
+// ## Details that aren't swapped
+
+test "the previous client's contact is flagged if a line break keeps it from being swapped" {
+  with_server(() => {
+    (acme, globex) = fee_clients()
+    source = new_proposal(admin(), acme)
+    add_section(source, "We met Jo\nBloggs.")
+
+    path = path_of(clone_for(admin(), source, globex))
+    expect firm.flags(admin(), path) == ["leftover_name Jo\nBloggs"]
+    expect approve(admin(), path).status() == 200
+  })
+}
