@@ -323,3 +323,53 @@ test "the previous client's contact is flagged if a line break keeps it from bei
     expect approve(admin(), path).status() == 200
   })
 }
+
+// Each is found as the contact JP Lee or the address "140 Mill Road, Leeds". The second value is
+// what it becomes, if it's swapped.
+const detail_forms: List<(Str, Str?)> = [
+  ("JP Lee", "Sam Roe"),
+  ("JPLee", "Sam Roe"),
+  ("J.P. Lee", none),
+  ("JP\nLee", none),
+  ("JP\tLee", none),
+  ("JP** Lee", none),
+  ("jp lee", none),
+  ("jp.lee", none),
+  ("jplee", none),
+  ("140 MILL ROAD\nLEEDS", "900 Elm Street"),
+  ("140 mill road, leeds", none),
+]
+
+test "a contact or an address that's found is either swapped or flagged, wherever it is" {
+  with_server(() => {
+    (acme, globex) = fee_clients()
+    firm.set_reuse(acme, each("named", "none"))
+    expect admin().patch("/clients/{acme}", `{"contact": "JP Lee"}`).status() == 200
+
+    for (written, swapped) in detail_forms {
+      source = new_proposal(admin(), acme, written)
+      add_section(source, written, heading: written)
+      made = clone_for(admin(), source, globex)
+      for field in ["title", "parts.0.heading", "parts.0.text"] {
+        expect made.text_at(field) == (swapped else written)
+      }
+
+      due: List<Text> = if swapped is none { List.filled(3, "leftover_name {written}") } else { [] }
+      expect firm.flags(admin(), path_of(made)) == due
+      expect firm.flags(admin(), path_of(clone_for(admin(), source, acme))).is_empty()
+    }
+  })
+}
+
+test "a detail isn't left over if it's the new client's too, or is part of one that is" {
+  with_server(() => {
+    (acme, globex) = fee_clients()
+    moved = `{"contact": "Jo Bloggs", "address": "Unit 2, 140 Mill Road, Leeds"}`
+    expect admin().patch("/clients/{globex}", moved).status() == 200
+    source = new_proposal(admin(), acme, "For Jo Bloggs at 140 Mill Road, Leeds")
+
+    made = clone_for(admin(), source, globex)
+    expect made.text_at("title") == "For Jo Bloggs at Unit 2, 140 Mill Road, Leeds"
+    expect made.int_at("flags.size") == 0
+  })
+}
