@@ -1,9 +1,8 @@
 # Notes
 
 ## Open questions
-- **Is a contact or an address swapped if it has gained an apostrophe or full stops?** The owner calls
-  that "added punctuation under today's rules", so it's taken as any other. An address is swapped. A
-  contact is neither swapped nor flagged, so "J.P. Lee" stays in a clone if the contact is JP Lee.
+- **Is an address swapped if it has gained an apostrophe or full stops?** The owner calls that "added
+  punctuation under today's rules", so it's swapped, as it is over several lines. A name isn't.
 - **Is "Mark's" the previous client Mark, or the registered name Marks?** It's found as both, so it
   isn't swapped, and is flagged.
 
@@ -47,8 +46,8 @@
 - A name isn't swapped if it's in lower case (unless it's registered that way) or has added
   punctuation. It's flagged instead. An ordinary word with a capital can't be told from the name, and
   is swapped.
-- Only the previous client's current contact and address are swapped, when written in full. Other
-  forms of them aren't flagged. If the new client lacks one, a blank takes its place.
+- Only the previous client's current contact and address are swapped or flagged, when written in full.
+  If the new client lacks one, a blank takes its place. One that the two clients share isn't flagged.
 - A number beside a currency's sign, or a common currency's code or name, becomes `[price]` in the
   title and the sections. Only spaces, asterisks or a hyphen may be between them, or a colon after the
   currency. A tab, a line break or a bracket parts them.

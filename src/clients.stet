@@ -33,6 +33,8 @@ pub data Client is Json, Row {
 
 pub fn Client.names(self) -> List<Name> { [@name] + @aliases }
 
+pub fn Client.details(self) -> List<Name> { [@contact, @address].filter_map(detail => detail) }
+
 pub fn load_all(colleague: Colleague, edit tx: Tx) -> List<Client> {
   tx.all<Client>("select * from {access.clients(colleague)} order by id")
 }

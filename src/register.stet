@@ -188,7 +188,9 @@ pub fn Register.first_sightings<T>(self, text: Str) -> List<Sighting> {
     }
   }
 
-  for seen in all {
+  for at, seen in all {
+    invariant every earlier in all[..at] { indexes.has(earlier.mention.index) }
+    invariant every first in firsts { @is_named(text, first.mention.index) }
     invariant every index in indexes {
       any first in firsts { first.mention.index == index }
     }

@@ -42,7 +42,8 @@ pub fn load_directory(colleague: Colleague, edit tx: Tx) -> Directory {
     }
   }
 
-  client_names = review.register_of(clients.load_all(colleague, edit tx))
+  all_clients = clients.load_all(colleague, edit tx)
+  client_names = review.register_of(all_clients)
   studies = load_study_owners(colleague, edit tx)
   leavers =
     tx.all<Leaver>("select id, name from {access.people(colleague)} where has_left order by id")
@@ -50,6 +51,7 @@ pub fn load_directory(colleague: Colleague, edit tx: Tx) -> Directory {
   for leaver in leavers { leaver_names.add(leaver.name, leaver.id) }
 
   Directory {
+    clients: all_clients,
     client_names,
     studies: Map.of(
       studies,
@@ -90,7 +92,8 @@ pub fn flags_of(colleague: Colleague, edit tx: Tx, proposal: Proposal) -> List<F
   directory = load_directory(colleague, edit tx)
   var flags = directory.flags(proposal.client_id, proposal.title, saved)
   if proposal.source_client_id is some(previous) and previous != proposal.client_id {
-    flags.append(directory.leftovers(previous, proposal.title, saved))
+    details = directory.details_of(previous, proposal.client_id)
+    flags.append(directory.leftovers(previous, details, proposal.title, saved))
   }
 
   flags

@@ -7,11 +7,13 @@ import ./case_studies { allowance, allows }
 import ./clients { Client, Reuse }
 import ./content { Blank, Kind, Part, SavedPart }
 import ./register { Register }
+import ./words
 
 pub data Permission { client_id: Id<Clients>, reuse: Reuse }
 
 // What a proposal is checked against.
 pub data Directory {
+  clients: List<Client>,
   client_names: Register<Permission>,
   studies: Map<Id<CaseStudies>, Permission>,
   leaver_names: Register<Id<People>>,
@@ -179,45 +181,76 @@ fn blank_flags(text: Str, part_id: Id<Parts>?) -> List<Flag> {
 }
 
 // A clone's previous client may allow its name, which is still likely to be a slip in the title or
-// a section. If it doesn't allow it, `flags` has that.
+// a section. If it doesn't allow it, `flags` has that. Its contact and address are slips either
+// way.
 pub fn Directory.leftovers(
   self,
   previous: Id<Clients>,
+  details: Register<Id<Clients>>,
   title: Str,
   parts: [SavedPart],
 ) -> List<Flag> {
   claim every flag in result { flag.problem == :leftover_name }
+  claim result.is_empty()
+    != (@has_leftover(previous, details, title) or any saved in parts {
+      saved.part.kind is :section(_, _)
+        and (@has_leftover(previous, details, saved.part.heading)
+          or @has_leftover(previous, details, saved.part.text))
+    })
 
-  var flags = @leftovers_in(previous, title, none)
-  for saved in parts {
-    if saved.part.kind is not :section(_, _) { continue }
-    flags.append(@leftovers_in(previous, saved.part.heading, saved.id))
-    flags.append(@leftovers_in(previous, saved.part.text, saved.id))
-  }
-
-  flags
+  sections = parts.filter(saved => saved.part.kind is :section(_, _))
+  @leftovers_in(previous, details, title, none) + sections.flat_map(saved => {
+    @leftovers_in(previous, details, saved.part.heading, saved.id)
+      + @leftovers_in(previous, details, saved.part.text, saved.id)
+  })
 }
 
 fn Directory.leftovers_in(
   self,
   previous: Id<Clients>,
+  details: Register<Id<Clients>>,
   text: Str,
   part_id: Id<Parts>?,
 ) -> List<Flag> {
   claim every flag in result { flag.problem == :leftover_name }
+  claim result.is_empty() != @has_leftover(previous, details, text)
 
   wanted = Permission { client_id: previous, reuse: :named }
-  var flags = @client_names.first_sightings(text)
+  of_names = @client_names.first_sightings(text)
     .filter(seen => @client_names.entries[seen.mention.index].owner == wanted)
-    .map(seen => Flag {
-      problem: :leftover_name,
-      part_id,
-      found: text[seen.start..seen.end],
-      client_id: previous,
-    })
+  of_details = details.first_sightings(text)
+    .filter(seen => details.entries[seen.mention.index].owner == previous)
+
+  var flags = (of_names + of_details).map(seen => Flag {
+    problem: :leftover_name,
+    part_id,
+    found: text[seen.start..seen.end],
+    client_id: previous,
+  })
 
   flags.dedup()
   flags
+}
+
+// The reader's own names and details are looked for too, since they may have the previous client's
+// in them. One that the two share isn't left over.
+pub fn Directory.details_of(
+  self,
+  previous: Id<Clients>,
+  reader: Id<Clients>,
+) -> Register<Id<Clients>> {
+  own = @client(reader).names() + @client(reader).details()
+  var details = register.empty<Id<Clients>>()
+  details.add_all(own, reader)
+  for detail in @client(previous).details() {
+    if own.all(other => words.keys(other) != words.keys(detail)) { details.add(detail, previous) }
+  }
+
+  details
+}
+
+fn Directory.client(self, id: Id<Clients>) -> read Client {
+  @clients.first_where(client => client.id == id) else panic("a foreign key keeps its client")
 }
 
 // ## The rules, for the claims
@@ -287,6 +320,22 @@ spec fn Directory.is_barred_study(
     and @studies.get(id) is some(subject)
     and subject.client_id == client
     and (subject.reuse == :no_reuse or (subject.reuse == :anonymous and version == :named))
+}
+
+spec fn Directory.has_leftover(
+  self,
+  previous: Id<Clients>,
+  details: Register<Id<Clients>>,
+  text: Str,
+) -> Bool {
+  (any index, entry in @client_names.entries {
+    entry.owner.client_id == previous
+      and entry.owner.reuse == :named
+      and @client_names.is_named(text, index)
+  })
+    or any index, entry in details.entries {
+      entry.owner == previous and details.is_named(text, index)
+    }
 }
 
 // A case study doesn't pass for want of a permission to judge it by.
