@@ -373,3 +373,16 @@ test "a detail isn't left over if it's the new client's too, or is part of one t
     expect made.int_at("flags.size") == 0
   })
 }
+
+// ## Prices in other forms
+
+test "a price stays behind when a word processor has restyled its hyphen" {
+  with_server(() => {
+    (acme, globex) = fee_clients()
+    source = new_proposal(admin(), acme)
+    add_section(source, "A day is £400\u{2011}500.")
+    add_section(source, "There's a 95\u{2010}dollar fee.")
+    expect column(clone_for(admin(), source, globex), "parts", "text")
+      == ["A day is £[price].", "There's a [price]\u{2010}dollar fee."]
+  })
+}
