@@ -54,3 +54,66 @@ test "in a text about fees, no digit of a large number is left" (before: Text, a
   price = each("777", "7,777.77", "77 777", "7.7m")
   expect not blank_out_fees("{before} {price} {after}", []).contains("7")
 }
+
+// ## Other forms of the same marks
+
+// The forms of "-", ",", ".", ":" and a space, and what can't be seen on each side of every mark.
+table Typing | marks: Str            | hidden: Str {
+  word       | "\u{2010},.:\u{a0}"   | ""
+  unbroken   | "\u{2011},.:\u{202f}" | "\u{2060}"
+  figures    | "\u{2012},.:\u{2007}" | ""
+  minus      | "\u{2212},.:\u{2009}" | ""
+  full_width | "－，．：\u{3000}"    | ""
+  arabic     | "-\u{66c}\u{66b}: "   | "\u{200f}"
+  pasted     | "-,.: "               | "\u{200b}"
+}
+
+fn Typing.applied_to(self, text: Str) -> Text {
+  var typed = ""
+  for c in text.chars {
+    form = "-,.: ".char_list().find(c).map(at => @marks.char_list()[at]) else c
+    is_mark = "-,.: *'$".chars.has(c)
+    typed.add(if is_mark { "{@hidden}{form}{@hidden}" } else { "{form}" })
+  }
+
+  typed
+}
+
+table Token | text: Str {
+  small     | "12"
+  large     | "950"
+  sign      | "$"
+  code      | "EUR"
+  scale     | "k"
+  to        | " to "
+  hyphen    | "-"
+  dash      | " - "
+  comma     | ","
+  point     | "."
+  colon     | ":"
+  space     | " "
+  asterisk  | "*"
+  quote     | "'"
+}
+
+type Tokens = List<Token> where it.size <= 8
+
+// Returns the words that each rule leaves, and whether it's a text about fees.
+fn verdict(text: Str) -> (List<Text>, List<Text>, Bool) {
+  (words.keys(blank_out(text)), words.keys(blank_out_fees(text, [])), has_lone_currency(text, []))
+}
+
+test "the form of a mark, or an invisible character, never changes what's blanked" (
+  texts: [Tokens; 20],
+  typing: Typing,
+) {
+  for tokens in texts {
+    text = tokens.map(token => token.text).join("")
+    expect verdict(typing.applied_to(text)) == verdict(text)
+  }
+}
+
+test "nor whether a name's digits go on from a number" {
+  text = each(Typing.all).applied_to(each("1.3M", "1,3M"))
+  expect is_inside_number(text, text.size - 2)
+}
