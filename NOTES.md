@@ -51,6 +51,8 @@
 - A number beside a currency's sign, or a common currency's code or name, becomes `[price]` in the
   title and the sections. Only spaces, asterisks or a hyphen may be between them, or a colon after the
   currency. A tab, a line break or a bracket parts them.
+- In a price, invisible characters don't count, and nor does a mark's form. That covers full-width
+  marks, Arabic separators, and a minus sign or a figure dash for a hyphen.
 - Under the rule for fees, the ends of a range are separate numbers, so "10-20 days" stays. They share
   a scale at the end, so "40-50k" has two blanks. One space before three digits groups thousands, so
   "20 950" is one number. So does an apostrophe of any form. A price of 0 is a price.

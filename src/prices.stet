@@ -2,6 +2,7 @@
 import unicode
 import ./content { Blank }
 import ./edits { Edit, Span, covers }
+import ./punctuation
 import ./words { Word }
 
 const currencies: Set<Text> = Set.of(words.keys("""
@@ -44,9 +45,33 @@ pub fn has_lone_currency(text: Str, details: [Span]) -> Bool {
 
 // Returns whether the digits at a byte offset go on from a number, as the "3M" of "1.3M" does.
 pub fn is_inside_number(text: Str, offset: Size) -> Bool {
-  text[offset].is_digit()
-    and text[..offset].bytes.last_items(2) is [digit, ',' | '.']
-    and digit.is_digit()
+  if not (text[offset..].chars.first() is some(first) and unicode.is_digit(first)) { return false }
+  (number, gap) = unicode.split_suffix_where(text[..offset], c => not unicode.is_digit(c))
+  not number.is_empty() and plain_text(gap) is "," | "."
+}
+
+// Numbers are written with more forms of a mark than names are.
+fn plain(c: Char) -> Char {
+  match c {
+    '，' | '\u{66c}' => ','
+    '．' | '\u{66b}' => '.'
+    '：' => ':'
+    '－' | '\u{2012}' | '\u{2212}' => '-'
+    else => punctuation.plain(c)
+  }
+}
+
+// Returns the offset and the plain form of each character that can be seen.
+fn plain_chars(gap: Str) -> List<(Int, Char)> {
+  unicode.char_indices(gap)
+    .filter(((_, c)) => not punctuation.is_invisible(c))
+    .map(((offset, c)) => (offset, plain(c)))
+}
+
+fn plain_text(gap: Str) -> Text {
+  var text = ""
+  for (_, c) in plain_chars(gap) { text.push_char(c) }
+  text
 }
 
 fn with_blanks(text: Str, prices: [Span]) -> Text {
@@ -150,16 +175,18 @@ fn Prose.gap_before(self, at: Int) -> Str {
   @text[@gap_start(at)..(@words.get(at)?.start else @text.size)]
 }
 
+fn Prose.marks_before(self, at: Int) -> Text { plain_text(@gap_before(at)) }
+
 fn Prose.is_digits(self, at: Int) -> Bool {
   claim result == @is_number(at)
 
   @words.get(at) is some(word) and word.key.chars.all(c => unicode.is_digit(c))
 }
 
-fn Prose.is_spaced(self, at: Int) -> Bool { @gap_before(at).chars.all(c => is_padding(c)) }
+fn Prose.is_spaced(self, at: Int) -> Bool { @marks_before(at).chars.all(c => is_padding(c)) }
 
 // An asterisk is there for emphasis, as in "**500** EUR".
-fn is_padding(c: Char) -> Bool { c == '*' or unicode.category(c) == :space_separator }
+fn is_padding(c: Char) -> Bool { c is '*' | ' ' }
 
 fn Prose.is_scale(self, at: Int) -> Bool {
   @words.get(at) is some(word) and scales.has(word.key) and @is_spaced(at)
@@ -167,7 +194,7 @@ fn Prose.is_scale(self, at: Int) -> Bool {
 
 // As in "a 2-million budget".
 fn Prose.is_hyphened_scale(self, at: Int) -> Bool {
-  @words.get(at) is some(word) and scales.has(word.key) and @gap_before(at) == "-"
+  @words.get(at) is some(word) and scales.has(word.key) and @marks_before(at) == "-"
 }
 
 // Returns the position after the amount, or range of amounts, that begins at `start`.
@@ -189,16 +216,16 @@ fn Prose.end_of_amount(self, start: Int) -> Int {
 }
 
 fn Prose.joins_digits(self, at: Int) -> Bool {
-  gap = @gap_before(at)
   if @is_spaced(at) { return @words[at].key.size == 3 }
-  gap is "," | "." | "'" | "’" | "‘" or unicode.trim(gap) is "-" | "–"
+  gap = @marks_before(at)
+  gap is "," | "." | "'" or unicode.trim(gap) is "-" | "–"
 }
 
 // Returns whether a word is more digits of the number before it, and not a range's end or a column
 // that's lined up with spaces.
 fn Prose.continues_number(self, at: Int) -> Bool {
   if not (@is_digits(at - 1) and @is_digits(at) and @joins_digits(at)) { return false }
-  gap = @gap_before(at)
+  gap = @marks_before(at)
   gap.char_count() == 1 and gap is not "-" | "–"
 }
 
@@ -215,14 +242,15 @@ fn Prose.currency_word(self, at: Int) -> Int? {
 }
 
 fn Prose.currency_before(self, start: Int) -> Int? {
-  gap = unicode.char_indices(@gap_before(start).trim_suffix(".")).list()  // as in "$.99"
+  var gap = plain_chars(@gap_before(start))
+  if gap.last() is some((_, '.')) { _ = gap.pop() }  // as in "$.99"
   (offset, sign) = gap.last_where(((_, c)) => not is_padding(c) and c is not ':' | '-')
     else return @currency_word(start - 1)
   if is_sign(sign) { @gap_start(start) + offset } else { none }
 }
 
 fn Prose.currency_after(self, end: Int) -> Int? {
-  gap = unicode.char_indices(@gap_before(end)).list()
+  gap = plain_chars(@gap_before(end))
   (offset, sign) =
     gap.first_where(((_, c)) => not is_padding(c) and c != '-') else return @currency_word(end)
 

@@ -35,7 +35,7 @@ pub fn only_mark(gap: Str) -> Char? {
   only
 }
 
-fn is_invisible(c: Char) -> Bool { Int(c) >= 128 and unicode.is_default_ignorable(c) }
+pub fn is_invisible(c: Char) -> Bool { Int(c) >= 128 and unicode.is_default_ignorable(c) }
 
 // If `text` begins with `own`, which is a piece of a name, returns how many bytes that takes. The
 // text may have left out marks.
