@@ -386,3 +386,13 @@ test "a price stays behind when a word processor has restyled its hyphen" {
       == ["A day is £[price].", "There's a [price]\u{2010}dollar fee."]
   })
 }
+
+test "a price before its sign stays behind, though the next one has that sign in front" {
+  with_server(() => {
+    (acme, globex) = fee_clients()
+    source = new_proposal(admin(), acme)
+    add_section(source, "An hour is 95€ (€80 for juniors).")
+    expect column(clone_for(admin(), source, globex), "parts", "text")
+      == ["An hour is [price]€ (€[price] for juniors)."]
+  })
+}
