@@ -117,3 +117,15 @@ test "nor whether a name's digits go on from a number" {
   text = each(Typing.all).applied_to(each("1.3M", "1,3M"))
   expect is_inside_number(text, text.size - 2)
 }
+
+test "two amounts that each have their own currency are both blanked, however they're laid out" {
+  layouts: List<Str> = ["€#", "€ #", "#€", "# €", "$#", "#$", "EUR #", "# EUR"]
+  for first in layouts {
+    for second in layouts {
+      for border in [" ", "/", " / ", " (", ", ", " | ", "\t", "\n", " or ", "-", " – "] {
+        text = first.replace("#", "95") + border + second.replace("#", "80")
+        expect (text, blank_out(text).bytes.count(byte => byte.is_digit())) == (text, 0)
+      }
+    }
+  }
+}
