@@ -255,7 +255,7 @@ fn Prose.currency_after(self, end: Int) -> Int? {
     gap.first_where(((_, c)) => not is_padding(c) and c != '-') else return @currency_word(end)
 
   // In "Phase 2 $500", the sign is the next number's.
-  if gap.size > 1 and gap[gap.size - 1].1 == sign and @is_digits(end) { return none }
+  if gap.size > 1 and gap[gap.size - 1].0 == offset and @is_digits(end) { return none }
   if is_sign(sign) { @gap_start(end) + offset } else { none }
 }
 
