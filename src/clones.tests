@@ -396,3 +396,16 @@ test "a price before its sign stays behind, though the next one has that sign in
       == ["An hour is [price]€ (€[price] for juniors)."]
   })
 }
+
+// ## A name's own punctuation
+
+test "a swap takes the signs that a name or an address begins with, and no others" {
+  with_server(() => {
+    red = `{"name": "(RED)", "aliases": ["Red (UK)", "Jones'"], "address": "#12, Mill Road"}`
+    source = new_proposal(admin(), admin().post("/clients", red).int_at("id"))
+    add_section(source, "For (RED), at #12, Mill Road.")
+    add_section(source, "Jones's plan (for Red UK) is here.")
+    expect column(clone_for(admin(), source, fee_clients().1), "parts", "text")
+      == ["For Globex, at 900 Elm Street.", "Globex's plan (for Globex) is here."]
+  })
+}
