@@ -78,3 +78,32 @@ test "the text around a name is kept exactly" (before: Text, after: Text) {
   expect swapped("{before} for Acme to {after}")
     == "{swapped(before + " for")} Globex {swapped("to " + after)}"
 }
+
+// A name, and a way to write it that has left out or changed its brackets.
+table Edged | registered: Str | bare: Str {
+  plain     | "Red"           | "Red"
+  bracketed | "(Red)"         | "Red"
+  country   | "Red (UK)"      | "Red UK"
+  numbered  | "[24]Red"       | "24 Red"
+  exclaimed | "¡Red!"         | "Red"
+  signed    | "@Red"          | "Red"
+  priced    | "£ Red"         | "Red"
+  plural    | "Reds'"         | "Reds"
+  starred   | "*Red*"         | "Red"
+}
+
+test "a swap takes all of a name's own punctuation, and none of the text's" {
+  (name, globex) = (each(Edged.all), client(2, "Globex"))
+  previous = client(1, name.registered)
+  to_globex = between(previous, globex, [previous, globex])
+  for frame in ["#", "For # now", "(for #)", "(# is big)", "[for #]", "[# is big]", "#'s", "#, #"] {
+    for written in [name.registered, name.bare] {
+      expect to_globex.apply(frame.replace("#", written)) == frame.replace("#", "Globex")
+    }
+  }
+}
+
+test "a sign between two names goes with just one of them" {
+  (previous, globex) = (client(1, "*Red*"), client(2, "Globex"))
+  expect between(previous, globex, [previous, globex]).apply("*Red*Red*") == "GlobexGlobex"
+}
