@@ -46,6 +46,8 @@
 - A name isn't swapped if it's in lower case (unless it's registered that way) or has added
   punctuation. It's flagged instead. An ordinary word with a capital can't be told from the name, and
   is swapped.
+- A swap takes the signs that the name begins or ends with, as in (RED) or Acme Inc. It leaves a bracket
+  that has no partner in the name, a full stop that ends the sentence, and the apostrophe of "'s".
 - Only the previous client's current contact and address are swapped or flagged, when written in full.
   If the new client lacks one, a blank takes its place. One that the two clients share isn't flagged.
 - A number beside a currency's sign, or a common currency's code or name, becomes `[price]` in the

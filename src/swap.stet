@@ -68,10 +68,12 @@ fn Swap.edits_for(self, text: Str) -> List<Edit> {
     invariant settled == 0 or any earlier in sightings[..at] { earlier.end == settled }
 
     if seen.start >= settled and @replacement(text, seen) is some(new) {
-      spelling = @known.entries[seen.mention.index].spelling
-      var end = seen.end + closing_size(spelling, text[seen.end..])
-      if new.ends_with(".") and text[end..].starts_with(".") { end += 1 }
-      swaps.push(Edit { span: Span { start: seen.start, end }, text: new })
+      var span = whole_span(text, seen, @known.entries[seen.mention.index].spelling)
+      if new.ends_with(".") and text[span.end..].starts_with(".") { span.end += 1 }
+
+      // The name before may end with the sign that this one begins with.
+      if swaps.last() is some(last) and last.span.end > span.start { span.start = seen.start }
+      swaps.push(Edit { span, text: new })
     }
 
     settled = max(settled, seen.end)
@@ -151,20 +153,41 @@ fn Details.look_for(edit self, known: Register<Meaning>, text: Str) {
   }
 }
 
-// Takes in the signs that a name begins or ends with, as in "£ Stretcher".
+// Takes in the signs that a name begins or ends with, as in "£ Stretcher". A bracket that has no
+// partner in the name is the text's, as in "(for Acme UK)".
 fn whole_span(text: Str, seen: Sighting, spelling: Str) -> Span {
-  opening = spelling[..words_of(spelling).start].trim_start()
+  claim surrounds(result, seen, spelling)
+
+  start = seen.start - opening_size(spelling, text[..seen.start])
+  end = seen.end + closing_size(spelling, text[seen.end..])
+  unclosed = text[start..end].char_list().sum(c => match unicode.category(c) {
+    :open_punctuation => 1
+    :close_punctuation => -1
+    else => 0
+  })
+
   Span {
-    start: seen.start - (punctuation.suffix_size(opening, text[..seen.start]) else 0),
-    end: seen.end + closing_size(spelling, text[seen.end..]),
+    start: if unclosed > 0 { seen.start } else { start },
+    end: if unclosed < 0 { seen.end } else { end },
   }
 }
 
+fn opening_size(spelling: Str, before: Str) -> Size {
+  claim result == 0 or begins_with_sign(spelling)
+
+  opening = spelling[..words_of(spelling).start].trim_start()
+  if opening.is_empty() { 0 } else { punctuation.suffix_size(opening, before) else 0 }
+}
+
 // Returns how much of `rest` is the punctuation that ends a name, as in "Acme Inc." or "Acme (UK)".
-// A full stop that also ends the sentence stays.
+// A full stop that also ends the sentence stays, and so does the apostrophe of a possessive.
 fn closing_size(spelling: Str, rest: Str) -> Size {
   closing = unicode.trim(spelling[words_of(spelling).end..])
   size = punctuation.prefix_size(closing, rest) else return 0
+  if punctuation.only_mark(rest[..size]) == '\'' and rest[size..].chars.first() is some('s' | 'S') {
+    return 0
+  }
+
   if rest[..size] == "." and starts_sentence(rest[size..]) { 0 } else { size }
 }
 
@@ -219,7 +242,18 @@ spec fn Swap.are_edits_for(self, text: Str, sightings: [Sighting], swaps: [Edit]
 }
 
 spec fn Swap.replaces(self, made: Edit, seen: Sighting) -> Bool {
-  made.span.start == seen.start and made.span.end >= seen.end and @is_counterpart(seen, made.text)
+  @known.entries.get(seen.mention.index) is some(entry)
+    and surrounds(made.span, seen, entry.spelling)
+    and @is_counterpart(seen, made.text)
+}
+
+spec fn surrounds(span: Span, seen: Sighting, spelling: Str) -> Bool {
+  (span.start == seen.start or (span.start < seen.start and begins_with_sign(spelling)))
+    and span.end >= seen.end
+}
+
+spec fn begins_with_sign(spelling: Str) -> Bool {
+  words_of(spelling) returns _ and words_of(spelling).start > 0
 }
 
 spec fn Swap.is_sure(self, text: Str, seen: Sighting) -> Bool {
