@@ -257,3 +257,51 @@ test "the rules hold for each name of three letters that begins with a capital" 
     }
   }
 }
+
+// ## Awkward characters
+
+// Signs, invisible characters, and those that join the grapheme before or after them.
+const awkward: List<Text> = [
+  "A",
+  "s",
+  "1",
+  "500",
+  "ト",
+  " ",
+  ".",
+  "'",
+  "’",
+  "-",
+  "(",
+  ")",
+  "*",
+  "&",
+  "£",
+  "[price]",
+  "\n",
+  "\u{200b}",
+  "\u{200d}",
+  "\u{301}",
+  "\u{600}",
+  "\u{e33}",
+  "\u{fe71}",
+  "\u{3000}",
+  "，",
+]
+
+type Picks = List<u8> where 1 <= it.size <= 10
+
+test "however awkward its names are, a clone is made, and keeps the words around them" (
+  cases: [(Picks, [(u8, u8); 4]); 20],
+) {
+  for (picks, cuts) in cases {
+    pieces = picks.map(pick => awkward[pick % awkward.size])
+    names = cuts.map(((from, length)) => {
+      pieces[from % pieces.size..].first_items(length % 5 + 1).join("")
+    })
+
+    previous = Client { ..client(2, names[0]), aliases: [names[1]], address: names[2] }
+    made = cloned("For the {pieces.join("")} plan", previous, [client(3, names[3], :named)])
+    expect made.starts_with("For the") and made.ends_with("plan")
+  }
+}
