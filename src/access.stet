@@ -171,7 +171,10 @@ pub fn proposals(_: Colleague) -> Rows<Proposals> { Proposals.rows().read_only()
 // The right to change one draft. It reaches no other proposal's rows.
 pub check Draft { pub readonly id: Id<Proposals> }
 
-pub fn Draft.row(self) -> Writable<Proposals, Everyone> { Proposals.rows().where("id = {@id}") }
+// An edit has to leave it a draft, so `mark_released` is the only way to release it.
+pub fn Draft.row(self) -> Writable<Proposals, Everyone> {
+  Proposals.rows().where("id = {@id}").restrict_to("status = 'draft'")
+}
 
 pub fn start_draft(
   author: Colleague,
