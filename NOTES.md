@@ -1,6 +1,23 @@
 # Notes
 
 ## Open questions
+- **Should a swap win over a price's blank?** The owner said that whatever was blanked still is, so a
+  blank can cut into the previous client's name or address, which is then neither swapped nor flagged.
+  "5 Pound Lane" becomes "[price] Pound Lane", and "£5,000 to 140 Mill Road" becomes "£[price] Mill
+  Road". The blank does block the release. The alternative is to swap it, number and all.
+- **May names or checks be limited?** The spec sets no limit on how many clients a colleague registers,
+  or how their names overlap. With 50 long aliases that overlap, a 5 MB draft can be made that takes
+  minutes to check. Each try holds a core for 60 s and gets 500, and so does every list of affected
+  drafts that reaches it, until a partner deletes it or the aliases. The alternative is a limit on
+  names, or to list such a draft as unchecked.
+- **Should a partner approve a new client's names?** Any colleague can register them, and a longer name
+  hides a shorter one. So the alias "advised Acme" lets "We advised Acme" into a bid for that client.
+- **Should a partner see the tokens that they hand out?** They do, so one can act as a colleague, even
+  after leaving, until that token is replaced. The alternative is for staff to set their own.
+- **Should a clone remember more than its previous client's current details?** A former contact isn't
+  flagged. Nor is a `leftover_name` once that clone is cloned again, even for the same client.
+- **Is a space after a name's own mark added punctuation?** Taken as no, so a permitted Acme.Next hides
+  Acme in "We advised Acme. Next, we…".
 - **Is an address swapped if it has gained an apostrophe or full stops?** The owner calls that "added
   punctuation under today's rules", so it's swapped, as it is over several lines. A name isn't.
 - **Is "Mark's" the previous client Mark, or the registered name Marks?** It's found as both, so it
@@ -27,7 +44,8 @@
 - A name that's split between a heading and its text isn't matched.
 - Initials are found run together in capitals even if they're registered with spaces, as H S B C.
 - In a script without spaces, such as Japanese or Thai, each character is a word, but isn't an initial.
-- A full stop still ends a word, so the client SA is found in "U.S.A.".
+- A full stop still ends a word, so the client SA is found in "U.S.A.". A previous client is swapped
+  there if it's registered as S.A., and so is Acme in "Jo@Acme.com".
 - Words that fit both a client's name and its alias have one flag. They're swapped if either has no
   added punctuation there.
 - A name that's an ordinary word, such as Target, blocks every other client's release. There's no

@@ -198,3 +198,9 @@ test "a number beside a currency is blanked even in a name, which doesn't count 
   expect acme_to(is_same_client: false).carry_title("Studio 360 USD, in 2027")
     == "Studio [price] USD, in [price]"
 }
+
+// NOTES.md asks whether the owner wants this.
+test "so is one in the previous client's address, which then isn't swapped" {
+  expect acme_to(is_same_client: false).carry_title("£5,000 to 140 Mill Road, Leeds")
+    == "£[price] Mill Road, Leeds"
+}
