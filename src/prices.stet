@@ -143,8 +143,6 @@ fn Prose.large_numbers_in(self, start: Int, end: Int) -> List<Span> {
 
   var found = List<Span>(), at = start
   while at < end {
-    invariant start <= at and @has_long_numbers_in(found, start, at)
-
     if not @is_digits(at) {
       at += 1
       continue

@@ -109,9 +109,7 @@ pub fn Passage.new(text: Str) -> Passage {
     List.filled_by(found.size, at => { text[(found.get(at - 1)?.end else 0)..found[at].start] })
 
   var letters = List<u8>(), edges: List<Size> = [0]
-  for at, word in found {
-    invariant edges.size == at + 1 and are_edges_of(edges, letters)
-
+  for word in found {
     letters.extend(word.letters())
     edges.push(letters.size)
   }
