@@ -31,3 +31,59 @@ test "a consultant's alias doesn't get another client's name released" {
     expect hooli.status() == 201 and hooli.json_at("is_confirmed") == "false"
   })
 }
+
+// ## Whatever a consultant registers
+
+table Noun | text: Str {
+  acme     | "Acme"
+  bank     | "Bank"
+  elm      | "Elm"
+  verb     | "advised"
+}
+
+table Gap | text: Str {
+  space   | " "
+  hyphen  | "-"
+  stop    | ". "
+  line    | "\n"
+}
+
+type Line = List<(Noun, Gap)> where 2 <= it.size <= 6
+type Length = Int where 2 <= it <= 4
+
+// Some of a text's words, which may be given other gaps.
+data Cut { from: u8, length: Length, gap: Gap? }
+
+fn written(line: [(Noun, Gap)], gap: Gap? = none) -> Text {
+  line.map(((noun, own)) => "{noun.text}{(gap else own).text}").join("")
+}
+
+// Returns what's flagged of each of a client's affected drafts.
+fn listed_flags(client: Int) -> List<Text> {
+  page = affected(client)
+  List.filled_by(page.int_at("items.size"), at => page.json_at("items.{at}.flags"))
+}
+
+test "nothing that a consultant registers changes what's flagged for another client" (
+  line: Line,
+  cuts: [Cut; 4],
+) {
+  with_server(() => {
+    ann = hire("Ann Lee").calls
+    known = [acme_bank(), register_client(ann, "Elm").int_at("id")]
+    _ = new_proposal(ann, new_client("Globex"), written(line))
+    due = known.map(client => listed_flags(client))
+    expect admin().delete("/proposals/1").status() == 204
+
+    for at, cut in cuts {
+      alias = written(line[cut.from % line.size..].first_items(cut.length), cut.gap)
+      added = register_client(ann, "Hooli {at}", [alias])
+      if added.status() == 409 { continue }  // Those very words are another client's.
+
+      path = new_proposal(ann, added.int_at("id"), written(line))
+      expect known.map(client => listed_flags(client)) == due
+      if due.any(flags => not flags.is_empty()) { expect approve(admin(), path).status() == 409 }
+      expect admin().delete(path).status() == 204
+    }
+  })
+}
