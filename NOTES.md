@@ -10,8 +10,6 @@
   minutes to check. Each try holds a core for 60 s and gets 500, and so does every list of affected
   drafts that reaches it, until a partner deletes it or the aliases. The alternative is a limit on
   names, or to list such a draft as unchecked.
-- **Should a partner approve a new client's names?** Any colleague can register them, and a longer name
-  hides a shorter one. So the alias "advised Acme" lets "We advised Acme" into a bid for that client.
 - **Should a partner see the tokens that they hand out?** They do, so one can act as a colleague, even
   after leaving, until that token is replaced. The alternative is for staff to set their own.
 - **Should a clone remember more than its previous client's current details?** A former contact isn't
@@ -25,7 +23,7 @@
 
 ## Rules that must always hold
 1. A proposal is never released while its text has another client's name or alias, unless that
-   client allows named reuse.
+   client allows named reuse. Nothing that a consultant registers changes that.
 2. A case study is only cloned or released in a version that its client allows.
 3. Prices, private comments and confidential sections never travel with a clone, even one for the
    same client. That includes every number that README.md's rule for fees counts as a price.
@@ -50,7 +48,8 @@
   added punctuation there.
 - A name that's an ordinary word, such as Target, blocks every other client's release. There's no
   override, but a partner can register a longer name in its place.
-- A name inside a longer one is hidden, so "Acme Logistics" isn't also read as Acme.
+- A name inside a longer one is hidden, so "Acme Logistics" isn't also read as Acme. An unconfirmed
+  client's names still hide its own, and the previous client's contact or address in its clones.
 - A longer name doesn't hide a shorter one if the text has added punctuation to it, as in "Acme.
   Logistics" or "Acme - Logistics". A bare hyphen isn't counted. The name's own punctuation is, if it's
   in another place, so "Acme. Co-founders" isn't just Acme Co. So is a tab or a line break.

@@ -27,6 +27,8 @@ pub type Login { id: Int, token_hash: [u8; 32]? }
 pub check Colleague { pub readonly id: Int, role: Role }
 pub check Partner { pub readonly colleague: Colleague }
 
+pub fn Colleague.is_partner(self) -> Bool { @role == :partner }
+
 // A colleague who asks to work on a proposal. They have to be its author or a partner.
 pub type Editor = Colleague
 
@@ -117,9 +119,9 @@ TakenNames is tables.Shared { name = "taken_name" }
 pub fn clients(_: Colleague) -> Rows<Clients> { Clients.rows().read_only() }
 pub fn clients_to_manage(_: Partner) -> Writable<Clients, Everyone> { Clients.rows() }
 
-// Anyone may register a client, but only a partner can record its permission.
-pub fn new_clients(_: Colleague) -> Writable<Clients, Everyone> {
-  Clients.rows().restrict_to("reuse = 'none'")
+// Anyone may register a client, but only a partner can confirm it or record its permission.
+pub fn new_clients(colleague: Colleague) -> Writable<Clients, Everyone> {
+  Clients.rows().restrict_to("reuse = 'none' and is_confirmed = {colleague.is_partner()}")
 }
 
 pub fn taken_names(_: Colleague) -> Writable<TakenNames, Everyone> { TakenNames.rows() }

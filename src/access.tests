@@ -80,6 +80,7 @@ fn set_up_team(name: Str) -> Customer {
       ),
       ([author.calls], "select id from proposal where status = 'released' order by id"),
       ([author.calls], "select id, reuse from client where reuse <> 'none' order by id"),
+      ([author.calls], "select id from client where is_confirmed order by id"),
       ([author.calls], "select person::text from person order by id"),
       ([author.calls], "select case_study::text from case_study order by id"),
       (

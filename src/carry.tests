@@ -10,7 +10,7 @@ fn client(
   contact: Name? = none,
   address: Name? = none,
 ) -> Client {
-  Client { id: Id<Clients>(id), name, aliases: [], contact, address, reuse }
+  Client { id: Id<Clients>(id), name, aliases: [], contact, address, reuse, is_confirmed: true }
 }
 
 fn carrier(previous: Client, new: Client, others: [Client]) -> Carrier {

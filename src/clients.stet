@@ -29,6 +29,7 @@ pub data Client is Json, Row {
   contact: Name?,
   address: Name?,
   reuse: Reuse,
+  is_confirmed: Bool,  // Until it is, its names hide no other client's in a review.
 }
 
 pub fn Client.names(self) -> List<Name> { [@name] + @aliases }
@@ -67,8 +68,10 @@ data NewClient is Json { name: Name, aliases: List<Name> = [], contact: Name?, a
 fn add_client(colleague: Colleague, edit tx: Tx, new: NewClient) -> Created<Client> {
   begin_change(colleague, edit tx)
   client = row.required(tx.execute_one<Client>("""
-    insert into {access.new_clients(colleague)} (name, aliases, contact, address)
-    values ({new.name}, {new.aliases}::text[], {new.contact}, {new.address}) returning *
+    insert into {access.new_clients(colleague)} (name, aliases, contact, address, is_confirmed)
+    values (
+      {new.name}, {new.aliases}::text[], {new.contact}, {new.address}, {colleague.is_partner()})
+    returning *
     """))
   register_names(colleague, edit tx, client)
   Created(client)
@@ -80,6 +83,7 @@ data ClientDetails is Json {
   contact: Name?,
   address: Name?,
   reuse: Reuse,
+  is_confirmed: Bool,
 }
 
 fn change_client(
@@ -92,16 +96,19 @@ fn change_client(
   begin_change(colleague, edit tx)
   clients = access.clients_to_manage(partner)
   before = error.found(tx.find<Client>(clients, id))
-  ClientDetails { name, aliases, contact, address, reuse } = patch.applied_to(ClientDetails {
-    name: before.name,
-    aliases: before.aliases,
-    contact: before.contact,
-    address: before.address,
-    reuse: before.reuse,
-  })
+  ClientDetails { name, aliases, contact, address, reuse, is_confirmed } = patch.applied_to(
+    ClientDetails {
+      name: before.name,
+      aliases: before.aliases,
+      contact: before.contact,
+      address: before.address,
+      reuse: before.reuse,
+      is_confirmed: before.is_confirmed,
+    }
+  )
 
   // Old proposals still have the former name in them, so it stays registered.
-  var after = Client { id, name, aliases, contact, address, reuse }
+  var after = Client { id, name, aliases, contact, address, reuse, is_confirmed }
   if name != before.name { after.aliases.push_unique(before.name) }
 
   tx.save(clients, before, after)

@@ -32,6 +32,71 @@ test "a consultant's alias doesn't get another client's name released" {
   })
 }
 
+test "a longer name hides a shorter one once a partner has confirmed it, and is swapped in either way" {
+  with_server(() => {
+    ann = hire("Ann Lee").calls
+    source = new_proposal(ann, acme_bank())
+    _ = write_section(ann, source, "Acme is ready")
+    logistics = register_client(ann, "Acme Logistics").int_at("id")
+    made = ann.post("{source}/clone", json.object().put("client_id", logistics).finish())
+    (path, client) = ("/proposals/{made.int_at("id")}", "/clients/{logistics}")
+    expect made.text_at("parts.0.text") == "Acme Logistics is ready"
+    expect firm.flags(ann, path) == ["client_name Acme"]
+
+    expect ann.patch(client, `{"is_confirmed": true}`).status() == 403
+    expect admin().patch(client, `{"contact": "Jo Bloggs"}`).json_at("is_confirmed") == "false"
+    for is_confirmed in [true, false, true] {
+      _ = admin().patch(client, json.object().put("is_confirmed", is_confirmed).finish())
+      expect ann.get(client).json_at("is_confirmed") == "{is_confirmed}"
+      expect firm.flags(ann, path).is_empty() == is_confirmed
+    }
+
+    expect approve(admin(), path).status() == 200
+  })
+}
+
+test "a client starts confirmed only if a partner registers it" {
+  with_server(() => {
+    (ann, pat, _) = (hire("Ann Lee").calls, hire("Pat Roy", "partner").calls, acme_bank())
+    expect ann.post("/clients", `{"name": "Hooli", "is_confirmed": true}`).status() == 400
+
+    added = register_client(pat, "Acme Logistics")
+    expect added.json_at("is_confirmed") == "true"
+    path = new_proposal(ann, added.int_at("id"), "Acme Logistics is ready")
+    expect firm.flags(ann, path).is_empty()
+  })
+}
+
+test "an unconfirmed name still hides its own alias, and is still hidden by a confirmed one" {
+  with_server(() => {
+    ann = hire("Ann Lee").calls
+    _ = (register_client(ann, "Elm Bank", ["Elm"]), new_client("Old Elm Bank", "named"))
+    globex = new_client("Globex")
+    expect firm.flags(ann, new_proposal(ann, globex, "Elm Bank")) == ["client_name Elm Bank"]
+    expect firm.flags(ann, new_proposal(ann, globex, "Old Elm Bank")).is_empty()
+  })
+}
+
+test "swaps and blanks don't depend on whether a name is confirmed" {
+  with_server(() => {
+    ann = hire("Ann Lee").calls
+    source = new_proposal(ann, acme_bank(), "Acme 360 and Acme, at 950 (GBP)")
+    _ = register_client(each(ann, admin()), "Acme 360")
+    body = json.object().put("client_id", new_client("Globex")).finish()
+    expect ann.post("{source}/clone", body).text_at("title")
+      == "Acme 360 and Globex, at [price] (GBP)"
+  })
+}
+
+test "a client that was stored before there was confirming is confirmed" {
+  main.with_old_rows(
+    ["insert into client (name, aliases) values ('Acme', array[]::text[])"],
+    () => {
+      expect admin().get("/clients/1").json_at("is_confirmed") == "true"
+    },
+  )
+}
+
 // ## Whatever a consultant registers
 
 table Noun | text: Str {

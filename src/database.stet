@@ -141,5 +141,13 @@ pub Migrations is db.Schema {
       "record_source_clients",
       "alter table proposal add source_client_id bigint references client",
     ),
+    // The clients that are already stored are confirmed.
+    db.step(
+      "confirm_clients",
+      """
+        alter table client add is_confirmed boolean not null default true;
+        alter table client alter is_confirmed set default false
+        """,
+    ),
   ]
 }

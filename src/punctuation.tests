@@ -9,7 +9,15 @@ import ./review { Directory, Flag }
 import ./swap
 
 fn client(id: Int, name: Name, reuse: Reuse = :no_reuse) -> Client {
-  Client { id: Id<Clients>(id), name, aliases: [], contact: none, address: none, reuse }
+  Client {
+    id: Id<Clients>(id),
+    name,
+    aliases: [],
+    contact: none,
+    address: none,
+    reuse,
+    is_confirmed: true,
+  }
 }
 
 fn globex() -> Client {

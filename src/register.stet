@@ -8,11 +8,17 @@ import ./words { Passage }
 // `marks` is the name's own punctuation, made plain, each with its offset in the name's letters.
 pub data Entry<T> { owner: T, spelling: Text, marks: List<(Char, Int)> }
 
-// An entry has the same index as its phrase.
-pub type Register<T> { pub readonly finder: Finder, pub readonly entries: List<Entry<T>> }
+// An entry has the same index as its phrase. The names of an `unconfirmed` owner only hide its own.
+pub type Register<T: Key> {
+  pub readonly finder: Finder,
+  pub readonly entries: List<Entry<T>>,
+  pub readonly unconfirmed: Set<T>,
+}
   claim @entries.size == @finder.phrases.size
 
-pub fn empty<T>() -> Register<T> { Register { finder: Finder(), entries: [] } }
+pub fn empty<T: Key>(take unconfirmed: Set<T> = Set()) -> Register<T> {
+  Register { finder: Finder(), entries: [], unconfirmed }
+}
 
 pub fn Register.add<T: Copy + Owned>(edit self, name: Str, owner: T) {
   claim @finder.phrases == old @finder.phrases + names.phrases(name)
@@ -68,7 +74,7 @@ pub data Sighting { mention: Mention, start: Size, end: Size, is_broken: Bool }
 
 // Returns the names in `text`, in order. A broken one doesn't hide those inside it, so "We advised
 // Acme. Logistics was hard." has both Acme Logistics and Acme.
-pub fn Register.sightings<T>(self, text: Str) -> List<Sighting> {
+pub fn Register.sightings<T: Copy + Owned>(self, text: Str) -> List<Sighting> {
   claim every seen in result {
     @counts(Passage(text), seen.mention) and @describes(Passage(text), seen)
   }
@@ -81,16 +87,9 @@ pub fn Register.sightings<T>(self, text: Str) -> List<Sighting> {
   }
 
   passage = Passage(text)
-  var found = List<Sighting>(), reached = 0  // where the unbroken names so far end
+  var found = List<Sighting>(), furthest = Furthest<T>()
   for start in 0..passage.words.size {
-    invariant reached == 0 or any last: Mention {
-      @is_whole(passage, last) and last.start < start and last.end == reached
-    }
-
-    invariant every earlier: Mention {
-      if @is_whole(passage, earlier) and earlier.start < start { earlier.end <= reached }
-    }
-
+    invariant @is_furthest(furthest, passage, start)
     invariant every seen in found {
       @counts(passage, seen.mention) and @describes(passage, seen) and seen.mention.start < start
     }
@@ -101,31 +100,77 @@ pub fn Register.sightings<T>(self, text: Str) -> List<Sighting> {
       }
     }
 
-    (here, whole_end) = @sightings_at(passage, start)
-    found.append(here.filter(seen => seen.mention.end >= whole_end and seen.mention.end > reached))
-    reached = max(reached, whole_end)
+    found.append(@visible_at(passage, start, edit furthest))
   }
 
   found
 }
 
-// Returns the names that begin at a word, and the end of the longest unbroken one, or else 0.
-fn Register.sightings_at<T>(self, text: Passage, start: Size) -> (List<Sighting>, Size) {
+// For each scope, the first of the unbroken names so far that reach the furthest.
+type Furthest<T> = Map<T?, Mention>
+
+// Returns the one owner whose names a mention can hide, or none if it can hide anyone's.
+fn Register.scope<T: Copy + Owned>(self, mention: Mention) -> T? {
+  owner = @entries[mention.index].owner
+  if @unconfirmed.has(owner) { some(owner) } else { none }
+}
+
+// Returns the names that begin at a word, and that no longer one hides.
+fn Register.visible_at<T: Copy + Owned>(
+  self,
+  text: Passage,
+  start: Size,
+  edit furthest: Furthest<T>,
+) -> List<Sighting> {
   require start < text.words.size
-  claim every seen in result.0 { seen.mention.start == start and @describes(text, seen) }
+  proved require @is_furthest(furthest, text, start)
+  claim @is_furthest(furthest, text, start + 1)
+  claim every seen in result {
+    seen.mention.start == start and @counts(text, seen.mention) and @describes(text, seen)
+  }
 
   claim every mention: Mention {
-    if mention.start == start and @finder.occurs(text, mention) {
-      any seen in result.0 { seen.mention == mention }
+    if mention.start == start and @counts(text, mention) {
+      any seen in result { seen.mention == mention }
     }
   }
 
-  claim every mention: Mention {
-    if mention.start == start and @is_whole(text, mention) { mention.end <= result.1 }
+  here = @sightings_at(text, start)
+  for at, seen in here {
+    invariant @are_whole(furthest, text, start + 1)
+    invariant every earlier: Mention {
+      if @is_whole(text, earlier) and earlier.start < start { @is_reached(earlier, furthest) }
+    }
+
+    invariant every earlier in here[..at] {
+      earlier.is_broken or @is_reached(earlier.mention, furthest)
+    }
+
+    if seen.is_broken { continue }
+    scope = @scope(seen.mention)
+    if seen.mention.end > (furthest.get(scope)?.end else 0) { furthest[scope] = seen.mention }
   }
 
-  claim result.1 == 0 or any seen in result.0 {
-    @is_whole(text, seen.mention) and seen.mention.end == result.1
+  here.filter(seen => {
+    not is_inside(seen.mention, furthest.get(none))
+      and not is_inside(seen.mention, furthest.get(@scope(seen.mention)))
+  })
+}
+
+fn is_inside(mention: Mention, other: Mention?) -> Bool {
+  other is some(outer)
+    and mention.end <= outer.end
+    and (outer.start < mention.start or mention.end < outer.end)
+}
+
+fn Register.sightings_at<T>(self, text: Passage, start: Size) -> List<Sighting> {
+  require start < text.words.size
+  claim every seen in result { seen.mention.start == start and @describes(text, seen) }
+
+  claim every mention: Mention {
+    if mention.start == start and @finder.occurs(text, mention) {
+      any seen in result { seen.mention == mention }
+    }
   }
 
   var here = @finder.mentions_at(text, start).map(mention => Sighting {
@@ -141,14 +186,7 @@ fn Register.sightings_at<T>(self, text: Passage, start: Size) -> (List<Sighting>
     seen => (-seen.mention.end, seen.is_broken, @finder.is_regrouped(text, seen.mention))
   )
 
-  var whole_end: Size = 0
-  for at, seen in here {
-    invariant every earlier in here[..at] { earlier.is_broken or earlier.mention.end <= whole_end }
-
-    if not seen.is_broken { whole_end = max(whole_end, seen.mention.end) }
-  }
-
-  (here, whole_end)
+  here
 }
 
 fn Register.is_broken<T>(self, text: Passage, mention: Mention) -> Bool {
@@ -170,7 +208,7 @@ fn Register.is_broken<T>(self, text: Passage, mention: Mention) -> Bool {
 }
 
 // Returns just the first sighting of each entry.
-pub fn Register.first_sightings<T>(self, text: Str) -> List<Sighting> {
+pub fn Register.first_sightings<T: Copy + Owned>(self, text: Str) -> List<Sighting> {
   claim every seen in result { @is_named(text, seen.mention.index) }
   claim every index in 0..@entries.size {
     if @is_named(text, index) {
@@ -216,14 +254,49 @@ spec fn Register.is_whole<T>(self, text: Passage, mention: Mention) -> Bool {
   }
 }
 
-// The name is there, and isn't inside a longer one that's whole.
+// The name is there, and isn't inside a longer one that's whole, and is confirmed or its owner's.
 spec fn Register.counts<T>(self, text: Passage, mention: Mention) -> Bool {
   @finder.occurs(text, mention) and not any outer: Mention {
     @is_whole(text, outer)
       and outer.start <= mention.start
       and mention.end <= outer.end
       and outer.end - outer.start > mention.end - mention.start
+      and (not @unconfirmed.has(@entries[outer.index].owner)
+        or @entries[outer.index].owner == @entries[mention.index].owner)
   }
+}
+
+// `furthest` is up to date with the names that begin before `start`.
+spec fn Register.is_furthest<T: Copy + Owned>(
+  self,
+  furthest: Furthest<T>,
+  text: Passage,
+  start: Int,
+) -> Bool {
+  @are_whole(furthest, text, start) and every earlier: Mention {
+    if @is_whole(text, earlier) and earlier.start < start { @is_reached(earlier, furthest) }
+  }
+}
+
+spec fn Register.are_whole<T: Copy + Owned>(
+  self,
+  furthest: Furthest<T>,
+  text: Passage,
+  start: Int,
+) -> Bool {
+  every scope, outer in furthest {
+    @is_whole(text, outer) and outer.start < start and @scope(outer) == scope
+  }
+}
+
+spec fn Register.is_reached<T: Copy + Owned>(
+  self,
+  mention: Mention,
+  furthest: Furthest<T>,
+) -> Bool {
+  mention.index < @entries.size
+    and furthest.get(@scope(mention)) is some(outer)
+    and (outer.end > mention.end or (outer.end == mention.end and outer.start <= mention.start))
 }
 
 spec fn Register.describes<T>(self, text: Passage, seen: Sighting) -> Bool {
@@ -266,7 +339,9 @@ spec fn Register.has_gained<T>(self, earlier: Register<T>, spellings: [Name], ow
 }
 
 spec fn Register.extends<T>(self, earlier: Register<T>) -> Bool {
-  earlier.entries.size <= @entries.size and every index, entry in earlier.entries {
-    identical(@entries[index], entry) and @finder.phrases[index] == earlier.finder.phrases[index]
-  }
+  identical(@unconfirmed, earlier.unconfirmed)
+    and earlier.entries.size <= @entries.size
+    and every index, entry in earlier.entries {
+      identical(@entries[index], entry) and @finder.phrases[index] == earlier.finder.phrases[index]
+    }
 }

@@ -72,30 +72,36 @@ fn search(text: Line, wanted: [Line]) -> List<(Mention, Bool)> {
   all.sorted_by(((found, is_broken)) => (found.start, -found.end, is_broken, found.index))
 }
 
-test "a name is hidden by a longer one that's unbroken, and by nothing else" (
+type Owner = Int where 0 <= it <= 2
+
+test "a name is hidden by a longer one that's unbroken, and confirmed or its owner's, and by nothing else" (
   text: Line,
-  cuts: List<(u8, Length, [Gap; 4])>,
+  cuts: List<(u8, Length, [Gap; 4], Owner)>,
+  unconfirmed: Set<Owner>,
 ) {
   // The names take their words from the text, so that they often overlap there.
-  var known = empty<Size>(), wanted = List<Line>()
-  for (from, length, gaps) in cuts {
+  var known = empty(unconfirmed), wanted = List<Line>(), name_of_entry = List<Size>()
+  for (from, length, gaps, owner) in cuts {
     if text.is_empty() { break }
     nouns = text[from % text.size..].first_items(length)
     name = List.filled_by(nouns.size, at => (nouns[at].0, gaps[at]))
-    known.add(written(name), wanted.size)
+    known.add(written(name), owner)
+    name_of_entry.grow_to(known.entries.size, wanted.size)
     wanted.push(name)
   }
 
   all = search(text, wanted)
   visible = all.filter(((inner, _)) => not all.any(((outer, is_broken)) => {
+    owner = cuts[outer.index].3
     not is_broken
+      and (not unconfirmed.has(owner) or owner == cuts[inner.index].3)
       and outer.start <= inner.start
       and inner.end <= outer.end
       and (outer.start, outer.end) != (inner.start, inner.end)
   }))
 
   found = known.sightings(written(text)).map(seen => {
-    (Mention { ..seen.mention, index: known.entries[seen.mention.index].owner }, seen.is_broken)
+    (Mention { ..seen.mention, index: name_of_entry[seen.mention.index] }, seen.is_broken)
   })
 
   expect found == visible

@@ -11,6 +11,10 @@ import ./words
 
 pub data Permission { client_id: Id<Clients>, reuse: Reuse }
 
+fn Permission.new(client: Client) -> Permission {
+  Permission { client_id: client.id, reuse: client.reuse }
+}
+
 // What a proposal is checked against.
 pub data Directory {
   clients: List<Client>,
@@ -23,11 +27,9 @@ pub data Directory {
 pub fn register_of(clients: [Client]) -> Register<Permission> {
   claim is_register_of(result, clients)
 
-  var known = register.empty<Permission>()
-  for client in clients {
-    known.add_all(client.names(), Permission { client_id: client.id, reuse: client.reuse })
-  }
-
+  unconfirmed = clients.filter(client => not client.is_confirmed)
+  var known = register.empty(Set.of(unconfirmed.map(client => Permission(client))))
+  for client in clients { known.add_all(client.names(), Permission(client)) }
   known
 }
 
@@ -255,12 +257,17 @@ fn Directory.client(self, id: Id<Clients>) -> read Client {
 
 // ## The rules, for the claims
 
-// It has each client's name and aliases, with that client's permission, and nothing else.
+// It has each client's name and aliases, with that client's permission, and nothing else. Just the
+// clients that no partner has confirmed are marked as such.
 pub spec fn is_register_of(known: Register<Permission>, clients: [Client]) -> Bool {
   known.is_as_spelled()
     and (every client in clients { has_names_of(known, client) })
     and every entry in known.entries {
       any client in clients { is_name_of(entry, client) }
+    }
+    and every owner: Permission {
+      known.unconfirmed.has(owner)
+        == any client in clients { not client.is_confirmed and permission_of(client) == owner }
     }
 }
 

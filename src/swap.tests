@@ -9,7 +9,15 @@ fn client(
   contact: Name? = none,
   address: Name? = none,
 ) -> Client {
-  Client { id: Id<Clients>(id), name, aliases, contact, address, reuse: :no_reuse }
+  Client {
+    id: Id<Clients>(id),
+    name,
+    aliases,
+    contact,
+    address,
+    reuse: :no_reuse,
+    is_confirmed: true,
+  }
 }
 
 fn acme() -> Client {
