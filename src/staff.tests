@@ -1,7 +1,7 @@
 import keys
 import tasks
-import server/scenarios { anonymous }
-import ./firm { admin, dismiss, hire }
+import server/scenarios { TestClient, anonymous }
+import ./firm { Employee, admin, dismiss, hire }
 import ./main { with_server }
 
 with scenarios
@@ -126,5 +126,30 @@ test "a write is judged by the access that its caller has once it has all arrive
       expect (route, late.status())
         == (route, if loss == :demoted and is_open_to_all { 201 } else { loss.refusal })
     }
+  })
+}
+
+// ## Tokens that a partner has made
+
+// Returns the person, signed in with a token that `maker` has just made for them.
+fn new_token(maker: TestClient, person: Employee) -> Employee {
+  made = maker.post("/staff/{person.id}/token", "")
+  expect made.status() == 201
+  Employee { id: person.id, calls: firm.with_token("person {person.id}", made.text_at("token")) }
+}
+
+fn Employee.is_let_in(self) -> Bool {
+  status = @calls.get("/staff").status()
+  expect status is 200 | 401
+  status == 200
+}
+
+test "a partner who has left can't come back with a token that they made for someone else" {
+  with_server(() => {
+    pat = hire("Pat Roy", "partner")
+    lou = new_token(pat.calls, hire("Lou Orr", "partner"))
+    dismiss(pat)
+    expect lou.calls.patch("/staff/{pat.id}", `{"has_left": false}`).status() == 401
+    expect not lou.is_let_in()
   })
 }
