@@ -153,3 +153,69 @@ test "a partner who has left can't come back with a token that they made for som
     expect not lou.is_let_in()
   })
 }
+
+type Who = Int where 0 <= it <= 2
+
+// A token with no maker is the admin's work. Everyone starts as a partner.
+type Event = token(maker: Who?, holder: Who) | set_role(Who, Role) | set_has_left(Who, Bool)
+type Events = List<Event> where 4 <= it.size <= 10
+
+data Member { person: Employee, role: Role = :partner, has_left: Bool = false }
+data Token { holder: Who, maker: Who?, signs_in: Employee, works: Bool = true }
+
+test "a token works until it's replaced, its holder leaves, or a partner who saw it stops being one" (
+  events: Events,
+) {
+  with_server(() => {
+    var members = ["Pat", "Lou", "Ann"].map(name => Member { person: hire(name, "partner") })
+    var tokens =
+      List.filled_by(3, at => Token { holder: at, maker: none, signs_in: members[at].person })
+
+    for event in [Event.token(0, 1)] + events {
+      match event {
+        :token(maker, holder) => {
+          caller = if maker is some(at) { members[at].person.calls } else { admin() }
+          if maker is some(at) and not tokens.any(token => token.holder == at and token.works) {
+            continue
+          }
+
+          is_allowed = if maker is some(at) {
+            at == holder or members[at].role == :partner
+          } else {
+            true
+          }
+
+          if not is_allowed or members[holder].has_left {
+            expect caller.post("/staff/{members[holder].person.id}/token", "").status()
+              == if is_allowed { 409 } else { 403 }
+            continue
+          }
+
+          members[holder].person = new_token(caller, members[holder].person)
+          for edit token in tokens {
+            if token.holder == holder { token.works = false }
+          }
+
+          tokens.push(Token { holder, maker, signs_in: members[holder].person })
+        }
+        :set_role(at, role) => members[at].role = role
+        :set_has_left(at, has_left) => members[at].has_left = has_left
+      }
+
+      if event is :set_role(at, _) | :set_has_left(at, _) {
+        Member { person, role, has_left } = members[at]
+        body = json.object().put("role", role.name).put("has_left", has_left).finish()
+        expect admin().patch("/staff/{person.id}", body).status() == 200
+        for edit token in tokens {
+          if token.holder == at {
+            if has_left { token.works = false }
+          } else if token.maker == at and (has_left or role != :partner) {
+            token.works = false
+          }
+        }
+      }
+
+      expect tokens.map(token => token.signs_in.is_let_in()) == tokens.map(token => token.works)
+    }
+  })
+}
