@@ -10,8 +10,6 @@
   minutes to check. Each try holds a core for 60 s and gets 500, and so does every list of affected
   drafts that reaches it, until a partner deletes it or the aliases. The alternative is a limit on
   names, or to list such a draft as unchecked.
-- **Should a partner see the tokens that they hand out?** They do, so one can act as a colleague, even
-  after leaving, until that token is replaced. The alternative is for staff to set their own.
 - **Should a clone remember more than its previous client's current details?** A former contact isn't
   flagged. Nor is a `leftover_name` once that clone is cloned again, even for the same client.
 - **Is a space after a name's own mark added punctuation?** Taken as no, so a permitted Acme.Next hides
@@ -34,6 +32,7 @@
    names and details are flagged or swapped.
 8. Someone who has left, been demoted or had their token replaced can't use the access that they lost,
    even in a request whose body was still arriving.
+9. No token that a partner made for someone else works once that partner has left or been demoted.
 
 ## Other rules
 **Names**
@@ -90,6 +89,7 @@
   names.
 - What a comment says is private, but not that there are comments: they're numbered across the firm.
 - A price is in the firm's one currency, with two decimal places.
+- The admin's token is a setting, so no route replaces it.
 - Someone who leaves loses their token. Staff, clients and case studies are never deleted.
 
 **Sizes**

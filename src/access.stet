@@ -103,6 +103,21 @@ fn staff() -> Writable<People, Everyone> { People.rows().where("id <> {admin_id}
 pub fn people(_: Colleague) -> Rows<People> { staff().read_only() }
 pub fn people_to_manage(_: Partner) -> Writable<People, Everyone> { staff() }
 
+// Anyone may replace their own token, and a partner anyone's. Its maker has seen it, so that's
+// recorded.
+pub fn set_token(maker: Colleague, edit tx: Tx, id: Id<People>, hash: [u8; 32]) {
+  is_own = id.value == maker.id
+  if not is_own and not maker.is_partner() { fail error.forbidden() }
+  if error.found(tx.one<Bool>("select has_left from {staff()} where id = {id}")) {
+    fail error.conflict("That person has left the firm.", code: "has_left")
+  }
+
+  maker_id: Int? = if is_own { none } else { maker.id }
+  tx.must_change(
+    "update {staff()} set token_hash = {hash}, token_maker_id = {maker_id} where id = {id}"
+  )
+}
+
 // ## Clients
 
 pub type Clients {}

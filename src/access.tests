@@ -63,7 +63,8 @@ fn set_up_team(name: Str) -> Customer {
     people: [author.calls, other.calls],
     staff: [partner.calls],
     staff_only: [
-      "POST PATCH /staff/*",
+      "POST /staff",
+      "PATCH /staff/:id",
       "POST PATCH /case-studies/*",
       "PATCH /clients/:id",
       "/clients/:id/affected-drafts",
@@ -81,7 +82,8 @@ fn set_up_team(name: Str) -> Customer {
       ([author.calls], "select id from proposal where status = 'released' order by id"),
       ([author.calls], "select id, reuse from client where reuse <> 'none' order by id"),
       ([author.calls], "select id from client where is_confirmed order by id"),
-      ([author.calls], "select person::text from person order by id"),
+      ([author.calls], "select person::text from person where id <> {author.id} order by id"),
+      ([author.calls], "select name, role, biography, has_left from person where id = {author.id}"),
       ([author.calls], "select case_study::text from case_study order by id"),
       (
         [other.calls],

@@ -149,5 +149,22 @@ pub Migrations is db.Schema {
         alter table client alter is_confirmed set default false
         """,
     ),
+    // This is null for a token that its holder made, or that was made before this step.
+    db.step(
+      "record_token_makers",
+      """
+        alter table person add token_maker_id bigint references person;
+        create index on person (token_maker_id)
+        """,
+    ),
+    db_rules.always(
+      "token_maker_is_a_partner",
+      "person",
+      """
+        token_maker_id is null or exists (
+          select 1 from person maker
+          where maker.id = person.token_maker_id and maker.role = 'partner' and not maker.has_left)
+        """,
+    ),
   ]
 }

@@ -43,7 +43,8 @@ fn add_person(partner: Partner, edit tx: Tx, new: NewPerson) -> Created<Person> 
 
 data PersonDetails is Json { name: Name, role: Role, biography: Body, has_left: Bool }
 
-// Someone who leaves loses their token, and needs a new one if they come back.
+// Someone who leaves loses their token, and needs a new one if they come back. A partner who leaves
+// or is demoted may have kept the tokens that they made for others, so those end too.
 fn change_person(
   partner: Partner,
   edit tx: Tx,
@@ -53,6 +54,11 @@ fn change_person(
   people = access.people_to_manage(partner)
   Person { name, role, biography, has_left, .. } = error.found(tx.find<Person>(people, id))
   new = patch.applied_to(PersonDetails { name, role, biography, has_left })
+  if new.has_left or new.role != :partner {
+    tx.execute(
+      "update {people} set token_hash = null, token_maker_id = null where token_maker_id = {id}"
+    )
+  }
 
   row.required(tx.execute_one<Person>("""
     update {people}
@@ -63,13 +69,8 @@ fn change_person(
 }
 
 // The person's last token stops working.
-fn replace_token(partner: Partner, edit tx: Tx, id: Id<People>) -> http.Response {
-  people = access.people_to_manage(partner)
-  if error.found(tx.find<Person>(people, id)).has_left {
-    fail error.conflict("That person has left the firm.", code: "has_left")
-  }
-
+fn replace_token(colleague: Colleague, edit tx: Tx, id: Id<People>) -> http.Response {
   token = auth.new_token()
-  tx.must_change("update {people} set token_hash = {token.hash} where id = {id}")
+  access.set_token(colleague, edit tx, id, token.hash)
   http.json_with_token(201, "token", token)
 }

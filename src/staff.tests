@@ -1,6 +1,7 @@
 import keys
 import tasks
 import server/scenarios { TestClient, anonymous }
+import server/test_db
 import ./firm { Employee, admin, dismiss, hire }
 import ./main { with_server }
 
@@ -153,6 +154,86 @@ test "a partner who has left can't come back with a token that they made for som
     expect not lou.is_let_in()
   })
 }
+
+test "anyone replaces their own token, which then outlasts the partner who made their first" {
+  with_server(() => {
+    pat = hire("Pat Roy", "partner")
+    lou = new_token(pat.calls, hire("Lou Orr", "partner"))
+    first = new_token(pat.calls, hire("Ann Lee"))
+    ann = new_token(first.calls, first)
+    expect not first.is_let_in()
+    for other in [lou.id, 1, 99] {
+      expect ann.calls.post("/staff/{other}/token", "").status() == 403
+    }
+
+    dismiss(pat)
+    expect ann.is_let_in() and not lou.is_let_in()
+    expect admin().patch("/staff/{pat.id}", `{"has_left": false}`).status() == 200
+    expect not lou.is_let_in() and new_token(admin(), lou).is_let_in()
+  })
+}
+
+test "a demotion ends the tokens that a partner made for others, and not their own" {
+  with_server(() => {
+    first = hire("Pat Roy", "partner")
+    lou = new_token(first.calls, hire("Lou Orr", "partner"))
+    pat = new_token(first.calls, first)
+    expect admin().patch("/staff/{pat.id}", `{"biography": "Audits."}`).status() == 200
+    expect lou.is_let_in()
+
+    expect admin().patch("/staff/{pat.id}", `{"role": "consultant"}`).status() == 200
+    expect pat.is_let_in() and not lou.is_let_in()
+    expect pat.calls.post("/staff/{lou.id}/token", "").status() == 403
+  })
+}
+
+test "a token that's made or used while its maker is being dismissed doesn't outlast that" {
+  with_server(() => {
+    (pat, ann) = (hire("Pat Roy", "partner"), hire("Ann Lee"))
+    lou = new_token(pat.calls, hire("Lou Orr", "partner"))
+    replies = simulate(only: [], () => tasks.map_index(3, i => match i {
+      0 => pat.calls.post("/staff/{ann.id}/token", "")
+      1 => lou.calls.patch("/staff/{pat.id}", `{"has_left": false}`)
+      else => admin().patch("/staff/{pat.id}", `{"has_left": true}`)
+    }))
+
+    expect replies[2].status() == 200
+      and admin().get("/staff").json_at("items.0.has_left") == "true"
+    expect not lou.is_let_in()
+    if replies[0].status() == 201 {
+      expect firm.with_token("kept", replies[0].text_at("token")).get("/staff").status() == 401
+    } else {
+      expect replies[0].status() == 401 and ann.is_let_in()
+    }
+  })
+}
+
+test "the database itself refuses to keep a token whose maker isn't a partner" {
+  with_server(() => {
+    pat = hire("Pat Roy", "partner")
+    _ = new_token(pat.calls, hire("Lou Orr"))
+    with db.Pool = db.new_pool(), db.Db = test_db.of_scene() {
+      expect db.execute(
+        "update person set role = 'consultant' where id = {pat.id}"
+      ) fails error.Error { .. }
+      expect db.execute(
+        "update person set has_left = true, token_hash = null where id = {pat.id}"
+      ) fails error.Error { .. }
+    }
+  })
+}
+
+test "a token that was made before makers were recorded outlasts any partner" {
+  main.with_old_rows([old_staff], () => {
+    expect admin().patch("/staff/2", `{"has_left": true}`).status() == 200
+    expect test_db.rows("select id from person where token_hash is not null").size == 1
+  })
+}
+
+const old_staff: sql.Sql = """
+  insert into person (name, role, biography, token_hash)
+  values ('Pat Roy', 'partner', '', sha256('pat')), ('Lou Orr', 'partner', '', sha256('lou'))
+  """
 
 type Who = Int where 0 <= it <= 2
 
