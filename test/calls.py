@@ -1,0 +1,62 @@
+"""What the scripts share: starting the built server, and calling it as the admin."""
+import json
+import os
+import subprocess
+import time
+import urllib.error
+import urllib.request
+
+TOKEN = "a token for the script alone"
+MAX_PARTS, MAX_TEXT = 100, 50_000
+
+
+def call(method, path, body=None, status=200):
+    request = urllib.request.Request(
+        os.environ["URL"] + path,
+        data=None if body is None else json.dumps(body).encode(),
+        headers={"authorization": f"Bearer {TOKEN}", "content-type": "application/json"},
+        method=method,
+    )
+    began = time.monotonic()
+    try:
+        reply = urllib.request.urlopen(request, timeout=120)
+    except urllib.error.HTTPError as refusal:
+        reply = refusal
+    text = reply.read()
+    assert reply.status == status, (method, path, reply.status, text[:300])
+    if time.monotonic() - began > 0.2:
+        print(f"{method} {path}: {time.monotonic() - began:.1f} s", flush=True)
+    return json.loads(text) if text else None
+
+
+def start():
+    server = subprocess.Popen(
+        [os.environ["PROGRAM"]], env={**os.environ, "ADMIN_TOKEN": TOKEN}, stderr=open("log", "a")
+    )
+    for _ in range(600):
+        try:
+            urllib.request.urlopen(os.environ["URL"] + "/healthz", timeout=5)
+            return server
+        except OSError:
+            time.sleep(0.1)
+    server.kill()
+    raise AssertionError("the server didn't start")
+
+
+def new_client(name, aliases=()):
+    return call("POST", "/clients", {"name": name, "aliases": list(aliases)}, 201)["id"]
+
+
+def new_proposal(client):
+    return "/proposals/%d" % call("POST", "/proposals", {"client_id": client, "title": "A bid"}, 201)["id"]
+
+
+def full_proposal(client, filler, ending, heading="Part"):
+    """Every section is as long as it can be, and only the last one has `ending`."""
+    path = new_proposal(client)
+    for at in range(MAX_PARTS):
+        last = ending if at == MAX_PARTS - 1 else ""
+        text = filler * ((MAX_TEXT - len(last)) // len(filler.encode()))
+        text += " " * (MAX_TEXT - len(text.encode()) - len(last)) + last
+        call("POST", path + "/sections", {"heading": heading, "text": text}, 201)
+    return path
