@@ -5,11 +5,6 @@
   blank can cut into the previous client's name or address, which is then neither swapped nor flagged.
   "5 Pound Lane" becomes "[price] Pound Lane", and "£5,000 to 140 Mill Road" becomes "£[price] Mill
   Road". The blank does block the release. The alternative is to swap it, number and all.
-- **May names or checks be limited?** The spec sets no limit on how many clients a colleague registers,
-  or how their names overlap. With 50 long aliases that overlap, a 5 MB draft can be made that takes
-  minutes to check. Each try holds a core for 60 s and gets 500, and so does every list of affected
-  drafts that reaches it, until a partner deletes it or the aliases. The alternative is a limit on
-  names, or to list such a draft as unchecked.
 - **Should a clone remember more than its previous client's current details?** A former contact isn't
   flagged. Nor is a `leftover_name` once that clone is cloned again, even for the same client.
 - **Is a space after a name's own mark added punctuation?** Taken as no, so a permitted Acme.Next hides
@@ -27,7 +22,8 @@
    same client. That includes every number that README.md's rule for fees counts as a price.
 4. Editing a clone never changes a character of its source, and nothing changes a released proposal.
 5. Only a partner releases a proposal, and only the text that they read.
-6. When a client withdraws permission, every draft that it affects is on the partners' list.
+6. When a client withdraws permission, every draft that it affects is on the partners' list, whatever
+   else is stored. Each page answers within 20 seconds.
 7. Changing straight apostrophes to curly ones, in a text or in a registered name, never changes which
    names and details are flagged or swapped.
 8. Someone who has left, been demoted or had their token replaced can't use the access that they lost,
@@ -84,6 +80,7 @@
 **Proposals**
 - Everyone at the firm can read and clone every proposal, and see its prices and confidential
   sections. "Confidential" only means that a section isn't cloned.
+- A draft that's too costly to check is on every client's list, even its own client's.
 - A withdrawal doesn't change or list proposals that were already released.
 - Comments can be added after a release. They aren't part of the text, so they aren't searched for
   names.

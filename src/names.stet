@@ -178,6 +178,35 @@ fn Finder.mentions_of_sizes(self, text: Passage, start: Size, sizes: [Size]) -> 
   found
 }
 
+// Returns about how many steps, of some 5 ns each, it takes to find the phrases that begin at
+// `start`, look at their punctuation and quote them. test/costly.py has the worst texts that are
+// known.
+pub fn Finder.work_at(self, text: Passage, start: Size) -> Int {
+  from = text.edges[start]
+  var work = @work_of_sizes(text, start, @short_sizes)
+  if @sizes.get(text.letters[from..].first_items(opening_size)) is some(sizes) {
+    work += @work_of_sizes(text, start, sizes)
+  }
+
+  work
+}
+
+fn Finder.work_of_sizes(self, text: Passage, start: Size, sizes: [Size]) -> Int {
+  var work = sizes.sum(size => 3 + size / 32)
+  from = text.edges[start]
+  for size in sizes {
+    end = start + (position_of(from + size, text.edges[start..]) else continue)
+    work += 4 + size / 4
+    listed = @indexes.get(text.letters[from..text.edges[end]]) else continue
+
+    bytes = text.words[end - 1].end - text.words[start].start
+    gap_bytes = text.gaps[start + 1..end].sum(gap => gap.size)
+    work += listed.size * (16 + 4 * bytes + 8 * (end - start + gap_bytes))
+  }
+
+  work
+}
+
 // Returns whether the text has joined or split any of the phrase's words.
 pub fn Finder.is_regrouped(self, text: Passage, mention: Mention) -> Bool {
   (own, edges) = (@phrases[mention.index].edges[..], text.edges[mention.start..mention.end + 1])

@@ -216,27 +216,38 @@ pub fn Register.first_sightings<T: Copy + Owned>(self, text: Str) -> List<Sighti
     }
   }
 
-  var firsts = List<Sighting>(), indexes = Set<Size>()
-  all = @sightings(text)
-
-  // Each name that counts has a sighting, so the loop only has to keep one of each.
-  prove every index in 0..@entries.size {
-    if @is_named(text, index) {
-      any seen in all { seen.mention.index == index }
-    }
-  }
-
-  for at, seen in all {
-    invariant every earlier in all[..at] { indexes.has(earlier.mention.index) }
-    invariant every first in firsts { @is_named(text, first.mention.index) }
+  // A text can have millions of sightings, so they aren't all kept.
+  passage = Passage(text)
+  var firsts = List<Sighting>(), indexes = Set<Size>(), furthest = Furthest<T>()
+  for start in 0..passage.words.size {
+    invariant @is_furthest(furthest, passage, start)
+    invariant every first in firsts { @counts(passage, first.mention) }
     invariant every index in indexes {
       any first in firsts { first.mention.index == index }
     }
 
-    if indexes.add(seen.mention.index) { firsts.push(seen) }
+    invariant every earlier: Mention {
+      if @counts(passage, earlier) and earlier.start < start { indexes.has(earlier.index) }
+    }
+
+    for seen in @visible_at(passage, start, edit furthest) {
+      if indexes.add(seen.mention.index) { firsts.push(seen) }
+    }
   }
 
   firsts
+}
+
+// Returns about how many steps a search of `text` takes, or none if that's over `limit`.
+pub fn Register.work<T>(self, text: Str, limit: Int) -> Int? {
+  passage = Passage(text)
+  var work = 0
+  for start in 0..passage.words.size {
+    work += @finder.work_at(passage, start)
+    if work > limit { return none }
+  }
+
+  work
 }
 
 // ## The rules, for the claims

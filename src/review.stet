@@ -88,6 +88,40 @@ fn Directory.part_flags(self, reader: Id<Clients>, saved: SavedPart) -> List<Fla
   with_source(@source_flag(reader, saved), in_heading + in_text)
 }
 
+// Returns just the flags that are about one client's permission.
+pub fn Directory.flags_about(
+  self,
+  client: Id<Clients>,
+  reader: Id<Clients>,
+  title: Str,
+  parts: [SavedPart],
+) -> List<Flag> {
+  claim result.is_empty() != @misuses(reader, title, parts, client)
+
+  about(client, @client_flags(reader, title, none))
+    + parts.flat_map(saved => @part_flags_about(client, reader, saved))
+}
+
+fn Directory.part_flags_about(
+  self,
+  client: Id<Clients>,
+  reader: Id<Clients>,
+  saved: SavedPart,
+) -> List<Flag> {
+  claim result.is_empty() != @part_misuses(reader, saved.part, client)
+
+  of_source = @source_flag(reader, saved).map(flag => about(client, [flag])) else []
+  in_heading = about(client, @client_flags(reader, saved.part.heading, saved.id))
+  in_text = about(client, @client_flags(reader, saved.part.text, saved.id))
+  of_source + in_heading + in_text
+}
+
+fn about(client: Id<Clients>, flags: [Flag]) -> List<Flag> {
+  claim result.is_empty() != flags_client(flags, client)
+
+  flags.filter(flag => flag.client_id == client)
+}
+
 // A leaver's biography has their name in it, which needn't be flagged as well.
 fn with_source(source: Flag?, in_words: [Flag]) -> List<Flag> {
   claim every flag in in_words { flag.problem == :departed_staff or result.has(flag) }

@@ -8,6 +8,7 @@ import server/row_ids { Id }
 import server/verbs { Verbs }
 import ./access { Clients, Colleague, Login, Partner }
 import ./clients { Client }
+import ./content { SavedPart }
 import ./parts
 import ./proposals { Proposal }
 import ./release
@@ -22,16 +23,25 @@ pub fn add_routes(edit router: http.Router<Login>) {
 const max_drafts = 5_000
 const reading_time = 5s
 
+// A draft that takes more steps than this is listed unchecked. That keeps a page within 20 s, and
+// within a request's memory.
+const max_work = 300_000_000
+
 type DraftCount = Int where 1 <= it <= max_drafts
 data Range is http.Query { after: Int = 0, limit: DraftCount = max_drafts }
 
-data AffectedDraft is Json { proposal: format.Flat<Proposal>, flags: List<Flag> }
+data AffectedDraft is Json {
+  proposal: format.Flat<Proposal>,
+  flags: List<Flag>,
+  is_unchecked: Bool,
+}
 
 // `next` is there if some drafts haven't been read yet, even when `items` is empty.
 data Affected is Json { items: List<AffectedDraft>, next: Int? }
 
 fn list_affected(partner: Partner, edit tx: Tx, id: Id<Clients>, range: Range) -> Affected {
-  // A page lists just the affected drafts among those that it reads, and `next` skips none.
+  // Of the drafts that it reads, a page lists just those that are affected or too costly to check,
+  // and `next` skips none.
   claim if succeeds {
     any load_drafts(_, _, after, count) returned loaded {
       after == range.after and any read in 0..=loaded.size {
@@ -45,29 +55,81 @@ fn list_affected(partner: Partner, edit tx: Tx, id: Id<Clients>, range: Range) -
     }
   }
 
+  deadline = Clock.monotonic() + reading_time
   colleague = partner.colleague
   _ = error.found(tx.find<Client>(access.clients(colleague), id))
-  directory = release.load_directory(colleague, edit tx)
+  directory: Directory? = if has_too_many_names(colleague, edit tx) {
+    none
+  } else {
+    release.load_directory(colleague, edit tx)
+  }
+
   drafts = load_drafts(colleague, edit tx, range.after, range.limit + 1)
 
-  deadline = Clock.monotonic() + reading_time
-  var items = List<AffectedDraft>()
+  var items = List<AffectedDraft>(), page_work = 0
   for at, draft in drafts {
     invariant at <= range.limit and lists_affected(items, drafts[..at], id)
 
-    if at == range.limit or (at > 0 and Clock.monotonic() > deadline) {
+    if at == range.limit or (at > 0 and (page_work > max_work or Clock.monotonic() > deadline)) {
       return Affected { items, next: drafts[at - 1].id.value }
     }
 
-    saved = parts.load(colleague, edit tx, draft.id)
-    flags =
-      directory.flags(draft.client_id, draft.title, saved).filter(flag => flag.client_id == id)
-    if not flags.is_empty() {
-      items.push(AffectedDraft { proposal: format.Flat(draft), flags })
+    if directory is some(known)
+        and check(known, draft, parts.load(colleague, edit tx, draft.id), id)
+          is some((flags, work)) {
+      page_work += work
+      if not flags.is_empty() {
+        items.push(AffectedDraft { proposal: format.Flat(draft), flags, is_unchecked: false })
+      }
+    } else {
+      items.push(AffectedDraft { proposal: format.Flat(draft), flags: [], is_unchecked: true })
     }
   }
 
   Affected { items, next: none }
+}
+
+// Returns a draft's flags about the client and the work that they took, or none if that's too much.
+fn check(
+  directory: Directory,
+  draft: Proposal,
+  saved: [SavedPart],
+  client: Id<Clients>,
+) -> (List<Flag>, Int)? {
+  claim if result is some((flags, _)) {
+    flags.is_empty() != directory.misuses(draft.client_id, draft.title, saved, client)
+  }
+
+  names = directory.client_names
+  var work = try names.work(draft.title, max_work)
+  for SavedPart { part, .. } in saved {
+    work += try names.work(part.heading, max_work - work)
+    work += try names.work(part.text, max_work - work)
+  }
+
+  // A page keeps its flags until it's sent, and a byte that they quote can take six in JSON.
+  flags = directory.flags_about(client, draft.client_id, draft.title, saved)
+  work += flags.sum(flag => 8192 + 64 * flag.found.size)
+  if work > max_work { none } else { (flags, work) }
+}
+
+// Returns whether just loading the directory is more work than a draft may take. It stops adding up
+// as soon as it knows.
+fn has_too_many_names(colleague: Colleague, edit tx: Tx) -> Bool {
+  tx.one<Int>("""
+    select 1 from (
+      select sum(2048 * names + 128 * name_bytes + 8 * other_bytes) over (rows unbounded preceding) as work
+      from (
+        select 1 + cardinality(aliases) as names,
+          octet_length(name || array_to_string(aliases, '')) as name_bytes,
+          octet_length(concat(contact, address)) as other_bytes
+        from {access.clients(colleague)}
+        union all select 1, octet_length(name), 0 from {access.people(colleague)} where has_left
+      ) sizes
+    ) totals
+    where work > {max_work} limit 1
+    """)
+    is not none
 }
 
 fn load_drafts(colleague: Colleague, edit tx: Tx, after: Int, count: Int) -> List<Proposal> {
@@ -80,11 +142,23 @@ fn load_drafts(colleague: Colleague, edit tx: Tx, after: Int, count: Int) -> Lis
 // ## The rules, for the claims
 
 spec fn lists_affected(items: [AffectedDraft], drafts: [Proposal], client: Id<Clients>) -> Bool {
-  (every item in items { was_found(item.proposal.value, client, is_affected: true) })
+  (every item in items {
+    item.is_unchecked == item.flags.is_empty()
+      and if item.is_unchecked {
+        was_too_costly(item.proposal.value)
+      } else {
+        was_found(item.proposal.value, client, is_affected: true)
+      }
+  })
     and every draft in drafts {
       was_found(draft, client, is_affected: false)
         or any item in items { item.proposal.value == draft }
     }
+}
+
+spec fn was_too_costly(draft: Proposal) -> Bool {
+  has_too_many_names returned true
+    or any check(_, tried, _, _) returned outcome { tried == draft and outcome is none }
 }
 
 // The draft's parts and the directory have been read, and this is the verdict on them.

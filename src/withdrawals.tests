@@ -82,6 +82,22 @@ test "a page that runs out of time still reads a draft, and says where to go on"
   })
 }
 
+test "a draft that's too costly to check is listed as unchecked, and the list goes on past it" {
+  with_server(() => {
+    (acme, globex) = (new_client("Acme"), new_client("Globex"))
+    aliases = List.filled_by(50, at => "a ".repeat(50 + at) + "a")
+    _ = new_client("Hooli", aliases: aliases.map(alias => alias[..]))
+    _ = write_section(admin(), new_proposal(admin(), globex, "Costly"), "a ".repeat(5_000))
+    _ = (new_proposal(admin(), globex, "Clean"), new_proposal(admin(), globex, "Like Acme"))
+
+    page = admin().get("/clients/{acme}/affected-drafts")
+    expect titles(page) == ["Costly", "Like Acme"]
+    expect page.json_at("items.0.is_unchecked") == "true" and page.json_at("items.0.flags") == "[]"
+    expect page.json_at("items.1.is_unchecked") == "false"
+    expect page.text_at("items.1.flags.0.found") == "Acme"
+  })
+}
+
 // The release has made its checks and is waiting to write when the client withdraws.
 test "a draft that was listed as affected isn't released by a request that was under way" {
   with_server(() => {

@@ -63,6 +63,17 @@ def costly_kind(kind, acme, globex, hooli):
         call("DELETE", path, status=204)
 
 
+def release_of_an_unchecked_draft(acme, globex, hooli):
+    """A release makes the whole check, however costly it is."""
+    call("PATCH", f"/clients/{hooli}", {"aliases": [" ".join("a" * count) for count in range(51, 101)], "reuse": "named"})
+    barred, clean = (short_proposal(globex, "a " * 5_000 + ending) for ending in ["Acme", "Globex"])
+    assert listed(acme) == {barred: None, clean: None}
+    assert call("POST", barred + "/release", {"revision": 2}, 409)["code"] == "flagged"
+    call("POST", clean + "/release", {"revision": 2})
+    call("DELETE", barred, status=204)
+    call("PATCH", f"/clients/{hooli}", {"reuse": "none"})
+
+
 def flags_that_add_up(globex, hooli):
     """Each draft is quick to check, and has 15 MB of flags in JSON."""
     aliases, text = KINDS["long flags"]
@@ -88,6 +99,7 @@ try:
     overlapping_aliases(acme, globex, hooli)
     for kind in KINDS:
         costly_kind(kind, acme, globex, hooli)
+    release_of_an_unchecked_draft(acme, globex, hooli)
     flags_that_add_up(globex, hooli)
     more_names_than_fit(acme, globex)
 except BaseException:

@@ -11,6 +11,7 @@ def affected(client):
     found, after = [], 0
     while after is not None:
         page = call("GET", f"/clients/{client}/affected-drafts?after={after}")
+        assert not any(draft["is_unchecked"] for draft in page["items"])
         found += ["/proposals/%d" % draft["id"] for draft in page["items"]]
         after = page.get("next")
     return found
