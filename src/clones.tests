@@ -409,3 +409,35 @@ test "a swap takes the signs that a name or an address begins with, and no other
       == ["For Globex, at 900 Elm Street.", "Globex's plan (for Globex) is here."]
   })
 }
+
+// ## A price beside the previous client's address
+
+// Clones a section with no price from a client at `address`, for Globex or else for itself.
+fn cloned_from(address: Str, text: Str, is_same_client: Bool = false) -> Reply {
+  body = json.object().put("name", "Initech").put("address", address).finish()
+  previous = admin().post("/clients", body).int_at("id")
+  globex = admin().post("/clients", `{"name": "Globex", "address": "9 Elm Street"}`).int_at("id")
+  source = new_proposal(admin(), previous)
+  add_section(source, text)
+  clone_for(admin(), source, if is_same_client { previous } else { globex })
+}
+
+test "a price's blank doesn't cut into an address that's swapped" {
+  with_server(() => {
+    (text, cloned) = each(
+      ("Send £5,000 to 140 Mill Road", "Send £[price] to 9 Elm Street"),
+      ("£1,140 Mill Road", "£[price] Mill Road"),
+    )
+    expect cloned_from("140 Mill Road", text).text_at("parts.0.text") == cloned
+  })
+}
+
+test "an address that reads as an amount is swapped, and is only blanked for its own client" {
+  with_server(() => {
+    is_same_client = each(false, true)
+    made = cloned_from("14 Pound Lane, Leeds", "Write to 14 Pound Lane, Leeds", is_same_client)
+    expect made.text_at("parts.0.text")
+      == if is_same_client { "Write to [price] Pound Lane, Leeds" } else { "Write to 9 Elm Street" }
+    expect made.int_at("flags.size") == if is_same_client { 1 } else { 0 }
+  })
+}
