@@ -204,3 +204,55 @@ test "so is one in the previous client's address, which then isn't swapped" {
   expect acme_to(is_same_client: false).carry_title("£5,000 to 140 Mill Road, Leeds")
     == "£[price] Mill Road, Leeds"
 }
+
+// ## Amounts right against the previous client's address
+
+// What's before or after an address, and what a clone makes of it.
+const leads: List<(Str, Str)> = [
+  ("At ", "At "),
+  ("£", "£"),
+  ("USD ", "USD "),
+  ("£5,000 to ", "£[price] to "),
+  ("£40-50k to ", "£[price] to "),
+  ("£5 - ", "£[price] - "),
+  ("£5–", "£[price]–"),
+  ("£5k ", "£[price] "),
+  ("£5  ", "£[price]  "),
+  ("Acme Inc. gets 95 EUR, ", "Globex gets [price] EUR, "),
+]
+
+const tails: List<(Str, Str)> = [
+  ("", ""),
+  (" EUR", " EUR"),
+  (" to 5,000 euros", " to [price] euros"),
+  ("-20k€", "-[price]€"),
+  (", for $95", ", for $[price]"),
+]
+
+const addresses: List<Text> = [
+  "140 Mill Road",
+  "Mill Road 140",
+  "14 Pound Lane",
+  "10-12 Euro Park 7",
+  "1400 K Street",
+  "Unit 5 Dollar Way, Leeds",
+]
+
+fn moving_from(address: Name, others: [Client] = []) -> Carrier {
+  acme = client(1, "Acme Inc.", :no_reuse, address: address)
+  carrier(acme, client(2, "Globex", :no_reuse, address: "9 Pound St"), others)
+}
+
+test "an address is swapped whole whatever amounts are against it, and they're still blanked" {
+  address = each(addresses)
+  to_globex = moving_from(address)
+  for (lead, cloned_lead) in leads {
+    for (tail, cloned_tail) in tails {
+      text = "{lead}{address}{tail}"
+      expect (text, to_globex.rewrite(text, is_about_fees: false))
+        == (text, "{cloned_lead}9 Pound St{cloned_tail}")
+      expect (text, to_globex.rewrite(text, is_about_fees: true))
+        == (text, "{cloned_lead}9 Pound St{cloned_tail}")
+    }
+  }
+}
