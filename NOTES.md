@@ -1,10 +1,6 @@
 # Notes
 
 ## Open questions
-- **Should a swap win over a price's blank?** The owner said that whatever was blanked still is, so a
-  blank can cut into the previous client's name or address, which is then neither swapped nor flagged.
-  "5 Pound Lane" becomes "[price] Pound Lane", and "£5,000 to 140 Mill Road" becomes "£[price] Mill
-  Road". The blank does block the release. The alternative is to swap it, number and all.
 - **Should a clone remember more than its previous client's current details?** A former contact isn't
   flagged. Nor is a `leftover_name` once that clone is cloned again, even for the same client.
 - **Is a space after a name's own mark added punctuation?** Taken as no, so a permitted Acme.Next hides
@@ -65,6 +61,8 @@
 - A number beside a currency's sign, or a common currency's code or name, becomes `[price]` in the
   title and the sections. Only spaces, asterisks or a hyphen may be between them, or a colon after the
   currency. A tab, a line break or a bracket parts them.
+- An address is inside a longer number if its first or last word shares a number's digits or scale,
+  as in "£1,140 Mill Road", "£1 140 Mill Road" or "Mill Road 140k EUR". The end of a range isn't.
 - In a price, invisible characters don't count, and nor does a mark's form. That covers full-width
   marks, Arabic separators, and a minus sign or a figure dash for a hyphen.
 - Under the rule for fees, the ends of a range are separate numbers, so "10-20 days" stays. They share

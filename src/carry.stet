@@ -32,8 +32,32 @@ pub fn Carrier.carry_title(self, title: Str) -> Text {
 fn Carrier.rewrite(self, text: Str, is_about_fees: Bool) -> Text {
   claim @is_rewritten(text, result, is_about_fees)
 
-  if not is_about_fees { return @swap.apply(prices.blank_out(text)) }
-  @swap.apply(prices.blank_out_fees(text, @spared(text)))
+  @swap.apply(@without_prices(text, is_about_fees))
+}
+
+// The previous client's address keeps its numbers if it's about to be swapped.
+fn Carrier.without_prices(self, text: Str, is_about_fees: Bool) -> Text {
+  claim @is_blanked(text, result, is_about_fees)
+
+  plain = @blank_out(text, is_about_fees, [])
+  if plain == text { return plain }
+  kept = prices.worth_keeping(text, @swap.addresses(text))
+  if kept.is_empty() { return plain }
+
+  // A name with the word "price" in it could run from a blank into an address, and stop its swap.
+  whole = @blank_out(text, is_about_fees, kept)
+  are_swapped = @swap.addresses(whole).size == @swap.addresses(plain).size + kept.size
+  if are_swapped { whole } else { plain }
+}
+
+fn Carrier.blank_out(self, text: Str, is_about_fees: Bool, kept: [Span]) -> Text {
+  claim @is_blanked_around(text, result, is_about_fees, kept)
+
+  if is_about_fees {
+    prices.blank_out_fees(text, @spared(text), kept)
+  } else {
+    prices.blank_out(text, kept)
+  }
 }
 
 // Returns where a text about fees keeps its digits.
@@ -139,12 +163,28 @@ pub fn change_to(part: Part, carried: Part?) -> Change? {
 // The text has lost its prices, and then had its names and details swapped.
 spec fn Carrier.is_rewritten(self, text: Str, cloned: Str, is_about_fees: Bool) -> Bool {
   any blanked: Text {
-    @swap.is_swapped(blanked, cloned)
-      and if is_about_fees {
-        @spared(text) returns _ and prices.is_blanked(text, blanked, some(@spared(text)))
-      } else {
-        prices.is_blanked(text, blanked, none)
-      }
+    @is_blanked(text, blanked, is_about_fees) and @swap.is_swapped(blanked, cloned)
+  }
+}
+
+// Only the previous client's address keeps an amount of money.
+spec fn Carrier.is_blanked(self, text: Str, blanked: Str, is_about_fees: Bool) -> Bool {
+  any kept: List<Span> {
+    @swap.are_addresses(text, kept) and @is_blanked_around(text, blanked, is_about_fees, kept)
+  }
+}
+
+spec fn Carrier.is_blanked_around(
+  self,
+  text: Str,
+  blanked: Str,
+  is_about_fees: Bool,
+  kept: [Span],
+) -> Bool {
+  if is_about_fees {
+    @spared(text) returns _ and prices.is_blanked(text, blanked, some(@spared(text)), kept)
+  } else {
+    prices.is_blanked(text, blanked, none, kept)
   }
 }
 

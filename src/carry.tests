@@ -199,10 +199,9 @@ test "a number beside a currency is blanked even in a name, which doesn't count 
     == "Studio [price] USD, in [price]"
 }
 
-// NOTES.md asks whether the owner wants this.
-test "so is one in the previous client's address, which then isn't swapped" {
+test "one in the previous client's address isn't, since that's swapped" {
   expect acme_to(is_same_client: false).carry_title("£5,000 to 140 Mill Road, Leeds")
-    == "£[price] Mill Road, Leeds"
+    == "£[price] to 900 Elm Street"
 }
 
 // ## Amounts right against the previous client's address
@@ -255,4 +254,36 @@ test "an address is swapped whole whatever amounts are against it, and they're s
         == (text, "{cloned_lead}9 Pound St{cloned_tail}")
     }
   }
+}
+
+test "an address that begins or ends inside a longer number is blanked with it" {
+  (address, text, cloned) = each(
+    ("140 Mill Road", "£1,140 Mill Road", "£[price] Mill Road"),
+    ("140 Mill Road", "£1.140 Mill Road", "£[price] Mill Road"),
+    ("140 Mill Road", "£1’140 Mill Road", "£[price] Mill Road"),
+    ("140 Mill Road", "£1 140 Mill Road", "£[price] Mill Road"),
+    ("Mill Road 140", "Mill Road 140,000 EUR", "Mill Road [price] EUR"),
+    ("Mill Road 140", "Mill Road 140k EUR", "Mill Road [price] EUR"),
+    ("Million Road", "£5 Million Road", "£[price] Road"),
+    ("14 Pound Lane", "£1,14 Pound Lane or 14 Pound Lane", "£[price] Pound Lane or 9 Pound St"),
+  )
+  expect moving_from(address).carry_title(text) == cloned
+}
+
+test "an address that won't be swapped still loses its amount" {
+  (other, text) = each(
+    ("Hooli", "£5 to 140 mill road"),
+    ("140 Mill Road Studios", "£5 to 140 Mill Road Studios"),
+    ("Pound 140", "Pound 140 Mill Road"),
+    ("Price to 140", "£5 to 140 Mill Road"),
+  )
+  expect moving_from("140 Mill Road", [client(3, other, :named)]).carry_title(text)
+    == prices.blank_out(text)
+}
+
+test "a name beside an amount is still blanked, even if it's swapped for the same text" {
+  acme = client(1, "360 Studios", :no_reuse, address: "14 Pound Lane")
+  globex = client(2, "9 Elm Street", :no_reuse, address: "9 Elm Street")
+  expect carrier(acme, globex, []).carry_title("£5 to 360 Studios, 14 Pound Lane")
+    == "£[price] Studios, 9 Elm Street"
 }

@@ -12,19 +12,36 @@ const currencies: Set<Text> = Set.of(words.keys("""
 
 const scales: Set<Text> = Set.of(words.keys("k m mn mm bn thousand million billion lakh crore 万"))
 
-// Replaces each number that's next to a currency with a blank, so "£40-50k" becomes "£[price]".
-pub fn blank_out(text: Str) -> Text {
-  claim is_blanked(text, result, none)
+// Replaces each number that's next to a currency with a blank, so "£40-50k" becomes "£[price]". The
+// spans that are `kept` are in order, and have no blank put in them.
+pub fn blank_out(text: Str, kept: [Span] = []) -> Text {
+  claim is_blanked(text, result, none, kept)
 
-  with_blanks(text, Prose(text).amounts_of_money())
+  with_blanks(text, Prose(text).amounts_of_money(kept))
 }
 
 // Does the same in a text about fees, and also blanks each large number that isn't in `details`.
-pub fn blank_out_fees(text: Str, details: [Span]) -> Text {
-  claim is_blanked(text, result, some(details))
+pub fn blank_out_fees(text: Str, details: [Span], kept: [Span] = []) -> Text {
+  claim is_blanked(text, result, some(details), kept)
 
   rest = without(text, details)
-  with_blanks(text, Prose(text).amounts_of_money() + Prose(rest).large_numbers())
+  with_blanks(text, Prose(text).amounts_of_money(kept) + Prose(rest).large_numbers())
+}
+
+// Returns the spans that a blank would cut into, but not one that begins or ends inside a longer
+// number, as "140 Mill Road" does in "£1,140 Mill Road".
+pub fn worth_keeping(text: Str, spans: [Span]) -> List<Span> {
+  claim every span in result { spans.has(span) }
+
+  if spans.is_empty() { return [] }
+  prose = Prose(text)
+  money = prose.amounts_of_money([])
+  spans.filter(span => {
+    (start, end) = (prose.word_from(span.start), prose.word_from(span.end))
+    (any at in start..end { prose.begins_in(at, money) })
+      and not prose.extends_number(start)
+      and not prose.extends_number(end)
+  })
 }
 
 pub fn has_currency(text: Str) -> Bool { Prose(text).currency_count() > 0 }
@@ -119,14 +136,49 @@ fn Prose.amounts(self) -> List<(Int, Int)> {
   found
 }
 
-fn Prose.amounts_of_money(self) -> List<Span> {
-  claim @has_money_in(result)
+fn Prose.amounts_of_money(self, kept: [Span]) -> List<Span> {
+  claim @has_money_in(result, kept)
 
   @amounts()
     .filter(
       ((start, end)) => @currency_before(start) is not none or @currency_after(end) is not none
     )
-    .map(((start, end)) => @span(start, end))
+    .flat_map(((start, end)) => @pieces_of(start, end, kept))
+}
+
+// Returns an amount without its words that are kept. A "to" beside those no longer joins a range.
+fn Prose.pieces_of(self, start: Int, end: Int, kept: [Span]) -> List<Span> {
+  require 0 <= start < end <= @words.size
+  claim every at in start..end { @is_inside(at, result) or @is_let_off(at, kept) }
+
+  var pieces = List<Span>(), from = start
+  for at in start..end {
+    invariant start <= from <= at
+    invariant every done in start..from { @is_inside(done, pieces) or @is_let_off(done, kept) }
+
+    is_beside = @words[at].key == "to" and (@begins_in(at - 1, kept) or @begins_in(at + 1, kept))
+    if is_beside or @begins_in(at, kept) {
+      if from < at { pieces.push(@span(from, at)) }
+      from = at + 1
+    }
+  }
+
+  if from < end { pieces.push(@span(from, end)) }
+  pieces
+}
+
+// Returns whether a word begins in one of `spans`, which are in order.
+fn Prose.begins_in(self, at: Int, spans: [Span]) -> Bool {
+  claim if result { @is_kept(at, spans) }
+
+  word = @words.get(at) else return false
+  spans.get(spans.partition_point(span => span.end <= word.start)) is some(span)
+    and span.start <= word.start < span.end
+}
+
+// Returns the position of the first word that begins at a byte offset or after it.
+fn Prose.word_from(self, offset: Size) -> Int {
+  @words.partition_point(word => word.start < offset)
 }
 
 // Returns each number that has three or more digits, or a scale. Those in a range are judged one by
@@ -227,6 +279,12 @@ fn Prose.continues_number(self, at: Int) -> Bool {
   gap.char_count() == 1 and gap is not "-" | "–"
 }
 
+// Returns whether a word is more digits of the number before it, or its scale.
+fn Prose.extends_number(self, at: Int) -> Bool {
+  @continues_number(at)
+    or ((@is_scale(at) or @is_hyphened_scale(at)) and (@is_digits(at - 1) or @is_scale(at - 1)))
+}
+
 fn is_sign(c: Char) -> Bool { unicode.category(c) == :currency_symbol }
 
 fn Prose.currency_count(self) -> Int {
@@ -259,13 +317,13 @@ fn Prose.currency_after(self, end: Int) -> Int? {
 
 // ## The rules, for the claims
 
-// Each amount that's beside a currency is gone. A text about fees comes with its details, and also
-// loses each run of three digits that's outside them.
-pub spec fn is_blanked(text: Str, blanked: Str, fee_details: [Span]?) -> Bool {
+// Each amount that's beside a currency is gone, apart from what's kept. A text about fees comes
+// with its details, and also loses each run of three digits that's outside them.
+pub spec fn is_blanked(text: Str, blanked: Str, fee_details: [Span]?, kept: [Span]) -> Bool {
   any prices: List<Span> {
     has_blanks_for(text, blanked, prices)
       and Prose(text) returns _
-      and Prose(text).has_money_in(prices)
+      and Prose(text).has_money_in(prices, kept)
       and if fee_details is some(details) {
         without(text, details) returns _
           and Prose(without(text, details)) returns _
@@ -293,9 +351,20 @@ spec fn Prose.is_inside(self, at: Int, spans: [Span]) -> Bool {
     and any span in spans { span.start <= word.start and word.end <= span.end }
 }
 
-spec fn Prose.has_money_in(self, prices: [Span]) -> Bool {
+spec fn Prose.is_kept(self, at: Int, kept: [Span]) -> Bool {
+  @words.get(at) is some(word) and covers(kept, word.start)
+}
+
+spec fn Prose.is_let_off(self, at: Int, kept: [Span]) -> Bool {
+  @is_kept(at, kept)
+    or (@words.get(at) is some(word)
+      and word.key == "to"
+      and (@is_kept(at - 1, kept) or @is_kept(at + 1, kept)))
+}
+
+spec fn Prose.has_money_in(self, prices: [Span], kept: [Span]) -> Bool {
   @amounts() returns _ and every (start, end) in @amounts() {
-    is_taken = every at in start..end { @is_inside(at, prices) }
+    is_taken = every at in start..end { @is_inside(at, prices) or @is_let_off(at, kept) }
     (if @currency_before(start) returns some(_) { is_taken })
       and (if @currency_after(end) returns some(_) { is_taken })
   }

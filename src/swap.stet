@@ -82,6 +82,24 @@ fn Swap.edits_for(self, text: Str) -> List<Edit> {
   swaps
 }
 
+// Returns where `apply` would swap the previous client's address.
+pub fn Swap.addresses(self, text: Str) -> List<Span> {
+  claim @are_addresses(text, result)
+
+  var found = List<Span>(), settled = 0
+  for seen in @known.sightings(text) {
+    if seen.start >= settled
+        and @known.entries[seen.mention.index].owner == :address
+        and @replacement(text, seen) is not none {
+      found.push(Span { start: seen.start, end: seen.end })
+    }
+
+    settled = max(settled, seen.end)
+  }
+
+  found
+}
+
 // Fills in the blanks that an earlier clone left.
 fn Swap.with_details(self, text: Str) -> Text {
   text
@@ -220,6 +238,17 @@ pub spec fn Swap.is_swapped(self, text: Str, cloned: Str) -> Bool {
       swapped.bytes == edits.edited(text.bytes, swaps)
         and @with_details(swapped) returns _
         and @with_details(swapped) == cloned
+    }
+  }
+}
+
+pub spec fn Swap.are_addresses(self, text: Str, spans: [Span]) -> Bool {
+  every span in spans {
+    @known.sightings(text) returns _ and any seen in @known.sightings(text) {
+      @known.entries.get(seen.mention.index) is some(entry)
+        and entry.owner == :address
+        and span.start == seen.start
+        and span.end == seen.end
     }
   }
 }
