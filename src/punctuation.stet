@@ -13,7 +13,11 @@ pub fn plain(c: Char) -> Char {
 // Returns whether a character between two words is punctuation. A tab or a line break is.
 pub fn is_mark(c: Char) -> Bool { plain(c) != ' ' and not is_invisible(c) }
 
-pub fn is_hyphen(gap: Str) -> Bool { only_mark(gap) == '-' }
+pub fn is_hyphen(gap: Str) -> Bool {
+  claim result == is_bare_hyphen(gap)
+
+  only_mark(gap) == '-'
+}
 
 // A text may leave these out of a name.
 fn is_optional(c: Char) -> Bool { plain(c) is '\'' | '.' | '-' }
@@ -25,6 +29,8 @@ pub fn can_close(gap: Str) -> Bool {
 
 // If just one character of a gap can be seen, returns its plain form.
 pub fn only_mark(gap: Str) -> Char? {
+  claim (result == '-') == is_bare_hyphen(gap)
+
   var only: Char? = none
   for c in gap.chars {
     if is_invisible(c) { continue }
@@ -61,4 +67,12 @@ fn reversed(text: Str) -> Text {
   var backwards = ""
   for c in reverse text.char_list() { backwards.push_char(c) }
   backwards
+}
+
+// ## The rules, for the claims
+
+// All that can be seen is one hyphen. A space can be seen.
+pub spec fn is_bare_hyphen(gap: Str) -> Bool {
+  seen = gap.chars.filter(c => Int(c) < 128 or not unicode.is_default_ignorable(c))
+  seen.size == 1 and seen[0] is '-' | '\u{2010}' | '\u{2011}'
 }

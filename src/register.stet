@@ -255,7 +255,7 @@ pub fn Register.work<T>(self, text: Str, limit: Int) -> Int? {
 // The name is there, and only spaces, a bare hyphen or its own punctuation show between its words.
 spec fn Register.is_whole<T>(self, text: Passage, mention: Mention) -> Bool {
   @finder.occurs(text, mention) and every at in mention.start + 1..mention.end {
-    punctuation.only_mark(text.gaps[at]) == '-' or every c in text.gaps[at].chars {
+    punctuation.is_bare_hyphen(text.gaps[at]) or every c in text.gaps[at].chars {
       punctuation.plain(c) == ' '
         or (Int(c) >= 128 and unicode.is_default_ignorable(c))
         or @entries[mention.index].marks.has(

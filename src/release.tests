@@ -40,6 +40,15 @@ test "a permitted name isn't flagged, and nor is another name inside it" {
   })
 }
 
+test "only a bare hyphen lets a longer name hide a shorter one" {
+  with_server(() => {
+    (_, logistics) = (new_client("Acme Bank", aliases: ["Acme"]), new_client("Acme Logistics"))
+    expect firm.flags(admin(), new_proposal(admin(), logistics, "Acme - Logistics"))
+      == ["client_name Acme"]
+    expect firm.flags(admin(), new_proposal(admin(), logistics, "Acme-Logistics")).is_empty()
+  })
+}
+
 test "a case study is flagged once its version isn't allowed, even with no name in it" {
   with_server(() => {
     (ann, acme) = (hire("Ann Lee").calls, new_client("Acme", "named"))
