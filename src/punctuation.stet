@@ -58,15 +58,27 @@ pub fn prefix_size(own: Str, text: Str) -> Size? {
   size
 }
 
+// Does the same for the end of `text`.
 pub fn suffix_size(own: Str, text: Str) -> Size? {
-  ending = text.last_bytes(3 * own.size)  // A mark's other forms take three bytes for its one.
-  prefix_size(reversed(own), reversed(ending))
-}
+  claim if result is some(size) {
+    text.slice(text.size - size, text.size) is some(ending) and is_drawn_from(ending, own)
+  }
 
-fn reversed(text: Str) -> Text {
-  var backwards = ""
-  for c in reverse text.char_list() { backwards.push_char(c) }
-  backwards
+  var start = text.size
+  marks = own.char_list()
+  for at, c in reverse marks {
+    invariant text.slice(start, text.size) is some(ending)
+      and ending.chars.remaining().size <= marks.size - at
+      and is_drawn_from(ending, own)
+
+    if text[..start].chars.next_back() is some(next) and plain(next) == plain(c) {
+      start -= next.utf8_size()
+    } else if not is_optional(c) {
+      return none
+    }
+  }
+
+  text.size - start
 }
 
 // ## The rules, for the claims
@@ -75,4 +87,11 @@ fn reversed(text: Str) -> Text {
 pub spec fn is_bare_hyphen(gap: Str) -> Bool {
   seen = gap.chars.filter(c => Int(c) < 128 or not unicode.is_default_ignorable(c))
   seen.size == 1 and seen[0] is '-' | '\u{2010}' | '\u{2011}'
+}
+
+// `written` has only characters that `own` has, in any of their forms, and is no longer.
+pub spec fn is_drawn_from(written: Str, own: Str) -> Bool {
+  written.chars.remaining().size <= own.chars.remaining().size and every c in written.chars {
+    any mark in own.chars { plain(mark) == plain(c) }
+  }
 }

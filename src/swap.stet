@@ -174,7 +174,7 @@ fn Details.look_for(edit self, known: Register<Meaning>, text: Str) {
 // Takes in the signs that a name begins or ends with, as in "£ Stretcher". A bracket that has no
 // partner in the name is the text's, as in "(for Acme UK)".
 fn whole_span(text: Str, seen: Sighting, spelling: Str) -> Span {
-  claim surrounds(result, seen, spelling)
+  claim surrounds(text, result, seen, spelling)
 
   start = seen.start - opening_size(spelling, text[..seen.start])
   end = seen.end + closing_size(spelling, text[seen.end..])
@@ -191,7 +191,7 @@ fn whole_span(text: Str, seen: Sighting, spelling: Str) -> Span {
 }
 
 fn opening_size(spelling: Str, before: Str) -> Size {
-  claim result == 0 or begins_with_sign(spelling)
+  claim result == 0 or is_opening(before, before.size - result, before.size, spelling)
 
   opening = spelling[..words_of(spelling).start].trim_start()
   if opening.is_empty() { 0 } else { punctuation.suffix_size(opening, before) else 0 }
@@ -261,28 +261,33 @@ spec fn Swap.are_the_edits(self, text: Str, swaps: [Edit]) -> Bool {
 // Each edit swaps a name or a detail, and each that's sure is swapped unless another runs into it.
 spec fn Swap.are_edits_for(self, text: Str, sightings: [Sighting], swaps: [Edit]) -> Bool {
   (every made in swaps {
-    any seen in sightings { @replaces(made, seen) }
+    any seen in sightings { @replaces(text, made, seen) }
   })
     and every at, seen in sightings {
       if @is_sure(text, seen) and every earlier in 0..at { sightings[earlier].end <= seen.start } {
-        any made in swaps { @replaces(made, seen) }
+        any made in swaps { @replaces(text, made, seen) }
       }
     }
 }
 
-spec fn Swap.replaces(self, made: Edit, seen: Sighting) -> Bool {
+spec fn Swap.replaces(self, text: Str, made: Edit, seen: Sighting) -> Bool {
   @known.entries.get(seen.mention.index) is some(entry)
-    and surrounds(made.span, seen, entry.spelling)
+    and surrounds(text, made.span, seen, entry.spelling)
     and @is_counterpart(seen, made.text)
 }
 
-spec fn surrounds(span: Span, seen: Sighting, spelling: Str) -> Bool {
-  (span.start == seen.start or (span.start < seen.start and begins_with_sign(spelling)))
+spec fn surrounds(text: Str, span: Span, seen: Sighting, spelling: Str) -> Bool {
+  (span.start == seen.start or is_opening(text, span.start, seen.start, spelling))
     and span.end >= seen.end
 }
 
-spec fn begins_with_sign(spelling: Str) -> Bool {
-  words_of(spelling) returns _ and words_of(spelling).start > 0
+// This stretch of the text has only the signs that the name is registered with before its first
+// word.
+spec fn is_opening(text: Str, start: Int, end: Int, spelling: Str) -> Bool {
+  words_of(spelling) returns _
+    and spelling.slice(0, words_of(spelling).start) is some(signs)
+    and text.slice(start, end) is some(taken)
+    and punctuation.is_drawn_from(taken, signs.trim_start())
 }
 
 spec fn Swap.is_sure(self, text: Str, seen: Sighting) -> Bool {

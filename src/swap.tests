@@ -111,6 +111,12 @@ test "a swap takes all of a name's own punctuation, and none of the text's" {
   }
 }
 
+test "a swap takes nothing else that's before a name" {
+  (previous, globex) = (client(1, "(RED)"), client(2, "Globex"))
+  expect between(previous, globex, [previous, globex]).apply("We thank (RED) today")
+    == "We thank Globex today"
+}
+
 test "a sign between two names goes with just one of them" {
   (previous, globex) = (client(1, "*Red*"), client(2, "Globex"))
   expect between(previous, globex, [previous, globex]).apply("*Red*Red*") == "GlobexGlobex"
