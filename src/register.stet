@@ -277,6 +277,35 @@ spec fn Register.counts<T>(self, text: Passage, mention: Mention) -> Bool {
   }
 }
 
+// Whatever unconfirmed names are registered, an owner is named if one of its names is in the text
+// and isn't inside a confirmed one. This goes from the longest names down to those of `size` words.
+pub proof fn only_confirmed_names_hide<T: Key>(known: Register<T>, text: Passage, size: Int) {
+  claim every mention: Mention {
+    if known.finder.occurs(text, mention)
+        and mention.end - mention.start >= size
+        and not known.is_inside_confirmed(text, mention) {
+      any named: Mention {
+        known.counts(text, named)
+          and known.entries[named.index].owner == known.entries[mention.index].owner
+      }
+    }
+  }
+
+  decreases text.words.size + 1 - size
+
+  if size <= text.words.size { only_confirmed_names_hide(known, text, size + 1) }
+}
+
+spec fn Register.is_inside_confirmed<T>(self, text: Passage, mention: Mention) -> Bool {
+  any outer: Mention {
+    @finder.occurs(text, outer)
+      and not @unconfirmed.has(@entries[outer.index].owner)
+      and outer.start <= mention.start
+      and mention.end <= outer.end
+      and outer.end - outer.start > mention.end - mention.start
+  }
+}
+
 // `furthest` is up to date with the names that begin before `start`.
 spec fn Register.is_furthest<T: Copy + Owned>(
   self,

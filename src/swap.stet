@@ -29,6 +29,8 @@ pub fn between(previous: Client, new: Client, all_clients: [Client]) -> Swap {
       has_names(known, previous)
     }
 
+    invariant every entry in known.entries { entry.owner != :address }
+
     known.add_all(client.names(), meaning_of(client, previous, new))
   }
 
@@ -216,10 +218,16 @@ fn starts_sentence(text: Str) -> Bool {
 
 // ## The rules, for the claims
 
-// It looks for each of the previous client's names and details, and puts in the new one's.
+// It looks for each of the previous client's names and details, and puts in the new one's. Nothing
+// else is taken for an address.
 pub spec fn Swap.is_between(self, previous: Client, new: Client, all_clients: [Client]) -> Bool {
   @new == new
     and @is_same_client == (previous.id == new.id)
+    and (every entry in @known.entries {
+      if entry.owner == :address {
+        previous.id != new.id and previous.address is some(address) and entry.spelling == address
+      }
+    })
     and if previous.id != new.id and all_clients.has(previous) {
       has_names(@known, previous)
         and (if previous.contact is some(contact) { @known.lists(contact, :contact) })
