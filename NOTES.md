@@ -1,14 +1,7 @@
 # Notes
 
 ## Open questions
-- **Should a clone remember more than its previous client's current details?** A former contact isn't
-  flagged. Nor is a `leftover_name` once that clone is cloned again, even for the same client.
-- **Is a space after a name's own mark added punctuation?** Taken as no, so a permitted Acme.Next hides
-  Acme in "We advised Acme. Next, we…".
-- **Is an address swapped if it has gained an apostrophe or full stops?** The owner calls that "added
-  punctuation under today's rules", so it's swapped, as it is over several lines. A name isn't.
-- **Is "Mark's" the previous client Mark, or the registered name Marks?** It's found as both, so it
-  isn't swapped, and is flagged.
+None.
 
 ## Rules that must always hold
 1. A proposal is never released while its text has another client's name or alias, unless that
@@ -44,6 +37,8 @@
 - A longer name doesn't hide a shorter one if the text has added punctuation to it, as in "Acme.
   Logistics" or "Acme - Logistics". A bare hyphen isn't counted. The name's own punctuation is, if it's
   in another place, so "Acme. Co-founders" isn't just Acme Co. So is a tab or a line break.
+- A space after a name's own mark isn't added punctuation, so a permitted Acme.Next hides Acme in "We
+  advised Acme. Next, we…".
 - A name or an alias belongs to one client. A renamed client keeps its former name as an alias.
 - A new client allows no reuse. A client needs no permission to be told about itself.
 
@@ -54,6 +49,8 @@
 - A name isn't swapped if it's in lower case (unless it's registered that way) or has added
   punctuation. It's flagged instead. An ordinary word with a capital can't be told from the name, and
   is swapped.
+- "Mark's" is flagged and isn't swapped, if Mark is the previous client and Marks is registered too.
+- An address is swapped even if it has gained an apostrophe or full stops, or is over several lines.
 - A swap takes the signs that the name begins or ends with, as in (RED) or Acme Inc. It leaves a bracket
   that has no partner in the name, a full stop that ends the sentence, and the apostrophe of "'s".
 - Only the previous client's current contact and address are swapped or flagged, when written in full.
