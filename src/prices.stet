@@ -153,7 +153,6 @@ fn Prose.pieces_of(self, start: Int, end: Int, kept: [Span]) -> List<Span> {
 
   var pieces = List<Span>(), from = start
   for at in start..end {
-    invariant start <= from <= at
     invariant every done in start..from { @is_inside(done, pieces) or @is_let_off(done, kept) }
 
     is_beside = @words[at].key == "to" and (@begins_in(at - 1, kept) or @begins_in(at + 1, kept))

@@ -89,6 +89,7 @@ pub fn Register.sightings<T: Copy + Owned>(self, text: Str) -> List<Sighting> {
   passage = Passage(text)
   var found = List<Sighting>(), furthest = Furthest<T>()
   for start in 0..passage.words.size {
+    // This is why `visible_at` needn't look back at the earlier words.
     invariant @is_furthest(furthest, passage, start)
     invariant every seen in found {
       @counts(passage, seen.mention) and @describes(passage, seen) and seen.mention.start < start
