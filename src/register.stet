@@ -73,7 +73,8 @@ fn Register.add_phrase<T>(edit self, take phrase: names.Phrase, take entry: Entr
 pub data Sighting { mention: Mention, start: Size, end: Size, is_broken: Bool }
 
 // Returns the names in `text`, in order. A broken one doesn't hide those inside it, so "We advised
-// Acme. Logistics was hard." has both Acme Logistics and Acme.
+// Acme. Logistics was hard." has both Acme Logistics and Acme. Nor does an unconfirmed one hide
+// another owner's.
 pub fn Register.sightings<T: Copy + Owned>(self, text: Str) -> List<Sighting> {
   claim every seen in result {
     @counts(Passage(text), seen.mention) and @describes(Passage(text), seen)

@@ -66,6 +66,15 @@ def largest_fee_sections(acme, apex):
     assert outgrown["code"] == "too_long"
 
 
+def largest_addresses():
+    previous = call("POST", "/clients", {"name": "Umbrella", "address": "140 Mill Road"}, 201)["id"]
+    new = call("POST", "/clients", {"name": "Wonka", "address": "9 Elm St"}, 201)["id"]
+    filler = "£5,000 to 140 Mill Road, "
+    clone = call("POST", full_proposal(previous, filler, "") + "/clone", {"client_id": new}, 201)
+    expected = "£[price] to 9 Elm St, " * (MAX_TEXT // len(filler.encode()))
+    assert [part["text"].rstrip() for part in clone["parts"]] == [expected.rstrip()] * MAX_PARTS
+
+
 def largest_library(acme):
     text = "\x01" * MAX_TEXT  # Each of these takes six bytes in JSON.
     study = {"heading": "é" * 200, "text": text, "anonymous_heading": "é" * 200, "anonymous_text": text}
@@ -108,6 +117,7 @@ try:
     released = largest_proposals(acme, apex)
     largest_respelled_names(apex)
     largest_fee_sections(acme, apex)
+    largest_addresses()
     largest_library(acme)
 
     before = call("GET", released)
