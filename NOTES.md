@@ -1,11 +1,14 @@
 # Notes
 
 ## Open questions
-None.
+1. Should a client's name or alias that's also its detail be swapped inside a longer staff name, as
+   Morgan is in "Sam Morgan"? Today it's left alone as a detail, and is still flagged as a name.
+2. Should a released proposal still show the flags that its partner accepted? Today it doesn't.
 
 ## Rules that must always hold
 1. A proposal is never released while its text has another client's name or alias, unless that
-   client allows named reuse. Nothing that a consultant registers changes that.
+   client allows named reuse. Nothing that a consultant registers changes that, and nor does any detail or
+   acceptance.
 2. A case study is only cloned or released in a version that its client allows.
 3. Prices, private comments and confidential sections never travel with a clone, even one for the
    same client. That includes every number that README.md's rule for fees counts as a price.
@@ -18,6 +21,9 @@ None.
 8. Someone who has left, been demoted or had their token replaced can't use the access that they lost,
    even in a request whose body was still arriving.
 9. No token that a partner made for someone else works once that partner has left or been demoted.
+10. No proposal is released with an earlier client's detail, current or former, in its title or
+    sections, unless README.md's rules excuse it or the partner accepted its flag. That holds however
+    many clones lie between.
 
 ## Other rules
 **Names**
@@ -33,7 +39,7 @@ None.
 - A name that's an ordinary word, such as Target, blocks every other client's release. There's no
   override, but a partner can register a longer name in its place.
 - A name inside a longer one is hidden, so "Acme Logistics" isn't also read as Acme. An unconfirmed
-  client's names still hide its own, and the previous client's contact or address in its clones.
+  client's names still hide its own. They also keep a detail from being swapped, which is then flagged.
 - A longer name doesn't hide a shorter one if the text has added punctuation to it, as in "Acme.
   Logistics" or "Acme - Logistics". A bare hyphen isn't counted. The name's own punctuation is, if it's
   in another place, so "Acme. Co-founders" isn't just Acme Co. So is a tab or a line break.
@@ -41,6 +47,17 @@ None.
   advised Acme. Next, we…".
 - A name or an alias belongs to one client. A renamed client keeps its former name as an alias.
 - A new client allows no reuse. A client needs no permission to be told about itself.
+
+**Details**
+- A pair is taken away only if it's no longer among the contact, the address and `details`. A former
+  detail that comes back stays on both lists.
+- A contact or an address needn't have a letter or a digit. It still joins the former details.
+- Each way that a detail is written in a text has its own flag, so accepting "falcon" leaves "Falcon".
+- Whatever has added punctuation excuses no shorter detail, so "Priya. Shah" isn't Priya Shah's name.
+- A detail is the same as a name or another detail where both are found on the same words.
+- Of two details that overlap in a text, the longer is the one with more letters and digits.
+- A detail that's also a client's name or another client's alias is swapped, or left, as that name.
+- An alias that's several details is swapped by the first of their labels that the new client has.
 
 **Clones**
 - "No reuse" covers a client's name and case studies, and doesn't forbid cloning its proposals.
@@ -53,13 +70,14 @@ None.
 - An address is swapped even if it has gained an apostrophe or full stops, or is over several lines.
 - A swap takes the signs that the name begins or ends with, as in (RED) or Acme Inc. It leaves a bracket
   that has no partner in the name, a full stop that ends the sentence, and the apostrophe of "'s".
-- Only the previous client's current contact and address are swapped or flagged, when written in full.
-  If the new client lacks one, a blank takes its place. One that the two clients share isn't flagged.
+- Only the previous client's details are swapped. Those of the clients before it are flagged.
+- Nothing is swapped inside a blank, so a detail such as "office" leaves `[client office]` whole.
 - A number beside a currency's sign, or a common currency's code or name, becomes `[price]` in the
   title and the sections. Only spaces, asterisks or a hyphen may be between them, or a colon after the
   currency. A tab, a line break or a bracket parts them.
 - An address is inside a longer number if its first or last word shares a number's digits or scale,
   as in "£1,140 Mill Road", "£1 140 Mill Road" or "Mill Road 140k EUR". The end of a range isn't.
+- An address that reads as an amount is blanked if another detail or a staff name stops its swap.
 - In a price, invisible characters don't count, and nor does a mark's form. That covers full-width
   marks, Arabic separators, and a minus sign or a figure dash for a hyphen.
 - Under the rule for fees, the ends of a range are separate numbers, so "10-20 days" stays. They share
