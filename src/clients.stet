@@ -1,5 +1,6 @@
-// The register of clients: the names that each goes by, and what reuse it allows.
+// The register of clients: the names that each goes by, its details, and what reuse it allows.
 import error
+import format
 import json { Json }
 import sql { Row }
 import server/db { Page, Tx }
@@ -8,6 +9,7 @@ import server/row
 import server/row_ids { Id }
 import server/verbs { Verbs }
 import ./access { Clients, Colleague, Login, Partner }
+import ./details { Detail }
 import ./fields { Name, Paging }
 import ./words
 
@@ -36,16 +38,54 @@ pub fn Client.names(self) -> List<Name> { [@name] + @aliases }
 
 pub fn Client.details(self) -> List<Name> { [@contact, @address].filter_map(detail => detail) }
 
+// The contact and the address count as the first details.
+pub fn Client.first_details(self) -> List<Detail> {
+  var first = List<Detail>()
+  if @contact is some(text) { first.push(Detail { label: "contact", text }) }
+  if @address is some(text) { first.push(Detail { label: "address", text }) }
+  first
+}
+
+// A client with its two lists of details.
+pub data Profile is Json, Row {
+  client: format.Flat<Client>,
+  details: json.AsText<List<Detail>>,
+  former_details: json.AsText<List<Detail>>,
+}
+
+pub Profile is row_ids.Searchable {
+  skip details
+  skip former_details
+}
+
+pub fn Profile.new(take client: Client, current: [Detail] = [], former: [Detail] = []) -> Profile {
+  Profile {
+    client: format.Flat(client),
+    details: json.AsText(copy current),
+    former_details: json.AsText(copy former),
+  }
+}
+
+pub fn Profile.current_details(self) -> List<Detail> {
+  @client.value.first_details() + @details.value
+}
+
+pub fn Profile.all_details(self) -> List<Detail> { @current_details() + @former_details.value }
+
+// This leaves the lists of details unread, so that they can't slow the list of affected drafts.
 pub fn load_all(colleague: Colleague, edit tx: Tx) -> List<Client> {
-  tx.all<Client>("select * from {access.clients(colleague)} order by id")
+  tx.all<Client>("""
+    select id, name, aliases, contact, address, reuse, is_confirmed
+    from {access.clients(colleague)} order by id
+    """)
 }
 
-fn list_clients(colleague: Colleague, paging: Paging) -> Page<Client> {
-  db.page<Client>(access.clients(colleague), "id", paging.page())
+fn list_clients(colleague: Colleague, paging: Paging) -> Page<Profile> {
+  db.page<Profile>(access.clients(colleague), "id", paging.page())
 }
 
-fn show_client(colleague: Colleague, id: Id<Clients>) -> Client {
-  error.found(db.find<Client>(access.clients(colleague), id))
+fn show_client(colleague: Colleague, id: Id<Clients>) -> Profile {
+  error.found(db.find<Profile>(access.clients(colleague), id))
 }
 
 // A serializable release could still commit after a withdrawal had been answered, on what it read
@@ -61,27 +101,39 @@ fn begin_change(colleague: Colleague, edit tx: Tx) {
 }
 
 const max_aliases = 50
+const max_details = 50
+const max_former_details = 200
 
-data NewClient is Json { name: Name, aliases: List<Name> = [], contact: Name?, address: Name? }
-
-// A new client allows no reuse until a partner says otherwise.
-fn add_client(colleague: Colleague, edit tx: Tx, new: NewClient) -> Created<Client> {
-  begin_change(colleague, edit tx)
-  client = row.required(tx.execute_one<Client>("""
-    insert into {access.new_clients(colleague)} (name, aliases, contact, address, is_confirmed)
-    values (
-      {new.name}, {new.aliases}::text[], {new.contact}, {new.address}, {colleague.is_partner()})
-    returning *
-    """))
-  register_names(colleague, edit tx, client)
-  Created(client)
+data NewClient is Json {
+  name: Name,
+  aliases: List<Name> = [],
+  contact: Name?,
+  address: Name?,
+  details: List<Detail> = [],
 }
 
-data ClientDetails is Json {
+// A new client allows no reuse until a partner says otherwise.
+fn add_client(colleague: Colleague, edit tx: Tx, new: NewClient) -> Created<Profile> {
+  begin_change(colleague, edit tx)
+  added = row.required(tx.execute_one<Profile>("""
+    insert into {access.new_clients(colleague)} (name, aliases, contact, address, details, is_confirmed)
+    values (
+      {new.name}, {new.aliases}::text[], {new.contact}, {new.address}, {json.AsText(new.details)},
+      {colleague.is_partner()})
+    returning *
+    """))
+  check_details(added, new.details)
+  register_names(colleague, edit tx, added.client.value)
+  Created(added)
+}
+
+data Editable is Json {
   name: Name,
   aliases: List<Name>,
   contact: Name?,
   address: Name?,
+  details: List<Detail>,
+  former_details: List<Detail>,
   reuse: Reuse,
   is_confirmed: Bool,
 }
@@ -90,32 +142,55 @@ fn change_client(
   partner: Partner,
   edit tx: Tx,
   id: Id<Clients>,
-  patch: http.Patch<ClientDetails>,
-) -> Client {
+  patch: http.Patch<Editable>,
+) -> Profile {
   colleague = partner.colleague
   begin_change(colleague, edit tx)
   clients = access.clients_to_manage(partner)
-  before = error.found(tx.find<Client>(clients, id))
-  ClientDetails { name, aliases, contact, address, reuse, is_confirmed } = patch.applied_to(
-    ClientDetails {
-      name: before.name,
-      aliases: before.aliases,
-      contact: before.contact,
-      address: before.address,
-      reuse: before.reuse,
-      is_confirmed: before.is_confirmed,
-    }
-  )
+  stored = error.found(tx.find<Profile>(clients, id))
+  before = stored.client.value
+  new = patch.applied_to(Editable {
+    name: before.name,
+    aliases: before.aliases,
+    contact: before.contact,
+    address: before.address,
+    details: stored.details.value,
+    former_details: stored.former_details.value,
+    reuse: before.reuse,
+    is_confirmed: before.is_confirmed,
+  })
 
-  // Old proposals still have the former name in them, so it stays registered.
+  // Old proposals still have the former name and details in them, so those stay registered.
+  Editable { name, aliases, contact, address, reuse, is_confirmed, .. } = new
   var after = Client { id, name, aliases, contact, address, reuse, is_confirmed }
   if name != before.name { after.aliases.push_unique(before.name) }
+  current = after.first_details() + new.details
+  former = details.retired(new.former_details, stored.current_details(), current)
+  changed = Profile(after, new.details, former)
 
-  tx.save(clients, before, after)
+  // A former contact may have no letter, which mustn't stop a later change.
+  brought = new.former_details.filter(detail => not stored.former_details.value.has(detail))
+  check_details(changed, new.details + brought)
+  tx.save(clients, stored, changed)
 
   // Two names that were registered apart may be read as one today, which mustn't stop a withdrawal.
   if after.names() != before.names() { register_names(colleague, edit tx, after) }
-  after
+  changed
+}
+
+fn check_details(profile: Profile, given: [Detail]) {
+  error.check(
+    profile.details.value.size <= max_details,
+    "A client has at most {max_details} details.",
+  )
+  error.check(
+    profile.former_details.value.size <= max_former_details,
+    "A client has at most {max_former_details} former details.",
+  )
+  error.check(
+    given.all(detail => words.keys(detail.text).any(key => not key.is_empty())),
+    "A detail needs a letter or a digit.",
+  )
 }
 
 // A name belongs to one client, or a mention of it couldn't be told from a mention of the other.

@@ -166,5 +166,13 @@ pub Migrations is db.Schema {
           where maker.id = person.token_maker_id and maker.role = 'partner' and not maker.has_left)
         """,
     ),
+    db.step(
+      "record_details",
+      """
+        alter table client
+          add details jsonb not null default '[]',
+          add former_details jsonb not null default '[]'
+        """,
+    ),
   ]
 }

@@ -2,6 +2,7 @@
 import json
 import keys { FakeKeys }
 import server/scenarios { Reply, TestClient, as_user }
+import ./details { Detail }
 
 const admin_token: Str = "the admin's token for tests"
 
@@ -38,6 +39,48 @@ pub fn new_client(name: Str, reuse: Str = "none", aliases: [Str] = []) -> Int {
 pub fn set_reuse(client: Int, reuse: Str) {
   expect admin().patch("/clients/{client}", json.object().put("reuse", reuse).finish()).status()
     == 200
+}
+
+// Reads pairs such as "sponsor: Derek Hale".
+pub fn pairs(written: [Str]) -> List<Detail> {
+  written.map(pair => {
+    (label, text) = pair.cut_text(": ")
+    Detail { label, text: text else panic("a pair has a colon") }
+  })
+}
+
+pub fn set_details(client: Int, written: [Str], list: Str = "details") {
+  body = json.object().put(list, pairs(written)).finish()
+  expect admin().patch("/clients/{client}", body).status() == 200
+}
+
+pub const northwind_details: List<Str> = [
+  "short name: Northwind",
+  "first name: Priya",
+  "sponsor: Derek Hale",
+  "programme: Project Falcon",
+  "programme: Falcon",
+  "phone: 0113 496 0000",
+  "office: Room 400",
+]
+
+// Hires Priya Shah, and returns Northwind, Harbour and Globex, none of which allows reuse.
+pub fn three_clients() -> (Int, Int, Int) {
+  _ = hire("Priya Shah")
+  northwind = json.object()
+    .put("name", "Northwind Building Society")
+    .put("aliases", ["Northwind"])
+    .put("contact", "Priya Raman")
+    .put("details", pairs(northwind_details))
+  harbour = json.object()
+    .put("name", "Harbour Health Trust")
+    .put("contact", "Tom Okafor")
+    .put("details", pairs(["short name: Harbour", "first name: Tom", "programme: Project Tide"]))
+  (
+    admin().post("/clients", northwind.finish()).int_at("id"),
+    admin().post("/clients", harbour.finish()).int_at("id"),
+    new_client("Globex"),
+  )
 }
 
 pub fn new_study(client: Int, named: Str, anonymous: Str? = none) -> Int {
