@@ -171,7 +171,7 @@ pub type Proposals {}
 
 Proposals is tables.Shared {
   name = "proposal"
-  fixed = ["client_id", "author_id"]
+  fixed = ["client_id", "author_id", "earlier_client_ids"]
 }
 
 pub Proposals is row_ids.Table {
@@ -200,10 +200,13 @@ pub fn start_draft(
   title: Str,
   source_id: Id<Proposals>? = none,
   source_client_id: Id<Clients>? = none,
+  earlier_client_ids: [Id<Clients>] = [],
 ) -> Draft {
   id = row.required(tx.execute_one<Id<Proposals>>("""
-    insert into {Proposals.rows()} (client_id, author_id, title, source_id, source_client_id)
-    values ({client_id}, {author.id}, {title}, {source_id}, {source_client_id})
+    insert into {Proposals.rows()} (
+      client_id, author_id, title, source_id, source_client_id, earlier_client_ids)
+    values (
+      {client_id}, {author.id}, {title}, {source_id}, {source_client_id}, {earlier_client_ids}::bigint[])
     returning id
     """))
   Draft { id }

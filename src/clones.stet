@@ -45,7 +45,7 @@ fn clone(colleague: Colleague, edit tx: Tx, id: Id<Proposals>, new: NewClone) ->
   }
 
   // Its title is the one that was asked for, or else the source's, blanked and swapped.
-  claim before access.start_draft(_, _, reader, saved_title, _, _) {
+  claim before access.start_draft(_, _, reader, saved_title, _, _, _) {
     reader == new.client_id and any load_carrier(_, _, from, to) returned loaded {
       is_source(from, id)
         and to == reader
@@ -54,6 +54,13 @@ fn clone(colleague: Colleague, edit tx: Tx, id: Id<Proposals>, new: NewClone) ->
         } else {
           loaded.is_title_from(from.title, saved_title)
         }
+    }
+  }
+
+  // It remembers every other client that its source was for, or had been for.
+  claim before access.start_draft(_, _, reader, _, _, _, remembered) {
+    any proposals.find(_, _, asked) returned found {
+      asked == id and are_earlier_clients(remembered, found, reader)
     }
   }
 
@@ -78,7 +85,16 @@ fn clone(colleague: Colleague, edit tx: Tx, id: Id<Proposals>, new: NewClone) ->
   source = proposals.find(colleague, edit tx, id)
   carrier = load_carrier(colleague, edit tx, source, new.client_id)
   title = new.title else Name.of(carrier.carry_title(source.title)) else fail too_long()
-  draft = access.start_draft(colleague, edit tx, new.client_id, title, source.id, source.client_id)
+  earlier = earlier_clients(source, new.client_id)
+  draft = access.start_draft(
+    colleague,
+    edit tx,
+    new.client_id,
+    title,
+    source.id,
+    source.client_id,
+    earlier,
+  )
 
   var added = List<PartView>(), changes = List<ChangedPart>()
   originals = parts.load(colleague, edit tx, source.id)
@@ -96,6 +112,13 @@ fn clone(colleague: Colleague, edit tx: Tx, id: Id<Proposals>, new: NewClone) ->
   proposal = proposals.find(colleague, edit tx, draft.id)
   flags = release.flags_of(colleague, edit tx, proposal)
   Created(Clone { proposal: format.Flat(proposal), parts: added, changes, flags })
+}
+
+// A source's own client is never among its earlier ones, so each is listed once.
+fn earlier_clients(source: Proposal, reader: Id<Clients>) -> List<Id<Clients>> {
+  claim are_earlier_clients(result, source, reader)
+
+  (source.earlier_client_ids + [source.client_id]).filter(client => client != reader)
 }
 
 fn too_long() -> error.Error {
@@ -149,6 +172,14 @@ fn load_carrier(
 
 spec fn is_source(source: Proposal, id: Id<Proposals>) -> Bool {
   any proposals.find(_, _, asked) returned found { asked == id and found == source }
+}
+
+spec fn are_earlier_clients(earlier: [Id<Clients>], source: Proposal, reader: Id<Clients>) -> Bool {
+  every client: Id<Clients> {
+    earlier.has(client)
+      == (client != reader
+        and (client == source.client_id or source.earlier_client_ids.has(client)))
+  }
 }
 
 spec fn were_carried(originals: [SavedPart]) -> Bool {

@@ -441,3 +441,45 @@ test "an address that reads as an amount is swapped, and is only blanked for its
     expect made.int_at("flags.size") == if is_same_client { 1 } else { 0 }
   })
 }
+
+// ## Earlier clients
+
+test "a clone lists each earlier client once, in order, and never its own" {
+  with_server(() => {
+    (a, b, c) = firm.three_clients()
+    var path = firm.bid(a, "Text")
+    expect firm.earlier_clients(path).is_empty()
+
+    steps: List<(Int, List<Int>)> = [
+      (a, []),
+      (b, [a]),
+      (b, [a]),
+      (c, [a, b]),
+      (a, [b, c]),
+      (c, [b, a]),
+    ]
+    for (client, earlier) in steps {
+      source = path
+      path = firm.cloned(source, client)
+      expect admin().delete(source).status() == 204
+      expect firm.earlier_clients(path) == earlier
+    }
+  })
+}
+
+test "a stored clone starts with its previous client if that's another, even once it's released" {
+  main.with_rows_before_details(
+    [
+      "insert into client (name, aliases) values ('Acme', array[]::text[]), ('Globex', array[]::text[])",
+      """
+        insert into proposal (client_id, author_id, title, source_client_id)
+        values (1, 1, 'First', null), (1, 1, 'Same', 1), (2, 1, 'Draft', 1), (2, 1, 'Released', 1)
+        """,
+      "update proposal set status = 'released', approved_by = 1, released_at = now() where id = 4",
+    ],
+    () => {
+      expect [1, 2, 3, 4].map(id => firm.earlier_clients("/proposals/{id}")) == [[], [], [1], [1]]
+      expect firm.earlier_clients(firm.cloned("/proposals/4", new_client("Hooli"))) == [1, 2]
+    },
+  )
+}

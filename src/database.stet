@@ -174,5 +174,18 @@ pub Migrations is db.Schema {
           add former_details jsonb not null default '[]'
         """,
     ),
+    // No update may touch a released proposal, so the column is filled in as it's added.
+    db.step(
+      "record_earlier_clients",
+      """
+        alter table proposal add earlier_client_ids bigint[] not null generated always as (
+          case when source_client_id <> client_id then array[source_client_id] else array[]::bigint[] end
+        ) stored;
+        alter table proposal alter earlier_client_ids drop expression;
+        alter table proposal
+          alter earlier_client_ids set default array[]::bigint[],
+          add check (client_id <> all (earlier_client_ids))
+        """,
+    ),
   ]
 }

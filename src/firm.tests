@@ -112,6 +112,25 @@ pub fn include_study(author: TestClient, proposal: Str, study: Int) -> Reply {
   author.post("{proposal}/case-studies", json.object().put("case_study_id", study).finish())
 }
 
+// Returns the path of a new proposal with one section.
+pub fn bid(client: Int, text: Str, price: Int? = none) -> Text {
+  path = new_proposal(admin(), client, "Bid")
+  var body = json.object().put("heading", "Offer").put("text", text)
+  if price is some(amount) { body = body.put("price", amount) }
+  expect admin().post("{path}/sections", body.finish()).status() == 201
+  path
+}
+
+// Returns the clone's path.
+pub fn cloned(source: Str, client: Int) -> Text {
+  made = admin().post("{source}/clone", json.object().put("client_id", client).finish())
+  "/proposals/{made.int_at("id")}"
+}
+
+pub fn earlier_clients(proposal: Str) -> List<Int> {
+  json.decode<List<Int>>(admin().get(proposal).json_at("earlier_client_ids"))
+}
+
 // Returns each flag's problem and what it found.
 pub fn flags(reader: TestClient, proposal: Str) -> List<Text> {
   report = reader.get("{proposal}/flags")

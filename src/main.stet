@@ -33,7 +33,7 @@ claim before access.Draft.row(draft) inside db.change { is_the_requests_own(draf
 claim before access.Draft.parts(draft) inside db.change { is_the_requests_own(draft) }
 
 spec fn is_the_requests_own(draft: Draft) -> Bool {
-  (any access.start_draft(_, _, _, _, _, _) returned started { started.id == draft.id })
+  (any access.start_draft(_, _, _, _, _, _, _) returned started { started.id == draft.id })
     or (any http.has_read<Id<Proposals>>(_, _, named) returned _ { named == draft.id })
       and any access.edit_draft(_, _, edited) returned _ { edited == draft.id }
 }

@@ -28,6 +28,7 @@ pub data Proposal is Json, Row {
   author_id: Id<People>,
   source_id: Int?,  // What it was cloned from, which may have been deleted since.
   source_client_id: Id<Clients>?,
+  earlier_client_ids: List<Id<Clients>>,  // Whom its text was written for before, oldest first.
   title: Name,
   status: Status,
   revision: Int,  // Every edit raises this.

@@ -21,6 +21,7 @@ pub fn add_routes(edit router: http.Router<Login>) {
 // Every draft is read afresh, since an index of names would miss an alias that's added later. These
 // limit how much one request reads.
 const max_drafts = 5_000
+const max_earlier_clients = 1_000_000
 const reading_time = 5s
 
 // A draft that takes more steps than this is listed unchecked. That keeps a page within 20 s, and
@@ -64,13 +65,14 @@ fn list_affected(partner: Partner, edit tx: Tx, id: Id<Clients>, range: Range) -
     release.load_directory(colleague, edit tx)
   }
 
-  drafts = load_drafts(colleague, edit tx, range.after, range.limit + 1)
+  limit = page_limit(colleague, edit tx, range)
+  drafts = load_drafts(colleague, edit tx, range.after, limit + 1)
 
   var items = List<AffectedDraft>(), page_work = 0
   for at, draft in drafts {
-    invariant at <= range.limit and lists_affected(items, drafts[..at], id)
+    invariant at <= limit and lists_affected(items, drafts[..at], id)
 
-    if at == range.limit or (at > 0 and (page_work > max_work or Clock.monotonic() > deadline)) {
+    if at == limit or (at > 0 and (page_work > max_work or Clock.monotonic() > deadline)) {
       return Affected { items, next: drafts[at - 1].id.value }
     }
 
@@ -130,6 +132,19 @@ fn has_too_many_names(colleague: Colleague, edit tx: Tx) -> Bool {
     where work > {max_work} limit 1
     """)
     is not none
+}
+
+// A draft comes with all of its earlier clients, so a page reads fewer drafts if they have many.
+fn page_limit(colleague: Colleague, edit tx: Tx, range: Range) -> DraftCount {
+  tx.one<DraftCount>("""
+    select drafts from (
+      select count(*) over so_far as drafts, sum(cardinality(earlier_client_ids)) over so_far as clients
+      from {access.proposals(colleague)} where status = 'draft' and id > {range.after}
+      window so_far as (order by id rows unbounded preceding) order by id limit {range.limit}
+    ) totals
+    where clients > {max_earlier_clients} limit 1
+    """)
+    else range.limit
 }
 
 fn load_drafts(colleague: Colleague, edit tx: Tx, after: Int, count: Int) -> List<Proposal> {

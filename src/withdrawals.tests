@@ -145,3 +145,21 @@ fn hold_parts(time: Duration) {
     })
   }
 }
+
+test "a page reads fewer drafts if they have very many earlier clients, and skips none" {
+  with_server(() => {
+    (_, acme) = (new_client("Globex"), new_client("Acme"))
+    with db.Pool = db.new_pool(), db.Db = test_db.of_scene() {
+      expect db.execute("""
+        insert into proposal (client_id, author_id, title, earlier_client_ids)
+        select 1, 1, title, array_fill({acme}::bigint, array[size])
+        from (values ('Clean', 500001), ('Clean', 500000), ('Acme', 0)) drafts (title, size)
+        """)
+        == 3
+    }
+
+    path = "/clients/{acme}/affected-drafts"
+    expect admin().get(path).int_at("next") == 2
+    expect titles(admin().get("{path}?after=2")) == ["Acme"]
+  })
+}
