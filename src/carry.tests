@@ -1,6 +1,6 @@
 // Draws sections and titles as rows of cells. Each cell knows what a clone has to make of it, so
 // nothing here reads prose, or shares a mistake with the code that does.
-import ./clients { Client }
+import ./clients { Client, Profile }
 import ./fields { Price }
 
 fn client(
@@ -14,7 +14,7 @@ fn client(
 }
 
 fn carrier(previous: Client, new: Client, others: [Client]) -> Carrier {
-  swap = swap.between(previous, new, [previous, new] + others)
+  swap = swap.between(Profile(previous), Profile(new), [previous, new] + others)
   Carrier { reader: new.id, swap, people: Map(), studies: Map() }
 }
 

@@ -80,6 +80,10 @@ pub fn load_all(colleague: Colleague, edit tx: Tx) -> List<Client> {
     """)
 }
 
+pub fn load_profile(colleague: Colleague, edit tx: Tx, id: Id<Clients>) -> Profile {
+  error.found(tx.find<Profile>(access.clients(colleague), id))
+}
+
 fn list_clients(colleague: Colleague, paging: Paging) -> Page<Profile> {
   db.page<Profile>(access.clients(colleague), "id", paging.page())
 }

@@ -138,17 +138,17 @@ fn load_carrier(
 ) -> Carrier {
   claim if succeeds {
     result.reader == reader and any clients.load_all(_, _) returned all {
-      any from in all {
-        from.id == source.client_id
-          and any to in all { to.id == reader and result.swap.is_between(from, to, all) }
+      any clients.load_profile(_, _, from_id) returned from {
+        from_id == source.client_id and any clients.load_profile(_, _, to_id) returned to {
+          to_id == reader and result.swap.is_between(from, to, all)
+        }
       }
     }
   }
 
   all_clients = clients.load_all(colleague, edit tx)
-  new = error.found(all_clients.first_where(client => client.id == reader))
-  previous = all_clients.first_where(client => client.id == source.client_id)
-    else panic("a foreign key keeps a proposal's client")
+  new = clients.load_profile(colleague, edit tx, reader)
+  previous = clients.load_profile(colleague, edit tx, source.client_id)
 
   source_parts = access.parts_of(colleague, source.id)
   people = tx.all<Person>(

@@ -483,3 +483,20 @@ test "a stored clone starts with its previous client if that's another, even onc
     },
   )
 }
+
+test "a blank with any label blocks a release, and any clone fills it in if it can" {
+  with_server(() => {
+    (northwind, harbour, _) = firm.three_clients()
+    path = firm.bid(
+      northwind,
+      "[client sponsor], [client address], [client sponsor], [client first name]",
+    )
+    expect firm.flags(admin(), path)
+      == ["blank [client address]", "blank [client sponsor]", "blank [client first name]"]
+    expect firm.text_of(firm.cloned(path, northwind))
+      == "Derek Hale, [client address], Derek Hale, Priya"
+    expect firm.text_of(firm.cloned(path, harbour))
+      == "[client sponsor], [client address], [client sponsor], Tom"
+    expect approve(admin(), firm.bid(harbour, "[client sponsor]")).text_at("code") == "flagged"
+  })
+}

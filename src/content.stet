@@ -16,7 +16,8 @@ pub type Kind =
   | biography(Id<People>)
   | case_study(Id<CaseStudies>, Version)
 
-// What a clone leaves where its author has to fill something in.
+// What a clone leaves where its author has to fill something in. A detail with another label has a
+// blank of the same form.
 pub table Blank  | marker: Str {
   price          | "[price]"
   client_contact | "[client contact]"

@@ -127,6 +127,8 @@ pub fn cloned(source: Str, client: Int) -> Text {
   "/proposals/{made.int_at("id")}"
 }
 
+pub fn text_of(proposal: Str) -> Text { admin().get(proposal).text_at("parts.0.text") }
+
 pub fn earlier_clients(proposal: Str) -> List<Int> {
   json.decode<List<Int>>(admin().get(proposal).json_at("earlier_client_ids"))
 }

@@ -2,7 +2,7 @@
 import server/row_ids { Id }
 import ./access { Clients, People }
 import ./carry { Carrier }
-import ./clients { Client, Reuse }
+import ./clients { Client, Profile, Reuse }
 import ./fields { Name }
 import ./register
 import ./review { Directory, Flag }
@@ -34,7 +34,7 @@ fn flags_in(text: Str, all: [Client], leaver: Str = "Nobody") -> List<Flag> {
 }
 
 fn cloned(text: Str, previous: Client, others: [Client] = []) -> Text {
-  to_globex = swap.between(previous, globex(), [globex(), previous] + others)
+  to_globex = swap.between(Profile(previous), Profile(globex()), [globex(), previous] + others)
   Carrier { reader: globex().id, swap: to_globex, people: Map(), studies: Map() }.carry_title(text)
 }
 

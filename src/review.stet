@@ -6,6 +6,8 @@ import ./access { CaseStudies, Clients, Parts, People }
 import ./case_studies { allowance, allows }
 import ./clients { Client, Reuse }
 import ./content { Blank, Kind, Part, SavedPart }
+import ./details
+import ./edits { Span }
 import ./register { Register }
 import ./words
 
@@ -212,8 +214,13 @@ fn blank_flags(text: Str, part_id: Id<Parts>?) -> List<Flag> {
   claim flags_blank(result) == has_blank(text)
   claim every flag in result { flag.problem == :blank and flag.client_id is none }
 
-  left = Blank.all.filter(blank => text.contains(blank.marker))
-  left.map(blank => Flag { problem: :blank, part_id, found: blank.marker })
+  var left = Set<Text>()
+  for blank in Blank.all {
+    if text.contains(blank.marker) { left.add(blank.marker) }
+  }
+
+  for span in details.blanks_in(text) { left.add(text[span.start..span.end]) }
+  left.keys().map(found => Flag { problem: :blank, part_id, found })
 }
 
 // A clone's previous client may allow its name, which is still likely to be a slip in the title or
@@ -390,7 +397,8 @@ spec fn is_unfinished(title: Str, parts: [SavedPart]) -> Bool {
 }
 
 spec fn has_blank(text: Str) -> Bool {
-  any blank in Blank.all { text.contains(blank.marker) }
+  (any blank in Blank.all { text.contains(blank.marker) })
+    or any span: Span { details.is_blank_at(text.bytes, span) }
 }
 
 pub spec fn flags_client(flags: [Flag], client: Id<Clients>) -> Bool {

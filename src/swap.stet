@@ -1,8 +1,8 @@
 // Swaps one client's names and details for another's. A wrong swap would go unnoticed, while a name
 // that's left is flagged, so this leaves alone whatever it isn't sure of.
 import unicode
-import ./clients { Client }
-import ./content { Blank }
+import ./clients { Client, Profile }
+import ./details { Detail }
 import ./edits { Edit, Span }
 import ./prices
 import ./punctuation
@@ -15,14 +15,16 @@ type Meaning = name | contact | address | barred_name | allowed_name
 pub type Swap {
   known: Register<Meaning>,
   new: Client,
+  counterparts: List<Detail>,      // These are the new client's current details.
   new_details: Register<Meaning>,  // In `known`, these could hide a name that has to be swapped.
   is_same_client: Bool,
 }
 
 // The other clients' names are looked for too, so that "Acme Bank" isn't taken for Acme.
-pub fn between(previous: Client, new: Client, all_clients: [Client]) -> Swap {
-  claim result.is_between(previous, new, all_clients)
+pub fn between(from: Profile, to: Profile, all_clients: [Client]) -> Swap {
+  claim result.is_between(from, to, all_clients)
 
+  (previous, new) = (from.client.value, to.client.value)
   var known = register.empty<Meaning>()
   for at, client in all_clients {
     invariant if previous.id != new.id and all_clients[..at].has(previous) {
@@ -43,7 +45,7 @@ pub fn between(previous: Client, new: Client, all_clients: [Client]) -> Swap {
   var new_details = register.empty<Meaning>()
   if new.contact is some(contact) { new_details.add(contact, :allowed_name) }
   if new.address is some(address) { new_details.add(address, :address) }
-  Swap { known, new, new_details, is_same_client }
+  Swap { known, new, counterparts: to.current_details(), new_details, is_same_client }
 }
 
 fn meaning_of(client: Client, previous: Client, new: Client) -> Meaning {
@@ -103,14 +105,7 @@ pub fn Swap.addresses(self, text: Str) -> List<Span> {
 }
 
 // Fills in the blanks that an earlier clone left.
-fn Swap.with_details(self, text: Str) -> Text {
-  text
-    .replace(Blank.client_contact.marker, @contact())
-    .replace(Blank.client_address.marker, @address())
-}
-
-fn Swap.contact(self) -> Text { @new.contact else Blank.client_contact.marker }
-fn Swap.address(self) -> Text { @new.address else Blank.client_address.marker }
+fn Swap.with_details(self, text: Str) -> Text { details.filled_in(text, @counterparts) }
 
 fn Swap.replacement(self, text: Str, seen: Sighting) -> Text? {
   claim if result is some(new) { @is_counterpart(seen, new) }
@@ -127,8 +122,9 @@ fn Swap.replacement(self, text: Str, seen: Sighting) -> Text? {
 
   match entry.owner {
     :name if not seen.is_broken => @new.name
-    :contact if not seen.is_broken => @contact()
-    :address => @address()  // It's often written over several lines.
+    :contact if not seen.is_broken => details.text_for("contact", @counterparts)
+    // It's often written over several lines.
+    :address => details.text_for("address", @counterparts)
     :name | :contact | :barred_name | :allowed_name => none
   }
 }
@@ -220,8 +216,10 @@ fn starts_sentence(text: Str) -> Bool {
 
 // It looks for each of the previous client's names and details, and puts in the new one's. Nothing
 // else is taken for an address.
-pub spec fn Swap.is_between(self, previous: Client, new: Client, all_clients: [Client]) -> Bool {
+pub spec fn Swap.is_between(self, from: Profile, to: Profile, all_clients: [Client]) -> Bool {
+  (previous, new) = (from.client.value, to.client.value)
   @new == new
+    and @counterparts == to.current_details()
     and @is_same_client == (previous.id == new.id)
     and (every entry in @known.entries {
       if entry.owner == :address {
@@ -309,8 +307,8 @@ spec fn Swap.is_counterpart(self, seen: Sighting, new: Str) -> Bool {
   entry = @known.entries.get(seen.mention.index) else return false
   match entry.owner {
     :name => new == @new.name
-    :contact => new == (@new.contact else "[client contact]")
-    :address => new == (@new.address else "[client address]")
+    :contact => details.is_text_for("contact", @counterparts, new)
+    :address => details.is_text_for("address", @counterparts, new)
     :barred_name | :allowed_name => false
   }
 }

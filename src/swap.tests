@@ -20,12 +20,16 @@ fn client(
   }
 }
 
+fn plain_swap(previous: Client, new: Client, all: [Client]) -> Swap {
+  between(Profile(previous), Profile(new), all)
+}
+
 fn acme() -> Client {
   client(1, "Acme Inc.", ["Acme", "Acme (UK)", "Target"], "Jo Bloggs", "1 Acme Way, Leeds")
 }
 
 fn swapped_to(new: Client, text: Str) -> Text {
-  between(acme(), new, [acme(), new, client(3, "Acme Bank")]).apply(text)
+  plain_swap(acme(), new, [acme(), new, client(3, "Acme Bank")]).apply(text)
 }
 
 fn swapped(text: Str) -> Text {
@@ -56,18 +60,18 @@ test "a name is swapped whole, whichever of its marks are left out" {
     ("o'neill-lee", "o’neilllee"),
   )
   (previous, globex) = (client(1, name), client(2, "Globex"))
-  expect between(previous, globex, [previous, globex]).apply("{text} is {text}.")
+  expect plain_swap(previous, globex, [previous, globex]).apply("{text} is {text}.")
     == "Globex is Globex."
 }
 
 test "an alias in lower case is swapped, though the name is found there too" {
   (previous, globex) = (client(1, "E.ON Next", ["eon next"]), client(2, "Globex"))
-  expect between(previous, globex, [previous, globex]).apply("For eon next") == "For Globex"
+  expect plain_swap(previous, globex, [previous, globex]).apply("For eon next") == "For Globex"
 }
 
 test "a possessive that could be another client's name is left to be flagged" {
   (mark, globex) = (client(1, "Mark"), client(2, "Globex"))
-  expect between(mark, globex, [mark, globex, client(3, "Marks")]).apply("Mark's, Mark")
+  expect plain_swap(mark, globex, [mark, globex, client(3, "Marks")]).apply("Mark's, Mark")
     == "Mark's, Globex"
 }
 
@@ -103,7 +107,7 @@ table Edged | registered: Str | bare: Str {
 test "a swap takes all of a name's own punctuation, and none of the text's" {
   (name, globex) = (each(Edged.all), client(2, "Globex"))
   previous = client(1, name.registered)
-  to_globex = between(previous, globex, [previous, globex])
+  to_globex = plain_swap(previous, globex, [previous, globex])
   for frame in ["#", "For # now", "(for #)", "(# is big)", "[for #]", "[# is big]", "#'s", "#, #"] {
     for written in [name.registered, name.bare] {
       expect to_globex.apply(frame.replace("#", written)) == frame.replace("#", "Globex")
@@ -113,11 +117,11 @@ test "a swap takes all of a name's own punctuation, and none of the text's" {
 
 test "a swap takes nothing else that's before a name" {
   (previous, globex) = (client(1, "(RED)"), client(2, "Globex"))
-  expect between(previous, globex, [previous, globex]).apply("We thank (RED) today")
+  expect plain_swap(previous, globex, [previous, globex]).apply("We thank (RED) today")
     == "We thank Globex today"
 }
 
 test "a sign between two names goes with just one of them" {
   (previous, globex) = (client(1, "*Red*"), client(2, "Globex"))
-  expect between(previous, globex, [previous, globex]).apply("*Red*Red*") == "GlobexGlobex"
+  expect plain_swap(previous, globex, [previous, globex]).apply("*Red*Red*") == "GlobexGlobex"
 }
