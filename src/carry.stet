@@ -44,9 +44,10 @@ fn Carrier.without_prices(self, text: Str, is_about_fees: Bool) -> Text {
   kept = prices.worth_keeping(text, @swap.addresses(text))
   if kept.is_empty() { return plain }
 
-  // A name with the word "price" in it could run from a blank into an address, and stop its swap.
+  // A detail could run into an address and stop its swap. So could a name with the word "price" in
+  // it, from a blank.
   whole = @blank_out(text, is_about_fees, kept)
-  are_swapped = @swap.addresses(whole).size == @swap.addresses(plain).size + kept.size
+  are_swapped = @swap.addresses_swapped(whole) == @swap.addresses_swapped(plain) + kept.size
   if are_swapped { whole } else { plain }
 }
 

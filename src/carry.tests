@@ -2,6 +2,7 @@
 // nothing here reads prose, or shares a mistake with the code that does.
 import ./clients { Client, Profile }
 import ./fields { Price }
+import ./firm
 
 fn client(
   id: Int,
@@ -286,4 +287,34 @@ test "a name beside an amount is still blanked, even if it's swapped for the sam
   globex = client(2, "9 Elm Street", :no_reuse, address: "9 Elm Street")
   expect carrier(acme, globex, []).carry_title("£5 to 360 Studios, 14 Pound Lane")
     == "£[price] Studios, 9 Elm Street"
+}
+
+// ## Prices and the lists of details
+
+fn with_details(current: [Str]) -> Carrier {
+  acme = client(1, "Acme", :no_reuse, address: "Mill Road 140")
+  globex = client(2, "Globex", :no_reuse, address: "9 Elm St")
+  to = Profile(globex, firm.pairs(["office: Room 900", "fund: Euro Fund"]))
+  swap = swap.between(Profile(acme, firm.pairs(current)), to, [acme, globex])
+  Carrier { reader: globex.id, swap, people: Map(), studies: Map() }
+}
+
+test "neither client's listed details keep a number, or hide a currency or an address" {
+  to_globex =
+    with_details(["office: Old Mill Road 140", "fund: Pound Fund", "address: 14 Euro Park"])
+  for (text, cloned) in [
+    ("Pound Fund 2027", "Euro Fund [price]"),
+    ("Euro Fund, Room 900", "Euro Fund, Room [price]"),
+    ("At 14 Euro Park", "At [price] Euro Park"),
+    ("Old Mill Road 140 EUR", "Room 900 EUR"),
+  ] {
+    expect to_globex.carry_title(text) == cloned
+  }
+}
+
+test "an address loses its amount if a detail stops its swap" {
+  expect with_details(["office: The Very Old Mill"]).carry_title("The Very Old Mill Road 140 EUR")
+    == "Room 900 Road [price] EUR"
+  expect with_details(["office: Leeds Mill Road 140"]).carry_title("Leeds. Mill Road 140 EUR")
+    == "Leeds. Mill Road [price] EUR"
 }

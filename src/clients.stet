@@ -40,6 +40,8 @@ pub fn Client.details(self) -> List<Name> { [@contact, @address].filter_map(deta
 
 // The contact and the address count as the first details.
 pub fn Client.first_details(self) -> List<Detail> {
+  claim result == @first()
+
   var first = List<Detail>()
   if @contact is some(text) { first.push(Detail { label: "contact", text }) }
   if @address is some(text) { first.push(Detail { label: "address", text }) }
@@ -213,3 +215,17 @@ fn register_names(colleague: Colleague, edit tx: Tx, client: Client) {
     fail error.conflict("Another client has that name or alias.", code: "name_taken")
   }
 }
+
+// ## The rules, for the claims
+
+pub spec fn Client.first(self) -> [Detail] {
+  labelled("contact", @contact) + labelled("address", @address)
+}
+
+spec fn labelled(label: details.Label, detail: Name?) -> [Detail] {
+  if detail is some(text) { [Detail { label, text }] } else { [] }
+}
+
+pub spec fn Profile.current(self) -> [Detail] { @client.value.first() + @details.value }
+
+pub spec fn Profile.ever(self) -> [Detail] { @current() + @former_details.value }

@@ -109,6 +109,7 @@ fn clone(colleague: Colleague, edit tx: Tx, id: Id<Proposals>, new: NewClone) ->
     if carried is some(part) { added.push(parts.append(edit tx, draft, part).view()) }
   }
 
+  drop(carrier)  // The review loads every name again.
   proposal = proposals.find(colleague, edit tx, draft.id)
   flags = release.flags_of(colleague, edit tx, proposal)
   Created(Clone { proposal: format.Flat(proposal), parts: added, changes, flags })
@@ -162,7 +163,7 @@ fn load_carrier(
 
   Carrier {
     reader,
-    swap: swap.between(previous, new, all_clients),
+    swap: swap.between(previous, new, all_clients, staff.load_names(colleague, edit tx)),
     people: Map.of(people, person => (person.id, person)),
     studies: Map.of(studies, found => (found.study.id, (found.study, found.reuse))),
   }

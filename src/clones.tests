@@ -500,3 +500,80 @@ test "a blank with any label blocks a release, and any clone fills it in if it c
     expect approve(admin(), firm.bid(harbour, "[client sponsor]")).text_at("code") == "flagged"
   })
 }
+
+// ## Details
+
+test "a clone swaps each detail for the new client's, but not in a staff name" {
+  with_server(() => {
+    (northwind, harbour, _) = firm.three_clients()
+    if each(false, true) {
+      expect admin().patch("/staff/2", `{"has_left": true}`).contains("Priya Shah")
+    }
+
+    source = firm.bid(
+      northwind,
+      `Dear Priya, Priya Shah will lead Project Falcon for Northwind Building Society ("Northwind"). Priya Raman owns Falcon.`,
+    )
+    before = admin().get(source).body
+
+    path = firm.cloned(source, harbour)
+    expect firm.text_of(path)
+      == `Dear Tom, Priya Shah will lead Project Tide for Harbour Health Trust ("Harbour"). Tom Okafor owns Project Tide.`
+    has_left = admin().get("/staff").json_at("items.0.has_left") == "true"
+    expect firm.flags(admin(), path).join("")
+      == if has_left { "departed_staff Priya Shah" } else { "" }
+    expect approve(admin(), path).status() == 200
+    expect admin().get(source).body == before
+  })
+}
+
+test "a detail that the new client lacks is a blank until a later clone, but an alias is its name" {
+  with_server(() => {
+    (northwind, _, globex) = firm.three_clients()
+    path = firm.cloned(firm.bid(northwind, "Derek Hale speaks for Northwind"), globex)
+    expect firm.flags(admin(), path) == ["blank [client sponsor]"]
+    expect approve(admin(), path).status() == 409
+
+    firm.set_details(globex, ["sponsor: Ann Wu", "sponsor: Ms Wu"])
+    expect firm.text_of(path) == "[client sponsor] speaks for Globex"
+    again = firm.cloned(path, globex)
+    expect firm.text_of(again) == "Ann Wu speaks for Globex"
+      and firm.flags(admin(), again).is_empty()
+  })
+}
+
+test "former details are swapped, and are never swapped in" {
+  with_server(() => {
+    (northwind, harbour, _) = firm.three_clients()
+    change =
+      json.object().put("contact", "Lee Park").put("details", firm.pairs(["sponsor: Mo Khan"]))
+    expect admin().patch("/clients/{northwind}", change.finish()).status() == 200
+    met = firm.bid(northwind, "Priya Raman and Lee Park met Derek Hale")
+    expect firm.text_of(firm.cloned(met, harbour))
+      == "Tom Okafor and Tom Okafor met [client sponsor]"
+    expect firm.text_of(firm.cloned(firm.bid(harbour, "Ask Tom"), northwind))
+      == "Ask [client first name]"
+
+    firm.set_details(northwind, [], "former_details")
+    path = firm.cloned(firm.bid(northwind, "Ask Derek Hale"), harbour)
+    expect firm.text_of(path) == "Ask Derek Hale" and firm.flags(admin(), path).is_empty()
+  })
+}
+
+test "prices are blanked before details are swapped, and a client's own clone keeps them" {
+  with_server(() => {
+    (northwind, harbour, _) = firm.three_clients()
+    cases: List<(Str, Int?, Str)> = [
+      ("Call 0113 496 0000 about £900", none, "Call [client phone] about £[price]"),
+      ("Meet in Room 400", none, "Meet in [client office]"),
+      ("Meet in Room 400", 500, "Meet in Room [price]"),
+    ]
+    for (text, price, cloned) in cases {
+      expect firm.text_of(firm.cloned(firm.bid(northwind, text, price), harbour)) == cloned
+    }
+
+    own = firm.cloned(firm.bid(northwind, "Dear Priya"), northwind)
+    expect firm.text_of(own) == "Dear Priya" and firm.flags(admin(), own).is_empty()
+    expect firm.earlier_clients(own).is_empty()
+  })
+}

@@ -4,7 +4,7 @@ import ./register
 fn found_in(text: Str, names: [Str]) -> List<Text> {
   var known = register.empty<()>()
   for name in names { known.add(name, ()) }
-  known.sightings(text).map(seen => known.entries[seen.mention.index].spelling)
+  known.sightings(Passage(text)).map(seen => known.entries[seen.mention.index].spelling)
 }
 
 test "a name is found however it's spaced" {

@@ -72,22 +72,19 @@ fn Register.add_phrase<T>(edit self, take phrase: names.Phrase, take entry: Entr
 // registered name doesn't, so that it may only be there by chance.
 pub data Sighting { mention: Mention, start: Size, end: Size, is_broken: Bool }
 
-// Returns the names in `text`, in order. A broken one doesn't hide those inside it, so "We advised
+// Returns the names in a text, in order. A broken one doesn't hide those inside it, so "We advised
 // Acme. Logistics was hard." has both Acme Logistics and Acme. Nor does an unconfirmed one hide
 // another owner's.
-pub fn Register.sightings<T: Copy + Owned>(self, text: Str) -> List<Sighting> {
-  claim every seen in result {
-    @counts(Passage(text), seen.mention) and @describes(Passage(text), seen)
-  }
+pub fn Register.sightings<T: Copy + Owned>(self, passage: Passage) -> List<Sighting> {
+  claim every seen in result { @counts(passage, seen.mention) and @describes(passage, seen) }
 
   claim every at in 1..result.size { result[at - 1].mention.start <= result[at].mention.start }
   claim every mention: Mention {
-    if @counts(Passage(text), mention) {
+    if @counts(passage, mention) {
       any seen in result { seen.mention == mention }
     }
   }
 
-  passage = Passage(text)
   var found = List<Sighting>(), furthest = Furthest<T>()
   for start in 0..passage.words.size {
     // This is why `visible_at` needn't look back at the earlier words.
@@ -240,6 +237,52 @@ pub fn Register.first_sightings<T: Copy + Owned>(self, text: Str) -> List<Sighti
   firsts
 }
 
+// For each word of a text, how far some names reach that begin there or earlier.
+pub type Cover { reach: List<Size> }
+
+pub fn Cover.hides(self, mention: Mention) -> Bool {
+  @reach[mention.start] > mention.end
+    or (mention.start > 0 and @reach[mention.start - 1] >= mention.end)
+}
+
+// Returns where the unbroken, confirmed names hide what another register finds.
+pub fn Register.cover<T: Copy + Owned>(self, text: Passage) -> Cover {
+  claim result.is_of(self, text)
+
+  var reach = List<Size>(), furthest: Size = 0
+  for start in 0..text.words.size {
+    invariant reach.size == start and @is_reach(text, start - 1, furthest)
+    invariant every at, end in reach { @is_reach(text, at, end) }
+
+    furthest = max(furthest, @reach_from(text, start))
+    reach.push(furthest)
+  }
+
+  Cover { reach }
+}
+
+fn Register.reach_from<T: Copy + Owned>(self, text: Passage, start: Size) -> Size {
+  require start < text.words.size
+  claim every outer: Mention {
+    if outer.start == start and @can_hide(text, outer) { outer.end <= result }
+  }
+
+  claim result == 0 or any outer: Mention {
+    outer.start == start and @can_hide(text, outer) and outer.end == result
+  }
+
+  var end: Size = 0
+  for mention in @finder.mentions_at(text, start) {
+    if mention.end > end
+        and not @unconfirmed.has(@entries[mention.index].owner)
+        and not @is_broken(text, mention) {
+      end = mention.end
+    }
+  }
+
+  end
+}
+
 // Returns about how many steps a search of `text` takes, or none if that's over `limit`.
 pub fn Register.work<T>(self, text: Str, limit: Int) -> Int? {
   passage = Passage(text)
@@ -306,6 +349,34 @@ spec fn Register.is_inside_confirmed<T>(self, text: Passage, mention: Mention) -
       and mention.end <= outer.end
       and outer.end - outer.start > mention.end - mention.start
   }
+}
+
+// The words are inside a longer name that's whole and confirmed.
+pub spec fn Register.shelters<T>(self, text: Passage, inner: Mention) -> Bool {
+  any outer: Mention {
+    @can_hide(text, outer)
+      and outer.start <= inner.start
+      and inner.end <= outer.end
+      and outer.end - outer.start > inner.end - inner.start
+  }
+}
+
+spec fn Register.can_hide<T>(self, text: Passage, outer: Mention) -> Bool {
+  @is_whole(text, outer) and not @unconfirmed.has(@entries[outer.index].owner)
+}
+
+// `end` is how far the names reach that begin no later than the word at `at`.
+spec fn Register.is_reach<T>(self, text: Passage, at: Int, end: Int) -> Bool {
+  (every outer: Mention {
+    if outer.start <= at and @can_hide(text, outer) { outer.end <= end }
+  })
+    and (end == 0 or any outer: Mention {
+      outer.start <= at and @can_hide(text, outer) and outer.end == end
+    })
+}
+
+pub spec fn Cover.is_of<T: Key>(self, known: Register<T>, text: Passage) -> Bool {
+  @reach.size == text.words.size and every at, end in @reach { known.is_reach(text, at, end) }
 }
 
 // `furthest` is up to date with the names that begin before `start`.
@@ -380,7 +451,7 @@ spec fn Register.has_gained<T>(self, earlier: Register<T>, spellings: [Name], ow
     }
 }
 
-spec fn Register.extends<T>(self, earlier: Register<T>) -> Bool {
+pub spec fn Register.extends<T>(self, earlier: Register<T>) -> Bool {
   identical(@unconfirmed, earlier.unconfirmed)
     and earlier.entries.size <= @entries.size
     and every index, entry in earlier.entries {

@@ -6,7 +6,7 @@ fn seen_in(text: Str) -> List<Text> {
   known.add("Acme, Inc.", 3)
   known.add("Acme Co.", 4)
   known.add("Acme Inc Holdings", 5)
-  known.sightings(text)
+  known.sightings(Passage(text))
     .map(seen => "{known.entries[seen.mention.index].owner} {text[seen.start..seen.end]}")
 }
 
@@ -100,7 +100,7 @@ test "a name is hidden by a longer one that's unbroken, and confirmed or its own
       and (outer.start, outer.end) != (inner.start, inner.end)
   }))
 
-  found = known.sightings(written(text)).map(seen => {
+  found = known.sightings(Passage(written(text))).map(seen => {
     (Mention { ..seen.mention, index: name_of_entry[seen.mention.index] }, seen.is_broken)
   })
 

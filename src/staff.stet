@@ -10,6 +10,7 @@ import server/row_ids { Id }
 import server/verbs { Verbs }
 import ./access { Colleague, Login, Partner, People, Role }
 import ./fields { Body, Name, Paging }
+import ./register { Register }
 
 pub fn add_routes(edit router: http.Router<Login>) {
   router.read("GET /staff", list_people)
@@ -26,6 +27,18 @@ pub data Person is Json, Row {
   role: Role,
   biography: Body,
   has_left: Bool,
+}
+
+data Named is Row { id: Id<People>, name: Text }
+
+// Returns the name of everyone who's on the staff or has left it.
+pub fn load_names(colleague: Colleague, edit tx: Tx) -> Register<Id<People>> {
+  var names = register.empty<Id<People>>()
+  for person in tx.all<Named>("select id, name from {access.people(colleague)} order by id") {
+    names.add(person.name, person.id)
+  }
+
+  names
 }
 
 fn list_people(colleague: Colleague, paging: Paging) -> Page<Person> {

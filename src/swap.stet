@@ -1,57 +1,100 @@
 // Swaps one client's names and details for another's. A wrong swap would go unnoticed, while a name
 // that's left is flagged, so this leaves alone whatever it isn't sure of.
 import unicode
+import server/row_ids { Id }
+import ./access { People }
 import ./clients { Client, Profile }
+import ./content { Blank }
 import ./details { Detail }
 import ./edits { Edit, Span }
 import ./prices
 import ./punctuation
-import ./register { Register, Sighting }
-import ./words
+import ./register { Cover, Register, Sighting }
+import ./words { Passage }
 
-// The first three are swapped. A review flags a barred name, and not an allowed one.
-type Meaning = name | contact | address | barred_name | allowed_name
+// The first three are swapped, and a detail has its label. A review flags a barred name, and not an
+// allowed one.
+type Meaning = name | alias | detail(Text) | barred_name | allowed_name
 
 pub type Swap {
-  known: Register<Meaning>,
+  known: Register<Meaning>,  // Its details are in the order that they're listed.
+  staff: Register<Id<People>>,
   new: Client,
-  counterparts: List<Detail>,      // These are the new client's current details.
-  new_details: Register<Meaning>,  // In `known`, these could hide a name that has to be swapped.
+  counterparts: List<Detail>,  // These are the new client's current details.
   is_same_client: Bool,
+
+  // Prices are blanked by these, whose only details are the two clients' contacts and addresses.
+  for_prices: Register<Meaning>,
+  // In `for_prices`, these could hide a name that has to be swapped.
+  new_details: Register<Meaning>,
 }
 
 // The other clients' names are looked for too, so that "Acme Bank" isn't taken for Acme.
-pub fn between(from: Profile, to: Profile, all_clients: [Client]) -> Swap {
-  claim result.is_between(from, to, all_clients)
+pub fn between(
+  from: Profile,
+  to: Profile,
+  all_clients: [Client],
+  take staff: Register<Id<People>> = register.empty(),
+) -> Swap {
+  claim result.is_between(from, to, all_clients) and identical(result.staff, staff)
 
   (previous, new) = (from.client.value, to.client.value)
+  is_same_client = previous.id == new.id
+  var for_prices = names_of(all_clients, previous, new)
+  if not is_same_client { add_details(edit for_prices, previous.first_details()) }
+  var known = copy for_prices
+  if not is_same_client {
+    add_details(edit known, from.details.value + from.former_details.value)
+  }
+
+  var new_details = register.empty<Meaning>()
+  if new.contact is some(contact) { new_details.add(contact, :allowed_name) }
+  if new.address is some(address) { new_details.add(address, :detail("address")) }
+  Swap {
+    known,
+    staff,
+    new,
+    counterparts: to.current_details(),
+    is_same_client,
+    for_prices,
+    new_details,
+  }
+}
+
+fn names_of(all_clients: [Client], previous: Client, new: Client) -> Register<Meaning> {
+  claim if previous.id != new.id and all_clients.has(previous) { has_names(result, previous) }
+  claim every entry in result.entries { entry.owner is not :detail(_) }
+
   var known = register.empty<Meaning>()
   for at, client in all_clients {
     invariant if previous.id != new.id and all_clients[..at].has(previous) {
       has_names(known, previous)
     }
 
-    invariant every entry in known.entries { entry.owner != :address }
+    invariant every entry in known.entries { entry.owner is not :detail(_) }
 
-    known.add_all(client.names(), meaning_of(client, previous, new))
+    meaning = meaning_of(client, previous, new)
+    known.add_all([client.name], meaning)
+    known.add_all(client.aliases, if meaning == :name { :alias } else { meaning })
   }
 
-  is_same_client = previous.id == new.id
-  if not is_same_client {
-    if previous.contact is some(contact) { known.add_all([contact], :contact) }
-    if previous.address is some(address) { known.add_all([address], :address) }
-  }
-
-  var new_details = register.empty<Meaning>()
-  if new.contact is some(contact) { new_details.add(contact, :allowed_name) }
-  if new.address is some(address) { new_details.add(address, :address) }
-  Swap { known, new, counterparts: to.current_details(), new_details, is_same_client }
+  known
 }
 
 fn meaning_of(client: Client, previous: Client, new: Client) -> Meaning {
   if client.id == new.id { return :allowed_name }
   if client.id == previous.id { return :name }
   if client.reuse == :named { :allowed_name } else { :barred_name }
+}
+
+fn add_details(edit known: Register<Meaning>, added: [Detail]) {
+  claim has_gained(known, old known, added)
+
+  for at, detail in added {
+    invariant has_gained(known, old known, added[..at])
+
+    known.add_all([detail.text], :detail(detail.label))
+  }
 }
 
 pub fn Swap.apply(self, text: Str) -> Text {
@@ -64,19 +107,27 @@ fn Swap.edits_for(self, text: Str) -> List<Edit> {
   claim @are_the_edits(text, result)
 
   if @is_same_client { return [] }
+  passage = Passage(text)
+  sightings = @known.sightings(passage)
+  if sightings.is_empty() { return [] }
+
   var swaps = List<Edit>(), settled = 0
-  sightings = @known.sightings(text)
+  (blanks, staff) = (details.blanks_in(text), @staff.cover(passage))
   for at, seen in sightings {
-    invariant @are_edits_for(text, sightings[..at], swaps)
-    invariant every earlier in sightings[..at] { earlier.end <= settled }
+    invariant @are_edits_for(text, sightings, at, swaps)
     invariant settled == 0 or any earlier in sightings[..at] { earlier.end == settled }
 
-    if seen.start >= settled and @replacement(text, seen) is some(new) {
-      var span = whole_span(text, seen, @known.entries[seen.mention.index].spelling)
+    if seen.start >= settled
+        and not is_in_blank(text, seen, blanks)
+        and @choice(text, on_first_words(sightings[at..]), staff) is some(chosen) {
+      if @is_outdone(text, chosen, sightings[at..]) { continue }
+
+      new = @replacement(chosen)
+      var span = whole_span(text, chosen, @known.entries[chosen.mention.index].spelling)
       if new.ends_with(".") and text[span.end..].starts_with(".") { span.end += 1 }
 
       // The name before may end with the sign that this one begins with.
-      if swaps.last() is some(last) and last.span.end > span.start { span.start = seen.start }
+      if swaps.last() is some(last) and last.span.end > span.start { span.start = chosen.start }
       swaps.push(Edit { span, text: new })
     }
 
@@ -86,15 +137,93 @@ fn Swap.edits_for(self, text: Str) -> List<Edit> {
   swaps
 }
 
-// Returns where `apply` would swap the previous client's address.
+// A detail may be a word such as "office", and swapping that in a blank would get it past a review.
+fn is_in_blank(text: Str, seen: Sighting, blanks: [Span]) -> Bool {
+  margin = Blank.price.marker.size - 1
+  text.bytes[max(seen.start - margin, 0)..min(seen.end + margin, text.size)].contains(
+    Blank.price.marker
+  )
+    or (blanks.get(blanks.partition_point(blank => blank.end <= seen.start)) is some(blank)
+      and blank.start < seen.end
+      and seen.start < blank.end)
+}
+
+// Returns the first sighting, and those after it that are on the same words.
+fn on_first_words(sightings: [Sighting]) -> [Sighting] {
+  require sightings.size > 0
+
+  (start, end) = (sightings[0].mention.start, sightings[0].mention.end)
+  others = sightings.find_where(seen => seen.mention.start != start or seen.mention.end != end)
+  sightings[..(others else sightings.size)]
+}
+
+// Returns what some words are swapped as, given all that they fit, with the nearest first.
+fn Swap.choice(self, text: Str, rivals: [Sighting], staff: Cover) -> Sighting? {
+  require rivals.size > 0
+
+  nearest = rivals[0]
+  as_nearest: Sighting? = if can_swap(@known, text, nearest) { nearest } else { none }
+  if not rivals.any(seen => @is_detail(seen)) { return as_nearest }
+  if staff.hides(nearest.mention) or @meaning(nearest) is :barred_name | :allowed_name {
+    return none
+  }
+
+  if @meaning(nearest) == :name and as_nearest is not none { return nearest }
+
+  // A name stands in for a detail that the new client lacks, so that there's no blank.
+  sure = rivals.filter(seen => can_swap(@known, text, seen))
+  name = sure.first_where(seen => not @is_detail(seen))
+  sure
+      .filter(
+        seen => @meaning(seen) is :detail(label) and (name is none or @has_counterpart(label))
+      )
+      .min_by(seen => seen.mention.index)
+    else name
+}
+
+// Returns whether a detail gives way to one that begins inside it, and is longer or is as long and
+// listed first.
+fn Swap.is_outdone(self, text: Str, chosen: Sighting, later: [Sighting]) -> Bool {
+  if not @is_detail(chosen) { return false }
+  for seen in later {
+    if seen.start >= chosen.end { break }
+    if seen.mention.start > chosen.mention.start
+        and seen.mention.end > chosen.mention.end
+        and @is_detail(seen)
+        and @rank(seen) < @rank(chosen)
+        and can_swap(@known, text, seen) {
+      return true
+    }
+  }
+
+  false
+}
+
+fn Swap.rank(self, seen: Sighting) -> (Int, Int) {
+  (-@known.finder.phrases[seen.mention.index].letters.size, seen.mention.index)
+}
+
+fn Swap.meaning(self, seen: Sighting) -> read Meaning { @known.entries[seen.mention.index].owner }
+
+fn Swap.is_detail(self, seen: Sighting) -> Bool { @meaning(seen) is :detail(_) }
+
+fn Swap.has_counterpart(self, label: Str) -> Bool {
+  @counterparts.any(detail => detail.label == label)
+}
+
+fn Swap.replacement(self, seen: Sighting) -> Text {
+  if @meaning(seen) is :detail(label) { details.text_for(label, @counterparts) } else { @new.name }
+}
+
+// Returns where the previous client's address would be swapped, if it had no other details.
 pub fn Swap.addresses(self, text: Str) -> List<Span> {
   claim @are_addresses(text, result)
 
   var found = List<Span>(), settled = 0
-  for seen in @known.sightings(text) {
+  for seen in @for_prices.sightings(Passage(text)) {
     if seen.start >= settled
-        and @known.entries[seen.mention.index].owner == :address
-        and @replacement(text, seen) is not none {
+        and @for_prices.entries[seen.mention.index].owner is :detail("address")
+        and can_swap(@for_prices, text, seen) {
       found.push(Span { start: seen.start, end: seen.end })
     }
 
@@ -104,28 +233,36 @@ pub fn Swap.addresses(self, text: Str) -> List<Span> {
   found
 }
 
+// Returns how many of those `apply` does swap, by themselves or in a longer detail.
+pub fn Swap.addresses_swapped(self, text: Str) -> Int {
+  found = @addresses(text)
+  if found.is_empty() { return 0 }
+  swaps = @edits_for(text)
+  found.count(address => {
+    swaps.get(swaps.partition_point(made => made.span.end < address.end)) is some(made)
+      and made.span.start <= address.start
+  })
+}
+
 // Fills in the blanks that an earlier clone left.
 fn Swap.with_details(self, text: Str) -> Text { details.filled_in(text, @counterparts) }
 
-fn Swap.replacement(self, text: Str, seen: Sighting) -> Text? {
-  claim if result is some(new) { @is_counterpart(seen, new) }
-  claim if @is_sure(text, seen) { result is not none }
+fn can_swap(known: Register<Meaning>, text: Str, seen: Sighting) -> Bool {
+  claim if is_sure(known, text, seen) { result }
 
-  entry = @known.entries[seen.mention.index]
+  entry = known.entries[seen.mention.index]
   written = text[seen.start..seen.end]
 
   // In lower case, it may be an ordinary word or part of a web address.
   if not is_as_registered(written, entry.spelling)
       and not written.chars.any(c => unicode.is_upper(c)) {
-    return none
+    return false
   }
 
   match entry.owner {
-    :name if not seen.is_broken => @new.name
-    :contact if not seen.is_broken => details.text_for("contact", @counterparts)
-    // It's often written over several lines.
-    :address => details.text_for("address", @counterparts)
-    :name | :contact | :barred_name | :allowed_name => none
+    :detail("address") => true  // It's often written over several lines.
+    :name | :alias | :detail(_) => not seen.is_broken
+    :barred_name | :allowed_name => false
   }
 }
 
@@ -148,23 +285,27 @@ pub data Details { exempt: List<Span> = [], others: List<Span> = [] }
 
 pub fn Swap.details(self, text: Str) -> Details {
   var found = Details {}
-  found.look_for(@known, text)
+  found.look_for(@for_prices, text)
   found.look_for(@new_details, text)
   found
 }
 
 fn Details.look_for(edit self, known: Register<Meaning>, text: Str) {
-  for seen in known.sightings(text) {
+  for seen in known.sightings(Passage(text)) {
     entry = known.entries[seen.mention.index]
     span = whole_span(text, seen, entry.spelling)
 
     // A name that's there by chance mustn't shelter a price, as Studio 360 would in "Studio | 360".
-    is_sure = not seen.is_broken and not prices.is_inside_number(text, seen.start)
+    is_certain = not seen.is_broken and not prices.is_inside_number(text, seen.start)
     match entry.owner {
-      :address => @exempt.push(span)
-      :name | :barred_name => if is_sure { @exempt.push(span) } else { @others.push(span) }
-      :allowed_name => if is_sure { @exempt.push(span) }
-      :contact => if not seen.is_broken { @others.push(span) }
+      :detail("address") => @exempt.push(span)
+      :name | :alias | :barred_name => if is_certain {
+        @exempt.push(span)
+      } else {
+        @others.push(span)
+      }
+      :allowed_name => if is_certain { @exempt.push(span) }
+      :detail(_) => if not seen.is_broken { @others.push(span) }
     }
   }
 }
@@ -215,27 +356,42 @@ fn starts_sentence(text: Str) -> Bool {
 // ## The rules, for the claims
 
 // It looks for each of the previous client's names and details, and puts in the new one's. Nothing
-// else is taken for an address.
+// else is taken for a detail, and only its contact and address bear on prices.
 pub spec fn Swap.is_between(self, from: Profile, to: Profile, all_clients: [Client]) -> Bool {
   (previous, new) = (from.client.value, to.client.value)
   @new == new
-    and @counterparts == to.current_details()
+    and @counterparts == to.current()
     and @is_same_client == (previous.id == new.id)
+    and (every entry in @for_prices.entries {
+      if entry.owner is :detail(_) { previous.id != new.id and is_one_of(entry, previous.first()) }
+    })
     and (every entry in @known.entries {
-      if entry.owner == :address {
-        previous.id != new.id and previous.address is some(address) and entry.spelling == address
-      }
+      if entry.owner is :detail(_) { is_one_of(entry, from.ever()) }
     })
     and if previous.id != new.id and all_clients.has(previous) {
-      has_names(@known, previous)
-        and (if previous.contact is some(contact) { @known.lists(contact, :contact) })
-        and (if previous.address is some(address) { @known.lists(address, :address) })
+      has_names(@known, previous) and has_details(@known, from.ever())
     }
 }
 
 spec fn has_names(known: Register<Meaning>, previous: Client) -> Bool {
   known.lists(previous.name, :name)
-    and every alias in previous.aliases { known.lists(alias, :name) }
+    and every alias in previous.aliases { known.lists(alias, :alias) }
+}
+
+spec fn has_details(known: Register<Meaning>, all: [Detail]) -> Bool {
+  every detail in all { known.lists(detail.text, :detail(detail.label)) }
+}
+
+spec fn is_one_of(entry: register.Entry<Meaning>, all: [Detail]) -> Bool {
+  any detail in all {
+    entry.owner is :detail(label) and label == detail.label and entry.spelling == detail.text
+  }
+}
+
+spec fn has_gained(known: Register<Meaning>, earlier: Register<Meaning>, added: [Detail]) -> Bool {
+  known.extends(earlier)
+    and has_details(known, added)
+    and every entry in known.entries[earlier.entries.size..] { is_one_of(entry, added) }
 }
 
 pub spec fn Swap.is_swapped(self, text: Str, cloned: Str) -> Bool {
@@ -250,29 +406,89 @@ pub spec fn Swap.is_swapped(self, text: Str, cloned: Str) -> Bool {
 
 pub spec fn Swap.are_addresses(self, text: Str, spans: [Span]) -> Bool {
   every span in spans {
-    @known.sightings(text) returns _ and any seen in @known.sightings(text) {
-      @known.entries.get(seen.mention.index) is some(entry)
-        and entry.owner == :address
-        and span.start == seen.start
-        and span.end == seen.end
-    }
+    Passage(text) returns _
+      and @for_prices.sightings(Passage(text)) returns _
+      and any seen in @for_prices.sightings(Passage(text)) {
+        @for_prices.entries.get(seen.mention.index) is some(entry)
+          and entry.owner is :detail("address")
+          and span.start == seen.start
+          and span.end == seen.end
+      }
   }
 }
 
 spec fn Swap.are_the_edits(self, text: Str, swaps: [Edit]) -> Bool {
   if @is_same_client { return swaps.is_empty() }
-  @known.sightings(text) returns _ and @are_edits_for(text, @known.sightings(text), swaps)
+  Passage(text) returns _ and @known.sightings(Passage(text)) returns _ and {
+    sightings = @known.sightings(Passage(text))
+    @are_edits_for(text, sightings, sightings.size, swaps)
+  }
 }
 
-// Each edit swaps a name or a detail, and each that's sure is swapped unless another runs into it.
-spec fn Swap.are_edits_for(self, text: Str, sightings: [Sighting], swaps: [Edit]) -> Bool {
+// Each edit swaps a name, or a detail that isn't in a staff name. Of the first `count` sightings,
+// each that's due has its words swapped.
+spec fn Swap.are_edits_for(
+  self,
+  text: Str,
+  sightings: [Sighting],
+  count: Int,
+  swaps: [Edit],
+) -> Bool {
   (every made in swaps {
-    any seen in sightings { @replaces(text, made, seen) }
+    any seen in sightings {
+      @replaces(text, made, seen) and not @is_staff_name(text, seen)
+    }
   })
     and every at, seen in sightings {
-      if @is_sure(text, seen) and every earlier in 0..at { sightings[earlier].end <= seen.start } {
-        any made in swaps { @replaces(text, made, seen) }
+      if at < count and @is_due(text, sightings, at) {
+        any made in swaps {
+          any rival in sightings {
+            are_on_same_words(rival, seen) and @replaces(text, made, rival)
+          }
+        }
       }
+    }
+}
+
+// It's sure, no other runs into it, and it isn't in a blank. If its words are a detail, they aren't
+// in a staff name, and don't run into another detail.
+spec fn Swap.is_due(self, text: Str, sightings: [Sighting], at: Int) -> Bool {
+  seen = sightings.get(at) else return false
+  is_sure(@known, text, seen)
+    and (every earlier in 0..at { sightings[earlier].end <= seen.start })
+    and not touches_blank(text, seen)
+    and every rival in sightings {
+      if are_on_same_words(rival, seen) {
+        not @is_staff_name(text, rival) and not any later in sightings { @runs_into(rival, later) }
+      }
+    }
+}
+
+spec fn are_on_same_words(one: Sighting, other: Sighting) -> Bool {
+  one.mention.start == other.mention.start and one.mention.end == other.mention.end
+}
+
+spec fn Swap.has_label(self, seen: Sighting) -> Bool {
+  @known.entries.get(seen.mention.index) is some(entry) and entry.owner is :detail(_)
+}
+
+spec fn Swap.is_staff_name(self, text: Str, seen: Sighting) -> Bool {
+  @has_label(seen) and Passage(text) returns _ and @staff.shelters(Passage(text), seen.mention)
+}
+
+spec fn Swap.runs_into(self, one: Sighting, later: Sighting) -> Bool {
+  @has_label(one)
+    and @has_label(later)
+    and one.mention.start < later.mention.start
+    and later.start < one.end
+    and one.mention.end < later.mention.end
+}
+
+spec fn touches_blank(text: Str, seen: Sighting) -> Bool {
+  text.bytes.slice(max(seen.start - 6, 0), min(seen.end + 6, text.size)) is some(near)
+      and near.contains("[price]")
+    or any blank: Span {
+      details.is_blank_at(text.bytes, blank) and blank.start < seen.end and seen.start < blank.end
     }
 }
 
@@ -296,9 +512,10 @@ spec fn is_opening(text: Str, start: Int, end: Int, spelling: Str) -> Bool {
     and punctuation.is_drawn_from(taken, signs.trim_start())
 }
 
-spec fn Swap.is_sure(self, text: Str, seen: Sighting) -> Bool {
-  @known.entries.get(seen.mention.index) is some(entry)
-    and (entry.owner == :address or (entry.owner is :name | :contact and not seen.is_broken))
+spec fn is_sure(known: Register<Meaning>, text: Str, seen: Sighting) -> Bool {
+  known.entries.get(seen.mention.index) is some(entry)
+    and (entry.owner is :detail("address")
+      or (entry.owner is :name | :alias | :detail(_) and not seen.is_broken))
     and text.slice(seen.start, seen.end) is some(written)
     and (entry.spelling.contains(written) or any c in written.chars { unicode.is_upper(c) })
 }
@@ -306,9 +523,8 @@ spec fn Swap.is_sure(self, text: Str, seen: Sighting) -> Bool {
 spec fn Swap.is_counterpart(self, seen: Sighting, new: Str) -> Bool {
   entry = @known.entries.get(seen.mention.index) else return false
   match entry.owner {
-    :name => new == @new.name
-    :contact => details.is_text_for("contact", @counterparts, new)
-    :address => details.is_text_for("address", @counterparts, new)
+    :name | :alias => new == @new.name
+    :detail(label) => details.is_text_for(label, @counterparts, new)
     :barred_name | :allowed_name => false
   }
 }

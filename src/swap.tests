@@ -1,6 +1,7 @@
 import server/row_ids { Id }
 import ./access { Clients }
 import ./fields { Name }
+import ./firm { pairs }
 
 fn client(
   id: Int,
@@ -124,4 +125,64 @@ test "a swap takes nothing else that's before a name" {
 test "a sign between two names goes with just one of them" {
   (previous, globex) = (client(1, "*Red*"), client(2, "Globex"))
   expect plain_swap(previous, globex, [previous, globex]).apply("*Red*Red*") == "GlobexGlobex"
+}
+
+// ## Details
+
+// Swaps a text for Globex, from an Acme Bank that has these details. Jo Roe and Al Acme are staff.
+fn with_lists(text: Str, current: [Str], former: [Str] = []) -> Text {
+  (previous, globex) = (client(1, "Acme Bank", ["Acme", "J.P. Acme"]), client(2, "Globex"))
+  counterparts = pairs(["a: A1", "b: B1", "a: A2", "address: 9 Elm St"])
+  var staff = register.empty<Id<People>>()
+  for name in ["Jo Roe", "Al Acme"] { staff.add(name, Id<People>(2)) }
+  all = [previous, globex, client(3, "Falcon Air")]
+  between(
+    Profile(previous, pairs(current), pairs(former)),
+    Profile(globex, counterparts),
+    all,
+    staff,
+  ).apply(text)
+}
+
+test "the longest detail wins, and then the first listed, current before former" {
+  expect with_lists("Red Kite, Red", ["a: Red"], ["b: Red Kite"]) == "B1, A1"
+  expect with_lists("Red", ["c: Red", "a: Red"], ["b: Red"]) == "[client c]"
+  expect with_lists("JP Lee", ["a: J.P. Lee", "b: JP Lee"]) == "A1"
+  expect with_lists("red", ["a: Red", "b: red"]) == "B1"
+}
+
+test "so it does where two only overlap" {
+  expect with_lists("Red Kite House", ["a: Red Kite", "b: Kite House"]) == "Red B1"
+  expect with_lists("Red Kite Inn", ["a: Red Kite", "b: Kite Inn"]) == "A1 Inn"
+  expect with_lists("Red Kite Inn", ["b: Kite Inn", "a: Red Kite"]) == "Red B1"
+  expect with_lists("Red Kite. House", ["a: Red Kite", "b: Kite House"]) == "A1. House"
+}
+
+test "only a detail that's labelled as an address is swapped with added punctuation" {
+  expect with_lists("1 Oak Way\nLeeds", [], ["address: 1 Oak Way, Leeds"]) == "9 Elm St"
+  expect with_lists("1 Oak Way\nLeeds", ["a: 1 Oak Way, Leeds", "b: Leeds"]) == "1 Oak Way\nLeeds"
+}
+
+test "an alias goes by its label if the new client has that, and a name never does" {
+  expect with_lists("Acme, Acme Bank", ["a: Acme", "b: Acme Bank"]) == "A1, Globex"
+  expect with_lists("Acme", ["c: Acme"], ["b: Acme"]) == "B1"
+  expect with_lists("J.P. Acme, JP Acme", ["c: JP Acme"]) == "Globex, Globex"
+  expect with_lists("J.P. Acme, JP Acme", ["a: JP Acme"]) == "Globex, A1"
+}
+
+test "a detail isn't swapped in another client's name" {
+  expect with_lists("Falcon Air, Falcon", ["a: Falcon", "b: Falcon Air"]) == "Falcon Air, A1"
+}
+
+test "a staff name only keeps a shorter detail, and only if it's unbroken" {
+  expect with_lists("Jo Roe, Jo. Roe, Jo", ["a: Jo"]) == "Jo Roe, A1. Roe, A1"
+  expect with_lists("Jo Roe", ["a: Jo Roe", "b: Jo"]) == "A1"
+  expect with_lists("Al Acme", []) == "Al Globex"
+  expect with_lists("Al Acme", ["a: Acme"]) == "Al Acme"
+}
+
+test "nothing is swapped inside a blank" {
+  expect with_lists("£[price][client office], [client b], office", [
+    "a: office", "a: price", "a: client b",
+  ]) == "£[price][client office], B1, A1"
 }
