@@ -36,8 +36,6 @@ pub data Client is Json, Row {
 
 pub fn Client.names(self) -> List<Name> { [@name] + @aliases }
 
-pub fn Client.details(self) -> List<Name> { [@contact, @address].filter_map(detail => detail) }
-
 // The contact and the address count as the first details.
 pub fn Client.first_details(self) -> List<Detail> {
   claim result == @first()
@@ -84,6 +82,10 @@ pub fn load_all(colleague: Colleague, edit tx: Tx) -> List<Client> {
 
 pub fn load_profile(colleague: Colleague, edit tx: Tx, id: Id<Clients>) -> Profile {
   error.found(tx.find<Profile>(access.clients(colleague), id))
+}
+
+pub fn load_profiles(colleague: Colleague, edit tx: Tx, ids: [Id<Clients>]) -> List<Profile> {
+  tx.all<Profile>("select * from {access.clients(colleague)} where id = any({ids}) order by id")
 }
 
 fn list_clients(colleague: Colleague, paging: Paging) -> Page<Profile> {

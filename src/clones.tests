@@ -319,8 +319,8 @@ test "the previous client's contact is flagged if a line break keeps it from bei
     add_section(source, "We met Jo\nBloggs.")
 
     path = path_of(clone_for(admin(), source, globex))
-    expect firm.flags(admin(), path) == ["leftover_name Jo\nBloggs"]
-    expect approve(admin(), path).status() == 200
+    expect firm.flags(admin(), path) == ["leftover_detail Jo\nBloggs"]
+    expect approve(admin(), path).status() == 409
   })
 }
 
@@ -354,7 +354,12 @@ test "a contact or an address that's found is either swapped or flagged, whereve
         expect made.text_at(field) == (swapped else written)
       }
 
-      due: List<Text> = if swapped is none { List.filled(3, "leftover_name {written}") } else { [] }
+      due: List<Text> = if swapped is none {
+        List.filled(3, "leftover_detail {written}")
+      } else {
+        []
+      }
+
       expect firm.flags(admin(), path_of(made)) == due
       expect firm.flags(admin(), path_of(clone_for(admin(), source, acme))).is_empty()
     }

@@ -29,7 +29,7 @@ fn flags_in(text: Str, all: [Client], leaver: Str = "Nobody") -> List<Flag> {
   var leaver_names = register.empty<Id<People>>()
   leaver_names.add(leaver, Id<People>(1))
   client_names = review.register_of(all)
-  directory = Directory { clients: all, client_names, studies: Map(), leaver_names, leavers: Set() }
+  directory = Directory { client_names, studies: Map(), leaver_names, leavers: Set() }
   directory.flags(globex().id, text, [])
 }
 

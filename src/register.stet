@@ -162,7 +162,8 @@ fn is_inside(mention: Mention, other: Mention?) -> Bool {
     and (outer.start < mention.start or mention.end < outer.end)
 }
 
-fn Register.sightings_at<T>(self, text: Passage, start: Size) -> List<Sighting> {
+// Returns every name that begins at a word, whether or not a longer one hides it.
+pub fn Register.sightings_at<T>(self, text: Passage, start: Size) -> List<Sighting> {
   require start < text.words.size
   claim every seen in result { seen.mention.start == start and @describes(text, seen) }
 
@@ -298,7 +299,7 @@ pub fn Register.work<T>(self, text: Str, limit: Int) -> Int? {
 // ## The rules, for the claims
 
 // The name is there, and only spaces, a bare hyphen or its own punctuation show between its words.
-spec fn Register.is_whole<T>(self, text: Passage, mention: Mention) -> Bool {
+pub spec fn Register.is_whole<T>(self, text: Passage, mention: Mention) -> Bool {
   @finder.occurs(text, mention) and every at in mention.start + 1..mention.end {
     punctuation.is_bare_hyphen(text.gaps[at]) or every c in text.gaps[at].chars {
       punctuation.plain(c) == ' '
@@ -412,7 +413,7 @@ spec fn Register.is_reached<T: Copy + Owned>(
     and (outer.end > mention.end or (outer.end == mention.end and outer.start <= mention.start))
 }
 
-spec fn Register.describes<T>(self, text: Passage, seen: Sighting) -> Bool {
+pub spec fn Register.describes<T>(self, text: Passage, seen: Sighting) -> Bool {
   @finder.occurs(text, seen.mention)
     and seen.start == text.words[seen.mention.start].start
     and seen.end == text.words[seen.mention.end - 1].end

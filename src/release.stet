@@ -8,10 +8,12 @@ import server/row_ids { Id }
 import server/verbs { Verbs }
 import ./access { CaseStudies, Clients, Colleague, Login, Partner, People, Proposals }
 import ./clients { Reuse }
+import ./leftovers { Leftover, Watch }
 import ./parts
 import ./proposals { Proposal }
 import ./register
 import ./review { Directory, Flag, Permission }
+import ./staff
 
 pub fn add_routes(edit router: http.Router<Login>) {
   router.query("GET /proposals/:id/flags", show_flags)
@@ -51,7 +53,6 @@ pub fn load_directory(colleague: Colleague, edit tx: Tx) -> Directory {
   for leaver in leavers { leaver_names.add(leaver.name, leaver.id) }
 
   Directory {
-    clients: all_clients,
     client_names,
     studies: Map.of(
       studies,
@@ -59,6 +60,39 @@ pub fn load_directory(colleague: Colleague, edit tx: Tx) -> Directory {
     ),
     leaver_names,
     leavers: Set.of(leavers.map(leaver => leaver.id)),
+  }
+}
+
+fn load_watch(colleague: Colleague, edit tx: Tx, proposal: Proposal) -> Watch {
+  // It has the details that have just been read, of each earlier client.
+  claim if succeeds {
+    any clients.load_profiles(_, _, ids) returned found {
+      ids == proposal.earlier_client_ids and any clients.load_profile(_, _, id) returned own {
+        id == proposal.client_id and result.is_for(found, own)
+      }
+    }
+  }
+
+  earlier = clients.load_profiles(colleague, edit tx, proposal.earlier_client_ids)
+  reader = clients.load_profile(colleague, edit tx, proposal.client_id)
+  Watch(earlier, reader, staff.load_names(colleague, edit tx))
+}
+
+// These flags have just the details that are left over in the proposal, by what has been read.
+spec fn was_searched(proposal: Proposal, flags: [Flag]) -> Bool {
+  if proposal.earlier_client_ids.is_empty() {
+    every flag in flags { flag.problem != :leftover_detail }
+  } else {
+    any load_directory(_, _) returned directory {
+      any parts.load(_, _, id) returned saved {
+        id == proposal.id and any load_watch(_, _, watched) returned watch {
+          watched == proposal and every left: Leftover {
+            leftovers.has_flag(flags, left)
+              == watch.is_left(directory.client_names, proposal.title, saved, left)
+          }
+        }
+      }
+    }
   }
 }
 
@@ -83,17 +117,20 @@ pub fn flags_of(colleague: Colleague, edit tx: Tx, proposal: Proposal) -> List<F
   }
 
   claim if succeeds {
-    was_found(proposal, is_clean: not review.has_blocker(result))
+    was_found(proposal, is_clean: not review.has_blocker(result)) and was_searched(proposal, result)
   }
 
-  claim succeeds or parts.load failed _ or load_directory failed _
+  claim succeeds or parts.load failed _ or load_directory failed _ or load_watch failed _
 
   saved = parts.load(colleague, edit tx, proposal.id)
   directory = load_directory(colleague, edit tx)
   var flags = directory.flags(proposal.client_id, proposal.title, saved)
-  if proposal.source_client_id is some(previous) and previous != proposal.client_id {
-    details = directory.details_of(previous, proposal.client_id)
-    flags.append(directory.leftovers(previous, details, proposal.title, saved))
+  if not proposal.earlier_client_ids.is_empty() {
+    flags.append(
+      directory.leftover_names(Set.of(proposal.earlier_client_ids), proposal.title, saved)
+    )
+    watch = load_watch(colleague, edit tx, proposal)
+    flags.append(watch.flags(directory.client_names, proposal.title, saved))
   }
 
   flags
@@ -127,6 +164,10 @@ fn release(partner: Partner, edit tx: Tx, id: Id<Proposals>, approval: Approval)
     or proposals.find failed _
     or parts.load failed _
     or load_directory failed _
+    or load_watch failed _
+    or (any flags_of(_, _, _) returned found {
+      any flag in found { flag.problem == :leftover_detail }
+    })
     or any proposals.find(_, _, asked) returned current {
       asked == id
         and (current.status == :released

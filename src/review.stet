@@ -9,7 +9,6 @@ import ./content { Blank, Kind, Part, SavedPart }
 import ./details
 import ./edits { Span }
 import ./register { Register }
-import ./words
 
 pub data Permission { client_id: Id<Clients>, reuse: Reuse }
 
@@ -19,7 +18,6 @@ fn Permission.new(client: Client) -> Permission {
 
 // What a proposal is checked against.
 pub data Directory {
-  clients: List<Client>,
   client_names: Register<Permission>,
   studies: Map<Id<CaseStudies>, Permission>,
   leaver_names: Register<Id<People>>,
@@ -39,6 +37,7 @@ pub table Problem          | blocks_release: Bool {
   client_name              | true
   case_study_not_permitted | true
   blank                    | true
+  leftover_detail          | true
   leftover_name            | false
   departed_staff           | false
 }
@@ -54,7 +53,7 @@ pub data Flag is Json {
 }
 
 pub fn is_blocked(flags: [Flag]) -> Bool {
-  claim result == has_blocker(flags)
+  claim result == (has_blocker(flags) or any flag in flags { flag.problem == :leftover_detail })
 
   flags.any(flag => flag.problem.blocks_release)
 }
@@ -70,7 +69,7 @@ pub fn Directory.flags(self, reader: Id<Clients>, title: Str, parts: [SavedPart]
   claim flags_blank(result) == is_unfinished(title, parts)
   claim are_well_formed(result)
 
-  // Nothing else blocks a release.
+  // None of its other flags blocks a release.
   claim has_blocker(result) == not @is_clean(reader, title, parts)
 
   @text_flags(reader, title, none) + parts.flat_map(saved => @part_flags(reader, saved))
@@ -223,77 +222,51 @@ fn blank_flags(text: Str, part_id: Id<Parts>?) -> List<Flag> {
   left.keys().map(found => Flag { problem: :blank, part_id, found })
 }
 
-// A clone's previous client may allow its name, which is still likely to be a slip in the title or
-// a section. If it doesn't allow it, `flags` has that. Its contact and address are slips either
-// way.
-pub fn Directory.leftovers(
+// An earlier client may allow its name, which is still likely to be a slip in the title or a
+// section. If it doesn't allow it, `flags` has that.
+pub fn Directory.leftover_names(
   self,
-  previous: Id<Clients>,
-  details: Register<Id<Clients>>,
+  earlier: Set<Id<Clients>>,
   title: Str,
   parts: [SavedPart],
 ) -> List<Flag> {
   claim every flag in result { flag.problem == :leftover_name }
   claim result.is_empty()
-    != (@has_leftover(previous, details, title) or any saved in parts {
+    != (@has_leftover(earlier, title) or any saved in parts {
       saved.part.kind is :section(_, _)
-        and (@has_leftover(previous, details, saved.part.heading)
-          or @has_leftover(previous, details, saved.part.text))
+        and (@has_leftover(earlier, saved.part.heading) or @has_leftover(earlier, saved.part.text))
     })
 
   sections = parts.filter(saved => saved.part.kind is :section(_, _))
-  @leftovers_in(previous, details, title, none) + sections.flat_map(saved => {
-    @leftovers_in(previous, details, saved.part.heading, saved.id)
-      + @leftovers_in(previous, details, saved.part.text, saved.id)
+  @leftovers_in(earlier, title, none) + sections.flat_map(saved => {
+    @leftovers_in(earlier, saved.part.heading, saved.id)
+      + @leftovers_in(earlier, saved.part.text, saved.id)
   })
 }
 
 fn Directory.leftovers_in(
   self,
-  previous: Id<Clients>,
-  details: Register<Id<Clients>>,
+  earlier: Set<Id<Clients>>,
   text: Str,
   part_id: Id<Parts>?,
 ) -> List<Flag> {
   claim every flag in result { flag.problem == :leftover_name }
-  claim result.is_empty() != @has_leftover(previous, details, text)
+  claim result.is_empty() != @has_leftover(earlier, text)
 
-  wanted = Permission { client_id: previous, reuse: :named }
-  of_names = @client_names.first_sightings(text)
-    .filter(seen => @client_names.entries[seen.mention.index].owner == wanted)
-  of_details = details.first_sightings(text)
-    .filter(seen => details.entries[seen.mention.index].owner == previous)
+  left = @client_names.first_sightings(text).filter(seen => {
+    owner = @client_names.entries[seen.mention.index].owner
+    owner.reuse == :named and earlier.has(owner.client_id)
+  })
 
-  var flags = (of_names + of_details).map(seen => Flag {
+  var flags = left.map(seen => Flag {
     problem: :leftover_name,
     part_id,
     found: text[seen.start..seen.end],
-    client_id: previous,
+    client_id: @client_names.entries[seen.mention.index].owner.client_id,
   })
 
   flags.dedup()
   flags
-}
-
-// The reader's own names and details are looked for too, since they may have the previous client's
-// in them. One that the two share isn't left over.
-pub fn Directory.details_of(
-  self,
-  previous: Id<Clients>,
-  reader: Id<Clients>,
-) -> Register<Id<Clients>> {
-  own = @client(reader).names() + @client(reader).details()
-  var details = register.empty<Id<Clients>>()
-  details.add_all(own, reader)
-  for detail in @client(previous).details() {
-    if own.all(other => words.keys(other) != words.keys(detail)) { details.add(detail, previous) }
-  }
-
-  details
-}
-
-fn Directory.client(self, id: Id<Clients>) -> read Client {
-  @clients.first_where(client => client.id == id) else panic("a foreign key keeps its client")
 }
 
 // ## The rules, for the claims
@@ -370,20 +343,12 @@ spec fn Directory.is_barred_study(
     and (subject.reuse == :no_reuse or (subject.reuse == :anonymous and version == :named))
 }
 
-spec fn Directory.has_leftover(
-  self,
-  previous: Id<Clients>,
-  details: Register<Id<Clients>>,
-  text: Str,
-) -> Bool {
-  (any index, entry in @client_names.entries {
-    entry.owner.client_id == previous
+spec fn Directory.has_leftover(self, earlier: Set<Id<Clients>>, text: Str) -> Bool {
+  any index, entry in @client_names.entries {
+    earlier.has(entry.owner.client_id)
       and entry.owner.reuse == :named
       and @client_names.is_named(text, index)
-  })
-    or any index, entry in details.entries {
-      entry.owner == previous and details.is_named(text, index)
-    }
+  }
 }
 
 // A case study doesn't pass for want of a permission to judge it by.
@@ -405,6 +370,7 @@ pub spec fn flags_client(flags: [Flag], client: Id<Clients>) -> Bool {
   any flag in flags { flag.client_id == client }
 }
 
+// A flag blocks the release, whatever a partner accepts.
 pub spec fn has_blocker(flags: [Flag]) -> Bool {
   any flag in flags {
     flag.problem is :client_name | :case_study_not_permitted | :blank
@@ -415,9 +381,10 @@ spec fn flags_blank(flags: [Flag]) -> Bool {
   any flag in flags { flag.problem == :blank }
 }
 
-// A flag has a client just when it's about that client's permission.
+// None is a leftover detail, and a flag has a client just when it's about that client's permission.
 spec fn are_well_formed(flags: [Flag]) -> Bool {
   every flag in flags {
-    (flag.client_id is not none) == (flag.problem is :client_name | :case_study_not_permitted)
+    flag.problem != :leftover_detail
+      and (flag.client_id is not none) == (flag.problem is :client_name | :case_study_not_permitted)
   }
 }

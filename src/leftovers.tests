@@ -1,0 +1,110 @@
+import json
+import keys
+import server/scenarios
+import ./firm { admin, approve, bid, cloned, flags, hire, pairs, set_details, three_clients }
+import ./main { with_server }
+
+with scenarios
+with Keys, KeyChecks = firm.test_keys()
+
+// Gives a proposal's first section this text, and returns the proposal's path.
+fn edited(path: Str, text: Str) -> Text {
+  part = "{path}/parts/{admin().get(path).int_at("parts.0.id")}"
+  expect admin().patch(part, json.object().put("text", text).finish()).status() == 200
+  path
+}
+
+fn flagged_client(path: Str) -> Int { admin().get("{path}/flags").int_at("flags.0.client_id") }
+
+fn affected_count(client: Int) -> Int {
+  admin().get("/clients/{client}/affected-drafts").int_at("items.size")
+}
+
+test "a detail blocks the release however many clones lie between, unless it's back with its client" {
+  with_server(() => {
+    (northwind, harbour, globex) = three_clients()
+    first = bid(northwind, "Ask derek hale")
+    second = cloned(first, harbour)
+    expect flags(admin(), second) == ["leftover_detail derek hale"]
+    third = cloned(second, globex)
+    for path in [first, second] { expect admin().delete(path).status() == 204 }
+
+    expect firm.earlier_clients(third) == [northwind, harbour]
+    expect firm.text_of(third) == "Ask derek hale"
+    expect flags(admin(), third) == ["leftover_detail derek hale"]
+    expect flagged_client(third) == northwind and affected_count(northwind) == 0
+    expect approve(admin(), third).status() == 409
+
+    back = cloned(third, northwind)
+    expect firm.earlier_clients(back) == [harbour, globex] and flags(admin(), back).is_empty()
+  })
+}
+
+test "a detail that's its client's alias is flagged as a name, for every earlier client" {
+  with_server(() => {
+    (northwind, harbour, globex) = three_clients()
+    path = edited(cloned(bid(northwind, "Text"), harbour), "We advised Northwind")
+    later = cloned(path, globex)
+    for draft in [path, later] { expect flags(admin(), draft) == ["client_name Northwind"] }
+
+    firm.set_reuse(northwind, "named")
+    for draft in [path, later] {
+      expect flags(admin(), draft) == ["leftover_name Northwind"]
+      expect flagged_client(draft) == northwind
+      expect approve(admin(), draft).status() == 200
+    }
+  })
+}
+
+test "a client's own details excuse another's once it's confirmed, and never hide a name" {
+  with_server(() => {
+    (northwind, _, globex) = three_clients()
+    own = pairs(["sponsor: Derek Hale", "note: advised Globex"])
+    body = json.object().put("name", "Hooli").put("details", own).finish()
+    hooli = hire("Ann Lee").calls.post("/clients", body).int_at("id")
+    path = cloned(bid(northwind, "Ask Derek Hale"), hooli)
+    expect flags(admin(), path) == ["leftover_detail Derek Hale"]
+      and flagged_client(path) == northwind
+
+    expect admin().patch("/clients/{hooli}", `{"is_confirmed": true}`).status() == 200
+    expect flags(admin(), path).is_empty()
+
+    expect flags(admin(), edited(path, "We advised Globex")) == ["client_name Globex"]
+    expect flagged_client(path) == globex and affected_count(globex) == 1
+    expect approve(admin(), path).status() == 409
+
+    set_details(hooli, [])
+    expect flags(admin(), edited(path, "Ask Derek Hale")) == ["leftover_detail Derek Hale"]
+  })
+}
+
+test "a detail is flagged in a title or any section, as it's registered today, and in no other part" {
+  with_server(() => {
+    (northwind, harbour, _) = three_clients()
+    path = cloned(firm.new_proposal(admin(), northwind, "Kestrel"), harbour)
+    _ = admin()
+      .post("{path}/sections", `{"heading": "KESTREL", "text": "kestrel", "is_confidential": true}`)
+    _ = firm.include_biography(admin(), path, hire("Bo Chan", biography: "Ran Kestrel."))
+    expect flags(admin(), path).is_empty()
+
+    set_details(northwind, ["programme: Kestrel"], each("details", "former_details"))
+    expect flags(admin(), path)
+      == ["leftover_detail Kestrel", "leftover_detail KESTREL", "leftover_detail kestrel"]
+  })
+}
+
+test "a draft that was cloned before there were details is checked for them" {
+  main.with_rows_before_details(
+    [
+      """
+        insert into client (name, aliases, contact)
+        values ('Northwind', array[]::text[], 'Priya Raman'), ('Harbour', array[]::text[], null)
+        """,
+      "insert into proposal (client_id, author_id, title, source_client_id) values (2, 1, 'priya raman', 1)",
+    ],
+    () => {
+      expect flags(admin(), "/proposals/1") == ["leftover_detail priya raman"]
+      expect approve(admin(), "/proposals/1").status() == 409
+    },
+  )
+}
