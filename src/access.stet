@@ -234,10 +234,17 @@ pub fn edit_draft(editor: Editor, edit tx: Tx, id: Id<Proposals>) -> Draft {
 }
 
 // Only the revision that the partner read is released.
-pub fn mark_released(partner: Partner, edit tx: Tx, id: Id<Proposals>, revision: Int) {
+pub fn mark_released(
+  partner: Partner,
+  edit tx: Tx,
+  id: Id<Proposals>,
+  revision: Int,
+  accepted: [Text],
+) {
   tx.must_change("""
     update {Proposals.rows()}
-    set status = 'released', approved_by = {partner.colleague.id}, released_at = now()
+    set status = 'released', approved_by = {partner.colleague.id}, released_at = now(),
+      accepted = {accepted}::text[]
     where id = {id} and revision = {revision}
     """)
 }

@@ -527,7 +527,7 @@ test "a clone swaps each detail for the new client's, but not in a staff name" {
     has_left = admin().get("/staff").json_at("items.0.has_left") == "true"
     expect firm.flags(admin(), path).join("")
       == if has_left { "departed_staff Priya Shah" } else { "" }
-    expect approve(admin(), path).status() == 200
+    expect approve(admin(), path).json_at("accepted") == "[]"
     expect admin().get(source).body == before
   })
 }
@@ -538,6 +538,7 @@ test "a detail that the new client lacks is a blank until a later clone, but an 
     path = firm.cloned(firm.bid(northwind, "Derek Hale speaks for Northwind"), globex)
     expect firm.flags(admin(), path) == ["blank [client sponsor]"]
     expect approve(admin(), path).status() == 409
+    expect firm.approve_accepting(path, ["[client sponsor]"]).status() == 409
 
     firm.set_details(globex, ["sponsor: Ann Wu", "sponsor: Ms Wu"])
     expect firm.text_of(path) == "[client sponsor] speaks for Globex"

@@ -187,5 +187,13 @@ pub Migrations is db.Schema {
           add check (client_id <> all (earlier_client_ids))
         """,
     ),
+    db.step(
+      "record_acceptances",
+      """
+        alter table proposal
+          add accepted text[] not null default array[]::text[],
+          add check (status = 'released' or cardinality(accepted) = 0)
+        """,
+    ),
   ]
 }

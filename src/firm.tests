@@ -146,6 +146,12 @@ pub fn approve(partner: TestClient, proposal: Str) -> Reply {
   approve_revision(partner, proposal, partner.get(proposal).int_at("revision"))
 }
 
+pub fn approve_accepting(proposal: Str, accept: [Str]) -> Reply {
+  body =
+    json.object().put("revision", admin().get(proposal).int_at("revision")).put("accept", accept)
+  admin().post("{proposal}/release", body.finish())
+}
+
 pub fn approve_revision(partner: TestClient, proposal: Str, revision: Int) -> Reply {
   partner.post("{proposal}/release", json.object().put("revision", revision).finish())
 }

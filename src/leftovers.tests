@@ -1,7 +1,10 @@
 import json
 import keys
+import tasks
 import server/scenarios
-import ./firm { admin, approve, bid, cloned, flags, hire, pairs, set_details, three_clients }
+import ./firm {
+  admin, approve, approve_accepting, bid, cloned, flags, hire, pairs, set_details, three_clients,
+}
 import ./main { with_server }
 
 with scenarios
@@ -107,4 +110,66 @@ test "a draft that was cloned before there were details is checked for them" {
       expect approve(admin(), "/proposals/1").status() == 409
     },
   )
+}
+
+// ## Accepting
+
+test "a partner lifts a flag by accepting exactly what it found" {
+  with_server(() => {
+    (northwind, harbour, globex) = three_clients()
+    path = edited(cloned(bid(northwind, "Text"), harbour), "A falcon is fast. Ask Derek Hale.")
+    due: List<Text> = ["leftover_detail falcon", "leftover_detail Derek Hale"]
+    expect flags(admin(), path) == due
+    expect approve_accepting(path, ["falcon"]).status() == 409
+    expect approve_accepting(path, ["Falcon", "Derek Hale"]).status() == 409
+
+    released = approve_accepting(path, ["other", "falcon", "Derek Hale"])
+    expect released.json_at("accepted") == `["falcon","Derek Hale"]`
+    expect admin().get(path).json_at("accepted") == released.json_at("accepted")
+    expect flags(admin(), path).is_empty()
+
+    // What was accepted for one proposal isn't for its clones.
+    again = cloned(path, each(harbour, globex))
+    expect flags(admin(), again) == due and admin().get(again).json_at("accepted") == "[]"
+    expect approve(admin(), again).status() == 409
+  })
+}
+
+test "accepting a word doesn't let the same detail through where it's written another way" {
+  with_server(() => {
+    (northwind, harbour, _) = three_clients()
+    path = edited(cloned(bid(northwind, "Text"), harbour), "A falcon is a falcon. We ran Falcon.")
+    expect flags(admin(), path) == ["leftover_detail falcon", "leftover_detail Falcon"]
+    expect approve_accepting(path, ["falcon"]).status() == 409
+    expect approve_accepting(path, ["Falcon", "falcon", "Falcon"]).json_at("accepted")
+      == `["Falcon","falcon"]`
+  })
+}
+
+test "no acceptance gets a name released, even as a detail or inside one" {
+  with_server(() => {
+    (northwind, harbour, _) = three_clients()
+    set_details(northwind, ["short name: Northwind", "rival: Globex", "office: Globex House"])
+    found = each("Northwind", "Globex", "Globex House")
+    path = edited(cloned(bid(northwind, "Text"), harbour), "We advised {found}")
+    expect approve_accepting(path, ["Northwind", "Globex", "Globex House"]).text_at("code")
+      == "flagged"
+  })
+}
+
+test "a detail that's registered during a release either blocks it or comes after it" {
+  with_server(() => {
+    (northwind, harbour, _) = three_clients()
+    path = cloned(bid(northwind, "We ran Kestrel"), harbour)
+    seen = simulate(only: [], () => tasks.map_index(2, at => {
+      if at == 0 {
+        return firm.approve_revision(admin(), path, 1).status() == 200
+      }
+
+      set_details(northwind, ["programme: Kestrel"])
+      admin().get(path).text_at("status") == "released"
+    }))
+
+    expect seen[0] == seen[1]
+  })
 }

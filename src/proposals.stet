@@ -34,6 +34,7 @@ pub data Proposal is Json, Row {
   revision: Int,  // Every edit raises this.
   approved_by: Id<People>?,
   released_at: Moment?,
+  accepted: List<Text>,  // The leftover details that its partner let through.
 }
 
 pub fn find(colleague: Colleague, edit tx: Tx, id: Id<Proposals>) -> Proposal {

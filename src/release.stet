@@ -140,15 +140,15 @@ pub data Report is Json { id: Id<Proposals>, revision: Int, is_blocked: Bool, fl
 
 fn show_flags(colleague: Colleague, edit tx: Tx, id: Id<Proposals>) -> Report {
   proposal = proposals.find(colleague, edit tx, id)
-  flags = flags_of(colleague, edit tx, proposal)
+  flags = leftovers.unlifted(flags_of(colleague, edit tx, proposal), proposal.accepted)
   Report { id, revision: proposal.revision, is_blocked: review.is_blocked(flags), flags }
 }
 
-data Approval is Json { revision: Int }
+data Approval is Json { revision: Int, accept: List<Text> = [] }
 
 fn release(partner: Partner, edit tx: Tx, id: Id<Proposals>, approval: Approval) -> Proposal {
   // What's released is the revision that the partner approved, and it has just passed its review.
-  claim before access.mark_released(_, _, released, revision) {
+  claim before access.mark_released(_, _, released, revision, _) {
     released == id
       and revision == approval.revision
       and any proposals.find(_, _, asked) returned current {
@@ -156,23 +156,35 @@ fn release(partner: Partner, edit tx: Tx, id: Id<Proposals>, approval: Approval)
       }
   }
 
+  // The partner accepted each detail that's left over in it, and just those are recorded.
+  claim before access.mark_released(_, _, _, revision, recorded) {
+    any proposals.find(_, _, asked) returned current {
+      asked == id and current.revision == revision and any flags_of(_, _, _) returned found {
+        was_searched(current, found)
+          and are_all_accepted(found, approval.accept)
+          and leftovers.are_accepted(recorded, found, approval.accept)
+      }
+    }
+  }
+
   claim before load_directory(_, _) { clients.hold_register returned _ }
 
-  // A clean draft is released at its current revision, unless a read fails.
+  // A clean draft is released at its current revision, unless a read fails or a detail is left over
+  // that wasn't accepted.
   claim access.mark_released called
     or clients.hold_register failed _
     or proposals.find failed _
     or parts.load failed _
     or load_directory failed _
     or load_watch failed _
-    or (any flags_of(_, _, _) returned found {
-      any flag in found { flag.problem == :leftover_detail }
-    })
     or any proposals.find(_, _, asked) returned current {
       asked == id
         and (current.status == :released
           or current.revision != approval.revision
-          or was_found(current, is_clean: false))
+          or was_found(current, is_clean: false)
+          or any flags_of(_, _, _) returned found {
+            was_searched(current, found) and not are_all_accepted(found, approval.accept)
+          })
     }
 
   colleague = partner.colleague
@@ -187,10 +199,16 @@ fn release(partner: Partner, edit tx: Tx, id: Id<Proposals>, approval: Approval)
     fail error.conflict("It has been edited since that revision. Read it again.", code: "edited")
   }
 
-  if review.is_blocked(flags_of(colleague, edit tx, proposal)) {
+  flags = flags_of(colleague, edit tx, proposal)
+  if review.is_blocked(leftovers.unlifted(flags, approval.accept)) {
     fail error.conflict("It has flags that block its release.", code: "flagged")
   }
 
-  access.mark_released(partner, edit tx, id, approval.revision)
+  accepted = leftovers.accepted(flags, approval.accept)
+  access.mark_released(partner, edit tx, id, approval.revision, accepted)
   proposals.find(colleague, edit tx, id)
+}
+
+spec fn are_all_accepted(flags: [Flag], accept: [Text]) -> Bool {
+  every flag in flags { flag.problem != :leftover_detail or accept.has(flag.found) }
 }
