@@ -2,6 +2,7 @@ import json
 import keys
 import tasks
 import server/scenarios
+import ./clients { Client }
 import ./firm {
   admin, approve, approve_accepting, bid, cloned, flags, hire, pairs, set_details, three_clients,
 }
@@ -172,4 +173,126 @@ test "a detail that's registered during a release either blocks it or comes afte
 
     expect seen[0] == seen[1]
   })
+}
+
+// ## Against the ticket's rules
+// Whatever is registered is cut from the text's words, so the model needn't read any prose.
+
+table Noun | text: Str {
+  ash      | "Ash"
+  small    | "ash"
+  elm      | "Elm"
+}
+
+// Each word comes with whether a full stop follows it.
+type Line = List<(Noun, Bool)> where 2 <= it.size <= 7
+type Length = Int where 1 <= it <= 3
+
+// Clients 1 and 2 are the earlier ones, 3 is the proposal's own, and 4 is any other.
+type Owner = Int where 1 <= it <= 4
+type Role = current(Owner) | former(Owner) | alias(Owner) | staff
+
+data Cut { from: u8, length: Length, role: Role }
+data Place { start: Int, end: Int, role: Role, is_whole: Bool }
+data Case { line: Line, cuts: [Cut; 6], is_confirmed: [Bool; 4] }
+
+fn written(line: [(Noun, Bool)]) -> Text {
+  var text = ""
+  for at, (noun, has_stop) in line {
+    text.add(noun.text + if at == line.size - 1 { "" } else if has_stop { ". " } else { " " })
+  }
+
+  text
+}
+
+fn Case.nouns(self, start: Int, length: Int) -> List<Text> {
+  @line[start..].first_items(length).map(word => word.0.text.lower_ascii())
+}
+
+fn Case.registered(self, role: Role) -> List<Name> {
+  @cuts
+    .filter(cut => cut.role == role)
+    .map(cut => @nouns(cut.from % @line.size, cut.length).join(" "))
+}
+
+fn Case.places(self) -> List<Place> {
+  var all = List<Place>()
+  for cut in @cuts {
+    nouns = @nouns(cut.from % @line.size, cut.length)
+    for start in 0..@line.size {
+      if @nouns(start, nouns.size) != nouns { continue }
+      end = start + nouns.size
+      all.push(Place {
+        start,
+        end,
+        role: cut.role,
+        is_whole: not @line[start..end - 1].any(word => word.1),
+      })
+    }
+  }
+
+  all
+}
+
+// Returns the client that a place is flagged for.
+fn Case.flagged(self, place: Place) -> Int? {
+  client = match place.role {
+    :current(owner) | :former(owner) if owner <= 2 => owner
+    else => return none
+  }
+
+  is_excused = @places().any(other => {
+    is_own = other.role is :current(3) | :alias(3) and @is_confirmed[2]
+    if (other.start, other.end) == (place.start, place.end) {
+      return is_own or other.role == :alias(client)
+    }
+
+    other.is_whole
+      and other.start <= place.start
+      and place.end <= other.end
+      and (is_own
+        or other.role == :staff
+        or (other.role is :alias(owner) and @is_confirmed[owner - 1])
+        or @flagged(other) is not none)
+  })
+
+  if is_excused { none } else { client }
+}
+
+fn Case.profile(self, id: Owner) -> Profile {
+  client = Client {
+    id: Id<Clients>(id),
+    name: "Client {id}",
+    aliases: @registered(:alias(id)),
+    contact: none,
+    address: none,
+    reuse: :no_reuse,
+    is_confirmed: @is_confirmed[id - 1],
+  }
+
+  Profile(
+    client,
+    @registered(:current(id)).map(text => Detail { label: "note", text }),
+    @registered(:former(id)).map(text => Detail { label: "note", text }),
+  )
+}
+
+test "a detail is flagged unless one of the rules excuses it" (cases: [Case; 20]) {
+  for case in cases {
+    var staff = register.empty<Id<People>>()
+    staff.add_all(case.registered(:staff), Id<People>(2))
+    all = [case.profile(1), case.profile(2), case.profile(3), case.profile(4)]
+    known = review.register_of(all.map(profile => profile.client.value))
+    found = Watch(all[..2], all[2], staff).flags(known, written(case.line), [])
+
+    var due = Set<(Int, Text)>()
+    for place in case.places() {
+      if case.flagged(place) is some(client) {
+        due.put((client, written(case.line[place.start..place.end])))
+      }
+    }
+
+    expect found.map(flag => (flag.client_id?.value else 0, flag.found)).sorted()
+      == due.keys().sorted()
+  }
 }

@@ -11,10 +11,10 @@ with scenarios
 with Keys, KeyChecks = firm.test_keys()
 
 // Each has one case study, whose id is the same as its own.
-table Company | id: Int | title: Str | alias: Str {
-  acme        | 1       | "Acme"     | "Roadrunner"
-  globex      | 2       | "Globex"   | "Hammock"
-  initech     | 3       | "Initech"  | "Stapler"
+table Company | id: Int | title: Str | alias: Str   | sponsor: Str {
+  acme        | 1       | "Acme"     | "Roadrunner" | "Wile"
+  globex      | 2       | "Globex"   | "Hammock"    | "Scorpio"
+  initech     | 3       | "Initech"  | "Stapler"    | "Lumbergh"
 }
 
 table Consent | text: Str {
@@ -23,13 +23,18 @@ table Consent | text: Str {
   refused     | "none"
 }
 
-type Word = plain | name(Company) | alias(Company)
+type Word = plain | name(Company) | alias(Company) | sponsor(Company) | blank
+
+// Whether a company has registered its sponsor.
+type Listing = unlisted | current | former
 
 fn Word.written(self) -> Str {
   match self {
     :plain => "Growth"
     :name(company) => company.title
     :alias(company) => company.alias
+    :sponsor(company) => company.sponsor
+    :blank => "[client sponsor]"
   }
 }
 
@@ -48,6 +53,8 @@ data Bid {
   pieces: List<Piece> = [],
   revision: Int = 1,
   is_released: Bool = false,
+  earlier: List<Company> = [],
+  accepted: List<Company> = [],
 }
 
 // A u8 picks a bid or a part. It's any bid's part, so an edit may be aimed at its source's.
@@ -63,14 +70,16 @@ type Edit =
 type Action =
   | permit(Company, Consent)
   | set_alias(Company, Bool)
+  | set_sponsor(Company, Bool)
   | clone(u8, Company)
   | change(u8, Edit)
-  | release(u8)
+  | release(u8, accept: [Company; 2])
   | delete(u8)
 
 type Model {
   consents: [Consent; 3] = [:named; 3],
   has_alias: [Bool; 3] = [false; 3],
+  sponsors: [Listing; 3] = [:unlisted; 3],
   bids: List<Bid> = [],
 }
 
@@ -93,6 +102,21 @@ fn Model.affects(self, company: Company, bid: Bid) -> Bool {
     }))
 }
 
+fn Model.is_left_over(self, company: Company, bid: Bid) -> Bool {
+  bid.earlier.has(company)
+    and @sponsors[Int(company)] != :unlisted
+    and (bid.title == :sponsor(company)
+      or bid.pieces.any(piece => piece.study is none and piece.word == :sponsor(company)))
+}
+
+fn Model.can_release(self, bid: Bid, accept: [Company]) -> Bool {
+  bid.title != :blank
+    and bid.pieces.all(piece => piece.word != :blank)
+    and Company.all.all(company => {
+      not @affects(company, bid) and (accept.has(company) or not @is_left_over(company, bid))
+    })
+}
+
 fn Model.study(self, subject: Company, reader: Company) -> Piece? {
   version = @allowed(subject, reader)
   if version == :refused { return none }
@@ -103,7 +127,11 @@ fn Model.study(self, subject: Company, reader: Company) -> Piece? {
 }
 
 fn Model.swapped(self, word: Word, previous: Company, reader: Company) -> Word {
-  if previous != reader and @names(word, previous) { :name(reader) } else { word }
+  if previous != reader and @names(word, previous) { return :name(reader) }
+  is_detail =
+    previous != reader and word == :sponsor(previous) and @sponsors[Int(previous)] != :unlisted
+  if not is_detail and word != :blank { return word }
+  if @sponsors[Int(reader)] == :current { :sponsor(reader) } else { :blank }
 }
 
 fn Model.carried(self, piece: Piece, previous: Company, reader: Company) -> Piece? {
@@ -127,6 +155,13 @@ fn Model.act(edit self, action: Action) {
       expect admin().patch("/clients/{company.id}", body).status() == 200
       @has_alias[Int(company)] = is_set
     }
+    :set_sponsor(company, is_set) => {
+      pair = "sponsor: {company.sponsor}"
+      listed: List<Str> = if is_set { [pair] } else { [] }
+      firm.set_details(company.id, listed)
+      edit listing = @sponsors[Int(company)]
+      if is_set { listing = :current } else if listing == :current { listing = :former }
+    }
     :clone(pick, reader) => @bids.push(@cloned(@bids[pick % @bids.size], reader))
     :change(pick, change) => {
       at = pick % @bids.size
@@ -135,13 +170,17 @@ fn Model.act(edit self, action: Action) {
       expect reply.status() == if bid.is_released { 409 } else { expected }
       if reply.status() < 300 { @bids[at] = bid }
     }
-    :release(pick) => {
+    :release(pick, accept) => {
       at = pick % @bids.size
       bid = @bids[at]
-      is_due = not bid.is_released and not Company.all.any(company => @affects(company, bid))
-      expect firm.approve_revision(admin(), bid.path(), bid.revision).status()
+      is_due = not bid.is_released and @can_release(bid, accept)
+      expect firm.approve_accepting(bid.path(), accept.map(company => company.sponsor)).status()
         == if is_due { 200 } else { 409 }
-      if is_due { @bids[at].is_released = true }
+      if is_due {
+        var accepted = accept.filter(company => @is_left_over(company, bid))
+        accepted.dedup()
+        @bids[at] = Bid { ..bid, is_released: true, accepted }
+      }
     }
     :delete(pick) => if @bids.size > 1 {
       at = pick % @bids.size
@@ -156,11 +195,15 @@ fn Model.cloned(self, source: Bid, reader: Company) -> Bid {
   made = admin().post("{source.path()}/clone", json.object().put("client_id", reader.id).finish())
   var pieces = source.pieces.filter_map(piece => @carried(piece, source.reader, reader))
   for at, edit piece in pieces { piece.id = made.int_at("parts.{at}.id") }
+  var earlier = copy source.earlier
+  earlier.push_unique(source.reader)
+  earlier.retain(company => company != reader)
   Bid {
     id: made.int_at("id"),
     reader,
     title: @swapped(source.title, source.reader, reader),
     pieces,
+    earlier,
   }
 }
 
@@ -227,13 +270,23 @@ fn Model.part(self, bid: Bid, pick: u8) -> (Int, Size?) {
 // ## Comparing
 
 data ShownPart is Json { id: Int, text: Text, version: Text?, price: Money?, is_confidential: Bool }
-data ShownBid is Json { title: Text, status: Text, revision: Int, parts: List<ShownPart> }
+
+data ShownBid is Json {
+  title: Text,
+  status: Text,
+  revision: Int,
+  earlier_client_ids: List<Int>,
+  accepted: List<Text>,
+  parts: List<ShownPart>,
+}
 
 fn Bid.shown(self) -> ShownBid {
   ShownBid {
     title: @title.written(),
     status: if @is_released { "released" } else { "draft" },
     revision: @revision,
+    earlier_client_ids: @earlier.map(company => company.id),
+    accepted: @accepted.map(company => "{company.sponsor}"),
     parts: @pieces.map(piece => ShownPart {
       id: piece.id,
       text: piece.word.written(),
@@ -247,6 +300,11 @@ fn Bid.shown(self) -> ShownBid {
 fn Model.compare(self) {
   for bid in @bids {
     expect json.decode<ShownBid>(admin().get(bid.path()).body) == bid.shown()
+    flagged = firm.flags(admin(), bid.path())
+    for company in Company.all {
+      expect flagged.has("leftover_detail {company.sponsor}")
+        == (@is_left_over(company, bid) and not bid.accepted.has(company))
+    }
   }
 
   for company in Company.all {
@@ -279,7 +337,9 @@ test "the server agrees with a plain model of the spec" (rounds: Rounds) {
     var model = Model { bids: [Bid { id: 1, reader: :acme, title: :name(:acme) }] }
     model.act(:change(0, :write(:alias(:acme), true, false)))
     model.act(:change(0, :include(:initech)))
+    model.act(:change(0, :write(:sponsor(:acme), false, false)))
     model.act(:clone(0, :globex))
+    model.act(:set_sponsor(:acme, true))
 
     for (action, pick, change) in rounds {
       model.act(action)

@@ -3,7 +3,9 @@ import server/row_ids { Id }
 import ./access { Clients, People }
 import ./carry { Carrier }
 import ./clients { Client, Profile, Reuse }
+import ./details { Detail }
 import ./fields { Name }
+import ./leftovers { Watch }
 import ./register
 import ./review { Directory, Flag }
 import ./swap
@@ -36,6 +38,24 @@ fn flags_in(text: Str, all: [Client], leaver: Str = "Nobody") -> List<Flag> {
 fn cloned(text: Str, previous: Client, others: [Client] = []) -> Text {
   to_globex = swap.between(Profile(previous), Profile(globex()), [globex(), previous] + others)
   Carrier { reader: globex().id, swap: to_globex, people: Map(), studies: Map() }.carry_title(text)
+}
+
+// Returns a text's clone and the details flagged in the text, where two names are listed details
+// and the third is on the staff.
+fn with_details(text: Str, names: [Text]) -> (Text, List<Text>) {
+  previous = Profile(
+    client(2, "Acme"),
+    [Detail { label: "contact", text: names[0] }],
+    [Detail { label: "address", text: names[1] }],
+  )
+
+  var staff = register.empty<Id<People>>()
+  staff.add(names[2], Id<People>(2))
+  all = [globex(), previous.client.value]
+  found = Watch([previous], Profile(globex()), staff).flags(review.register_of(all), text, [])
+  to_globex = swap.between(previous, Profile(globex()), all, staff)
+  carrier = Carrier { reader: globex().id, swap: to_globex, people: Map(), studies: Map() }
+  (retyped(carrier.carry_title(text)), Set.of(found.map(flag => retyped(flag.found))).into_list())
 }
 
 // ## One form of a mark for another
@@ -99,6 +119,13 @@ test "the form of an apostrophe or a hyphen never changes what's flagged or swap
     styled(pieces, each => each.in_text),
     cut_names(pieces, cuts, each => each.in_name),
   ) == outcome(styled(pieces, _ => :typed), cut_names(pieces, cuts, _ => :typed))
+}
+
+test "nor does it for listed details" (pieces: Pieces, cuts: [(u8, Length); 3]) {
+  expect with_details(
+    styled(pieces, each => each.in_text),
+    cut_names(pieces, cuts, each => each.in_name),
+  ) == with_details(styled(pieces, _ => :typed), cut_names(pieces, cuts, _ => :typed))
 }
 
 test "nor does it where a name could be the end of a price" {
@@ -311,5 +338,8 @@ test "however awkward its names are, a clone is made, and keeps the words around
     previous = Client { ..client(2, names[0]), aliases: [names[1]], address: names[2] }
     made = cloned("For the {pieces.join("")} plan", previous, [client(3, names[3], :named)])
     expect made.starts_with("For the") and made.ends_with("plan")
+
+    (swapped, _) = with_details("For the {pieces.join("")} plan", names)
+    expect swapped.starts_with("For the") and swapped.ends_with("plan")
   }
 }
