@@ -35,7 +35,9 @@ pub fn blanks_in(text: Str) -> List<Span> {
       found.has(span) == (span.start < start and is_blank_at(text.bytes, span))
     }
 
-    if blank_end(text.bytes, start) is some(end) { found.push(Span { start, end }) }
+    if text[start] == '[' and blank_end(text.bytes, start) is some(end) {
+      found.push(Span { start, end })
+    }
   }
 
   found

@@ -39,26 +39,21 @@ pub fn between(
   claim result.is_between(from, to, all_clients) and identical(result.staff, staff)
 
   (previous, new) = (from.client.value, to.client.value)
-  is_same_client = previous.id == new.id
+  (is_same_client, counterparts) = (previous.id == new.id, to.current_details())
   var for_prices = names_of(all_clients, previous, new)
-  if not is_same_client { add_details(edit for_prices, previous.first_details()) }
+  if not is_same_client {
+    add_details(edit for_prices, previous.first_details(), counterparts)
+  }
+
   var known = copy for_prices
   if not is_same_client {
-    add_details(edit known, from.details.value + from.former_details.value)
+    add_details(edit known, from.details.value + from.former_details.value, counterparts)
   }
 
   var new_details = register.empty<Meaning>()
   if new.contact is some(contact) { new_details.add(contact, :allowed_name) }
   if new.address is some(address) { new_details.add(address, :detail("address")) }
-  Swap {
-    known,
-    staff,
-    new,
-    counterparts: to.current_details(),
-    is_same_client,
-    for_prices,
-    new_details,
-  }
+  Swap { known, staff, new, counterparts, is_same_client, for_prices, new_details }
 }
 
 fn names_of(all_clients: [Client], previous: Client, new: Client) -> Register<Meaning> {
@@ -87,15 +82,24 @@ fn meaning_of(client: Client, previous: Client, new: Client) -> Meaning {
   if client.reuse == :named { :allowed_name } else { :barred_name }
 }
 
-fn add_details(edit known: Register<Meaning>, added: [Detail]) {
+// One text may be listed under hundreds of labels, so this skips the pairs that could never win.
+fn add_details(edit known: Register<Meaning>, added: [Detail], counterparts: [Detail]) {
   claim has_gained(known, old known, added)
 
   for at, detail in added {
     invariant has_gained(known, old known, added[..at])
 
-    known.add_all([detail.text], :detail(detail.label))
+    is_beaten = added[..at].any(earlier => {
+      earlier.text == detail.text
+        and (earlier.label == "address" or detail.label != "address")
+        and (has_label(counterparts, earlier.label) or not has_label(counterparts, detail.label))
+    })
+
+    if not is_beaten { known.add_all([detail.text], :detail(detail.label)) }
   }
 }
+
+fn has_label(all: [Detail], label: Str) -> Bool { all.any(detail => detail.label == label) }
 
 pub fn Swap.apply(self, text: Str) -> Text {
   claim @is_swapped(text, result)
@@ -175,7 +179,8 @@ fn Swap.choice(self, text: Str, rivals: [Sighting], staff: Cover) -> Sighting? {
   name = sure.first_where(seen => not @is_detail(seen))
   sure
       .filter(
-        seen => @meaning(seen) is :detail(label) and (name is none or @has_counterpart(label))
+        seen => @meaning(seen) is :detail(label)
+          and (name is none or has_label(@counterparts, label))
       )
       .min_by(seen => seen.mention.index)
     else name
@@ -206,10 +211,6 @@ fn Swap.rank(self, seen: Sighting) -> (Int, Int) {
 fn Swap.meaning(self, seen: Sighting) -> read Meaning { @known.entries[seen.mention.index].owner }
 
 fn Swap.is_detail(self, seen: Sighting) -> Bool { @meaning(seen) is :detail(_) }
-
-fn Swap.has_counterpart(self, label: Str) -> Bool {
-  @counterparts.any(detail => detail.label == label)
-}
 
 fn Swap.replacement(self, seen: Sighting) -> Text {
   if @meaning(seen) is :detail(label) { details.text_for(label, @counterparts) } else { @new.name }
@@ -378,8 +379,15 @@ spec fn has_names(known: Register<Meaning>, previous: Client) -> Bool {
     and every alias in previous.aliases { known.lists(alias, :alias) }
 }
 
+// Each text is looked for under one of its labels, and as an address if it's one.
 spec fn has_details(known: Register<Meaning>, all: [Detail]) -> Bool {
-  every detail in all { known.lists(detail.text, :detail(detail.label)) }
+  every detail in all {
+    any same in all {
+      same.text == detail.text
+        and (same.label == "address" or detail.label != "address")
+        and known.lists(same.text, :detail(same.label))
+    }
+  }
 }
 
 spec fn is_one_of(entry: register.Entry<Meaning>, all: [Detail]) -> Bool {
@@ -468,17 +476,17 @@ spec fn are_on_same_words(one: Sighting, other: Sighting) -> Bool {
   one.mention.start == other.mention.start and one.mention.end == other.mention.end
 }
 
-spec fn Swap.has_label(self, seen: Sighting) -> Bool {
+spec fn Swap.is_labelled(self, seen: Sighting) -> Bool {
   @known.entries.get(seen.mention.index) is some(entry) and entry.owner is :detail(_)
 }
 
 spec fn Swap.is_staff_name(self, text: Str, seen: Sighting) -> Bool {
-  @has_label(seen) and Passage(text) returns _ and @staff.shelters(Passage(text), seen.mention)
+  @is_labelled(seen) and Passage(text) returns _ and @staff.shelters(Passage(text), seen.mention)
 }
 
 spec fn Swap.runs_into(self, one: Sighting, later: Sighting) -> Bool {
-  @has_label(one)
-    and @has_label(later)
+  @is_labelled(one)
+    and @is_labelled(later)
     and one.mention.start < later.mention.start
     and later.start < one.end
     and one.mention.end < later.mention.end

@@ -160,6 +160,8 @@ test "so it does where two only overlap" {
 
 test "only a detail that's labelled as an address is swapped with added punctuation" {
   expect with_lists("1 Oak Way\nLeeds", [], ["address: 1 Oak Way, Leeds"]) == "9 Elm St"
+  expect with_lists("1 Oak\nWay, 1 Oak Way", ["a: 1 Oak Way", "address: 1 Oak Way"])
+    == "9 Elm St, A1"
   expect with_lists("1 Oak Way\nLeeds", ["a: 1 Oak Way, Leeds", "b: Leeds"]) == "1 Oak Way\nLeeds"
 }
 
