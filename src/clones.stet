@@ -138,11 +138,9 @@ fn load_carrier(
   reader: Id<Clients>,
 ) -> Carrier {
   claim if succeeds {
-    result.reader == reader and any clients.load_all(_, _) returned all {
-      any clients.load_profile(_, _, from_id) returned from {
-        from_id == source.client_id and any clients.load_profile(_, _, to_id) returned to {
-          to_id == reader and result.swap.is_between(from, to, all)
-        }
+    result.reader == reader and any clients.load_profile(_, _, from_id) returned from {
+      from_id == source.client_id and any clients.load_profile(_, _, to_id) returned to {
+        to_id == reader and result.swap.is_between(from, to)
       }
     }
   }

@@ -111,13 +111,23 @@ fn Watch.search(self, known: Register<Permission>, text: Str) -> Set<Leftover> {
       }
     }
 
-    for seen in @flagged_at(known, passage, covers, start, edit reached) {
-      client_id = @details.entries[seen.mention.index].owner
-      found.put(Leftover { client_id, found: text[seen.start..seen.end] })
-    }
+    flagged = @flagged_at(known, passage, covers, start, edit reached)
+    found.extend(flagged.map(seen => @quote(text, passage, seen)))
   }
 
   found
+}
+
+fn Watch.quote(self, text: Str, passage: Passage, seen: Sighting) -> Leftover {
+  proved require @details.describes(passage, seen)
+  claim every left: Leftover {
+    @is_quote(text, passage, seen.mention, left) == (left == result)
+  }
+
+  Leftover {
+    client_id: @details.entries[seen.mention.index].owner,
+    found: text[seen.start..seen.end],
+  }
 }
 
 fn Watch.has_any(self, text: Passage) -> Bool {

@@ -273,7 +273,12 @@ fn Register.reach_from<T: Copy + Owned>(self, text: Passage, start: Size) -> Siz
   }
 
   var end: Size = 0
-  for mention in @finder.mentions_at(text, start) {
+  mentions = @finder.mentions_at(text, start)
+  for at, mention in mentions {
+    invariant every outer in mentions[..at] {
+      if @can_hide(text, outer) { outer.end <= end }
+    }
+
     if mention.end > end
         and not @unconfirmed.has(@entries[mention.index].owner)
         and not @is_broken(text, mention) {

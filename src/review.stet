@@ -213,13 +213,9 @@ fn blank_flags(text: Str, part_id: Id<Parts>?) -> List<Flag> {
   claim flags_blank(result) == has_blank(text)
   claim every flag in result { flag.problem == :blank and flag.client_id is none }
 
-  var left = Set<Text>()
-  for blank in Blank.all {
-    if text.contains(blank.marker) { left.add(blank.marker) }
-  }
-
-  for span in details.blanks_in(text) { left.add(text[span.start..span.end]) }
-  left.keys().map(found => Flag { problem: :blank, part_id, found })
+  fixed = Blank.all.filter(blank => text.contains(blank.marker)).map(blank => "{blank.marker}")
+  labelled = details.blanks_in(text).map(span => "{text[span.start..span.end]}")
+  Set.of(fixed + labelled).into_list().map(found => Flag { problem: :blank, part_id, found })
 }
 
 // An earlier client may allow its name, which is still likely to be a slip in the title or a

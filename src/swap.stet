@@ -36,7 +36,8 @@ pub fn between(
   all_clients: [Client],
   take staff: Register<Id<People>> = register.empty(),
 ) -> Swap {
-  claim result.is_between(from, to, all_clients) and identical(result.staff, staff)
+  require all_clients.has(from.client.value)
+  claim result.is_between(from, to) and identical(result.staff, staff)
 
   (previous, new) = (from.client.value, to.client.value)
   (is_same_client, counterparts) = (previous.id == new.id, to.current_details())
@@ -143,6 +144,9 @@ fn Swap.edits_for(self, text: Str) -> List<Edit> {
 
 // A detail may be a word such as "office", and swapping that in a blank would get it past a review.
 fn is_in_blank(text: Str, seen: Sighting, blanks: [Span]) -> Bool {
+  proved require every blank in blanks { details.is_blank_at(text.bytes, blank) }
+  claim if result { touches_blank(text, seen) }
+
   margin = Blank.price.marker.size - 1
   text.bytes[max(seen.start - margin, 0)..min(seen.end + margin, text.size)].contains(
     Blank.price.marker
@@ -155,6 +159,8 @@ fn is_in_blank(text: Str, seen: Sighting, blanks: [Span]) -> Bool {
 // Returns the first sighting, and those after it that are on the same words.
 fn on_first_words(sightings: [Sighting]) -> [Sighting] {
   require sightings.size > 0
+  claim 0 < result.size <= sightings.size and result == sightings[..result.size]
+  claim every seen in result { are_on_same_words(seen, sightings[0]) }
 
   (start, end) = (sightings[0].mention.start, sightings[0].mention.end)
   others = sightings.find_where(seen => seen.mention.start != start or seen.mention.end != end)
@@ -164,6 +170,15 @@ fn on_first_words(sightings: [Sighting]) -> [Sighting] {
 // Returns what some words are swapped as, given all that they fit, with the nearest first.
 fn Swap.choice(self, text: Str, rivals: [Sighting], staff: Cover) -> Sighting? {
   require rivals.size > 0
+  claim if result is some(chosen) {
+    rivals.has(chosen)
+      and @meaning(chosen) is :name | :alias | :detail(_)
+      and not (@is_labelled(chosen) and staff.hides(rivals[0].mention))
+  }
+
+  claim if result is none and is_sure(@known, text, rivals[0]) {
+    staff.hides(rivals[0].mention) and any rival in rivals { @is_labelled(rival) }
+  }
 
   nearest = rivals[0]
   as_nearest: Sighting? = if can_swap(@known, text, nearest) { nearest } else { none }
@@ -189,6 +204,10 @@ fn Swap.choice(self, text: Str, rivals: [Sighting], staff: Cover) -> Sighting? {
 // Returns whether a detail gives way to one that begins inside it, and is longer or is as long and
 // listed first.
 fn Swap.is_outdone(self, text: Str, chosen: Sighting, later: [Sighting]) -> Bool {
+  claim if result {
+    any seen in later { @runs_into(chosen, seen) }
+  }
+
   if not @is_detail(chosen) { return false }
   for seen in later {
     if seen.start >= chosen.end { break }
@@ -213,6 +232,8 @@ fn Swap.meaning(self, seen: Sighting) -> read Meaning { @known.entries[seen.ment
 fn Swap.is_detail(self, seen: Sighting) -> Bool { @meaning(seen) is :detail(_) }
 
 fn Swap.replacement(self, seen: Sighting) -> Text {
+  claim if @meaning(seen) is :name | :alias | :detail(_) { @is_counterpart(seen, result) }
+
   if @meaning(seen) is :detail(label) { details.text_for(label, @counterparts) } else { @new.name }
 }
 
@@ -358,7 +379,7 @@ fn starts_sentence(text: Str) -> Bool {
 
 // It looks for each of the previous client's names and details, and puts in the new one's. Nothing
 // else is taken for a detail, and only its contact and address bear on prices.
-pub spec fn Swap.is_between(self, from: Profile, to: Profile, all_clients: [Client]) -> Bool {
+pub spec fn Swap.is_between(self, from: Profile, to: Profile) -> Bool {
   (previous, new) = (from.client.value, to.client.value)
   @new == new
     and @counterparts == to.current()
@@ -369,7 +390,7 @@ pub spec fn Swap.is_between(self, from: Profile, to: Profile, all_clients: [Clie
     and (every entry in @known.entries {
       if entry.owner is :detail(_) { is_one_of(entry, from.ever()) }
     })
-    and if previous.id != new.id and all_clients.has(previous) {
+    and if previous.id != new.id {
       has_names(@known, previous) and has_details(@known, from.ever())
     }
 }
