@@ -137,10 +137,13 @@ fn load_carrier(
   source: Proposal,
   reader: Id<Clients>,
 ) -> Carrier {
+  // It swaps between the two clients as they have just been read. `between` says what that finds.
   claim if succeeds {
     result.reader == reader and any clients.load_profile(_, _, from_id) returned from {
       from_id == source.client_id and any clients.load_profile(_, _, to_id) returned to {
-        to_id == reader and result.swap.is_between(from, to)
+        to_id == reader and any swap.between(swapped_out, swapped_in, _, _) returned made {
+          swapped_out == from and swapped_in == to and identical(made, result.swap)
+        }
       }
     }
   }

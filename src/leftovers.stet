@@ -235,7 +235,7 @@ pub fn accepted(flags: [Flag], accept: [Text]) -> List<Text> {
 
 // It looks for just the earlier clients' details. Only a confirmed reader excuses any, by its names
 // and its current details.
-pub spec fn Watch.is_for(self, earlier: [Profile], reader: Profile) -> Bool {
+spec fn Watch.is_for(self, earlier: [Profile], reader: Profile) -> Bool {
   client = reader.client.value
   @details.is_as_spelled()
     and (every profile in earlier {

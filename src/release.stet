@@ -64,11 +64,14 @@ pub fn load_directory(colleague: Colleague, edit tx: Tx) -> Directory {
 }
 
 fn load_watch(colleague: Colleague, edit tx: Tx, proposal: Proposal) -> Watch {
-  // It has the details that have just been read, of each earlier client.
+  // It's made from the details that have just been read, of its earlier clients and its own.
   claim if succeeds {
     any clients.load_profiles(_, _, ids) returned found {
       ids == proposal.earlier_client_ids and any clients.load_profile(_, _, id) returned own {
-        id == proposal.client_id and result.is_for(found, own)
+        id == proposal.client_id
+          and any Watch.new(watched, allowed, _) returned made {
+            watched == found and allowed == own and identical(made, result)
+          }
       }
     }
   }

@@ -148,12 +148,10 @@ fn is_in_blank(text: Str, seen: Sighting, blanks: [Span]) -> Bool {
   claim if result { touches_blank(text, seen) }
 
   margin = Blank.price.marker.size - 1
-  text.bytes[max(seen.start - margin, 0)..min(seen.end + margin, text.size)].contains(
-    Blank.price.marker
-  )
-    or (blanks.get(blanks.partition_point(blank => blank.end <= seen.start)) is some(blank)
-      and blank.start < seen.end
-      and seen.start < blank.end)
+  near = text.bytes[max(seen.start - margin, 0)..min(seen.end + margin, text.size)]
+  next = blanks.get(blanks.partition_point(blank => blank.end <= seen.start))
+  near.contains(Blank.price.marker)
+    or (next is some(blank) and blank.start < seen.end and seen.start < blank.end)
 }
 
 // Returns the first sighting, and those after it that are on the same words.
@@ -192,13 +190,11 @@ fn Swap.choice(self, text: Str, rivals: [Sighting], staff: Cover) -> Sighting? {
   // A name stands in for a detail that the new client lacks, so that there's no blank.
   sure = rivals.filter(seen => can_swap(@known, text, seen))
   name = sure.first_where(seen => not @is_detail(seen))
-  sure
-      .filter(
-        seen => @meaning(seen) is :detail(label)
-          and (name is none or has_label(@counterparts, label))
-      )
-      .min_by(seen => seen.mention.index)
-    else name
+  usable = sure.filter(seen => {
+    @meaning(seen) is :detail(label) and (name is none or has_label(@counterparts, label))
+  })
+
+  usable.min_by(seen => seen.mention.index) else name
 }
 
 // Returns whether a detail gives way to one that begins inside it, and is longer or is as long and
@@ -379,7 +375,7 @@ fn starts_sentence(text: Str) -> Bool {
 
 // It looks for each of the previous client's names and details, and puts in the new one's. Nothing
 // else is taken for a detail, and only its contact and address bear on prices.
-pub spec fn Swap.is_between(self, from: Profile, to: Profile) -> Bool {
+spec fn Swap.is_between(self, from: Profile, to: Profile) -> Bool {
   (previous, new) = (from.client.value, to.client.value)
   @new == new
     and @counterparts == to.current()
