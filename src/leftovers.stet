@@ -102,6 +102,7 @@ fn Watch.search(self, known: Register<Permission>, text: Str) -> Set<Leftover> {
 
   var found = Set<Leftover>(), reached: Size = 0
   for start in 0..passage.words.size {
+    // This is why `flagged_at` needn't look back at the earlier words.
     invariant @is_reach(known, passage, start - 1, reached)
     invariant every left: Leftover {
       found.has(left) == any mention: Mention {

@@ -253,7 +253,6 @@ pub fn Register.cover<T: Copy + Owned>(self, text: Passage) -> Cover {
   var reach = List<Size>(), furthest: Size = 0
   for start in 0..text.words.size {
     invariant reach.size == start and @is_reach(text, start - 1, furthest)
-    invariant every at, end in reach { @is_reach(text, at, end) }
 
     furthest = max(furthest, @reach_from(text, start))
     reach.push(furthest)

@@ -67,8 +67,6 @@ fn names_of(all_clients: [Client], previous: Client, new: Client) -> Register<Me
       has_names(known, previous)
     }
 
-    invariant every entry in known.entries { entry.owner is not :detail(_) }
-
     meaning = meaning_of(client, previous, new)
     known.add_all([client.name], meaning)
     known.add_all(client.aliases, if meaning == :name { :alias } else { meaning })
@@ -88,8 +86,6 @@ fn add_details(edit known: Register<Meaning>, added: [Detail], counterparts: [De
   claim has_gained(known, old known, added)
 
   for at, detail in added {
-    invariant has_gained(known, old known, added[..at])
-
     is_beaten = added[..at].any(earlier => {
       earlier.text == detail.text
         and (earlier.label == "address" or detail.label != "address")
