@@ -1,9 +1,9 @@
 # Notes
 
 ## Open questions
-1. Should a client's name or alias that's also its detail be swapped inside a longer staff name, as
-   Morgan is in "Sam Morgan"? Today it's left alone as a detail, and is still flagged as a name.
-2. Should a released proposal still show the flags that its partner accepted? Today it doesn't.
+1. Should a standard section keep its amounts of money, as in "We're insured for £5m"? The ticket says
+   "word for word", but rule 3 says that prices never travel. Today rule 3 wins, so they're blanked as
+   in any section, and a confidential one is still dropped.
 
 ## Rules that must always hold
 1. A proposal is never released while its text has another client's name or alias, unless that
@@ -11,7 +11,8 @@
    acceptance.
 2. A case study is only cloned or released in a version that its client allows.
 3. Prices, private comments and confidential sections never travel with a clone, even one for the
-   same client. That includes every number that README.md's rule for fees counts as a price.
+   same client. That includes every number that README.md's rule for fees counts as a price, and it
+   holds for a standard section too.
 4. Editing a clone never changes a character of its source, and nothing changes a released proposal.
 5. Only a partner releases a proposal, and only the text that they read.
 6. When a client withdraws permission, every draft that it affects is on the partners' list, whatever
@@ -24,6 +25,8 @@
 10. No proposal is released with an earlier client's detail, current or former, in its title or
     sections, unless README.md's rules excuse it or the partner accepted its flag. That holds however
     many clones lie between.
+11. A clone never writes the new client's name or details into a standard section.
+12. Marking a section as standard lifts no flag, and changes nothing in how the other parts are cloned.
 
 ## Other rules
 **Names**
@@ -58,11 +61,13 @@
 - Of two details that overlap in a text, the longer is the one with more letters and digits.
 - A detail that's also a client's name or another client's alias is swapped, or left, as that name.
 - An alias that's several details is swapped by the first of their labels that the new client has.
+- A name or an alias that's also a detail isn't swapped inside a longer staff name, as Morgan isn't in
+  "Sam Morgan". It's still flagged as a name.
 
 **Clones**
 - "No reuse" covers a client's name and case studies, and doesn't forbid cloning its proposals.
-- Names and details are swapped in the title and the sections only. Biographies and case studies are
-  taken afresh from the library, so any tailoring of them stays behind.
+- Names and details are swapped only in the title and the sections that aren't standard. Biographies
+  and case studies are taken afresh from the library, so any tailoring of them stays behind.
 - A name isn't swapped if it's in lower case (unless it's registered that way) or has added
   punctuation. It's flagged instead. An ordinary word with a capital can't be told from the name, and
   is swapped.
@@ -77,7 +82,8 @@
   currency. A tab, a line break or a bracket parts them.
 - An address is inside a longer number if its first or last word shares a number's digits or scale,
   as in "£1,140 Mill Road", "£1 140 Mill Road" or "Mill Road 140k EUR". The end of a range isn't.
-- An address that reads as an amount is blanked if another detail or a staff name stops its swap.
+- An address that reads as an amount is blanked if another detail or a staff name stops its swap, or if
+  it's in a standard section.
 - In a price, invisible characters don't count, and nor does a mark's form. That covers full-width
   marks, Arabic separators, and a minus sign or a figure dash for a hyphen.
 - Under the rule for fees, the ends of a range are separate numbers, so "10-20 days" stays. They share
@@ -95,6 +101,7 @@
   sections. "Confidential" only means that a section isn't cloned.
 - A draft that's too costly to check is on every client's list, even its own client's.
 - A withdrawal doesn't change or list proposals that were already released.
+- A released proposal doesn't show the flags that its partner accepted.
 - Comments can be added after a release. They aren't part of the text, so they aren't searched for
   names.
 - What a comment says is private, but not that there are comments: they're numbered across the firm.
