@@ -28,7 +28,7 @@ fn set_up_team(name: Str) -> Customer {
   part = include_biography(author.calls, draft, author).int_at("id")
   _ = author.calls.post("{draft}/parts/{part}/refresh", "")
   section = write_section(author.calls, draft, "Terms for {name} next")
-  for patch in [`{"price": 5}`, `{"is_confidential": true}`] {
+  for patch in [`{"price": 5}`, `{"is_confidential": true}`, `{"is_standard": true}`] {
     expect author.calls.patch("{draft}/parts/{section}", patch).status() == 200
   }
 

@@ -68,7 +68,7 @@ fn Carrier.spared(self, text: Str) -> List<Span> {
 }
 
 fn Carrier.is_about_fees(self, section: Part) -> Bool {
-  section.kind is :section(_, some(_))
+  section.kind is :section(_, some(_), _)
     or @has_lone_currency(section.heading)
     or @has_lone_currency(section.text)
 }
@@ -81,14 +81,14 @@ fn Carrier.has_lone_currency(self, text: Str) -> Bool {
 // Returns the part as it goes in the clone, or none if it's dropped. Only a section has its names
 // swapped, since "she advised Acme" would be untrue of anyone else.
 pub fn Carrier.carry(self, part: Part) -> Part? {
-  claim if succeeds and part.kind is :section(is_confidential, price) {
+  claim if succeeds and part.kind is :section(is_confidential, price, _) {
     if is_confidential {
       result is none
     } else {
       has_fees =
         price is not none or @has_lone_currency(part.heading) or @has_lone_currency(part.text)
       result is some(new)
-        and new.kind == :section(false, none)
+        and new.kind == :section(false, none, false)
         and @is_rewritten(part.heading, new.heading, has_fees)
         and @is_rewritten(part.text, new.text, has_fees)
         and new.heading == @rewrite(part.heading, @is_about_fees(part))
@@ -117,16 +117,16 @@ pub fn Carrier.carry(self, part: Part) -> Part? {
   }
 
   claim fails
-    == (part.kind is :section(false, _)
+    == (part.kind is :section(false, _, _)
       and (Name.of(@rewrite(part.heading, @is_about_fees(part))) is none
         or Body.of(@rewrite(part.text, @is_about_fees(part))) is none))
 
   match part.kind {
-    :section(true, _) => none
-    :section(false, _) => {
+    :section(true, _, _) => none
+    :section(false, _, _) => {
       is_about_fees = @is_about_fees(part)
       Part {
-        kind: :section(false, none),
+        kind: :section(false, none, false),
         heading: Name.of(@rewrite(part.heading, is_about_fees)) else fail TooLong {},
         text: Body.of(@rewrite(part.text, is_about_fees)) else fail TooLong {},
       }
@@ -151,8 +151,8 @@ pub Change is Json
 
 pub fn change_to(part: Part, carried: Part?) -> Change? {
   match (part.kind, carried) {
-    (:section(_, _), none) => :dropped_as_confidential
-    (:section(_, some(_)), _) => :price_removed
+    (:section(_, _, _), none) => :dropped_as_confidential
+    (:section(_, some(_), _), _) => :price_removed
     (:case_study(_, _), none) => :dropped_as_not_permitted
     (:case_study(_, _), some(new)) if new.kind != part.kind => :version_changed
     else => none

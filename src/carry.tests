@@ -146,14 +146,14 @@ test "a cloned section loses every price, and nothing else but the old client's 
   is_same_client: Bool,
 ) {
   section = Part {
-    kind: :section(false, price),
+    kind: :section(false, price, false),
     heading: laid_out(heading, cell => cell.written()),
     text: laid_out(text, cell => cell.written()),
   }
 
   is_about_fees = price is not none or has_lone_currency(heading) or has_lone_currency(text)
   expect acme_to(is_same_client).carry(section) == Part {
-    kind: :section(false, none),
+    kind: :section(false, none, false),
     heading: laid_out(heading, cell => cell.cloned(is_about_fees, is_same_client)),
     text: laid_out(text, cell => cell.cloned(is_about_fees, is_same_client)),
   }
@@ -166,7 +166,7 @@ test "so does a title" (title: Line, is_same_client: Bool) {
 
 // Returns what the text of a section with a price becomes for Globex.
 fn priced(text: Body) -> Text {
-  section = Part { kind: :section(false, 1000), heading: "Fees", text }
+  section = Part { kind: :section(false, 1000, false), heading: "Fees", text }
   acme_to(is_same_client: false).carry(section)?.text else panic("a section is carried")
 }
 

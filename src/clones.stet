@@ -41,7 +41,7 @@ fn clone(colleague: Colleague, edit tx: Tx, id: Id<Proposals>, new: NewClone) ->
   // Nothing that's saved in a clone has a price or is confidential.
   claim before parts.append(_, _, added_part) {
     (any Carrier.carry(_, _) returned outcome { outcome == added_part })
-      and added_part.kind is not :section(true, _) | :section(_, some(_))
+      and added_part.kind is not :section(true, _, _) | :section(_, some(_), _)
   }
 
   // Its title is the one that was asked for, or else the source's, blanked and swapped.

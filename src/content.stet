@@ -12,7 +12,7 @@ import ./staff { Person }
 pub data Part { kind: Kind, heading: Name, text: Body }
 
 pub type Kind =
-  | section(is_confidential: Bool, price: Price?)
+  | section(is_confidential: Bool, price: Price?, is_standard: Bool)
   | biography(Id<People>)
   | case_study(Id<CaseStudies>, Version)
 
@@ -47,6 +47,7 @@ pub data Columns is Json, Row {
   text: Body,
   is_confidential: Bool = false,
   price: Price? = none,
+  is_standard: Bool = false,
   person_id: Id<People>? = none,
   case_study_id: Id<CaseStudies>? = none,
   version: Version? = none,
@@ -57,7 +58,12 @@ pub fn Part.columns(self) -> Columns {
 
   plain = Columns { kind: :section, heading: @heading, text: @text }
   match @kind {
-    :section(is_confidential, price) => Columns { ..plain, is_confidential, price }
+    :section(is_confidential, price, is_standard) => Columns {
+      ..plain,
+      is_confidential,
+      price,
+      is_standard,
+    }
     :biography(id) => Columns { ..plain, kind: :biography, person_id: id }
     :case_study(id, version) => Columns { ..plain, kind: :case_study, case_study_id: id, version }
   }
@@ -65,7 +71,7 @@ pub fn Part.columns(self) -> Columns {
 
 pub fn Columns.part(self) -> Part {
   kind: Kind = match @kind {
-    :section => :section(@is_confidential, @price)
+    :section => :section(@is_confidential, @price, @is_standard)
     :biography => :biography(@person_id else panic("a constraint gives a biography its person"))
     :case_study => :case_study(
       @case_study_id else panic("a constraint gives a case study its id"),

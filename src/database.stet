@@ -195,5 +195,13 @@ pub Migrations is db.Schema {
           add check (status = 'released' or cardinality(accepted) = 0)
         """,
     ),
+    db.step(
+      "mark_standard_sections",
+      """
+        alter table part
+          add is_standard boolean not null default false,
+          add check (kind = 'section' or not is_standard)
+        """,
+    ),
   ]
 }

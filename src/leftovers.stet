@@ -62,7 +62,7 @@ fn Watch.part_flags(self, known: Register<Permission>, saved: SavedPart) -> List
   claim every flag in result { flag.problem == :leftover_detail }
   claim every left: Leftover { has_flag(result, left) == @is_in_part(known, saved, left) }
 
-  if saved.part.kind is not :section(_, _) { return [] }
+  if saved.part.kind is not :section(_, _, _) { return [] }
   @text_flags(known, saved.part.heading, saved.id) + @text_flags(known, saved.part.text, saved.id)
 }
 
@@ -273,7 +273,7 @@ spec fn Watch.is_in_part(
   saved: SavedPart,
   left: Leftover,
 ) -> Bool {
-  saved.part.kind is :section(_, _)
+  saved.part.kind is :section(_, _, _)
     and (@is_in_text(known, saved.part.heading, left) or @is_in_text(known, saved.part.text, left))
 }
 

@@ -47,10 +47,12 @@ pub fn append(edit tx: Tx, draft: Draft, part: Part) -> SavedPart {
   new = part.columns()
   id = row.required(tx.execute_one<Id<Parts>>("""
     insert into {rows} (
-      proposal_id, position, kind, heading, text, is_confidential, price, person_id, case_study_id, version)
+      proposal_id, position, kind, heading, text, is_confidential, price, is_standard,
+      person_id, case_study_id, version)
     values (
       {draft.id}, (select coalesce(max(position), 0) + 1 from {rows}), {new.kind}, {new.heading}, {new.text},
-      {new.is_confidential}, {new.price}, {new.person_id}, {new.case_study_id}, {new.version})
+      {new.is_confidential}, {new.price}, {new.is_standard},
+      {new.person_id}, {new.case_study_id}, {new.version})
     returning id
     """))
   SavedPart { id, part }
@@ -63,6 +65,7 @@ data NewSection is Json {
   text: Body,
   is_confidential: Bool = false,
   price: Price? = none,
+  is_standard: Bool = false,
 }
 
 fn add_section(
@@ -73,7 +76,7 @@ fn add_section(
 ) -> Created<PartView> {
   draft = access.edit_draft(editor, edit tx, id)
   part = Part {
-    kind: :section(new.is_confidential, new.price),
+    kind: :section(new.is_confidential, new.price, new.is_standard),
     heading: new.heading,
     text: new.text,
   }
@@ -123,7 +126,13 @@ fn permitted_study(colleague: Colleague, edit tx: Tx, draft: Draft, id: Id<CaseS
 
 // ## Changing
 
-data Editable is Json { heading: Name, text: Body, is_confidential: Bool, price: Price? }
+data Editable is Json {
+  heading: Name,
+  text: Body,
+  is_confidential: Bool,
+  price: Price?,
+  is_standard: Bool,
+}
 
 fn edit_part(
   editor: Editor,
@@ -135,18 +144,27 @@ fn edit_part(
   rows = access.edit_draft(editor, edit tx, id).parts()
   before = error.found(tx.find<PartRow>(rows, part_id))
   was = before.columns
-  Editable { heading, text, is_confidential, price } = patch.applied_to(Editable {
+  Editable { heading, text, is_confidential, price, is_standard } = patch.applied_to(Editable {
     heading: was.heading,
     text: was.text,
     is_confidential: was.is_confidential,
     price: was.price,
+    is_standard: was.is_standard,
   })
 
   if was.kind != :section and (is_confidential or price is not none) {
     fail error.bad_request("Only a section can have a price or be confidential.")
   }
 
-  after = PartRow { id: part_id, columns: Columns { ..was, heading, text, is_confidential, price } }
+  if was.kind != :section and is_standard {
+    fail error.bad_request("Only a section can be standard.")
+  }
+
+  after = PartRow {
+    id: part_id,
+    columns: Columns { ..was, heading, text, is_confidential, price, is_standard },
+  }
+
   tx.save(rows, before, after)
   after.saved().view()
 }
@@ -161,7 +179,7 @@ fn refresh_part(editor: Editor, edit tx: Tx, id: Id<Proposals>, part_id: Id<Part
   draft = access.edit_draft(editor, edit tx, id)
   before = error.found(tx.find<PartRow>(draft.parts(), part_id))
   part = match before.columns.part().kind {
-    :section(_, _) => fail error.bad_request("A section isn't from the library.")
+    :section(_, _, _) => fail error.bad_request("A section isn't from the library.")
     :biography(person) => current_biography(editor, edit tx, person)
     :case_study(study, _) => permitted_study(editor, edit tx, draft, study)
   }

@@ -138,7 +138,7 @@ fn with_source(source: Flag?, in_words: [Flag]) -> List<Flag> {
 fn Directory.source_flag(self, reader: Id<Clients>, saved: SavedPart) -> Flag? {
   (part_id, found) = (saved.id, saved.part.heading)
   match saved.part.kind {
-    :section(_, _) => none
+    :section(_, _, _) => none
     :biography(person_id) => {
       if not @leavers.has(person_id) { return none }
       Flag { problem: :departed_staff, part_id, found, person_id }
@@ -229,11 +229,11 @@ pub fn Directory.leftover_names(
   claim every flag in result { flag.problem == :leftover_name }
   claim result.is_empty()
     != (@has_leftover(earlier, title) or any saved in parts {
-      saved.part.kind is :section(_, _)
+      saved.part.kind is :section(_, _, _)
         and (@has_leftover(earlier, saved.part.heading) or @has_leftover(earlier, saved.part.text))
     })
 
-  sections = parts.filter(saved => saved.part.kind is :section(_, _))
+  sections = parts.filter(saved => saved.part.kind is :section(_, _, _))
   @leftovers_in(earlier, title, none) + sections.flat_map(saved => {
     @leftovers_in(earlier, saved.part.heading, saved.id)
       + @leftovers_in(earlier, saved.part.text, saved.id)
