@@ -28,6 +28,14 @@ pub fn Carrier.carry_title(self, title: Str) -> Text {
   @rewrite(title, @has_lone_currency(title))
 }
 
+// Nothing is swapped in a standard section, so no address there keeps a number that reads as a
+// price.
+fn Carrier.carry_text(self, text: Str, is_about_fees: Bool, is_standard: Bool) -> Text {
+  claim @is_text_from(text, result, is_about_fees, is_standard)
+
+  if is_standard { @blank_out(text, is_about_fees, []) } else { @rewrite(text, is_about_fees) }
+}
+
 // Prices go first, so the new client's details are never taken for one.
 fn Carrier.rewrite(self, text: Str, is_about_fees: Bool) -> Text {
   claim @is_rewritten(text, result, is_about_fees)
@@ -81,18 +89,18 @@ fn Carrier.has_lone_currency(self, text: Str) -> Bool {
 // Returns the part as it goes in the clone, or none if it's dropped. Only a section has its names
 // swapped, since "she advised Acme" would be untrue of anyone else.
 pub fn Carrier.carry(self, part: Part) -> Part? {
-  claim if succeeds and part.kind is :section(is_confidential, price, _) {
+  claim if succeeds and part.kind is :section(is_confidential, price, is_standard) {
     if is_confidential {
       result is none
     } else {
       has_fees =
         price is not none or @has_lone_currency(part.heading) or @has_lone_currency(part.text)
       result is some(new)
-        and new.kind == :section(false, none, false)
-        and @is_rewritten(part.heading, new.heading, has_fees)
-        and @is_rewritten(part.text, new.text, has_fees)
-        and new.heading == @rewrite(part.heading, @is_about_fees(part))
-        and new.text == @rewrite(part.text, @is_about_fees(part))
+        and new.kind == :section(false, none, is_standard)
+        and @is_text_from(part.heading, new.heading, has_fees, is_standard)
+        and @is_text_from(part.text, new.text, has_fees, is_standard)
+        and new.heading == @carry_text(part.heading, @is_about_fees(part), is_standard)
+        and new.text == @carry_text(part.text, @is_about_fees(part), is_standard)
     }
   }
 
@@ -117,18 +125,19 @@ pub fn Carrier.carry(self, part: Part) -> Part? {
   }
 
   claim fails
-    == (part.kind is :section(false, _, _)
-      and (Name.of(@rewrite(part.heading, @is_about_fees(part))) is none
-        or Body.of(@rewrite(part.text, @is_about_fees(part))) is none))
+    == (part.kind is :section(false, _, is_standard)
+      and (Name.of(@carry_text(part.heading, @is_about_fees(part), is_standard)) is none
+        or Body.of(@carry_text(part.text, @is_about_fees(part), is_standard)) is none))
 
   match part.kind {
     :section(true, _, _) => none
-    :section(false, _, _) => {
+    :section(false, _, is_standard) => {
       is_about_fees = @is_about_fees(part)
       Part {
-        kind: :section(false, none, false),
-        heading: Name.of(@rewrite(part.heading, is_about_fees)) else fail TooLong {},
-        text: Body.of(@rewrite(part.text, is_about_fees)) else fail TooLong {},
+        kind: :section(false, none, is_standard),
+        heading: Name.of(@carry_text(part.heading, is_about_fees, is_standard))
+          else fail TooLong {},
+        text: Body.of(@carry_text(part.text, is_about_fees, is_standard)) else fail TooLong {},
       }
     }
     :biography(id) =>
@@ -160,6 +169,21 @@ pub fn change_to(part: Part, carried: Part?) -> Change? {
 }
 
 // ## The rules, for the claims
+
+// A standard section's text has lost its prices, and has gained nothing but their blanks.
+spec fn Carrier.is_text_from(
+  self,
+  text: Str,
+  cloned: Str,
+  is_about_fees: Bool,
+  is_standard: Bool,
+) -> Bool {
+  if is_standard {
+    @is_blanked_around(text, cloned, is_about_fees, [])
+  } else {
+    @is_rewritten(text, cloned, is_about_fees)
+  }
+}
 
 // The text has lost its prices, and then had its names and details swapped.
 spec fn Carrier.is_rewritten(self, text: Str, cloned: Str, is_about_fees: Bool) -> Bool {

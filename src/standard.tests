@@ -2,7 +2,10 @@
 import json
 import keys
 import server/scenarios
-import ./firm { admin, approve, hire, include_biography, include_study, new_client, new_proposal }
+import ./firm {
+  admin, approve, cloned, flags, text_of, hire, include_biography, include_study, new_client,
+  new_proposal,
+}
 import ./main { with_server }
 
 with scenarios
@@ -84,7 +87,145 @@ test "a part that was already stored isn't standard, even if it's released" {
     ],
     () => {
       expect marks("/proposals/1") == [false] and marks("/proposals/2") == [false]
-      expect firm.text_of(firm.cloned("/proposals/2", new_client("Globex"))) == "For Globex"
+      expect text_of(cloned("/proposals/2", new_client("Globex"))) == "For Globex"
     },
   )
+}
+
+// ## Cloning
+
+// Returns Northwind, which allows named reuse, Harbour and Globex.
+fn three_clients() -> (Int, Int, Int) {
+  (northwind, harbour) = (new_client("Northwind", "named"), new_client("Harbour"))
+  expect admin().patch("/clients/{northwind}", `{"contact": "Priya Raman"}`).status() == 200
+  expect admin().patch("/clients/{harbour}", `{"contact": "Tom Okafor"}`).status() == 200
+  firm.set_details(northwind, ["sponsor: Derek Hale", "programme: Falcon"])
+  firm.set_details(harbour, ["programme: Tide"])
+  (northwind, harbour, new_client("Globex"))
+}
+
+// Returns the paths of a new proposal and of its one section, which is standard.
+fn standard_bid(client: Int, text: Str) -> (Text, Text) {
+  path = new_proposal(admin(), client, "Bid")
+  (path, add_standard(path, text))
+}
+
+test "a standard section keeps its wording and its place, in a clone and in that clone's clone" {
+  with_server(() => {
+    (northwind, harbour, globex) = three_clients()
+    source = new_proposal(admin(), northwind, "Bid for Northwind")
+    _ = add_standard(source, "Our clients include Northwind.", "Why Northwind chose us")
+    _ = firm.write_section(admin(), source, "Northwind gets Falcon.")
+    before = admin().get(source).body
+
+    first = cloned(source, harbour)
+    second = cloned(first, globex)
+    for (path, title, offer) in [
+      (first, "Bid for Harbour", "Harbour gets Tide."),
+      (second, "Bid for Globex", "Globex gets [client programme]."),
+    ] {
+      shown = admin().get(path)
+      expect shown.text_at("title") == title and marks(path) == [true, false]
+      expect shown.text_at("parts.0.heading") == "Why Northwind chose us"
+      expect shown.text_at("parts.0.text") == "Our clients include Northwind."
+      expect shown.text_at("parts.1.text") == offer
+    }
+
+    expect flags(admin(), first) == ["leftover_name Northwind", "leftover_name Northwind"]
+    report = admin().get("{first}/flags")
+    for at in 0..2 {
+      expect report.int_at("flags.{at}.client_id") == northwind
+      expect report.int_at("flags.{at}.part_id") == admin().get(first).int_at("parts.0.id")
+    }
+
+    expect approve(admin(), first).status() == 200
+    expect admin().get(source).body == before
+  })
+}
+
+test "an earlier client's details in a standard section block the release until they're accepted" {
+  with_server(() => {
+    (northwind, harbour, _) = three_clients()
+    path = cloned(standard_bid(northwind, "Derek Hale praised our Falcon method.").0, harbour)
+    expect text_of(path) == "Derek Hale praised our Falcon method."
+    expect flags(admin(), path) == ["leftover_detail Derek Hale", "leftover_detail Falcon"]
+    for at in 0..2 {
+      expect admin().get("{path}/flags").int_at("flags.{at}.client_id") == northwind
+    }
+
+    expect approve(admin(), path).status() == 409
+    expect firm.approve_accepting(path, ["Derek Hale", "Falcon"]).status() == 200
+  })
+}
+
+test "a withdrawal reaches a name in a standard section, which is still cloned as it is" {
+  with_server(() => {
+    (northwind, harbour, _) = three_clients()
+    (source, _) = standard_bid(northwind, "Our clients include Northwind.")
+    earlier = cloned(source, harbour)
+    firm.set_reuse(northwind, "none")
+    later = cloned(source, harbour)
+
+    affected = admin().get("/clients/{northwind}/affected-drafts")
+    for at, path in [earlier, later] {
+      expect text_of(path) == "Our clients include Northwind."
+      expect flags(admin(), path) == ["client_name Northwind"]
+      expect "/proposals/{affected.int_at("items.{at}.id")}" == path
+      expect approve(admin(), path).status() == 409
+    }
+  })
+}
+
+test "a blank in a standard section isn't filled in, until the section stops being standard" {
+  with_server(() => {
+    (northwind, harbour, _) = three_clients()
+    (source, part) = standard_bid(northwind, "Ask [client contact]")
+    earlier = [harbour, northwind].map(client => cloned(source, client))
+
+    revision = admin().get(source).int_at("revision")
+    expect admin().patch(part, `{"is_standard": false}`).text_at("text") == "Ask [client contact]"
+    expect admin().get(source).int_at("revision") == revision + 1
+    later = cloned(source, harbour)
+    expect text_of(later) == "Ask Tom Okafor" and marks(later) == [false]
+
+    for path in earlier {
+      expect text_of(path) == "Ask [client contact]" and marks(path) == [true]
+      expect flags(admin(), path) == ["blank [client contact]"]
+    }
+  })
+}
+
+// ## What never travels
+
+test "a standard section's prices stay behind, and so does one that's confidential" {
+  with_server(() => {
+    (northwind, harbour, _) = three_clients()
+    source = new_proposal(admin(), northwind)
+    _ = add_standard(source, "Northwind paid £5,000 in 2026.")
+    for patch in [`{"price": 9500}`, `{"is_confidential": true}`] {
+      expect admin().patch(add_standard(source, "Falcon is 950 a day."), patch).status() == 200
+    }
+
+    body = json.object().put("client_id", each(harbour, northwind)).finish()
+    made = admin().post("{source}/clone", body)
+    expect [0, 1].map(at => made.text_at("parts.{at}.text"))
+      == ["Northwind paid £[price] in 2026.", "Falcon is [price] a day."]
+    expect [0, 1].map(at => made.text_at("changes.{at}.change"))
+      == ["price_removed", "dropped_as_confidential"]
+
+    path = "/proposals/{made.int_at("id")}"
+    expect marks(path) == [true, true] and not admin().get(path).body.contains("950")
+    expect firm.approve_accepting(path, ["Falcon"]).status() == 409
+  })
+}
+
+test "an address in a standard section isn't swapped, so it loses what reads as an amount" {
+  with_server(() => {
+    (northwind, harbour, _) = three_clients()
+    expect admin().patch("/clients/{northwind}", `{"address": "Mill Road 140"}`).status() == 200
+    (source, _) = standard_bid(northwind, "At Mill Road 140, or Mill Road 140 EUR")
+    path = cloned(source, harbour)
+    expect text_of(path) == "At Mill Road 140, or Mill Road [price] EUR"
+    expect flags(admin(), path) == ["blank [price]", "leftover_detail Mill Road 140"]
+  })
 }
