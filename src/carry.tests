@@ -118,12 +118,12 @@ fn Cell.written(self) -> Text {
   }
 }
 
-fn Cell.cloned(self, is_about_fees: Bool, is_same_client: Bool) -> Text {
+fn Cell.cloned(self, is_about_fees: Bool, keeps_names: Bool) -> Text {
   match self {
     :number(number) if is_about_fees and number.is_large() => "[price]"
     :money(number, currency) if currency.is_beside or (is_about_fees and number.is_large()) =>
       currency.around("[price]")
-    :phrase(phrase) if not is_same_client => phrase.for_globex
+    :phrase(phrase) if not keeps_names => phrase.for_globex
     else => @written()
   }
 }
@@ -162,6 +162,26 @@ test "a cloned section loses every price, and nothing else but the old client's 
 test "so does a title" (title: Line, is_same_client: Bool) {
   expect acme_to(is_same_client).carry_title(laid_out(title, cell => cell.written()))
     == laid_out(title, cell => cell.cloned(has_lone_currency(title), is_same_client))
+}
+
+test "a standard section loses every price, and nothing else" (
+  heading: Line,
+  text: Line,
+  price: Price?,
+  is_same_client: Bool,
+) {
+  section = Part {
+    kind: :section(false, price, is_standard: true),
+    heading: laid_out(heading, cell => cell.written()),
+    text: laid_out(text, cell => cell.written()),
+  }
+
+  is_about_fees = price is not none or has_lone_currency(heading) or has_lone_currency(text)
+  expect acme_to(is_same_client).carry(section) == Part {
+    kind: :section(false, none, is_standard: true),
+    heading: laid_out(heading, cell => cell.cloned(is_about_fees, keeps_names: true)),
+    text: laid_out(text, cell => cell.cloned(is_about_fees, keeps_names: true)),
+  }
 }
 
 // Returns what the text of a section with a price becomes for Globex.

@@ -44,6 +44,7 @@ data Piece {
   study: (Company, Consent)? = none,
   is_priced: Bool = false,
   is_confidential: Bool = false,
+  is_standard: Bool = false,
 }
 
 data Bid {
@@ -60,9 +61,10 @@ data Bid {
 // A u8 picks a bid or a part. It's any bid's part, so an edit may be aimed at its source's.
 type Edit =
   | retitle(Word)
-  | write(Word, is_priced: Bool, is_confidential: Bool)
+  | write(Word, is_priced: Bool, is_confidential: Bool, is_standard: Bool)
   | include(Company)
   | rewrite(u8, Word)
+  | mark(u8, is_standard: Bool)
   | refresh(u8)
   | remove(u8)
   | turn_around
@@ -136,7 +138,9 @@ fn Model.swapped(self, word: Word, previous: Company, reader: Company) -> Word {
 
 fn Model.carried(self, piece: Piece, previous: Company, reader: Company) -> Piece? {
   if piece.study is some((subject, _)) { return @study(subject, reader) }
-  if piece.is_confidential { none } else { Piece { word: @swapped(piece.word, previous, reader) } }
+  if piece.is_confidential { return none }
+  if piece.is_standard { return Piece { word: piece.word, is_standard: true } }
+  Piece { word: @swapped(piece.word, previous, reader) }
 }
 
 // ## Taking a step on both
@@ -215,11 +219,12 @@ fn Model.send(self, edit bid: Bid, change: Edit) -> (Reply, Int) {
       bid.title = word
       (admin().patch(path, json.object().put("title", word.written()).finish()), 200)
     }
-    :write(word, is_priced, is_confidential) => {
+    :write(word, is_priced, is_confidential, is_standard) => {
       var body = json.object().put("heading", "Offer").put("text", word.written())
       if is_priced { body = body.put("price", 500) }
+      if is_standard { body = body.put("is_standard", true) }
       reply = admin().post("{path}/sections", body.put("is_confidential", is_confidential).finish())
-      bid.add(Piece { word, is_priced, is_confidential }, reply)
+      bid.add(Piece { word, is_priced, is_confidential, is_standard }, reply)
       (reply, 201)
     }
     :include(subject) => {
@@ -232,6 +237,14 @@ fn Model.send(self, edit bid: Bid, change: Edit) -> (Reply, Int) {
       reply = admin().patch("{path}/parts/{id}", json.object().put("text", word.written()).finish())
       bid.pieces[at else return (reply, 404)].word = word
       (reply, 200)
+    }
+    :mark(pick, is_standard) => {
+      (id, at) = @part(bid, pick)
+      reply =
+        admin().patch("{path}/parts/{id}", json.object().put("is_standard", is_standard).finish())
+      edit piece = bid.pieces[at else return (reply, 404)]
+      piece.is_standard = is_standard
+      (reply, if is_standard and piece.study is not none { 400 } else { 200 })
     }
     :refresh(pick) => {
       (id, found) = @part(bid, pick)
@@ -269,7 +282,14 @@ fn Model.part(self, bid: Bid, pick: u8) -> (Int, Size?) {
 
 // ## Comparing
 
-data ShownPart is Json { id: Int, text: Text, version: Text?, price: Money?, is_confidential: Bool }
+data ShownPart is Json {
+  id: Int,
+  text: Text,
+  version: Text?,
+  price: Money?,
+  is_confidential: Bool,
+  is_standard: Bool,
+}
 
 data ShownBid is Json {
   title: Text,
@@ -293,6 +313,7 @@ fn Bid.shown(self) -> ShownBid {
       version: piece.study.map(((_, version)) => "{version.text}"),
       price: if piece.is_priced { 500 } else { none },
       is_confidential: piece.is_confidential,
+      is_standard: piece.is_standard,
     }),
   }
 }
@@ -323,7 +344,8 @@ fn affected(company: Company) -> List<Int> {
   }
 }
 
-// Each round also makes an edit, since there are as many kinds of those as of everything else.
+// Each round also makes an edit, since there are about as many kinds of those as of everything
+// else.
 type Rounds = List<(Action, u8, Edit)> where 4 <= it.size <= 10
 
 test "the server agrees with a plain model of the spec" (rounds: Rounds) {
@@ -335,10 +357,11 @@ test "the server agrees with a plain model of the spec" (rounds: Rounds) {
 
     _ = firm.new_proposal(admin(), Company.acme.id, "Acme")
     var model = Model { bids: [Bid { id: 1, reader: :acme, title: :name(:acme) }] }
-    model.act(:change(0, :write(:alias(:acme), true, false)))
+    model.act(:change(0, :write(:alias(:acme), true, false, false)))
     model.act(:change(0, :include(:initech)))
-    model.act(:change(0, :write(:sponsor(:acme), false, false)))
+    model.act(:change(0, :write(:sponsor(:acme), false, false, false)))
     model.act(:clone(0, :globex))
+    model.act(:change(0, :write(:name(:acme), true, false, is_standard: true)))
     model.act(:set_sponsor(:acme, true))
 
     for (action, pick, change) in rounds {
