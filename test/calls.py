@@ -47,6 +47,12 @@ def new_client(name, aliases=()):
     return call("POST", "/clients", {"name": name, "aliases": list(aliases)}, 201)["id"]
 
 
+def register_many_names():
+    for number in range(200):
+        new_client(f"Bank of Town {number}", [f"The Town {number} Fund {at}" for at in range(50)])
+    new_client("a " * 99 + "b")  # This almost matches at every word of a text that repeats "a".
+
+
 def new_proposal(client):
     return "/proposals/%d" % call("POST", "/proposals", {"client_id": client, "title": "A bid"}, 201)["id"]
 

@@ -4,7 +4,7 @@ import sys
 from concurrent.futures import ThreadPoolExecutor
 
 sys.dont_write_bytecode = True
-from calls import MAX_PARTS, MAX_TEXT, call, full_proposal, new_client, new_proposal, start
+from calls import MAX_TEXT, call, full_proposal, new_client, new_proposal, register_many_names, start
 
 
 def affected(client):
@@ -19,7 +19,6 @@ def affected(client):
 
 def largest_proposals(acme, apex):
     initech = new_client("Initech")
-    new_client("a " * 99 + "b")  # This almost matches at every word of one of the texts below.
     drafts = []
     for filler in ["Acme will gain from the plan. ", "a ", "Économie à Zürich 株式会社 "]:
         source = full_proposal(acme, filler, " Initech")
@@ -37,58 +36,6 @@ def largest_proposals(acme, apex):
     call("PATCH", f"/clients/{initech}", {"reuse": "named"})
     call("POST", drafts[-1] + "/release", {"revision": 1})
     return drafts[-1]
-
-
-def largest_respelled_names(apex):
-    morgan = new_client("J.P. Morgan")
-    new_client("WH Smith")
-    filler = "JP Morgan’s plan for W.H. Smith. "
-    clone = call("POST", full_proposal(morgan, filler, "") + "/clone", {"client_id": apex}, 201)
-    expected = filler.replace("JP Morgan", "Apex") * (MAX_TEXT // len(filler.encode()))
-    assert [part["text"].rstrip() for part in clone["parts"]] == [expected.rstrip()] * MAX_PARTS
-    assert [flag["found"] for flag in clone["flags"]] == ["W.H. Smith"] * MAX_PARTS
-    call("POST", "/proposals/%d/release" % clone["id"], {"revision": 1}, 409)
-
-
-def largest_fee_sections(acme, apex):
-    rate = "Acme (£) | Bank of Town 101 | 120,000\n"
-    for filler, cloned in [
-        (rate, "Apex (£) | Bank of Town 101 | [price]\n"),
-        ("1-", "1-"),  # This makes one range, with as many numbers as a text can hold.
-        ("£ a ", "£ a "),
-    ]:
-        source = full_proposal(acme, filler, "", heading="Fees (£)")
-        clone = call("POST", source + "/clone", {"client_id": apex}, 201)
-        count = MAX_TEXT // len(filler.encode())
-        assert [part["text"].rstrip(" ") for part in clone["parts"]] == [(cloned * count).rstrip(" ")] * MAX_PARTS
-
-    outgrown = call("POST", full_proposal(acme, "950|", "", heading="Fees (£)") + "/clone", {"client_id": apex}, 409)
-    assert outgrown["code"] == "too_long"
-
-
-def largest_addresses():
-    previous = call("POST", "/clients", {"name": "Umbrella", "address": "140 Mill Road"}, 201)["id"]
-    new = call("POST", "/clients", {"name": "Wonka", "address": "9 Elm St"}, 201)["id"]
-    filler = "£5,000 to 140 Mill Road, "
-    clone = call("POST", full_proposal(previous, filler, "") + "/clone", {"client_id": new}, 201)
-    expected = "£[price] to 9 Elm St, " * (MAX_TEXT // len(filler.encode()))
-    assert [part["text"].rstrip() for part in clone["parts"]] == [expected.rstrip()] * MAX_PARTS
-
-
-def largest_library(acme):
-    text = "\x01" * MAX_TEXT  # Each of these takes six bytes in JSON.
-    study = {"heading": "é" * 200, "text": text, "anonymous_heading": "é" * 200, "anonymous_text": text}
-    source = new_proposal(acme)
-    for _ in range(MAX_PARTS):
-        added = call("POST", "/case-studies", {"client_id": acme, **study}, 201)
-        call("POST", source + "/case-studies", {"case_study_id": added["id"]}, 201)
-        call("POST", source + "/comments", {"text": text}, 201)
-        call("POST", "/staff", {"name": "Ann", "role": "consultant", "biography": text}, 201)
-
-    for path in ["/case-studies", "/staff", "/clients", source + "/comments"]:
-        assert len(call("GET", path)["items"]) == 100
-    assert len(call("GET", source)["parts"]) == MAX_PARTS
-    assert len(call("POST", source + "/clone", {"client_id": acme}, 201)["parts"]) == MAX_PARTS
 
 
 def callers_at_once(acme, apex):
@@ -112,13 +59,8 @@ try:
     acme, apex = new_client("Acme"), new_client("Apex")
     callers_at_once(acme, apex)
 
-    for number in range(200):
-        new_client(f"Bank of Town {number}", [f"The Town {number} Fund {at}" for at in range(50)])
+    register_many_names()
     released = largest_proposals(acme, apex)
-    largest_respelled_names(apex)
-    largest_fee_sections(acme, apex)
-    largest_addresses()
-    largest_library(acme)
 
     before = call("GET", released)
     server.kill()

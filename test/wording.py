@@ -1,0 +1,57 @@
+#!/usr/bin/env python3
+"""Runs the built server on the largest proposals in which a clone has to judge every few words."""
+import sys
+
+sys.dont_write_bytecode = True
+from calls import MAX_PARTS, MAX_TEXT, call, full_proposal, new_client, register_many_names, start
+
+
+def largest_respelled_names(apex):
+    morgan = new_client("J.P. Morgan")
+    new_client("WH Smith")
+    filler = "JP Morgan’s plan for W.H. Smith. "
+    clone = call("POST", full_proposal(morgan, filler, "") + "/clone", {"client_id": apex}, 201)
+    expected = filler.replace("JP Morgan", "Apex") * (MAX_TEXT // len(filler.encode()))
+    assert [part["text"].rstrip() for part in clone["parts"]] == [expected.rstrip()] * MAX_PARTS
+    assert [flag["found"] for flag in clone["flags"]] == ["W.H. Smith"] * MAX_PARTS
+    call("POST", "/proposals/%d/release" % clone["id"], {"revision": 1}, 409)
+
+
+def largest_fee_sections(acme, apex):
+    rate = "Acme (£) | Bank of Town 101 | 120,000\n"
+    for filler, cloned in [
+        (rate, "Apex (£) | Bank of Town 101 | [price]\n"),
+        ("1-", "1-"),  # This makes one range, with as many numbers as a text can hold.
+        ("£ a ", "£ a "),
+    ]:
+        source = full_proposal(acme, filler, "", heading="Fees (£)")
+        clone = call("POST", source + "/clone", {"client_id": apex}, 201)
+        count = MAX_TEXT // len(filler.encode())
+        assert [part["text"].rstrip(" ") for part in clone["parts"]] == [(cloned * count).rstrip(" ")] * MAX_PARTS
+
+    outgrown = call("POST", full_proposal(acme, "950|", "", heading="Fees (£)") + "/clone", {"client_id": apex}, 409)
+    assert outgrown["code"] == "too_long"
+
+
+def largest_addresses():
+    previous = call("POST", "/clients", {"name": "Umbrella", "address": "140 Mill Road"}, 201)["id"]
+    new = call("POST", "/clients", {"name": "Wonka", "address": "9 Elm St"}, 201)["id"]
+    filler = "£5,000 to 140 Mill Road, "
+    clone = call("POST", full_proposal(previous, filler, "") + "/clone", {"client_id": new}, 201)
+    expected = "£[price] to 9 Elm St, " * (MAX_TEXT // len(filler.encode()))
+    assert [part["text"].rstrip() for part in clone["parts"]] == [expected.rstrip()] * MAX_PARTS
+
+
+server = start()
+try:
+    acme, apex = new_client("Acme"), new_client("Apex")
+    register_many_names()
+    largest_respelled_names(apex)
+    largest_fee_sections(acme, apex)
+    largest_addresses()
+except BaseException:
+    print(open("log").read()[-2000:])
+    raise
+finally:
+    server.kill()
+    server.wait()
