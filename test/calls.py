@@ -57,12 +57,12 @@ def new_proposal(client):
     return "/proposals/%d" % call("POST", "/proposals", {"client_id": client, "title": "A bid"}, 201)["id"]
 
 
-def full_proposal(client, filler, ending, heading="Part"):
+def full_proposal(client, filler, ending, heading="Part", **fields):
     """Every section is as long as it can be, and only the last one has `ending`."""
     path = new_proposal(client)
     for at in range(MAX_PARTS):
         last = ending if at == MAX_PARTS - 1 else ""
         text = filler * ((MAX_TEXT - len(last)) // len(filler.encode()))
         text += " " * (MAX_TEXT - len(text.encode()) - len(last)) + last
-        call("POST", path + "/sections", {"heading": heading, "text": text}, 201)
+        call("POST", path + "/sections", {"heading": heading, "text": text, **fields}, 201)
     return path

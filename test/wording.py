@@ -42,6 +42,22 @@ def largest_addresses():
     assert [part["text"].rstrip() for part in clone["parts"]] == [expected.rstrip()] * MAX_PARTS
 
 
+def largest_standard_sections(apex):
+    hooli = call("POST", "/clients", {"name": "Hooli", "contact": "Jo Bloggs"}, 201)["id"]
+    filler = "Hooli and Jo Bloggs paid [client contact] 120,000. "
+    source = full_proposal(hooli, filler, "", heading="Fees (£)", is_standard=True)
+    clone = call("POST", source + "/clone", {"client_id": apex}, 201)
+    expected = filler.replace("120,000", "[price]") * (MAX_TEXT // len(filler))
+    assert [(part["is_standard"], part["text"].rstrip()) for part in clone["parts"]] == [(True, expected.rstrip())] * MAX_PARTS
+    found = sorted(flag["found"] for flag in clone["flags"])
+    assert found == sorted(["Hooli", "Jo Bloggs", "[client contact]", "[price]"] * MAX_PARTS)
+
+    path = "/proposals/%d" % clone["id"]
+    last = clone["parts"][-1]
+    assert call("PATCH", f"{path}/parts/{last['id']}", {"is_standard": False}) == {**last, "is_standard": False}
+    call("POST", path + "/release", {"revision": 2}, 409)
+
+
 server = start()
 try:
     acme, apex = new_client("Acme"), new_client("Apex")
@@ -49,6 +65,7 @@ try:
     largest_respelled_names(apex)
     largest_fee_sections(acme, apex)
     largest_addresses()
+    largest_standard_sections(apex)
 except BaseException:
     print(open("log").read()[-2000:])
     raise
