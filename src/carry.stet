@@ -32,6 +32,7 @@ pub fn Carrier.carry_title(self, title: Str) -> Text {
 // price.
 fn Carrier.carry_text(self, text: Str, is_about_fees: Bool, is_standard: Bool) -> Text {
   claim @is_text_from(text, result, is_about_fees, is_standard)
+  claim if is_standard and not is_about_fees and prices.has_no_money(text) { result == text }
 
   if is_standard { @blank_out(text, is_about_fees, []) } else { @rewrite(text, is_about_fees) }
 }
@@ -61,6 +62,7 @@ fn Carrier.without_prices(self, text: Str, is_about_fees: Bool) -> Text {
 
 fn Carrier.blank_out(self, text: Str, is_about_fees: Bool, kept: [Span]) -> Text {
   claim @is_blanked_around(text, result, is_about_fees, kept)
+  claim if not is_about_fees and prices.has_no_money(text) { result == text }
 
   if is_about_fees {
     prices.blank_out_fees(text, @spared(text), kept)
@@ -102,6 +104,14 @@ pub fn Carrier.carry(self, part: Part) -> Part? {
         and new.heading == @carry_text(part.heading, @is_about_fees(part), is_standard)
         and new.text == @carry_text(part.text, @is_about_fees(part), is_standard)
     }
+  }
+
+  // A standard section with no price in it is never refused, and is copied word for word.
+  claim if part.kind is :section(false, _, true)
+      and not @is_about_fees(part)
+      and prices.has_no_money(part.heading)
+      and prices.has_no_money(part.text) {
+    succeeds and result == part
   }
 
   claim if succeeds and part.kind is :biography(id) {

@@ -16,6 +16,7 @@ const scales: Set<Text> = Set.of(words.keys("k m mn mm bn thousand million billi
 // spans that are `kept` are in order, and have no blank put in them.
 pub fn blank_out(text: Str, kept: [Span] = []) -> Text {
   claim is_blanked(text, result, none, kept)
+  claim if has_no_money(text) { result == text }
 
   with_blanks(text, Prose(text).amounts_of_money(kept))
 }
@@ -93,6 +94,7 @@ fn plain_text(gap: Str) -> Text {
 
 fn with_blanks(text: Str, prices: [Span]) -> Text {
   claim has_blanks_for(text, result, prices)
+  claim if prices.is_empty() { result == text }
 
   edits.apply(text, edits.untangled(prices).map(span => Edit { span, text: Blank.price.marker }))
 }
@@ -138,6 +140,7 @@ fn Prose.amounts(self) -> List<(Int, Int)> {
 
 fn Prose.amounts_of_money(self, kept: [Span]) -> List<Span> {
   claim @has_money_in(result, kept)
+  claim if @has_no_money() { result.is_empty() }
 
   @amounts()
     .filter(
@@ -328,6 +331,18 @@ pub spec fn is_blanked(text: Str, blanked: Str, fee_details: [Span]?, kept: [Spa
           and Prose(without(text, details)) returns _
           and Prose(without(text, details)).has_all_long_numbers_in(prices)
       }
+  }
+}
+
+// No amount is beside a currency.
+pub spec fn has_no_money(text: Str) -> Bool { Prose(text) returns _ and Prose(text).has_no_money() }
+
+spec fn Prose.has_no_money(self) -> Bool {
+  @amounts() returns _ and every (start, end) in @amounts() {
+    @currency_before(start) returns _
+      and @currency_after(end) returns _
+      and @currency_before(start) is none
+      and @currency_after(end) is none
   }
 }
 
