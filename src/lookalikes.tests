@@ -1,0 +1,78 @@
+// Scenes in which a piece of a text only looks like a name, a detail or a price's scale.
+import keys
+import server/scenarios
+import ./firm { admin, bid, cloned, flags, new_client, text_of }
+import ./main { with_server }
+
+with scenarios
+with Keys, KeyChecks = firm.test_keys()
+
+table Company | title: Str {
+  oscorp      | "Oscorp"
+  harbour     | "Harbour"
+  haven       | "Haven"
+  t_mobile    | "T-Mobile"
+  d_link      | "D-Link"
+  ford        | "Ford"
+  three_m     | "3M"
+  m_and_s     | "M&S"
+  h_and_s     | "H&S"
+  b_and_s     | "B&S"
+}
+
+fn Company.id(self) -> Int { Int(self) + 1 }
+
+fn register_companies() {
+  for company in Company.all { expect new_client(company.title) == company.id() }
+  firm.set_details(Company.oscorp.id(), [
+    "first name: Don", "sponsor: Neil", "headcount: 400", "discount: 15%",
+  ])
+  firm.set_details(Company.harbour.id(), [
+    "first name: Tom", "sponsor: Ann", "headcount: 75", "discount: 10%",
+  ])
+}
+
+// Clones a bid with one section for Harbour, and returns the clone's path.
+fn cloned_from(
+  previous: Company,
+  text: Str,
+  price: Int? = none,
+  is_standard: Bool = false,
+) -> Text {
+  source = bid(previous.id(), text, price)
+  if is_standard {
+    part = "{source}/parts/{admin().get(source).int_at("parts.0.id")}"
+    expect admin().patch(part, `{"is_standard": true}`).status() == 200
+  }
+
+  cloned(source, Company.harbour.id())
+}
+
+// ## A capital after a price
+
+test "a price's blank leaves the next word's first letter" {
+  with_server(() => {
+    register_companies()
+    for is_standard in [false, true] {
+      expect text_of(cloned_from(:oscorp, "A £40,000 M&A review.", is_standard: is_standard))
+        == "A £[price] M&A review."
+    }
+
+    expect text_of(cloned_from(:oscorp, "Day rates: £900 K. Patel, £800 M. Jones"))
+      == "Day rates: £[price] K. Patel, £[price] M. Jones"
+    expect text_of(cloned_from(:m_and_s, "We will run the £2m M&S programme."))
+      == "We will run the £[price] Harbour programme."
+  })
+}
+
+test "a capital that's left is still a scale, unless an ampersand and a letter follow it" {
+  with_server(() => {
+    register_companies()
+    expect text_of(cloned_from(:oscorp, "Pay £5 M, £40 k, £7M or 48 K EUR."))
+      == "Pay £[price] M, £[price], £[price] or [price] EUR."
+    expect text_of(cloned_from(:oscorp, "About 48 K a year", 1000)) == "About [price] K a year"
+
+    deals = cloned_from(:oscorp, "We have advised on 12 M&A deals.", 1000)
+    expect text_of(deals) == "We have advised on 12 M&A deals." and flags(admin(), deals).is_empty()
+  })
+}
