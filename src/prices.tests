@@ -129,3 +129,58 @@ test "two amounts that each have their own currency are both blanked, however th
     }
   }
 }
+
+// ## A letter after a number
+
+// What's straight after the letter.
+table Sequel | text: Str     | is_currency: Bool | is_and_letter: Bool {
+  nothing    | ""            | false             | false
+  word       | " a year"     | false             | false
+  surname    | ". Patel"     | false             | false
+  hyphened   | "-Mart"       | false             | false
+  road       | "25 works"    | false             | false
+  and_letter | "&A deals"    | false             | true
+  and_small  | "&e"          | false             | true
+  and_wide   | "＆\u{200b}É" | false             | true
+  and_spaced | " & Co"       | false             | false
+  and_space  | "& Co"        | false             | false
+  and_digit  | "&5"          | false             | false
+  and_and    | "&&A"         | false             | false
+  and_word   | " and Co"     | false             | false
+  code       | " EUR"        | true              | false
+  sign       | "€"           | true              | false
+}
+
+test "a blank takes a letter only if it's the number's scale, and couldn't begin the next word" {
+  (sign, number, is_large) = each(
+    ("", "12", false),
+    ("", "40,000", true),
+    ("", "2bn", true),
+    ("£", "12", false),
+    ("£", "2 million", true),
+  )
+
+  for gap in ["", " ", "\u{a0}", "  ", "** "] {
+    for (letter, is_capital) in [
+      ("K", true),
+      ("M", true),
+      ("Ｍ", true),
+      ("J", true),
+      ("k", false),
+    ] {
+      if gap.is_empty() and not number.bytes[number.size - 1].is_digit() { continue }
+      for sequel in Sequel.all {
+        may_begin_word = is_capital and not gap.is_empty() and not sequel.is_currency
+        is_scale = letter != "J" and not (may_begin_word and sequel.is_and_letter)
+        text = "{sign}{number}{gap}{letter}{sequel.text}"
+        left = if is_scale and not may_begin_word { "" } else { "{gap}{letter}" }
+        blanked = "{sign}[price]{left}{sequel.text}"
+
+        is_money = sign == "£" or (is_scale and sequel.is_currency)
+        expect (text, blank_out(text)) == (text, if is_money { blanked } else { text })
+        expect (text, blank_out_fees(text, []))
+          == (text, if is_money or is_large or is_scale { blanked } else { text })
+      }
+    }
+  }
+}
