@@ -80,6 +80,8 @@
 - A number beside a currency's sign, or a common currency's code or name, becomes `[price]` in the
   title and the sections. Only spaces, asterisks or a hyphen may be between them, or a colon after the
   currency. A tab, a line break or a bracket parts them.
+- A blank leaves every lone capital at its end, as in "£900 M K Patel", and any asterisks before them.
+  A currency that comes next may be the next amount's, so "£5 M £6" loses its M.
 - An address is inside a longer number if its first or last word shares a number's digits or scale,
   as in "£1,140 Mill Road", "£1 140 Mill Road" or "Mill Road 140k EUR". The end of a range isn't.
 - An address that reads as an amount is blanked if another detail or a staff name stops its swap, or if

@@ -110,8 +110,18 @@ type Prose { text: Str, words: List<Word> }
 
 fn Prose.new(text: Str) -> Prose { Prose { text, words: words.split(text) } }
 
-fn Prose.span(self, start: Int, end: Int) -> Span {
-  Span { start: @words[start].start, end: @words[end - 1].end }
+// Returns what a blank takes of an amount's words. A capital at its end may begin the next word, as
+// in "£900 K. Patel", so that stays unless a currency comes next.
+fn Prose.blank_for(self, start: Int, end: Int) -> Span {
+  require 0 <= start < end <= @words.size
+  claim every at in start..end { @is_inside(at, [result]) or @is_initial(at) }
+
+  var last = end - 1
+  if @next_currency(end) is none {
+    while last > start and @is_lone_capital(last) { last -= 1 }
+  }
+
+  Span { start: @words[start].start, end: @words[last].end }
 }
 
 // Returns the position of each amount's first word, and the position after its last.
@@ -160,12 +170,12 @@ fn Prose.pieces_of(self, start: Int, end: Int, kept: [Span]) -> List<Span> {
 
     is_beside = @words[at].key == "to" and (@begins_in(at - 1, kept) or @begins_in(at + 1, kept))
     if is_beside or @begins_in(at, kept) {
-      if from < at { pieces.push(@span(from, at)) }
+      if from < at { pieces.push(@blank_for(from, at)) }
       from = at + 1
     }
   }
 
-  if from < end { pieces.push(@span(from, end)) }
+  if from < end { pieces.push(@blank_for(from, end)) }
   pieces
 }
 
@@ -209,7 +219,7 @@ fn Prose.large_numbers_in(self, start: Int, end: Int) -> List<Span> {
 
     digits = @words[at..after_digits].sum(word => word.key.char_count())
     if digits >= 3 or after_scale > after_digits or @is_scale(end - 1) {
-      found.push(@span(at, after_scale))
+      found.push(@blank_for(at, after_scale))
     }
 
     at = after_digits
@@ -241,8 +251,35 @@ fn Prose.is_spaced(self, at: Int) -> Bool { @marks_before(at).chars.all(c => is_
 fn is_padding(c: Char) -> Bool { c is '*' | ' ' }
 
 fn Prose.is_scale(self, at: Int) -> Bool {
-  @words.get(at) is some(word) and scales.has(word.key) and @is_spaced(at)
+  @words.get(at) is some(word)
+    and scales.has(word.key)
+    and @is_spaced(at)
+    and not (@is_lone_capital(at) and @is_ampersand_and_letter(at + 1))
 }
+
+// Returns whether a word is a single capital after a space.
+fn Prose.is_lone_capital(self, at: Int) -> Bool {
+  claim if result { @is_initial(at) }
+
+  @words.get(at) is some(word)
+    and word.key.char_count() == 1
+    and not @is_digits(at)
+    and @first_char(word) is some(c)
+    and unicode.is_upper(c)
+    and @marks_before(at).has(' ')
+}
+
+// As the "&A" of "M&A" is.
+fn Prose.is_ampersand_and_letter(self, at: Int) -> Bool {
+  @words.get(at + 1) is some(next)
+    and @words[at].key == "and"
+    and @marks_before(at).is_empty()
+    and @marks_before(at + 1).is_empty()
+    and @first_char(next) is some(c)
+    and unicode.is_letter(c)
+}
+
+fn Prose.first_char(self, word: Word) -> Char? { @text[word.start..word.end].chars.first() }
 
 // As in "a 2-million budget".
 fn Prose.is_hyphened_scale(self, at: Int) -> Bool {
@@ -293,7 +330,7 @@ fn Prose.currency_count(self) -> Int {
   @text.chars.filter(c => is_sign(c)).size + @words.count(word => currencies.has(word.key))
 }
 
-// This and the next two return a currency's byte offset.
+// This and the next three return a currency's byte offset.
 fn Prose.currency_word(self, at: Int) -> Int? {
   word = try @words.get(at)
   if currencies.has(word.key) { word.start } else { none }
@@ -307,20 +344,26 @@ fn Prose.currency_before(self, start: Int) -> Int? {
   if is_sign(sign) { @gap_start(start) + offset } else { none }
 }
 
-fn Prose.currency_after(self, end: Int) -> Int? {
+fn Prose.next_currency(self, end: Int) -> Int? {
   gap = plain_chars(@gap_before(end))
   (offset, sign) =
     gap.first_where(((_, c)) => not is_padding(c) and c != '-') else return @currency_word(end)
+  if is_sign(sign) { @gap_start(end) + offset } else { none }
+}
+
+fn Prose.currency_after(self, end: Int) -> Int? {
+  offset = try @next_currency(end)
 
   // In "Phase 2 $500", the sign is the next number's.
-  if gap.size > 1 and gap[gap.size - 1].0 == offset and @is_digits(end) { return none }
-  if is_sign(sign) { @gap_start(end) + offset } else { none }
+  gap = plain_chars(@gap_before(end))
+  is_last = gap.size > 1 and @gap_start(end) + gap[gap.size - 1].0 == offset
+  if is_last and @is_digits(end) { none } else { offset }
 }
 
 // ## The rules, for the claims
 
-// Each amount that's beside a currency is gone, apart from what's kept. A text about fees comes
-// with its details, and also loses each run of three digits that's outside them.
+// Each amount that's beside a currency is gone, apart from what's kept and any initial. A text
+// about fees comes with its details, and also loses each run of three digits that's outside them.
 pub spec fn is_blanked(text: Str, blanked: Str, fee_details: [Span]?, kept: [Span]) -> Bool {
   any prices: List<Span> {
     has_blanks_for(text, blanked, prices)
@@ -369,8 +412,19 @@ spec fn Prose.is_kept(self, at: Int, kept: [Span]) -> Bool {
   @words.get(at) is some(word) and covers(kept, word.start)
 }
 
+// The word is one capital letter.
+spec fn Prose.is_initial(self, at: Int) -> Bool {
+  @words.get(at) is some(word)
+    and word.key.char_count() == 1
+    and not @is_number(at)
+    and @text.slice(word.start, word.end) is some(written)
+    and written.chars.first() is some(c)
+    and unicode.is_upper(c)
+}
+
 spec fn Prose.is_let_off(self, at: Int, kept: [Span]) -> Bool {
   @is_kept(at, kept)
+    or @is_initial(at)
     or (@words.get(at) is some(word)
       and word.key == "to"
       and (@is_kept(at - 1, kept) or @is_kept(at + 1, kept)))

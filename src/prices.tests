@@ -184,3 +184,5 @@ test "a blank takes a letter only if it's the number's scale, and couldn't begin
     }
   }
 }
+
+expect blank_out("£900 M K Patel, £5 M £6") == "£[price] M K Patel, £[price] £[price]"
