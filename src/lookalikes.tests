@@ -1,7 +1,7 @@
 // Scenes in which a piece of a text only looks like a name, a detail or a price's scale.
 import keys
 import server/scenarios
-import ./firm { admin, bid, cloned, flags, new_client, text_of }
+import ./firm { admin, approve, bid, cloned, flags, new_client, text_of }
 import ./main { with_server }
 
 with scenarios
@@ -46,6 +46,45 @@ fn cloned_from(
   }
 
   cloned(source, Company.harbour.id())
+}
+
+// ## Longer numbers
+
+test "a detail inside a longer number is flagged, and isn't swapped" {
+  with_server(() => {
+    register_companies()
+    path =
+      cloned_from(:oscorp, "Your 400 staff serve 1,400 shops, 400,000 customers and 400k users.")
+    expect text_of(path) == "Your 75 staff serve 1,400 shops, 400,000 customers and 400k users."
+    expect flags(admin(), path) == ["leftover_detail 400"]
+    expect approve(admin(), path).status() == 409
+    expect firm.approve_accepting(path, ["400"]).status() == 200
+
+    apart = cloned_from(:oscorp, "You have 400. We have 20.")
+    expect text_of(apart) == "You have 75. We have 20." and flags(admin(), apart).is_empty()
+  })
+}
+
+test "so is one without its final percent sign" {
+  with_server(() => {
+    register_companies()
+    path = cloned_from(:oscorp, "A 15% discount, if you sign by 15 March.")
+    expect text_of(path) == "A 10% discount, if you sign by 15 March."
+    expect flags(admin(), path) == ["leftover_detail 15"]
+  })
+}
+
+test "a name inside a longer number is blanked with it if that's a price, and is otherwise flagged" {
+  with_server(() => {
+    register_companies()
+    fee = "Total fee 1.3M for 3M"
+    expect text_of(cloned_from(:three_m, fee, 1000)) == "Total fee [price] for Harbour"
+    expect text_of(cloned_from(:three_m, fee, 1000, is_standard: true))
+      == "Total fee [price] for 3M"
+
+    path = cloned_from(:three_m, "We reach 1.3M users")
+    expect text_of(path) == "We reach 1.3M users" and flags(admin(), path) == ["client_name 3M"]
+  })
 }
 
 // ## A capital after a price
