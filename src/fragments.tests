@@ -1,0 +1,175 @@
+// Builds numbers and words from pieces, and registers some of the pieces as a name or a detail. The
+// pieces say what a clone has to do, so nothing here reads prose.
+import server/row_ids { Id }
+import ./access { Clients, People }
+import ./carry { Carrier }
+import ./clients { Client, Profile }
+import ./content { Part }
+import ./details { Detail }
+import ./fields { Name, Price }
+import ./leftovers { Watch }
+import ./register
+import ./review { Directory }
+import ./swap
+
+// What the previous client has registered some words as, and what Globex has in their place.
+table Role | counterpart: Str {
+  name     | "Globex"
+  alias    | "Globex"
+  contact  | "Jo Roe"
+  address  | "Oak Way"
+  detail   | "Tide"
+  former   | "Tide"
+}
+
+fn client(id: Int, name: Name) -> Client {
+  Client {
+    id: Id<Clients>(id),
+    name,
+    aliases: [],
+    contact: none,
+    address: none,
+    reuse: :no_reuse,
+    is_confirmed: true,
+  }
+}
+
+fn Role.profile(self, registered: Name) -> Profile {
+  (acme, listed) = (client(1, "Acme"), Detail { label: "note", text: registered })
+  match self {
+    :name => Profile(client(1, registered))
+    :alias => Profile(Client { ..acme, aliases: [registered] })
+    :contact => Profile(Client { ..acme, contact: registered })
+    :address => Profile(Client { ..acme, address: registered })
+    :detail => Profile(acme, [listed])
+    :former => Profile(acme, [], [listed])
+  }
+}
+
+// `is_flagged` is about the previous client's names and details, and not about blanks.
+data Outcome { text: Text, is_flagged: Bool }
+
+fn swapped(text: Str) -> Outcome { Outcome { text, is_flagged: false } }
+
+fn flagged(text: Str) -> Outcome { Outcome { text, is_flagged: true } }
+
+// Clones a section for Globex, and reviews the clone.
+fn Role.clone(self, registered: Name, text: Str, price: Price? = none) -> Outcome {
+  globex = Client { ..client(2, "Globex"), contact: "Jo Roe", address: "Oak Way" }
+  (from, to) = (@profile(registered), Profile(globex, [Detail { label: "note", text: "Tide" }]))
+  all = [from.client.value, globex]
+  staff = register.empty<Id<People>>()
+
+  to_globex = swap.between(from, to, all, staff)
+  carrier = Carrier { reader: globex.id, swap: to_globex, people: Map(), studies: Map() }
+  section = Part { kind: :section(false, price, false), heading: "Offer", text }
+  cloned = carrier.carry(section)?.text else panic("a section is carried")
+
+  client_names = review.register_of(all)
+  directory = Directory { client_names, studies: Map(), leaver_names: staff, leavers: Set() }
+  flags = directory.flags(globex.id, cloned, [])
+    + Watch([from], to, staff).flags(client_names, cloned, [])
+  Outcome { text: cloned, is_flagged: flags.any(flag => flag.client_id is not none) }
+}
+
+// ## Numbers
+
+// What's before or after the digits 400, and whether it makes them part of a longer number.
+const leads: List<(Str, Bool)> = [
+  ("", false),
+  ("9. ", false),
+  ("9, ", false),
+  ("9-", false),
+  ("9 to ", false),
+  ("9  ", false),
+  ("9\t", false),
+  ("No.", false),
+  ("9,", true),
+  ("9.", true),
+  ("9 ", true),
+  ("9\u{202f}", true),
+  ("9’", true),
+  ("9\u{200b}，", true),
+  ("9,999,", true),
+]
+
+const tails: List<(Str, Bool)> = [
+  ("", false),
+  (". 9", false),
+  (", 9", false),
+  ("-9", false),
+  (" 9", false),
+  (" km", false),
+  (" M&A", false),
+  (",999", true),
+  (".9", true),
+  (" 999", true),
+  ("'999", true),
+  ("k", true),
+  ("BN", true),
+  (" million", true),
+  ("-million", true),
+  (",999 thousand million", true),
+]
+
+test "no swap changes part of a number, and what it leaves is flagged or blanked with the number" (
+  picks: [(u8, u8); 20],
+  role: Role,
+) {
+  for (first, second) in picks {
+    ((lead, is_led), (tail, is_tailed)) = (leads[first % leads.size], tails[second % tails.size])
+    for (registered, is_inside) in [
+      ("400", is_led or is_tailed),
+      ("400 Club", is_led),
+      ("Club 400", is_tailed),
+    ] {
+      text = "For {lead}{registered}{tail} now"
+      expect (text, role.clone(registered, text))
+        == (
+          text,
+          if is_inside {
+            flagged(text)
+          } else {
+            swapped(text.replace(registered, role.counterpart))
+          },
+        )
+
+      if is_inside {
+        priced = role.clone(registered, text, price: 1000).text
+        expect (text, priced.contains("400"), priced.contains(role.counterpart))
+          == (text, false, false)
+      }
+    }
+  }
+}
+
+test "a scale is only part of a number if it follows one" {
+  role = each(Role.all)
+  for (registered, before, after, is_inside) in [
+    ("Million Club", "9 ", "", true),
+    ("Million Club", "9 thousand ", "", true),
+    ("Million Club", "A thousand ", "", false),
+    ("3M", "", " million", true),
+    ("H&M", "", " million", false),
+    ("M&S", "9 ", "", false),
+  ] {
+    text = "{before}{registered}{after}"
+    expect role.clone(registered, text)
+      == if is_inside { flagged(text) } else { swapped("{before}{role.counterpart}{after}") }
+  }
+}
+
+test "a detail that ends with a percent sign is only swapped along with it" {
+  (role, figure) = (each(Role.contact, :address, :detail, :former), each("15", "2.5", "Top 1"))
+  for sign in ["%", "％"] {
+    for registered in ["{figure}{sign}", "{figure} {sign}"] {
+      expect role.clone(registered, "By {figure}{sign}, or {figure}{sign}.")
+        == swapped("By {role.counterpart}, or {role.counterpart}.")
+
+      for after in ["", ".", " March", "th", " {sign}", "-20{sign}", " per cent"] {
+        text = "By {figure}{after}"
+        expect role.clone(registered, text) == flagged(text)
+      }
+    }
+  }
+}
