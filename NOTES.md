@@ -27,6 +27,9 @@
     many clones lie between.
 11. A clone never writes the new client's name or details into a standard section.
 12. Marking a section as standard lifts no flag, and changes nothing in how the other parts are cloned.
+13. A swap never changes part of a longer number.
+14. An earlier client's name or detail that's found in a clone's title or sections, and is neither swapped
+    nor blanked, is flagged unless README.md's rules excuse it.
 
 ## Other rules
 **Names**
@@ -81,7 +84,8 @@
   title and the sections. Only spaces, asterisks or a hyphen may be between them, or a colon after the
   currency. A tab, a line break or a bracket parts them.
 - A blank leaves every lone capital at its end, as in "£900 M K Patel", and any asterisks before them.
-  A currency that comes next may be the next amount's, so "£5 M £6" loses its M.
+  A currency that comes next may be the next amount's, so "£5 M £6" loses its M. A capital that's left
+  counts as a word, so a contact K. Patel is swapped in "£900 K. Patel".
 - An address is inside a longer number if its first or last word shares a number's digits or scale,
   as in "£1,140 Mill Road", "£1 140 Mill Road" or "Mill Road 140k EUR". The end of a range isn't.
 - An address that reads as an amount is blanked if another detail or a staff name stops its swap, or if
@@ -93,8 +97,10 @@
   "20 950" is one number. So does an apostrophe of any form. A price of 0 is a price.
 - A currency in the previous client's contact counts, so "Jo Pound" makes a section one about fees.
   The contact is still swapped.
-- "Studio | 360" is read as the client Studio 360, and "1.3M" as 3M, where that would be swapped or
-  flagged. Where the name is permitted, it's taken for a price.
+- "Studio | 360" is read as the client Studio 360 where that would be flagged. Where the name is
+  permitted, it's taken for a price.
+- A name that ends with % is still swapped without it, unless it's an alias that's also a detail. A detail
+  that's registered as "15 %" is only swapped as "15%".
 - A clone for the same client swaps no names, and still drops prices and confidential sections.
 - A departed person's biography is kept, and flagged. Departed staff don't block a release.
 

@@ -191,8 +191,13 @@ fn priced(text: Body) -> Text {
 }
 
 test "a number next to a name is judged without it" {
-  expect priced("Studio 360 950, Studio 360-20, 5 140 Mill Road, Leeds")
-    == "Studio 360 [price], Studio 360-20, 5 900 Elm Street"
+  expect priced("Studio 360  950, Studio 360-20, 5  140 Mill Road, Leeds")
+    == "Studio 360  [price], Studio 360-20, 5  900 Elm Street"
+}
+
+test "a number that goes on into a name, or out of it, is judged whole" {
+  expect priced("Studio 360 950, 5 140 Mill Road, Leeds, 3M K, 1.3M")
+    == "Studio [price], [price] Mill Road, Leeds, [price] K, [price]"
 }
 
 test "the new client's details are kept where the source already has them" {
@@ -209,7 +214,7 @@ test "a name that may be there by chance only keeps its digits if it will be fla
   (acme, globex) = (client(1, "Acme", :named), client(2, "Globex", :named))
   (reuse, expected) = each(
     (Reuse.named, "In GBP. Studio | [price], [price], 3M"),
-    (Reuse.anonymous, "In GBP. Studio | 360, 1.3M, 3M"),
+    (Reuse.anonymous, "In GBP. Studio | 360, [price], 3M"),
   )
   others = [client(3, "Studio 360", reuse), client(4, "3M", reuse)]
   expect carrier(acme, globex, others).carry_title("In GBP. Studio | 360, 1.3M, 3M") == expected

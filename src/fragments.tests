@@ -118,12 +118,12 @@ test "no swap changes part of a number, and what it leaves is flagged or blanked
 ) {
   for (first, second) in picks {
     ((lead, is_led), (tail, is_tailed)) = (leads[first % leads.size], tails[second % tails.size])
-    for (registered, is_inside) in [
-      ("400", is_led or is_tailed),
-      ("400 Club", is_led),
-      ("Club 400", is_tailed),
+    for (before, registered, after, is_inside) in [
+      (lead, "400", tail, is_led or is_tailed),
+      (lead, "400 Club", "", is_led),
+      ("", "Club 400", tail, is_tailed),
     ] {
-      text = "For {lead}{registered}{tail} now"
+      text = "For {before}{registered}{after} now"
       expect (text, role.clone(registered, text))
         == (
           text,

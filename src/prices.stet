@@ -22,11 +22,16 @@ pub fn blank_out(text: Str, kept: [Span] = []) -> Text {
 }
 
 // Does the same in a text about fees, and also blanks each large number that isn't in `details`.
+// One that's only partly in them is blanked whole, as "1.3M" is where 3M is a name.
 pub fn blank_out_fees(text: Str, details: [Span], kept: [Span] = []) -> Text {
   claim is_blanked(text, result, some(details), kept)
 
   rest = without(text, details)
-  with_blanks(text, Prose(text).amounts_of_money(kept) + Prose(rest).large_numbers())
+  prose = Prose(text)
+  with_blanks(
+    text,
+    prose.amounts_of_money(kept) + Prose(rest).large_blanks() + prose.blanks_for_cut(rest),
+  )
 }
 
 // Returns the spans that a blank would cut into, but not one that begins or ends inside a longer
@@ -66,6 +71,17 @@ pub fn is_inside_number(text: Str, offset: Size) -> Bool {
   if not (text[offset..].chars.first() is some(first) and unicode.is_digit(first)) { return false }
   (number, gap) = unicode.split_suffix_where(text[..offset], c => not unicode.is_digit(c))
   not number.is_empty() and plain_text(gap) is "," | "."
+}
+
+// Returns the position of each word that goes on from a number, as more digits or as its scale.
+pub fn inner_words(text: Str) -> Set<Size> {
+  prose = Prose(text)
+  var inner = Set<Size>()
+  for at in 1..prose.words.size {
+    if (prose.is_digits(at - 1) or inner.has(at - 1)) and prose.extends_number(at) { inner.put(at) }
+  }
+
+  inner
 }
 
 // Numbers are written with more forms of a mark than names are.
@@ -193,19 +209,33 @@ fn Prose.word_from(self, offset: Size) -> Int {
   @words.partition_point(word => word.start < offset)
 }
 
-// Returns each number that has three or more digits, or a scale. Those in a range are judged one by
-// one, so "10-20 days" has none, but they share a scale at its end, as in "40-50k".
-fn Prose.large_numbers(self) -> List<Span> {
+fn Prose.large_blanks(self) -> List<Span> {
   claim @has_all_long_numbers_in(result)
+
+  @large_numbers().map(((start, end)) => @blank_for(start, end))
+}
+
+// Returns a blank for each large number that `without` has hidden only a part of.
+fn Prose.blanks_for_cut(self, rest: Str) -> List<Span> {
+  @large_numbers().filter_map(((start, end)) => {
+    left = rest.bytes[@words[start].start..@words[end - 1].end]
+    if 0 < left.count(byte => byte == '_') < left.size { @blank_for(start, end) } else { none }
+  })
+}
+
+// Returns the words of each number that has three or more digits, or a scale. Those in a range are
+// judged one by one, so "10-20 days" has none, but they share a scale at its end, as in "40-50k".
+fn Prose.large_numbers(self) -> List<(Int, Int)> {
+  claim @has_long_numbers_in(result, 0, @words.size)
 
   @amounts().flat_map(((start, end)) => @large_numbers_in(start, end))
 }
 
-fn Prose.large_numbers_in(self, start: Int, end: Int) -> List<Span> {
+fn Prose.large_numbers_in(self, start: Int, end: Int) -> List<(Int, Int)> {
   require 0 <= start < end <= @words.size
   claim @has_long_numbers_in(result, start, end)
 
-  var found = List<Span>(), at = start
+  var found = List<(Int, Int)>(), at = start
   while at < end {
     if not @is_digits(at) {
       at += 1
@@ -219,7 +249,7 @@ fn Prose.large_numbers_in(self, start: Int, end: Int) -> List<Span> {
 
     digits = @words[at..after_digits].sum(word => word.key.char_count())
     if digits >= 3 or after_scale > after_digits or @is_scale(end - 1) {
-      found.push(@blank_for(at, after_scale))
+      found.push((at, after_scale))
     }
 
     at = after_digits
@@ -439,11 +469,19 @@ spec fn Prose.has_money_in(self, prices: [Span], kept: [Span]) -> Bool {
 }
 
 spec fn Prose.has_all_long_numbers_in(self, prices: [Span]) -> Bool {
-  @has_long_numbers_in(prices, 0, @words.size)
+  every at in 0..@words.size {
+    if @is_long_number(at) { @is_inside(at, prices) }
+  }
 }
 
-spec fn Prose.has_long_numbers_in(self, prices: [Span], start: Int, end: Int) -> Bool {
+spec fn Prose.has_long_numbers_in(self, numbers: [(Int, Int)], start: Int, end: Int) -> Bool {
   every at in start..end {
-    if @is_number(at) and @words[at].key.char_count() >= 3 { @is_inside(at, prices) }
+    if @is_long_number(at) {
+      any (first, after) in numbers { first <= at < after }
+    }
   }
+}
+
+spec fn Prose.is_long_number(self, at: Int) -> Bool {
+  @is_number(at) and @words[at].key.char_count() >= 3
 }

@@ -7,6 +7,7 @@ import ./clients { Client, Profile }
 import ./content { Blank }
 import ./details { Detail }
 import ./edits { Edit, Span }
+import ./names { Mention }
 import ./prices
 import ./punctuation
 import ./register { Cover, Register, Sighting }
@@ -114,14 +115,16 @@ fn Swap.edits_for(self, text: Str) -> List<Edit> {
 
   var swaps = List<Edit>(), settled = 0
   (blanks, staff) = (details.blanks_in(text), @staff.cover(passage))
+  bounds = Bounds { in_numbers: prices.inner_words(text) }
   for at, seen in sightings {
     invariant @are_edits_for(text, sightings, at, swaps)
     invariant settled == 0 or any earlier in sightings[..at] { earlier.end == settled }
 
     if seen.start >= settled
         and not is_in_blank(text, seen, blanks)
+        and not bounds.is_fragment(seen.mention)
         and @choice(text, on_first_words(sightings[at..]), staff) is some(chosen) {
-      if @is_outdone(text, chosen, sightings[at..]) { continue }
+      if @is_outdone(text, chosen, sightings[at..], bounds) { continue }
 
       new = @replacement(chosen)
       var span = whole_span(text, chosen, @known.entries[chosen.mention.index].spelling)
@@ -136,6 +139,14 @@ fn Swap.edits_for(self, text: Str) -> List<Edit> {
   }
 
   swaps
+}
+
+// Where a text has something that a swap mustn't take just a part of.
+type Bounds { in_numbers: Set<Size> }
+
+// Returns whether some words begin or end inside a longer number.
+fn Bounds.is_fragment(self, mention: Mention) -> Bool {
+  @in_numbers.has(mention.start) or @in_numbers.has(mention.end)
 }
 
 // A detail may be a word such as "office", and swapping that in a blank would get it past a review.
@@ -168,10 +179,12 @@ fn Swap.choice(self, text: Str, rivals: [Sighting], staff: Cover) -> Sighting? {
     rivals.has(chosen)
       and @meaning(chosen) is :name | :alias | :detail(_)
       and not (@is_labelled(chosen) and staff.hides(rivals[0].mention))
+      and not (@is_labelled(chosen) and is_bare(@known, text, chosen))
   }
 
   claim if result is none and is_sure(@known, text, rivals[0]) {
-    staff.hides(rivals[0].mention) and any rival in rivals { @is_labelled(rival) }
+    (staff.hides(rivals[0].mention) or is_bare(@known, text, rivals[0]))
+      and any rival in rivals { @is_labelled(rival) }
   }
 
   nearest = rivals[0]
@@ -185,7 +198,7 @@ fn Swap.choice(self, text: Str, rivals: [Sighting], staff: Cover) -> Sighting? {
 
   // A name stands in for a detail that the new client lacks, so that there's no blank.
   sure = rivals.filter(seen => can_swap(@known, text, seen))
-  name = sure.first_where(seen => not @is_detail(seen))
+  name = sure.first_where(seen => not @is_detail(seen) and not lacks_percent(@known, text, seen))
   usable = sure.filter(seen => {
     @meaning(seen) is :detail(label) and (name is none or has_label(@counterparts, label))
   })
@@ -195,7 +208,7 @@ fn Swap.choice(self, text: Str, rivals: [Sighting], staff: Cover) -> Sighting? {
 
 // Returns whether a detail gives way to one that begins inside it, and is longer or is as long and
 // listed first.
-fn Swap.is_outdone(self, text: Str, chosen: Sighting, later: [Sighting]) -> Bool {
+fn Swap.is_outdone(self, text: Str, chosen: Sighting, later: [Sighting], bounds: Bounds) -> Bool {
   claim if result {
     any seen in later { @runs_into(chosen, seen) }
   }
@@ -207,7 +220,8 @@ fn Swap.is_outdone(self, text: Str, chosen: Sighting, later: [Sighting]) -> Bool
         and seen.mention.end > chosen.mention.end
         and @is_detail(seen)
         and @rank(seen) < @rank(chosen)
-        and can_swap(@known, text, seen) {
+        and can_swap(@known, text, seen)
+        and not bounds.is_fragment(seen.mention) {
       return true
     }
   }
@@ -263,6 +277,9 @@ fn Swap.with_details(self, text: Str) -> Text { details.filled_in(text, @counter
 
 fn can_swap(known: Register<Meaning>, text: Str, seen: Sighting) -> Bool {
   claim if is_sure(known, text, seen) { result }
+  claim if known.entries[seen.mention.index].owner is :detail(_) and is_bare(known, text, seen) {
+    not result
+  }
 
   entry = known.entries[seen.mention.index]
   written = text[seen.start..seen.end]
@@ -273,12 +290,26 @@ fn can_swap(known: Register<Meaning>, text: Str, seen: Sighting) -> Bool {
     return false
   }
 
+  if entry.owner is :detail(_) and lacks_percent(known, text, seen) { return false }
+
   match entry.owner {
     :detail("address") => true  // It's often written over several lines.
     :name | :alias | :detail(_) => not seen.is_broken
     :barred_name | :allowed_name => false
   }
 }
+
+// Returns whether a text leaves out the final percent sign of what's registered, as "15 March" does
+// that of 15%.
+fn lacks_percent(known: Register<Meaning>, text: Str, seen: Sighting) -> Bool {
+  spelling = known.entries[seen.mention.index].spelling
+  if not spelling.chars.any(c => is_percent(c)) { return false }
+
+  (up_to_sign, _) = unicode.split_suffix_where(closing_of(spelling), c => not is_percent(c))
+  punctuation.prefix_size(up_to_sign, text[seen.end..]) is none
+}
+
+fn is_percent(c: Char) -> Bool { c is '%' | '％' | '﹪' | '\u{66a}' }
 
 fn is_as_registered(written: Str, spelling: Str) -> Bool {
   if spelling.contains(written) { return true }
@@ -350,11 +381,13 @@ fn opening_size(spelling: Str, before: Str) -> Size {
   if opening.is_empty() { 0 } else { punctuation.suffix_size(opening, before) else 0 }
 }
 
+// Returns the signs after a name's last word.
+fn closing_of(spelling: Str) -> Str { unicode.trim(spelling[words_of(spelling).end..]) }
+
 // Returns how much of `rest` is the punctuation that ends a name, as in "Acme Inc." or "Acme (UK)".
 // A full stop that also ends the sentence stays, and so does the apostrophe of a possessive.
 fn closing_size(spelling: Str, rest: Str) -> Size {
-  closing = unicode.trim(spelling[words_of(spelling).end..])
-  size = punctuation.prefix_size(closing, rest) else return 0
+  size = punctuation.prefix_size(closing_of(spelling), rest) else return 0
   if punctuation.only_mark(rest[..size]) == '\'' and rest[size..].chars.first() is some('s' | 'S') {
     return 0
   }
@@ -446,8 +479,8 @@ spec fn Swap.are_the_edits(self, text: Str, swaps: [Edit]) -> Bool {
   }
 }
 
-// Each edit swaps a name, or a detail that isn't in a staff name. Of the first `count` sightings,
-// each that's due has its words swapped.
+// Each edit swaps a name, or a detail that has its percent sign and isn't in a staff name, and none
+// cuts into a number. Of the first `count` sightings, each that's due has its words swapped.
 spec fn Swap.are_edits_for(
   self,
   text: Str,
@@ -457,7 +490,10 @@ spec fn Swap.are_edits_for(
 ) -> Bool {
   (every made in swaps {
     any seen in sightings {
-      @replaces(text, made, seen) and not @is_staff_name(text, seen)
+      @replaces(text, made, seen)
+        and not @is_staff_name(text, seen)
+        and not cuts_number(text, seen)
+        and not (@is_labelled(seen) and is_bare(@known, text, seen))
     }
   })
     and every at, seen in sightings {
@@ -471,16 +507,19 @@ spec fn Swap.are_edits_for(
     }
 }
 
-// It's sure, no other runs into it, and it isn't in a blank. If its words are a detail, they aren't
-// in a staff name, and don't run into another detail.
+// It's sure, no other runs into it, and it isn't in a blank or a longer number. If its words are a
+// detail, they have their percent sign, aren't in a staff name, and don't run into another detail.
 spec fn Swap.is_due(self, text: Str, sightings: [Sighting], at: Int) -> Bool {
   seen = sightings.get(at) else return false
   is_sure(@known, text, seen)
     and (every earlier in 0..at { sightings[earlier].end <= seen.start })
     and not touches_blank(text, seen)
+    and not cuts_number(text, seen)
     and every rival in sightings {
       if are_on_same_words(rival, seen) {
-        not @is_staff_name(text, rival) and not any later in sightings { @runs_into(rival, later) }
+        not @is_staff_name(text, rival)
+          and not (@is_labelled(rival) and is_bare(@known, text, seen))
+          and not any later in sightings { @runs_into(rival, later) }
       }
     }
 }
@@ -495,6 +534,16 @@ spec fn Swap.is_labelled(self, seen: Sighting) -> Bool {
 
 spec fn Swap.is_staff_name(self, text: Str, seen: Sighting) -> Bool {
   @is_labelled(seen) and Passage(text) returns _ and @staff.shelters(Passage(text), seen.mention)
+}
+
+spec fn cuts_number(text: Str, seen: Sighting) -> Bool {
+  prices.inner_words(text) returns _
+    and (prices.inner_words(text).has(seen.mention.start)
+      or prices.inner_words(text).has(seen.mention.end))
+}
+
+spec fn is_bare(known: Register<Meaning>, text: Str, seen: Sighting) -> Bool {
+  lacks_percent(known, text, seen) returns _ and lacks_percent(known, text, seen)
 }
 
 spec fn Swap.runs_into(self, one: Sighting, later: Sighting) -> Bool {
@@ -537,6 +586,7 @@ spec fn is_sure(known: Register<Meaning>, text: Str, seen: Sighting) -> Bool {
   known.entries.get(seen.mention.index) is some(entry)
     and (entry.owner is :detail("address")
       or (entry.owner is :name | :alias | :detail(_) and not seen.is_broken))
+    and not (entry.owner is :detail(_) and is_bare(known, text, seen))
     and text.slice(seen.start, seen.end) is some(written)
     and (entry.spelling.contains(written) or any c in written.chars { unicode.is_upper(c) })
 }

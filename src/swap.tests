@@ -158,6 +158,18 @@ test "so it does where two only overlap" {
   expect with_lists("Red Kite. House", ["a: Red Kite", "b: Kite House"]) == "A1. House"
 }
 
+test "a detail that's left for its number or its percent sign doesn't stop another" {
+  expect with_lists("Al Kite 400k", ["a: Al Kite", "b: Kite 400"]) == "A1 400k"
+  expect with_lists("15%, 15 staff", ["a: 15%", "b: 15"]) == "A1, B1 staff"
+}
+
+test "an alias that's also a detail needs its percent sign, and any other name doesn't" {
+  (previous, globex) = (client(1, "Top 1%", ["100%"]), client(2, "Globex"))
+  from = Profile(previous, pairs(["a: 100%"]))
+  expect between(from, Profile(globex), [previous, globex]).apply("100%, 100 days, Top 1")
+    == "Globex, 100 days, Globex"
+}
+
 test "only a detail that's labelled as an address is swapped with added punctuation" {
   expect with_lists("1 Oak Way\nLeeds", [], ["address: 1 Oak Way, Leeds"]) == "9 Elm St"
   expect with_lists("1 Oak\nWay, 1 Oak Way", ["a: 1 Oak Way", "address: 1 Oak Way"])
