@@ -48,6 +48,14 @@ fn cloned_from(
   cloned(source, Company.harbour.id())
 }
 
+// Returns the path of a new draft for Harbour.
+fn draft(text: Str) -> Text { bid(Company.harbour.id(), text) }
+
+fn affected(company: Company) -> List<Text> {
+  page = admin().get("/clients/{company.id()}/affected-drafts")
+  List.filled_by(page.int_at("items.size"), at => "/proposals/{page.int_at("items.{at}.id")}")
+}
+
 // ## Longer numbers
 
 test "a detail inside a longer number is flagged, and isn't swapped" {
@@ -84,6 +92,54 @@ test "a name inside a longer number is blanked with it if that's a price, and is
 
     path = cloned_from(:three_m, "We reach 1.3M users")
     expect text_of(path) == "We reach 1.3M users" and flags(admin(), path) == ["client_name 3M"]
+  })
+}
+
+// ## Words with an apostrophe
+
+test "half of a contraction is neither swapped nor flagged" {
+  with_server(() => {
+    register_companies()
+    for mark in ["'", "’"] {
+      letter = "Dear Don, DON'T WAIT. Don't worry, Don's team is ready.".replace("'", mark)
+      path = cloned_from(:oscorp, letter)
+      expect text_of(path)
+        == "Dear Tom, DON'T WAIT. Don't worry, Tom's team is ready.".replace("'", mark)
+      expect flags(admin(), path).is_empty()
+    }
+
+    portal = cloned_from(:t_mobile, "Why T-Mobile's Portal Isn't Mobile Ready")
+    expect text_of(portal) == "Why Harbour's Portal Isn't Mobile Ready"
+    expect flags(admin(), portal).is_empty()
+  })
+}
+
+test "any other name after a letter and an apostrophe is flagged, and isn't swapped" {
+  with_server(() => {
+    register_companies()
+    path = cloned_from(:oscorp, "Neil met Pat O'Neil.")
+    expect text_of(path) == "Ann met Pat O'Neil."
+      and flags(admin(), path) == ["leftover_detail Neil"]
+  })
+}
+
+test "a contraction blocks no release, and a name beside an apostrophe still does" {
+  with_server(() => {
+    register_companies()
+    clean = draft("We haven't seen why it isn't mobile-friendly. We'd link the sites.")
+    named = ["Haven's staff", "Haven'll sign", "the 'Haven' bid", "l'offre d'Haven"].map(
+      text => draft(text)
+    )
+    expect flags(admin(), clean).is_empty()
+    for company in Company.all {
+      expect affected(company) == if company == :haven { named } else { [] }
+    }
+
+    expect approve(admin(), clean).status() == 200
+    for path in named {
+      expect flags(admin(), path) == ["client_name Haven"]
+        and approve(admin(), path).status() == 409
+    }
   })
 }
 
