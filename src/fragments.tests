@@ -173,3 +173,64 @@ test "a detail that ends with a percent sign is only swapped along with it" {
     }
   }
 }
+
+// ## Words with an apostrophe
+
+table Stem | text: Str    | ends_with_n: Bool | ends_with_letter: Bool {
+  small    | "Don"        | true              | true
+  capitals | "DON"        | true              | true
+  elided   | "Y'ain"      | true              | true
+  other    | "Pat"        | false             | true
+  accented | "Zoe\u{308}" | false             | true
+  digit    | "A1"         | false             | false
+}
+
+// A mark, and whether it makes one word of what's on each side.
+const marks: List<(Str, Bool)> = [
+  ("'", true),
+  ("’", true),
+  ("‘", true),
+  ("\u{200b}'\u{2060}", true),
+  ("' ", false),
+  (" '", false),
+  ("-", false),
+]
+
+const short_endings: List<Str> = ["s", "d", "m", "ll", "re", "ve"]
+const other_endings: List<Str> = ["t", "T", "S", "D", "Ll", "VE", "so", "ts", "Neil", "d'Arcy"]
+
+test "a name that begins or ends at an apostrophe is found and swapped only as the rules allow" (
+  cases: [(Stem, u8, u8); 20],
+  role: Role,
+) {
+  endings = short_endings + other_endings
+  for (stem, first, second) in cases {
+    ((mark, is_one_word), ending) = (marks[first % marks.size], endings[second % endings.size])
+    word = "{stem.text}{mark}{ending}"
+    text = "For {word} Club"
+    is_negative = is_one_word and stem.ends_with_n and ending is "t" | "T"
+    unseen = Outcome { text, is_flagged: false }
+
+    expect (text, role.clone(stem.text, text))
+      == (
+        text,
+        if is_negative { unseen } else { swapped("For {role.counterpart}{mark}{ending} Club") },
+      )
+
+    from_ending = if is_negative or (is_one_word and short_endings.has(ending)) {
+      unseen
+    } else if is_one_word and stem.ends_with_letter {
+      flagged(text)
+    } else {
+      swapped("For {stem.text}{mark}{role.counterpart}")
+    }
+
+    expect (text, role.clone("{ending} Club", text)) == (text, from_ending)
+    expect (text, role.clone("{word} Club", text)) == (text, swapped("For {role.counterpart}"))
+  }
+}
+
+test "no part of a word that ends in n't is found, however many apostrophes it has" {
+  (text, registered) = each(("Y'ain't", "Y"), ("Y'ain't", "Ain't"), ("Don't've", "Don"))
+  expect each(Role.all).clone(registered, text) == Outcome { text, is_flagged: false }
+}
