@@ -27,7 +27,7 @@
     many clones lie between.
 11. A clone never writes the new client's name or details into a standard section.
 12. Marking a section as standard lifts no flag, and changes nothing in how the other parts are cloned.
-13. A swap never changes part of a longer number.
+13. A swap never changes part of a longer number, or of a word that ends in n't.
 14. An earlier client's name or detail that's found in a clone's title or sections, and is neither swapped
     nor blanked, is flagged unless README.md's rules excuse it.
 
@@ -38,6 +38,7 @@
 - A name that's split between a heading and its text isn't matched.
 - Initials are found run together in capitals even if they're registered with spaces, as H S B C.
 - In a script without spaces, such as Japanese or Thai, each character is a word, but isn't an initial.
+- A word still ends in n't if an apostrophe follows, as in "couldn't've", but "Don'ts" doesn't, and has Don.
 - A full stop still ends a word, so the client SA is found in "U.S.A.". A previous client is swapped
   there if it's registered as S.A., and so is Acme in "Jo@Acme.com".
 - Words that fit both a client's name and its alias have one flag. They're swapped if either has no

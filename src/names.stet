@@ -56,10 +56,14 @@ fn stay_apart(first: words.Word, second: words.Word) -> Bool {
 
 fn is_number(word: words.Word) -> Bool { word.key.chars.all(c => unicode.is_digit(c)) }
 
-// Returns whether some words, which have the phrase's letters, divide them as the name may be.
+// Returns whether some words, which have the phrase's letters, divide them as the name may be, and
+// aren't half of a contraction.
 fn Phrase.fits(self, text: Passage, start: Size, end: Size) -> Bool {
   require start < end <= text.words.size
-  claim result == @is_divided_as(text, start, end)
+  claim result == (@is_divided_as(text, start, end) and not cuts_contraction(text, start, end))
+
+  if text.looks[start].tie is :in_negative | :short_ending { return false }
+  if text.looks.get(end)?.tie == :in_negative { return false }
 
   edges = text.edges[start..end + 1]
   has_spaces = @spaces.all(space => position_of(edges[0] + space, edges) is not none)
@@ -222,7 +226,15 @@ pub spec fn Finder.occurs(self, text: Passage, mention: Mention) -> Bool {
 }
 
 spec fn Phrase.is_at(self, text: Passage, start: Size, end: Size) -> Bool {
-  text.letters[text.edges[start]..text.edges[end]] == @letters and @is_divided_as(text, start, end)
+  text.letters[text.edges[start]..text.edges[end]] == @letters
+    and @is_divided_as(text, start, end)
+    and not cuts_contraction(text, start, end)
+}
+
+// The words begin or end inside one that ends in n't, or begin at an ending such as 's.
+spec fn cuts_contraction(text: Passage, start: Int, end: Int) -> Bool {
+  (text.looks.get(start) is some(first) and first.tie is :in_negative | :short_ending)
+    or (text.looks.get(end) is some(next) and next.tie == :in_negative)
 }
 
 // The text keeps the name's spaces unless it's run together, only joins initials in capitals, and
@@ -271,10 +283,12 @@ spec fn Finder.are_mentions(
     }
 }
 
-// Whatever the rules for marks say, a text that has a name's own words has the name.
+// Whatever the rules for marks say, a text that has a name's own words has the name, unless one of
+// them is half of a contraction.
 pub proof fn own_words_are_found(phrase: Phrase, name: Passage, text: Passage, start: Size) {
   require phrase.is_of(name) and has_words_at(name, text, start)
   claim phrase.is_at(text, start, start + name.words.size)
+    or cuts_contraction(text, start, start + name.words.size)
 
   line_up(name, text, start, name.words.size)
 }

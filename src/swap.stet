@@ -11,7 +11,7 @@ import ./names { Mention }
 import ./prices
 import ./punctuation
 import ./register { Cover, Register, Sighting }
-import ./words { Passage }
+import ./words { Look, Passage }
 
 // The first three are swapped, and a detail has its label. A review flags a barred name, and not an
 // allowed one.
@@ -115,7 +115,7 @@ fn Swap.edits_for(self, text: Str) -> List<Edit> {
 
   var swaps = List<Edit>(), settled = 0
   (blanks, staff) = (details.blanks_in(text), @staff.cover(passage))
-  bounds = Bounds { in_numbers: prices.inner_words(text) }
+  bounds = Bounds { looks: passage.looks, in_numbers: prices.inner_words(text) }
   for at, seen in sightings {
     invariant @are_edits_for(text, sightings, at, swaps)
     invariant settled == 0 or any earlier in sightings[..at] { earlier.end == settled }
@@ -142,11 +142,13 @@ fn Swap.edits_for(self, text: Str) -> List<Edit> {
 }
 
 // Where a text has something that a swap mustn't take just a part of.
-type Bounds { in_numbers: Set<Size> }
+type Bounds { looks: [Look], in_numbers: Set<Size> }
 
-// Returns whether some words begin or end inside a longer number.
+// Returns whether some words begin or end inside a longer number, or begin inside a word.
 fn Bounds.is_fragment(self, mention: Mention) -> Bool {
-  @in_numbers.has(mention.start) or @in_numbers.has(mention.end)
+  @in_numbers.has(mention.start)
+    or @in_numbers.has(mention.end)
+    or @looks[mention.start].tie != :loose
 }
 
 // A detail may be a word such as "office", and swapping that in a blank would get it past a review.
@@ -480,7 +482,8 @@ spec fn Swap.are_the_edits(self, text: Str, swaps: [Edit]) -> Bool {
 }
 
 // Each edit swaps a name, or a detail that has its percent sign and isn't in a staff name, and none
-// cuts into a number. Of the first `count` sightings, each that's due has its words swapped.
+// cuts into a number or a word. Of the first `count` sightings, each that's due has its words
+// swapped.
 spec fn Swap.are_edits_for(
   self,
   text: Str,
@@ -493,6 +496,7 @@ spec fn Swap.are_edits_for(
       @replaces(text, made, seen)
         and not @is_staff_name(text, seen)
         and not cuts_number(text, seen)
+        and not cuts_word(text, seen)
         and not (@is_labelled(seen) and is_bare(@known, text, seen))
     }
   })
@@ -507,14 +511,16 @@ spec fn Swap.are_edits_for(
     }
 }
 
-// It's sure, no other runs into it, and it isn't in a blank or a longer number. If its words are a
-// detail, they have their percent sign, aren't in a staff name, and don't run into another detail.
+// It's sure, no other runs into it, and it isn't in a blank, or a longer number or word. If its
+// words are a detail, they have their percent sign, aren't in a staff name, and don't run into
+// another detail.
 spec fn Swap.is_due(self, text: Str, sightings: [Sighting], at: Int) -> Bool {
   seen = sightings.get(at) else return false
   is_sure(@known, text, seen)
     and (every earlier in 0..at { sightings[earlier].end <= seen.start })
     and not touches_blank(text, seen)
     and not cuts_number(text, seen)
+    and not cuts_word(text, seen)
     and every rival in sightings {
       if are_on_same_words(rival, seen) {
         not @is_staff_name(text, rival)
@@ -540,6 +546,15 @@ spec fn cuts_number(text: Str, seen: Sighting) -> Bool {
   prices.inner_words(text) returns _
     and (prices.inner_words(text).has(seen.mention.start)
       or prices.inner_words(text).has(seen.mention.end))
+}
+
+// It begins at an apostrophe inside a word, or ends inside one that ends in n't.
+spec fn cuts_word(text: Str, seen: Sighting) -> Bool {
+  Passage(text) returns _ and {
+    looks = Passage(text).looks
+    (looks.get(seen.mention.start) is some(first) and first.tie != :loose)
+      or (looks.get(seen.mention.end) is some(next) and next.tie == :in_negative)
+  }
 }
 
 spec fn is_bare(known: Register<Meaning>, text: Str, seen: Sighting) -> Bool {

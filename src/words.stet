@@ -127,11 +127,40 @@ pub data Look {
   is_in_capitals: Bool,
   is_s_after_apostrophe: Bool,  // as the s of "Mary's" is
   is_dotted_capital: Bool,      // as the V of "N.V." is
+  tie: Tie,
+}
+
+// How an apostrophe joins a word to the one before it.
+pub type Tie =
+  | loose
+  | in_negative   // The two are in a word that ends in n't.
+  | short_ending  // It's a final s, d, m, ll, re or ve, in lower case.
+  | after_letter  // It's any other that follows a letter, as in "O'Neil".
+
+fn ties_of(text: Str, found: [Word], gaps: [Str]) -> List<Tie> {
+  var ties = List.filled(found.size, Tie.loose)
+  for at in reverse 1..found.size {
+    if punctuation.only_mark(gaps[at]) != '\'' { continue }
+
+    (before, word, next) = (found[at - 1], found[at], ties.get(at + 1) else :loose)
+    if next == :in_negative or (before.key.ends_with("n") and word.key == "t") {
+      ties[at] = :in_negative
+    } else if next == :loose
+        and word.key is "s" | "d" | "m" | "ll" | "re" | "ve"
+        and not text[word.start..word.end].chars.any(c => unicode.is_upper(c)) {
+      ties[at] = :short_ending
+    } else if text[before.start..].chars.first() is some(c) and unicode.is_letter(c) {
+      ties[at] = :after_letter
+    }
+  }
+
+  ties
 }
 
 fn looks_of(text: Str, found: [Word], gaps: [Str]) -> List<Look> {
   claim result.size == found.size
 
+  ties = ties_of(text, found, gaps)
   var looks = List<Look>(), before: Str = ""
   for at, word in found {
     typed = text[word.start..word.end]
@@ -140,6 +169,7 @@ fn looks_of(text: Str, found: [Word], gaps: [Str]) -> List<Look> {
       is_in_capitals: is_in_capitals(typed),
       is_s_after_apostrophe: mark == '\'' and word.key == "s",
       is_dotted_capital: mark == '.' and ends_with_capital(before) and starts_with_capital(typed),
+      tie: ties[at],
     })
 
     before = typed
