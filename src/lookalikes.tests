@@ -143,6 +143,27 @@ test "a contraction blocks no release, and a name beside an apostrophe still doe
   })
 }
 
+// ## Staff names
+
+test "a client's name in a staff name is flagged, and isn't swapped" {
+  with_server(() => {
+    register_companies()
+    emma = firm.hire("Emma Ford")
+    source = bid(Company.ford.id(), "Emma Ford will lead for Ford.")
+    path = cloned(source, Company.harbour.id())
+    expect text_of(path) == "Emma Ford will lead for Harbour."
+    expect flags(admin(), path) == ["client_name Ford"] and approve(admin(), path).status() == 409
+
+    firm.set_reuse(Company.ford.id(), "named")
+    expect flags(admin(), path) == ["leftover_name Ford"] and approve(admin(), path).status() == 200
+
+    firm.dismiss(emma)
+    later = cloned(source, Company.harbour.id())
+    expect text_of(later) == "Emma Ford will lead for Harbour."
+    expect flags(admin(), later) == ["departed_staff Emma Ford", "leftover_name Ford"]
+  })
+}
+
 // ## A capital after a price
 
 test "a price's blank leaves the next word's first letter" {
