@@ -366,6 +366,11 @@ pub spec fn Register.shelters<T>(self, text: Passage, inner: Mention) -> Bool {
   }
 }
 
+// A name that's whole and confirmed has both the word at `at` and the one before it.
+pub spec fn Register.runs_across<T>(self, text: Passage, at: Int) -> Bool {
+  any outer: Mention { @can_hide(text, outer) and outer.start < at < outer.end }
+}
+
 spec fn Register.can_hide<T>(self, text: Passage, outer: Mention) -> Bool {
   @is_whole(text, outer) and not @unconfirmed.has(@entries[outer.index].owner)
 }

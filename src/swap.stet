@@ -481,9 +481,8 @@ spec fn Swap.are_the_edits(self, text: Str, swaps: [Edit]) -> Bool {
   }
 }
 
-// Each edit swaps a name, or a detail that has its percent sign and isn't in a staff name, and none
-// cuts into a number or a word. Of the first `count` sightings, each that's due has its words
-// swapped.
+// Each edit swaps a name, or a detail that has its percent sign, and none cuts into a staff name, a
+// number or a word. Of the first `count` sightings, each that's due has its words swapped.
 spec fn Swap.are_edits_for(
   self,
   text: Str,
@@ -494,7 +493,7 @@ spec fn Swap.are_edits_for(
   (every made in swaps {
     any seen in sightings {
       @replaces(text, made, seen)
-        and not @is_staff_name(text, seen)
+        and not @cuts_staff_name(text, seen)
         and not cuts_number(text, seen)
         and not cuts_word(text, seen)
         and not (@is_labelled(seen) and is_bare(@known, text, seen))
@@ -511,20 +510,19 @@ spec fn Swap.are_edits_for(
     }
 }
 
-// It's sure, no other runs into it, and it isn't in a blank, or a longer number or word. If its
-// words are a detail, they have their percent sign, aren't in a staff name, and don't run into
-// another detail.
+// It's sure, no other runs into it, and it cuts into no blank, staff name, number or word. If its
+// words are a detail, they have their percent sign, and don't run into another detail.
 spec fn Swap.is_due(self, text: Str, sightings: [Sighting], at: Int) -> Bool {
   seen = sightings.get(at) else return false
   is_sure(@known, text, seen)
     and (every earlier in 0..at { sightings[earlier].end <= seen.start })
     and not touches_blank(text, seen)
+    and not @cuts_staff_name(text, seen)
     and not cuts_number(text, seen)
     and not cuts_word(text, seen)
     and every rival in sightings {
       if are_on_same_words(rival, seen) {
-        not @is_staff_name(text, rival)
-          and not (@is_labelled(rival) and is_bare(@known, text, seen))
+        not (@is_labelled(rival) and is_bare(@known, text, seen))
           and not any later in sightings { @runs_into(rival, later) }
       }
     }
@@ -538,8 +536,10 @@ spec fn Swap.is_labelled(self, seen: Sighting) -> Bool {
   @known.entries.get(seen.mention.index) is some(entry) and entry.owner is :detail(_)
 }
 
-spec fn Swap.is_staff_name(self, text: Str, seen: Sighting) -> Bool {
-  @is_labelled(seen) and Passage(text) returns _ and @staff.shelters(Passage(text), seen.mention)
+spec fn Swap.cuts_staff_name(self, text: Str, seen: Sighting) -> Bool {
+  Passage(text) returns _
+    and (@staff.runs_across(Passage(text), seen.mention.start)
+      or @staff.runs_across(Passage(text), seen.mention.end))
 }
 
 spec fn cuts_number(text: Str, seen: Sighting) -> Bool {
