@@ -27,7 +27,7 @@
     many clones lie between.
 11. A clone never writes the new client's name or details into a standard section.
 12. Marking a section as standard lifts no flag, and changes nothing in how the other parts are cloned.
-13. A swap never changes part of a longer number, or of a word that ends in n't.
+13. A swap never changes part of a longer number, of a word that ends in n't, or of a longer staff name.
 14. An earlier client's name or detail that's found in a clone's title or sections, and is neither swapped
     nor blanked, is flagged unless README.md's rules excuse it.
 
@@ -65,8 +65,6 @@
 - Of two details that overlap in a text, the longer is the one with more letters and digits.
 - A detail that's also a client's name or another client's alias is swapped, or left, as that name.
 - An alias that's several details is swapped by the first of their labels that the new client has.
-- A name or an alias that's also a detail isn't swapped inside a longer staff name, as Morgan isn't in
-  "Sam Morgan". It's still flagged as a name.
 
 **Clones**
 - "No reuse" covers a client's name and case studies, and doesn't forbid cloning its proposals.
@@ -75,6 +73,8 @@
 - A name isn't swapped if it's in lower case (unless it's registered that way) or has added
   punctuation. It's flagged instead. An ordinary word with a capital can't be told from the name, and
   is swapped.
+- A name or a detail that only overlaps a staff name is flagged and isn't swapped, as Ford Motors in "Emma
+  Ford Motors". A staff name with added punctuation, such as a line break, stops no swap.
 - "Mark's" is flagged and isn't swapped, if Mark is the previous client and Marks is registered too.
 - An address is swapped even if it has gained an apostrophe or full stops, or is over several lines.
 - A swap takes the signs that the name begins or ends with, as in (RED) or Acme Inc. It leaves a bracket

@@ -246,6 +246,9 @@ pub fn Cover.hides(self, mention: Mention) -> Bool {
     or (mention.start > 0 and @reach[mention.start - 1] >= mention.end)
 }
 
+// Returns whether a name has both the word at `at` and the one before it.
+pub fn Cover.runs_across(self, at: Size) -> Bool { at > 0 and @reach[at - 1] > at }
+
 // Returns where the unbroken, confirmed names hide what another register finds.
 pub fn Register.cover<T: Copy + Owned>(self, text: Passage) -> Cover {
   claim result.is_of(self, text)

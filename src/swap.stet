@@ -114,8 +114,13 @@ fn Swap.edits_for(self, text: Str) -> List<Edit> {
   if sightings.is_empty() { return [] }
 
   var swaps = List<Edit>(), settled = 0
-  (blanks, staff) = (details.blanks_in(text), @staff.cover(passage))
-  bounds = Bounds { looks: passage.looks, in_numbers: prices.inner_words(text) }
+  blanks = details.blanks_in(text)
+  bounds = Bounds {
+    looks: passage.looks,
+    in_numbers: prices.inner_words(text),
+    staff: @staff.cover(passage),
+  }
+
   for at, seen in sightings {
     invariant @are_edits_for(text, sightings, at, swaps)
     invariant settled == 0 or any earlier in sightings[..at] { earlier.end == settled }
@@ -123,7 +128,7 @@ fn Swap.edits_for(self, text: Str) -> List<Edit> {
     if seen.start >= settled
         and not is_in_blank(text, seen, blanks)
         and not bounds.is_fragment(seen.mention)
-        and @choice(text, on_first_words(sightings[at..]), staff) is some(chosen) {
+        and @choice(text, on_first_words(sightings[at..])) is some(chosen) {
       if @is_outdone(text, chosen, sightings[at..], bounds) { continue }
 
       new = @replacement(chosen)
@@ -142,14 +147,14 @@ fn Swap.edits_for(self, text: Str) -> List<Edit> {
 }
 
 // Where a text has something that a swap mustn't take just a part of.
-type Bounds { looks: [Look], in_numbers: Set<Size> }
+type Bounds { looks: [Look], in_numbers: Set<Size>, staff: Cover }
 
-// Returns whether some words begin or end inside a longer number, or begin inside a word.
+// Returns whether some words begin or end inside a number or a staff name, or begin inside a word.
 fn Bounds.is_fragment(self, mention: Mention) -> Bool {
-  @in_numbers.has(mention.start)
-    or @in_numbers.has(mention.end)
-    or @looks[mention.start].tie != :loose
+  @is_inside(mention.start) or @is_inside(mention.end) or @looks[mention.start].tie != :loose
 }
+
+fn Bounds.is_inside(self, at: Size) -> Bool { @in_numbers.has(at) or @staff.runs_across(at) }
 
 // A detail may be a word such as "office", and swapping that in a blank would get it past a review.
 fn is_in_blank(text: Str, seen: Sighting, blanks: [Span]) -> Bool {
@@ -175,27 +180,22 @@ fn on_first_words(sightings: [Sighting]) -> [Sighting] {
 }
 
 // Returns what some words are swapped as, given all that they fit, with the nearest first.
-fn Swap.choice(self, text: Str, rivals: [Sighting], staff: Cover) -> Sighting? {
+fn Swap.choice(self, text: Str, rivals: [Sighting]) -> Sighting? {
   require rivals.size > 0
   claim if result is some(chosen) {
     rivals.has(chosen)
       and @meaning(chosen) is :name | :alias | :detail(_)
-      and not (@is_labelled(chosen) and staff.hides(rivals[0].mention))
       and not (@is_labelled(chosen) and is_bare(@known, text, chosen))
   }
 
   claim if result is none and is_sure(@known, text, rivals[0]) {
-    (staff.hides(rivals[0].mention) or is_bare(@known, text, rivals[0]))
-      and any rival in rivals { @is_labelled(rival) }
+    is_bare(@known, text, rivals[0]) and any rival in rivals { @is_labelled(rival) }
   }
 
   nearest = rivals[0]
   as_nearest: Sighting? = if can_swap(@known, text, nearest) { nearest } else { none }
   if not rivals.any(seen => @is_detail(seen)) { return as_nearest }
-  if staff.hides(nearest.mention) or @meaning(nearest) is :barred_name | :allowed_name {
-    return none
-  }
-
+  if @meaning(nearest) is :barred_name | :allowed_name { return none }
   if @meaning(nearest) == :name and as_nearest is not none { return nearest }
 
   // A name stands in for a detail that the new client lacks, so that there's no blank.

@@ -188,11 +188,17 @@ test "a detail isn't swapped in another client's name" {
   expect with_lists("Falcon Air, Falcon", ["a: Falcon", "b: Falcon Air"]) == "Falcon Air, A1"
 }
 
-test "a staff name only keeps a shorter detail, and only if it's unbroken" {
+test "a staff name only keeps a shorter name or detail, and only if it's unbroken" {
   expect with_lists("Jo Roe, Jo. Roe, Jo", ["a: Jo"]) == "Jo Roe, A1. Roe, A1"
   expect with_lists("Jo Roe", ["a: Jo Roe", "b: Jo"]) == "A1"
-  expect with_lists("Al Acme", []) == "Al Globex"
+  expect with_lists("Al Acme, Al. Acme", []) == "Al Acme, Al. Globex"
   expect with_lists("Al Acme", ["a: Acme"]) == "Al Acme"
+}
+
+test "it also keeps one that only overlaps it, but not one that has all of it" {
+  expect with_lists("Al Acme Bank", []) == "Al Acme Bank"
+  expect with_lists("Dear Jo Roe", ["a: Dear Jo"]) == "Dear Jo Roe"
+  expect with_lists("Dear Jo Roe", ["a: Dear Jo Roe"]) == "A1"
 }
 
 test "nothing is swapped inside a blank" {
