@@ -129,7 +129,7 @@ fn Swap.edits_for(self, text: Str) -> List<Edit> {
         and not is_in_blank(text, seen, blanks)
         and not bounds.is_fragment(seen.mention)
         and @choice(text, on_first_words(sightings[at..])) is some(chosen) {
-      if @is_outdone(text, chosen, sightings[at..], bounds) { continue }
+      if @is_outdone(text, chosen, sightings[at..]) { continue }
 
       new = @replacement(chosen)
       var span = whole_span(text, chosen, @known.entries[chosen.mention.index].spelling)
@@ -199,8 +199,9 @@ fn Swap.choice(self, text: Str, rivals: [Sighting]) -> Sighting? {
   if @meaning(nearest) == :name and as_nearest is not none { return nearest }
 
   // A name stands in for a detail that the new client lacks, so that there's no blank.
-  sure = rivals.filter(seen => can_swap(@known, text, seen))
-  name = sure.first_where(seen => not @is_detail(seen) and not lacks_percent(@known, text, seen))
+  sure =
+    rivals.filter(seen => can_swap(@known, text, seen) and not lacks_percent(@known, text, seen))
+  name = sure.first_where(seen => not @is_detail(seen))
   usable = sure.filter(seen => {
     @meaning(seen) is :detail(label) and (name is none or has_label(@counterparts, label))
   })
@@ -210,7 +211,7 @@ fn Swap.choice(self, text: Str, rivals: [Sighting]) -> Sighting? {
 
 // Returns whether a detail gives way to one that begins inside it, and is longer or is as long and
 // listed first.
-fn Swap.is_outdone(self, text: Str, chosen: Sighting, later: [Sighting], bounds: Bounds) -> Bool {
+fn Swap.is_outdone(self, text: Str, chosen: Sighting, later: [Sighting]) -> Bool {
   claim if result {
     any seen in later { @runs_into(chosen, seen) }
   }
@@ -222,8 +223,7 @@ fn Swap.is_outdone(self, text: Str, chosen: Sighting, later: [Sighting], bounds:
         and seen.mention.end > chosen.mention.end
         and @is_detail(seen)
         and @rank(seen) < @rank(chosen)
-        and can_swap(@known, text, seen)
-        and not bounds.is_fragment(seen.mention) {
+        and can_swap(@known, text, seen) {
       return true
     }
   }
@@ -279,9 +279,6 @@ fn Swap.with_details(self, text: Str) -> Text { details.filled_in(text, @counter
 
 fn can_swap(known: Register<Meaning>, text: Str, seen: Sighting) -> Bool {
   claim if is_sure(known, text, seen) { result }
-  claim if known.entries[seen.mention.index].owner is :detail(_) and is_bare(known, text, seen) {
-    not result
-  }
 
   entry = known.entries[seen.mention.index]
   written = text[seen.start..seen.end]
@@ -291,8 +288,6 @@ fn can_swap(known: Register<Meaning>, text: Str, seen: Sighting) -> Bool {
       and not written.chars.any(c => unicode.is_upper(c)) {
     return false
   }
-
-  if entry.owner is :detail(_) and lacks_percent(known, text, seen) { return false }
 
   match entry.owner {
     :detail("address") => true  // It's often written over several lines.
@@ -601,7 +596,6 @@ spec fn is_sure(known: Register<Meaning>, text: Str, seen: Sighting) -> Bool {
   known.entries.get(seen.mention.index) is some(entry)
     and (entry.owner is :detail("address")
       or (entry.owner is :name | :alias | :detail(_) and not seen.is_broken))
-    and not (entry.owner is :detail(_) and is_bare(known, text, seen))
     and text.slice(seen.start, seen.end) is some(written)
     and (entry.spelling.contains(written) or any c in written.chars { unicode.is_upper(c) })
 }

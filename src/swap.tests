@@ -158,10 +158,12 @@ test "so it does where two only overlap" {
   expect with_lists("Red Kite. House", ["a: Red Kite", "b: Kite House"]) == "A1. House"
 }
 
-test "a detail that's left for its number or its percent sign doesn't stop another" {
-  expect with_lists("Al Kite 400k", ["a: Al Kite", "b: Kite 400"]) == "A1 400k"
-  expect with_lists("15%, 15 staff", ["a: 15%", "b: 15"]) == "A1, B1 staff"
+test "a longer detail that's left to be flagged isn't broken up by one that overlaps it" {
+  expect with_lists("Al Kite 400k", ["a: Al Kite", "b: Kite 400"]) == "Al Kite 400k"
+  expect with_lists("Al Kite 400", ["a: Al Kite", "b: Kite 400%"]) == "Al Kite 400"
 }
+
+expect with_lists("15%, 15 staff", ["a: 15%", "b: 15"]) == "A1, B1 staff"
 
 test "an alias that's also a detail needs its percent sign, and any other name doesn't" {
   (previous, globex) = (client(1, "Top 1%", ["100%"]), client(2, "Globex"))
