@@ -192,3 +192,22 @@ test "a capital that's left is still a scale, unless an ampersand and a letter f
     expect text_of(deals) == "We have advised on 12 M&A deals." and flags(admin(), deals).is_empty()
   })
 }
+
+// ## Initials with an ampersand
+
+test "initials aren't found in an ordinary word" {
+  with_server(() => {
+    register_companies()
+    path = cloned_from(:h_and_s, "Hands-on training for H&S.")
+    expect text_of(path) == "Hands-on training for Harbour." and flags(admin(), path).is_empty()
+
+    clean = draft("We will review salary bands.")
+    expect flags(admin(), clean).is_empty() and approve(admin(), clean).status() == 200
+
+    for text in ["B & S", "B and S", "BandS", "BANDS"] {
+      named = draft(text)
+      expect flags(admin(), named) == ["client_name {text}"]
+      expect admin().get("{named}/flags").int_at("flags.0.client_id") == Company.b_and_s.id()
+    }
+  })
+}
