@@ -234,3 +234,60 @@ test "no part of a word that ends in n't is found, however many apostrophes it h
   (text, registered) = each(("Y'ain't", "Y"), ("Y'ain't", "Ain't"), ("Don't've", "Don"))
   expect each(Role.all).clone(registered, text) == Outcome { text, is_flagged: false }
 }
+
+// ## Initials with an ampersand
+
+table Initial | capital: Str | small: Str {
+  h           | "H"          | "h"
+  a           | "A"          | "a"
+  d           | "D"          | "d"
+  accented    | "E\u{301}"   | "é"
+  wide        | "Ｓ"         | "ｓ"
+  cyrillic    | "Ж"          | "ж"
+}
+
+// What's between two initials in a name, and in a text that runs them together.
+table Link | own: Str | run: Str {
+  sign     | "&"      | "and"
+  spaced   | " & "    | "AND"
+  wide     | "＆"     | "And"
+  spelled  | " and "  | "\u{ad}and"
+  dotted   | ".&."    | "and"
+  stop     | "."      | ""
+}
+
+// Each initial comes with whether the text has it as a capital, and the link before it.
+type Initials = List<(Initial, Bool, Link)> where 2 <= it.size <= 4
+
+test "initials are found run together just where each is a capital, and apart in any case" (
+  cases: [Initials; 20],
+  role: Role,
+) {
+  for initials in cases {
+    var name = "", apart = "", run = ""
+    for at, (initial, is_capital, link) in initials {
+      if at > 0 {
+        name.add(link.own)
+        apart.add(link.own)
+        run.add(link.run)
+      }
+
+      letter = if is_capital { initial.capital } else { initial.small }
+      name.add(initial.capital)
+      apart.add(letter)
+      run.add(letter)
+    }
+
+    found = swapped(role.counterpart)
+    unseen = Outcome { text: run, is_flagged: false }
+    expect (name, run, role.clone(name, run))
+      == (name, run, if initials.all(each => each.1) { found } else { unseen })
+    expect (name, apart, role.clone(name, apart))
+      == (name, apart, if initials.any(each => each.1) { found } else { flagged(apart) })
+  }
+}
+
+test "a name with a longer word or a digit is still found run together in any case" {
+  (name, text) = each(("AT&T", "atandt"), ("B&Q Ltd", "bandqltd"), ("B&2", "band2"))
+  expect each(Role.all).clone(name, text) == flagged(text)
+}
