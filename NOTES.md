@@ -36,7 +36,8 @@
 - A name is matched as whole words, whatever their case, accents, punctuation or invisible characters.
   "&" of any width is "and", and a name also counts with its words run together, as in acmecorp.com.
 - A name that's split between a heading and its text isn't matched.
-- Initials are found run together in capitals even if they're registered with spaces, as H S B C.
+- Initials are found run together in capitals even if they're registered with spaces, as H S B C, or with
+  "and" for "&". Joining any two of them needs capitals, so A.T.&T. is found in "AT&T" and not in "at&t".
 - In a script without spaces, such as Japanese or Thai, each character is a word, but isn't an initial.
 - A word still ends in n't if an apostrophe follows, as in "couldn't've", but "Don'ts" doesn't, and has Don.
 - A full stop still ends a word, so the client SA is found in "U.S.A.". A previous client is swapped

@@ -2,7 +2,7 @@
 // name is looked up by its letters alone, and then its edges are compared with the text's.
 import unicode
 import ./punctuation
-import ./words { Passage }
+import ./words { Look, Passage }
 
 // One way to write a name. `letters` and `edges` are as in a Passage. `spaces` are the edges of the
 // registered name that can't be closed by leaving out marks.
@@ -10,7 +10,8 @@ pub type Phrase {
   pub readonly letters: List<u8>,
   edges: List<Size>,
   spaces: List<Size>,
-  is_initials: Bool,
+  is_initials: Bool,  // Each word is a single letter, or is "&".
+  has_and: Bool,
   pub readonly is_run_together: Bool,
 }
   claim @letters.size > 0 and words.are_rising(@edges)
@@ -33,12 +34,15 @@ pub fn phrases(name: Str) -> List<Phrase> {
 
   run_edges.push(written.letters.size)
 
-  are_single = written.words.all(word => word.key.char_count() == 1 and not word.stands_alone())
+  are_single = written.words.all(word => is_single(word))
   spaced = Phrase {
     letters: written.letters,
     edges: written.edges,
     spaces,
-    is_initials: are_single and not written.words.any(word => is_number(word)),
+    is_initials: written.words.all(
+      word => word.key == "and" or (is_single(word) and not is_number(word))
+    ),
+    has_and: written.words.any(word => word.key == "and"),
     is_run_together: false,
   }
 
@@ -53,6 +57,8 @@ pub fn phrases(name: Str) -> List<Phrase> {
 fn stay_apart(first: words.Word, second: words.Word) -> Bool {
   is_number(first) != is_number(second) or first.stands_alone() or second.stands_alone()
 }
+
+fn is_single(word: words.Word) -> Bool { word.key.char_count() == 1 and not word.stands_alone() }
 
 fn is_number(word: words.Word) -> Bool { word.key.chars.all(c => unicode.is_digit(c)) }
 
@@ -69,10 +75,10 @@ fn Phrase.fits(self, text: Passage, start: Size, end: Size) -> Bool {
   has_spaces = @spaces.all(space => position_of(edges[0] + space, edges) is not none)
   if has_spaces == @is_run_together { return false }
 
-  // Otherwise I.T. would be found in every "it".
+  // Otherwise I.T. would be found in every "it", and B&S in "bands".
   if @is_initials
       and (@is_run_together or edges.size < @edges.size)
-      and not text.looks[start..end].all(look => look.is_in_capitals) {
+      and not text.looks[start..end].all(look => @has_capitals(look)) {
     return false
   }
 
@@ -83,6 +89,10 @@ fn Phrase.fits(self, text: Passage, start: Size, end: Size) -> Bool {
   }
 
   true
+}
+
+fn Phrase.has_capitals(self, look: Look) -> Bool {
+  look.is_in_capitals or (@has_and and look.is_capitals_around_and)
 }
 
 fn Phrase.has_edge(self, offset: Int) -> Bool {
@@ -248,7 +258,9 @@ spec fn Phrase.is_divided_as(self, text: Passage, start: Size, end: Size) -> Boo
   is_joined = @is_run_together or end - start < @edges.size - 1
   has_spaces != @is_run_together
     and (if @is_initials and is_joined {
-      every at in start..end { text.looks[at].is_in_capitals }
+      every at in start..end {
+        text.looks[at].is_in_capitals or (@has_and and text.looks[at].is_capitals_around_and)
+      }
     })
     and every at in start + 1..end {
       (any edge in @edges { from + edge == text.edges[at] })

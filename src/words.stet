@@ -125,8 +125,9 @@ pub fn Word.letters(self) -> [u8] {
 // What a word's key doesn't show.
 pub data Look {
   is_in_capitals: Bool,
-  is_s_after_apostrophe: Bool,  // as the s of "Mary's" is
-  is_dotted_capital: Bool,      // as the V of "N.V." is
+  is_capitals_around_and: Bool,  // as "BandS" and "&" are
+  is_s_after_apostrophe: Bool,   // as the s of "Mary's" is
+  is_dotted_capital: Bool,       // as the V of "N.V." is
   tie: Tie,
 }
 
@@ -167,6 +168,8 @@ fn looks_of(text: Str, found: [Word], gaps: [Str]) -> List<Look> {
     mark = punctuation.only_mark(gaps[at])
     looks.push(Look {
       is_in_capitals: is_in_capitals(typed),
+      is_capitals_around_and: word.key == "and"
+        or (word.key.contains("and") and is_capitals_around_and(typed)),
       is_s_after_apostrophe: mark == '\'' and word.key == "s",
       is_dotted_capital: mark == '.' and ends_with_capital(before) and starts_with_capital(typed),
       tie: ties[at],
@@ -180,6 +183,19 @@ fn looks_of(text: Str, found: [Word], gaps: [Str]) -> List<Look> {
 
 fn is_in_capitals(text: Str) -> Bool {
   starts_with_capital(text) and not text.chars.any(c => unicode.is_lower(c))
+}
+
+// Returns whether each letter is a capital, or is part of an "and".
+fn is_capitals_around_and(typed: Str) -> Bool {
+  var key = "", capitals = List<Bool>()
+  for grapheme in unicode.graphemes(typed) {
+    key.add(key_of(grapheme))
+    capitals.grow_to(key.size, starts_with_capital(grapheme))
+  }
+
+  every at, is_capital in capitals {
+    is_capital or key.bytes[max(at - 2, 0)..min(at + 3, key.size)].contains("and")
+  }
 }
 
 fn starts_with_capital(text: Str) -> Bool { text.chars.first() is some(c) and unicode.is_upper(c) }
