@@ -125,6 +125,10 @@ fn Swap.edits_for(self, text: Str) -> List<Edit> {
     invariant @are_edits_for(text, sightings, at, swaps)
     invariant settled == 0 or any earlier in sightings[..at] { earlier.end == settled }
 
+    // The prover only finds this by a long search.
+    prove bounds.is_fragment(seen.mention)
+      == @is_fragment(text, seen.mention.start, seen.mention.end)
+
     if seen.start >= settled
         and not is_in_blank(text, seen, blanks)
         and not bounds.is_fragment(seen.mention)
@@ -488,9 +492,7 @@ spec fn Swap.are_edits_for(
   (every made in swaps {
     any seen in sightings {
       @replaces(text, made, seen)
-        and not @cuts_staff_name(text, seen)
-        and not cuts_number(text, seen)
-        and not cuts_word(text, seen)
+        and not @is_fragment(text, seen.mention.start, seen.mention.end)
         and not (@is_labelled(seen) and is_bare(@known, text, seen))
     }
   })
@@ -512,9 +514,7 @@ spec fn Swap.is_due(self, text: Str, sightings: [Sighting], at: Int) -> Bool {
   is_sure(@known, text, seen)
     and (every earlier in 0..at { sightings[earlier].end <= seen.start })
     and not touches_blank(text, seen)
-    and not @cuts_staff_name(text, seen)
-    and not cuts_number(text, seen)
-    and not cuts_word(text, seen)
+    and not @is_fragment(text, seen.mention.start, seen.mention.end)
     and every rival in sightings {
       if are_on_same_words(rival, seen) {
         not (@is_labelled(rival) and is_bare(@known, text, seen))
@@ -531,24 +531,17 @@ spec fn Swap.is_labelled(self, seen: Sighting) -> Bool {
   @known.entries.get(seen.mention.index) is some(entry) and entry.owner is :detail(_)
 }
 
-spec fn Swap.cuts_staff_name(self, text: Str, seen: Sighting) -> Bool {
-  Passage(text) returns _
-    and (@staff.runs_across(Passage(text), seen.mention.start)
-      or @staff.runs_across(Passage(text), seen.mention.end))
-}
-
-spec fn cuts_number(text: Str, seen: Sighting) -> Bool {
-  prices.inner_words(text) returns _
-    and (prices.inner_words(text).has(seen.mention.start)
-      or prices.inner_words(text).has(seen.mention.end))
-}
-
-// It begins at an apostrophe inside a word, or ends inside one that ends in n't.
-spec fn cuts_word(text: Str, seen: Sighting) -> Bool {
-  Passage(text) returns _ and {
-    looks = Passage(text).looks
-    (looks.get(seen.mention.start) is some(first) and first.tie != :loose)
-      or (looks.get(seen.mention.end) is some(next) and next.tie == :in_negative)
+// The words from `start` up to `end` begin or end inside a staff name, a number or a word that ends
+// in n't, or begin at an apostrophe inside any word.
+spec fn Swap.is_fragment(self, text: Str, start: Size, end: Size) -> Bool {
+  Passage(text) returns _ and prices.inner_words(text) returns _ and {
+    (passage, in_numbers) = (Passage(text), prices.inner_words(text))
+    @staff.runs_across(passage, start)
+      or @staff.runs_across(passage, end)
+      or in_numbers.has(start)
+      or in_numbers.has(end)
+      or (passage.looks.get(start) is some(first) and first.tie != :loose)
+      or (passage.looks.get(end) is some(next) and next.tie == :in_negative)
   }
 }
 
