@@ -53,10 +53,14 @@ fn swapped(text: Str) -> Outcome { Outcome { text, is_flagged: false } }
 
 fn flagged(text: Str) -> Outcome { Outcome { text, is_flagged: true } }
 
-// Clones a section for Globex, and reviews the clone.
 fn Role.clone(self, registered: Name, text: Str, price: Price? = none) -> Outcome {
+  clone_from(@profile(registered), text, price)
+}
+
+// Clones a section for Globex, and reviews the clone.
+fn clone_from(from: Profile, text: Str, price: Price? = none) -> Outcome {
   globex = Client { ..client(2, "Globex"), contact: "Jo Roe", address: "Oak Way" }
-  (from, to) = (@profile(registered), Profile(globex, [Detail { label: "note", text: "Tide" }]))
+  to = Profile(globex, [Detail { label: "note", text: "Tide" }])
   all = [from.client.value, globex]
   staff = register.empty<Id<People>>()
 
@@ -290,4 +294,20 @@ test "initials are found run together just where each is a capital, and apart in
 test "a name with a longer word or a digit is still found run together in any case" {
   (name, text) = each(("AT&T", "atandt"), ("B&Q Ltd", "bandqltd"), ("B&2", "band2"))
   expect each(Role.all).clone(name, text) == flagged(text)
+}
+
+// ## Two that touch
+
+test "a swap doesn't join its neighbour into a word that a review can't find" {
+  (text, cloned) = each(
+    ("O'Neil3M", "O'Neil3M"),
+    ("O'Neil\u{200b}3M", "O'Neil\u{200b}3M"),
+    ("O'Neil3M400", "O'Neil3M400"),
+    ("O'Neil東芝", "O'Neil東芝"),
+    ("400Studio 360k", "400Studio 360k"),
+    ("15%Studio 360k", "15%Studio 360k"),
+    ("O'Neil/3M, Team3M, 東芝東芝", "O'Neil/Globex, TeamGlobex, GlobexGlobex"),
+  )
+  previous = Client { ..client(1, "Neil"), aliases: ["3M", "400", "15%", "東芝", "Studio 360"] }
+  expect clone_from(Profile(previous), text) == flagged(cloned)
 }
