@@ -76,6 +76,8 @@
   is swapped.
 - A name or a detail that only overlaps a staff name is flagged and isn't swapped, as Ford Motors in "Emma
   Ford Motors". A staff name with added punctuation, such as a line break, stops no swap.
+- A name or a detail is flagged and isn't swapped if that would make one word with a part of something
+  longer that's left, as 3M would in "Emma Ford3M".
 - "Mark's" is flagged and isn't swapped, if Mark is the previous client and Marks is registered too.
 - An address is swapped even if it has gained an apostrophe or full stops, or is over several lines.
 - A swap takes the signs that the name begins or ends with, as in (RED) or Acme Inc. It leaves a bracket

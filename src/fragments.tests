@@ -304,10 +304,14 @@ test "a swap doesn't join its neighbour into a word that a review can't find" {
     ("O'Neil\u{200b}3M", "O'Neil\u{200b}3M"),
     ("O'Neil3M400", "O'Neil3M400"),
     ("O'Neil東芝", "O'Neil東芝"),
-    ("400Studio 360k", "400Studio 360k"),
+    ("400A1Studio 360k", "400A1Studio 360k"),
     ("15%Studio 360k", "15%Studio 360k"),
-    ("O'Neil/3M, Team3M, 東芝東芝", "O'Neil/Globex, TeamGlobex, GlobexGlobex"),
+    ("O'Neil/3M, Team3M, Neil3M", "O'Neil/Globex, TeamGlobex, GlobexGlobex"),
   )
-  previous = Client { ..client(1, "Neil"), aliases: ["3M", "400", "15%", "東芝", "Studio 360"] }
+  previous = Client {
+    ..client(1, "Neil"),
+    aliases: ["3M", "A1", "400", "15%", "東芝", "Studio 360"],
+  }
+
   expect clone_from(Profile(previous), text) == flagged(cloned)
 }

@@ -114,12 +114,8 @@ fn Swap.edits_for(self, text: Str) -> List<Edit> {
   if sightings.is_empty() { return [] }
 
   var swaps = List<Edit>(), settled = 0
-  blanks = details.blanks_in(text)
-  bounds = Bounds {
-    looks: passage.looks,
-    in_numbers: prices.inner_words(text),
-    staff: @staff.cover(passage),
-  }
+  (blanks, bounds) = (details.blanks_in(text), @bounds(text, passage))
+  left = @edges_left(text, passage, sightings, bounds)
 
   for at, seen in sightings {
     invariant @are_edits_for(text, sightings, at, swaps)
@@ -141,7 +137,7 @@ fn Swap.edits_for(self, text: Str) -> List<Edit> {
 
       // The name before may end with the sign that this one begins with.
       if swaps.last() is some(last) and last.span.end > span.start { span.start = chosen.start }
-      swaps.push(Edit { span, text: new })
+      if not @hides_neighbour(text, passage, left, chosen) { swaps.push(Edit { span, text: new }) }
     }
 
     settled = max(settled, seen.end)
@@ -153,12 +149,67 @@ fn Swap.edits_for(self, text: Str) -> List<Edit> {
 // Where a text has something that a swap mustn't take just a part of.
 type Bounds { looks: [Look], in_numbers: Set<Size>, staff: Cover }
 
+fn Swap.bounds(self, text: Str, passage: Passage) -> Bounds {
+  Bounds {
+    looks: passage.looks,
+    in_numbers: prices.inner_words(text),
+    staff: @staff.cover(passage),
+  }
+}
+
 // Returns whether some words begin or end inside a number or a staff name, or begin inside a word.
 fn Bounds.is_fragment(self, mention: Mention) -> Bool {
   @is_inside(mention.start) or @is_inside(mention.end) or @looks[mention.start].tie != :loose
 }
 
 fn Bounds.is_inside(self, at: Size) -> Bool { @in_numbers.has(at) or @staff.runs_across(at) }
+
+// The positions of the words where some sightings begin, and of the words after them.
+type Edges { starts: Set<Size> = Set(), ends: Set<Size> = Set() }
+
+fn Edges.add(edit self, mention: Mention) {
+  @starts.put(mention.start)
+  @ends.put(mention.end)
+}
+
+// Returns the edges of the fragments, and of whatever has to be left beside them on either side.
+fn Swap.edges_left(
+  self,
+  text: Str,
+  passage: Passage,
+  sightings: [Sighting],
+  bounds: Bounds,
+) -> Edges {
+  claim result.are_of(sightings)
+
+  var left = Edges {}
+  for seen in sightings {
+    if bounds.is_fragment(seen.mention)
+        or lacks_percent(@known, text, seen)
+        or @hides_neighbour(text, passage, left, seen) {
+      left.add(seen.mention)
+    }
+  }
+
+  for _, seen in reverse sightings {
+    if @hides_neighbour(text, passage, left, seen) { left.add(seen.mention) }
+  }
+
+  left
+}
+
+// Returns whether a swap would make one word with what's left beside it, which a review then
+// couldn't find. "Emma Ford3M" would become "Emma FordHarbour".
+fn Swap.hides_neighbour(self, text: Str, passage: Passage, left: Edges, seen: Sighting) -> Bool {
+  Mention { index, start, end } = seen.mention
+  is_after = left.ends.has(start) and passage.gaps[start] != " "
+  is_before = left.starts.has(end) and passage.gaps[end] != " "
+  if not is_after and not is_before { return false }
+
+  (span, new) = (whole_span(text, seen, @known.entries[index].spelling), @replacement(seen))
+  (is_after and words.would_join(text[passage.words[start - 1].start..span.start], new))
+    or (is_before and words.would_join(new, text[span.end..passage.words[end].end]))
+}
 
 // A detail may be a word such as "office", and swapping that in a blank would get it past a review.
 fn is_in_blank(text: Str, seen: Sighting, blanks: [Span]) -> Bool {
@@ -507,8 +558,9 @@ spec fn Swap.are_edits_for(
     }
 }
 
-// It's sure, no other runs into it, and it cuts into no blank, staff name, number or word. If its
-// words are a detail, they have their percent sign, and don't run into another detail.
+// It's sure, no other runs into it, and it cuts into no blank, staff name, number or word, and
+// joins none that's left. If its words are a detail, they have their percent sign, and don't run
+// into another detail.
 spec fn Swap.is_due(self, text: Str, sightings: [Sighting], at: Int) -> Bool {
   seen = sightings.get(at) else return false
   is_sure(@known, text, seen)
@@ -518,6 +570,7 @@ spec fn Swap.is_due(self, text: Str, sightings: [Sighting], at: Int) -> Bool {
     and every rival in sightings {
       if are_on_same_words(rival, seen) {
         not (@is_labelled(rival) and is_bare(@known, text, seen))
+          and not (has_neighbour(sightings, rival) and @joins_another(text, sightings, rival))
           and not any later in sightings { @runs_into(rival, later) }
       }
     }
@@ -542,6 +595,32 @@ spec fn Swap.is_fragment(self, text: Str, start: Size, end: Size) -> Bool {
       or in_numbers.has(end)
       or (passage.looks.get(start) is some(first) and first.tie != :loose)
       or (passage.looks.get(end) is some(next) and next.tie == :in_negative)
+  }
+}
+
+spec fn Edges.are_of(self, sightings: [Sighting]) -> Bool {
+  (every start in @starts {
+    any seen in sightings { seen.mention.start == start }
+  })
+    and every end in @ends {
+      any seen in sightings { seen.mention.end == end }
+    }
+}
+
+spec fn has_neighbour(sightings: [Sighting], seen: Sighting) -> Bool {
+  any other in sightings {
+    other.mention.end == seen.mention.start or other.mention.start == seen.mention.end
+  }
+}
+
+spec fn Swap.joins_another(self, text: Str, sightings: [Sighting], seen: Sighting) -> Bool {
+  Passage(text) returns _ and @bounds(text, Passage(text)) returns _ and {
+    (passage, bounds) = (Passage(text), @bounds(text, Passage(text)))
+    @edges_left(text, passage, sightings, bounds) returns _ and {
+      left = @edges_left(text, passage, sightings, bounds)
+      @hides_neighbour(text, passage, left, seen) returns _
+        and @hides_neighbour(text, passage, left, seen)
+    }
   }
 }
 

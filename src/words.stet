@@ -89,6 +89,12 @@ pub spec fn are_in_order(found: [Word]) -> Bool {
 
 pub fn keys(text: Str) -> List<Text> { split(text).map(word => word.key) }
 
+// Returns whether the last word of one text and the first of another are one, if they're put
+// together.
+pub fn would_join(first: Str, second: Str) -> Bool {
+  split("{first}{second}").size < split(first).size + split(second).size
+}
+
 // A text's words, with what's between each and the word before. `letters` is all their keys run
 // together, and `edges` has the offset in that of each word, and then of the end.
 pub type Passage {
