@@ -1,9 +1,8 @@
 # Notes
 
 ## Open questions
-1. Should a standard section keep its amounts of money, as in "We're insured for £5m"? The ticket says
-   "word for word", but rule 3 says that prices never travel. Today rule 3 wins, so they're blanked as
-   in any section, and a confidential one is still dropped.
+1. Should "Don'ts" be read as one word? It doesn't end in n't, and the owner wants no further guess. So
+   today the first name Don is swapped there, with no flag.
 
 ## Rules that must always hold
 1. A proposal is never released while its text has another client's name or alias, unless that
@@ -12,7 +11,7 @@
 2. A case study is only cloned or released in a version that its client allows.
 3. Prices, private comments and confidential sections never travel with a clone, even one for the
    same client. That includes every number that README.md's rule for fees counts as a price, and it
-   holds for a standard section too.
+   holds for a standard section too. A blank that leaves a capital still takes every digit.
 4. Editing a clone never changes a character of its source, and nothing changes a released proposal.
 5. Only a partner releases a proposal, and only the text that they read.
 6. When a client withdraws permission, every draft that it affects is on the partners' list, whatever
@@ -39,7 +38,7 @@
 - Initials are found run together in capitals even if they're registered with spaces, as H S B C, or with
   "and" for "&". Joining any two of them needs capitals, so A.T.&T. is found in "AT&T" and not in "at&t".
 - In a script without spaces, such as Japanese or Thai, each character is a word, but isn't an initial.
-- A word still ends in n't if an apostrophe follows, as in "couldn't've", but "Don'ts" doesn't, and has Don.
+- A word still ends in n't if another apostrophe follows, as in "couldn't've".
 - A full stop still ends a word, so the client SA is found in "U.S.A.". A previous client is swapped
   there if it's registered as S.A., and so is Acme in "Jo@Acme.com".
 - Words that fit both a client's name and its alias have one flag. They're swapped if either has no
