@@ -116,12 +116,9 @@ const tails: List<(Str, Bool)> = [
   (",999 thousand million", true),
 ]
 
-test "no swap changes part of a number, and what it leaves is flagged or blanked with the number" (
-  picks: [(u8, u8); 20],
-  role: Role,
-) {
-  for (first, second) in picks {
-    ((lead, is_led), (tail, is_tailed)) = (leads[first % leads.size], tails[second % tails.size])
+test "no swap changes part of a number, and what it leaves is flagged or blanked with the number" {
+  (role, (lead, is_led)) = (each(Role.all), each(leads))
+  for (tail, is_tailed) in tails {
     for (before, registered, after, is_inside) in [
       (lead, "400", tail, is_led or is_tailed),
       (lead, "400 Club", "", is_led),
@@ -203,34 +200,36 @@ const marks: List<(Str, Bool)> = [
 const short_endings: List<Str> = ["s", "d", "m", "ll", "re", "ve"]
 const other_endings: List<Str> = ["t", "T", "S", "D", "Ll", "VE", "so", "ts", "Neil", "d'Arcy"]
 
-test "a name that begins or ends at an apostrophe is found and swapped only as the rules allow" (
-  cases: [(Stem, u8, u8); 20],
-  role: Role,
-) {
-  endings = short_endings + other_endings
-  for (stem, first, second) in cases {
-    ((mark, is_one_word), ending) = (marks[first % marks.size], endings[second % endings.size])
-    word = "{stem.text}{mark}{ending}"
-    text = "For {word} Club"
-    is_negative = is_one_word and stem.ends_with_n and ending is "t" | "T"
-    unseen = Outcome { text, is_flagged: false }
+test "a name that begins or ends at an apostrophe is found and swapped only as the rules allow" {
+  (stem, role) = (each(Stem.all), each(Role.all))
+  for (mark, is_one_word) in marks {
+    for ending in short_endings + other_endings {
+      word = "{stem.text}{mark}{ending}"
+      text = "For {word} Club"
+      is_negative = is_one_word and stem.ends_with_n and ending is "t" | "T"
+      is_number = word.ends_with("1-m")  // That's a million.
+      unseen = Outcome { text, is_flagged: false }
 
-    expect (text, role.clone(stem.text, text))
-      == (
-        text,
-        if is_negative { unseen } else { swapped("For {role.counterpart}{mark}{ending} Club") },
-      )
+      from_stem = if is_negative {
+        unseen
+      } else if is_number {
+        flagged(text)
+      } else {
+        swapped("For {role.counterpart}{mark}{ending} Club")
+      }
 
-    from_ending = if is_negative or (is_one_word and short_endings.has(ending)) {
-      unseen
-    } else if is_one_word and stem.ends_with_letter {
-      flagged(text)
-    } else {
-      swapped("For {stem.text}{mark}{role.counterpart}")
+      from_ending = if is_negative or (is_one_word and short_endings.has(ending)) {
+        unseen
+      } else if is_number or (is_one_word and stem.ends_with_letter) {
+        flagged(text)
+      } else {
+        swapped("For {stem.text}{mark}{role.counterpart}")
+      }
+
+      expect (text, role.clone(stem.text, text)) == (text, from_stem)
+      expect (text, role.clone("{ending} Club", text)) == (text, from_ending)
+      expect (text, role.clone("{word} Club", text)) == (text, swapped("For {role.counterpart}"))
     }
-
-    expect (text, role.clone("{ending} Club", text)) == (text, from_ending)
-    expect (text, role.clone("{word} Club", text)) == (text, swapped("For {role.counterpart}"))
   }
 }
 
