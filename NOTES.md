@@ -1,9 +1,5 @@
 # Notes
 
-## Open questions
-1. Should "Don'ts" be read as one word? It doesn't end in n't, and the owner wants no further guess. So
-   today the first name Don is swapped there, with no flag.
-
 ## Rules that must always hold
 1. A proposal is never released while its text has another client's name or alias, unless that
    client allows named reuse. Nothing that a consultant registers changes that, and nor does any detail or
