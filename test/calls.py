@@ -1,4 +1,5 @@
-"""What the scripts share: starting the built server, and calling it as the admin."""
+"""What the scripts share: running the built server, and calling it as the admin."""
+import contextlib
 import json
 import os
 import subprocess
@@ -29,17 +30,30 @@ def call(method, path, body=None, status=200):
     return json.loads(text) if text else None
 
 
-def start():
+@contextlib.contextmanager
+def running_server():
+    """Runs the server for a `with` block and then kills it. If the block fails, prints the end of its log."""
     server = subprocess.Popen(
         [os.environ["PROGRAM"]], env={**os.environ, "ADMIN_TOKEN": TOKEN}, stderr=open("log", "a")
     )
+    try:
+        wait_until_healthy()
+        yield
+    except BaseException:
+        print(open("log").read()[-2000:])
+        raise
+    finally:
+        server.kill()
+        server.wait()
+
+
+def wait_until_healthy():
     for _ in range(600):
         try:
             urllib.request.urlopen(os.environ["URL"] + "/healthz", timeout=5)
-            return server
+            return
         except OSError:
             time.sleep(0.1)
-    server.kill()
     raise AssertionError("the server didn't start")
 
 

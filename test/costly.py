@@ -4,7 +4,7 @@ import sys
 import time
 
 sys.dont_write_bytecode = True
-from calls import call, full_proposal, new_client, new_proposal, start
+from calls import call, full_proposal, new_client, new_proposal, running_server
 
 PAGE_SECONDS = 20
 
@@ -93,8 +93,7 @@ def more_names_than_fit(acme, globex):
             assert list(listed(acme)) == [plain]
 
 
-server = start()
-try:
+with running_server():
     acme, globex, hooli = new_client("Acme Bank", ["Acme"]), new_client("Globex"), new_client("Hooli")
     overlapping_aliases(acme, globex, hooli)
     for kind in KINDS:
@@ -102,9 +101,3 @@ try:
     release_of_an_unchecked_draft(acme, globex, hooli)
     flags_that_add_up(globex, hooli)
     more_names_than_fit(acme, globex)
-except BaseException:
-    print(open("log").read()[-2000:])
-    raise
-finally:
-    server.kill()
-    server.wait()

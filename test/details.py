@@ -5,7 +5,7 @@ import string
 import sys
 
 sys.dont_write_bytecode = True
-from calls import MAX_PARTS, MAX_TEXT, call, full_proposal, new_client, new_proposal, start
+from calls import MAX_PARTS, MAX_TEXT, call, full_proposal, new_client, new_proposal, running_server
 
 MAX_CURRENT, MAX_FORMER = 50, 200
 LABELS = ["".join(letters) for letters in itertools.product(string.ascii_lowercase, repeat=3)]
@@ -71,17 +71,10 @@ def a_chain_of_full_clients(apex):
     assert [item["is_unchecked"] for item in page["items"]] == [False]
 
 
-server = start()
-try:
+with running_server():
     apex = new_client("Apex")
     call("PATCH", f"/clients/{apex}", {"details": [{"label": "aaa", "text": "A"}, {"label": "aab", "text": "B"}]})
     swaps_and_flags(apex)
     a_blank_for_every_label(apex)
     a_chain_of_full_clients(apex)
     one_text_under_every_label(apex)
-except BaseException:
-    print(open("log").read()[-2000:])
-    raise
-finally:
-    server.kill()
-    server.wait()

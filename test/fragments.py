@@ -3,7 +3,7 @@
 import sys
 
 sys.dont_write_bytecode = True
-from calls import MAX_PARTS, MAX_TEXT, call, full_proposal, new_client, register_many_names, start
+from calls import MAX_PARTS, MAX_TEXT, call, full_proposal, new_client, register_many_names, running_server
 
 
 def expect_clone(source, reader, filler, cloned, found):
@@ -13,8 +13,7 @@ def expect_clone(source, reader, filler, cloned, found):
     assert sorted(flag["found"] for flag in clone["flags"]) == sorted(found * MAX_PARTS), filler
 
 
-server = start()
-try:
+with running_server():
     ford, apex = new_client("Ford", ["3M", "H&S"]), new_client("Apex")
     details = [{"label": "note", "text": text} for text in ["Don", "Neil", "400", "15%"]]
     call("PATCH", f"/clients/{ford}", {"details": details})
@@ -31,9 +30,3 @@ try:
         ("O'Neil3M400 ", "O'Neil3M400 ", ["Neil", "3M", "400"], None),
     ]:
         expect_clone(full_proposal(ford, filler, "", price=price), apex, filler, cloned, found)
-except BaseException:
-    print(open("log").read()[-2000:])
-    raise
-finally:
-    server.kill()
-    server.wait()

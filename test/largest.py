@@ -4,7 +4,7 @@ import sys
 from concurrent.futures import ThreadPoolExecutor
 
 sys.dont_write_bytecode = True
-from calls import MAX_TEXT, call, full_proposal, new_client, new_proposal, register_many_names, start
+from calls import MAX_TEXT, call, full_proposal, new_client, new_proposal, register_many_names, running_server
 
 
 def affected(client):
@@ -54,22 +54,14 @@ def callers_at_once(acme, apex):
     assert len(shown["parts"]) == 24 and shown["revision"] == 25
 
 
-server = start()
-try:
+with running_server():
     acme, apex = new_client("Acme"), new_client("Apex")
     callers_at_once(acme, apex)
 
     register_many_names()
     released = largest_proposals(acme, apex)
-
     before = call("GET", released)
-    server.kill()
-    server.wait()
-    server = start()
+
+# The release outlasts a kill.
+with running_server():
     assert call("GET", released) == before
-except BaseException:
-    print(open("log").read()[-2000:])
-    raise
-finally:
-    server.kill()
-    server.wait()

@@ -3,7 +3,7 @@
 import sys
 
 sys.dont_write_bytecode = True
-from calls import MAX_PARTS, MAX_TEXT, call, new_client, new_proposal, register_many_names, start
+from calls import MAX_PARTS, MAX_TEXT, call, new_client, new_proposal, register_many_names, running_server
 
 
 def largest_library(acme):
@@ -22,14 +22,7 @@ def largest_library(acme):
     assert len(call("POST", source + "/clone", {"client_id": acme}, 201)["parts"]) == MAX_PARTS
 
 
-server = start()
-try:
+with running_server():
     acme = new_client("Acme")
     register_many_names()
     largest_library(acme)
-except BaseException:
-    print(open("log").read()[-2000:])
-    raise
-finally:
-    server.kill()
-    server.wait()

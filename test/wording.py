@@ -3,7 +3,7 @@
 import sys
 
 sys.dont_write_bytecode = True
-from calls import MAX_PARTS, MAX_TEXT, call, full_proposal, new_client, register_many_names, start
+from calls import MAX_PARTS, MAX_TEXT, call, full_proposal, new_client, register_many_names, running_server
 
 
 def largest_respelled_names(apex):
@@ -58,17 +58,10 @@ def largest_standard_sections(apex):
     call("POST", path + "/release", {"revision": 2}, 409)
 
 
-server = start()
-try:
+with running_server():
     acme, apex = new_client("Acme"), new_client("Apex")
     register_many_names()
     largest_respelled_names(apex)
     largest_fee_sections(acme, apex)
     largest_addresses()
     largest_standard_sections(apex)
-except BaseException:
-    print(open("log").read()[-2000:])
-    raise
-finally:
-    server.kill()
-    server.wait()
