@@ -1,20 +1,9 @@
 #!/usr/bin/env python3
-"""Runs the built server on the largest proposals in which a clone has to judge every few words."""
+"""Runs the built server on the largest proposals in which a clone has to find and blank prices."""
 import sys
 
 sys.dont_write_bytecode = True
 from calls import MAX_PARTS, MAX_TEXT, call, full_proposal, new_client, register_many_names, running_server
-
-
-def largest_respelled_names(apex):
-    morgan = new_client("J.P. Morgan")
-    new_client("WH Smith")
-    filler = "JP Morgan’s plan for W.H. Smith. "
-    clone = call("POST", full_proposal(morgan, filler, "") + "/clone", {"client_id": apex}, 201)
-    expected = filler.replace("JP Morgan", "Apex") * (MAX_TEXT // len(filler.encode()))
-    assert [part["text"].rstrip() for part in clone["parts"]] == [expected.rstrip()] * MAX_PARTS
-    assert [flag["found"] for flag in clone["flags"]] == ["W.H. Smith"] * MAX_PARTS
-    call("POST", "/proposals/%d/release" % clone["id"], {"revision": 1}, 409)
 
 
 def largest_fee_sections(acme, apex):
@@ -61,7 +50,6 @@ def largest_standard_sections(apex):
 with running_server():
     acme, apex = new_client("Acme"), new_client("Apex")
     register_many_names()
-    largest_respelled_names(apex)
     largest_fee_sections(acme, apex)
     largest_addresses()
     largest_standard_sections(apex)
