@@ -3,28 +3,10 @@
 import ./clients { Client, Profile }
 import ./fields { Price }
 import ./firm
-
-fn client(
-  id: Int,
-  name: Name,
-  reuse: Reuse,
-  contact: Name? = none,
-  address: Name? = none,
-) -> Client {
-  Client { id: Id<Clients>(id), name, aliases: [], contact, address, reuse, is_confirmed: true }
-}
-
-fn carrier(previous: Client, new: Client, others: [Client]) -> Carrier {
-  swap = swap.between(Profile(previous), Profile(new), [previous, new] + others)
-  Carrier { reader: new.id, swap, people: Map(), studies: Map() }
-}
+import ./samples { carrier, client, plain_carrier }
 
 fn acme_to(is_same_client: Bool) -> Carrier {
-  acme = Client {
-    ..client(1, "Acme", :no_reuse, "Jo at Desk 101", "140 Mill Road, Leeds"),
-    aliases: ["Acme 2000"],
-  }
-
+  acme = client(1, "Acme", :no_reuse, "Jo at Desk 101", "140 Mill Road, Leeds", ["Acme 2000"])
   globex = client(2, "Globex 500", :no_reuse, "Sam Pound", "900 Elm Street")
   others = [
     client(3, "Studio 360", :named),
@@ -34,9 +16,9 @@ fn acme_to(is_same_client: Bool) -> Carrier {
   ]
 
   if is_same_client {
-    carrier(acme, acme, [globex] + others)
+    plain_carrier(acme, acme, [globex] + others)
   } else {
-    carrier(acme, globex, others)
+    plain_carrier(acme, globex, others)
   }
 }
 
@@ -118,7 +100,7 @@ fn Cell.written(self) -> Text {
   }
 }
 
-fn Cell.cloned(self, is_about_fees: Bool, keeps_names: Bool) -> Text {
+fn Cell.in_clone(self, is_about_fees: Bool, keeps_names: Bool) -> Text {
   match self {
     :number(number) if is_about_fees and number.is_large() => "[price]"
     :money(number, currency) if currency.is_beside or (is_about_fees and number.is_large()) =>
@@ -154,14 +136,14 @@ test "a cloned section loses every price, and nothing else but the old client's 
   is_about_fees = price is not none or has_lone_currency(heading) or has_lone_currency(text)
   expect acme_to(is_same_client).carry(section) == Part {
     kind: :section(false, none, false),
-    heading: laid_out(heading, cell => cell.cloned(is_about_fees, is_same_client)),
-    text: laid_out(text, cell => cell.cloned(is_about_fees, is_same_client)),
+    heading: laid_out(heading, cell => cell.in_clone(is_about_fees, is_same_client)),
+    text: laid_out(text, cell => cell.in_clone(is_about_fees, is_same_client)),
   }
 }
 
 test "so does a title" (title: Line, is_same_client: Bool) {
   expect acme_to(is_same_client).carry_title(laid_out(title, cell => cell.written()))
-    == laid_out(title, cell => cell.cloned(has_lone_currency(title), is_same_client))
+    == laid_out(title, cell => cell.in_clone(has_lone_currency(title), is_same_client))
 }
 
 test "a standard section loses every price, and nothing else" (
@@ -179,8 +161,8 @@ test "a standard section loses every price, and nothing else" (
   is_about_fees = price is not none or has_lone_currency(heading) or has_lone_currency(text)
   expect acme_to(is_same_client).carry(section) == Part {
     kind: :section(false, none, is_standard: true),
-    heading: laid_out(heading, cell => cell.cloned(is_about_fees, keeps_names: true)),
-    text: laid_out(text, cell => cell.cloned(is_about_fees, keeps_names: true)),
+    heading: laid_out(heading, cell => cell.in_clone(is_about_fees, keeps_names: true)),
+    text: laid_out(text, cell => cell.in_clone(is_about_fees, keeps_names: true)),
   }
 }
 
@@ -207,7 +189,7 @@ test "the new client's details are kept where the source already has them" {
 
 test "the previous client's contact is swapped, but a currency in it counts" {
   (acme, globex) = (client(1, "Acme", :named, "Jo Pound"), client(2, "Globex", :named, "Sam Roe"))
-  expect carrier(acme, globex, []).carry_title("Jo Pound in 2027") == "Sam Roe in [price]"
+  expect plain_carrier(acme, globex).carry_title("Jo Pound in 2027") == "Sam Roe in [price]"
 }
 
 test "a name that may be there by chance only keeps its digits if it will be flagged" {
@@ -217,7 +199,8 @@ test "a name that may be there by chance only keeps its digits if it will be fla
     (Reuse.anonymous, "In GBP. Studio | 360, [price], 3M"),
   )
   others = [client(3, "Studio 360", reuse), client(4, "3M", reuse)]
-  expect carrier(acme, globex, others).carry_title("In GBP. Studio | 360, 1.3M, 3M") == expected
+  expect plain_carrier(acme, globex, others).carry_title("In GBP. Studio | 360, 1.3M, 3M")
+    == expected
 }
 
 test "a number beside a currency is blanked even in a name, which doesn't count as its amount" {
@@ -265,7 +248,7 @@ const addresses: List<Text> = [
 
 fn moving_from(address: Name, others: [Client] = []) -> Carrier {
   acme = client(1, "Acme Inc.", :no_reuse, address: address)
-  carrier(acme, client(2, "Globex", :no_reuse, address: "9 Pound St"), others)
+  plain_carrier(acme, client(2, "Globex", :no_reuse, address: "9 Pound St"), others)
 }
 
 test "an address is swapped whole whatever amounts are against it, and they're still blanked" {
@@ -310,7 +293,7 @@ test "an address that won't be swapped still loses its amount" {
 test "a name beside an amount is still blanked, even if it's swapped for the same text" {
   acme = client(1, "360 Studios", :no_reuse, address: "14 Pound Lane")
   globex = client(2, "9 Elm Street", :no_reuse, address: "9 Elm Street")
-  expect carrier(acme, globex, []).carry_title("£5 to 360 Studios, 14 Pound Lane")
+  expect plain_carrier(acme, globex).carry_title("£5 to 360 Studios, 14 Pound Lane")
     == "£[price] Studios, 9 Elm Street"
 }
 
@@ -320,8 +303,7 @@ fn with_details(current: [Str]) -> Carrier {
   acme = client(1, "Acme", :no_reuse, address: "Mill Road 140")
   globex = client(2, "Globex", :no_reuse, address: "9 Elm St")
   to = Profile(globex, firm.pairs(["office: Room 900", "fund: Euro Fund"]))
-  swap = swap.between(Profile(acme, firm.pairs(current)), to, [acme, globex])
-  Carrier { reader: globex.id, swap, people: Map(), studies: Map() }
+  carrier(Profile(acme, firm.pairs(current)), to)
 }
 
 test "neither client's listed details keep a number, or hide a currency or an address" {

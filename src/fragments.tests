@@ -1,16 +1,11 @@
 // Builds numbers and words from pieces, and registers some of the pieces as a name or a detail. The
 // pieces say what a clone has to do, so nothing here reads prose.
-import server/row_ids { Id }
-import ./access { Clients, People }
-import ./carry { Carrier }
 import ./clients { Client, Profile }
 import ./content { Part }
 import ./details { Detail }
 import ./fields { Name, Price }
 import ./leftovers { Watch }
-import ./register
-import ./review { Directory }
-import ./swap
+import ./samples { carrier, client }
 
 // What the previous client has registered some words as, and what Globex has in their place.
 table Role | counterpart: Str {
@@ -22,25 +17,13 @@ table Role | counterpart: Str {
   former   | "Tide"
 }
 
-fn client(id: Int, name: Name) -> Client {
-  Client {
-    id: Id<Clients>(id),
-    name,
-    aliases: [],
-    contact: none,
-    address: none,
-    reuse: :no_reuse,
-    is_confirmed: true,
-  }
-}
-
 fn Role.profile(self, registered: Name) -> Profile {
   (acme, listed) = (client(1, "Acme"), Detail { label: "note", text: registered })
   match self {
     :name => Profile(client(1, registered))
-    :alias => Profile(Client { ..acme, aliases: [registered] })
-    :contact => Profile(Client { ..acme, contact: registered })
-    :address => Profile(Client { ..acme, address: registered })
+    :alias => Profile(client(1, "Acme", aliases: [registered]))
+    :contact => Profile(client(1, "Acme", contact: registered))
+    :address => Profile(client(1, "Acme", address: registered))
     :detail => Profile(acme, [listed])
     :former => Profile(acme, [], [listed])
   }
@@ -59,21 +42,15 @@ fn Role.clone(self, registered: Name, text: Str, price: Price? = none) -> Outcom
 
 // Clones a section for Globex, and reviews the clone.
 fn clone_from(from: Profile, text: Str, price: Price? = none) -> Outcome {
-  globex = Client { ..client(2, "Globex"), contact: "Jo Roe", address: "Oak Way" }
+  globex = client(2, "Globex", contact: "Jo Roe", address: "Oak Way")
   to = Profile(globex, [Detail { label: "note", text: "Tide" }])
-  all = [from.client.value, globex]
-  staff = register.empty<Id<People>>()
-
-  to_globex = swap.between(from, to, all, staff)
-  carrier = Carrier { reader: globex.id, swap: to_globex, people: Map(), studies: Map() }
   section = Part { kind: :section(false, price, false), heading: "Offer", text }
-  cloned = carrier.carry(section)?.text else panic("a section is carried")
+  carried = carrier(from, to).carry(section)?.text else panic("a section is carried")
 
-  client_names = review.register_of(all)
-  directory = Directory { client_names, studies: Map(), leaver_names: staff, leavers: Set() }
-  flags = directory.flags(globex.id, cloned, [])
-    + Watch([from], to, staff).flags(client_names, cloned, [])
-  Outcome { text: cloned, is_flagged: flags.any(flag => flag.client_id is not none) }
+  directory = samples.directory([from.client.value, globex])
+  flags = directory.flags(globex.id, carried, [])
+    + Watch([from], to, samples.staff_named([])).flags(directory.client_names, carried, [])
+  Outcome { text: carried, is_flagged: flags.any(flag => flag.client_id is not none) }
 }
 
 // ## Numbers
@@ -307,10 +284,6 @@ test "a swap doesn't join its neighbour into a word that a review can't find" {
     ("15%Studio 360k", "15%Studio 360k"),
     ("O'Neil/3M, Team3M, Neil3M", "O'Neil/Globex, TeamGlobex, GlobexGlobex"),
   )
-  previous = Client {
-    ..client(1, "Neil"),
-    aliases: ["3M", "A1", "400", "15%", "東芝", "Studio 360"],
-  }
-
+  previous = client(1, "Neil", aliases: ["3M", "A1", "400", "15%", "東芝", "Studio 360"])
   expect clone_from(Profile(previous), text) == flagged(cloned)
 }

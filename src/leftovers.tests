@@ -7,6 +7,7 @@ import ./firm {
   admin, approve, approve_accepting, bid, cloned, flags, hire, pairs, set_details, three_clients,
 }
 import ./main { with_server }
+import ./samples
 
 with scenarios
 with Keys, KeyChecks = firm.test_keys()
@@ -261,12 +262,7 @@ fn Case.flagged(self, place: Place) -> Int? {
 
 fn Case.profile(self, id: Owner) -> Profile {
   client = Client {
-    id: Id<Clients>(id),
-    name: "Client {id}",
-    aliases: @registered(:alias(id)),
-    contact: none,
-    address: none,
-    reuse: :no_reuse,
+    ..samples.client(id, "Client {id}", aliases: @registered(:alias(id))),
     is_confirmed: @is_confirmed[id - 1],
   }
 

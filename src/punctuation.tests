@@ -1,43 +1,19 @@
 // Draws names and texts that differ in their punctuation, and sees what's flagged and swapped.
-import server/row_ids { Id }
-import ./access { Clients, People }
-import ./carry { Carrier }
-import ./clients { Client, Profile, Reuse }
+import ./clients { Client, Profile }
 import ./details { Detail }
-import ./fields { Name }
 import ./leftovers { Watch }
-import ./register
-import ./review { Directory, Flag }
-import ./swap
+import ./review { Flag }
+import ./samples { carrier, client, plain_carrier }
 
-fn client(id: Int, name: Name, reuse: Reuse = :no_reuse) -> Client {
-  Client {
-    id: Id<Clients>(id),
-    name,
-    aliases: [],
-    contact: none,
-    address: none,
-    reuse,
-    is_confirmed: true,
-  }
-}
-
-fn globex() -> Client {
-  Client { ..client(1, "Globex"), contact: "Jo Roe", address: "9 Oak Way" }
-}
+fn globex() -> Client { client(1, "Globex", contact: "Jo Roe", address: "9 Oak Way") }
 
 // Returns the flags of a text that's written for Globex.
 fn flags_in(text: Str, all: [Client], leaver: Str = "Nobody") -> List<Flag> {
-  var leaver_names = register.empty<Id<People>>()
-  leaver_names.add(leaver, Id<People>(1))
-  client_names = review.register_of(all)
-  directory = Directory { client_names, studies: Map(), leaver_names, leavers: Set() }
-  directory.flags(globex().id, text, [])
+  samples.directory(all, [leaver]).flags(globex().id, text, [])
 }
 
-fn cloned(text: Str, previous: Client, others: [Client] = []) -> Text {
-  to_globex = swap.between(Profile(previous), Profile(globex()), [globex(), previous] + others)
-  Carrier { reader: globex().id, swap: to_globex, people: Map(), studies: Map() }.carry_title(text)
+fn title_for_globex(text: Str, previous: Client, others: [Client] = []) -> Text {
+  plain_carrier(previous, globex(), others).carry_title(text)
 }
 
 // Returns a text's clone and the details flagged in the text, where two names are listed details
@@ -49,13 +25,11 @@ fn with_details(text: Str, names: [Text]) -> (Text, List<Text>) {
     [Detail { label: "address", text: names[1] }],
   )
 
-  var staff = register.empty<Id<People>>()
-  staff.add(names[2], Id<People>(2))
-  all = [globex(), previous.client.value]
-  found = Watch([previous], Profile(globex()), staff).flags(review.register_of(all), text, [])
-  to_globex = swap.between(previous, Profile(globex()), all, staff)
-  carrier = Carrier { reader: globex().id, swap: to_globex, people: Map(), studies: Map() }
-  (retyped(carrier.carry_title(text)), Set.of(found.map(flag => retyped(flag.found))).into_list())
+  known = review.register_of([globex(), previous.client.value])
+  watch = Watch([previous], Profile(globex()), samples.staff_named([names[2]]))
+  found = watch.flags(known, text, [])
+  title = carrier(previous, Profile(globex()), staff: [names[2]]).carry_title(text)
+  (retyped(title), Set.of(found.map(flag => retyped(flag.found))).into_list())
 }
 
 // ## One form of a mark for another
@@ -102,11 +76,11 @@ fn cut_names(pieces: Pieces, cuts: [(u8, Length)], style: fn(Piece) -> Style) ->
 
 // The number is blanked if a currency is found outside the names.
 fn outcome(text: Str, names: [Text]) -> (Text, List<Flag>) {
-  previous = Client { ..client(2, names[0]), contact: names[1], address: names[2] }
+  previous = client(2, names[0], contact: names[1], address: names[2])
   permitted = client(3, names[3], :named)
   flags = flags_in(text, [previous, permitted], leaver: names[4])
   (
-    retyped(cloned("{text} for 950", previous, [permitted])),
+    retyped(title_for_globex("{text} for 950", previous, [permitted])),
     flags.map(flag => Flag { ..flag, found: retyped(flag.found) }),
   )
 }
@@ -129,7 +103,7 @@ test "nor does it for listed details" (pieces: Pieces, cuts: [(u8, Length); 3]) 
 }
 
 test "nor does it where a name could be the end of a price" {
-  expect cloned(each(Style.all).applied_to("£5'3M"), client(2, "3M")) == "£[price]"
+  expect title_for_globex(each(Style.all).applied_to("£5'3M"), client(2, "3M")) == "£[price]"
 }
 
 // ## Marks that are left out or added
@@ -232,15 +206,15 @@ fn Writing.compare(self, style: Style, in_name: Spacing = :ordinary, in_text: Sp
 
   // The rule for lower case has its own tests, in swap.tests.
   if not @letters.any(letter => letter.is_capital) { return }
-  acme = client(2, "Acme")
-  expect cloned(text, client(2, name)) == if verdict == :whole { "For Globex now" } else { text }
-  expect cloned(text, Client { ..acme, contact: name })
+  expect title_for_globex(text, client(2, name))
+    == if verdict == :whole { "For Globex now" } else { text }
+  expect title_for_globex(text, client(2, "Acme", contact: name))
     == if verdict == :whole { "For Jo Roe now" } else { text }
-  expect cloned(text, Client { ..acme, address: name })
+  expect title_for_globex(text, client(2, "Acme", address: name))
     == if verdict == :missed { text } else { "For 9 Oak Way now" }
 
   // An alias that's just as it's written is swapped, whatever the name makes of it.
-  expect cloned(text, Client { ..client(2, name), aliases: [written] }) == "For Globex now"
+  expect title_for_globex(text, client(2, name, aliases: [written])) == "For Globex now"
 }
 
 test "a name is found with marks left out or added as the rules allow, and in no other way" (
@@ -272,7 +246,7 @@ test "a name that's found is still found if it goes on in a script that has no s
 }
 
 test "words that fit a name and its alias have one flag" {
-  morgan = Client { ..client(2, "J.P. Morgan"), aliases: ["JP Morgan"] }
+  morgan = client(2, "J.P. Morgan", aliases: ["JP Morgan"])
   expect flags_in(each("JP Morgan", "J.P. Morgan"), [morgan]).size == 1
 }
 
@@ -335,8 +309,9 @@ test "however awkward its names are, a clone is made, and keeps the words around
       pieces[from % pieces.size..].first_items(length % 5 + 1).join("")
     })
 
-    previous = Client { ..client(2, names[0]), aliases: [names[1]], address: names[2] }
-    made = cloned("For the {pieces.join("")} plan", previous, [client(3, names[3], :named)])
+    previous = client(2, names[0], address: names[2], aliases: [names[1]])
+    made =
+      title_for_globex("For the {pieces.join("")} plan", previous, [client(3, names[3], :named)])
     expect made.starts_with("For the") and made.ends_with("plan")
 
     (swapped, _) = with_details("For the {pieces.join("")} plan", names)

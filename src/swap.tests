@@ -1,40 +1,22 @@
-import server/row_ids { Id }
-import ./access { Clients }
-import ./fields { Name }
 import ./firm { pairs }
+import ./samples { carrier, client }
 
-fn client(
-  id: Int,
-  name: Name,
-  aliases: List<Name> = [],
-  contact: Name? = none,
-  address: Name? = none,
-) -> Client {
-  Client {
-    id: Id<Clients>(id),
-    name,
-    aliases,
-    contact,
-    address,
-    reuse: :no_reuse,
-    is_confirmed: true,
-  }
-}
-
-fn plain_swap(previous: Client, new: Client, all: [Client]) -> Swap {
-  between(Profile(previous), Profile(new), all)
+fn plain_swap(previous: Client, new: Client, others: [Client] = []) -> Swap {
+  samples.plain_carrier(previous, new, others).swap
 }
 
 fn acme() -> Client {
-  client(1, "Acme Inc.", ["Acme", "Acme (UK)", "Target"], "Jo Bloggs", "1 Acme Way, Leeds")
+  client(1, "Acme Inc.", :no_reuse, "Jo Bloggs", "1 Acme Way, Leeds", [
+    "Acme", "Acme (UK)", "Target",
+  ])
 }
 
 fn swapped_to(new: Client, text: Str) -> Text {
-  plain_swap(acme(), new, [acme(), new, client(3, "Acme Bank")]).apply(text)
+  plain_swap(acme(), new, [client(3, "Acme Bank")]).apply(text)
 }
 
 fn swapped(text: Str) -> Text {
-  swapped_to(client(2, "Globex", [], "Sam Roe", "9 Elm St"), text)
+  swapped_to(client(2, "Globex", :no_reuse, "Sam Roe", "9 Elm St"), text)
 }
 
 expect swapped("Dear Jo Bloggs, ACME's plan suits Acme (UK).")
@@ -61,19 +43,17 @@ test "a name is swapped whole, whichever of its marks are left out" {
     ("o'neill-lee", "o’neilllee"),
   )
   (previous, globex) = (client(1, name), client(2, "Globex"))
-  expect plain_swap(previous, globex, [previous, globex]).apply("{text} is {text}.")
-    == "Globex is Globex."
+  expect plain_swap(previous, globex).apply("{text} is {text}.") == "Globex is Globex."
 }
 
 test "an alias in lower case is swapped, though the name is found there too" {
-  (previous, globex) = (client(1, "E.ON Next", ["eon next"]), client(2, "Globex"))
-  expect plain_swap(previous, globex, [previous, globex]).apply("For eon next") == "For Globex"
+  (previous, globex) = (client(1, "E.ON Next", aliases: ["eon next"]), client(2, "Globex"))
+  expect plain_swap(previous, globex).apply("For eon next") == "For Globex"
 }
 
 test "a possessive that could be another client's name is left to be flagged" {
   (mark, globex) = (client(1, "Mark"), client(2, "Globex"))
-  expect plain_swap(mark, globex, [mark, globex, client(3, "Marks")]).apply("Mark's, Mark")
-    == "Mark's, Globex"
+  expect plain_swap(mark, globex, [client(3, "Marks")]).apply("Mark's, Mark") == "Mark's, Globex"
 }
 
 test "a new name that has the old one in it is swapped once" {
@@ -108,7 +88,7 @@ table Edged | registered: Str | bare: Str {
 test "a swap takes all of a name's own punctuation, and none of the text's" {
   (name, globex) = (each(Edged.all), client(2, "Globex"))
   previous = client(1, name.registered)
-  to_globex = plain_swap(previous, globex, [previous, globex])
+  to_globex = plain_swap(previous, globex)
   for frame in ["#", "For # now", "(for #)", "(# is big)", "[for #]", "[# is big]", "#'s", "#, #"] {
     for written in [name.registered, name.bare] {
       expect to_globex.apply(frame.replace("#", written)) == frame.replace("#", "Globex")
@@ -118,30 +98,22 @@ test "a swap takes all of a name's own punctuation, and none of the text's" {
 
 test "a swap takes nothing else that's before a name" {
   (previous, globex) = (client(1, "(RED)"), client(2, "Globex"))
-  expect plain_swap(previous, globex, [previous, globex]).apply("We thank (RED) today")
-    == "We thank Globex today"
+  expect plain_swap(previous, globex).apply("We thank (RED) today") == "We thank Globex today"
 }
 
 test "a sign between two names goes with just one of them" {
   (previous, globex) = (client(1, "*Red*"), client(2, "Globex"))
-  expect plain_swap(previous, globex, [previous, globex]).apply("*Red*Red*") == "GlobexGlobex"
+  expect plain_swap(previous, globex).apply("*Red*Red*") == "GlobexGlobex"
 }
 
 // ## Details
 
 // Swaps a text for Globex, from an Acme Bank that has these details. Jo Roe and Al Acme are staff.
 fn with_lists(text: Str, current: [Str], former: [Str] = []) -> Text {
-  (previous, globex) = (client(1, "Acme Bank", ["Acme", "J.P. Acme"]), client(2, "Globex"))
-  counterparts = pairs(["a: A1", "b: B1", "a: A2", "address: 9 Elm St"])
-  var staff = register.empty<Id<People>>()
-  for name in ["Jo Roe", "Al Acme"] { staff.add(name, Id<People>(2)) }
-  all = [previous, globex, client(3, "Falcon Air")]
-  between(
-    Profile(previous, pairs(current), pairs(former)),
-    Profile(globex, counterparts),
-    all,
-    staff,
-  ).apply(text)
+  acme_bank = client(1, "Acme Bank", aliases: ["Acme", "J.P. Acme"])
+  from = Profile(acme_bank, pairs(current), pairs(former))
+  to = Profile(client(2, "Globex"), pairs(["a: A1", "b: B1", "a: A2", "address: 9 Elm St"]))
+  carrier(from, to, [client(3, "Falcon Air")], staff: ["Jo Roe", "Al Acme"]).swap.apply(text)
 }
 
 test "the longest detail wins, and then the first listed, current before former" {
@@ -166,9 +138,9 @@ test "a longer detail that's left to be flagged isn't broken up by one that over
 expect with_lists("15%, 15 staff", ["a: 15%", "b: 15"]) == "A1, B1 staff"
 
 test "an alias that's also a detail needs its percent sign, and any other name doesn't" {
-  (previous, globex) = (client(1, "Top 1%", ["100%"]), client(2, "Globex"))
+  (previous, globex) = (client(1, "Top 1%", aliases: ["100%"]), client(2, "Globex"))
   from = Profile(previous, pairs(["a: 100%"]))
-  expect between(from, Profile(globex), [previous, globex]).apply("100%, 100 days, Top 1")
+  expect carrier(from, Profile(globex)).swap.apply("100%, 100 days, Top 1")
     == "Globex, 100 days, Globex"
 }
 
