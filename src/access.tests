@@ -47,7 +47,7 @@ fn set_up_team(name: Str) -> Customer {
   cursor = author.calls.get("{source}/comments?limit=1").text_at("next")
   expect author.calls.get("{source}/comments?after={cursor}").contains("Also private")
 
-  _ = author.calls.post("{source}/clone", json.object().put("client_id", next).finish())
+  _ = firm.clone_for(author.calls, source, next)
   source_id = approve(partner.calls, source).int_at("id")
 
   // The test can only repeat an order on a draft that its other requests haven't added to.

@@ -1,24 +1,14 @@
 import json
 import keys
-import server/scenarios { Reply, TestClient }
+import server/scenarios { Reply }
 import ./firm {
-  admin, approve, hire, include_biography, include_study, new_client, new_proposal, new_study,
-  set_reuse, write_section,
+  admin, approve, clone_for, column, hire, include_biography, include_study, new_client,
+  new_proposal, new_study, path_of, set_reuse, write_section,
 }
 import ./main { with_server }
 
 with scenarios
 with Keys, KeyChecks = firm.test_keys()
-
-fn clone_for(author: TestClient, source: Str, client: Int) -> Reply {
-  author.post("{source}/clone", json.object().put("client_id", client).finish())
-}
-
-fn path_of(proposal: Reply) -> Text { "/proposals/{proposal.int_at("id")}" }
-
-fn column(reply: Reply, list: Str, field: Str) -> List<Text> {
-  List.filled_by(reply.int_at("{list}.size"), at => reply.text_at("{list}.{at}.{field}"))
-}
 
 test "a clone is a draft of the cloner's, with the new client's details" {
   with_server(() => {
@@ -191,17 +181,11 @@ fn fee_clients() -> (Int, Int) {
   (admin().post("/clients", acme).int_at("id"), admin().post("/clients", globex).int_at("id"))
 }
 
-fn add_section(proposal: Str, text: Str, heading: Str = "Offer", price: Int? = none) {
-  var body = json.object().put("heading", heading).put("text", text)
-  if price is some(amount) { body = body.put("price", amount) }
-  expect admin().post("{proposal}/sections", body.finish()).status() == 201
-}
-
 test "a rate card stays behind, even for the same client, and its blanks block the release" {
   with_server(() => {
     (acme, globex) = fee_clients()
     source = new_proposal(admin(), acme)
-    add_section(source, rate_card, "Fees", 28000)
+    _ = write_section(admin(), source, rate_card, "Fees", 28000)
     before = admin().get(source).body
 
     path = path_of(clone_for(admin(), source, each(globex, acme)))
@@ -217,15 +201,16 @@ test "a currency with no number beside it makes just its own section one about f
   with_server(() => {
     (acme, globex) = fee_clients()
     source = new_proposal(admin(), acme)
-    add_section(source, "Our fee is 48,000 US dollars.")
-    add_section(source, "Total (GBP): 48,000")
-    add_section(source, "Partner\t£\t1,800")
-    add_section(
+    _ = write_section(admin(), source, "Our fee is 48,000 US dollars.")
+    _ = write_section(admin(), source, "Total (GBP): 48,000")
+    _ = write_section(admin(), source, "Partner\t£\t1,800")
+    _ = write_section(
+      admin(),
       source,
       "Phase 1 is 48k and phase 2 is 95.50, due in 30 days from March 2027.",
       "Fees (£)",
     )
-    add_section(source, "Our day rate is 1,200.")
+    _ = write_section(admin(), source, "Our day rate is 1,200.")
 
     expect column(clone_for(admin(), source, globex), "parts", "text") == [
       "Our fee is [price] US dollars.",
@@ -241,8 +226,9 @@ test "a section with a price is about fees, and the names and addresses in it ar
   with_server(() => {
     (acme, globex) = fee_clients()
     source = new_proposal(admin(), acme)
-    add_section(source, "Our day rate is 1,200.", price: 24000)
-    add_section(
+    _ = write_section(admin(), source, "Our day rate is 1,200.", price: 24000)
+    _ = write_section(
+      admin(),
       source,
       "Invoice Acme at 140 Mill Road, Leeds. Studio 360 will bill 2,500.",
       price: 2500,
@@ -259,7 +245,7 @@ test "a currency beside a number, or beside its blank, doesn't make a section on
   with_server(() => {
     (acme, globex) = fee_clients()
     source = new_proposal(admin(), acme)
-    add_section(source, "In 2026 we saved £5m across 1,200 branches.")
+    _ = write_section(admin(), source, "In 2026 we saved £5m across 1,200 branches.")
 
     made = clone_for(admin(), source, globex)
     for reply in [made, clone_for(admin(), path_of(made), acme)] {
@@ -272,7 +258,7 @@ test "a client's name isn't a currency" {
   with_server(() => {
     (acme, globex) = fee_clients()
     source = new_proposal(admin(), acme)
-    add_section(source, "Dollar Depot has 1,200 shops.")
+    _ = write_section(admin(), source, "Dollar Depot has 1,200 shops.")
 
     made = clone_for(admin(), source, each(globex, acme))
     expect column(made, "parts", "text") == ["Dollar Depot has 1,200 shops."]
@@ -284,7 +270,7 @@ test "a title that's carried over is judged by itself, and a new one is kept" {
   with_server(() => {
     (acme, globex) = fee_clients()
     source = new_proposal(admin(), acme, "Audit for Acme at 48,000 US dollars")
-    add_section(source, "We have 1,200 staff.")
+    _ = write_section(admin(), source, "We have 1,200 staff.")
 
     made = clone_for(admin(), source, globex)
     expect made.text_at("title") == "Audit for Globex at [price] US dollars"
@@ -294,7 +280,7 @@ test "a title that's carried over is judged by itself, and a new one is kept" {
     expect admin().post("{source}/clone", titled).text_at("title") == "At 52,000 US dollars"
 
     plan = new_proposal(admin(), acme, "The 2027 plan")
-    add_section(plan, rate_card, "Fees", 28000)
+    _ = write_section(admin(), plan, rate_card, "Fees", 28000)
     expect clone_for(admin(), plan, globex).text_at("title") == "The 2027 plan"
   })
 }
@@ -316,7 +302,7 @@ test "the previous client's contact is flagged if a line break keeps it from bei
   with_server(() => {
     (acme, globex) = fee_clients()
     source = new_proposal(admin(), acme)
-    add_section(source, "We met Jo\nBloggs.")
+    _ = write_section(admin(), source, "We met Jo\nBloggs.")
 
     path = path_of(clone_for(admin(), source, globex))
     expect firm.flags(admin(), path) == ["leftover_detail Jo\nBloggs"]
@@ -348,7 +334,7 @@ test "a contact or an address that's found is either swapped or flagged, whereve
 
     for (written, swapped) in detail_forms {
       source = new_proposal(admin(), acme, written)
-      add_section(source, written, heading: written)
+      _ = write_section(admin(), source, written, heading: written)
       made = clone_for(admin(), source, globex)
       for field in ["title", "parts.0.heading", "parts.0.text"] {
         expect made.text_at(field) == (swapped else written)
@@ -385,8 +371,8 @@ test "a price stays behind when a word processor has restyled its hyphen" {
   with_server(() => {
     (acme, globex) = fee_clients()
     source = new_proposal(admin(), acme)
-    add_section(source, "A day is £400\u{2011}500.")
-    add_section(source, "There's a 95\u{2010}dollar fee.")
+    _ = write_section(admin(), source, "A day is £400\u{2011}500.")
+    _ = write_section(admin(), source, "There's a 95\u{2010}dollar fee.")
     expect column(clone_for(admin(), source, globex), "parts", "text")
       == ["A day is £[price].", "There's a [price]\u{2010}dollar fee."]
   })
@@ -396,7 +382,7 @@ test "a price before its sign stays behind, though the next one has that sign in
   with_server(() => {
     (acme, globex) = fee_clients()
     source = new_proposal(admin(), acme)
-    add_section(source, "An hour is 95€ (€80 for juniors).")
+    _ = write_section(admin(), source, "An hour is 95€ (€80 for juniors).")
     expect column(clone_for(admin(), source, globex), "parts", "text")
       == ["An hour is [price]€ (€[price] for juniors)."]
   })
@@ -408,8 +394,8 @@ test "a swap takes the signs that a name or an address begins with, and no other
   with_server(() => {
     red = `{"name": "(RED)", "aliases": ["Red (UK)", "Jones'"], "address": "#12, Mill Road"}`
     source = new_proposal(admin(), admin().post("/clients", red).int_at("id"))
-    add_section(source, "For (RED), at #12, Mill Road.")
-    add_section(source, "Jones's plan (for Red UK) is here.")
+    _ = write_section(admin(), source, "For (RED), at #12, Mill Road.")
+    _ = write_section(admin(), source, "Jones's plan (for Red UK) is here.")
     expect column(clone_for(admin(), source, fee_clients().1), "parts", "text")
       == ["For Globex, at 900 Elm Street.", "Globex's plan (for Globex) is here."]
   })
@@ -418,13 +404,11 @@ test "a swap takes the signs that a name or an address begins with, and no other
 // ## A price beside the previous client's address
 
 // Clones a section with no price from a client at `address`, for Globex or else for itself.
-fn cloned_from(address: Str, text: Str, is_same_client: Bool = false) -> Reply {
+fn clone_from_address(address: Str, text: Str, is_same_client: Bool = false) -> Reply {
   body = json.object().put("name", "Initech").put("address", address).finish()
   previous = admin().post("/clients", body).int_at("id")
   globex = admin().post("/clients", `{"name": "Globex", "address": "9 Elm Street"}`).int_at("id")
-  source = new_proposal(admin(), previous)
-  add_section(source, text)
-  clone_for(admin(), source, if is_same_client { previous } else { globex })
+  clone_for(admin(), firm.bid(previous, text), if is_same_client { previous } else { globex })
 }
 
 test "a price's blank doesn't cut into an address that's swapped" {
@@ -433,14 +417,15 @@ test "a price's blank doesn't cut into an address that's swapped" {
       ("Send £5,000 to 140 Mill Road", "Send £[price] to 9 Elm Street"),
       ("£1,140 Mill Road", "£[price] Mill Road"),
     )
-    expect cloned_from("140 Mill Road", text).text_at("parts.0.text") == cloned
+    expect clone_from_address("140 Mill Road", text).text_at("parts.0.text") == cloned
   })
 }
 
 test "an address that reads as an amount is swapped, and is only blanked for its own client" {
   with_server(() => {
     is_same_client = each(false, true)
-    made = cloned_from("14 Pound Lane, Leeds", "Write to 14 Pound Lane, Leeds", is_same_client)
+    made =
+      clone_from_address("14 Pound Lane, Leeds", "Write to 14 Pound Lane, Leeds", is_same_client)
     expect made.text_at("parts.0.text")
       == if is_same_client { "Write to [price] Pound Lane, Leeds" } else { "Write to 9 Elm Street" }
     expect made.int_at("flags.size") == if is_same_client { 1 } else { 0 }

@@ -2,7 +2,10 @@
 import json
 import keys
 import server/scenarios { Reply, TestClient }
-import ./firm { admin, approve, hire, new_client, new_proposal, write_section }
+import ./firm {
+  ListedFlag, admin, affected, approve, clone_for, hire, new_client, new_proposal, path_of,
+  write_section,
+}
 import ./main { with_server }
 
 with scenarios
@@ -14,8 +17,6 @@ fn register_client(caller: TestClient, name: Str, aliases: [Str] = []) -> Reply 
 
 fn acme_bank() -> Int { new_client("Acme Bank", aliases: ["Acme"]) }
 
-fn affected(client: Int) -> Reply { admin().get("/clients/{client}/affected-drafts") }
-
 test "a consultant's alias doesn't get another client's name released" {
   with_server(() => {
     ann = hire("Ann Lee").calls
@@ -26,7 +27,7 @@ test "a consultant's alias doesn't get another client's name released" {
     _ = write_section(ann, path, "We advised Acme")
 
     expect firm.flags(ann, path) == ["client_name Acme"]
-    expect affected(acme).int_at("items.0.flags.0.client_id") == acme
+    expect affected(acme).items[0].flags[0].client_id == acme
     expect approve(admin(), path).status() == 409
     expect hooli.status() == 201 and hooli.json_at("is_confirmed") == "false"
   })
@@ -38,8 +39,8 @@ test "a longer name hides a shorter one once a partner has confirmed it, and is 
     source = new_proposal(ann, acme_bank())
     _ = write_section(ann, source, "Acme is ready")
     logistics = register_client(ann, "Acme Logistics").int_at("id")
-    made = ann.post("{source}/clone", json.object().put("client_id", logistics).finish())
-    (path, client) = ("/proposals/{made.int_at("id")}", "/clients/{logistics}")
+    made = clone_for(ann, source, logistics)
+    (path, client) = (path_of(made), "/clients/{logistics}")
     expect made.text_at("parts.0.text") == "Acme Logistics is ready"
     expect firm.flags(ann, path) == ["client_name Acme"]
 
@@ -82,8 +83,7 @@ test "swaps and blanks don't depend on whether a name is confirmed" {
     ann = hire("Ann Lee").calls
     source = new_proposal(ann, acme_bank(), "Acme 360 and Acme, at 950 (GBP)")
     _ = register_client(each(ann, admin()), "Acme 360")
-    body = json.object().put("client_id", new_client("Globex")).finish()
-    expect ann.post("{source}/clone", body).text_at("title")
+    expect clone_for(ann, source, new_client("Globex")).text_at("title")
       == "Acme 360 and Globex, at [price] (GBP)"
   })
 }
@@ -124,9 +124,8 @@ fn written(line: [(Noun, Gap)], gap: Gap? = none) -> Text {
 }
 
 // Returns what's flagged of each of a client's affected drafts.
-fn listed_flags(client: Int) -> List<Text> {
-  page = affected(client)
-  List.filled_by(page.int_at("items.size"), at => page.json_at("items.{at}.flags"))
+fn listed_flags(client: Int) -> List<List<ListedFlag>> {
+  affected(client).items.map(draft => draft.flags)
 }
 
 test "nothing that a consultant registers changes what's flagged for another client" (

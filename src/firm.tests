@@ -1,8 +1,10 @@
-// Steps that the scenes share.
-import json
+// Steps that the scenes share. A scene is a test that runs the server.
+import json { Json }
 import keys { FakeKeys }
 import server/scenarios { Reply, TestClient, as_user }
 import ./details { Detail }
+
+// ## Staff
 
 const admin_token: Str = "the admin's token for tests"
 
@@ -28,6 +30,8 @@ pub fn hire(name: Str, role: Str = "consultant", biography: Str = "") -> Employe
 pub fn dismiss(person: Employee) {
   expect admin().patch("/staff/{person.id}", `{"has_left": true}`).status() == 200
 }
+
+// ## Clients and case studies
 
 pub fn new_client(name: Str, reuse: Str = "none", aliases: [Str] = []) -> Int {
   body = json.object().put("name", name).put("aliases", aliases).finish()
@@ -92,16 +96,29 @@ pub fn new_study(client: Int, named: Str, anonymous: Str? = none) -> Int {
   admin().post("/case-studies", body.finish()).int_at("id")
 }
 
+// ## Writing a proposal
+
 // Returns the new proposal's path.
 pub fn new_proposal(author: TestClient, client: Int, title: Str = "A proposal") -> Text {
   body = json.object().put("client_id", client).put("title", title).finish()
-  "/proposals/{author.post("/proposals", body).int_at("id")}"
+  path_of(author.post("/proposals", body))
 }
 
 // Returns the new part's id.
-pub fn write_section(author: TestClient, proposal: Str, text: Str) -> Int {
-  body = json.object().put("heading", "Approach").put("text", text).finish()
-  author.post("{proposal}/sections", body).int_at("id")
+pub fn write_section(
+  author: TestClient,
+  proposal: Str,
+  text: Str,
+  heading: Str = "Offer",
+  price: Int? = none,
+  is_standard: Bool = false,
+) -> Int {
+  var body = json.object().put("heading", heading).put("text", text)
+  if price is some(amount) { body = body.put("price", amount) }
+  if is_standard { body = body.put("is_standard", true) }
+  added = author.post("{proposal}/sections", body.finish())
+  expect added.status() == 201
+  added.int_at("id")
 }
 
 pub fn include_biography(author: TestClient, proposal: Str, person: Employee) -> Reply {
@@ -113,18 +130,52 @@ pub fn include_study(author: TestClient, proposal: Str, study: Int) -> Reply {
 }
 
 // Returns the path of a new proposal with one section.
-pub fn bid(client: Int, text: Str, price: Int? = none) -> Text {
-  path = new_proposal(admin(), client, "Bid")
-  var body = json.object().put("heading", "Offer").put("text", text)
-  if price is some(amount) { body = body.put("price", amount) }
-  expect admin().post("{path}/sections", body.finish()).status() == 201
+pub fn bid(
+  client: Int,
+  text: Str,
+  price: Int? = none,
+  is_standard: Bool = false,
+  title: Str = "Bid",
+) -> Text {
+  path = new_proposal(admin(), client, title)
+  _ = write_section(admin(), path, text, price: price, is_standard: is_standard)
   path
 }
 
+pub fn clone_for(author: TestClient, source: Str, client: Int) -> Reply {
+  author.post("{source}/clone", json.object().put("client_id", client).finish())
+}
+
 // Returns the clone's path.
-pub fn cloned(source: Str, client: Int) -> Text {
-  made = admin().post("{source}/clone", json.object().put("client_id", client).finish())
-  "/proposals/{made.int_at("id")}"
+pub fn cloned(source: Str, client: Int) -> Text { path_of(clone_for(admin(), source, client)) }
+
+// Releases the proposal as it is now.
+pub fn approve(partner: TestClient, proposal: Str) -> Reply {
+  approve_revision(partner, proposal, partner.get(proposal).int_at("revision"))
+}
+
+pub fn approve_accepting(proposal: Str, accept: [Str]) -> Reply {
+  body =
+    json.object().put("revision", admin().get(proposal).int_at("revision")).put("accept", accept)
+  admin().post("{proposal}/release", body.finish())
+}
+
+pub fn approve_revision(partner: TestClient, proposal: Str, revision: Int) -> Reply {
+  partner.post("{proposal}/release", json.object().put("revision", revision).finish())
+}
+
+// ## Reading a proposal
+
+pub fn path_of(proposal: Reply) -> Text { "/proposals/{proposal.int_at("id")}" }
+
+// Returns the path of a proposal's first part.
+pub fn first_part(proposal: Str) -> Text {
+  "{proposal}/parts/{admin().get(proposal).int_at("parts.0.id")}"
+}
+
+// Returns one field of each item in a reply's list.
+pub fn column(reply: Reply, list: Str, field: Str) -> List<Text> {
+  List.filled_by(reply.int_at("{list}.size"), at => reply.text_at("{list}.{at}.{field}"))
 }
 
 pub fn text_of(proposal: Str) -> Text { admin().get(proposal).text_at("parts.0.text") }
@@ -141,17 +192,28 @@ pub fn flags(reader: TestClient, proposal: Str) -> List<Text> {
   })
 }
 
-// Releases the proposal as it is now.
-pub fn approve(partner: TestClient, proposal: Str) -> Reply {
-  approve_revision(partner, proposal, partner.get(proposal).int_at("revision"))
+// ## Affected drafts
+
+pub data ListedFlag is Json { problem: Text, part_id: Int?, found: Text, client_id: Int }
+pub data ListedDraft is Json { id: Int, title: Text, flags: List<ListedFlag>, is_unchecked: Bool }
+pub data DraftPage is Json { items: List<ListedDraft>, next: Int? }
+
+pub fn DraftPage.paths(self) -> List<Text> { @items.map(draft => "/proposals/{draft.id}") }
+
+pub fn DraftPage.titles(self) -> List<Text> { @items.map(draft => draft.title) }
+
+// Returns one page of the drafts that a client's permission affects.
+pub fn affected(client: Int, query: Str = "") -> DraftPage {
+  json.decode<DraftPage>(admin().get("/clients/{client}/affected-drafts{query}").body)
 }
 
-pub fn approve_accepting(proposal: Str, accept: [Str]) -> Reply {
-  body =
-    json.object().put("revision", admin().get(proposal).int_at("revision")).put("accept", accept)
-  admin().post("{proposal}/release", body.finish())
-}
+// Follows `next` through pages that each read `limit` drafts, and returns them as one.
+pub fn all_affected(client: Int, limit: Int) -> DraftPage {
+  var all = DraftPage { items: [], next: 0 }
+  while all.next is some(after) {
+    page = affected(client, "?limit={limit}&after={after}")
+    all = DraftPage { items: all.items + page.items, next: page.next }
+  }
 
-pub fn approve_revision(partner: TestClient, proposal: Str, revision: Int) -> Reply {
-  partner.post("{proposal}/release", json.object().put("revision", revision).finish())
+  all
 }

@@ -4,7 +4,8 @@ import tasks
 import server/scenarios
 import ./clients { Client }
 import ./firm {
-  admin, approve, approve_accepting, bid, cloned, flags, hire, pairs, set_details, three_clients,
+  admin, affected, approve, approve_accepting, bid, cloned, flags, hire, pairs, set_details,
+  three_clients,
 }
 import ./main { with_server }
 import ./samples
@@ -14,16 +15,12 @@ with Keys, KeyChecks = firm.test_keys()
 
 // Gives a proposal's first section this text, and returns the proposal's path.
 fn edited(path: Str, text: Str) -> Text {
-  part = "{path}/parts/{admin().get(path).int_at("parts.0.id")}"
-  expect admin().patch(part, json.object().put("text", text).finish()).status() == 200
+  expect admin().patch(firm.first_part(path), json.object().put("text", text).finish()).status()
+    == 200
   path
 }
 
 fn flagged_client(path: Str) -> Int { admin().get("{path}/flags").int_at("flags.0.client_id") }
-
-fn affected_count(client: Int) -> Int {
-  admin().get("/clients/{client}/affected-drafts").int_at("items.size")
-}
 
 test "a detail blocks the release however many clones lie between, unless it's back with its client" {
   with_server(() => {
@@ -37,7 +34,7 @@ test "a detail blocks the release however many clones lie between, unless it's b
     expect firm.earlier_clients(third) == [northwind, harbour]
     expect firm.text_of(third) == "Ask derek hale"
     expect flags(admin(), third) == ["leftover_detail derek hale"]
-    expect flagged_client(third) == northwind and affected_count(northwind) == 0
+    expect flagged_client(third) == northwind and affected(northwind).items.is_empty()
     expect approve(admin(), third).status() == 409
 
     back = cloned(third, northwind)
@@ -75,7 +72,7 @@ test "a client's own details excuse another's once it's confirmed, and never hid
     expect flags(admin(), path).is_empty()
 
     expect flags(admin(), edited(path, "We advised Globex")) == ["client_name Globex"]
-    expect flagged_client(path) == globex and affected_count(globex) == 1
+    expect flagged_client(path) == globex and affected(globex).paths() == [path]
     expect approve(admin(), path).status() == 409
 
     set_details(hooli, [])

@@ -1,74 +1,29 @@
 // Scenes in which a piece of a text only looks like a name, a detail or a price's scale.
 import keys
 import server/scenarios
-import ./firm { admin, approve, bid, cloned, flags, new_client, text_of }
+import ./companies { Company, cloned_from, draft, register_companies }
+import ./firm { admin, affected, approve, bid, cloned, flags, text_of }
 import ./main { with_server }
 
 with scenarios
 with Keys, KeyChecks = firm.test_keys()
-
-table Company | title: Str {
-  oscorp      | "Oscorp"
-  harbour     | "Harbour"
-  haven       | "Haven"
-  t_mobile    | "T-Mobile"
-  d_link      | "D-Link"
-  ford        | "Ford"
-  three_m     | "3M"
-  m_and_s     | "M&S"
-  h_and_s     | "H&S"
-  b_and_s     | "B&S"
-}
-
-fn Company.id(self) -> Int { Int(self) + 1 }
-
-fn register_companies() {
-  for company in Company.all { expect new_client(company.title) == company.id() }
-  firm.set_details(Company.oscorp.id(), [
-    "first name: Don", "sponsor: Neil", "headcount: 400", "discount: 15%",
-  ])
-  firm.set_details(Company.harbour.id(), [
-    "first name: Tom", "sponsor: Ann", "headcount: 75", "discount: 10%",
-  ])
-}
-
-// Clones a bid with one section for Harbour, and returns the clone's path.
-fn cloned_from(
-  previous: Company,
-  text: Str,
-  price: Int? = none,
-  is_standard: Bool = false,
-) -> Text {
-  source = bid(previous.id(), text, price)
-  if is_standard {
-    part = "{source}/parts/{admin().get(source).int_at("parts.0.id")}"
-    expect admin().patch(part, `{"is_standard": true}`).status() == 200
-  }
-
-  cloned(source, Company.harbour.id())
-}
-
-// Returns the path of a new draft for Harbour.
-fn draft(text: Str) -> Text { bid(Company.harbour.id(), text) }
-
-fn affected(company: Company) -> List<Text> {
-  page = admin().get("/clients/{company.id()}/affected-drafts")
-  List.filled_by(page.int_at("items.size"), at => "/proposals/{page.int_at("items.{at}.id")}")
-}
 
 // ## Longer numbers
 
 test "a detail inside a longer number is flagged, and isn't swapped" {
   with_server(() => {
     register_companies()
-    path =
-      cloned_from(:oscorp, "Your 400 staff serve 1,400 shops, 400,000 customers and 400k users.")
+    path = cloned_from(
+      :oscorp,
+      :harbour,
+      "Your 400 staff serve 1,400 shops, 400,000 customers and 400k users.",
+    )
     expect text_of(path) == "Your 75 staff serve 1,400 shops, 400,000 customers and 400k users."
     expect flags(admin(), path) == ["leftover_detail 400"]
     expect approve(admin(), path).status() == 409
     expect firm.approve_accepting(path, ["400"]).status() == 200
 
-    apart = cloned_from(:oscorp, "You have 400. We have 20.")
+    apart = cloned_from(:oscorp, :harbour, "You have 400. We have 20.")
     expect text_of(apart) == "You have 75. We have 20." and flags(admin(), apart).is_empty()
   })
 }
@@ -76,7 +31,7 @@ test "a detail inside a longer number is flagged, and isn't swapped" {
 test "so is one without its final percent sign" {
   with_server(() => {
     register_companies()
-    path = cloned_from(:oscorp, "A 15% discount, if you sign by 15 March.")
+    path = cloned_from(:oscorp, :harbour, "A 15% discount, if you sign by 15 March.")
     expect text_of(path) == "A 10% discount, if you sign by 15 March."
     expect flags(admin(), path) == ["leftover_detail 15"]
   })
@@ -86,11 +41,11 @@ test "a name inside a longer number is blanked with it if that's a price, and is
   with_server(() => {
     register_companies()
     fee = "Total fee 1.3M for 3M"
-    expect text_of(cloned_from(:three_m, fee, 1000)) == "Total fee [price] for Harbour"
-    expect text_of(cloned_from(:three_m, fee, 1000, is_standard: true))
+    expect text_of(cloned_from(:three_m, :harbour, fee, 1000)) == "Total fee [price] for Harbour"
+    expect text_of(cloned_from(:three_m, :harbour, fee, 1000, is_standard: true))
       == "Total fee [price] for 3M"
 
-    path = cloned_from(:three_m, "We reach 1.3M users")
+    path = cloned_from(:three_m, :harbour, "We reach 1.3M users")
     expect text_of(path) == "We reach 1.3M users" and flags(admin(), path) == ["client_name 3M"]
   })
 }
@@ -102,13 +57,13 @@ test "half of a contraction is neither swapped nor flagged" {
     register_companies()
     for mark in ["'", "’"] {
       letter = "Dear Don, DON'T WAIT. Don't worry, Don's team is ready.".replace("'", mark)
-      path = cloned_from(:oscorp, letter)
+      path = cloned_from(:oscorp, :harbour, letter)
       expect text_of(path)
         == "Dear Tom, DON'T WAIT. Don't worry, Tom's team is ready.".replace("'", mark)
       expect flags(admin(), path).is_empty()
     }
 
-    portal = cloned_from(:t_mobile, "Why T-Mobile's Portal Isn't Mobile Ready")
+    portal = cloned_from(:t_mobile, :harbour, "Why T-Mobile's Portal Isn't Mobile Ready")
     expect text_of(portal) == "Why Harbour's Portal Isn't Mobile Ready"
     expect flags(admin(), portal).is_empty()
   })
@@ -117,7 +72,7 @@ test "half of a contraction is neither swapped nor flagged" {
 test "any other name after a letter and an apostrophe is flagged, and isn't swapped" {
   with_server(() => {
     register_companies()
-    path = cloned_from(:oscorp, "Neil met Pat O'Neil.")
+    path = cloned_from(:oscorp, :harbour, "Neil met Pat O'Neil.")
     expect text_of(path) == "Ann met Pat O'Neil."
       and flags(admin(), path) == ["leftover_detail Neil"]
   })
@@ -126,13 +81,13 @@ test "any other name after a letter and an apostrophe is flagged, and isn't swap
 test "a contraction blocks no release, and a name beside an apostrophe still does" {
   with_server(() => {
     register_companies()
-    clean = draft("We haven't seen why it isn't mobile-friendly. We'd link the sites.")
+    clean = draft(:harbour, "We haven't seen why it isn't mobile-friendly. We'd link the sites.")
     named = ["Haven's staff", "Haven'll sign", "the 'Haven' bid", "l'offre d'Haven"].map(
-      text => draft(text)
+      text => draft(:harbour, text)
     )
     expect flags(admin(), clean).is_empty()
     for company in Company.all {
-      expect affected(company) == if company == :haven { named } else { [] }
+      expect affected(company.id()).paths() == if company == :haven { named } else { [] }
     }
 
     expect approve(admin(), clean).status() == 200
@@ -170,13 +125,14 @@ test "a price's blank leaves the next word's first letter" {
   with_server(() => {
     register_companies()
     for is_standard in [false, true] {
-      expect text_of(cloned_from(:oscorp, "A £40,000 M&A review.", is_standard: is_standard))
-        == "A £[price] M&A review."
+      expect text_of(
+        cloned_from(:oscorp, :harbour, "A £40,000 M&A review.", is_standard: is_standard)
+      ) == "A £[price] M&A review."
     }
 
-    expect text_of(cloned_from(:oscorp, "Day rates: £900 K. Patel, £800 M. Jones"))
+    expect text_of(cloned_from(:oscorp, :harbour, "Day rates: £900 K. Patel, £800 M. Jones"))
       == "Day rates: £[price] K. Patel, £[price] M. Jones"
-    expect text_of(cloned_from(:m_and_s, "We will run the £2m M&S programme."))
+    expect text_of(cloned_from(:m_and_s, :harbour, "We will run the £2m M&S programme."))
       == "We will run the £[price] Harbour programme."
   })
 }
@@ -184,11 +140,12 @@ test "a price's blank leaves the next word's first letter" {
 test "a capital that's left is still a scale, unless an ampersand and a letter follow it" {
   with_server(() => {
     register_companies()
-    expect text_of(cloned_from(:oscorp, "Pay £5 M, £40 k, £7M or 48 K EUR."))
+    expect text_of(cloned_from(:oscorp, :harbour, "Pay £5 M, £40 k, £7M or 48 K EUR."))
       == "Pay £[price] M, £[price], £[price] or [price] EUR."
-    expect text_of(cloned_from(:oscorp, "About 48 K a year", 1000)) == "About [price] K a year"
+    expect text_of(cloned_from(:oscorp, :harbour, "About 48 K a year", 1000))
+      == "About [price] K a year"
 
-    deals = cloned_from(:oscorp, "We have advised on 12 M&A deals.", 1000)
+    deals = cloned_from(:oscorp, :harbour, "We have advised on 12 M&A deals.", 1000)
     expect text_of(deals) == "We have advised on 12 M&A deals." and flags(admin(), deals).is_empty()
   })
 }
@@ -198,14 +155,14 @@ test "a capital that's left is still a scale, unless an ampersand and a letter f
 test "initials aren't found in an ordinary word" {
   with_server(() => {
     register_companies()
-    path = cloned_from(:h_and_s, "Hands-on training for H&S.")
+    path = cloned_from(:h_and_s, :harbour, "Hands-on training for H&S.")
     expect text_of(path) == "Hands-on training for Harbour." and flags(admin(), path).is_empty()
 
-    clean = draft("We will review salary bands.")
+    clean = draft(:harbour, "We will review salary bands.")
     expect flags(admin(), clean).is_empty() and approve(admin(), clean).status() == 200
 
     for text in ["B & S", "B and S", "BandS", "BANDS"] {
-      named = draft(text)
+      named = draft(:harbour, text)
       expect flags(admin(), named) == ["client_name {text}"]
       expect admin().get("{named}/flags").int_at("flags.0.client_id") == Company.b_and_s.id()
     }

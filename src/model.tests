@@ -166,7 +166,7 @@ fn Model.act(edit self, action: Action) {
       edit listing = @sponsors[Int(company)]
       if is_set { listing = :current } else if listing == :current { listing = :former }
     }
-    :clone(pick, reader) => @bids.push(@cloned(@bids[pick % @bids.size], reader))
+    :clone(pick, reader) => @bids.push(@clone_of(@bids[pick % @bids.size], reader))
     :change(pick, change) => {
       at = pick % @bids.size
       var bid = Bid { ..@bids[at], revision: @bids[at].revision + 1 }
@@ -195,8 +195,8 @@ fn Model.act(edit self, action: Action) {
   }
 }
 
-fn Model.cloned(self, source: Bid, reader: Company) -> Bid {
-  made = admin().post("{source.path()}/clone", json.object().put("client_id", reader.id).finish())
+fn Model.clone_of(self, source: Bid, reader: Company) -> Bid {
+  made = firm.clone_for(admin(), source.path(), reader.id)
   var pieces = source.pieces.filter_map(piece => @carried(piece, source.reader, reader))
   for at, edit piece in pieces { piece.id = made.int_at("parts.{at}.id") }
   var earlier = copy source.earlier
@@ -330,17 +330,7 @@ fn Model.compare(self) {
 
   for company in Company.all {
     due = @bids.filter(bid => not bid.is_released and @affects(company, bid))
-    expect affected(company) == due.map(bid => bid.id)
-  }
-}
-
-fn affected(company: Company) -> List<Int> {
-  var ids = List<Int>(), after = 0
-  loop {
-    page = admin().get("/clients/{company.id}/affected-drafts?limit=2&after={after}")
-    for at in 0..page.int_at("items.size") { ids.push(page.int_at("items.{at}.id")) }
-    if not page.body.contains(`"next"`) { return ids }
-    after = page.int_at("next")
+    expect firm.all_affected(company.id, limit: 2).paths() == due.map(bid => bid.path())
   }
 }
 

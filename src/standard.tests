@@ -3,19 +3,13 @@ import json
 import keys
 import server/scenarios
 import ./firm {
-  admin, approve, cloned, flags, text_of, hire, include_biography, include_study, new_client,
-  new_proposal,
+  admin, approve, bid, cloned, flags, hire, include_biography, include_study, new_client,
+  new_proposal, text_of, write_section,
 }
 import ./main { with_server }
 
 with scenarios
 with Keys, KeyChecks = firm.test_keys()
-
-// Returns the new part's path.
-fn add_standard(proposal: Str, text: Str, heading: Str = "About us") -> Text {
-  body = json.object().put("heading", heading).put("text", text).put("is_standard", true)
-  "{proposal}/parts/{admin().post("{proposal}/sections", body.finish()).int_at("id")}"
-}
 
 // Returns whether each part is standard.
 fn marks(proposal: Str) -> List<Bool> {
@@ -31,8 +25,8 @@ fn marks(proposal: Str) -> List<Bool> {
 test "a section is standard if it's added or patched as one, and stays so when its text changes" {
   with_server(() => {
     path = new_proposal(admin(), new_client("Acme"))
-    first = add_standard(path, "One")
-    second = "{path}/parts/{firm.write_section(admin(), path, "Two")}"
+    first = "{path}/parts/{write_section(admin(), path, "One", is_standard: true)}"
+    second = "{path}/parts/{write_section(admin(), path, "Two")}"
     expect marks(path) == [true, false]
 
     expect admin().patch(first, `{"text": "New"}`).json_at("is_standard") == "true"
@@ -66,7 +60,7 @@ test "a biography or a case study can't be made standard" {
 test "marking is an edit, so it's for editors, and for drafts" {
   with_server(() => {
     path = new_proposal(admin(), new_client("Acme"))
-    part = "{path}/parts/{firm.write_section(admin(), path, "Text")}"
+    part = "{path}/parts/{write_section(admin(), path, "Text")}"
     expect hire("Ann Lee").calls.patch(part, `{"is_standard": true}`).status() == 403
     expect approve(admin(), path).status() == 200
     expect admin().patch(part, `{"is_standard": true}`).status() == 409
@@ -95,7 +89,7 @@ test "a part that was already stored isn't standard, even if it's released" {
 // ## Cloning
 
 // Returns Northwind, which allows named reuse, Harbour and Globex.
-fn three_clients() -> (Int, Int, Int) {
+fn clients_with_named_reuse() -> (Int, Int, Int) {
   (northwind, harbour) = (new_client("Northwind", "named"), new_client("Harbour"))
   expect admin().patch("/clients/{northwind}", `{"contact": "Priya Raman"}`).status() == 200
   expect admin().patch("/clients/{harbour}", `{"contact": "Tom Okafor"}`).status() == 200
@@ -104,18 +98,13 @@ fn three_clients() -> (Int, Int, Int) {
   (northwind, harbour, new_client("Globex"))
 }
 
-// Returns the paths of a new proposal and of its one section, which is standard.
-fn standard_bid(client: Int, text: Str) -> (Text, Text) {
-  path = new_proposal(admin(), client, "Bid")
-  (path, add_standard(path, text))
-}
-
 test "a standard section keeps its wording and its place, in a clone and in that clone's clone" {
   with_server(() => {
-    (northwind, harbour, globex) = three_clients()
+    (northwind, harbour, globex) = clients_with_named_reuse()
     source = new_proposal(admin(), northwind, "Bid for Northwind")
-    _ = add_standard(source, "Our clients include Northwind.", "Why Northwind chose us")
-    _ = firm.write_section(admin(), source, "Northwind gets Falcon.")
+    about_us = "Our clients include Northwind."
+    _ = write_section(admin(), source, about_us, "Why Northwind chose us", is_standard: true)
+    _ = write_section(admin(), source, "Northwind gets Falcon.")
     before = admin().get(source).body
 
     first = cloned(source, harbour)
@@ -145,8 +134,9 @@ test "a standard section keeps its wording and its place, in a clone and in that
 
 test "an earlier client's details in a standard section block the release until they're accepted" {
   with_server(() => {
-    (northwind, harbour, _) = three_clients()
-    path = cloned(standard_bid(northwind, "Derek Hale praised our Falcon method.").0, harbour)
+    (northwind, harbour, _) = clients_with_named_reuse()
+    path =
+      cloned(bid(northwind, "Derek Hale praised our Falcon method.", is_standard: true), harbour)
     expect text_of(path) == "Derek Hale praised our Falcon method."
     expect flags(admin(), path) == ["leftover_detail Derek Hale", "leftover_detail Falcon"]
     for at in 0..2 {
@@ -160,17 +150,16 @@ test "an earlier client's details in a standard section block the release until 
 
 test "a withdrawal reaches a name in a standard section, which is still cloned as it is" {
   with_server(() => {
-    (northwind, harbour, _) = three_clients()
-    (source, _) = standard_bid(northwind, "Our clients include Northwind.")
+    (northwind, harbour, _) = clients_with_named_reuse()
+    source = bid(northwind, "Our clients include Northwind.", is_standard: true)
     earlier = cloned(source, harbour)
     firm.set_reuse(northwind, "none")
     later = cloned(source, harbour)
 
-    affected = admin().get("/clients/{northwind}/affected-drafts")
-    for at, path in [earlier, later] {
+    expect firm.affected(northwind).paths() == [earlier, later]
+    for path in [earlier, later] {
       expect text_of(path) == "Our clients include Northwind."
       expect flags(admin(), path) == ["client_name Northwind"]
-      expect "/proposals/{affected.int_at("items.{at}.id")}" == path
       expect approve(admin(), path).status() == 409
     }
   })
@@ -178,8 +167,9 @@ test "a withdrawal reaches a name in a standard section, which is still cloned a
 
 test "a blank in a standard section isn't filled in, until the section stops being standard" {
   with_server(() => {
-    (northwind, harbour, _) = three_clients()
-    (source, part) = standard_bid(northwind, "Ask [client contact]")
+    (northwind, harbour, _) = clients_with_named_reuse()
+    source = bid(northwind, "Ask [client contact]", is_standard: true)
+    part = firm.first_part(source)
     earlier = [harbour, northwind].map(client => cloned(source, client))
 
     revision = admin().get(source).int_at("revision")
@@ -199,21 +189,20 @@ test "a blank in a standard section isn't filled in, until the section stops bei
 
 test "a standard section's prices stay behind, and so does one that's confidential" {
   with_server(() => {
-    (northwind, harbour, _) = three_clients()
-    source = new_proposal(admin(), northwind)
-    _ = add_standard(source, "Northwind paid £5,000 in 2026.")
+    (northwind, harbour, _) = clients_with_named_reuse()
+    source = bid(northwind, "Northwind paid £5,000 in 2026.", is_standard: true)
     for patch in [`{"price": 9500}`, `{"is_confidential": true}`] {
-      expect admin().patch(add_standard(source, "Falcon is 950 a day."), patch).status() == 200
+      id = write_section(admin(), source, "Falcon is 950 a day.", is_standard: true)
+      expect admin().patch("{source}/parts/{id}", patch).status() == 200
     }
 
-    body = json.object().put("client_id", each(harbour, northwind)).finish()
-    made = admin().post("{source}/clone", body)
+    made = firm.clone_for(admin(), source, each(harbour, northwind))
     expect [0, 1].map(at => made.text_at("parts.{at}.text"))
       == ["Northwind paid £[price] in 2026.", "Falcon is [price] a day."]
     expect [0, 1].map(at => made.text_at("changes.{at}.change"))
       == ["price_removed", "dropped_as_confidential"]
 
-    path = "/proposals/{made.int_at("id")}"
+    path = firm.path_of(made)
     expect marks(path) == [true, true] and not admin().get(path).body.contains("950")
     expect firm.approve_accepting(path, ["Falcon"]).status() == 409
   })
@@ -221,9 +210,9 @@ test "a standard section's prices stay behind, and so does one that's confidenti
 
 test "an address in a standard section isn't swapped, so it loses what reads as an amount" {
   with_server(() => {
-    (northwind, harbour, _) = three_clients()
+    (northwind, harbour, _) = clients_with_named_reuse()
     expect admin().patch("/clients/{northwind}", `{"address": "Mill Road 140"}`).status() == 200
-    (source, _) = standard_bid(northwind, "At Mill Road 140, or Mill Road 140 EUR")
+    source = bid(northwind, "At Mill Road 140, or Mill Road 140 EUR", is_standard: true)
     path = cloned(source, harbour)
     expect text_of(path) == "At Mill Road 140, or Mill Road [price] EUR"
     expect flags(admin(), path) == ["blank [price]", "leftover_detail Mill Road 140"]

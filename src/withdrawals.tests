@@ -1,21 +1,15 @@
 import keys
 import tasks
-import server/scenarios { Reply }
+import server/scenarios
 import server/test_db
 import ./firm {
-  admin, approve, approve_revision, hire, include_study, new_client, new_proposal, new_study,
-  set_reuse, write_section,
+  admin, affected, all_affected, approve, approve_revision, hire, include_study, new_client,
+  new_proposal, new_study, set_reuse, write_section,
 }
 import ./main { with_server }
 
 with scenarios
 with Keys, KeyChecks = firm.test_keys()
-
-fn titles(page: Reply) -> List<Text> {
-  List.filled_by(page.int_at("items.size"), at => page.text_at("items.{at}.title"))
-}
-
-fn affected(client: Int) -> List<Text> { titles(admin().get("/clients/{client}/affected-drafts")) }
 
 test "each withdrawal lists just the drafts that it affects" {
   with_server(() => {
@@ -31,13 +25,14 @@ test "each withdrawal lists just the drafts that it affects" {
     _ = include_study(ann, new_proposal(ann, acme, "Acme's own"), study)
     _ = (new_client("Initech"), new_proposal(ann, globex, "Initech is someone else"))
     expect approve(admin(), new_proposal(ann, globex, "Acme, released")).status() == 200
-    expect affected(acme).is_empty()
+    expect affected(acme).items.is_empty()
 
     set_reuse(acme, "anonymous")
-    expect affected(acme) == ["named study", "alias", "Acme in the title"]
+    expect affected(acme).titles() == ["named study", "alias", "Acme in the title"]
 
     set_reuse(acme, "none")
-    expect affected(acme) == ["anonymous study", "named study", "alias", "Acme in the title"]
+    expect affected(acme).titles()
+      == ["anonymous study", "named study", "alias", "Acme in the title"]
     expect ann.get("/clients/{acme}/affected-drafts").status() == 403
     expect admin().get("/clients/99/affected-drafts").status() == 404
   })
@@ -50,16 +45,8 @@ test "following `next` skips no draft" {
       _ = new_proposal(admin(), globex, title)
     }
 
-    var found = List<Text>(), after = 0
-    limit = each(1, 2, 4, 6)
-    loop {
-      page = admin().get("/clients/{acme}/affected-drafts?limit={limit}&after={after}")
-      found.append(titles(page))
-      if not page.body.contains(`"next"`) { break }
-      after = page.int_at("next")
-    }
-
-    expect found == ["Acme 1", "Acme 2", "Acme 3", "Acme 4"]
+    expect all_affected(acme, limit: each(1, 2, 4, 6)).titles()
+      == ["Acme 1", "Acme 2", "Acme 3", "Acme 4"]
   })
 }
 
@@ -68,17 +55,17 @@ test "a page that runs out of time still reads a draft, and says where to go on"
     (acme, globex) = (new_client("Acme"), new_client("Globex"))
     for title in ["Clean", "Acme 1", "Acme 2"] { _ = new_proposal(admin(), globex, title) }
 
-    path = "/clients/{acme}/affected-drafts"
     (_, slow) = tasks.all(
       () => hold_parts(6s),
       () => {
         scenarios.wait(100ms)
-        admin().get(path)
+        affected(acme)
       },
     )
 
-    expect titles(slow).is_empty()
-    expect titles(admin().get("{path}?after={slow.int_at("next")}")) == ["Acme 1", "Acme 2"]
+    expect slow.items.is_empty()
+    next = slow.next else panic("a page that stops early has a `next`")
+    expect affected(acme, "?after={next}").titles() == ["Acme 1", "Acme 2"]
   })
 }
 
@@ -90,11 +77,10 @@ test "a draft that's too costly to check is listed as unchecked, and the list go
     _ = write_section(admin(), new_proposal(admin(), globex, "Costly"), "a ".repeat(5_000))
     _ = (new_proposal(admin(), globex, "Clean"), new_proposal(admin(), globex, "Like Acme"))
 
-    page = admin().get("/clients/{acme}/affected-drafts")
-    expect titles(page) == ["Costly", "Like Acme"]
-    expect page.json_at("items.0.is_unchecked") == "true" and page.json_at("items.0.flags") == "[]"
-    expect page.json_at("items.1.is_unchecked") == "false"
-    expect page.text_at("items.1.flags.0.found") == "Acme"
+    page = affected(acme)
+    expect page.titles() == ["Costly", "Like Acme"]
+    expect page.items[0].is_unchecked and page.items[0].flags.is_empty()
+    expect not page.items[1].is_unchecked and page.items[1].flags[0].found == "Acme"
   })
 }
 
@@ -116,7 +102,7 @@ test "a draft that was listed as affected isn't released by a request that was u
       else => {
         scenarios.wait(500ms)
         set_reuse(acme, "none")
-        not affected(acme).is_empty()
+        not affected(acme).items.is_empty()
       }
     })
 
@@ -158,8 +144,7 @@ test "a page reads fewer drafts if they have very many earlier clients, and skip
         == 3
     }
 
-    path = "/clients/{acme}/affected-drafts"
-    expect admin().get(path).int_at("next") == 2
-    expect titles(admin().get("{path}?after=2")) == ["Acme"]
+    expect affected(acme).next == 2
+    expect affected(acme, "?after=2").titles() == ["Acme"]
   })
 }
