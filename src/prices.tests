@@ -1,3 +1,13 @@
+// Amounts that are beside a currency.
+import keys
+import server/scenarios
+import ./companies { cloned_from, register_companies }
+import ./firm { admin, flags, text_of }
+import ./main { with_server }
+
+with scenarios
+with Keys, KeyChecks = firm.test_keys()
+
 test "an amount beside a currency is blanked" {
   (written, blanked) = each(
     ("Our fee is $40,000.", "Our fee is $[price]."),
@@ -186,3 +196,32 @@ test "a blank takes a letter only if it's the number's scale, and couldn't begin
 }
 
 expect blank_out("£900 M K Patel, £5 M £6") == "£[price] M K Patel, £[price] £[price]"
+
+test "a price's blank leaves the next word's first letter" {
+  with_server(() => {
+    register_companies()
+    for is_standard in [false, true] {
+      expect text_of(
+        cloned_from(:oscorp, :harbour, "A £40,000 M&A review.", is_standard: is_standard)
+      ) == "A £[price] M&A review."
+    }
+
+    expect text_of(cloned_from(:oscorp, :harbour, "Day rates: £900 K. Patel, £800 M. Jones"))
+      == "Day rates: £[price] K. Patel, £[price] M. Jones"
+    expect text_of(cloned_from(:m_and_s, :harbour, "We will run the £2m M&S programme."))
+      == "We will run the £[price] Harbour programme."
+  })
+}
+
+test "a capital that's left is still a scale, unless an ampersand and a letter follow it" {
+  with_server(() => {
+    register_companies()
+    expect text_of(cloned_from(:oscorp, :harbour, "Pay £5 M, £40 k, £7M or 48 K EUR."))
+      == "Pay £[price] M, £[price], £[price] or [price] EUR."
+    expect text_of(cloned_from(:oscorp, :harbour, "About 48 K a year", 1000))
+      == "About [price] K a year"
+
+    deals = cloned_from(:oscorp, :harbour, "We have advised on 12 M&A deals.", 1000)
+    expect text_of(deals) == "We have advised on 12 M&A deals." and flags(admin(), deals).is_empty()
+  })
+}

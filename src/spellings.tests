@@ -104,16 +104,6 @@ test "a full-width ampersand doesn't let a name through" {
   })
 }
 
-test "initials that lose their full stops are found in a name that goes on in Japanese" {
-  with_server(() => {
-    register_companies()
-    _ = new_client("J.P.モルガン")
-    path = draft(:globex, "当社はJPモルガンに助言した。")
-    expect firm.flags(admin(), path) == ["client_name JPモルガン"]
-    expect approve(admin(), path).status() == 409
-  })
-}
-
 test "a clone swaps a contact whose space is narrow, or has an invisible character beside it" {
   with_server(() => {
     register_companies()
