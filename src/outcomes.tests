@@ -1,12 +1,14 @@
-// Registers some words as a name or a detail, clones a text that has them, and reviews the clone.
-// The tests that use this build their texts from pieces, which say what a clone has to do, so they
-// needn't read any prose.
-import ./clients { Profile }
+// Says what a clone for Globex makes of a text, and what's flagged in it, with no server. The tests
+// that use this build their texts from pieces that give the answer, so they needn't read any prose.
+import ./clients { Client, Profile }
 import ./content { Part }
 import ./details { Detail }
 import ./fields { Name, Price }
 import ./leftovers { Watch }
-import ./samples { carrier, client }
+import ./review { Flag }
+import ./samples { carrier, client, plain_carrier }
+
+// ## A section, and whether its clone is flagged
 
 // What the previous client has registered some words as, and what Globex has in their place.
 pub table Role | counterpart: Str {
@@ -52,4 +54,17 @@ pub fn clone_from(from: Profile, text: Str, price: Price? = none) -> Outcome {
   flags = directory.flags(globex.id, carried, [])
     + Watch([from], to, samples.staff_named([])).flags(directory.client_names, carried, [])
   Outcome { text: carried, is_flagged: flags.any(flag => flag.client_id is not none) }
+}
+
+// ## Just a title, or just its flags
+
+pub fn globex() -> Client { client(1, "Globex", contact: "Jo Roe", address: "9 Oak Way") }
+
+// Returns the flags of a text that's written for Globex.
+pub fn flags_in(text: Str, all: [Client], leaver: Str = "Nobody") -> List<Flag> {
+  samples.directory(all, [leaver]).flags(globex().id, text, [])
+}
+
+pub fn title_for_globex(text: Str, previous: Client, others: [Client] = []) -> Text {
+  plain_carrier(previous, globex(), others).carry_title(text)
 }

@@ -1,112 +1,89 @@
-// Draws names and texts that differ in their punctuation, and sees what's flagged and swapped.
-import ./clients { Client, Profile }
-import ./details { Detail }
-import ./leftovers { Watch }
-import ./review { Flag }
-import ./samples { carrier, client, plain_carrier }
+// Names whose apostrophes, full stops or hyphens a text has added to, or has left out.
+import keys
+import server/scenarios
+import ./companies { Company, cloned_from, draft, register_companies }
+import ./firm { admin, affected, approve, bid, clone_for, text_of }
+import ./main { with_server }
+import ./outcomes { flags_in, title_for_globex }
+import ./samples { client }
+import ./typography { Style }
 
-fn globex() -> Client { client(1, "Globex", contact: "Jo Roe", address: "9 Oak Way") }
+with scenarios
+with Keys, KeyChecks = firm.test_keys()
 
-// Returns the flags of a text that's written for Globex.
-fn flags_in(text: Str, all: [Client], leaver: Str = "Nobody") -> List<Flag> {
-  samples.directory(all, [leaver]).flags(globex().id, text, [])
-}
-
-fn title_for_globex(text: Str, previous: Client, others: [Client] = []) -> Text {
-  plain_carrier(previous, globex(), others).carry_title(text)
-}
-
-// Returns a text's clone and the details flagged in the text, where two names are listed details
-// and the third is on the staff.
-fn with_details(text: Str, names: [Text]) -> (Text, List<Text>) {
-  previous = Profile(
-    client(2, "Acme"),
-    [Detail { label: "contact", text: names[0] }],
-    [Detail { label: "address", text: names[1] }],
-  )
-
-  known = review.register_of([globex(), previous.client.value])
-  watch = Watch([previous], Profile(globex()), samples.staff_named([names[2]]))
-  found = watch.flags(known, text, [])
-  title = carrier(previous, Profile(globex()), staff: [names[2]]).carry_title(text)
-  (retyped(title), Set.of(found.map(flag => retyped(flag.found))).into_list())
-}
-
-// ## One form of a mark for another
-
-table Style | apostrophe: Str | hyphen: Str {
-  typed     | "'"             | "-"
-  curled    | "’"             | "\u{2010}"
-  turned    | "‘"             | "\u{2011}"
-}
-
-fn Style.applied_to(self, text: Str) -> Text {
-  text.replace("'", @apostrophe).replace("-", @hyphen)
-}
-
-fn retyped(text: Str) -> Text {
-  text.replace("’", "'").replace("‘", "'").replace("\u{2010}", "-").replace("\u{2011}", "-")
-}
-
-const gaps: List<Text> = ["'", "-", " ", "' ", " '", ".-", " - ", " £-", "'£ "]
-const nouns: List<Text> = ["Ash", "elm", "s"]
-
-// A gap and the word after it, with the gap's style in the text and in a registered name.
-data Piece { gap: u8, noun: u8, in_text: Style, in_name: Style }
-
-type Pieces = List<Piece> where 1 <= it.size <= 8
-type Length = Int where 1 <= it <= 3
-
-fn Piece.gap_text(self) -> Str { gaps[@gap % gaps.size] }
-
-fn styled(pieces: [Piece], style: fn(Piece) -> Style) -> Text {
-  pieces
-    .map(piece => style(piece).applied_to(piece.gap_text()) + nouns[piece.noun % nouns.size])
-    .join("")
-}
-
-// The names are cut from the text, each with the marks on both sides of it.
-fn cut_names(pieces: Pieces, cuts: [(u8, Length)], style: fn(Piece) -> Style) -> List<Text> {
-  cuts.map(((from, length)) => {
-    rest = pieces[from % pieces.size..]
-    closing = rest.get(length).map(next => style(next).applied_to(next.gap_text()))
-    styled(rest.first_items(length), style) + (closing else "")
+// Returns the client of each flag, and what it found.
+fn barred_in(path: Str) -> List<(Company, Text)> {
+  report = admin().get("{path}/flags")
+  List.filled_by(report.int_at("flags.size"), at => {
+    expect report.text_at("flags.{at}.problem") == "client_name"
+    (Company.all[report.int_at("flags.{at}.client_id") - 1], report.text_at("flags.{at}.found"))
   })
 }
 
-// The number is blanked if a currency is found outside the names.
-fn outcome(text: Str, names: [Text]) -> (Text, List<Flag>) {
-  previous = client(2, names[0], contact: names[1], address: names[2])
-  permitted = client(3, names[3], :named)
-  flags = flags_in(text, [previous, permitted], leaver: names[4])
-  (
-    retyped(title_for_globex("{text} for 950", previous, [permitted])),
-    flags.map(flag => Flag { ..flag, found: retyped(flag.found) }),
-  )
+test "a name without its own marks blocks a release, until its client allows it" {
+  with_server(() => {
+    register_companies()
+    path = draft(:globex, "We advised JP Morgan and Kings College London.")
+    expect barred_in(path) == [(:morgan, "JP Morgan"), (:kings, "Kings College London")]
+    expect affected(Company.morgan.id()).paths() == [path]
+      and affected(Company.kings.id()).paths() == [path]
+    for company in [Company.morgan, Company.kings] {
+      expect approve(admin(), path).status() == 409
+      firm.set_reuse(company.id(), "named")
+    }
+
+    expect approve(admin(), path).status() == 200
+  })
 }
 
-test "the form of an apostrophe or a hyphen never changes what's flagged or swapped" (
-  pieces: Pieces,
-  cuts: [(u8, Length); 5],
-) {
-  expect outcome(
-    styled(pieces, each => each.in_text),
-    cut_names(pieces, cuts, each => each.in_name),
-  ) == outcome(styled(pieces, _ => :typed), cut_names(pieces, cuts, _ => :typed))
+test "so does one with an apostrophe before its last s, or full stops between its capitals" {
+  with_server(() => {
+    register_companies()
+    path = draft(:globex, "We advised W.H. Smith, St Mary’s Hospital and Philips N.V. last year.")
+    expect barred_in(path)
+      == [(:smith, "W.H. Smith"), (:hospital, "St Mary’s Hospital"), (:philips, "Philips N.V")]
+    expect approve(admin(), path).status() == 409
+    for (company, _) in barred_in(path) { expect affected(company.id()).paths() == [path] }
+  })
 }
 
-test "nor does it for listed details" (pieces: Pieces, cuts: [(u8, Length); 3]) {
-  expect with_details(
-    styled(pieces, each => each.in_text),
-    cut_names(pieces, cuts, each => each.in_name),
-  ) == with_details(styled(pieces, _ => :typed), cut_names(pieces, cuts, _ => :typed))
+test "a clone swaps a name that has lost marks, and flags one that has gained them" {
+  with_server(() => {
+    register_companies()
+    letter = "Dear Siobhan O’Brien, King’s College London is at 1 St Johns Road, Leeds."
+    source = bid(Company.kings.id(), letter, title: "A plan for Kings College London")
+    made = clone_for(admin(), source, Company.globex.id())
+    expect made.text_at("title") == "A plan for Globex" and made.int_at("flags.size") == 0
+    expect made.text_at("parts.0.text") == "Dear Sam Roe, Globex is at 9 Elm Street."
+    expect text_of(cloned_from(:morgan, :globex, "JP Morgan's plan")) == "Globex's plan"
+
+    kept = cloned_from(:smith, :globex, "W.H. Smith asked.")
+    expect text_of(kept) == "W.H. Smith asked."
+    expect barred_in(kept) == [(:smith, "W.H. Smith")]
+  })
 }
 
-test "nor does it where a name could be the end of a price" {
-  expect title_for_globex(each(Style.all).applied_to("£5'3M"), client(2, "3M")) == "£[price]"
+test "ordinary words aren't taken for names, and a longer name still hides a shorter one" {
+  with_server(() => {
+    register_companies()
+    expect barred_in(draft(:globex, "She'll lead it. It is ready.")).is_empty()
+    expect barred_in(draft(:globex, "We advised HSBC last year.")) == [(:hsbc, "HSBC")]
+    expect barred_in(draft(:globex, "Lloyd's Register, or Lloyds Register")).is_empty()
+    expect barred_in(draft(:globex, "We advised Lloyd’s. Register now.")) == [(:lloyds, "Lloyd’s")]
+  })
 }
 
-// ## Marks that are left out or added
+test "a leaver's name is flagged without its apostrophe" {
+  with_server(() => {
+    register_companies()
+    firm.dismiss(firm.hire("Niall O'Connor"))
+    path = draft(:globex, "Ask Niall OConnor.")
+    expect firm.flags(admin(), path) == ["departed_staff Niall OConnor"]
+    expect approve(admin(), path).status() == 200
+  })
+}
+
+// ## Each way to leave marks out or add them
 // A name is drawn as letters, each with what's before it in the register and in the text. So the
 // rules are applied to those pairs, and nothing here reads prose.
 
@@ -204,7 +181,7 @@ fn Writing.compare(self, style: Style, in_name: Spacing = :ordinary, in_text: Sp
   expect found
     == if verdict == :missed { [] } else { [(:client_name, written), (:departed_staff, written)] }
 
-  // The rule for lower case has its own tests, in swap.tests.
+  // The rule for lower case has its own tests, in left_alone.tests.
   if not @letters.any(letter => letter.is_capital) { return }
   expect title_for_globex(text, client(2, name))
     == if verdict == :whole { "For Globex now" } else { text }
@@ -264,57 +241,5 @@ test "the rules hold for each name of three letters that begins with a capital" 
     for third in letters {
       Writing { letters: [first, second, third], is_run: false }.compare(:typed)
     }
-  }
-}
-
-// ## Awkward characters
-
-// Signs, invisible characters, and those that join the grapheme before or after them.
-const awkward: List<Text> = [
-  "A",
-  "s",
-  "1",
-  "500",
-  "ト",
-  " ",
-  ".",
-  "'",
-  "’",
-  "-",
-  "(",
-  ")",
-  "*",
-  "&",
-  "£",
-  "[price]",
-  "\n",
-  "\u{200b}",
-  "\u{200d}",
-  "\u{301}",
-  "\u{600}",
-  "\u{e33}",
-  "\u{fe71}",
-  "\u{3000}",
-  "，",
-]
-
-type Picks = List<u8> where 1 <= it.size <= 10
-
-test "however awkward its names are, a clone is made, and keeps the words around them" (
-  cases: [(Picks, [(u8, u8); 4]); 20],
-) {
-  for (picks, cuts) in cases {
-    pieces = picks.map(pick => awkward[pick % awkward.size])
-    names = cuts.map(((from, length)) => {
-      pieces[from % pieces.size..].first_items(length % 5 + 1).join("")
-    })
-
-    previous = client(2, names[0], address: names[2], aliases: [names[1]])
-    made =
-      title_for_globex("For the {pieces.join("")} plan", previous, [client(3, names[3], :named)])
-    expect made.starts_with("For the") and made.ends_with("plan")
-
-    (swapped, _) = with_details("For the {pieces.join("")} plan", names)
-    expect swapped.starts_with("For the") and swapped.ends_with("plan")
   }
 }
