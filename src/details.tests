@@ -1,3 +1,12 @@
+// The blanks that a clone leaves, which block a release until they're filled in.
+import keys
+import server/scenarios
+import ./firm { admin, approve, new_client, new_proposal, write_section }
+import ./main { with_server }
+
+with scenarios
+with Keys, KeyChecks = firm.test_keys()
+
 fn blanks(text: Str) -> List<Text> { blanks_in(text).map(span => "{text[span.start..span.end]}") }
 
 expect blanks("é[client a][client first name], [client [client b]]")
@@ -16,4 +25,30 @@ test "a blank takes the first detail with its label, and stays if there's none" 
   all = [Detail { label: "chair", text: "Jo" }, Detail { label: "chair", text: "Sam" }]
   expect filled_in("[client chair], [client chairs], [price]", all)
     == "Jo, [client chairs], [price]"
+}
+
+test "a blank with any label blocks a release, and any clone fills it in if it can" {
+  with_server(() => {
+    (northwind, harbour, _) = firm.three_clients()
+    path = firm.bid(
+      northwind,
+      "[client sponsor], [client address], [client sponsor], [client first name]",
+    )
+    expect firm.flags(admin(), path)
+      == ["blank [client address]", "blank [client sponsor]", "blank [client first name]"]
+    expect firm.text_of(firm.cloned(path, northwind))
+      == "Derek Hale, [client address], Derek Hale, Priya"
+    expect firm.text_of(firm.cloned(path, harbour))
+      == "[client sponsor], [client address], [client sponsor], Tom"
+    expect approve(admin(), firm.bid(harbour, "[client sponsor]")).text_at("code") == "flagged"
+  })
+}
+
+test "a blank that's left in blocks a release" {
+  with_server(() => {
+    path = new_proposal(admin(), new_client("Globex"))
+    _ = write_section(admin(), path, "Dear [client contact], it costs $[price].")
+    expect firm.flags(admin(), path) == ["blank [price]", "blank [client contact]"]
+    expect approve(admin(), path).text_at("code") == "flagged"
+  })
 }

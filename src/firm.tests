@@ -87,6 +87,15 @@ pub fn three_clients() -> (Int, Int, Int) {
   )
 }
 
+// Returns Acme and Globex, which each have a contact and an address. It also registers two clients
+// whose names could be taken for a price.
+pub fn fee_clients() -> (Int, Int) {
+  _ = (new_client("Studio 360", "named"), new_client("Dollar Depot", "named"))
+  acme = `{"name": "Acme", "contact": "Jo Bloggs", "address": "140 Mill Road, Leeds"}`
+  globex = `{"name": "Globex", "contact": "Sam Roe", "address": "900 Elm Street"}`
+  (admin().post("/clients", acme).int_at("id"), admin().post("/clients", globex).int_at("id"))
+}
+
 pub fn new_study(client: Int, named: Str, anonymous: Str? = none) -> Int {
   var body = json.object().put("client_id", client).put("heading", "Our work").put("text", named)
   if anonymous is some(text) {

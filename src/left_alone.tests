@@ -7,10 +7,29 @@ import ./companies { Company, register_companies }
 import ./firm { admin, approve, bid, cloned, flags, text_of }
 import ./main { with_server }
 import ./outcomes { clone_from, flagged }
-import ./samples { client }
+import ./samples { client, plain_carrier, with_lists }
+import ./swap
 
 with scenarios
 with Keys, KeyChecks = firm.test_keys()
+
+// ## Lower case, added punctuation and other clients' names
+
+test "what may not be the old client's name is left alone" {
+  text = each("our target is jo@acme.com", "Acme Bank", "Acmeology", "Acme; Inc")
+  expect swap.for_globex(text) == text
+}
+
+test "an alias in lower case is swapped, though the name is found there too" {
+  (previous, globex) = (client(1, "E.ON Next", aliases: ["eon next"]), client(2, "Globex"))
+  expect plain_carrier(previous, globex).swap.apply("For eon next") == "For Globex"
+}
+
+test "a possessive that could be another client's name is left to be flagged" {
+  (mark, globex) = (client(1, "Mark"), client(2, "Globex"))
+  expect plain_carrier(mark, globex, [client(3, "Marks")]).swap.apply("Mark's, Mark")
+    == "Mark's, Globex"
+}
 
 // ## Staff names
 
@@ -31,6 +50,27 @@ test "a client's name in a staff name is flagged, and isn't swapped" {
     expect text_of(later) == "Emma Ford will lead for Harbour."
     expect flags(admin(), later) == ["departed_staff Emma Ford", "leftover_name Ford"]
   })
+}
+
+test "a staff name only keeps a shorter name or detail, and only if it's unbroken" {
+  expect with_lists("Jo Roe, Jo. Roe, Jo", ["a: Jo"]) == "Jo Roe, A1. Roe, A1"
+  expect with_lists("Jo Roe", ["a: Jo Roe", "b: Jo"]) == "A1"
+  expect with_lists("Al Acme, Al. Acme", []) == "Al Acme, Al. Globex"
+  expect with_lists("Al Acme", ["a: Acme"]) == "Al Acme"
+}
+
+test "it also keeps one that only overlaps it, but not one that has all of it" {
+  expect with_lists("Al Acme Bank", []) == "Al Acme Bank"
+  expect with_lists("Dear Jo Roe", ["a: Dear Jo"]) == "Dear Jo Roe"
+  expect with_lists("Dear Jo Roe", ["a: Dear Jo Roe"]) == "A1"
+}
+
+// ## Blanks
+
+test "nothing is swapped inside a blank" {
+  expect with_lists("£[price][client office], [client b], office", [
+    "a: office", "a: price", "a: client b",
+  ]) == "£[price][client office], B1, A1"
 }
 
 // ## Two names that touch

@@ -1,11 +1,13 @@
+// The flags for an earlier client's details and names, and how a partner accepts a detail.
 import json
 import keys
 import tasks
 import server/scenarios
 import ./clients { Client }
 import ./firm {
-  admin, affected, approve, approve_accepting, bid, cloned, flags, hire, pairs, set_details,
-  three_clients,
+  admin, affected, approve, approve_accepting, bid, clone_for, cloned, fee_clients, flags, hire,
+  include_study, new_client, new_proposal, new_study, pairs, path_of, set_details, three_clients,
+  write_section,
 }
 import ./main { with_server }
 import ./samples
@@ -39,22 +41,6 @@ test "a detail blocks the release however many clones lie between, unless it's b
 
     back = cloned(third, northwind)
     expect firm.earlier_clients(back) == [harbour, globex] and flags(admin(), back).is_empty()
-  })
-}
-
-test "a detail that's its client's alias is flagged as a name, for every earlier client" {
-  with_server(() => {
-    (northwind, harbour, globex) = three_clients()
-    path = edited(cloned(bid(northwind, "Text"), harbour), "We advised Northwind")
-    later = cloned(path, globex)
-    for draft in [path, later] { expect flags(admin(), draft) == ["client_name Northwind"] }
-
-    firm.set_reuse(northwind, "named")
-    for draft in [path, later] {
-      expect flags(admin(), draft) == ["leftover_name Northwind"]
-      expect flagged_client(draft) == northwind
-      expect approve(admin(), draft).status() == 200
-    }
   })
 }
 
@@ -109,6 +95,51 @@ test "a draft that was cloned before there were details is checked for them" {
       expect approve(admin(), "/proposals/1").status() == 409
     },
   )
+}
+
+test "a detail isn't left over if it's the new client's too, or is part of one that is" {
+  with_server(() => {
+    (acme, globex) = fee_clients()
+    moved = `{"contact": "Jo Bloggs", "address": "Unit 2, 140 Mill Road, Leeds"}`
+    expect admin().patch("/clients/{globex}", moved).status() == 200
+    source = new_proposal(admin(), acme, "For Jo Bloggs at 140 Mill Road, Leeds")
+
+    made = clone_for(admin(), source, globex)
+    expect made.text_at("title") == "For Jo Bloggs at Unit 2, 140 Mill Road, Leeds"
+    expect made.int_at("flags.size") == 0
+  })
+}
+
+// ## Names that an earlier client allows
+
+test "the previous client's name is flagged in a section even if it's permitted, but doesn't block" {
+  with_server(() => {
+    acme = new_client("Acme", "named")
+    source = new_proposal(admin(), acme)
+    _ = write_section(admin(), source, "See acme.com.")
+    _ = include_study(admin(), source, new_study(acme, "Acme grew."))
+    expect firm.flags(admin(), path_of(clone_for(admin(), source, acme))).is_empty()
+
+    path = path_of(clone_for(admin(), source, new_client("Globex")))
+    expect firm.flags(admin(), path) == ["leftover_name acme"]
+    expect approve(admin(), path).status() == 200
+  })
+}
+
+test "a detail that's its client's alias is flagged as a name, for every earlier client" {
+  with_server(() => {
+    (northwind, harbour, globex) = three_clients()
+    path = edited(cloned(bid(northwind, "Text"), harbour), "We advised Northwind")
+    later = cloned(path, globex)
+    for draft in [path, later] { expect flags(admin(), draft) == ["client_name Northwind"] }
+
+    firm.set_reuse(northwind, "named")
+    for draft in [path, later] {
+      expect flags(admin(), draft) == ["leftover_name Northwind"]
+      expect flagged_client(draft) == northwind
+      expect approve(admin(), draft).status() == 200
+    }
+  })
 }
 
 // ## Accepting
@@ -173,7 +204,7 @@ test "a detail that's registered during a release either blocks it or comes afte
   })
 }
 
-// ## Against the ticket's rules
+// ## What excuses a detail, against a plain model
 // Whatever is registered is cut from the text's words, so the model needn't read any prose.
 
 table Noun | text: Str {

@@ -1,10 +1,12 @@
 // A name or a detail that's only a part of a number, or has lost its percent sign, isn't swapped.
 import keys
 import server/scenarios
+import ./clients { Profile }
 import ./companies { cloned_from, register_companies }
-import ./firm { admin, approve, flags, text_of }
+import ./firm { admin, approve, flags, pairs, text_of }
 import ./main { with_server }
 import ./outcomes { Role, flagged, swapped }
+import ./samples { carrier, client, with_lists }
 
 with scenarios
 with Keys, KeyChecks = firm.test_keys()
@@ -47,6 +49,15 @@ test "a name inside a longer number is blanked with it if that's a price, and is
     path = cloned_from(:three_m, :harbour, "We reach 1.3M users")
     expect text_of(path) == "We reach 1.3M users" and flags(admin(), path) == ["client_name 3M"]
   })
+}
+
+expect with_lists("15%, 15 staff", ["a: 15%", "b: 15"]) == "A1, B1 staff"
+
+test "an alias that's also a detail needs its percent sign, and any other name doesn't" {
+  (previous, globex) = (client(1, "Top 1%", aliases: ["100%"]), client(2, "Globex"))
+  from = Profile(previous, pairs(["a: 100%"]))
+  expect carrier(from, Profile(globex)).swap.apply("100%, 100 days, Top 1")
+    == "Globex, 100 days, Globex"
 }
 
 // ## Each way to make a longer number

@@ -2,7 +2,7 @@
 import keys
 import server/scenarios
 import ./companies { cloned_from, register_companies }
-import ./firm { admin, flags, text_of }
+import ./firm { admin, clone_for, column, fee_clients, flags, new_proposal, text_of, write_section }
 import ./main { with_server }
 
 with scenarios
@@ -36,36 +36,40 @@ test "no digit of a price is left, whatever is around it" (before: Text, after: 
   expect not blank_out("{before} {price} {after}").contains("7")
 }
 
-test "in a text about fees, each number is judged by its own digits and scale" {
-  (written, blanked) = each(
-    ("99, 100, 9.9, 9.99, 100%", "99, [price], 9.9, [price], [price]%"),
-    ("1 800, 80'000, 1.250,50 and 1,20,000", "[price], [price], [price] and [price]"),
-    ("2 thousand million, 5万, a 2-million budget", "[price], [price], a [price] budget"),
-    ("10-20 days, 5 to 10 weeks, 5 km", "10-20 days, 5 to 10 weeks, 5 km"),
-    ("Phase 1 - 4,800, or 800–950", "Phase 1 - [price], or [price]–[price]"),
-    ("40-50k, or 40 to 50 thousand", "[price]-[price], or [price] to [price]"),
-    ("Manager   20   950", "Manager   20   [price]"),
-    ("٩٥ and ٩٥٠, ９５ and ９５０", "٩٥ and [price], ９５ and [price]"),
-    ("£5, £400-500, £2-million", "£[price], £[price], £[price]"),
-  )
-  expect blank_out_fees(written, []) == blanked
+test "two amounts that each have their own currency are both blanked, however they're laid out" {
+  layouts: List<Str> = ["€#", "€ #", "#€", "# €", "$#", "#$", "EUR #", "# EUR"]
+  for first in layouts {
+    for second in layouts {
+      for border in [" ", "/", " / ", " (", ", ", " | ", "\t", "\n", " or ", "-", " – "] {
+        text = first.replace("#", "95") + border + second.replace("#", "80")
+        expect (text, blank_out(text).bytes.count(byte => byte.is_digit())) == (text, 0)
+      }
+    }
+  }
 }
 
-test "each currency needs a number or a blank beside it" {
-  expect has_lone_currency(each("$", "£5 or (£)", "USD $500", "Paid in euros. 12 weeks."), [])
-  expect not has_lone_currency(
-    each("", "$500 USD", "5 € 6", "Phase 2 $500", "EUR: **[price]**", "$.[price]", "[price]円"),
-    [],
-  )
-}
-
-test "in a text about fees, no digit of a large number is left" (before: Text, after: Text) {
-  if (before + after).contains("7") { return }
-  price = each("777", "7,777.77", "77 777", "7.7m")
-  expect not blank_out_fees("{before} {price} {after}", []).contains("7")
+test "a price before its sign stays behind, though the next one has that sign in front" {
+  with_server(() => {
+    (acme, globex) = fee_clients()
+    source = new_proposal(admin(), acme)
+    _ = write_section(admin(), source, "An hour is 95€ (€80 for juniors).")
+    expect column(clone_for(admin(), source, globex), "parts", "text")
+      == ["An hour is [price]€ (€[price] for juniors)."]
+  })
 }
 
 // ## Other forms of the same marks
+
+test "a price stays behind when a word processor has restyled its hyphen" {
+  with_server(() => {
+    (acme, globex) = fee_clients()
+    source = new_proposal(admin(), acme)
+    _ = write_section(admin(), source, "A day is £400\u{2011}500.")
+    _ = write_section(admin(), source, "There's a 95\u{2010}dollar fee.")
+    expect column(clone_for(admin(), source, globex), "parts", "text")
+      == ["A day is £[price].", "There's a [price]\u{2010}dollar fee."]
+  })
+}
 
 // The forms of "-", ",", ".", ":" and a space, and what can't be seen on each side of every mark.
 table Typing | marks: Str            | hidden: Str {
@@ -128,19 +132,36 @@ test "nor whether a name's digits go on from a number" {
   expect is_inside_number(text, text.size - 2)
 }
 
-test "two amounts that each have their own currency are both blanked, however they're laid out" {
-  layouts: List<Str> = ["€#", "€ #", "#€", "# €", "$#", "#$", "EUR #", "# EUR"]
-  for first in layouts {
-    for second in layouts {
-      for border in [" ", "/", " / ", " (", ", ", " | ", "\t", "\n", " or ", "-", " – "] {
-        text = first.replace("#", "95") + border + second.replace("#", "80")
-        expect (text, blank_out(text).bytes.count(byte => byte.is_digit())) == (text, 0)
-      }
+// ## A letter after a number
+
+test "a price's blank leaves the next word's first letter" {
+  with_server(() => {
+    register_companies()
+    for is_standard in [false, true] {
+      expect text_of(
+        cloned_from(:oscorp, :harbour, "A £40,000 M&A review.", is_standard: is_standard)
+      ) == "A £[price] M&A review."
     }
-  }
+
+    expect text_of(cloned_from(:oscorp, :harbour, "Day rates: £900 K. Patel, £800 M. Jones"))
+      == "Day rates: £[price] K. Patel, £[price] M. Jones"
+    expect text_of(cloned_from(:m_and_s, :harbour, "We will run the £2m M&S programme."))
+      == "We will run the £[price] Harbour programme."
+  })
 }
 
-// ## A letter after a number
+test "a capital that's left is still a scale, unless an ampersand and a letter follow it" {
+  with_server(() => {
+    register_companies()
+    expect text_of(cloned_from(:oscorp, :harbour, "Pay £5 M, £40 k, £7M or 48 K EUR."))
+      == "Pay £[price] M, £[price], £[price] or [price] EUR."
+    expect text_of(cloned_from(:oscorp, :harbour, "About 48 K a year", 1000))
+      == "About [price] K a year"
+
+    deals = cloned_from(:oscorp, :harbour, "We have advised on 12 M&A deals.", 1000)
+    expect text_of(deals) == "We have advised on 12 M&A deals." and flags(admin(), deals).is_empty()
+  })
+}
 
 // What's straight after the letter.
 table Sequel | text: Str     | is_currency: Bool | is_and_letter: Bool {
@@ -196,32 +217,3 @@ test "a blank takes a letter only if it's the number's scale, and couldn't begin
 }
 
 expect blank_out("£900 M K Patel, £5 M £6") == "£[price] M K Patel, £[price] £[price]"
-
-test "a price's blank leaves the next word's first letter" {
-  with_server(() => {
-    register_companies()
-    for is_standard in [false, true] {
-      expect text_of(
-        cloned_from(:oscorp, :harbour, "A £40,000 M&A review.", is_standard: is_standard)
-      ) == "A £[price] M&A review."
-    }
-
-    expect text_of(cloned_from(:oscorp, :harbour, "Day rates: £900 K. Patel, £800 M. Jones"))
-      == "Day rates: £[price] K. Patel, £[price] M. Jones"
-    expect text_of(cloned_from(:m_and_s, :harbour, "We will run the £2m M&S programme."))
-      == "We will run the £[price] Harbour programme."
-  })
-}
-
-test "a capital that's left is still a scale, unless an ampersand and a letter follow it" {
-  with_server(() => {
-    register_companies()
-    expect text_of(cloned_from(:oscorp, :harbour, "Pay £5 M, £40 k, £7M or 48 K EUR."))
-      == "Pay £[price] M, £[price], £[price] or [price] EUR."
-    expect text_of(cloned_from(:oscorp, :harbour, "About 48 K a year", 1000))
-      == "About [price] K a year"
-
-    deals = cloned_from(:oscorp, :harbour, "We have advised on 12 M&A deals.", 1000)
-    expect text_of(deals) == "We have advised on 12 M&A deals." and flags(admin(), deals).is_empty()
-  })
-}

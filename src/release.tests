@@ -1,7 +1,6 @@
 import keys
 import tasks
-import server/db
-import server/scenarios { TestClient }
+import server/scenarios
 import server/test_db
 import ./firm {
   admin, approve, approve_revision, hire, include_biography, include_study, new_client,
@@ -124,15 +123,6 @@ test "a release is judged by the names and permissions of that moment" {
 
     expect admin().patch("/clients/{acme}", `{"aliases": []}`).status() == 200
     expect approve(admin(), path).text_at("status") == "released"
-  })
-}
-
-test "a blank that's left in blocks a release" {
-  with_server(() => {
-    path = new_proposal(admin(), new_client("Globex"))
-    _ = write_section(admin(), path, "Dear [client contact], it costs $[price].")
-    expect firm.flags(admin(), path) == ["blank [price]", "blank [client contact]"]
-    expect approve(admin(), path).text_at("code") == "flagged"
   })
 }
 

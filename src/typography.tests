@@ -102,7 +102,7 @@ fn outcome(text: Str, names: [Text]) -> (Text, List<Flag>) {
 
 // Returns a text's clone and the details flagged in the text, where two names are listed details
 // and the third is on the staff.
-fn with_details(text: Str, names: [Text]) -> (Text, List<Text>) {
+fn outcome_as_details(text: Str, names: [Text]) -> (Text, List<Text>) {
   previous = Profile(
     client(2, "Acme"),
     [Detail { label: "contact", text: names[0] }],
@@ -127,10 +127,10 @@ test "the form of an apostrophe or a hyphen never changes what's flagged or swap
 }
 
 test "nor does it for listed details" (pieces: Pieces, cuts: [(u8, Length); 3]) {
-  expect with_details(
+  expect outcome_as_details(
     styled(pieces, each => each.in_text),
     cut_names(pieces, cuts, each => each.in_name),
-  ) == with_details(styled(pieces, _ => :typed), cut_names(pieces, cuts, _ => :typed))
+  ) == outcome_as_details(styled(pieces, _ => :typed), cut_names(pieces, cuts, _ => :typed))
 }
 
 test "nor does it where a name could be the end of a price" {
@@ -184,7 +184,7 @@ test "however awkward its names are, a clone is made, and keeps the words around
       title_for_globex("For the {pieces.join("")} plan", previous, [client(3, names[3], :named)])
     expect made.starts_with("For the") and made.ends_with("plan")
 
-    (swapped, _) = with_details("For the {pieces.join("")} plan", names)
+    (swapped, _) = outcome_as_details("For the {pieces.join("")} plan", names)
     expect swapped.starts_with("For the") and swapped.ends_with("plan")
   }
 }
