@@ -2,8 +2,8 @@
 import keys
 import server/scenarios
 import ./firm {
-  admin, approve, clone_for, column, hire, include_biography, include_study, new_client,
-  new_proposal, new_study, path_of, set_reuse, write_section,
+  admin, approve, bid, clone_for, cloned, column, discount_clients, hire, include_biography,
+  include_study, new_client, new_proposal, new_study, path_of, set_reuse, write_section,
 }
 import ./main { with_server }
 
@@ -156,6 +156,27 @@ test "a retry doesn't clone twice, even if a reply is lost" {
 }
 
 // ## Earlier clients
+
+test "a clone shows its source and that source's client, even once the source is deleted" {
+  with_server(() => {
+    (acme, globex) = discount_clients()
+    source = bid(acme, "Hello")
+    original = admin().get(source)
+    expect not original.contains("source_id") and not original.contains("source_client_id")
+
+    (other, own) = (cloned(source, globex), cloned(source, acme))
+    for is_deleted in [false, true] {
+      if is_deleted { expect admin().delete(source).status() == 204 }
+      for path in [other, own] {
+        shown = admin().get(path)
+        expect shown.int_at("source_id") == original.int_at("id")
+          and shown.int_at("source_client_id") == acme
+      }
+
+      expect firm.earlier_clients(other) == [acme] and firm.earlier_clients(own).is_empty()
+    }
+  })
+}
 
 test "a clone lists each earlier client once, in order, and never its own" {
   with_server(() => {

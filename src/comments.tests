@@ -1,7 +1,9 @@
 import keys
 import server/scenarios { anonymous }
 import server/two_worlds
-import ./firm { hire, new_client, new_proposal }
+import ./firm {
+  admin, approve, bid, column, discount_clients, flags, hire, new_client, new_proposal,
+}
 import ./main { with_server }
 
 with scenarios
@@ -18,6 +20,19 @@ test "comments are private to the author and the partners" {
     expect bo.get("{path}/comments").status() == 403
     expect bo.post("{path}/comments", `{"text": "Hello"}`).status() == 403
     expect not ann.get(path).contains("pay more") and ann.get(path).int_at("revision") == 1
+  })
+}
+
+test "a comment isn't searched for names, and can be added after a release" {
+  with_server(() => {
+    (_, globex) = discount_clients()
+    _ = new_client("Initech Bank")
+    path = bid(globex, "Hello")
+    expect admin().post("{path}/comments", `{"text": "Like Initech Bank"}`).status() == 201
+    expect flags(admin(), path).is_empty() and approve(admin(), path).status() == 200
+
+    expect admin().post("{path}/comments", `{"text": "Sent."}`).status() == 201
+    expect column(admin().get("{path}/comments"), "items", "text") == ["Like Initech Bank", "Sent."]
   })
 }
 

@@ -117,3 +117,8 @@ test "no part of a word that ends in n't is found, however many apostrophes it h
   (text, registered) = each(("Y'ain't", "Y"), ("Y'ain't", "Ain't"), ("Don't've", "Don"))
   expect each(Role.all).clone(registered, text) == Outcome { text, is_flagged: false }
 }
+
+// README.md gives this as a known limit.
+test "a word that only has n't inside it isn't a contraction" {
+  expect Role.detail.clone("Don", "Don'ts") == swapped("Tide'ts")
+}

@@ -1,7 +1,9 @@
 // The blanks that a clone leaves, which block a release until they're filled in.
 import keys
 import server/scenarios
-import ./firm { admin, approve, new_client, new_proposal, write_section }
+import ./firm {
+  admin, approve, bid, discount_clients, flags, new_client, new_proposal, write_section,
+}
 import ./main { with_server }
 
 with scenarios
@@ -50,5 +52,20 @@ test "a blank that's left in blocks a release" {
     _ = write_section(admin(), path, "Dear [client contact], it costs $[price].")
     expect firm.flags(admin(), path) == ["blank [price]", "blank [client contact]"]
     expect approve(admin(), path).text_at("code") == "flagged"
+  })
+}
+
+test "a text's blanks are flagged once each: the price, the contact, the address and then the rest" {
+  with_server(() => {
+    (_, globex) = discount_clients()
+    text =
+      "[client sponsor] [client address] [client contact] [price] [client office] [client contact]"
+    expect flags(admin(), bid(globex, text)) == [
+      "blank [price]",
+      "blank [client contact]",
+      "blank [client address]",
+      "blank [client sponsor]",
+      "blank [client office]",
+    ]
   })
 }

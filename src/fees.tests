@@ -3,8 +3,9 @@ import json
 import keys
 import server/scenarios
 import ./firm {
-  admin, approve, clone_for, column, fee_clients, hire, include_biography, include_study,
-  new_client, new_proposal, new_study, path_of, write_section,
+  admin, approve, bid, clone_for, cloned, column, discount_clients, fee_clients, flags, hire,
+  include_biography, include_study, new_client, new_proposal, new_study, path_of, text_of,
+  write_section,
 }
 import ./main { with_server }
 import ./prices
@@ -27,6 +28,18 @@ test "a rate card stays behind, even for the same client, and its blanks block t
     expect firm.flags(admin(), path) == ["blank [price]"]
     expect approve(admin(), path).status() == 409
     expect admin().get(source).body == before
+  })
+}
+
+test "a price of 0 makes a section one about fees" {
+  with_server(() => {
+    (acme, globex) = discount_clients()
+    free = clone_for(admin(), bid(acme, "A day is 950.", price: 0), globex)
+    expect column(free, "parts", "text") == ["A day is [price]."]
+    expect column(free, "changes", "change") == ["price_removed"]
+
+    unpriced = cloned(bid(acme, "A day is 950."), globex)
+    expect text_of(unpriced) == "A day is 950." and flags(admin(), unpriced).is_empty()
   })
 }
 

@@ -87,6 +87,22 @@ pub fn three_clients() -> (Int, Int, Int) {
   )
 }
 
+// Returns Acme and Globex, which each have a contact and a discount, and allow no reuse.
+pub fn discount_clients() -> (Int, Int) {
+  acme = json.object()
+    .put("name", "Acme")
+    .put("contact", "K. Patel")
+    .put("details", pairs(["discount: 15 %"]))
+  globex = json.object()
+    .put("name", "Globex")
+    .put("contact", "Sam Roe")
+    .put("details", pairs(["discount: 10%"]))
+  (
+    admin().post("/clients", acme.finish()).int_at("id"),
+    admin().post("/clients", globex.finish()).int_at("id"),
+  )
+}
+
 // Returns Acme and Globex, which each have a contact and an address. It also registers two clients
 // whose names could be taken for a price.
 pub fn fee_clients() -> (Int, Int) {

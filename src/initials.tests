@@ -2,7 +2,7 @@
 import keys
 import server/scenarios
 import ./companies { Company, cloned_from, draft, register_companies }
-import ./firm { admin, approve, flags, new_client, text_of }
+import ./firm { admin, approve, bid, discount_clients, flags, new_client, text_of }
 import ./main { with_server }
 import ./outcomes { Outcome, Role, flagged, swapped }
 
@@ -33,6 +33,16 @@ test "initials that lose their full stops are found in a name that goes on in Ja
     path = draft(:globex, "当社はJPモルガンに助言した。")
     expect firm.flags(admin(), path) == ["client_name JPモルガン"]
     expect approve(admin(), path).status() == 409
+  })
+}
+
+test "a full stop ends a word, and joining any two initials needs capitals" {
+  with_server(() => {
+    (_, globex) = discount_clients()
+    _ = (new_client("SA"), new_client("A.T.&T."))
+    expect flags(admin(), bid(globex, "Made in the U.S.A. today")) == ["client_name S.A"]
+    expect flags(admin(), bid(globex, "We advised AT&T.")) == ["client_name AT&T"]
+    expect flags(admin(), bid(globex, "We advised at&t.")).is_empty()
   })
 }
 

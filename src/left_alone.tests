@@ -6,7 +6,7 @@ import ./clients { Profile }
 import ./companies { Company, register_companies }
 import ./firm { admin, approve, bid, cloned, flags, text_of }
 import ./main { with_server }
-import ./outcomes { clone_from, flagged }
+import ./outcomes { clone_from, flagged, swapped }
 import ./samples { client, plain_carrier, with_lists }
 import ./swap
 
@@ -87,4 +87,9 @@ test "a swap doesn't join its neighbour into a word that a review can't find" {
   )
   previous = client(1, "Neil", aliases: ["3M", "A1", "400", "15%", "東芝", "Studio 360"])
   expect clone_from(Profile(previous), text) == flagged(cloned)
+}
+
+// README.md gives this as a known limit.
+test "it does join one that's only left for being in lower case" {
+  expect clone_from(Profile(client(1, "Ford", aliases: ["3M"])), "ford3M") == swapped("fordGlobex")
 }

@@ -3,7 +3,7 @@ import keys
 import server/scenarios
 import ./clients { Profile }
 import ./companies { cloned_from, register_companies }
-import ./firm { admin, approve, flags, pairs, text_of }
+import ./firm { admin, approve, bid, cloned, discount_clients, flags, pairs, text_of }
 import ./main { with_server }
 import ./outcomes { Role, flagged, swapped }
 import ./samples { carrier, client, with_lists }
@@ -35,6 +35,15 @@ test "so is one without its final percent sign" {
     path = cloned_from(:oscorp, :harbour, "A 15% discount, if you sign by 15 March.")
     expect text_of(path) == "A 10% discount, if you sign by 15 March."
     expect flags(admin(), path) == ["leftover_detail 15"]
+  })
+}
+
+test "a percent sign has to be straight after its number, however the detail is registered" {
+  with_server(() => {
+    (acme, globex) = discount_clients()
+    path = cloned(bid(acme, "Take 15% off, or 15 % off."), globex)
+    expect text_of(path) == "Take 10% off, or 15 % off."
+      and flags(admin(), path) == ["leftover_detail 15"]
   })
 }
 

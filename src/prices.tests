@@ -2,7 +2,10 @@
 import keys
 import server/scenarios
 import ./companies { cloned_from, register_companies }
-import ./firm { admin, clone_for, column, fee_clients, flags, new_proposal, text_of, write_section }
+import ./firm {
+  admin, bid, clone_for, cloned, column, discount_clients, fee_clients, flags, new_proposal,
+  text_of, write_section,
+}
 import ./main { with_server }
 
 with scenarios
@@ -147,6 +150,15 @@ test "a price's blank leaves the next word's first letter" {
       == "Day rates: £[price] K. Patel, £[price] M. Jones"
     expect text_of(cloned_from(:m_and_s, :harbour, "We will run the £2m M&S programme."))
       == "We will run the £[price] Harbour programme."
+  })
+}
+
+test "a capital that's left counts as a word, so the contact that it begins is swapped" {
+  with_server(() => {
+    (acme, globex) = discount_clients()
+    path = cloned(bid(acme, "Day rate: £900 K. Patel"), globex)
+    expect text_of(path) == "Day rate: £[price] Sam Roe"
+      and flags(admin(), path) == ["blank [price]"]
   })
 }
 

@@ -3,8 +3,8 @@ import tasks
 import server/scenarios
 import server/test_db
 import ./firm {
-  admin, approve, approve_revision, hire, include_biography, include_study, new_client,
-  new_proposal, new_study, set_reuse, write_section,
+  admin, approve, approve_revision, discount_clients, flags, hire, include_biography, include_study,
+  new_client, new_proposal, new_study, set_reuse, write_section,
 }
 import ./main { with_server }
 
@@ -23,6 +23,16 @@ test "another client's name is flagged in a title, a heading or a text" {
       == ["client_name ACME corp", "client_name Roadrunner", "client_name acmecorp"]
     report = ann.get("{path}/flags")
     expect report.json_at("is_blocked") == "true" and report.int_at("flags.1.part_id") == id
+  })
+}
+
+test "a name that's split between a heading and its text isn't flagged" {
+  with_server(() => {
+    (_, globex) = discount_clients()
+    _ = new_client("Initech Bank")
+    path = new_proposal(admin(), globex, "Bid")
+    _ = write_section(admin(), path, "Bank holidays are free.", heading: "After Initech")
+    expect flags(admin(), path).is_empty()
   })
 }
 

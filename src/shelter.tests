@@ -6,7 +6,10 @@ import ./carry { Carrier }
 import ./clients { Client, Profile, Reuse }
 import ./content { Part }
 import ./fields { Body, Name }
-import ./firm { admin, clone_for, column, fee_clients, new_proposal, write_section }
+import ./firm {
+  admin, bid, clone_for, cloned, column, discount_clients, fee_clients, new_client, new_proposal,
+  text_of, write_section,
+}
 import ./main { with_server }
 import ./prices
 import ./samples { acme_to, carrier, client, plain_carrier }
@@ -56,6 +59,20 @@ fn priced(text: Body) -> Text {
 test "a number next to a name is judged without it" {
   expect priced("Studio 360  950, Studio 360-20, 5  140 Mill Road, Leeds")
     == "Studio 360  [price], Studio 360-20, 5  900 Elm Street"
+}
+
+test "a permitted name shelters nothing after digits and a comma, and its later numbers after a space" {
+  with_server(() => {
+    (acme, globex) = discount_clients()
+    _ = new_client("100 Group 2000", "named")
+    for (text, expected) in [
+      ("See 100 Group 2000.", "See 100 Group 2000."),
+      ("See 1,100 Group 2000.", "See [price] Group [price]."),
+      ("See 1 100 Group 2000.", "See [price] Group 2000."),
+    ] {
+      expect text_of(cloned(bid(acme, text, price: 1000), globex)) == expected
+    }
+  })
 }
 
 test "a number that goes on into a name, or out of it, is judged whole" {
