@@ -16,14 +16,6 @@ pub type Kind =
   | biography(Id<People>)
   | case_study(Id<CaseStudies>, Version)
 
-// What a clone leaves where its author has to fill something in. A detail with another label has a
-// blank of the same form.
-pub table Blank  | marker: Str {
-  price          | "[price]"
-  client_contact | "[client contact]"
-  client_address | "[client address]"
-}
-
 pub fn biography_of(person: Person) -> Part {
   Part { kind: :biography(person.id), heading: person.name, text: person.biography }
 }

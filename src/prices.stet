@@ -1,6 +1,6 @@
 // Takes the amounts of money out of prose, since prices aren't only kept in their own field.
 import unicode
-import ./content { Blank }
+import ./blanks
 import ./edits { Edit, Span, covers }
 import ./punctuation
 import ./words { Word }
@@ -54,7 +54,7 @@ pub fn has_currency(text: Str) -> Bool { Prose(text).currency_count() > 0 }
 
 // Returns whether a currency has neither a number nor a blank beside it, ignoring `details`.
 pub fn has_lone_currency(text: Str, details: [Span]) -> Bool {
-  marker = Blank.price.marker
+  marker = blanks.price
   rest = without(text.replace(marker, "0".repeat(marker.size)), details)
   prose = Prose(rest)
   var accompanied = Set<Int>()
@@ -112,7 +112,7 @@ fn with_blanks(text: Str, prices: [Span]) -> Text {
   claim has_blanks_for(text, result, prices)
   claim if prices.is_empty() { result == text }
 
-  edits.apply(text, edits.untangled(prices).map(span => Edit { span, text: Blank.price.marker }))
+  edits.apply(text, edits.untangled(prices).map(span => Edit { span, text: blanks.price }))
 }
 
 // What's left keeps its offsets, and nothing is beside anything on the far side of a detail.

@@ -3,11 +3,10 @@
 import json { Json }
 import server/row_ids { Id }
 import ./access { CaseStudies, Clients, Parts, People }
+import ./blanks { has_blank }
 import ./case_studies { allowance, allows }
 import ./clients { Client, Reuse }
-import ./content { Blank, Kind, Part, SavedPart }
-import ./details
-import ./edits { Span }
+import ./content { Kind, Part, SavedPart }
 import ./register { Register }
 
 pub data Permission { client_id: Id<Clients>, reuse: Reuse }
@@ -213,9 +212,7 @@ fn blank_flags(text: Str, part_id: Id<Parts>?) -> List<Flag> {
   claim flags_blank(result) == has_blank(text)
   claim every flag in result { flag.problem == :blank and flag.client_id is none }
 
-  fixed = Blank.all.filter(blank => text.contains(blank.marker)).map(blank => "{blank.marker}")
-  labelled = details.blanks_in(text).map(span => "{text[span.start..span.end]}")
-  Set.of(fixed + labelled).into_list().map(found => Flag { problem: :blank, part_id, found })
+  blanks.listed_in(text).map(found => Flag { problem: :blank, part_id, found })
 }
 
 // An earlier client may allow its name, which is still likely to be a slip in the title or a
@@ -355,11 +352,6 @@ spec fn Directory.knows_study(self, kind: Kind) -> Bool {
 spec fn is_unfinished(title: Str, parts: [SavedPart]) -> Bool {
   has_blank(title)
     or any saved in parts { has_blank(saved.part.heading) or has_blank(saved.part.text) }
-}
-
-spec fn has_blank(text: Str) -> Bool {
-  (any blank in Blank.all { text.contains(blank.marker) })
-    or any span: Span { details.is_blank_at(text.bytes, span) }
 }
 
 pub spec fn flags_client(flags: [Flag], client: Id<Clients>) -> Bool {

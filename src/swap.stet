@@ -3,8 +3,8 @@
 import unicode
 import server/row_ids { Id }
 import ./access { People }
+import ./blanks
 import ./clients { Client, Profile }
-import ./content { Blank }
 import ./details { Detail }
 import ./edits { Edit, Span }
 import ./names { Mention }
@@ -99,10 +99,11 @@ fn add_details(edit known: Register<Meaning>, added: [Detail], counterparts: [De
 
 fn has_label(all: [Detail], label: Str) -> Bool { all.any(detail => detail.label == label) }
 
+// Swaps the names and details, and then fills in any blanks that an earlier clone left.
 pub fn Swap.apply(self, text: Str) -> Text {
   claim @is_swapped(text, result)
 
-  @with_details(edits.apply(text, @edits_for(text)))
+  blanks.filled_in(edits.apply(text, @edits_for(text)), @counterparts)
 }
 
 fn Swap.edits_for(self, text: Str) -> List<Edit> {
@@ -114,7 +115,7 @@ fn Swap.edits_for(self, text: Str) -> List<Edit> {
   if sightings.is_empty() { return [] }
 
   var swaps = List<Edit>(), settled = 0
-  (blanks, bounds) = (details.blanks_in(text), @bounds(text, passage))
+  (in_blanks, bounds) = (blanks.spans_in(text), @bounds(text, passage))
   left = @edges_left(text, passage, sightings, bounds)
 
   for at, seen in sightings {
@@ -126,7 +127,7 @@ fn Swap.edits_for(self, text: Str) -> List<Edit> {
       == @is_fragment(text, seen.mention.start, seen.mention.end)
 
     if seen.start >= settled
-        and not is_in_blank(text, seen, blanks)
+        and not is_in_blank(text, seen, in_blanks)
         and not bounds.is_fragment(seen.mention)
         and @choice(text, on_first_words(sightings[at..])) is some(chosen) {
       if @is_outdone(text, chosen, sightings[at..]) { continue }
@@ -212,15 +213,12 @@ fn Swap.hides_neighbour(self, text: Str, passage: Passage, left: Edges, seen: Si
 }
 
 // A detail may be a word such as "office", and swapping that in a blank would get it past a review.
-fn is_in_blank(text: Str, seen: Sighting, blanks: [Span]) -> Bool {
-  proved require every blank in blanks { details.is_blank_at(text.bytes, blank) }
+fn is_in_blank(text: Str, seen: Sighting, spans: [Span]) -> Bool {
+  proved require every blank in spans { blanks.is_blank_at(text.bytes, blank) }
   claim if result { touches_blank(text, seen) }
 
-  margin = Blank.price.marker.size - 1
-  near = text.bytes[max(seen.start - margin, 0)..min(seen.end + margin, text.size)]
-  next = blanks.get(blanks.partition_point(blank => blank.end <= seen.start))
-  near.contains(Blank.price.marker)
-    or (next is some(blank) and blank.start < seen.end and seen.start < blank.end)
+  next = spans.get(spans.partition_point(blank => blank.end <= seen.start))
+  next is some(blank) and blank.start < seen.end and seen.start < blank.end
 }
 
 // Returns the first sighting, and those after it that are on the same words.
@@ -297,7 +295,11 @@ fn Swap.is_detail(self, seen: Sighting) -> Bool { @meaning(seen) is :detail(_) }
 fn Swap.replacement(self, seen: Sighting) -> Text {
   claim if @meaning(seen) is :name | :alias | :detail(_) { @is_counterpart(seen, result) }
 
-  if @meaning(seen) is :detail(label) { details.text_for(label, @counterparts) } else { @new.name }
+  if @meaning(seen) is :detail(label) {
+    blanks.detail_or_blank(label, @counterparts)
+  } else {
+    @new.name
+  }
 }
 
 // Returns where the previous client's address would be swapped, if it had no other details.
@@ -328,9 +330,6 @@ pub fn Swap.addresses_swapped(self, text: Str) -> Int {
       and made.span.start <= address.start
   })
 }
-
-// Fills in the blanks that an earlier clone left.
-fn Swap.with_details(self, text: Str) -> Text { details.filled_in(text, @counterparts) }
 
 fn can_swap(known: Register<Meaning>, text: Str, seen: Sighting) -> Bool {
   claim if is_sure(known, text, seen) { result }
@@ -504,8 +503,8 @@ pub spec fn Swap.is_swapped(self, text: Str, cloned: Str) -> Bool {
   any swaps: List<Edit> {
     @are_the_edits(text, swaps) and any swapped: Text {
       swapped.bytes == edits.edited(text.bytes, swaps)
-        and @with_details(swapped) returns _
-        and @with_details(swapped) == cloned
+        and blanks.filled_in(swapped, @counterparts) returns _
+        and blanks.filled_in(swapped, @counterparts) == cloned
     }
   }
 }
@@ -637,11 +636,9 @@ spec fn Swap.runs_into(self, one: Sighting, later: Sighting) -> Bool {
 }
 
 spec fn touches_blank(text: Str, seen: Sighting) -> Bool {
-  text.bytes.slice(max(seen.start - 6, 0), min(seen.end + 6, text.size)) is some(near)
-      and near.contains("[price]")
-    or any blank: Span {
-      details.is_blank_at(text.bytes, blank) and blank.start < seen.end and seen.start < blank.end
-    }
+  any blank: Span {
+    blanks.is_blank_at(text.bytes, blank) and blank.start < seen.end and seen.start < blank.end
+  }
 }
 
 spec fn Swap.replaces(self, text: Str, made: Edit, seen: Sighting) -> Bool {
@@ -676,7 +673,7 @@ spec fn Swap.is_counterpart(self, seen: Sighting, new: Str) -> Bool {
   entry = @known.entries.get(seen.mention.index) else return false
   match entry.owner {
     :name | :alias => new == @new.name
-    :detail(label) => details.is_text_for(label, @counterparts, new)
+    :detail(label) => blanks.is_detail_or_blank(label, @counterparts, new)
     :barred_name | :allowed_name => false
   }
 }

@@ -42,14 +42,14 @@ test "a new name that has the old one in it is swapped once" {
   expect swapped_to(client(2, "Acme Foods"), "Acme and Acme Foods") == "Acme Foods and Acme Foods"
 }
 
-test "a detail that the new client lacks becomes a blank, which a later clone fills" {
-  expect swapped_to(client(2, "Globex"), "Dear Jo Bloggs") == "Dear [client contact]"
-  expect for_globex("[client contact], [client address]") == "Sam Roe, 9 Elm St"
-}
-
 expect swapped_to(acme(), "Acme (UK) and Target") == "Acme (UK) and Target"
 
 test "the text around a name is kept exactly" (before: Text, after: Text) {
   expect for_globex("{before} for Acme to {after}")
     == "{for_globex(before + " for")} Globex {for_globex("to " + after)}"
+}
+
+test "a detail that the new client lacks becomes a blank, which a later clone fills" {
+  expect swapped_to(client(2, "Globex"), "Dear Jo Bloggs") == "Dear [client contact]"
+  expect for_globex("[client contact], [client address]") == "Sam Roe, 9 Elm St"
 }

@@ -9,18 +9,20 @@ import ./main { with_server }
 with scenarios
 with Keys, KeyChecks = firm.test_keys()
 
-fn blanks(text: Str) -> List<Text> { blanks_in(text).map(span => "{text[span.start..span.end]}") }
+fn found_in(text: Str) -> List<Text> { spans_in(text).map(span => "{text[span.start..span.end]}") }
 
-expect blanks("é[client a][client first name], [client [client b]]")
+expect found_in("é[client a][client first name], [client [client b]]")
   == ["[client a]", "[client first name]", "[client b]"]
 
+expect found_in("[[price][Price] [prices] [client price]") == ["[price]", "[client price]"]
+
 test "a blank has just a label after its first word" {
-  expect blanks("[client {"a".repeat(40)}]").size == 1
+  expect found_in("[client {"a".repeat(40)}]").size == 1
   for label in ["", "A", "a 2", " a", "a ", "a  b", "é", "a".repeat(41)[..]] {
-    expect blanks("[client {label}]").is_empty()
+    expect found_in("[client {label}]").is_empty()
   }
 
-  expect blanks("[client a [Client a] [clients] [client").is_empty()
+  expect found_in("[client a [Client a] [clients] [client").is_empty()
 }
 
 test "a blank takes the first detail with its label, and stays if there's none" {
