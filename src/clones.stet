@@ -13,10 +13,10 @@ import ./case_studies { CaseStudy }
 import ./clients { Reuse }
 import ./content { PartView, SavedPart }
 import ./fields { Name }
+import ./flags { Flag }
 import ./parts
 import ./proposals { Proposal }
-import ./release
-import ./review { Flag }
+import ./review
 import ./staff { Person }
 import ./swap
 
@@ -111,7 +111,7 @@ fn clone(colleague: Colleague, edit tx: Tx, id: Id<Proposals>, new: NewClone) ->
 
   drop(carrier)  // The review loads every name again.
   proposal = proposals.find(colleague, edit tx, draft.id)
-  flags = release.flags_of(colleague, edit tx, proposal)
+  flags = review.flags_of(colleague, edit tx, proposal)
   Created(Clone { proposal: format.Flat(proposal), parts: added, changes, flags })
 }
 

@@ -4,10 +4,11 @@ import ./access { Clients, Parts, People }
 import ./clients { Profile }
 import ./content { SavedPart }
 import ./details { Detail }
+import ./directory { Permission }
 import ./fields { Name }
+import ./flags { Flag }
 import ./names { Mention }
 import ./register { Cover, Register, Sighting }
-import ./review { Flag, Permission }
 import ./words { Passage }
 
 // What one proposal is searched for, and what can excuse it besides the clients' names.
@@ -211,27 +212,6 @@ fn Watch.unexcused_at(
   })
 }
 
-// ## Accepting
-
-// Returns the flags that still stand once a partner has accepted these texts.
-pub fn unlifted(flags: [Flag], accept: [Text]) -> List<Flag> {
-  claim every flag: Flag {
-    result.has(flag)
-      == (flags.has(flag) and not (flag.problem == :leftover_detail and accept.has(flag.found)))
-  }
-
-  texts = Set.of(accept)
-  flags.filter(flag => flag.problem != :leftover_detail or not texts.has(flag.found))
-}
-
-// Returns the texts that lift a flag, each once.
-pub fn accepted(flags: [Flag], accept: [Text]) -> List<Text> {
-  claim are_accepted(result, flags, accept)
-
-  found = Set.of(flags.filter(flag => flag.problem == :leftover_detail).map(flag => flag.found))
-  Set.of(accept.filter(text => found.has(text))).into_list()
-}
-
 // ## The rules, for the claims
 
 // It looks for just the earlier clients' details. Only a confirmed reader excuses any, by its names
@@ -364,14 +344,6 @@ pub spec fn has_flag(flags: [Flag], left: Leftover) -> Bool {
     flag.problem == :leftover_detail
       and flag.client_id == left.client_id
       and flag.found == left.found
-  }
-}
-
-pub spec fn are_accepted(texts: [Text], flags: [Flag], accept: [Text]) -> Bool {
-  every text: Text {
-    texts.has(text)
-      == (accept.has(text)
-        and any flag in flags { flag.problem == :leftover_detail and flag.found == text })
   }
 }
 

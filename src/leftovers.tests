@@ -306,7 +306,7 @@ test "a detail is flagged unless one of the rules excuses it" (cases: [Case; 20]
     var staff = register.empty<Id<People>>()
     staff.add_all(case.registered(:staff), Id<People>(2))
     all = [case.profile(1), case.profile(2), case.profile(3), case.profile(4)]
-    known = review.register_of(all.map(profile => profile.client.value))
+    known = directory.register_of(all.map(profile => profile.client.value))
     found = Watch(all[..2], all[2], staff).flags(known, written(case.line), [])
 
     var due = Set<(Int, Text)>()

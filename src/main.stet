@@ -18,6 +18,7 @@ import ./database
 import ./parts
 import ./proposals
 import ./release
+import ./review
 import ./staff
 import ./withdrawals
 
@@ -51,6 +52,7 @@ fn add_routes(edit router: http.Router<Login>) {
   // These read every word of a proposal, which can have 5 MB of them.
   router.with(http.Options { cpu: review_limit, time_limit: review_limit }, group => {
     clones.add_routes(edit group)
+    review.add_routes(edit group)
     release.add_routes(edit group)
     withdrawals.add_routes(edit group)
   })

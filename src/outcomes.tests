@@ -4,8 +4,8 @@ import ./clients { Client, Profile }
 import ./content { Part }
 import ./details { Detail }
 import ./fields { Name, Price }
+import ./flags { Flag }
 import ./leftovers { Watch }
-import ./review { Flag }
 import ./samples { carrier, client, plain_carrier }
 
 // ## A section, and whether its clone is flagged
@@ -50,7 +50,7 @@ pub fn clone_from(from: Profile, text: Str, price: Price? = none) -> Outcome {
   section = Part { kind: :section(false, price, false), heading: "Offer", text }
   carried = carrier(from, to).carry(section)?.text else panic("a section is carried")
 
-  directory = samples.directory([from.client.value, globex])
+  directory = samples.directory_of([from.client.value, globex])
   flags = directory.flags(globex.id, carried, [])
     + Watch([from], to, samples.staff_named([])).flags(directory.client_names, carried, [])
   Outcome { text: carried, is_flagged: flags.any(flag => flag.client_id is not none) }
@@ -62,7 +62,7 @@ pub fn globex() -> Client { client(1, "Globex", contact: "Jo Roe", address: "9 O
 
 // Returns the flags of a text that's written for Globex.
 pub fn flags_in(text: Str, all: [Client], leaver: Str = "Nobody") -> List<Flag> {
-  samples.directory(all, [leaver]).flags(globex().id, text, [])
+  samples.directory_of(all, [leaver]).flags(globex().id, text, [])
 }
 
 pub fn title_for_globex(text: Str, previous: Client, others: [Client] = []) -> Text {

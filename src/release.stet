@@ -1,150 +1,19 @@
-// A proposal's flags as they are today, and its release by a partner.
+// A partner's release of a proposal, once its review has no flag that blocks it.
 import error
 import json { Json }
-import sql { Row }
 import server/db { Tx }
 import server/http
 import server/row_ids { Id }
 import server/verbs { Verbs }
-import ./access { CaseStudies, Clients, Colleague, Login, Partner, People, Proposals }
-import ./clients { Reuse }
-import ./leftovers { Leftover, Watch }
+import ./access { Login, Partner, Proposals }
+import ./clients
+import ./flags { accepted, are_accepted, are_all_accepted, is_blocked, unlifted }
 import ./parts
 import ./proposals { Proposal }
-import ./register
-import ./review { Directory, Flag, Permission }
-import ./staff
+import ./review { flags_of, load_directory, load_watch, was_found, was_searched }
 
 pub fn add_routes(edit router: http.Router<Login>) {
-  router.query("GET /proposals/:id/flags", show_flags)
   router.change("POST /proposals/:id/release", release)
-}
-
-data StudyOwner is Row { id: Id<CaseStudies>, client_id: Id<Clients>, reuse: Reuse }
-data Leaver is Row { id: Id<People>, name: Text }
-
-fn load_study_owners(colleague: Colleague, edit tx: Tx) -> List<StudyOwner> {
-  tx.all<StudyOwner>("""
-    select case_study.id, client_id, reuse
-    from {access.case_studies(colleague)} join {access.clients(colleague)} on client.id = client_id
-    """)
-}
-
-pub fn load_directory(colleague: Colleague, edit tx: Tx) -> Directory {
-  // It has every name and alias, and each permission is the one that has just been read.
-  claim if succeeds {
-    any clients.load_all(_, _) returned all { review.is_register_of(result.client_names, all) }
-  }
-
-  claim if succeeds {
-    any load_study_owners(_, _) returned owners {
-      every id, permission in result.studies {
-        owners.has(StudyOwner { id, client_id: permission.client_id, reuse: permission.reuse })
-      }
-    }
-  }
-
-  all_clients = clients.load_all(colleague, edit tx)
-  client_names = review.register_of(all_clients)
-  studies = load_study_owners(colleague, edit tx)
-  leavers =
-    tx.all<Leaver>("select id, name from {access.people(colleague)} where has_left order by id")
-  var leaver_names = register.empty<Id<People>>()
-  for leaver in leavers { leaver_names.add(leaver.name, leaver.id) }
-
-  Directory {
-    client_names,
-    studies: Map.of(
-      studies,
-      study => (study.id, Permission { client_id: study.client_id, reuse: study.reuse }),
-    ),
-    leaver_names,
-    leavers: Set.of(leavers.map(leaver => leaver.id)),
-  }
-}
-
-fn load_watch(colleague: Colleague, edit tx: Tx, proposal: Proposal) -> Watch {
-  // It's made from the details that have just been read, of its earlier clients and its own.
-  claim if succeeds {
-    any clients.load_profiles(_, _, ids) returned found {
-      ids == proposal.earlier_client_ids and any clients.load_profile(_, _, id) returned own {
-        id == proposal.client_id
-          and any Watch.new(watched, allowed, _) returned made {
-            watched == found and allowed == own and identical(made, result)
-          }
-      }
-    }
-  }
-
-  earlier = clients.load_profiles(colleague, edit tx, proposal.earlier_client_ids)
-  reader = clients.load_profile(colleague, edit tx, proposal.client_id)
-  Watch(earlier, reader, staff.load_names(colleague, edit tx))
-}
-
-// These flags have just the details that are left over in the proposal, by what has been read.
-spec fn was_searched(proposal: Proposal, flags: [Flag]) -> Bool {
-  if proposal.earlier_client_ids.is_empty() {
-    every flag in flags { flag.problem != :leftover_detail }
-  } else {
-    any load_directory(_, _) returned directory {
-      any parts.load(_, _, id) returned saved {
-        id == proposal.id and any load_watch(_, _, watched) returned watch {
-          watched == proposal and every left: Leftover {
-            leftovers.has_flag(flags, left)
-              == watch.is_left(directory.client_names, proposal.title, saved, left)
-          }
-        }
-      }
-    }
-  }
-}
-
-// The proposal's parts and the directory have been read, and this is the verdict on them.
-spec fn was_found(proposal: Proposal, is_clean: Bool) -> Bool {
-  any load_directory(_, _) returned directory {
-    any parts.load(_, _, id) returned saved {
-      id == proposal.id
-        and directory.is_clean(proposal.client_id, proposal.title, saved) == is_clean
-    }
-  }
-}
-
-pub fn flags_of(colleague: Colleague, edit tx: Tx, proposal: Proposal) -> List<Flag> {
-  claim if succeeds {
-    any Directory.flags(_, reader, title, checked) returned found {
-      reader == proposal.client_id
-        and title == proposal.title
-        and (any parts.load(_, _, id) returned loaded { id == proposal.id and loaded == checked })
-        and every flag in found { result.has(flag) }
-    }
-  }
-
-  claim if succeeds {
-    was_found(proposal, is_clean: not review.has_blocker(result)) and was_searched(proposal, result)
-  }
-
-  claim succeeds or parts.load failed _ or load_directory failed _ or load_watch failed _
-
-  saved = parts.load(colleague, edit tx, proposal.id)
-  directory = load_directory(colleague, edit tx)
-  var flags = directory.flags(proposal.client_id, proposal.title, saved)
-  if not proposal.earlier_client_ids.is_empty() {
-    flags.append(
-      directory.leftover_names(Set.of(proposal.earlier_client_ids), proposal.title, saved)
-    )
-    watch = load_watch(colleague, edit tx, proposal)
-    flags.append(watch.flags(directory.client_names, proposal.title, saved))
-  }
-
-  flags
-}
-
-pub data Report is Json { id: Id<Proposals>, revision: Int, is_blocked: Bool, flags: List<Flag> }
-
-fn show_flags(colleague: Colleague, edit tx: Tx, id: Id<Proposals>) -> Report {
-  proposal = proposals.find(colleague, edit tx, id)
-  flags = leftovers.unlifted(flags_of(colleague, edit tx, proposal), proposal.accepted)
-  Report { id, revision: proposal.revision, is_blocked: review.is_blocked(flags), flags }
 }
 
 data Approval is Json { revision: Int, accept: List<Text> = [] }
@@ -165,7 +34,7 @@ fn release(partner: Partner, edit tx: Tx, id: Id<Proposals>, approval: Approval)
       asked == id and current.revision == revision and any flags_of(_, _, _) returned found {
         was_searched(current, found)
           and are_all_accepted(found, approval.accept)
-          and leftovers.are_accepted(recorded, found, approval.accept)
+          and are_accepted(recorded, found, approval.accept)
       }
     }
   }
@@ -203,15 +72,10 @@ fn release(partner: Partner, edit tx: Tx, id: Id<Proposals>, approval: Approval)
   }
 
   flags = flags_of(colleague, edit tx, proposal)
-  if review.is_blocked(leftovers.unlifted(flags, approval.accept)) {
+  if is_blocked(unlifted(flags, approval.accept)) {
     fail error.conflict("It has flags that block its release.", code: "flagged")
   }
 
-  accepted = leftovers.accepted(flags, approval.accept)
-  access.mark_released(partner, edit tx, id, approval.revision, accepted)
+  access.mark_released(partner, edit tx, id, approval.revision, accepted(flags, approval.accept))
   proposals.find(colleague, edit tx, id)
-}
-
-spec fn are_all_accepted(flags: [Flag], accept: [Text]) -> Bool {
-  every flag in flags { flag.problem != :leftover_detail or accept.has(flag.found) }
 }

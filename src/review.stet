@@ -1,378 +1,151 @@
-// Decides what's wrong with a proposal. Its flags, its release and the list of drafts that a
-// withdrawal affects all ask here, so they can't disagree.
+// Loads what a proposal is checked against, and gathers its flags as they are today. directory.stet
+// finds those that any proposal can have, and leftovers.stet what's left of its earlier clients.
 import json { Json }
+import sql { Row }
+import server/db { Tx }
+import server/http
 import server/row_ids { Id }
-import ./access { CaseStudies, Clients, Parts, People }
-import ./blanks { has_blank }
-import ./case_studies { allowance, allows }
-import ./clients { Client, Reuse }
-import ./content { Kind, Part, SavedPart }
-import ./register { Register }
+import server/verbs { Verbs }
+import ./access { CaseStudies, Clients, Colleague, Login, People, Proposals }
+import ./clients { Reuse }
+import ./directory { Directory, Permission, is_register_of, register_of }
+import ./flags { Flag, has_unliftable_flag, is_blocked, unlifted }
+import ./leftovers { Leftover, Watch }
+import ./parts
+import ./proposals { Proposal }
+import ./register
+import ./staff
 
-pub data Permission { client_id: Id<Clients>, reuse: Reuse }
-
-fn Permission.new(client: Client) -> Permission {
-  Permission { client_id: client.id, reuse: client.reuse }
+pub fn add_routes(edit router: http.Router<Login>) {
+  router.query("GET /proposals/:id/flags", show_flags)
 }
 
-// What a proposal is checked against.
-pub data Directory {
-  client_names: Register<Permission>,
-  studies: Map<Id<CaseStudies>, Permission>,
-  leaver_names: Register<Id<People>>,
-  leavers: Set<Id<People>>,
+data StudyOwner is Row { id: Id<CaseStudies>, client_id: Id<Clients>, reuse: Reuse }
+data Leaver is Row { id: Id<People>, name: Text }
+
+fn load_study_owners(colleague: Colleague, edit tx: Tx) -> List<StudyOwner> {
+  tx.all<StudyOwner>("""
+    select case_study.id, client_id, reuse
+    from {access.case_studies(colleague)} join {access.clients(colleague)} on client.id = client_id
+    """)
 }
 
-pub fn register_of(clients: [Client]) -> Register<Permission> {
-  claim is_register_of(result, clients)
-
-  unconfirmed = clients.filter(client => not client.is_confirmed)
-  var known = register.empty(Set.of(unconfirmed.map(client => Permission(client))))
-  for client in clients { known.add_all(client.names(), Permission(client)) }
-  known
-}
-
-pub table Problem          | blocks_release: Bool {
-  client_name              | true
-  case_study_not_permitted | true
-  blank                    | true
-  leftover_detail          | true
-  leftover_name            | false
-  departed_staff           | false
-}
-
-pub Problem is Json
-
-pub data Flag is Json {
-  problem: Problem,
-  part_id: Id<Parts>?,  // This is none for the title.
-  found: Text,
-  client_id: Id<Clients>? = none,
-  person_id: Id<People>? = none,
-}
-
-pub fn is_blocked(flags: [Flag]) -> Bool {
-  claim result == (has_blocker(flags) or any flag in flags { flag.problem == :leftover_detail })
-
-  flags.any(flag => flag.problem.blocks_release)
-}
-
-// Returns the flags of a proposal for the client `reader`.
-pub fn Directory.flags(self, reader: Id<Clients>, title: Str, parts: [SavedPart]) -> List<Flag> {
-  // The clients that are flagged are just those that are used without their permission.
-  claim every client: Id<Clients> {
-    flags_client(result, client) == @misuses(reader, title, parts, client)
+pub fn load_directory(colleague: Colleague, edit tx: Tx) -> Directory {
+  // It has every name and alias, and each permission is the one that has just been read.
+  claim if succeeds {
+    any clients.load_all(_, _) returned all { is_register_of(result.client_names, all) }
   }
 
-  claim every saved in parts { @knows_study(saved.part.kind) }
-  claim flags_blank(result) == is_unfinished(title, parts)
-  claim are_well_formed(result)
-
-  // None of its other flags blocks a release.
-  claim has_blocker(result) == not @is_clean(reader, title, parts)
-
-  @text_flags(reader, title, none) + parts.flat_map(saved => @part_flags(reader, saved))
-}
-
-fn Directory.part_flags(self, reader: Id<Clients>, saved: SavedPart) -> List<Flag> {
-  claim every client: Id<Clients> {
-    flags_client(result, client) == @part_misuses(reader, saved.part, client)
-  }
-
-  claim @knows_study(saved.part.kind)
-  claim flags_blank(result) == (has_blank(saved.part.heading) or has_blank(saved.part.text))
-  claim are_well_formed(result)
-
-  in_heading = @text_flags(reader, saved.part.heading, saved.id)
-  in_text = @text_flags(reader, saved.part.text, saved.id)
-  with_source(@source_flag(reader, saved), in_heading + in_text)
-}
-
-// Returns just the flags that are about one client's permission.
-pub fn Directory.flags_about(
-  self,
-  client: Id<Clients>,
-  reader: Id<Clients>,
-  title: Str,
-  parts: [SavedPart],
-) -> List<Flag> {
-  claim result.is_empty() != @misuses(reader, title, parts, client)
-
-  about(client, @client_flags(reader, title, none))
-    + parts.flat_map(saved => @part_flags_about(client, reader, saved))
-}
-
-fn Directory.part_flags_about(
-  self,
-  client: Id<Clients>,
-  reader: Id<Clients>,
-  saved: SavedPart,
-) -> List<Flag> {
-  claim result.is_empty() != @part_misuses(reader, saved.part, client)
-
-  of_source = @source_flag(reader, saved).map(flag => about(client, [flag])) else []
-  in_heading = about(client, @client_flags(reader, saved.part.heading, saved.id))
-  in_text = about(client, @client_flags(reader, saved.part.text, saved.id))
-  of_source + in_heading + in_text
-}
-
-fn about(client: Id<Clients>, flags: [Flag]) -> List<Flag> {
-  claim result.is_empty() != flags_client(flags, client)
-
-  flags.filter(flag => flag.client_id == client)
-}
-
-// A leaver's biography has their name in it, which needn't be flagged as well.
-fn with_source(source: Flag?, in_words: [Flag]) -> List<Flag> {
-  claim every flag in in_words { flag.problem == :departed_staff or result.has(flag) }
-  claim if source is some(flag) { result.has(flag) }
-  claim every flag in result { source == flag or in_words.has(flag) }
-
-  first = source else return copy in_words
-  [first]
-    + in_words.filter(flag => flag.problem != :departed_staff or flag.person_id != first.person_id)
-}
-
-// Flags a biography or a case study for whose it is, whatever its text now says.
-fn Directory.source_flag(self, reader: Id<Clients>, saved: SavedPart) -> Flag? {
-  (part_id, found) = (saved.id, saved.part.heading)
-  match saved.part.kind {
-    :section(_, _, _) => none
-    :biography(person_id) => {
-      if not @leavers.has(person_id) { return none }
-      Flag { problem: :departed_staff, part_id, found, person_id }
-    }
-    :case_study(id, version) => {
-      Permission { client_id, reuse } = @studies.get(id) else panic("a foreign key keeps its study")
-      if allows(allowance(client_id, reuse, reader), version) { return none }
-      Flag { problem: :case_study_not_permitted, part_id, found, client_id }
+  claim if succeeds {
+    any load_study_owners(_, _) returned owners {
+      every id, permission in result.studies {
+        owners.has(StudyOwner { id, client_id: permission.client_id, reuse: permission.reuse })
+      }
     }
   }
+
+  all_clients = clients.load_all(colleague, edit tx)
+  client_names = register_of(all_clients)
+  studies = load_study_owners(colleague, edit tx)
+  leavers =
+    tx.all<Leaver>("select id, name from {access.people(colleague)} where has_left order by id")
+  var leaver_names = register.empty<Id<People>>()
+  for leaver in leavers { leaver_names.add(leaver.name, leaver.id) }
+
+  Directory {
+    client_names,
+    studies: Map.of(
+      studies,
+      study => (study.id, Permission { client_id: study.client_id, reuse: study.reuse }),
+    ),
+    leaver_names,
+    leavers: Set.of(leavers.map(leaver => leaver.id)),
+  }
 }
 
-fn Directory.text_flags(self, reader: Id<Clients>, text: Str, part_id: Id<Parts>?) -> List<Flag> {
-  claim every client: Id<Clients> {
-    flags_client(result, client) == @misnames(reader, text, client)
+pub fn load_watch(colleague: Colleague, edit tx: Tx, proposal: Proposal) -> Watch {
+  // It's made from the details that have just been read, of its earlier clients and its own.
+  claim if succeeds {
+    any clients.load_profiles(_, _, ids) returned found {
+      ids == proposal.earlier_client_ids and any clients.load_profile(_, _, id) returned own {
+        id == proposal.client_id
+          and any Watch.new(watched, allowed, _) returned made {
+            watched == found and allowed == own and identical(made, result)
+          }
+      }
+    }
   }
 
-  claim flags_blank(result) == has_blank(text)
-  claim are_well_formed(result)
-
-  @client_flags(reader, text, part_id) + @leaver_flags(text, part_id) + blank_flags(text, part_id)
+  earlier = clients.load_profiles(colleague, edit tx, proposal.earlier_client_ids)
+  reader = clients.load_profile(colleague, edit tx, proposal.client_id)
+  Watch(earlier, reader, staff.load_names(colleague, edit tx))
 }
 
-// Each name is flagged where it first appears in the text.
-fn Directory.client_flags(self, reader: Id<Clients>, text: Str, part_id: Id<Parts>?) -> List<Flag> {
-  claim every client: Id<Clients> {
-    flags_client(result, client) == @misnames(reader, text, client)
+pub fn flags_of(colleague: Colleague, edit tx: Tx, proposal: Proposal) -> List<Flag> {
+  claim if succeeds {
+    any Directory.flags(_, reader, title, checked) returned found {
+      reader == proposal.client_id
+        and title == proposal.title
+        and (any parts.load(_, _, id) returned loaded { id == proposal.id and loaded == checked })
+        and every flag in found { result.has(flag) }
+    }
   }
 
-  claim every flag in result { flag.problem == :client_name and flag.client_id is not none }
-
-  var flags = List<Flag>()
-  sightings = @client_names.first_sightings(text)
-  for at, seen in sightings {
-    invariant every earlier in sightings[..at] {
-      owner = @client_names.entries[earlier.mention.index].owner
-      owner.client_id == reader or owner.reuse == :named or flags_client(flags, owner.client_id)
-    }
-
-    invariant every flag in flags {
-      flag.problem == :client_name
-        and flag.client_id is some(client)
-        and @misnames(reader, text, client)
-    }
-
-    Permission { client_id, reuse } = @client_names.entries[seen.mention.index].owner
-    if allowance(client_id, reuse, reader) == :named { continue }
-    flags.push(Flag {
-      problem: :client_name,
-      part_id,
-      found: text[seen.start..seen.end],
-      client_id,
-    })
+  claim if succeeds {
+    was_found(proposal, is_clean: not has_unliftable_flag(result))
+      and was_searched(proposal, result)
   }
 
-  flags.dedup()  // A name and its alias can both be found on the same words.
+  claim succeeds or parts.load failed _ or load_directory failed _ or load_watch failed _
+
+  saved = parts.load(colleague, edit tx, proposal.id)
+  directory = load_directory(colleague, edit tx)
+  var flags = directory.flags(proposal.client_id, proposal.title, saved)
+  if not proposal.earlier_client_ids.is_empty() {
+    flags.append(
+      directory.leftover_names(Set.of(proposal.earlier_client_ids), proposal.title, saved)
+    )
+    watch = load_watch(colleague, edit tx, proposal)
+    flags.append(watch.flags(directory.client_names, proposal.title, saved))
+  }
+
   flags
 }
 
-fn Directory.leaver_flags(self, text: Str, part_id: Id<Parts>?) -> List<Flag> {
-  claim every flag in result { flag.problem == :departed_staff and flag.client_id is none }
+pub data Report is Json { id: Id<Proposals>, revision: Int, is_blocked: Bool, flags: List<Flag> }
 
-  @leaver_names.first_sightings(text).map(seen => Flag {
-    problem: :departed_staff,
-    part_id,
-    found: text[seen.start..seen.end],
-    person_id: @leaver_names.entries[seen.mention.index].owner,
-  })
-}
-
-fn blank_flags(text: Str, part_id: Id<Parts>?) -> List<Flag> {
-  claim flags_blank(result) == has_blank(text)
-  claim every flag in result { flag.problem == :blank and flag.client_id is none }
-
-  blanks.listed_in(text).map(found => Flag { problem: :blank, part_id, found })
-}
-
-// An earlier client may allow its name, which is still likely to be a slip in the title or a
-// section. If it doesn't allow it, `flags` has that.
-pub fn Directory.leftover_names(
-  self,
-  earlier: Set<Id<Clients>>,
-  title: Str,
-  parts: [SavedPart],
-) -> List<Flag> {
-  claim every flag in result { flag.problem == :leftover_name }
-  claim result.is_empty()
-    != (@has_leftover(earlier, title) or any saved in parts {
-      saved.part.kind is :section(_, _, _)
-        and (@has_leftover(earlier, saved.part.heading) or @has_leftover(earlier, saved.part.text))
-    })
-
-  sections = parts.filter(saved => saved.part.kind is :section(_, _, _))
-  @leftovers_in(earlier, title, none) + sections.flat_map(saved => {
-    @leftovers_in(earlier, saved.part.heading, saved.id)
-      + @leftovers_in(earlier, saved.part.text, saved.id)
-  })
-}
-
-fn Directory.leftovers_in(
-  self,
-  earlier: Set<Id<Clients>>,
-  text: Str,
-  part_id: Id<Parts>?,
-) -> List<Flag> {
-  claim every flag in result { flag.problem == :leftover_name }
-  claim result.is_empty() != @has_leftover(earlier, text)
-
-  left = @client_names.first_sightings(text).filter(seen => {
-    owner = @client_names.entries[seen.mention.index].owner
-    owner.reuse == :named and earlier.has(owner.client_id)
-  })
-
-  var flags = left.map(seen => Flag {
-    problem: :leftover_name,
-    part_id,
-    found: text[seen.start..seen.end],
-    client_id: @client_names.entries[seen.mention.index].owner.client_id,
-  })
-
-  flags.dedup()
-  flags
+fn show_flags(colleague: Colleague, edit tx: Tx, id: Id<Proposals>) -> Report {
+  proposal = proposals.find(colleague, edit tx, id)
+  flags = unlifted(flags_of(colleague, edit tx, proposal), proposal.accepted)
+  Report { id, revision: proposal.revision, is_blocked: is_blocked(flags), flags }
 }
 
 // ## The rules, for the claims
 
-// It has each client's name and aliases, with that client's permission, and nothing else. Just the
-// clients that no partner has confirmed are marked as such.
-pub spec fn is_register_of(known: Register<Permission>, clients: [Client]) -> Bool {
-  known.is_as_spelled()
-    and (every client in clients { has_names_of(known, client) })
-    and every entry in known.entries {
-      any client in clients { is_name_of(entry, client) }
+// These flags have just the details that are left over in the proposal, by what has been read.
+pub spec fn was_searched(proposal: Proposal, flags: [Flag]) -> Bool {
+  if proposal.earlier_client_ids.is_empty() {
+    every flag in flags { flag.problem != :leftover_detail }
+  } else {
+    any load_directory(_, _) returned directory {
+      any parts.load(_, _, id) returned saved {
+        id == proposal.id and any load_watch(_, _, watched) returned watch {
+          watched == proposal and every left: Leftover {
+            leftovers.has_flag(flags, left)
+              == watch.is_left(directory.client_names, proposal.title, saved, left)
+          }
+        }
+      }
     }
-    and every owner: Permission {
-      known.unconfirmed.has(owner)
-        == any client in clients { not client.is_confirmed and permission_of(client) == owner }
+  }
+}
+
+// The proposal's parts and the directory have been read, and this is the verdict on them.
+pub spec fn was_found(proposal: Proposal, is_clean: Bool) -> Bool {
+  any load_directory(_, _) returned directory {
+    any parts.load(_, _, id) returned saved {
+      id == proposal.id
+        and directory.is_clean(proposal.client_id, proposal.title, saved) == is_clean
     }
-}
-
-spec fn has_names_of(known: Register<Permission>, client: Client) -> Bool {
-  known.lists(client.name, permission_of(client))
-    and every alias in client.aliases { known.lists(alias, permission_of(client)) }
-}
-
-spec fn is_name_of(entry: register.Entry<Permission>, client: Client) -> Bool {
-  entry.owner == permission_of(client)
-    and (entry.spelling == client.name or any alias in client.aliases { entry.spelling == alias })
-}
-
-spec fn permission_of(client: Client) -> Permission {
-  Permission { client_id: client.id, reuse: client.reuse }
-}
-
-pub spec fn Directory.is_clean(self, reader: Id<Clients>, title: Str, parts: [SavedPart]) -> Bool {
-  not is_unfinished(title, parts)
-    and every client: Id<Clients> { not @misuses(reader, title, parts, client) }
-}
-
-// A proposal for `reader` has the client's name or case study, without its permission.
-pub spec fn Directory.misuses(
-  self,
-  reader: Id<Clients>,
-  title: Str,
-  parts: [SavedPart],
-  client: Id<Clients>,
-) -> Bool {
-  @misnames(reader, title, client)
-    or any saved in parts { @part_misuses(reader, saved.part, client) }
-}
-
-spec fn Directory.part_misuses(self, reader: Id<Clients>, part: Part, client: Id<Clients>) -> Bool {
-  @misnames(reader, part.heading, client)
-    or @misnames(reader, part.text, client)
-    or @is_barred_study(reader, part.kind, client)
-}
-
-spec fn Directory.misnames(self, reader: Id<Clients>, text: Str, client: Id<Clients>) -> Bool {
-  client != reader and any index, entry in @client_names.entries {
-    entry.owner.client_id == client
-      and entry.owner.reuse != :named
-      and @client_names.is_named(text, index)
-  }
-}
-
-spec fn Directory.is_barred_study(
-  self,
-  reader: Id<Clients>,
-  kind: Kind,
-  client: Id<Clients>,
-) -> Bool {
-  client != reader
-    and kind is :case_study(id, version)
-    and @studies.get(id) is some(subject)
-    and subject.client_id == client
-    and (subject.reuse == :no_reuse or (subject.reuse == :anonymous and version == :named))
-}
-
-spec fn Directory.has_leftover(self, earlier: Set<Id<Clients>>, text: Str) -> Bool {
-  any index, entry in @client_names.entries {
-    earlier.has(entry.owner.client_id)
-      and entry.owner.reuse == :named
-      and @client_names.is_named(text, index)
-  }
-}
-
-// A case study doesn't pass for want of a permission to judge it by.
-spec fn Directory.knows_study(self, kind: Kind) -> Bool {
-  if kind is :case_study(id, _) { @studies.has(id) } else { true }
-}
-
-spec fn is_unfinished(title: Str, parts: [SavedPart]) -> Bool {
-  has_blank(title)
-    or any saved in parts { has_blank(saved.part.heading) or has_blank(saved.part.text) }
-}
-
-pub spec fn flags_client(flags: [Flag], client: Id<Clients>) -> Bool {
-  any flag in flags { flag.client_id == client }
-}
-
-// A flag blocks the release, whatever a partner accepts.
-pub spec fn has_blocker(flags: [Flag]) -> Bool {
-  any flag in flags {
-    flag.problem is :client_name | :case_study_not_permitted | :blank
-  }
-}
-
-spec fn flags_blank(flags: [Flag]) -> Bool {
-  any flag in flags { flag.problem == :blank }
-}
-
-// None is a leftover detail, and a flag has a client just when it's about that client's permission.
-spec fn are_well_formed(flags: [Flag]) -> Bool {
-  every flag in flags {
-    flag.problem != :leftover_detail
-      and (flag.client_id is not none) == (flag.problem is :client_name | :case_study_not_permitted)
   }
 }

@@ -4,10 +4,10 @@ import server/row_ids { Id }
 import ./access { Clients, People }
 import ./carry { Carrier }
 import ./clients { Client, Profile, Reuse }
+import ./directory { Directory, register_of }
 import ./fields { Name }
 import ./firm { pairs }
 import ./register
-import ./review
 import ./swap
 
 pub fn client(
@@ -43,9 +43,9 @@ pub fn plain_carrier(previous: Client, new: Client, others: [Client] = []) -> Ca
   carrier(Profile(previous), Profile(new), others)
 }
 
-pub fn directory(all: [Client], leavers: [Str] = []) -> review.Directory {
-  review.Directory {
-    client_names: review.register_of(all),
+pub fn directory_of(all: [Client], leavers: [Str] = []) -> Directory {
+  Directory {
+    client_names: register_of(all),
     studies: Map(),
     leaver_names: staff_named(leavers),
     leavers: Set(),

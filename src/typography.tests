@@ -4,11 +4,12 @@ import server/scenarios
 import ./clients { Profile }
 import ./companies { cloned_from, draft, register_companies }
 import ./details { Detail }
+import ./directory
 import ./firm { admin, approve, new_client, text_of }
+import ./flags { Flag }
 import ./leftovers { Watch }
 import ./main { with_server }
 import ./outcomes { flags_in, globex, title_for_globex }
-import ./review { Flag }
 import ./samples { carrier, client }
 
 with scenarios
@@ -109,7 +110,7 @@ fn outcome_as_details(text: Str, names: [Text]) -> (Text, List<Text>) {
     [Detail { label: "address", text: names[1] }],
   )
 
-  known = review.register_of([globex(), previous.client.value])
+  known = directory.register_of([globex(), previous.client.value])
   watch = Watch([previous], Profile(globex()), samples.staff_named([names[2]]))
   found = watch.flags(known, text, [])
   title = carrier(previous, Profile(globex()), staff: [names[2]]).carry_title(text)

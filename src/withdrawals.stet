@@ -9,10 +9,11 @@ import server/verbs { Verbs }
 import ./access { Clients, Colleague, Login, Partner }
 import ./clients { Client }
 import ./content { SavedPart }
+import ./directory { Directory }
+import ./flags { Flag }
 import ./parts
 import ./proposals { Proposal }
-import ./release
-import ./review { Directory, Flag }
+import ./review
 
 pub fn add_routes(edit router: http.Router<Login>) {
   router.query("GET /clients/:id/affected-drafts", list_affected)
@@ -62,7 +63,7 @@ fn list_affected(partner: Partner, edit tx: Tx, id: Id<Clients>, range: Range) -
   directory: Directory? = if has_too_many_names(colleague, edit tx) {
     none
   } else {
-    release.load_directory(colleague, edit tx)
+    review.load_directory(colleague, edit tx)
   }
 
   limit = page_limit(colleague, edit tx, range)
@@ -178,7 +179,7 @@ spec fn was_too_costly(draft: Proposal) -> Bool {
 
 // The draft's parts and the directory have been read, and this is the verdict on them.
 spec fn was_found(draft: Proposal, client: Id<Clients>, is_affected: Bool) -> Bool {
-  any release.load_directory(_, _) returned directory {
+  any review.load_directory(_, _) returned directory {
     any parts.load(_, _, id) returned saved {
       id == draft.id
         and directory.misuses(draft.client_id, draft.title, saved, client) == is_affected
