@@ -2,13 +2,14 @@
 // blanks. These checks are the same wherever it was cloned from. A review and the list of affected
 // drafts both ask here, so they can't disagree about a client's permission.
 import server/row_ids { Id }
-import ./access { CaseStudies, Clients, Parts, People }
+import ./access { CaseStudies, Clients, Parts }
 import ./blanks { has_blank }
 import ./case_studies { allowance, allows }
 import ./clients { Client, Reuse }
 import ./content { Kind, Part, SavedPart }
-import ./flags { Flag, has_unliftable_flag }
+import ./flags { Flag, Problem, has_unliftable_flag }
 import ./register { Register }
+import ./staff { Leavers }
 
 pub data Permission { client_id: Id<Clients>, reuse: Reuse }
 
@@ -20,8 +21,7 @@ fn Permission.new(client: Client) -> Permission {
 pub data Directory {
   client_names: Register<Permission>,
   studies: Map<Id<CaseStudies>, Permission>,
-  leaver_names: Register<Id<People>>,
-  leavers: Set<Id<People>>,
+  leavers: Leavers,
 }
 
 pub fn register_of(clients: [Client]) -> Register<Permission> {
@@ -115,7 +115,7 @@ fn Directory.source_flag(self, reader: Id<Clients>, saved: SavedPart) -> Flag? {
   match saved.part.kind {
     :section(_, _, _) => none
     :biography(person_id) => {
-      if not @leavers.has(person_id) { return none }
+      if not @leavers.ids.has(person_id) { return none }
       Flag { problem: :departed_staff, part_id, found, person_id }
     }
     :case_study(id, version) => {
@@ -137,7 +137,6 @@ fn Directory.text_flags(self, reader: Id<Clients>, text: Str, part_id: Id<Parts>
   @client_flags(reader, text, part_id) + @leaver_flags(text, part_id) + blank_flags(text, part_id)
 }
 
-// Each name is flagged where it first appears in the text.
 fn Directory.client_flags(self, reader: Id<Clients>, text: Str, part_id: Id<Parts>?) -> List<Flag> {
   claim every client: Id<Clients> {
     flags_client(result, client) == @misnames(reader, text, client)
@@ -145,29 +144,33 @@ fn Directory.client_flags(self, reader: Id<Clients>, text: Str, part_id: Id<Part
 
   claim every flag in result { flag.problem == :client_name and flag.client_id is not none }
 
-  var flags = List<Flag>()
-  sightings = @client_names.first_sightings(text)
-  for at, seen in sightings {
-    invariant every earlier in sightings[..at] {
-      owner = @client_names.entries[earlier.mention.index].owner
-      owner.client_id == reader or owner.reuse == :named or flags_client(flags, owner.client_id)
-    }
+  @name_flags(:client_name, text, part_id, owner => {
+    allowance(owner.client_id, owner.reuse, reader) != :named
+  })
+}
 
-    invariant every flag in flags {
-      flag.problem == :client_name
-        and flag.client_id is some(client)
-        and @misnames(reader, text, client)
+// Flags the names of the clients that `is_flagged` picks, each where it first appears in the text.
+pub fn Directory.name_flags(
+  self,
+  problem: Problem,
+  text: Str,
+  part_id: Id<Parts>?,
+  is_flagged: fn(Permission) -> Bool,
+) -> List<Flag> {
+  claim every flag in result { flag.problem == problem and flag.client_id is not none }
+  claim every client: Id<Clients> {
+    flags_client(result, client) == any index, entry in @client_names.entries {
+      entry.owner.client_id == client
+        and is_flagged(entry.owner)
+        and @client_names.is_named(text, index)
     }
-
-    Permission { client_id, reuse } = @client_names.entries[seen.mention.index].owner
-    if allowance(client_id, reuse, reader) == :named { continue }
-    flags.push(Flag {
-      problem: :client_name,
-      part_id,
-      found: text[seen.start..seen.end],
-      client_id,
-    })
   }
+
+  var flags = @client_names.first_sightings(text).filter_map(seen => {
+    owner = @client_names.entries[seen.mention.index].owner
+    if not is_flagged(owner) { return none }
+    Flag { problem, part_id, found: text[seen.start..seen.end], client_id: owner.client_id }
+  })
 
   flags.dedup()  // A name and its alias can both be found on the same words.
   flags
@@ -176,11 +179,11 @@ fn Directory.client_flags(self, reader: Id<Clients>, text: Str, part_id: Id<Part
 fn Directory.leaver_flags(self, text: Str, part_id: Id<Parts>?) -> List<Flag> {
   claim every flag in result { flag.problem == :departed_staff and flag.client_id is none }
 
-  @leaver_names.first_sightings(text).map(seen => Flag {
+  @leavers.names.first_sightings(text).map(seen => Flag {
     problem: :departed_staff,
     part_id,
     found: text[seen.start..seen.end],
-    person_id: @leaver_names.entries[seen.mention.index].owner,
+    person_id: @leavers.names.entries[seen.mention.index].owner,
   })
 }
 
@@ -189,53 +192,6 @@ fn blank_flags(text: Str, part_id: Id<Parts>?) -> List<Flag> {
   claim every flag in result { flag.problem == :blank and flag.client_id is none }
 
   blanks.listed_in(text).map(found => Flag { problem: :blank, part_id, found })
-}
-
-// An earlier client may allow its name, which is still likely to be a slip in the title or a
-// section. If it doesn't allow it, `flags` has that.
-pub fn Directory.leftover_names(
-  self,
-  earlier: Set<Id<Clients>>,
-  title: Str,
-  parts: [SavedPart],
-) -> List<Flag> {
-  claim every flag in result { flag.problem == :leftover_name }
-  claim result.is_empty()
-    != (@has_leftover(earlier, title) or any saved in parts {
-      saved.part.kind is :section(_, _, _)
-        and (@has_leftover(earlier, saved.part.heading) or @has_leftover(earlier, saved.part.text))
-    })
-
-  sections = parts.filter(saved => saved.part.kind is :section(_, _, _))
-  @leftovers_in(earlier, title, none) + sections.flat_map(saved => {
-    @leftovers_in(earlier, saved.part.heading, saved.id)
-      + @leftovers_in(earlier, saved.part.text, saved.id)
-  })
-}
-
-fn Directory.leftovers_in(
-  self,
-  earlier: Set<Id<Clients>>,
-  text: Str,
-  part_id: Id<Parts>?,
-) -> List<Flag> {
-  claim every flag in result { flag.problem == :leftover_name }
-  claim result.is_empty() != @has_leftover(earlier, text)
-
-  left = @client_names.first_sightings(text).filter(seen => {
-    owner = @client_names.entries[seen.mention.index].owner
-    owner.reuse == :named and earlier.has(owner.client_id)
-  })
-
-  var flags = left.map(seen => Flag {
-    problem: :leftover_name,
-    part_id,
-    found: text[seen.start..seen.end],
-    client_id: @client_names.entries[seen.mention.index].owner.client_id,
-  })
-
-  flags.dedup()
-  flags
 }
 
 // ## The rules, for the claims
@@ -310,14 +266,6 @@ spec fn Directory.is_barred_study(
     and @studies.get(id) is some(subject)
     and subject.client_id == client
     and (subject.reuse == :no_reuse or (subject.reuse == :anonymous and version == :named))
-}
-
-spec fn Directory.has_leftover(self, earlier: Set<Id<Clients>>, text: Str) -> Bool {
-  any index, entry in @client_names.entries {
-    earlier.has(entry.owner.client_id)
-      and entry.owner.reuse == :named
-      and @client_names.is_named(text, index)
-  }
 }
 
 // A case study doesn't pass for want of a permission to judge it by.

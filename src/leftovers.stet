@@ -1,15 +1,57 @@
-// Finds the details of the clients that a proposal was written for before.
+// Flags what's left of the clients that a proposal was written for before: their names and their
+// details.
 import server/row_ids { Id }
 import ./access { Clients, Parts, People }
 import ./clients { Profile }
 import ./content { SavedPart }
 import ./details { Detail }
-import ./directory { Permission }
+import ./directory { Directory, Permission }
 import ./fields { Name }
 import ./flags { Flag }
 import ./names { Mention }
 import ./register { Cover, Register, Sighting }
 import ./words { Passage }
+
+// ## Names
+
+// An earlier client may allow its name, which is still likely to be a slip in the title or a
+// section. If it doesn't allow it, `Directory.flags` has that.
+pub fn name_flags(
+  known: Directory,
+  earlier: Set<Id<Clients>>,
+  title: Str,
+  parts: [SavedPart],
+) -> List<Flag> {
+  claim every flag in result { flag.problem == :leftover_name }
+  claim result.is_empty()
+    != (has_name(known, earlier, title) or any saved in parts {
+      saved.part.kind is :section(_, _, _)
+        and (has_name(known, earlier, saved.part.heading)
+          or has_name(known, earlier, saved.part.text))
+    })
+
+  sections = parts.filter(saved => saved.part.kind is :section(_, _, _))
+  names_in(known, earlier, title, none) + sections.flat_map(saved => {
+    names_in(known, earlier, saved.part.heading, saved.id)
+      + names_in(known, earlier, saved.part.text, saved.id)
+  })
+}
+
+fn names_in(
+  known: Directory,
+  earlier: Set<Id<Clients>>,
+  text: Str,
+  part_id: Id<Parts>?,
+) -> List<Flag> {
+  claim every flag in result { flag.problem == :leftover_name }
+  claim result.is_empty() != has_name(known, earlier, text)
+
+  known.name_flags(:leftover_name, text, part_id, owner => {
+    owner.reuse == :named and earlier.has(owner.client_id)
+  })
+}
+
+// ## Details
 
 // What one proposal is searched for, and what can excuse it besides the clients' names.
 pub type Watch {
@@ -213,6 +255,15 @@ fn Watch.unexcused_at(
 }
 
 // ## The rules, for the claims
+
+// The text has the name of an earlier client that allows it.
+spec fn has_name(known: Directory, earlier: Set<Id<Clients>>, text: Str) -> Bool {
+  any index, entry in known.client_names.entries {
+    earlier.has(entry.owner.client_id)
+      and entry.owner.reuse == :named
+      and known.client_names.is_named(text, index)
+  }
+}
 
 // It looks for just the earlier clients' details. Only a confirmed reader excuses any, by its names
 // and its current details.

@@ -6,14 +6,13 @@ import server/db { Tx }
 import server/http
 import server/row_ids { Id }
 import server/verbs { Verbs }
-import ./access { CaseStudies, Clients, Colleague, Login, People, Proposals }
+import ./access { CaseStudies, Clients, Colleague, Login, Proposals }
 import ./clients { Reuse }
 import ./directory { Directory, Permission, is_register_of, register_of }
 import ./flags { Flag, has_unliftable_flag, is_blocked, unlifted }
 import ./leftovers { Leftover, Watch }
 import ./parts
 import ./proposals { Proposal }
-import ./register
 import ./staff
 
 pub fn add_routes(edit router: http.Router<Login>) {
@@ -21,7 +20,6 @@ pub fn add_routes(edit router: http.Router<Login>) {
 }
 
 data StudyOwner is Row { id: Id<CaseStudies>, client_id: Id<Clients>, reuse: Reuse }
-data Leaver is Row { id: Id<People>, name: Text }
 
 fn load_study_owners(colleague: Colleague, edit tx: Tx) -> List<StudyOwner> {
   tx.all<StudyOwner>("""
@@ -47,10 +45,6 @@ pub fn load_directory(colleague: Colleague, edit tx: Tx) -> Directory {
   all_clients = clients.load_all(colleague, edit tx)
   client_names = register_of(all_clients)
   studies = load_study_owners(colleague, edit tx)
-  leavers =
-    tx.all<Leaver>("select id, name from {access.people(colleague)} where has_left order by id")
-  var leaver_names = register.empty<Id<People>>()
-  for leaver in leavers { leaver_names.add(leaver.name, leaver.id) }
 
   Directory {
     client_names,
@@ -58,8 +52,7 @@ pub fn load_directory(colleague: Colleague, edit tx: Tx) -> Directory {
       studies,
       study => (study.id, Permission { client_id: study.client_id, reuse: study.reuse }),
     ),
-    leaver_names,
-    leavers: Set.of(leavers.map(leaver => leaver.id)),
+    leavers: staff.load_leavers(colleague, edit tx),
   }
 }
 
@@ -102,9 +95,8 @@ pub fn flags_of(colleague: Colleague, edit tx: Tx, proposal: Proposal) -> List<F
   directory = load_directory(colleague, edit tx)
   var flags = directory.flags(proposal.client_id, proposal.title, saved)
   if not proposal.earlier_client_ids.is_empty() {
-    flags.append(
-      directory.leftover_names(Set.of(proposal.earlier_client_ids), proposal.title, saved)
-    )
+    earlier = Set.of(proposal.earlier_client_ids)
+    flags.append(leftovers.name_flags(directory, earlier, proposal.title, saved))
     watch = load_watch(colleague, edit tx, proposal)
     flags.append(watch.flags(directory.client_names, proposal.title, saved))
   }

@@ -8,6 +8,7 @@ import ./directory { Directory, register_of }
 import ./fields { Name }
 import ./firm { pairs }
 import ./register
+import ./staff { Leavers }
 import ./swap
 
 pub fn client(
@@ -47,8 +48,7 @@ pub fn directory_of(all: [Client], leavers: [Str] = []) -> Directory {
   Directory {
     client_names: register_of(all),
     studies: Map(),
-    leaver_names: staff_named(leavers),
-    leavers: Set(),
+    leavers: Leavers { ids: Set(), names: staff_named(leavers) },
   }
 }
 

@@ -1,7 +1,7 @@
 // The firm's people. Each has a biography for proposals, and may have a token to sign in with.
 import error
 import json { Json }
-import sql { Row }
+import sql { Row, Rows }
 import server/auth
 import server/db { Page, Tx }
 import server/http { Created }
@@ -31,14 +31,26 @@ pub data Person is Json, Row {
 
 data Named is Row { id: Id<People>, name: Text }
 
+fn load_named(edit tx: Tx, people: Rows<People>) -> List<Named> {
+  tx.all<Named>("select id, name from {people} order by id")
+}
+
+fn register_of(people: [Named]) -> Register<Id<People>> {
+  var names = register.empty<Id<People>>()
+  for person in people { names.add(person.name, person.id) }
+  names
+}
+
 // Returns the name of everyone who's on the staff or has left it.
 pub fn load_names(colleague: Colleague, edit tx: Tx) -> Register<Id<People>> {
-  var names = register.empty<Id<People>>()
-  for person in tx.all<Named>("select id, name from {access.people(colleague)} order by id") {
-    names.add(person.name, person.id)
-  }
+  register_of(load_named(edit tx, access.people(colleague)))
+}
 
-  names
+pub data Leavers { ids: Set<Id<People>>, names: Register<Id<People>> }
+
+pub fn load_leavers(colleague: Colleague, edit tx: Tx) -> Leavers {
+  gone = load_named(edit tx, access.people(colleague).where("has_left"))
+  Leavers { ids: Set.of(gone.map(person => person.id)), names: register_of(gone) }
 }
 
 fn list_people(colleague: Colleague, paging: Paging) -> Page<Person> {
