@@ -50,24 +50,24 @@ fn Carrier.without_prices(self, text: Str, is_about_fees: Bool) -> Text {
 
   plain = @blank_out(text, is_about_fees, [])
   if plain == text { return plain }
-  kept = prices.worth_keeping(text, @swap.addresses(text))
-  if kept.is_empty() { return plain }
+  addresses = prices.addresses_in_amounts(text, @swap.addresses(text))
+  if addresses.is_empty() { return plain }
 
   // A detail could run into an address and stop its swap. So could a name with the word "price" in
   // it, from a blank.
-  whole = @blank_out(text, is_about_fees, kept)
-  are_swapped = @swap.addresses_swapped(whole) == @swap.addresses_swapped(plain) + kept.size
+  whole = @blank_out(text, is_about_fees, addresses)
+  are_swapped = @swap.addresses_swapped(whole) == @swap.addresses_swapped(plain) + addresses.size
   if are_swapped { whole } else { plain }
 }
 
-fn Carrier.blank_out(self, text: Str, is_about_fees: Bool, kept: [Span]) -> Text {
-  claim @is_blanked_around(text, result, is_about_fees, kept)
+fn Carrier.blank_out(self, text: Str, is_about_fees: Bool, addresses: [Span]) -> Text {
+  claim @is_blanked_around(text, result, is_about_fees, addresses)
   claim if not is_about_fees and prices.has_no_money(text) { result == text }
 
   if is_about_fees {
-    prices.blank_out_fees(text, @spared(text), kept)
+    prices.blank_out_fees(text, @spared(text), addresses)
   } else {
-    prices.blank_out(text, kept)
+    prices.blank_out(text, addresses)
   }
 }
 
@@ -204,8 +204,9 @@ spec fn Carrier.is_rewritten(self, text: Str, cloned: Str, is_about_fees: Bool) 
 
 // Only the previous client's address keeps an amount of money.
 spec fn Carrier.is_blanked(self, text: Str, blanked: Str, is_about_fees: Bool) -> Bool {
-  any kept: List<Span> {
-    @swap.are_addresses(text, kept) and @is_blanked_around(text, blanked, is_about_fees, kept)
+  any addresses: List<Span> {
+    @swap.are_addresses(text, addresses)
+      and @is_blanked_around(text, blanked, is_about_fees, addresses)
   }
 }
 
@@ -214,12 +215,12 @@ spec fn Carrier.is_blanked_around(
   text: Str,
   blanked: Str,
   is_about_fees: Bool,
-  kept: [Span],
+  addresses: [Span],
 ) -> Bool {
   if is_about_fees {
-    @spared(text) returns _ and prices.is_blanked(text, blanked, some(@spared(text)), kept)
+    @spared(text) returns _ and prices.is_blanked(text, blanked, some(@spared(text)), addresses)
   } else {
-    prices.is_blanked(text, blanked, none, kept)
+    prices.is_blanked(text, blanked, none, addresses)
   }
 }
 

@@ -42,6 +42,17 @@ pub fn untangled(spans: [Span]) -> List<Span> {
   apart
 }
 
+// Returns how many of a stretch's bytes are in some untangled spans.
+pub fn covered_size(spans: [Span], stretch: Span) -> Int {
+  var size = 0
+  for span in spans[spans.partition_point(each => each.end <= stretch.start)..] {
+    if span.start >= stretch.end { break }
+    size += min(span.end, stretch.end) - max(span.start, stretch.start)
+  }
+
+  size
+}
+
 // ## The rules, for the claims
 
 pub spec fn edited(text: [u8], edits: [Edit]) -> [u8] {
@@ -98,4 +109,10 @@ proof fn agree_up_to(one: [u8], other: [u8], edits: [Edit], count: Int) {
 test "overlapping spans are each replaced once" {
   spans = [Span { start: 4, end: 7 }, Span { start: 1, end: 5 }, Span { start: 2, end: 3 }]
   expect apply("abcdefgh", untangled(spans).map(span => Edit { span, text: "_" })) == "a__h"
+}
+
+test "only the bytes inside a stretch count toward what's covered of it" {
+  spans = [Span { start: 0, end: 3 }, Span { start: 3, end: 4 }, Span { start: 6, end: 9 }]
+  expect covered_size(spans, Span { start: 2, end: 7 }) == 3
+  expect covered_size(spans, Span { start: 4, end: 6 }) == 0
 }

@@ -1,4 +1,4 @@
-// Takes the amounts of money out of prose, since prices aren't only kept in their own field.
+// Takes the amounts of money out of prose, since prices aren't only addresses in their own field.
 import unicode
 import ./blanks
 import ./edits { Edit, Span, covers }
@@ -12,37 +12,35 @@ const currencies: Set<Text> = Set.of(words.keys("""
 
 const scales: Set<Text> = Set.of(words.keys("k m mn mm bn thousand million billion lakh crore 万"))
 
-// Replaces each number that's next to a currency with a blank, so "£40-50k" becomes "£[price]". The
-// spans that are `kept` are in order, and have no blank put in them.
-pub fn blank_out(text: Str, kept: [Span] = []) -> Text {
-  claim is_blanked(text, result, none, kept)
+// Replaces each number that's next to a currency with a blank, so "£40-50k" becomes "£[price]". It
+// puts no blank in the `addresses`, which are in order, and are about to be swapped whole.
+pub fn blank_out(text: Str, addresses: [Span] = []) -> Text {
+  claim is_blanked(text, result, none, addresses)
   claim if has_no_money(text) { result == text }
 
-  with_blanks(text, Prose(text).amounts_of_money(kept))
+  with_blanks(text, Prose(text).amounts_of_money(addresses))
 }
 
-// Does the same in a text about fees, and also blanks each large number that isn't in `details`.
-// One that's only partly in them is blanked whole, as "1.3M" is where 3M is a name.
-pub fn blank_out_fees(text: Str, details: [Span], kept: [Span] = []) -> Text {
-  claim is_blanked(text, result, some(details), kept)
+// Does the same in a text about fees, and also blanks each large number that isn't `sheltered` by a
+// name. One that's only partly sheltered is blanked whole, as "1.3M" is where 3M is a name.
+pub fn blank_out_fees(text: Str, sheltered: [Span], addresses: [Span] = []) -> Text {
+  claim is_blanked(text, result, some(sheltered), addresses)
 
-  rest = without(text, details)
   prose = Prose(text)
-  with_blanks(
-    text,
-    prose.amounts_of_money(kept) + Prose(rest).large_blanks() + prose.blanks_for_cut(rest),
-  )
+  money = prose.amounts_of_money(addresses)
+  unsheltered = Prose(masked(text, sheltered)).large_blanks()
+  with_blanks(text, money + unsheltered + prose.partly_sheltered_blanks(sheltered))
 }
 
-// Returns the spans that a blank would cut into, but not one that begins or ends inside a longer
-// number, as "140 Mill Road" does in "£1,140 Mill Road".
-pub fn worth_keeping(text: Str, spans: [Span]) -> List<Span> {
-  claim every span in result { spans.has(span) }
+// Returns the addresses that a blank would cut into, but not one that begins or ends inside a
+// longer number, as "140 Mill Road" does in "£1,140 Mill Road".
+pub fn addresses_in_amounts(text: Str, addresses: [Span]) -> List<Span> {
+  claim every span in result { addresses.has(span) }
 
-  if spans.is_empty() { return [] }
+  if addresses.is_empty() { return [] }
   prose = Prose(text)
   money = prose.amounts_of_money([])
-  spans.filter(span => {
+  addresses.filter(span => {
     (start, end) = (prose.word_from(span.start), prose.word_from(span.end))
     (any at in start..end { prose.begins_in(at, money) })
       and not prose.extends_number(start)
@@ -52,10 +50,9 @@ pub fn worth_keeping(text: Str, spans: [Span]) -> List<Span> {
 
 pub fn has_currency(text: Str) -> Bool { Prose(text).currency_count() > 0 }
 
-// Returns whether a currency has neither a number nor a blank beside it, ignoring `details`.
-pub fn has_lone_currency(text: Str, details: [Span]) -> Bool {
-  marker = blanks.price
-  rest = without(text.replace(marker, "0".repeat(marker.size)), details)
+// Returns whether a currency that isn't `sheltered` has neither a number nor a blank beside it.
+pub fn has_lone_currency(text: Str, sheltered: [Span]) -> Bool {
+  rest = masked(with_blanks_as_numbers(text), sheltered)
   prose = Prose(rest)
   var accompanied = Set<Int>()
   for (start, end) in prose.amounts() {
@@ -66,22 +63,31 @@ pub fn has_lone_currency(text: Str, details: [Span]) -> Bool {
   accompanied.size < prose.currency_count()
 }
 
-// Returns whether the digits at a byte offset go on from a number, as the "3M" of "1.3M" does.
-pub fn is_inside_number(text: Str, offset: Size) -> Bool {
+// A blank stands for a number, or the "£[price]" of one clone would make the next take its section
+// for one about fees. It gets a digit for each of its bytes, so that no offset in the text moves.
+fn with_blanks_as_numbers(text: Str) -> Text {
+  text.replace(blanks.price, "0".repeat(blanks.price.size))
+}
+
+// Returns whether the digits at a byte offset follow other digits and a comma or a point, as the
+// "3M" of "1.3M" does. This is narrower than `number_continuations`, as a space doesn't count: the
+// "100" of "1 100 Group" may as well begin a name as end a number.
+pub fn follows_comma_or_point(text: Str, offset: Size) -> Bool {
   if not (text[offset..].chars.first() is some(first) and unicode.is_digit(first)) { return false }
   (number, gap) = unicode.split_suffix_where(text[..offset], c => not unicode.is_digit(c))
   not number.is_empty() and plain_text(gap) is "," | "."
 }
 
-// Returns the position of each word that goes on from a number, as more digits or as its scale.
-pub fn inner_words(text: Str) -> Set<Size> {
+// Returns the position of each word that may go on from a number, as its scale or as more digits
+// after any separator. No swap begins or ends there.
+pub fn number_continuations(text: Str) -> Set<Size> {
   prose = Prose(text)
-  var inner = Set<Size>()
+  var found = Set<Size>()
   for at in 1..prose.words.size {
-    if (prose.is_digits(at - 1) or inner.has(at - 1)) and prose.extends_number(at) { inner.put(at) }
+    if (prose.is_digits(at - 1) or found.has(at - 1)) and prose.extends_number(at) { found.put(at) }
   }
 
-  inner
+  found
 }
 
 // Numbers are written with more forms of a mark than names are.
@@ -115,9 +121,10 @@ fn with_blanks(text: Str, prices: [Span]) -> Text {
   edits.apply(text, edits.untangled(prices).map(span => Edit { span, text: blanks.price }))
 }
 
-// What's left keeps its offsets, and nothing is beside anything on the far side of a detail.
-fn without(text: Str, details: [Span]) -> Text {
-  spans = edits.untangled(details)
+// Hides these spans behind a mark that's neither a word nor a space. So what's left keeps its
+// offsets, and nothing on one side of a span is beside anything on the other.
+fn masked(text: Str, sheltered: [Span]) -> Text {
+  spans = edits.untangled(sheltered)
   edits.apply(text, spans.map(span => Edit { span, text: "_".repeat(span.end - span.start) }))
 }
 
@@ -164,28 +171,30 @@ fn Prose.amounts(self) -> List<(Int, Int)> {
   found
 }
 
-fn Prose.amounts_of_money(self, kept: [Span]) -> List<Span> {
-  claim @has_money_in(result, kept)
+fn Prose.amounts_of_money(self, addresses: [Span]) -> List<Span> {
+  claim @has_money_in(result, addresses)
   claim if @has_no_money() { result.is_empty() }
 
   @amounts()
     .filter(
       ((start, end)) => @currency_before(start) is not none or @currency_after(end) is not none
     )
-    .flat_map(((start, end)) => @pieces_of(start, end, kept))
+    .flat_map(((start, end)) => @pieces_of(start, end, addresses))
 }
 
-// Returns an amount without its words that are kept. A "to" beside those no longer joins a range.
-fn Prose.pieces_of(self, start: Int, end: Int, kept: [Span]) -> List<Span> {
+// Returns an amount without its words that are in an address. A "to" beside those no longer joins a
+// range.
+fn Prose.pieces_of(self, start: Int, end: Int, addresses: [Span]) -> List<Span> {
   require 0 <= start < end <= @words.size
-  claim every at in start..end { @is_inside(at, result) or @is_let_off(at, kept) }
+  claim every at in start..end { @is_inside(at, result) or @is_let_off(at, addresses) }
 
   var pieces = List<Span>(), from = start
   for at in start..end {
-    invariant every done in start..from { @is_inside(done, pieces) or @is_let_off(done, kept) }
+    invariant every done in start..from { @is_inside(done, pieces) or @is_let_off(done, addresses) }
 
-    is_beside = @words[at].key == "to" and (@begins_in(at - 1, kept) or @begins_in(at + 1, kept))
-    if is_beside or @begins_in(at, kept) {
+    is_beside =
+      @words[at].key == "to" and (@begins_in(at - 1, addresses) or @begins_in(at + 1, addresses))
+    if is_beside or @begins_in(at, addresses) {
       if from < at { pieces.push(@blank_for(from, at)) }
       from = at + 1
     }
@@ -197,7 +206,7 @@ fn Prose.pieces_of(self, start: Int, end: Int, kept: [Span]) -> List<Span> {
 
 // Returns whether a word begins in one of `spans`, which are in order.
 fn Prose.begins_in(self, at: Int, spans: [Span]) -> Bool {
-  claim if result { @is_kept(at, spans) }
+  claim if result { @is_covered(at, spans) }
 
   word = @words.get(at) else return false
   spans.get(spans.partition_point(span => span.end <= word.start)) is some(span)
@@ -210,30 +219,34 @@ fn Prose.word_from(self, offset: Size) -> Int {
 }
 
 fn Prose.large_blanks(self) -> List<Span> {
-  claim @has_all_long_numbers_in(result)
+  claim @are_long_numbers_blanked(result)
 
   @large_numbers().map(((start, end)) => @blank_for(start, end))
 }
 
-// Returns a blank for each large number that `without` has hidden only a part of.
-fn Prose.blanks_for_cut(self, rest: Str) -> List<Span> {
+// Returns a blank for each large number that's partly inside the sheltered spans and partly
+// outside.
+fn Prose.partly_sheltered_blanks(self, sheltered: [Span]) -> List<Span> {
+  if sheltered.is_empty() { return [] }
+  spans = edits.untangled(sheltered)
   @large_numbers().filter_map(((start, end)) => {
-    left = rest.bytes[@words[start].start..@words[end - 1].end]
-    if 0 < left.count(byte => byte == '_') < left.size { @blank_for(start, end) } else { none }
+    number = Span { start: @words[start].start, end: @words[end - 1].end }
+    is_partly_in = 0 < edits.covered_size(spans, number) < number.end - number.start
+    if is_partly_in { @blank_for(start, end) } else { none }
   })
 }
 
 // Returns the words of each number that has three or more digits, or a scale. Those in a range are
 // judged one by one, so "10-20 days" has none, but they share a scale at its end, as in "40-50k".
 fn Prose.large_numbers(self) -> List<(Int, Int)> {
-  claim @has_long_numbers_in(result, 0, @words.size)
+  claim @are_long_numbers_listed(result, 0, @words.size)
 
   @amounts().flat_map(((start, end)) => @large_numbers_in(start, end))
 }
 
 fn Prose.large_numbers_in(self, start: Int, end: Int) -> List<(Int, Int)> {
   require 0 <= start < end <= @words.size
-  claim @has_long_numbers_in(result, start, end)
+  claim @are_long_numbers_listed(result, start, end)
 
   var found = List<(Int, Int)>(), at = start
   while at < end {
@@ -392,17 +405,17 @@ fn Prose.currency_after(self, end: Int) -> Int? {
 
 // ## The rules, for the claims
 
-// Each amount that's beside a currency is gone, apart from what's kept and any initial. A text
-// about fees comes with its details, and also loses each run of three digits that's outside them.
-pub spec fn is_blanked(text: Str, blanked: Str, fee_details: [Span]?, kept: [Span]) -> Bool {
+// Each amount that's beside a currency is gone, apart from the addresses and any initial. A text
+// about fees comes with its sheltered spans, and also loses each run of three digits outside them.
+pub spec fn is_blanked(text: Str, blanked: Str, fee_shelter: [Span]?, addresses: [Span]) -> Bool {
   any prices: List<Span> {
     has_blanks_for(text, blanked, prices)
       and Prose(text) returns _
-      and Prose(text).has_money_in(prices, kept)
-      and if fee_details is some(details) {
-        without(text, details) returns _
-          and Prose(without(text, details)) returns _
-          and Prose(without(text, details)).has_all_long_numbers_in(prices)
+      and Prose(text).has_money_in(prices, addresses)
+      and if fee_shelter is some(sheltered) {
+        masked(text, sheltered) returns _
+          and Prose(masked(text, sheltered)) returns _
+          and Prose(masked(text, sheltered)).are_long_numbers_blanked(prices)
       }
   }
 }
@@ -438,8 +451,9 @@ spec fn Prose.is_inside(self, at: Int, spans: [Span]) -> Bool {
     and any span in spans { span.start <= word.start and word.end <= span.end }
 }
 
-spec fn Prose.is_kept(self, at: Int, kept: [Span]) -> Bool {
-  @words.get(at) is some(word) and covers(kept, word.start)
+// The word begins in one of the spans.
+spec fn Prose.is_covered(self, at: Int, spans: [Span]) -> Bool {
+  @words.get(at) is some(word) and covers(spans, word.start)
 }
 
 // The word is one capital letter.
@@ -452,29 +466,31 @@ spec fn Prose.is_initial(self, at: Int) -> Bool {
     and unicode.is_upper(c)
 }
 
-spec fn Prose.is_let_off(self, at: Int, kept: [Span]) -> Bool {
-  @is_kept(at, kept)
+spec fn Prose.is_let_off(self, at: Int, addresses: [Span]) -> Bool {
+  @is_covered(at, addresses)
     or @is_initial(at)
     or (@words.get(at) is some(word)
       and word.key == "to"
-      and (@is_kept(at - 1, kept) or @is_kept(at + 1, kept)))
+      and (@is_covered(at - 1, addresses) or @is_covered(at + 1, addresses)))
 }
 
-spec fn Prose.has_money_in(self, prices: [Span], kept: [Span]) -> Bool {
+spec fn Prose.has_money_in(self, prices: [Span], addresses: [Span]) -> Bool {
   @amounts() returns _ and every (start, end) in @amounts() {
-    is_taken = every at in start..end { @is_inside(at, prices) or @is_let_off(at, kept) }
+    is_taken = every at in start..end { @is_inside(at, prices) or @is_let_off(at, addresses) }
     (if @currency_before(start) returns some(_) { is_taken })
       and (if @currency_after(end) returns some(_) { is_taken })
   }
 }
 
-spec fn Prose.has_all_long_numbers_in(self, prices: [Span]) -> Bool {
+// Each run of three or more digits is inside one of these spans of bytes.
+spec fn Prose.are_long_numbers_blanked(self, prices: [Span]) -> Bool {
   every at in 0..@words.size {
     if @is_long_number(at) { @is_inside(at, prices) }
   }
 }
 
-spec fn Prose.has_long_numbers_in(self, numbers: [(Int, Int)], start: Int, end: Int) -> Bool {
+// Each such run from the word at `start` up to `end` is inside one of these ranges of words.
+spec fn Prose.are_long_numbers_listed(self, numbers: [(Int, Int)], start: Int, end: Int) -> Bool {
   every at in start..end {
     if @is_long_number(at) {
       any (first, after) in numbers { first <= at < after }

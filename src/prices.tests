@@ -132,7 +132,7 @@ test "the form of a mark, or an invisible character, never changes what's blanke
 
 test "nor whether a name's digits go on from a number" {
   text = each(Typing.all).applied_to(each("1.3M", "1,3M"))
-  expect is_inside_number(text, text.size - 2)
+  expect follows_comma_or_point(text, text.size - 2)
 }
 
 // ## A letter after a number

@@ -153,7 +153,7 @@ type Bounds { looks: [Look], in_numbers: Set<Size>, staff: Cover }
 fn Swap.bounds(self, text: Str, passage: Passage) -> Bounds {
   Bounds {
     looks: passage.looks,
-    in_numbers: prices.inner_words(text),
+    in_numbers: prices.number_continuations(text),
     staff: @staff.cover(passage),
   }
 }
@@ -392,7 +392,7 @@ fn Details.look_for(edit self, known: Register<Meaning>, text: Str) {
     span = whole_span(text, seen, entry.spelling)
 
     // A name that's there by chance mustn't shelter a price, as Studio 360 would in "Studio | 360".
-    is_certain = not seen.is_broken and not prices.is_inside_number(text, seen.start)
+    is_certain = not seen.is_broken and not prices.follows_comma_or_point(text, seen.start)
     match entry.owner {
       :detail("address") => @exempt.push(span)
       :name | :alias | :barred_name => if is_certain {
@@ -586,8 +586,8 @@ spec fn Swap.is_labelled(self, seen: Sighting) -> Bool {
 // The words from `start` up to `end` begin or end inside a staff name, a number or a word that ends
 // in n't, or begin at an apostrophe inside any word.
 spec fn Swap.is_fragment(self, text: Str, start: Size, end: Size) -> Bool {
-  Passage(text) returns _ and prices.inner_words(text) returns _ and {
-    (passage, in_numbers) = (Passage(text), prices.inner_words(text))
+  Passage(text) returns _ and prices.number_continuations(text) returns _ and {
+    (passage, in_numbers) = (Passage(text), prices.number_continuations(text))
     @staff.runs_across(passage, start)
       or @staff.runs_across(passage, end)
       or in_numbers.has(start)
