@@ -11,6 +11,7 @@ import ./names { Mention }
 import ./prices
 import ./punctuation
 import ./register { Cover, Register, Sighting }
+import ./signs
 import ./words { Look, Passage }
 
 // The first three are swapped, and a detail has its label. A review flags a barred name, and not an
@@ -133,7 +134,7 @@ fn Swap.edits_for(self, text: Str) -> List<Edit> {
       if @is_outdone(text, chosen, sightings[at..]) { continue }
 
       new = @replacement(chosen)
-      var span = whole_span(text, chosen, @known.entries[chosen.mention.index].spelling)
+      var span = signs.whole_span(text, chosen, @known.entries[chosen.mention.index].spelling)
       if new.ends_with(".") and text[span.end..].starts_with(".") { span.end += 1 }
 
       // The name before may end with the sign that this one begins with.
@@ -207,7 +208,7 @@ fn Swap.hides_neighbour(self, text: Str, passage: Passage, left: Edges, seen: Si
   is_before = left.starts.has(end) and passage.gaps[end] != " "
   if not is_after and not is_before { return false }
 
-  (span, new) = (whole_span(text, seen, @known.entries[index].spelling), @replacement(seen))
+  (span, new) = (signs.whole_span(text, seen, @known.entries[index].spelling), @replacement(seen))
   (is_after and words.would_join(text[passage.words[start - 1].start..span.start], new))
     or (is_before and words.would_join(new, text[span.end..passage.words[end].end]))
 }
@@ -350,29 +351,14 @@ fn can_swap(known: Register<Meaning>, text: Str, seen: Sighting) -> Bool {
   }
 }
 
-// Returns whether a text leaves out the final percent sign of what's registered, as "15 March" does
-// that of 15%.
 fn lacks_percent(known: Register<Meaning>, text: Str, seen: Sighting) -> Bool {
-  spelling = known.entries[seen.mention.index].spelling
-  if not spelling.chars.any(c => is_percent(c)) { return false }
-
-  (up_to_sign, _) = unicode.split_suffix_where(closing_of(spelling), c => not is_percent(c))
-  punctuation.prefix_size(up_to_sign, text[seen.end..]) is none
+  signs.lacks_percent(text, seen, known.entries[seen.mention.index].spelling)
 }
-
-fn is_percent(c: Char) -> Bool { c is '%' | '％' | '﹪' | '\u{66a}' }
 
 fn is_as_registered(written: Str, spelling: Str) -> Bool {
   if spelling.contains(written) { return true }
-  inner = words_of(spelling)
+  inner = signs.words_of(spelling)
   punctuation.prefix_size(spelling[inner.start..inner.end], written) == written.size
-}
-
-// Returns where a name's first word begins and its last one ends.
-fn words_of(spelling: Str) -> Span {
-  found = words.split(spelling)
-  first = found.first() else panic("a registered name has a word")
-  Span { start: first.start, end: found[found.size - 1].end }
 }
 
 // Where a text has clients' names and details. Those that are `exempt` hold neither a number nor a
@@ -389,7 +375,7 @@ pub fn Swap.details(self, text: Str) -> Details {
 fn Details.look_for(edit self, known: Register<Meaning>, text: Str) {
   for seen in known.sightings(Passage(text)) {
     entry = known.entries[seen.mention.index]
-    span = whole_span(text, seen, entry.spelling)
+    span = signs.whole_span(text, seen, entry.spelling)
 
     // A name that's there by chance mustn't shelter a price, as Studio 360 would in "Studio | 360".
     is_certain = not seen.is_broken and not prices.follows_comma_or_point(text, seen.start)
@@ -404,51 +390,6 @@ fn Details.look_for(edit self, known: Register<Meaning>, text: Str) {
       :detail(_) => if not seen.is_broken { @others.push(span) }
     }
   }
-}
-
-// Takes in the signs that a name begins or ends with, as in "£ Stretcher". A bracket that has no
-// partner in the name is the text's, as in "(for Acme UK)".
-fn whole_span(text: Str, seen: Sighting, spelling: Str) -> Span {
-  claim surrounds(text, result, seen, spelling)
-
-  start = seen.start - opening_size(spelling, text[..seen.start])
-  end = seen.end + closing_size(spelling, text[seen.end..])
-  unclosed = text[start..end].char_list().sum(c => match unicode.category(c) {
-    :open_punctuation => 1
-    :close_punctuation => -1
-    else => 0
-  })
-
-  Span {
-    start: if unclosed > 0 { seen.start } else { start },
-    end: if unclosed < 0 { seen.end } else { end },
-  }
-}
-
-fn opening_size(spelling: Str, before: Str) -> Size {
-  claim result == 0 or is_opening(before, before.size - result, before.size, spelling)
-
-  opening = spelling[..words_of(spelling).start].trim_start()
-  if opening.is_empty() { 0 } else { punctuation.suffix_size(opening, before) else 0 }
-}
-
-// Returns the signs after a name's last word.
-fn closing_of(spelling: Str) -> Str { unicode.trim(spelling[words_of(spelling).end..]) }
-
-// Returns how much of `rest` is the punctuation that ends a name, as in "Acme Inc." or "Acme (UK)".
-// A full stop that also ends the sentence stays, and so does the apostrophe of a possessive.
-fn closing_size(spelling: Str, rest: Str) -> Size {
-  size = punctuation.prefix_size(closing_of(spelling), rest) else return 0
-  if punctuation.only_mark(rest[..size]) == '\'' and rest[size..].chars.first() is some('s' | 'S') {
-    return 0
-  }
-
-  if rest[..size] == "." and starts_sentence(rest[size..]) { 0 } else { size }
-}
-
-fn starts_sentence(text: Str) -> Bool {
-  next = text.trim_prefix(" ").chars.first() else return true
-  next is '\n' | '\r' | ' ' or unicode.is_upper(next)
 }
 
 // ## The rules, for the claims
@@ -643,22 +584,8 @@ spec fn touches_blank(text: Str, seen: Sighting) -> Bool {
 
 spec fn Swap.replaces(self, text: Str, made: Edit, seen: Sighting) -> Bool {
   @known.entries.get(seen.mention.index) is some(entry)
-    and surrounds(text, made.span, seen, entry.spelling)
+    and signs.surrounds(text, made.span, seen, entry.spelling)
     and @is_counterpart(seen, made.text)
-}
-
-spec fn surrounds(text: Str, span: Span, seen: Sighting, spelling: Str) -> Bool {
-  (span.start == seen.start or is_opening(text, span.start, seen.start, spelling))
-    and span.end >= seen.end
-}
-
-// This stretch of the text has only the signs that the name is registered with before its first
-// word.
-spec fn is_opening(text: Str, start: Int, end: Int, spelling: Str) -> Bool {
-  words_of(spelling) returns _
-    and spelling.slice(0, words_of(spelling).start) is some(signs)
-    and text.slice(start, end) is some(taken)
-    and punctuation.is_drawn_from(taken, signs.trim_start())
 }
 
 spec fn is_sure(known: Register<Meaning>, text: Str, seen: Sighting) -> Bool {
