@@ -3,20 +3,43 @@ import json { Json }
 import server/row_ids { Id }
 import ./access { CaseStudies, Clients, People }
 import ./case_studies { CaseStudy }
-import ./clients { Reuse }
+import ./clients { Client, Profile, Reuse }
 import ./content { Part }
 import ./edits { Span }
 import ./fields { Body, Name }
+import ./glossary { Glossary }
 import ./prices
+import ./register { Register }
+import ./shelter { Shelter }
 import ./staff { Person }
 import ./swap { Swap }
 
 // The client that a clone is for, and today's form of what its source refers to.
 pub data Carrier {
   reader: Id<Clients>,
+  shelter: Shelter,
   swap: Swap,
   people: Map<Id<People>, Person>,
   studies: Map<Id<CaseStudies>, (CaseStudy, Reuse)>,
+}
+
+// Returns what shelters numbers, and what's swapped, in a clone from one client for another.
+pub fn between(
+  from: Profile,
+  to: Profile,
+  all_clients: [Client],
+  take staff: Register<Id<People>>,
+) -> (Shelter, Swap) {
+  require all_clients.has(from.client.value)
+  claim result.0.is_between(from.client.value, to.client.value)
+  claim result.1.glossary.is_between(from.client.value, to, from.ever())
+  claim identical(result.1.staff, staff)
+
+  // The lists of details are swapped, but shelter no number.
+  var glossary = Glossary(from.client.value, to, all_clients)
+  shelter = Shelter(glossary)
+  glossary.add_lists_of(from)
+  (shelter, Swap { glossary, staff })
 }
 
 // Swaps and blanks have made a text longer than can be stored.
@@ -50,14 +73,18 @@ fn Carrier.without_prices(self, text: Str, is_about_fees: Bool) -> Text {
 
   plain = @blank_out(text, is_about_fees, [])
   if plain == text { return plain }
-  addresses = prices.addresses_in_amounts(text, @swap.addresses(text))
+  addresses = prices.addresses_in_amounts(text, @shelter.addresses(text))
   if addresses.is_empty() { return plain }
 
   // A detail could run into an address and stop its swap. So could a name with the word "price" in
   // it, from a blank.
   whole = @blank_out(text, is_about_fees, addresses)
-  are_swapped = @swap.addresses_swapped(whole) == @swap.addresses_swapped(plain) + addresses.size
+  are_swapped = @addresses_swapped(whole) == @addresses_swapped(plain) + addresses.size
   if are_swapped { whole } else { plain }
+}
+
+fn Carrier.addresses_swapped(self, text: Str) -> Int {
+  @swap.count_swapped(text, @shelter.addresses(text))
 }
 
 fn Carrier.blank_out(self, text: Str, is_about_fees: Bool, addresses: [Span]) -> Text {
@@ -65,16 +92,10 @@ fn Carrier.blank_out(self, text: Str, is_about_fees: Bool, addresses: [Span]) ->
   claim if not is_about_fees and prices.has_no_money(text) { result == text }
 
   if is_about_fees {
-    prices.blank_out_fees(text, @spared(text), addresses)
+    prices.blank_out_fees(text, @shelter.for_numbers(text), addresses)
   } else {
     prices.blank_out(text, addresses)
   }
-}
-
-// Returns where a text about fees keeps its digits.
-fn Carrier.spared(self, text: Str) -> List<Span> {
-  details = @swap.details(text)
-  details.exempt + details.others
 }
 
 fn Carrier.is_about_fees(self, section: Part) -> Bool {
@@ -85,7 +106,7 @@ fn Carrier.is_about_fees(self, section: Part) -> Bool {
 
 // Most texts have no currency at all, and needn't be searched for names.
 fn Carrier.has_lone_currency(self, text: Str) -> Bool {
-  prices.has_currency(text) and prices.has_lone_currency(text, @swap.details(text).exempt)
+  prices.has_currency(text) and prices.has_lone_currency(text, @shelter.for_currencies(text))
 }
 
 // Returns the part as it goes in the clone, or none if it's dropped. Only a section has its names
@@ -205,7 +226,7 @@ spec fn Carrier.is_rewritten(self, text: Str, cloned: Str, is_about_fees: Bool) 
 // Only the previous client's address keeps an amount of money.
 spec fn Carrier.is_blanked(self, text: Str, blanked: Str, is_about_fees: Bool) -> Bool {
   any addresses: List<Span> {
-    @swap.are_addresses(text, addresses)
+    @shelter.are_addresses(text, addresses)
       and @is_blanked_around(text, blanked, is_about_fees, addresses)
   }
 }
@@ -218,7 +239,8 @@ spec fn Carrier.is_blanked_around(
   addresses: [Span],
 ) -> Bool {
   if is_about_fees {
-    @spared(text) returns _ and prices.is_blanked(text, blanked, some(@spared(text)), addresses)
+    @shelter.for_numbers(text) returns _
+      and prices.is_blanked(text, blanked, some(@shelter.for_numbers(text)), addresses)
   } else {
     prices.is_blanked(text, blanked, none, addresses)
   }

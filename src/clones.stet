@@ -18,7 +18,6 @@ import ./parts
 import ./proposals { Proposal }
 import ./review
 import ./staff { Person }
-import ./swap
 
 pub fn add_routes(edit router: http.Router<Login>) {
   router.change("POST /proposals/:id/clone", clone)
@@ -141,8 +140,11 @@ fn load_carrier(
   claim if succeeds {
     result.reader == reader and any clients.load_profile(_, _, from_id) returned from {
       from_id == source.client_id and any clients.load_profile(_, _, to_id) returned to {
-        to_id == reader and any swap.between(swapped_out, swapped_in, _, _) returned made {
-          swapped_out == from and swapped_in == to and identical(made, result.swap)
+        to_id == reader and any carry.between(swapped_out, swapped_in, _, _) returned made {
+          swapped_out == from
+            and swapped_in == to
+            and identical(made.0, result.shelter)
+            and identical(made.1, result.swap)
         }
       }
     }
@@ -162,9 +164,11 @@ fn load_carrier(
     where case_study.id in (select case_study_id from {source_parts})
     """)
 
+  (shelter, swap) = carry.between(previous, new, all_clients, staff.load_names(colleague, edit tx))
   Carrier {
     reader,
-    swap: swap.between(previous, new, all_clients, staff.load_names(colleague, edit tx)),
+    shelter,
+    swap,
     people: Map.of(people, person => (person.id, person)),
     studies: Map.of(studies, found => (found.study.id, (found.study, found.reuse))),
   }

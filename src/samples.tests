@@ -9,7 +9,6 @@ import ./fields { Name }
 import ./firm { pairs }
 import ./register
 import ./staff { Leavers }
-import ./swap
 
 pub fn client(
   id: Int,
@@ -31,12 +30,8 @@ pub fn staff_named(names: [Str]) -> register.Register<Id<People>> {
 // Returns what clones from one client for another, with an empty library.
 pub fn carrier(from: Profile, to: Profile, others: [Client] = [], staff: [Str] = []) -> Carrier {
   (previous, new) = (from.client.value, to.client.value)
-  Carrier {
-    reader: new.id,
-    swap: swap.between(from, to, [previous, new] + others, staff_named(staff)),
-    people: Map(),
-    studies: Map(),
-  }
+  (shelter, swap) = carry.between(from, to, [previous, new] + others, staff_named(staff))
+  Carrier { reader: new.id, shelter, swap, people: Map(), studies: Map() }
 }
 
 // Does the same for two clients that have no lists of details.

@@ -1,5 +1,6 @@
 // Swapping the previous client's name. detail_swaps.tests has its details, signs.tests its own
 // punctuation, and left_alone.tests what isn't swapped.
+import ./clients { Client }
 import ./samples { client, plain_carrier }
 
 fn acme() -> Client {
