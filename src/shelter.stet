@@ -3,10 +3,10 @@
 import ./clients { Client }
 import ./edits { Span }
 import ./glossary { Glossary, Meaning }
+import ./left_alone
 import ./prices
 import ./register { Register }
 import ./signs
-import ./swap
 import ./words { Passage }
 
 // The new client's contact and address are searched for apart from the rest, where they could hide
@@ -65,9 +65,10 @@ pub fn Shelter.addresses(self, text: Str) -> List<Span> {
 
   var found = List<Span>(), settled = 0
   for seen in @known.sightings(Passage(text)) {
+    entry = @known.entries[seen.mention.index]
     if seen.start >= settled
-        and @known.entries[seen.mention.index].owner is :detail("address")
-        and swap.can_swap(@known, text, seen) {
+        and entry.owner is :detail("address")
+        and not left_alone.is_in_lower_case(text, seen, entry.spelling) {
       found.push(Span { start: seen.start, end: seen.end })
     }
 

@@ -1,17 +1,15 @@
-// Swaps one client's names and details for another's. A wrong swap would go unnoticed, while a name
-// that's left is flagged, so this leaves alone whatever it isn't sure of.
-import unicode
+// Chooses which of the previous client's names and details a text has swapped, and for what.
+// left_alone.stet has the reasons not to swap one.
 import server/row_ids { Id }
 import ./access { People }
 import ./blanks
 import ./edits { Edit, Span }
-import ./glossary { Glossary, Meaning }
-import ./names { Mention }
+import ./glossary { Glossary }
+import ./left_alone { Surroundings, is_bare, is_sure, touches_blank }
 import ./prices
-import ./punctuation
-import ./register { Cover, Register, Sighting }
+import ./register { Register, Sighting }
 import ./signs
-import ./words { Look, Passage }
+import ./words { Passage }
 
 pub data Swap { glossary: Glossary, staff: Register<Id<People>> }
 
@@ -22,6 +20,16 @@ pub fn Swap.apply(self, text: Str) -> Text {
   blanks.filled_in(edits.apply(text, @edits_for(text)), @glossary.counterparts)
 }
 
+// Returns how many of these spans `apply` swaps, by themselves or in a longer detail.
+pub fn Swap.count_swapped(self, text: Str, spans: [Span]) -> Int {
+  if spans.is_empty() { return 0 }
+  swaps = @edits_for(text)
+  spans.count(span => {
+    swaps.get(swaps.partition_point(made => made.span.end < span.end)) is some(made)
+      and made.span.start <= span.start
+  })
+}
+
 fn Swap.edits_for(self, text: Str) -> List<Edit> {
   claim @are_the_edits(text, result)
 
@@ -29,113 +37,28 @@ fn Swap.edits_for(self, text: Str) -> List<Edit> {
   passage = Passage(text)
   sightings = @glossary.known.sightings(passage)
   if sightings.is_empty() { return [] }
+  around = Surroundings(@glossary, @staff, text, passage, sightings)
 
+  // Whether or not a name is swapped, it settles its words, and one that begins in them is left.
   var swaps = List<Edit>(), settled = 0
-  (in_blanks, bounds) = (blanks.spans_in(text), @bounds(text, passage))
-  left = @edges_left(text, passage, sightings, bounds)
-
   for at, seen in sightings {
     invariant @are_edits_for(text, sightings, at, swaps)
     invariant settled == 0 or any earlier in sightings[..at] { earlier.end == settled }
 
     // The prover only finds this by a long search.
-    prove bounds.is_fragment(seen.mention)
-      == @is_fragment(text, seen.mention.start, seen.mention.end)
+    prove around.is_cut(seen.mention) == @is_fragment(text, seen.mention.start, seen.mention.end)
 
-    if seen.start >= settled
-        and not is_in_blank(text, seen, in_blanks)
-        and not bounds.is_fragment(seen.mention)
-        and @choice(text, on_first_words(sightings[at..])) is some(chosen) {
-      if @is_outdone(text, chosen, sightings[at..]) { continue }
-
-      new = @glossary.replacement(chosen)
-      var span = signs.whole_span(text, chosen, @glossary.entry(chosen).spelling)
-      if new.ends_with(".") and text[span.end..].starts_with(".") { span.end += 1 }
-
-      // The name before may end with the sign that this one begins with.
-      if swaps.last() is some(last) and last.span.end > span.start { span.start = chosen.start }
-      if not @hides_neighbour(text, passage, left, chosen) { swaps.push(Edit { span, text: new }) }
+    if seen.start >= settled and @choice(around, on_first_words(sightings[at..])) is some(chosen) {
+      if @is_outdone(around, chosen, sightings[at..]) { continue }
+      if not around.joins_neighbour(chosen) {
+        swaps.push(@edit_for(text, chosen, swaps.last()?.span.end else 0))
+      }
     }
 
     settled = max(settled, seen.end)
   }
 
   swaps
-}
-
-// Where a text has something that a swap mustn't take just a part of.
-type Bounds { looks: [Look], in_numbers: Set<Size>, staff: Cover }
-
-fn Swap.bounds(self, text: Str, passage: Passage) -> Bounds {
-  Bounds {
-    looks: passage.looks,
-    in_numbers: prices.number_continuations(text),
-    staff: @staff.cover(passage),
-  }
-}
-
-// Returns whether some words begin or end inside a number or a staff name, or begin inside a word.
-fn Bounds.is_fragment(self, mention: Mention) -> Bool {
-  @is_inside(mention.start) or @is_inside(mention.end) or @looks[mention.start].tie != :loose
-}
-
-fn Bounds.is_inside(self, at: Size) -> Bool { @in_numbers.has(at) or @staff.runs_across(at) }
-
-// The positions of the words where some sightings begin, and of the words after them.
-type Edges { starts: Set<Size> = Set(), ends: Set<Size> = Set() }
-
-fn Edges.add(edit self, mention: Mention) {
-  @starts.put(mention.start)
-  @ends.put(mention.end)
-}
-
-// Returns the edges of the fragments, and of whatever has to be left beside them on either side.
-fn Swap.edges_left(
-  self,
-  text: Str,
-  passage: Passage,
-  sightings: [Sighting],
-  bounds: Bounds,
-) -> Edges {
-  claim result.are_of(sightings)
-
-  var left = Edges {}
-  for seen in sightings {
-    if bounds.is_fragment(seen.mention)
-        or lacks_percent(@glossary.known, text, seen)
-        or @hides_neighbour(text, passage, left, seen) {
-      left.add(seen.mention)
-    }
-  }
-
-  for _, seen in reverse sightings {
-    if @hides_neighbour(text, passage, left, seen) { left.add(seen.mention) }
-  }
-
-  left
-}
-
-// Returns whether a swap would make one word with what's left beside it, which a review then
-// couldn't find. "Emma Ford3M" would become "Emma FordHarbour".
-fn Swap.hides_neighbour(self, text: Str, passage: Passage, left: Edges, seen: Sighting) -> Bool {
-  Mention { start, end, .. } = seen.mention
-  is_after = left.ends.has(start) and passage.gaps[start] != " "
-  is_before = left.starts.has(end) and passage.gaps[end] != " "
-  if not is_after and not is_before { return false }
-
-  (span, new) =
-    (signs.whole_span(text, seen, @glossary.entry(seen).spelling), @glossary.replacement(seen))
-  (is_after and words.would_join(text[passage.words[start - 1].start..span.start], new))
-    or (is_before and words.would_join(new, text[span.end..passage.words[end].end]))
-}
-
-// A detail may be a word such as "office", and swapping that in a blank would get it past a review.
-fn is_in_blank(text: Str, seen: Sighting, spans: [Span]) -> Bool {
-  proved require every blank in spans { blanks.is_blank_at(text.bytes, blank) }
-  claim if result { touches_blank(text, seen) }
-
-  next = spans.get(spans.partition_point(blank => blank.end <= seen.start))
-  next is some(blank) and blank.start < seen.end and seen.start < blank.end
 }
 
 // Returns the first sighting, and those after it that are on the same words.
@@ -150,29 +73,37 @@ fn on_first_words(sightings: [Sighting]) -> [Sighting] {
 }
 
 // Returns what some words are swapped as, given all that they fit, with the nearest first.
-fn Swap.choice(self, text: Str, rivals: [Sighting]) -> Sighting? {
+fn Swap.choice(self, around: Surroundings, rivals: [Sighting]) -> Sighting? {
   require rivals.size > 0
+  proved require identical(around.glossary, @glossary)
   claim if result is some(chosen) {
     rivals.has(chosen)
       and @glossary.meaning(chosen) is :name | :alias | :detail(_)
-      and not (@glossary.is_labelled(chosen) and is_bare(@glossary.known, text, chosen))
+      and not around.is_cut(chosen.mention)
+      and not (@glossary.is_labelled(chosen) and is_bare(@glossary, around.text, chosen))
   }
 
-  claim if result is none and is_sure(@glossary.known, text, rivals[0]) {
-    is_bare(@glossary.known, text, rivals[0])
-      and any rival in rivals { @glossary.is_labelled(rival) }
+  claim if result is none and is_sure(@glossary, around.text, rivals[0]) {
+    touches_blank(around.text, rivals[0])
+      or around.is_cut(rivals[0].mention)
+      or (is_bare(@glossary, around.text, rivals[0])
+        and any rival in rivals { @glossary.is_labelled(rival) })
   }
 
   nearest = rivals[0]
-  as_nearest: Sighting? = if can_swap(@glossary.known, text, nearest) { nearest } else { none }
-  if not rivals.any(seen => @glossary.is_detail(seen)) { return as_nearest }
-  if @glossary.meaning(nearest) is :barred_name | :allowed_name { return none }
-  if @glossary.meaning(nearest) == :name and as_nearest is not none { return nearest }
+  if not rivals.any(seen => @glossary.is_detail(seen)) {
+    return if around.must_leave(nearest, is_detail: false) { none } else { nearest }
+  }
+
+  // A client's name comes before a detail on the same words, though the previous one's alias
+  // doesn't.
+  if around.is_anothers(nearest) { return none }
+  if @glossary.meaning(nearest) == :name and not around.must_leave(nearest, is_detail: false) {
+    return nearest
+  }
 
   // A name stands in for a detail that the new client lacks, so that there's no blank.
-  sure = rivals.filter(
-    seen => can_swap(@glossary.known, text, seen) and not lacks_percent(@glossary.known, text, seen)
-  )
+  sure = rivals.filter(seen => not around.must_leave(seen, is_detail: true))
   name = sure.first_where(seen => not @glossary.is_detail(seen))
   usable = sure.filter(seen => {
     @glossary.meaning(seen) is :detail(label) and (name is none or @glossary.has_counterpart(label))
@@ -183,7 +114,7 @@ fn Swap.choice(self, text: Str, rivals: [Sighting]) -> Sighting? {
 
 // Returns whether a detail gives way to one that begins inside it, and is longer or is as long and
 // listed first.
-fn Swap.is_outdone(self, text: Str, chosen: Sighting, later: [Sighting]) -> Bool {
+fn Swap.is_outdone(self, around: Surroundings, chosen: Sighting, later: [Sighting]) -> Bool {
   claim if result {
     any seen in later { @runs_into(chosen, seen) }
   }
@@ -195,7 +126,7 @@ fn Swap.is_outdone(self, text: Str, chosen: Sighting, later: [Sighting]) -> Bool
         and seen.mention.end > chosen.mention.end
         and @glossary.is_detail(seen)
         and @glossary.rank(seen) < @glossary.rank(chosen)
-        and can_swap(@glossary.known, text, seen) {
+        and not around.may_be_chance(seen) {
       return true
     }
   }
@@ -203,43 +134,17 @@ fn Swap.is_outdone(self, text: Str, chosen: Sighting, later: [Sighting]) -> Bool
   false
 }
 
-// Returns how many of these spans `apply` swaps, by themselves or in a longer detail.
-pub fn Swap.count_swapped(self, text: Str, spans: [Span]) -> Int {
-  if spans.is_empty() { return 0 }
-  swaps = @edits_for(text)
-  spans.count(span => {
-    swaps.get(swaps.partition_point(made => made.span.end < span.end)) is some(made)
-      and made.span.start <= span.start
-  })
-}
+// The swap before this one ends at `last_end`.
+fn Swap.edit_for(self, text: Str, seen: Sighting, last_end: Size) -> Edit {
+  claim if @glossary.meaning(seen) is :name | :alias | :detail(_) { @replaces(text, result, seen) }
 
-pub fn can_swap(known: Register<Meaning>, text: Str, seen: Sighting) -> Bool {
-  claim if is_sure(known, text, seen) { result }
+  new = @glossary.replacement(seen)
+  var span = signs.whole_span(text, seen, @glossary.entry(seen).spelling)
+  if new.ends_with(".") and text[span.end..].starts_with(".") { span.end += 1 }
 
-  entry = known.entries[seen.mention.index]
-  written = text[seen.start..seen.end]
-
-  // In lower case, it may be an ordinary word or part of a web address.
-  if not is_as_registered(written, entry.spelling)
-      and not written.chars.any(c => unicode.is_upper(c)) {
-    return false
-  }
-
-  match entry.owner {
-    :detail("address") => true  // It's often written over several lines.
-    :name | :alias | :detail(_) => not seen.is_broken
-    :barred_name | :allowed_name => false
-  }
-}
-
-fn lacks_percent(known: Register<Meaning>, text: Str, seen: Sighting) -> Bool {
-  signs.lacks_percent(text, seen, known.entries[seen.mention.index].spelling)
-}
-
-fn is_as_registered(written: Str, spelling: Str) -> Bool {
-  if spelling.contains(written) { return true }
-  inner = signs.words_of(spelling)
-  punctuation.prefix_size(spelling[inner.start..inner.end], written) == written.size
+  // The name before may end with the sign that this one begins with.
+  if last_end > span.start { span.start = seen.start }
+  Edit { span, text: new }
 }
 
 // ## The rules, for the claims
@@ -275,7 +180,7 @@ spec fn Swap.are_edits_for(
     any seen in sightings {
       @replaces(text, made, seen)
         and not @is_fragment(text, seen.mention.start, seen.mention.end)
-        and not (@glossary.is_labelled(seen) and is_bare(@glossary.known, text, seen))
+        and not (@glossary.is_labelled(seen) and is_bare(@glossary, text, seen))
     }
   })
     and every at, seen in sightings {
@@ -294,13 +199,13 @@ spec fn Swap.are_edits_for(
 // into another detail.
 spec fn Swap.is_due(self, text: Str, sightings: [Sighting], at: Int) -> Bool {
   seen = sightings.get(at) else return false
-  is_sure(@glossary.known, text, seen)
+  is_sure(@glossary, text, seen)
     and (every earlier in 0..at { sightings[earlier].end <= seen.start })
     and not touches_blank(text, seen)
     and not @is_fragment(text, seen.mention.start, seen.mention.end)
     and every rival in sightings {
       if are_on_same_words(rival, seen) {
-        not (@glossary.is_labelled(rival) and is_bare(@glossary.known, text, seen))
+        not (@glossary.is_labelled(rival) and is_bare(@glossary, text, seen))
           and not (has_neighbour(sightings, rival) and @joins_another(text, sightings, rival))
           and not any later in sightings { @runs_into(rival, later) }
       }
@@ -325,15 +230,6 @@ spec fn Swap.is_fragment(self, text: Str, start: Size, end: Size) -> Bool {
   }
 }
 
-spec fn Edges.are_of(self, sightings: [Sighting]) -> Bool {
-  (every start in @starts {
-    any seen in sightings { seen.mention.start == start }
-  })
-    and every end in @ends {
-      any seen in sightings { seen.mention.end == end }
-    }
-}
-
 spec fn has_neighbour(sightings: [Sighting], seen: Sighting) -> Bool {
   any other in sightings {
     other.mention.end == seen.mention.start or other.mention.start == seen.mention.end
@@ -341,18 +237,12 @@ spec fn has_neighbour(sightings: [Sighting], seen: Sighting) -> Bool {
 }
 
 spec fn Swap.joins_another(self, text: Str, sightings: [Sighting], seen: Sighting) -> Bool {
-  Passage(text) returns _ and @bounds(text, Passage(text)) returns _ and {
-    (passage, bounds) = (Passage(text), @bounds(text, Passage(text)))
-    @edges_left(text, passage, sightings, bounds) returns _ and {
-      left = @edges_left(text, passage, sightings, bounds)
-      @hides_neighbour(text, passage, left, seen) returns _
-        and @hides_neighbour(text, passage, left, seen)
+  Passage(text) returns _
+    and Surroundings(@glossary, @staff, text, Passage(text), sightings) returns _
+    and {
+      around = Surroundings(@glossary, @staff, text, Passage(text), sightings)
+      around.joins_neighbour(seen) returns _ and around.joins_neighbour(seen)
     }
-  }
-}
-
-spec fn is_bare(known: Register<Meaning>, text: Str, seen: Sighting) -> Bool {
-  lacks_percent(known, text, seen) returns _ and lacks_percent(known, text, seen)
 }
 
 spec fn Swap.runs_into(self, one: Sighting, later: Sighting) -> Bool {
@@ -363,22 +253,8 @@ spec fn Swap.runs_into(self, one: Sighting, later: Sighting) -> Bool {
     and one.mention.end < later.mention.end
 }
 
-spec fn touches_blank(text: Str, seen: Sighting) -> Bool {
-  any blank: Span {
-    blanks.is_blank_at(text.bytes, blank) and blank.start < seen.end and seen.start < blank.end
-  }
-}
-
 spec fn Swap.replaces(self, text: Str, made: Edit, seen: Sighting) -> Bool {
   @glossary.known.entries.get(seen.mention.index) is some(entry)
     and signs.surrounds(text, made.span, seen, entry.spelling)
     and @glossary.is_counterpart(seen, made.text)
-}
-
-spec fn is_sure(known: Register<Meaning>, text: Str, seen: Sighting) -> Bool {
-  known.entries.get(seen.mention.index) is some(entry)
-    and (entry.owner is :detail("address")
-      or (entry.owner is :name | :alias | :detail(_) and not seen.is_broken))
-    and text.slice(seen.start, seen.end) is some(written)
-    and (entry.spelling.contains(written) or any c in written.chars { unicode.is_upper(c) })
 }
