@@ -6,8 +6,8 @@
    acceptance.
 2. A case study is only cloned or released in a version that its client allows.
 3. Prices, private comments and confidential sections never travel with a clone, even one for the
-   same client. That includes every number that README.md's rule for fees counts as a price, and it
-   holds for a standard section too. A blank that leaves a capital still takes every digit.
+   same client or in a standard section. That includes every digit of each number that README.md's rule
+   for fees counts as a price.
 4. Editing a clone never changes a character of its source, and nothing changes a released proposal.
 5. Only a partner releases a proposal, and only the text that they read.
 6. When a client withdraws permission, every draft that it affects is on the partners' list, whatever
@@ -15,107 +15,123 @@
 7. Changing straight apostrophes to curly ones, in a text or in a registered name, never changes which
    names and details are flagged or swapped.
 8. Someone who has left, been demoted or had their token replaced can't use the access that they lost,
-   even in a request whose body was still arriving.
-9. No token that a partner made for someone else works once that partner has left or been demoted.
-10. No proposal is released with an earlier client's detail, current or former, in its title or
-    sections, unless README.md's rules excuse it or the partner accepted its flag. That holds however
-    many clones lie between.
-11. A clone never writes the new client's name or details into a standard section.
-12. Marking a section as standard lifts no flag, and changes nothing in how the other parts are cloned.
-13. A swap never changes part of a longer number, of a word that ends in n't, or of a longer staff name.
-14. An earlier client's name or detail that's found in a clone's title or sections, and is neither swapped
-    nor blanked, is flagged unless README.md's rules excuse it.
+   even in a request whose body was still arriving. No token that a partner made for someone else ever
+   works again once that partner has left or been demoted.
+9. An earlier client's name or detail that's found in a clone's title or sections, and is neither swapped
+   nor blanked, is flagged unless a rule below excuses it. No proposal is released with such a detail,
+   current or former, unless the partner accepted its flag. That holds however many clones lie between.
+10. A clone never writes the new client's name or details into a standard section. Marking a section as
+    standard lifts no flag, and changes nothing in how the other parts are cloned.
+11. A swap never changes part of a longer number, of a word that ends in n't, or of a longer staff name.
 
 ## Other rules
-**Names**
-- A name is matched as whole words, whatever their case, accents, punctuation or invisible characters.
-  "&" of any width is "and", and a name also counts with its words run together, as in acmecorp.com.
-- A name that's split between a heading and its text isn't matched.
-- Initials are found run together in capitals even if they're registered with spaces, as H S B C, or with
-  "and" for "&". Joining any two of them needs capitals, so A.T.&T. is found in "AT&T" and not in "at&t".
+
+### Finding names
+These apply to clients' names, aliases and details, and to the staff's names.
+- Invisible characters don't count, and "&" of any width is "and". The apostrophes ', ’ and ‘ are alike,
+  and so are the hyphens -, U+2010 and U+2011.
+- A name is found with any punctuation between its words. Within a word, a text may only add an
+  apostrophe before the last s, as in "Mary's" for Marys, or full stops between capitals.
+- Punctuation counts as added unless it's a bare hyphen, or the name's own mark in its own place. A tab
+  or a line break counts, and a space after the name's own mark doesn't. So "Acme - Logistics" has some, and
+  so has "Acme. Co-founders" for Acme Co., but "Acme. Next" has none for Acme.Next.
+- Words with added punctuation hide no shorter name and excuse no shorter detail, and a staff name
+  with some stops no swap. So "Priya. Shah" isn't Priya Shah's name.
+- A name that's only single letters, with or without "&", "and" or spaces, is found with any two of them
+  joined only in capitals. So "IT" is I.T. and "It" isn't, "BandS" is B&S and "bands" isn't, and "AT&T" is
+  A.T.&T. and "at&t" isn't.
+- A full stop ends a word, so the client SA is found in "U.S.A.". A previous client is swapped there if
+  it's registered as S.A., and so is Acme in "Jo@Acme.com".
+- No name begins or ends inside a word that ends in n't, in any case, even if another apostrophe follows as
+  in "couldn't've". Nor does one begin at a final 's, 'd, 'm, 'll, 're or 've in lower case. So "Don't"
+  doesn't have Don, and "we'd link" doesn't have D-Link, but "Don's" has Don.
 - In a script without spaces, such as Japanese or Thai, each character is a word, but isn't an initial.
-- A word still ends in n't if another apostrophe follows, as in "couldn't've".
-- A full stop still ends a word, so the client SA is found in "U.S.A.". A previous client is swapped
-  there if it's registered as S.A., and so is Acme in "Jo@Acme.com".
-- Words that fit both a client's name and its alias have one flag. They're swapped if either has no
-  added punctuation there.
-- A name that's an ordinary word, such as Target, blocks every other client's release. There's no
-  override, but a partner can register a longer name in its place.
-- A name inside a longer one is hidden, so "Acme Logistics" isn't also read as Acme. An unconfirmed
-  client's names still hide its own. They also keep a detail from being swapped, which is then flagged.
-- A longer name doesn't hide a shorter one if the text has added punctuation to it, as in "Acme.
-  Logistics" or "Acme - Logistics". A bare hyphen isn't counted. The name's own punctuation is, if it's
-  in another place, so "Acme. Co-founders" isn't just Acme Co. So is a tab or a line break.
-- A space after a name's own mark isn't added punctuation, so a permitted Acme.Next hides Acme in "We
-  advised Acme. Next, we…".
+- A name that's split between a heading and its text isn't found.
+
+### Clients and their details
+- A new client allows no reuse. That covers its name and case studies, and doesn't forbid cloning its
+  proposals. A client needs no permission to be told about itself.
 - A name or an alias belongs to one client. A renamed client keeps its former name as an alias.
-- A new client allows no reuse. A client needs no permission to be told about itself.
+- A label is words of a to z, with single spaces. A detail's text needs a letter or a digit, though a
+  contact or an address doesn't. Labels and texts may repeat.
+- A detail joins the former details once it's no longer among the contact, the address and `details`. One
+  that comes back is on both lists. A PATCH may also replace `former_details`.
 
-**Details**
-- A pair is taken away only if it's no longer among the contact, the address and `details`. A former
-  detail that comes back stays on both lists.
-- A contact or an address needn't have a letter or a digit. It still joins the former details.
-- Each way that a detail is written in a text has its own flag, so accepting "falcon" leaves "Falcon".
-- Whatever has added punctuation excuses no shorter detail, so "Priya. Shah" isn't Priya Shah's name.
-- A detail is the same as a name or another detail where both are found on the same words.
-- Of two details that overlap in a text, the longer is the one with more letters and digits.
-- A detail that's also a client's name or another client's alias is swapped, or left, as that name.
-- An alias that's several details is swapped by the first of their labels that the new client has.
-
-**Clones**
-- "No reuse" covers a client's name and case studies, and doesn't forbid cloning its proposals.
-- Names and details are swapped only in the title and the sections that aren't standard. Biographies
-  and case studies are taken afresh from the library, so any tailoring of them stays behind.
-- A name isn't swapped if it's in lower case (unless it's registered that way) or has added
-  punctuation. It's flagged instead. An ordinary word with a capital can't be told from the name, and
-  is swapped.
-- A name or a detail that only overlaps a staff name is flagged and isn't swapped, as Ford Motors in "Emma
-  Ford Motors". A staff name with added punctuation, such as a line break, stops no swap.
-- A name or a detail is flagged and isn't swapped if that would make one word with a part of something
-  longer that's left, as 3M would in "Emma Ford3M".
-- "Mark's" is flagged and isn't swapped, if Mark is the previous client and Marks is registered too.
-- An address is swapped even if it has gained an apostrophe or full stops, or is over several lines.
+### Swaps
+- Only the previous client's names and details are swapped, and those of the clients before it are
+  flagged. A clone for the same client swaps none, but fills in blanks outside standard sections.
+- Of two details that overlap, the one with more letters and digits wins, and then the first listed,
+  current before former.
+- A detail that's on the same words as a client's name, or as another client's alias, is swapped or left
+  as that name. The previous client's alias goes by the first of its labels that the new client has, and
+  otherwise becomes the new client's name.
+- Words that fit both a name and its alias are swapped if either has no added punctuation there. But
+  "Mark's" is left if Mark is the previous client and Marks is registered too.
+- Swaps and blanks don't depend on whether a client is confirmed. So an unconfirmed name keeps a detail
+  inside it from being swapped, and the detail is flagged.
+- A name or a detail that only overlaps a staff name is left, as Ford Motors is in "Emma Ford Motors".
+- A longer number is read as a price is, so the ends of a range are separate numbers.
+- A name that ends with % is swapped without it, unless it's an alias that's also a detail. A detail that's
+  registered as "15 %" is only swapped as "15%".
 - A swap takes the signs that the name begins or ends with, as in (RED) or Acme Inc. It leaves a bracket
   that has no partner in the name, a full stop that ends the sentence, and the apostrophe of "'s".
-- Only the previous client's details are swapped. Those of the clients before it are flagged.
-- Nothing is swapped inside a blank, so a detail such as "office" leaves `[client office]` whole.
-- A number beside a currency's sign, or a common currency's code or name, becomes `[price]` in the
-  title and the sections. Only spaces, asterisks or a hyphen may be between them, or a colon after the
-  currency. A tab, a line break or a bracket parts them.
-- A blank leaves every lone capital at its end, as in "£900 M K Patel", and any asterisks before them.
-  A currency that comes next may be the next amount's, so "£5 M £6" loses its M. A capital that's left
-  counts as a word, so a contact K. Patel is swapped in "£900 K. Patel".
-- An address is inside a longer number if its first or last word shares a number's digits or scale,
-  as in "£1,140 Mill Road", "£1 140 Mill Road" or "Mill Road 140k EUR". The end of a range isn't.
-- An address that reads as an amount is blanked if another detail or a staff name stops its swap, or if
-  it's in a standard section.
-- In a price, invisible characters don't count, and nor does a mark's form. That covers full-width
-  marks, Arabic separators, and a minus sign or a figure dash for a hyphen.
-- Under the rule for fees, the ends of a range are separate numbers, so "10-20 days" stays. They share
-  a scale at the end, so "40-50k" has two blanks. One space before three digits groups thousands, so
-  "20 950" is one number. So does an apostrophe of any form. A price of 0 is a price.
-- A currency in the previous client's contact counts, so "Jo Pound" makes a section one about fees.
-  The contact is still swapped.
-- "Studio | 360" is read as the client Studio 360 where that would be flagged. Where the name is
-  permitted, it's taken for a price.
-- A name that ends with % is still swapped without it, unless it's an alias that's also a detail. A detail
-  that's registered as "15 %" is only swapped as "15%".
-- A clone for the same client swaps no names, and still drops prices and confidential sections.
-- A departed person's biography is kept, and flagged. Departed staff don't block a release.
 
-**Proposals**
+### Prices
+- Only spaces, asterisks or a hyphen may be between a number and its currency, or a colon after the
+  currency. A tab, a line break or a bracket parts them.
+- Invisible characters don't count, and nor does a mark's form. That covers full-width marks, Arabic
+  separators, and a minus sign or a figure dash for a hyphen.
+- A blank leaves every lone capital at its end, and any asterisks before them, unless a currency comes
+  next. So "£5 M" becomes "£[price] M", but "48 K EUR" and "£5 M £6" lose their capitals. One that's left
+  counts as a word, so a contact K. Patel is swapped in "£900 K. Patel".
+- A lone capital is no scale if "&" and a letter come straight after it, so "12 M&A deals" has no price.
+- A `price` of 0 makes a section one about fees. So does a currency in the previous client's contact, as
+  in "Jo Pound", which is swapped all the same. One in any other name, contact or address that the rule
+  for fees skips doesn't.
+- Under the rule for fees, all of a number's digits count, so 95.50 has four. An apostrophe of any form
+  groups thousands, and so does one space before three digits, so "20 950" is one number. The ends of a
+  range are separate, so "10-20 days" stays, but they share a scale, so "40-50k" has two blanks.
+- That rule judges a number whole if it's only partly in a name or an address, so "1.3M" is blanked even
+  if 3M is a client.
+- A name may be there by chance if it has added punctuation, or follows digits and a comma or a point. It
+  then hides no currency, and keeps its numbers only if it's the previous client's or isn't permitted. So
+  a permitted "100 Group 2000" loses its 2000 in "1,100 Group 2000", but not in "1 100 Group 2000".
+- The previous client's address is swapped whole even where it reads as an amount, as in "14 Pound Lane"
+  or "£5,000 to 140 Mill Road". It's blanked if it isn't swapped, as in a standard section, or if it shares a
+  longer number's digits or scale, as in "£1,140 Mill Road", "£1 140 Mill Road" or "Mill Road 140k EUR".
+
+### Flags
+- An earlier client's detail isn't flagged where its words are:
+  - that client's own name or alias, which is flagged as a name;
+  - inside a longer flagged detail, a confirmed client's longer name or alias, or a longer staff name;
+  - the same as, or inside, a name, alias or current detail of the proposal's own client, if that's confirmed.
+- Details hide no client's name, and put no draft on the list of affected drafts. An unconfirmed client's
+  names hide only its own.
+- Each way that a detail is written in a text has its own flag, so accepting "falcon" leaves "Falcon". Words
+  that fit both a client's name and its alias have one flag.
+- Each blank in a text has one flag. `[price]`, `[client contact]` and `[client address]` come first, and
+  then the others in the order that they appear.
+- A released proposal doesn't show the flags that its partner accepted. Its clones are flagged afresh.
+- A name that's an ordinary word, such as Target, blocks every other client's release. There's no
+  override, but a partner can register a longer name in its place.
+- A clone that was stored before `earlier_client_ids` was recorded has just its previous client there.
+
+### Proposals
 - Everyone at the firm can read and clone every proposal, and see its prices and confidential
   sections. "Confidential" only means that a section isn't cloned.
-- A draft that's too costly to check is on every client's list, even its own client's.
+- Every part shows `is_standard`, which is false unless it's given. Only a section can be standard,
+  and marking it is an edit like any other.
+- A draft has its own copy of each biography and case study, so an edit in the library doesn't reach it
+  until it's refreshed. A clone keeps a departed person's biography.
 - A withdrawal doesn't change or list proposals that were already released.
-- A released proposal doesn't show the flags that its partner accepted.
-- Comments can be added after a release. They aren't part of the text, so they aren't searched for
-  names.
-- What a comment says is private, but not that there are comments: they're numbered across the firm.
+- The list of affected drafts spends at most 300 million steps on a draft, which is a second or two. One
+  that needs more is on every client's list, even its own client's.
+- Comments can be added after a release, and aren't searched for names. What they say is private, but not
+  that there are some, since they're numbered across the firm.
 - A price is in the firm's one currency, with two decimal places.
-- The admin's token is a setting, so no route replaces it.
-- Someone who leaves loses their token. Staff, clients and case studies are never deleted.
+- The admin's token is a setting, so no route replaces it. Staff, clients and case studies are never deleted.
 
-**Sizes**
-- A proposal has up to 100 parts, and a client up to 50 aliases. A text has up to 50,000 bytes, and a
-  name, title, heading or address up to 200 characters. A clone that would outgrow these is refused.
+### Sizes
+- A proposal has up to 100 parts. A client has up to 50 aliases, 50 details and 200 former details.
+- A text has up to 50,000 bytes, and a label up to 40 characters. A name, title, heading, address or detail
+  has up to 200 characters. A clone that would outgrow these is refused.

@@ -1,5 +1,13 @@
 // A service that clones an old proposal for a new client. database.stet has the tables, and
 // access.stet says who may do what. NOTES.md lists the rules that must always hold.
+//
+// A clone starts in clones.stet, and carry.stet decides what each part becomes. prices.stet and
+// shelter.stet blank its prices, and swap.stet and left_alone.stet swap its names. review.stet
+// gathers a proposal's flags from directory.stet and leftovers.stet, and release.stet acts on them.
+// words.stet, names.stet and register.stet find names in a text, for both clones and flags.
+//
+// The tests are filed by subject. They share the helpers in firm.tests and companies.tests if they
+// run the server, and those in samples.tests and outcomes.tests if they don't.
 
 import cores
 import keys
